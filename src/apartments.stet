@@ -1,0 +1,26 @@
+// The condominium's apartments.
+import calls
+import fields
+import server/backend { Staff, Tx, User }
+import ../share/labels { Label }
+import ./access
+import ./state { Apartment, State }
+
+pub data ListedApartment { key label: Text }
+
+pub ListedApartment is fields.Fields
+
+export query list(user: User, db: State) -> List<ListedApartment> {
+  access.apartments(db, access.viewer(user)).map(label => ListedApartment { label })
+}
+
+// Skips those that are there already, and returns how many were new.
+export mutation add(_: Staff, edit db: State, edit tx: Tx, wanted: List<Label>) -> Int {
+  size_before = db.apartments.size()
+  for label in wanted {
+    if not db.apartments.has(label) { db.apartments.insert(label, Apartment { added_at: tx.now }) }
+  }
+
+  if db.apartments.size() == size_before { fail calls.invalid("None of those apartments is new.") }
+  db.apartments.size() - size_before
+}
