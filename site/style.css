@@ -31,3 +31,16 @@
 .sign-in-again > .row { order: -1 }
 .sign-in-again::backdrop { background: var(--background) }
 fieldset[name=code] { display: contents }
+
+/* An icon in a tinted circle. */
+.medallion {
+  display: grid;
+  flex: none;
+  place-items: center;
+  width: 3rem;
+  height: 3rem;
+  border-radius: 50%;
+  background: var(--tint, var(--selected));
+  color: var(--ink, var(--primary-text));
+}
+.medallion svg { width: 50%; height: 50% }

@@ -2,22 +2,34 @@
 // test the user themselves. What only managers may do takes `Staff`, which the server checks.
 import calls
 import server/backend { User }
+import ../share/joining
 import ../share/labels
+import ./account
 import ./roles
-import ./state { State }
+import ./state { Home, State }
 
 // Someone who may see the condominium. Only this module can make one.
-pub check Viewer { pub readonly is_manager: Bool }
+pub check Viewer { pub readonly home: Home? }
 
-pub fn viewer(user: User) -> Viewer {
-  if not roles.is_manager(user.role) {
-    fail calls.forbidden("The manager hasn't assigned you to an apartment yet.")
+pub fn viewer(db: State, user: User) -> Viewer {
+  claim succeeds == (db.homes.has(user.id) or roles.is_manager(user.role))
+
+  home = db.homes.get(user.id)
+  if home is none and not roles.is_manager(user.role) {
+    refusal = calls.forbidden("The manager hasn't assigned you to an apartment yet.")
+    fail refusal.with_code(joining.waiting_code)
   }
 
-  Viewer { is_manager: true }
+  Viewer { home }
 }
 
 // Every apartment's label, in order.
 pub fn apartments(db: State, _viewer: Viewer) -> List<Text> {
   db.apartments.all().keys().sorted_by(label => labels.sort_key(label))
+}
+
+// Neighbors see each other's names, but not their email addresses.
+pub fn resident_names(db: State, _viewer: Viewer, apartment: Str) -> List<Text> {
+  user_ids = db.homes.all_with_key(it => it.apartment, apartment).keys()
+  user_ids.map(id => account.name_of(db, id)).sorted()
 }

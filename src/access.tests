@@ -2,6 +2,7 @@ import server/access_test { Customer }
 import server/scenarios { anonymous }
 import server/two_worlds
 import ./account { joined, signed_in }
+import ./homes { resident }
 import ./main { play }
 import ./people { invited }
 
@@ -23,26 +24,42 @@ test "each route keeps users apart" with scenarios {
 test "only a manager can tell what someone's email address is" with scenarios {
   set_time_limit(5m)
   two_worlds.run(play, worlds => {
-    (manager, (bo, _)) = (signed_in("manager"), invited("bo"))
+    (manager, bo) = (signed_in("manager"), resident("bo", "101"))
     _ = worlds.secretly_either(
       owner: manager,
       outsiders: [bo, anonymous()],
-      () => manager.post_call(Server.people.invite("Ann", "ann@example.com", :resident)),
-      () => manager.post_call(Server.people.invite("Ann", "amy@example.com", :resident)),
+      () => manager.post_call(Server.people.invite("Ann", "ann@example.com", none)),
+      () => manager.post_call(Server.people.invite("Ann", "amy@example.com", none)),
     )
   })
 }
 
+// What a newcomer may use follows `except`, so that a route that's added later is refused too.
+const closed_to_newcomers = """
+  /_calls/* except /_calls/account/* /_calls/reset/* /_calls/session /_calls/sign_out
+  /_calls/homes/my_claim /_calls/homes/claim_home
+  """
+
 // This is called for each of two users, on one server.
 fn set_up_users(name: Str) -> Customer {
-  (user, signed_out, manager) = (joined(name), joined("old-{name}"), signed_in("manager"))
+  (user, signed_out, manager) =
+    (resident(name, name.upper_ascii()), joined("old-{name}"), signed_in("manager"))
   expect signed_out.post("/_calls/sign_out", "").status() == 204
+
+  // Nothing here is one person's own, so someone who has left is listed as refused everything.
   (leaver, leaver_id) = invited("left-{name}", :manager)
+  manager.send(Server.people.set_disabled(leaver_id, true))
   Customer {
     people: [user],
     staff: [copy manager],
-    staff_only: ["/_calls/people/*", "/_calls/apartments/add"],
-    refused: [(signed_out, "/_calls/account/me")],
-    leavers: [(leaver, manager.new_call(Server.people.set_disabled(leaver_id, true)))],
+    staff_only: [
+      "/_calls/people/*", "/_calls/apartments/add", "/_calls/homes/assign",
+      "/_calls/homes/unassign",
+    ],
+    refused: [
+      (signed_out, "/_calls/account/me"),
+      (leaver, closed_to_newcomers),
+      (joined("new-{name}"), closed_to_newcomers),
+    ],
   }
 }

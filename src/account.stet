@@ -10,10 +10,14 @@ pub type UserName = state.UserName
 
 pub fn name_of(db: State, user_id: Str) -> Text { db.names.get(user_id) else "" }
 
-pub data Me { name: Text, is_manager: Bool }
+pub data Me { name: Text, apartment: Text?, is_manager: Bool }
 
 export query me(user: User, db: State) -> Me {
-  Me { name: name_of(db, user.id), is_manager: roles.is_manager(user.role) }
+  Me {
+    name: name_of(db, user.id),
+    apartment: db.homes.get(user.id)?.apartment,
+    is_manager: roles.is_manager(user.role),
+  }
 }
 
 // The page calls this twice: the first call mails a code, and the second brings it. Without that, a

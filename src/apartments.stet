@@ -6,12 +6,14 @@ import ../share/labels { Label }
 import ./access
 import ./state { Apartment, State }
 
-pub data ListedApartment { key label: Text }
+pub data ListedApartment { key label: Text, residents: List<Text> }
 
 pub ListedApartment is fields.Fields
 
 export query list(user: User, db: State) -> List<ListedApartment> {
-  access.apartments(db, access.viewer(user)).map(label => ListedApartment { label })
+  viewer = access.viewer(db, user)
+  access.apartments(db, viewer)
+    .map(label => ListedApartment { label, residents: access.resident_names(db, viewer, label) })
 }
 
 // Skips those that are there already, and returns how many were new.

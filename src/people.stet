@@ -3,12 +3,14 @@
 //
 // Nothing here sets a password or an address, since whoever can do that can sign in as anyone, and
 // read what's private to them. People choose their own passwords, by a link that's mailed to them.
+import fields
 import server/backend { After, Staff, Tx }
 import server/members
 import server/password_reset
 import ./account
 import ./account { UserName }
 import ./account_mail
+import ./homes
 import ./roles
 import ./roles { Role }
 import ./state { database, State }
@@ -30,44 +32,62 @@ pub data Person {
   name: Text,
   email: Text,
   role: Role,
+  apartment: Text?,
+  claimed_home: Text?,
+  is_waiting: Bool,
   is_invited: Bool,
   is_disabled: Bool,
   may_change: Bool,
 }
 
+pub Person is fields.Fields
+
 export query list(manager: Staff) -> List<Person> {
-  database.members().list().items.map(member => Person {
-    id: member.id,
-    name: account.name_of(database.state(), member.id),
-    email: member.name,
-    role: roles.with_rank(member.role),
-    is_invited: member.invited,
-    is_disabled: member.disabled,
-    may_change: member.id != manager.id,
+  db = database.state()
+  database.members().list().items.map(member => {
+    apartment = homes.placement_of(db, member.id).apartment
+    Person {
+      id: member.id,
+      name: account.name_of(db, member.id),
+      email: member.name,
+      role: roles.with_rank(member.role),
+      is_waiting: apartment is none and not member.disabled and not roles.is_manager(member.role),
+      apartment,
+      claimed_home: db.claimed_homes.get(member.id),
+      is_invited: member.invited,
+      is_disabled: member.disabled,
+      may_change: member.id != manager.id,
+    }
   })
 }
 
-// Adds a member, and mails them a link. Until they've used it, inviting them again sends a new one.
-// Checking the mail settings needs a port, which a transaction can't use. So this returns `After`,
-// and Invitation's `save` is the transaction.
-export mutation invite(_: Staff, name: UserName, email: Text, role: Role) -> After<Invitation, ()> {
+// Adds a resident, and mails them a link. Until they've used it, inviting them again sends a new
+// one. Checking the mail settings needs a port, which a transaction can't use. So this returns
+// `After`, and Invitation's `save` is the transaction.
+export mutation invite(
+  _: Staff,
+  name: UserName,
+  email: Text,
+  apartment: Text?,
+) -> After<Invitation, ()> {
   account_mail.check_can_send()
-  After(Invitation { name, email, role })
+  After(Invitation { name, email, apartment })
 }
 
-data Invitation { name: UserName, email: Text, role: Role }
+data Invitation { name: UserName, email: Text, apartment: Text? }
 
 Invitation is backend.Change {
   fn save(self, manager: Staff, edit db: State, edit tx: Tx) {
     member = password_reset.invite(edit tx, @email, members.as_staff(manager), database)
-    members.set_role(edit tx, member.id, @role.rank(), members.as_staff(manager), database)
     db.names.put(member.id, @name)
+    if @apartment is some(label) { homes.move_in(edit db, edit tx, member.id, label) }
   }
 }
 
 // Removes someone who hasn't accepted, which ends their link and frees their address.
 export mutation withdraw(manager: Staff, edit db: State, edit tx: Tx, id: Text) {
   members.withdraw_invitation(edit tx, id, members.as_staff(manager), database)
+  homes.move_out(edit db, id)
   db.names.remove(id)
 }
 
@@ -75,16 +95,17 @@ export mutation set_role(manager: Staff, edit _db: State, edit tx: Tx, id: Text,
   members.set_role(edit tx, id, role.rank(), members.as_staff(manager), database)
 }
 
-// For someone who has left. They're signed out and can't sign in, and their rows stay.
+// For someone who has left. They're moved out and signed out, and can't sign in.
 export mutation set_disabled(
   manager: Staff,
-  edit _db: State,
+  edit db: State,
   edit tx: Tx,
   id: Text,
   is_disabled: Bool,
 ) {
   if is_disabled {
     members.disable(edit tx, id, members.as_staff(manager), database)
+    homes.move_out(edit db, id)
   } else {
     members.enable(edit tx, id, members.as_staff(manager), database)
   }

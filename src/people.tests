@@ -1,6 +1,7 @@
-import test_tabs { open_tab }
+import test_tabs { BrowserTab }
 import server/scenarios { TestClient, anonymous, checkpoint }
 import ./account { mailed_code, signed_in }
+import ./apartments
 import ./main { play }
 import ./people
 import ./reset
@@ -9,32 +10,56 @@ import ./roles { Role }
 // Returns someone whom the manager has invited, and their account's id.
 pub fn invited(name: Str, role: Role = :resident) -> (TestClient, Text) {
   (manager, since) = (signed_in("manager"), checkpoint())
-  manager.send(Server.people.invite(name, "{name}@example.com", role))
+  manager.send(Server.people.invite(name, "{name}@example.com", none))
   anonymous().send(Server.reset.set_password(mailed_code(name, since), "a-password"))
-  (signed_in(name), id_of(manager, name))
+  id = id_of(manager, name)
+  manager.send(Server.people.set_role(id, role))
+  (signed_in(name), id)
 }
 
-fn id_of(manager: TestClient, name: Str) -> Text {
+pub fn id_of(manager: TestClient, name: Str) -> Text {
   everyone = manager.send(Server.people.list())
   copy (everyone.first_where(it => it.email == "{name}@example.com") else panic("not listed")).id
 }
 
-test "a manager invites another, demotes them, and disables them" with scenarios, test_tabs {
+test "a manager invites a resident, promotes, demotes and disables them" with scenarios, test_tabs {
   play(() => {
-    (office, since) = (signed_in("manager").open_tab("/account"), checkpoint())
-    office.click("People")
+    (manager, since) = (signed_in("manager"), checkpoint())
+    _ = manager.send(Server.apartments.add(["101", "102"]))
+    office = manager.open_tab("/people")
+    office.click("Invite someone")
     office.type("Their name", "ann")
     office.type("Their email", "ann@example.com")
-    office.type("Their role", "manager")
+    office.type("Their apartment", "102")
+    office.click(test_tabs.role(:option, "102"))
     office.click("Invite")
     anonymous().send(Server.reset.set_password(mailed_code("ann", since), "a-password"))
-
     ann = signed_in("ann")
+    expect ann.send(Server.account.me()).apartment == "102"
+
+    choose(office, "ann", "Make manager")
+    office.click("OK")
     expect ann.send(Server.people.list()).size == 2
-    office.click("Make ann@example.com resident")
+    choose(office, "ann", "Make resident")
     expect ann.send(Server.people.list()) fails e and e.kind is :forbidden
-    office.click("Disable ann@example.com")
+    choose(office, "ann", "Move out and disable")
     expect ann.send(Server.people.list()) fails e and e.kind is :signed_out
+  })
+}
+
+fn choose(office: BrowserTab, name: Str, action: Str) {
+  office.click("Actions for {name}@example.com")
+  office.click(action)
+}
+
+test "withdrawing an invitation takes the person out of their apartment" with scenarios {
+  play(() => {
+    manager = signed_in("manager")
+    _ = manager.send(Server.apartments.add(["101"]))
+    manager.send(Server.people.invite("ann", "ann@example.com", "101"))
+    expect manager.send(Server.apartments.list())[0].residents == ["ann"]
+    manager.send(Server.people.withdraw(id_of(manager, "ann")))
+    expect manager.send(Server.apartments.list())[0].residents.is_empty()
   })
 }
 

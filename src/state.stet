@@ -9,7 +9,19 @@ import ./roles { Role }
 pub type UserName = Text
   where not it.is_blank() and it.char_count() <= 100, "Enter a name of up to 100 characters."
 
+pub type ClaimedHome = Text
+  where not it.is_blank() and it.char_count() <= 30, "Enter your apartment's number."
+
 pub data Apartment { added_at: Moment }
+
+// Where someone lives, and when the manager put them there.
+pub data Home { apartment: Text, since: Moment }
+
+pub data HomeIndexes { apartment: store.Index<Text> }
+
+pub HomeIndexes is store.Indexes<Text, Home> {
+  fn add_keys(edit self, _user_id: Text, home: Home) { @apartment.add(home.apartment) }
+}
 
 pub type State {
   // By user id. Show these to others, and not email addresses.
@@ -17,6 +29,10 @@ pub type State {
 
   // By label. An apartment can't be renamed, since that would change who is in a drawn order.
   pub apartments: store.Table<Text, Apartment> = store.Table(),
+
+  // By user id. A claimed home is only where a newcomer says that they live.
+  pub homes: store.Table<Text, Home, store.InMemory, HomeIndexes> = store.Table(),
+  pub claimed_homes: store.Table<Text, ClaimedHome> = store.Table(),
 }
 
 pub State is store.Tables
@@ -41,7 +57,7 @@ pub State is saved_state.Stored {
   // nothing is saved. state.tests breaks each one on purpose.
   fn rules(before: State, after: State, edit tx: saved_state.Tx) {
     // A new table won't compile until it's listed here.
-    State { names, apartments } = after
+    State { names, apartments, homes, claimed_homes: _ } = after
     is_manager = roles.is_manager(tx.role)
 
     only_own_name = names.all_changes(before.names, (id, _, _) => id == tx.user_id)
@@ -49,5 +65,8 @@ pub State is saved_state.Stored {
 
     same_apartments = apartments.all_changes(before.apartments, (_, _, _) => false)
     tx.guard_rule("only a manager can add or remove an apartment", is_manager or same_apartments)
+
+    same_homes = homes.all_changes(before.homes, (_, _, _) => false)
+    tx.guard_rule("only a manager can say who lives where", is_manager or same_homes)
   }
 }

@@ -22,3 +22,10 @@ test "only a manager can add an apartment" {
   expect broken_by("ana", State {}, db => db.apartments.put("101", apartment))
     == "only a manager can add or remove an apartment"
 }
+
+test "only a manager can say who lives where" {
+  home = Home { apartment: "101", since: Moment.epoch() }
+  expect broken_by("manager", State {}, db => db.homes.put("ana", home)) is none
+  expect broken_by("ana", State {}, db => db.homes.put("ana", home))
+    == "only a manager can say who lives where"
+}

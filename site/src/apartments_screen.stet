@@ -1,12 +1,16 @@
 // Every apartment in the condominium.
 import icons { Icon }
+import locale
 import extra/data_table { DataTable }
 import ../../src/account
 import ../../src/apartments
 import ./add_apartments { AddApartments }
 import ./layout { Shell }
 
-const columns = [data_table.column("label", "Apartment")]
+const columns = [
+  data_table.column("label", "Apartment"),
+  data_table.column("residents", "Residents", sortable: false),
+]
 
 view ApartmentsScreen() at "/apartments" in Shell {
   live me = await Server.account.me()
@@ -25,7 +29,12 @@ view ApartmentsScreen() at "/apartments" in Shell {
     }
   </header>
   <DataTable table={@table} label="Apartments" empty="No apartments yet">
-    view cell(apartment, _field) { <span class="door">{apartment.label}</span> }
+    view cell(apartment, field) {
+      match field {
+        "label" => <span class="door">{apartment.label}</span>
+        else => "{locale.list(apartment.residents)}"
+      }
+    }
   </DataTable>
   if @is_adding { <AddApartments on.close={@is_adding = false}/> }
 }

@@ -2,6 +2,7 @@
 // import that file here.
 import calls { CallError }
 import site
+import ../../share/joining
 import ../../src/apartments
 import ./layout { Layout, Shell }
 import ./account_screen
@@ -9,6 +10,7 @@ import ./apartments_screen
 import ./people_screen
 import ./reset_screens
 import ./sign_in { SignInForm }
+import ./waiting_room { WaitingRoom }
 
 // The page's settings, which an ordinary app leaves as they are.
 const config = site.Config {}
@@ -19,6 +21,8 @@ view ErrorPage(error: CallError) at else in Layout {
   // If a session has just ended, the layout is already offering a sign-in.
   if error.kind is :signed_out and not Server.session_ended {
     <main class="flow narrow"><SignInForm/></main>
+  } else if error.code == joining.waiting_code {
+    <main class="flow narrow"><WaitingRoom/></main>
   } else {
     <main class="flow narrow">
       <h1>{error.message}</h1>
