@@ -31,3 +31,4 @@ The brief leaves these open. Each has the answer that the app gives today.
 12. Only managers see other people's email addresses.
 
 ## Other rules
+- Days begin and end at midnight in Brasília.

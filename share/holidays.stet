@@ -1,0 +1,73 @@
+// The holidays that can be drawn, and the condominium's calendar.
+import time { Date }
+
+// Draws are saved with these names, so add to the list but don't rename a case.
+pub table Holiday   | title: Str            | local_name: Str {
+  new_years_day     | "New Year's Day"      | "Ano Novo"
+  carnival_saturday | "Carnival Saturday"   | "Sábado de Carnaval"
+  carnival          | "Carnival Tuesday"    | "Terça de Carnaval"
+  good_friday       | "Good Friday"         | "Sexta-feira Santa"
+  easter            | "Easter"              | "Páscoa"
+  tiradentes        | "Tiradentes Day"      | "Tiradentes"
+  labor_day         | "Labor Day"           | "Dia do Trabalho"
+  mothers_day       | "Mother's Day"        | "Dia das Mães"
+  corpus_christi    | "Corpus Christi"      | "Corpus Christi"
+  saint_john        | "St. John's Day"      | "Festa de São João"
+  fathers_day       | "Father's Day"        | "Dia dos Pais"
+  independence      | "Independence Day"    | "Sete de Setembro"
+  childrens_day     | "Children's Day"      | "Dia das Crianças"
+  republic          | "Republic Day"        | "Proclamação da República"
+  black_awareness   | "Black Awareness Day" | "Consciência Negra"
+  christmas_eve     | "Christmas Eve"       | "Véspera de Natal"
+  christmas         | "Christmas Day"       | "Natal"
+  new_years_eve     | "New Year's Eve"      | "Réveillon"
+}
+
+// It's none only for a year that the calendar doesn't have.
+pub fn Holiday.date_in(self, year: Int) -> Date? {
+  match self {
+    :new_years_day => Date.of(year, 1, 1)
+    :carnival_saturday => easter_in(year)?.plus_days(-50)
+    :carnival => easter_in(year)?.plus_days(-47)
+    :good_friday => easter_in(year)?.plus_days(-2)
+    :easter => easter_in(year)
+    :tiradentes => Date.of(year, 4, 21)
+    :labor_day => Date.of(year, 5, 1)
+    :mothers_day => second_sunday(year, 5)
+    :corpus_christi => easter_in(year)?.plus_days(60)
+    :saint_john => Date.of(year, 6, 24)
+    :fathers_day => second_sunday(year, 8)
+    :independence => Date.of(year, 9, 7)
+    :childrens_day => Date.of(year, 10, 12)
+    :republic => Date.of(year, 11, 15)
+    :black_awareness => Date.of(year, 11, 20)
+    :christmas_eve => Date.of(year, 12, 24)
+    :christmas => Date.of(year, 12, 25)
+    :new_years_eve => Date.of(year, 12, 31)
+  }
+}
+
+// The first time that the holiday falls on or after `day`.
+pub fn Holiday.next_from(self, day: Date) -> Date? {
+  this_year = try @date_in(day.year)
+  if this_year >= day { this_year } else { @date_in(day.year + 1) }
+}
+
+// Brasília is three hours behind UTC, and has had no summer time since 2019.
+pub fn day_of(moment: Moment) -> Date { time.date(moment - 3h) }
+
+fn second_sunday(year: Int, month: Int) -> Date? {
+  eighth = try Date.of(year, month, 8)
+  eighth.monday().plus_days(6)
+}
+
+// This is the Gregorian computus, as in Meeus's Astronomical Algorithms.
+fn easter_in(year: Int) -> Date? {
+  march_22 = try Date.of(year, 3, 22)
+  (cycle, century, rest) = (year % 19, year / 100, year % 100)
+  lunar_shift = (century - (century + 8) / 25 + 1) / 3
+  to_full_moon = (19 * cycle + century - century / 4 - lunar_shift + 15) % 30
+  to_sunday = (32 + 2 * (century % 4) + 2 * (rest / 4) - to_full_moon - rest % 4) % 7
+  weeks_early = (cycle + 11 * to_full_moon + 22 * to_sunday) / 451
+  march_22.plus_days(to_full_moon + to_sunday - 7 * weeks_early)
+}
