@@ -32,3 +32,6 @@ The brief leaves these open. Each has the answer that the app gives today.
 
 ## Other rules
 - Days begin and end at midnight in Brasília.
+- A draw can only be opened for a holiday's next date, so last year's winner is settled by then. If two holidays fall on one day, only the first to be opened is drawn.
+- A draw's planned day is only a notice. Entries stay open until the manager closes them.
+- A draw that isn't closed by the end of its holiday lapses, and nobody wins or loses it.

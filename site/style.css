@@ -44,3 +44,35 @@ fieldset[name=code] { display: contents }
   color: var(--ink, var(--primary-text));
 }
 .medallion svg { width: 50%; height: 50% }
+
+/* A holiday's colors. */
+.theme-rose { --hue: 350 }
+.theme-red { --hue: 22 }
+.theme-orange { --hue: 65 }
+.theme-green { --hue: 150 }
+.theme-blue { --hue: 245 }
+.theme-violet { --hue: 305 }
+[class*="theme-"] {
+  --tint: light-dark(oklch(0.95 0.035 var(--hue)), oklch(0.3 0.06 var(--hue)));
+  --ink: light-dark(oklch(0.42 0.13 var(--hue)), oklch(0.87 0.08 var(--hue)));
+}
+
+/* The heading of a screen, under its bunting. */
+.banner {
+  overflow: hidden;
+  border-radius: calc(var(--radius) * 1.5);
+  background: var(--tint, var(--selected));
+}
+.banner > header {
+  display: flex;
+  flex-wrap: wrap;
+  align-items: center;
+  gap: 1rem 1.25rem;
+  padding: 1.25rem clamp(1rem, 4vw, 2rem) 1.75rem;
+}
+.banner hgroup { flex: 1 1 12rem }
+.banner h1 { color: var(--ink, var(--primary-text)); font-size: clamp(1.5rem, 4vw, 2.2rem) }
+.banner .medallion { width: clamp(3rem, 8vw, 4.25rem); height: auto; aspect-ratio: 1; background: var(--card) }
+
+/* A seed or a fingerprint. */
+.digest { font-size: 0.8rem; overflow-wrap: anywhere }

@@ -1,12 +1,13 @@
 // Who may see and do what. Queries and mutations get their rows from these functions, and don't
 // test the user themselves. What only managers may do takes `Staff`, which the server checks.
 import calls
+import time { Date }
 import server/backend { User }
 import ../share/joining
 import ../share/labels
 import ./account
 import ./roles
-import ./state { Home, State }
+import ./state { Draw, Home, State }
 
 // Someone who may see the condominium. Only this module can make one.
 pub check Viewer { pub readonly home: Home? }
@@ -32,4 +33,11 @@ pub fn apartments(db: State, _viewer: Viewer) -> List<Text> {
 pub fn resident_names(db: State, _viewer: Viewer, apartment: Str) -> List<Text> {
   user_ids = db.homes.all_with_key(it => it.apartment, apartment).keys()
   user_ids.map(id => account.name_of(db, id)).sorted()
+}
+
+// Every draw, in the order of their dates.
+pub fn draws(db: State, _viewer: Viewer) -> List<(Date, Draw)> { db.draws.all().to_list() }
+
+pub fn draw(db: State, _viewer: Viewer, date: Date) -> Draw {
+  db.draws.get(date) else fail calls.not_found("There's no draw for that date.")
 }

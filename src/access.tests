@@ -15,6 +15,7 @@ test "each route keeps users apart" with scenarios {
     :shared("/_calls/account/join"),
     :shared("/_calls/reset/*"),
     :shared("/_calls/apartments/list"),
+    :shared("/_calls/draws/*"),
   ])
 }
 
@@ -53,7 +54,7 @@ fn set_up_users(name: Str) -> Customer {
     people: [user],
     staff: [copy manager],
     staff_only: [
-      "/_calls/people/*", "/_calls/apartments/add", "/_calls/homes/assign",
+      "/_calls/people/*", "/_calls/schedule/*", "/_calls/apartments/add", "/_calls/homes/assign",
       "/_calls/homes/unassign",
     ],
     refused: [

@@ -1,9 +1,14 @@
-// What the server saves, and the rules that it follows. Rows are held in memory, and each change is
-// synced to a log on disk before the reply is sent.
+// What the server saves. Rows are held in memory, and each change is synced to a log on disk before
+// the reply is sent. rules.stet says how they may change.
+import calls
+import time { Date }
 import server/members
+import server/private_rows { Private }
 import server/saved_state
 import server/store
+import ../share/holidays { Holiday }
 import ./roles { Role }
+import ./rules
 
 // A form shows the message that follows each `where`.
 pub type UserName = Text
@@ -23,6 +28,16 @@ pub HomeIndexes is store.Indexes<Text, Home> {
   fn add_keys(edit self, _user_id: Text, home: Home) { @apartment.add(home.apartment) }
 }
 
+pub type Note = Text where it.char_count() <= 500, "Keep the note to 500 characters."
+
+// What the manager tells residents about a draw. The planned day doesn't close it.
+pub data Notice { planned_for: Date? = none, note: Note = "" }
+
+pub data Draw { holiday: Holiday, notice: Notice, fingerprint: Text }
+
+// The owner of every seed, which is no user's id.
+pub const seed_owner = "the draw"
+
 pub type State {
   // By user id. Show these to others, and not email addresses.
   pub names: store.Table<Text, UserName> = store.Table(),
@@ -33,6 +48,10 @@ pub type State {
   // By user id. A claimed home is only where a newcomer says that they live.
   pub homes: store.Table<Text, Home, store.InMemory, HomeIndexes> = store.Table(),
   pub claimed_homes: store.Table<Text, ClaimedHome> = store.Table(),
+
+  // By the holiday's date, so the room can't be drawn twice for one day.
+  pub draws: store.Table<Date, Draw> = store.Table(),
+  pub seeds: store.Table<Date, Private<Text>> = store.Table(),
 }
 
 pub State is store.Tables
@@ -53,20 +72,17 @@ pub State is saved_state.Stored {
   keeps_jobs = true
   staff_role = Role.manager.rank()
 
-  // This runs after every change, whichever mutation, job or sign-up made it. If a rule is broken,
-  // nothing is saved. state.tests breaks each one on purpose.
   fn rules(before: State, after: State, edit tx: saved_state.Tx) {
-    // A new table won't compile until it's listed here.
-    State { names, apartments, homes, claimed_homes: _ } = after
-    is_manager = roles.is_manager(tx.role)
-
-    only_own_name = names.all_changes(before.names, (id, _, _) => id == tx.user_id)
-    tx.guard_rule("only a manager can set someone else's name", is_manager or only_own_name)
-
-    same_apartments = apartments.all_changes(before.apartments, (_, _, _) => false)
-    tx.guard_rule("only a manager can add or remove an apartment", is_manager or same_apartments)
-
-    same_homes = homes.all_changes(before.homes, (_, _, _) => false)
-    tx.guard_rule("only a manager can say who lives where", is_manager or same_homes)
+    // A new table won't compile until it's listed here, which is a reminder to give it a rule.
+    State { names: _, apartments: _, homes: _, claimed_homes: _, draws: _, seeds: _ } = after
+    rules.check_people(before, after, edit tx)
+    rules.check_draws(before, after, edit tx)
   }
+}
+
+// Returns the draw if it's still taking entries, and otherwise fails with the reason.
+pub fn State.open_draw(self, date: Date, now: Moment) -> Draw {
+  draw = @draws.get(date) else fail calls.not_found("There's no draw for that date.")
+  if holidays.day_of(now) > date { fail calls.invalid("That holiday has gone by.") }
+  draw
 }

@@ -6,6 +6,7 @@ import widgets/toasts
 import ../../share/labels { BlockName, Doors, Floors, Label }
 import ../../src/apartments
 import ./layout { Field }
+import ./wording
 
 table Way   | title: Str {
   block     | "A whole block"
@@ -17,7 +18,7 @@ pub view AddApartments(on.close) {
 
   fn add(wanted: List<Label>) {
     added = await Server.apartments.add(wanted)
-    toasts.show("Added {added.with_noun("apartment", "apartments")}.", kind: :success)
+    toasts.show("Added {wording.apartments(added)}.", kind: :success)
     await on.close()
   }
 
@@ -63,7 +64,7 @@ view BlockForm(on.add: List<Label>, on.cancel) {
     <footer>
       <button type="button" on.click={on.cancel()}>"Cancel"</button>
       <button class="primary" disabled={@wanted.is_empty()}>
-        "Add {@wanted.size.with_noun("apartment", "apartments")}"
+        "Add {wording.apartments(@wanted.size)}"
       </button>
     </footer>
   </form>

@@ -3,10 +3,11 @@
 import calls { CallError }
 import site
 import ../../share/joining
-import ../../src/apartments
-import ./layout { Layout, Shell }
+import ./layout { Layout }
 import ./account_screen
 import ./apartments_screen
+import ./draw_screen
+import ./home_screen
 import ./people_screen
 import ./reset_screens
 import ./sign_in { SignInForm }
@@ -29,10 +30,4 @@ view ErrorPage(error: CallError) at else in Layout {
       <a href="/">"Go to the draws"</a>
     </main>
   }
-}
-
-view Start() at "/" in Shell {
-  live _apartments = await Server.apartments.list()
-
-  <a href="/apartments">"See the apartments"</a>
 }

@@ -1,5 +1,9 @@
-// These tests break each rule in `State.rules` on purpose. The mutations never do, so nothing else
+// These tests break each rule on purpose. The mutations never do, so nothing else
 // would notice if a rule were weakened or removed.
+
+import ../share/holidays { Holiday, on }
+import ./roles { Role }
+import ./state { Apartment, Draw, Home, Notice }
 
 // Returns the rule that this edit would break. The user "manager" is one.
 fn broken_by(user_id: Str, before: State, make_edit: fn(edit State)) -> Text? {
@@ -28,4 +32,24 @@ test "only a manager can say who lives where" {
   expect broken_by("manager", State {}, db => db.homes.put("ana", home)) is none
   expect broken_by("ana", State {}, db => db.homes.put("ana", home))
     == "only a manager can say who lives where"
+}
+
+const christmas = on("2027-12-25")
+const draw = Draw { holiday: :christmas, notice: Notice {}, fingerprint: "sealed" }
+
+test "only a manager can open a draw, and only on its holiday" {
+  expect broken_by("manager", State {}, db => db.draws.put(christmas, draw)) is none
+  expect broken_by("ana", State {}, db => db.draws.put(christmas, draw))
+    == "only a manager can open or change a draw"
+  expect broken_by("manager", State {}, db => db.draws.put(on("2027-12-26"), draw))
+    == "a draw is on its holiday's date"
+}
+
+test "a draw's seed can't be swapped" {
+  var before = State {}
+  before.draws.put(christmas, draw)
+  expect broken_by("manager", before, db => db.draws.put(christmas, Draw {
+    ..draw,
+    fingerprint: "",
+  })) == "a draw keeps its holiday and its seed's fingerprint"
 }

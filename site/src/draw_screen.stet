@@ -1,0 +1,33 @@
+// One draw, from its opening to its result.
+import time { Date }
+import ../../src/account
+import ../../src/draws
+import ./holiday_look { Bunting, Emblem, theme }
+import ./layout { Shell }
+import ./open_draw { OpenDraw }
+import ./wording
+
+view DrawScreen(date: Date) at "/draws/{date}" in Shell {
+  live me = await Server.account.me()
+  live details = await Server.draws.one(date)
+  live draw = @details.summary
+
+  <title>{wording.title(@draw)}</title>
+  <div class="banner {theme(@draw.holiday)}">
+    <Bunting/>
+    <header>
+      <Emblem holiday={@draw.holiday}/>
+      <hgroup>
+        <h1>{wording.title(@draw)}</h1>
+        <p><i lang="pt-BR">{@draw.holiday.local_name}</i> " · {wording.when(@draw)}"</p>
+      </hgroup>
+    </header>
+  </div>
+  if not @draw.notice.note.is_blank() {
+    <p class="note"><b>"From the manager: "</b> {@draw.notice.note}</p>
+  }
+  match @draw.stage {
+    :open => <OpenDraw details={@details} me={@me}/>
+    :lapsed => <p class="alert">"The holiday went by without a draw, so nobody won or lost."</p>
+  }
+}

@@ -1,0 +1,42 @@
+// The first screen, with the draws for the holidays to come.
+import icons { Icon }
+import ../../src/account
+import ../../src/draws
+import ./draw_card { DrawCard }
+import ./holiday_look { Bunting }
+import ./layout { Shell }
+import ./schedule_forms { OpenDialog }
+
+view HomeScreen() at "/" in Shell {
+  live me = await Server.account.me()
+  live all_draws = await Server.draws.list()
+  live open = @all_draws.filter(draw => draw.stage is :open)
+  var is_opening = false
+
+  <div class="banner">
+    <Bunting/>
+    <header>
+      <hgroup>
+        <h1>"Who gets the party room?"</h1>
+        <p>"Enter the holidays that you'd like. Each draw that you lose improves your odds."</p>
+      </hgroup>
+    </header>
+  </div>
+  <header>
+    <h2>"Open for entries"</h2>
+    if @me.is_manager {
+      <button class="primary" on.click={@is_opening = true}>
+        <Icon name={icons.plus}/>
+        "Open a draw"
+      </button>
+    }
+  </header>
+  if @open.is_empty() {
+    <p class="empty">"No draw is open right now."</p>
+  } else {
+    <ul class="cards open">
+      for draw in @open { <DrawCard draw={draw}/> }
+    </ul>
+  }
+  if @is_opening { <OpenDialog on.close={@is_opening = false}/> }
+}

@@ -1,0 +1,53 @@
+// A draw that's still taking entries.
+import icons { Icon }
+import locale
+import router
+import widgets/dialog
+import ../../src/account { Me }
+import ../../src/draws { Details, Summary }
+import ../../src/schedule
+import ./schedule_forms { NoticeDialog }
+import ./wording
+
+pub view OpenDraw(details: Details, me: Me) {
+  live draw = details.summary
+
+  <div class="columns">
+    <div class="stack">
+      <div class="card stack">
+        <h2>"Entries are open"</h2>
+        if @draw.notice.planned_for is some(day) {
+          <p>"The draw is planned for {locale.date(day, :month_and_day)}."</p>
+        }
+        if me.is_manager { <ManagerButtons draw={@draw}/> }
+      </div>
+      <div class="card stack">
+        <h2><Icon name={icons.lock}/> " The luck is sealed"</h2>
+        <p class="muted">
+          "A secret seed was chosen when this draw opened. Here is its fingerprint, so you can check afterward that the same seed was used."
+        </p>
+        <code class="digest">{details.fingerprint}</code>
+      </div>
+    </div>
+  </div>
+}
+
+view ManagerButtons(draw: Summary) {
+  var is_editing = false
+
+  <div class="row">
+    <button class="ghost" on.click={@is_editing = true}>"Edit the notice"</button>
+    <button class="ghost" on.click={await remove(draw)}>"Remove this draw"</button>
+  </div>
+  if @is_editing {
+    <NoticeDialog draw={draw} on.close={@is_editing = false}/>
+  }
+}
+
+fn remove(draw: Summary) {
+  question = "Remove the draw for {wording.title(draw)}?"
+  if await dialog.confirm(question, accept: "Remove", is_destructive: true) {
+    await Server.schedule.remove(draw.date)
+    router.replace("/")
+  }
+}

@@ -1,0 +1,70 @@
+// The dialogs in which a manager opens a draw, or changes its notice.
+import editing { Draft }
+import locale
+import router
+import time
+import widgets/dialog
+import ../../share/holidays { Holiday }
+import ../../src/draws { Summary }
+import ../../src/schedule { Notice }
+import ./layout { Field }
+
+pub view OpenDialog(on.close) {
+  live occasions = Server.schedule.openable()
+
+  fn open(holiday: Holiday, planned_for: time.Date?, note: schedule.Note) {
+    date = await Server.schedule.open(holiday, Notice { planned_for, note })
+    router.push("/draws/{date}")
+  }
+
+  <dialog.Dialog aria-label="New draw" on.close={on.close()}>
+    <form on.submit={await open(form)}>
+      <h2>"New draw"</h2>
+      <label>
+        "Holiday"
+        <select name="holiday" required>
+          <option value="">"Choose a holiday"</option>
+          for occasion in @occasions else [] {
+            <option value={occasion.holiday.name}>
+              "{occasion.holiday.title}, {locale.date(occasion.date)}"
+            </option>
+          }
+        </select>
+      </label>
+      <Field label="Planned day of the draw (optional)" name="planned_for" type="date"/>
+      <label>"Note to residents (optional)" <textarea name="note"></textarea></label>
+      <p class="muted">"Entries stay open until you close them."</p>
+      <footer>
+        <button type="button" on.click={on.close()}>"Cancel"</button>
+        <button class="primary">"Open entries"</button>
+      </footer>
+    </form>
+  </dialog.Dialog>
+}
+
+pub view NoticeDialog(draw: Summary, on.close) {
+  var draft = Draft.of(draw.notice)
+
+  <dialog.Dialog aria-label="Notice to residents" on.close={on.close()}>
+    <form
+      edits={edit @draft}
+      key={draw.date}
+      on.submit={
+        await Server.schedule.set_notice(draw.date, form)
+        await on.close()
+      }
+    >
+      <h2>"Notice to residents"</h2>
+      <Field
+        label="Planned day of the draw (optional)"
+        type="date"
+        value={edit @draft.planned_for}
+      />
+      <label>"Note to residents (optional)" <textarea value={edit @draft.note}></textarea></label>
+      <footer>
+        <button type="button" on.click={on.close()}>"Cancel"</button>
+        <button class="primary">"Save"</button>
+      </footer>
+    </form>
+  </dialog.Dialog>
+}

@@ -1,0 +1,18 @@
+// Phrases that several screens use.
+import locale
+import ../../src/draws { Summary }
+
+pub fn title(draw: Summary) -> Text { "{draw.holiday.title} {draw.date.year}" }
+
+// As in "Friday, Dec 24 · in 3 days".
+pub fn when(draw: Summary) -> Text {
+  day = "{locale.date(draw.date, :weekday)}, {locale.date(draw.date, :month_and_day)}"
+  match draw.days_away {
+    0 => "{day} · today"
+    1 => "{day} · tomorrow"
+    days if days > 1 => "{day} · in {days} days"
+    else => day
+  }
+}
+
+pub fn apartments(count: Int) -> Text { count.with_noun("apartment", "apartments") }

@@ -1,0 +1,38 @@
+// The rules that every change has to pass, whichever mutation, job or sign-up made it. If one is
+// broken, nothing is saved. rules.tests breaks each on purpose.
+import server/saved_state { Tx }
+import ./roles
+import ./state { State }
+
+pub fn check_people(before: State, after: State, edit tx: Tx) {
+  is_manager = roles.is_manager(tx.role)
+
+  only_own_name = after.names.all_changes(before.names, (id, _, _) => id == tx.user_id)
+  tx.guard_rule("only a manager can set someone else's name", is_manager or only_own_name)
+
+  same_apartments = after.apartments.all_changes(before.apartments, (_, _, _) => false)
+  tx.guard_rule("only a manager can add or remove an apartment", is_manager or same_apartments)
+
+  same_homes = after.homes.all_changes(before.homes, (_, _, _) => false)
+  tx.guard_rule("only a manager can say who lives where", is_manager or same_homes)
+}
+
+pub fn check_draws(before: State, after: State, edit tx: Tx) {
+  same_draws = after.draws.all_changes(before.draws, (_, _, _) => false)
+  tx.guard_rule("only a manager can open or change a draw", roles.is_manager(tx.role) or same_draws)
+
+  // A draw's key is its date, so this leaves room for one draw of each holiday in each year.
+  on_their_dates = after.draws.all_changes(before.draws, (date, old_draw, new_draw) => {
+    draw = new_draw else return true
+    old_draw?.holiday == draw.holiday or draw.holiday.date_in(date.year) == date
+  })
+
+  tx.guard_rule("a draw is on its holiday's date", on_their_dates)
+
+  keep_their_seals = after.draws.all_changes(before.draws, (_, old_draw, new_draw) => {
+    (some(was), some(draw)) = (old_draw, new_draw) else return true
+    draw.holiday == was.holiday and draw.fingerprint == was.fingerprint
+  })
+
+  tx.guard_rule("a draw keeps its holiday and its seed's fingerprint", keep_their_seals)
+}

@@ -1,0 +1,72 @@
+// What a manager does to put a holiday up for a draw.
+import calls { Edit }
+import codec
+import time { Date }
+import server/backend { After, Now, Staff, Tx }
+import server/private_rows { Private }
+import ../share/holidays { Holiday }
+import ../share/lottery
+import ./state { Draw, State }
+
+pub type Note = state.Note
+pub type Notice = state.Notice
+
+pub data Occasion { key holiday: Holiday, date: Date }
+
+// The holidays that have no draw yet, soonest first.
+export query openable(_: Staff, db: State, now: Now) -> List<Occasion> {
+  coming = Holiday.all.filter_map(holiday => {
+    holiday.next_from(holidays.day_of(now)).map(date => Occasion { holiday, date })
+  })
+
+  coming.filter(it => not db.draws.has(it.date)).sorted_by(it => it.date)
+}
+
+// Only a holiday's next date can be opened, so last year's winner is settled by then.
+export mutation open(_: Staff, holiday: Holiday, notice: Notice) -> After<Opening, Date> {
+  After(Opening { holiday, notice, seed: codec.hex(Random.bytes(16)) })
+}
+
+data Opening { holiday: Holiday, notice: Notice, seed: Text }
+
+Opening is backend.Change {
+  fn save(self, _: Staff, edit db: State, edit tx: Tx) -> Date {
+    date = @holiday.next_from(holidays.day_of(tx.now)) else panic("the calendar has run out")
+    if db.draws.get(date) is some(taken) {
+      fail calls.invalid("That date already has a draw, for {taken.holiday.title}.")
+    }
+
+    check_plan(@notice, date, tx.now)
+    fingerprint = lottery.fingerprint(@seed)
+    db.draws.insert(date, Draw { holiday: @holiday, notice: @notice, fingerprint })
+    db.seeds.put(date, Private(state.seed_owner, @seed))
+    date
+  }
+}
+
+export mutation set_notice(
+  _: Staff,
+  edit db: State,
+  now: Now,
+  date: Date,
+  notice: Edit<Notice>,
+) -> Notice {
+  draw = db.open_draw(date, now)
+  new_notice = notice.over(draw.notice)
+  if new_notice.planned_for != draw.notice.planned_for { check_plan(new_notice, date, now) }
+  db.draws.put(date, Draw { ..draw, notice: new_notice })
+  new_notice
+}
+
+// For a draw that was opened by mistake.
+export mutation remove(_: Staff, edit db: State, now: Now, date: Date) {
+  _ = db.open_draw(date, now)
+  db.draws.remove(date)
+  db.seeds.remove(date)
+}
+
+fn check_plan(notice: Notice, date: Date, now: Moment) {
+  if notice.planned_for is some(day) and not (holidays.day_of(now) <= day <= date) {
+    fail calls.invalid("Plan the draw for a day between today and the holiday.")
+  }
+}
