@@ -2,7 +2,7 @@
 // test the user themselves. What only managers may do takes `Staff`, which the server checks.
 import calls
 import time { Date }
-import server/backend { User }
+import server/backend { Tx, User }
 import ../share/joining
 import ../share/labels
 import ./account
@@ -40,4 +40,26 @@ pub fn draws(db: State, _viewer: Viewer) -> List<(Date, Draw)> { db.draws.all().
 
 pub fn draw(db: State, _viewer: Viewer, date: Date) -> Draw {
   db.draws.get(date) else fail calls.not_found("There's no draw for that date.")
+}
+
+// ## Acting for an apartment
+
+// Being a manager makes no difference here.
+pub fn own_home(db: State, tx: Tx, apartment: Str) -> Home {
+  claim succeeds == (db.homes.get(tx.user_id)?.apartment == apartment)
+
+  if db.homes.get(tx.user_id) is some(home) and home.apartment == apartment { return home }
+  fail calls.forbidden("Only someone who lives in {apartment} can do that.")
+}
+
+const settling_in = 168h
+
+// Without this, a manager could move into a rival's apartment, withdraw its entry or give up its
+// date, and move out before anyone noticed.
+pub fn check_may_undo(home: Home, done_at: Moment, now: Moment) {
+  if home.since > done_at and now < home.since + settling_in {
+    fail calls.forbidden(
+      "That was settled before you moved into {home.apartment}. Ask another of its residents, or wait a week from when you moved in."
+    )
+  }
 }

@@ -2,28 +2,54 @@
 import time { Date }
 import server/backend { Now, User }
 import ../share/holidays { Holiday }
-import ./access
+import ./access { Viewer }
+import ./account
 import ./state { Draw, Notice, State }
 
 // A draw lapses if its holiday goes by before the manager closes it.
 pub type Stage = open | lapsed
 
-pub data Summary { key date: Date, holiday: Holiday, notice: Notice, stage: Stage, days_away: Int }
+pub data Summary {
+  key date: Date,
+  holiday: Holiday,
+  notice: Notice,
+  stage: Stage,
+  days_away: Int,
+  entrant_count: Int,
+  own: OwnPart?,  // A manager who has no apartment has none.
+}
+
+// Where the viewer's own apartment stands in a draw.
+pub data OwnPart { apartment: Text, entered_by: Text? }
 
 pub data Details { summary: Summary, fingerprint: Text }
 
 // Every draw, in the order of their dates.
 export query list(user: User, db: State, now: Now) -> List<Summary> {
-  access.draws(db, access.viewer(db, user)).map(((date, draw)) => summarize(date, draw, now))
+  viewer = access.viewer(db, user)
+  access.draws(db, viewer).map(((date, draw)) => summarize(db, viewer, date, draw, now))
 }
 
 export query one(user: User, db: State, now: Now, date: Date) -> Details {
-  draw = access.draw(db, access.viewer(db, user), date)
-  Details { summary: summarize(date, draw, now), fingerprint: draw.fingerprint }
+  viewer = access.viewer(db, user)
+  draw = access.draw(db, viewer, date)
+  Details { summary: summarize(db, viewer, date, draw, now), fingerprint: draw.fingerprint }
 }
 
-fn summarize(date: Date, draw: Draw, now: Moment) -> Summary {
+fn summarize(db: State, viewer: Viewer, date: Date, draw: Draw, now: Moment) -> Summary {
   days_away = time.days_between(holidays.day_of(now), date)
-  stage = if days_away < 0 { Stage.lapsed } else { Stage.open }
-  Summary { date, holiday: draw.holiday, notice: draw.notice, stage, days_away }
+  Summary {
+    date,
+    holiday: draw.holiday,
+    notice: draw.notice,
+    stage: if days_away < 0 { :lapsed } else { :open },
+    days_away,
+    entrant_count: db.entries.count_under(date),
+    own: viewer.home.map(home => own_part(db, date, home.apartment)),
+  }
+}
+
+fn own_part(db: State, date: Date, apartment: Str) -> OwnPart {
+  entry = db.entries.get((date, apartment))
+  OwnPart { apartment, entered_by: entry.map(it => account.name_of(db, it.user_id)) }
 }

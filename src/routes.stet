@@ -5,6 +5,7 @@ import ./account
 import ./account_mail
 import ./apartments
 import ./draws
+import ./entries
 import ./homes
 import ./people
 import ./reset
@@ -23,6 +24,7 @@ pub fn add(edit router: backend.Router) {
   account.add_routes(edit router)
   apartments.add_routes(edit router)
   draws.add_routes(edit router)
+  entries.add_routes(edit router)
   homes.add_routes(edit router)
   people.add_routes(edit router)
   reset.add_routes(edit router)

@@ -36,3 +36,15 @@ pub fn check_draws(before: State, after: State, edit tx: Tx) {
 
   tx.guard_rule("a draw keeps its holiday and its seed's fingerprint", keep_their_seals)
 }
+
+pub fn check_entries(before: State, after: State, edit tx: Tx) {
+  own_apartment = before.homes.get(tx.user_id)?.apartment
+  only_own_entry = after.entries.all_changes(before.entries, (key, _, _) => own_apartment == key.1)
+  tx.guard_rule("only someone who lives in an apartment can enter or withdraw it", only_own_entry)
+
+  none_dropped = after.draws.all_changes(before.draws, (date, _, draw) => {
+    draw is not none or after.entries.count_under(date) == 0
+  })
+
+  tx.guard_rule("a draw that has entries isn't removed", none_dropped)
+}

@@ -3,7 +3,7 @@
 
 import ../share/holidays { Holiday, on }
 import ./roles { Role }
-import ./state { Apartment, Draw, Home, Notice }
+import ./state { Apartment, Draw, Entry, Home, Notice }
 
 // Returns the rule that this edit would break. The user "manager" is one.
 fn broken_by(user_id: Str, before: State, make_edit: fn(edit State)) -> Text? {
@@ -52,4 +52,34 @@ test "a draw's seed can't be swapped" {
     ..draw,
     fingerprint: "",
   })) == "a draw keeps its holiday and its seed's fingerprint"
+}
+
+const entry = Entry { user_id: "ana", at: Moment.epoch() }
+
+// Ana lives in 101 and Bia in 102. Both apartments have entered for Christmas, and 103 hasn't.
+fn with_entries() -> State {
+  var db = State {}
+  db.draws.put(christmas, draw)
+  for (user_id, apartment) in [("ana", "101"), ("bia", "102"), ("caio", "103")] {
+    db.apartments.put(apartment, Apartment { added_at: Moment.epoch() })
+    db.homes.put(user_id, Home { apartment, since: Moment.epoch() })
+    if apartment != "103" { db.entries.put((christmas, apartment), entry) }
+  }
+
+  db
+}
+
+test "only someone who lives in an apartment can enter or withdraw it" {
+  expect broken_by("caio", with_entries(), db => db.entries.put((christmas, "103"), entry)) is none
+  expect broken_by("ana", with_entries(), db => db.entries.remove((christmas, "101"))) is none
+
+  other = each("bia", "manager")
+  rule = "only someone who lives in an apartment can enter or withdraw it"
+  expect broken_by(other, with_entries(), db => db.entries.put((christmas, "103"), entry)) == rule
+  expect broken_by(other, with_entries(), db => db.entries.remove((christmas, "101"))) == rule
+}
+
+test "a draw that has entries isn't removed" {
+  expect broken_by("manager", with_entries(), db => db.draws.remove(christmas))
+    == "a draw that has entries isn't removed"
 }

@@ -61,6 +61,10 @@ export mutation set_notice(
 // For a draw that was opened by mistake.
 export mutation remove(_: Staff, edit db: State, now: Now, date: Date) {
   _ = db.open_draw(date, now)
+  if db.entries.count_under(date) > 0 {
+    fail calls.invalid("A draw can't be removed while it has entries.")
+  }
+
   db.draws.remove(date)
   db.seeds.remove(date)
 }

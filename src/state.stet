@@ -38,6 +38,9 @@ pub data Draw { holiday: Holiday, notice: Notice, fingerprint: Text }
 // The owner of every seed, which is no user's id.
 pub const seed_owner = "the draw"
 
+// Who entered an apartment, and when.
+pub data Entry { user_id: Text, at: Moment }
+
 pub type State {
   // By user id. Show these to others, and not email addresses.
   pub names: store.Table<Text, UserName> = store.Table(),
@@ -52,6 +55,9 @@ pub type State {
   // By the holiday's date, so the room can't be drawn twice for one day.
   pub draws: store.Table<Date, Draw> = store.Table(),
   pub seeds: store.Table<Date, Private<Text>> = store.Table(),
+
+  // By date and apartment, so an apartment has room for only one entry in each draw.
+  pub entries: store.Table<(Date, Text), Entry> = store.Table(),
 }
 
 pub State is store.Tables
@@ -74,9 +80,11 @@ pub State is saved_state.Stored {
 
   fn rules(before: State, after: State, edit tx: saved_state.Tx) {
     // A new table won't compile until it's listed here, which is a reminder to give it a rule.
-    State { names: _, apartments: _, homes: _, claimed_homes: _, draws: _, seeds: _ } = after
+    State { names: _, apartments: _, homes: _, claimed_homes: _, draws: _, seeds: _, entries: _ } =
+      after
     rules.check_people(before, after, edit tx)
     rules.check_draws(before, after, edit tx)
+    rules.check_entries(before, after, edit tx)
   }
 }
 

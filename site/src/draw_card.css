@@ -16,3 +16,4 @@
 .heading a::after { content: ""; position: absolute; inset: 0 }
 
 .facts { display: grid; flex: 1; align-content: start; gap: 0.35rem; padding: 1rem 1.15rem }
+footer { padding: 0 1.15rem 1rem }

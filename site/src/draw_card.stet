@@ -1,6 +1,7 @@
 // One draw, as the first screen shows it.
 import locale
 import ../../src/draws { Summary }
+import ./entry_button { EntryButton }
 import ./holiday_look { Emblem, theme }
 import ./wording
 
@@ -14,9 +15,11 @@ pub view DrawCard(draw: Summary) {
       </div>
     </div>
     <div class="facts">
+      <p>{wording.turnout(draw)}</p>
       if draw.notice.planned_for is some(day) {
         <p class="muted">"The draw is planned for {locale.date(day, :month_and_day)}."</p>
       }
     </div>
+    if draw.own is some(own) { <footer><EntryButton draw={draw} own={own}/></footer> }
   </li>
 }

@@ -6,6 +6,7 @@ import widgets/dialog
 import ../../src/account { Me }
 import ../../src/draws { Details, Summary }
 import ../../src/schedule
+import ./entry_button { EntryButton }
 import ./schedule_forms { NoticeDialog }
 import ./wording
 
@@ -16,9 +17,11 @@ pub view OpenDraw(details: Details, me: Me) {
     <div class="stack">
       <div class="card stack">
         <h2>"Entries are open"</h2>
+        <p>{wording.turnout(@draw)}</p>
         if @draw.notice.planned_for is some(day) {
           <p>"The draw is planned for {locale.date(day, :month_and_day)}."</p>
         }
+        if @draw.own is some(own) { <EntryButton draw={@draw} own={own}/> }
         if me.is_manager { <ManagerButtons draw={@draw}/> }
       </div>
       <div class="card stack">
@@ -37,7 +40,9 @@ view ManagerButtons(draw: Summary) {
 
   <div class="row">
     <button class="ghost" on.click={@is_editing = true}>"Edit the notice"</button>
-    <button class="ghost" on.click={await remove(draw)}>"Remove this draw"</button>
+    if draw.entrant_count == 0 {
+      <button class="ghost" on.click={await remove(draw)}>"Remove this draw"</button>
+    }
   </div>
   if @is_editing {
     <NoticeDialog draw={draw} on.close={@is_editing = false}/>

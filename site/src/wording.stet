@@ -16,3 +16,11 @@ pub fn when(draw: Summary) -> Text {
 }
 
 pub fn apartments(count: Int) -> Text { count.with_noun("apartment", "apartments") }
+
+pub fn turnout(draw: Summary) -> Text {
+  match draw.entrant_count {
+    0 => "Nobody has entered yet."
+    1 => "1 apartment has entered."
+    else => "{draw.entrant_count} apartments have entered."
+  }
+}

@@ -1,0 +1,2 @@
+.entry { flex-wrap: nowrap; min-height: 2.5rem }
+.entry p { min-width: 0; font-weight: 550; overflow-wrap: anywhere }
