@@ -38,3 +38,4 @@ The brief leaves these open. Each has the answer that the app gives today.
 - A draw can be removed only while it's open and has no entries.
 - Entries, losses and dates belong to the apartment, and stay with it when its residents change.
 - Someone who moves in after their apartment was entered has to wait a week to withdraw it, so a manager can't slip into a rival's apartment to do that.
+- A draw with no entries can't be closed. An apartment's weight is worked out when the draw is closed, so it counts every draw that was made before then.

@@ -54,8 +54,8 @@ fn set_up_users(name: Str) -> Customer {
     people: [user],
     staff: [copy manager],
     staff_only: [
-      "/_calls/people/*", "/_calls/schedule/*", "/_calls/apartments/add", "/_calls/homes/assign",
-      "/_calls/homes/unassign",
+      "/_calls/people/*", "/_calls/schedule/*", "/_calls/results/close", "/_calls/apartments/add",
+      "/_calls/homes/assign", "/_calls/homes/unassign",
     ],
     refused: [
       (signed_out, "/_calls/account/me"),

@@ -4,10 +4,10 @@ import server/backend { Now, User }
 import ../share/holidays { Holiday }
 import ./access { Viewer }
 import ./account
-import ./state { Draw, Notice, State }
+import ./state { Draw, Drawing, Notice, State }
 
 // A draw lapses if its holiday goes by before the manager closes it.
-pub type Stage = open | lapsed
+pub type Stage = open | drawn | lapsed
 
 pub data Summary {
   key date: Date,
@@ -22,7 +22,7 @@ pub data Summary {
 // Where the viewer's own apartment stands in a draw.
 pub data OwnPart { apartment: Text, entered_by: Text? }
 
-pub data Details { summary: Summary, fingerprint: Text }
+pub data Details { summary: Summary, fingerprint: Text, drawing: Drawing? }
 
 // Every draw, in the order of their dates.
 export query list(user: User, db: State, now: Now) -> List<Summary> {
@@ -33,7 +33,11 @@ export query list(user: User, db: State, now: Now) -> List<Summary> {
 export query one(user: User, db: State, now: Now, date: Date) -> Details {
   viewer = access.viewer(db, user)
   draw = access.draw(db, viewer, date)
-  Details { summary: summarize(db, viewer, date, draw, now), fingerprint: draw.fingerprint }
+  Details {
+    summary: summarize(db, viewer, date, draw, now),
+    fingerprint: draw.fingerprint,
+    drawing: db.drawings.get(date),
+  }
 }
 
 fn summarize(db: State, viewer: Viewer, date: Date, draw: Draw, now: Moment) -> Summary {
@@ -42,7 +46,7 @@ fn summarize(db: State, viewer: Viewer, date: Date, draw: Draw, now: Moment) -> 
     date,
     holiday: draw.holiday,
     notice: draw.notice,
-    stage: if days_away < 0 { :lapsed } else { :open },
+    stage: if db.drawings.has(date) { :drawn } else if days_away < 0 { :lapsed } else { :open },
     days_away,
     entrant_count: db.entries.count_under(date),
     own: viewer.home.map(home => own_part(db, date, home.apartment)),

@@ -10,10 +10,15 @@ import server/compression
 import server/config
 import server/earlier_pages
 import server/http
+import server/private_rows
 import server/saved_state
 import ./people
+import ./results
 import ./routes
 import ./state { database }
+
+// Only closing a draw can look at its seed.
+claim never uses private_rows.read_as except [results.close]
 
 fn main() {
   system.private_file_modes()  // so that this machine's other users can't read what it saves

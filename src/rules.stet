@@ -1,8 +1,11 @@
 // The rules that every change has to pass, whichever mutation, job or sign-up made it. If one is
 // broken, nothing is saved. rules.tests breaks each on purpose.
+import time { Date }
 import server/saved_state { Tx }
+import ../share/lottery
+import ./history
 import ./roles
-import ./state { State }
+import ./state { Drawing, State }
 
 pub fn check_people(before: State, after: State, edit tx: Tx) {
   is_manager = roles.is_manager(tx.role)
@@ -47,4 +50,32 @@ pub fn check_entries(before: State, after: State, edit tx: Tx) {
   })
 
   tx.guard_rule("a draw that has entries isn't removed", none_dropped)
+}
+
+pub fn check_drawings(before: State, after: State, edit tx: Tx) {
+  are_final = after.drawings.all_old_rows(before.drawings, _ => false)
+  tx.guard_rule("nobody can rerun a draw or change its order", are_final)
+
+  are_closed = after.entries.all_changes(
+    before.entries,
+    (key, _, _) => not after.drawings.has(key.0),
+  ) and after.draws.all_changes(before.draws, (date, _, _) => not after.drawings.has(date))
+  tx.guard_rule("a draw and its entries don't change once it's made", are_closed)
+
+  none_made = after.drawings.all_changes(before.drawings, (_, _, _) => false)
+  tx.guard_rule("only a manager can close a draw", roles.is_manager(tx.role) or none_made)
+
+  are_fair = after.drawings.all_changes(before.drawings, (date, _, new_drawing) => {
+    drawing = new_drawing else return true
+    is_fair(before, date, drawing)
+  })
+
+  tx.guard_rule("an order comes from the entries, their weights and the sealed seed", are_fair)
+}
+
+fn is_fair(before: State, date: Date, drawing: Drawing) -> Bool {
+  draw = before.draws.get(date) else return false
+  lottery.fingerprint(drawing.seed) == draw.fingerprint
+    and drawing.entrants == history.entrants(before, history.past_draws(before), date, draw.holiday)
+    and drawing.steps == lottery.draw(drawing.entrants, drawing.seed)
 }

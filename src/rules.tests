@@ -2,6 +2,7 @@
 // would notice if a rule were weakened or removed.
 
 import ../share/holidays { Holiday, on }
+import ../share/lottery { Entrant }
 import ./roles { Role }
 import ./state { Apartment, Draw, Entry, Home, Notice }
 
@@ -35,7 +36,12 @@ test "only a manager can say who lives where" {
 }
 
 const christmas = on("2027-12-25")
-const draw = Draw { holiday: :christmas, notice: Notice {}, fingerprint: "sealed" }
+
+const draw = Draw {
+  holiday: :christmas,
+  notice: Notice {},
+  fingerprint: lottery.fingerprint("sealed"),
+}
 
 test "only a manager can open a draw, and only on its holiday" {
   expect broken_by("manager", State {}, db => db.draws.put(christmas, draw)) is none
@@ -82,4 +88,54 @@ test "only someone who lives in an apartment can enter or withdraw it" {
 test "a draw that has entries isn't removed" {
   expect broken_by("manager", with_entries(), db => db.draws.remove(christmas))
     == "a draw that has entries isn't removed"
+}
+
+// An honest draw between 101 and 102, unless the arguments say otherwise.
+fn drawing(
+  apartments: List<Text> = ["101", "102"],
+  losses: u32 = 0,
+  seed: Str = "sealed",
+) -> Drawing {
+  entrants = apartments.map(apartment => Entrant { apartment, losses, won_last_year: false })
+  Drawing { entrants, seed, steps: lottery.draw(entrants, seed), at: Moment.epoch() }
+}
+
+fn after_drawing() -> State {
+  var db = with_entries()
+  db.drawings.put(christmas, drawing())
+  db
+}
+
+test "only a manager can close a draw" {
+  expect broken_by("manager", with_entries(), db => db.drawings.put(christmas, drawing())) is none
+  expect broken_by("ana", with_entries(), db => db.drawings.put(christmas, drawing()))
+    == "only a manager can close a draw"
+}
+
+test "a rigged draw isn't saved" {
+  rigged = each(
+    drawing(apartments: ["101"]),
+    drawing(apartments: ["101", "102", "103"]),
+    drawing(losses: 1),
+    drawing(seed: "luckier"),
+    Drawing { ..drawing(), steps: drawing().steps.reversed() },
+  )
+
+  expect broken_by("manager", with_entries(), db => db.drawings.put(christmas, rigged))
+    == "an order comes from the entries, their weights and the sealed seed"
+}
+
+test "nobody can rerun a draw or change its order" {
+  rule = "nobody can rerun a draw or change its order"
+  rerun = drawing(seed: "luckier")
+  expect broken_by("manager", after_drawing(), db => db.drawings.remove(christmas)) == rule
+  expect broken_by("manager", after_drawing(), db => db.drawings.put(christmas, rerun)) == rule
+}
+
+test "a draw and its entries don't change once it's made" {
+  rule = "a draw and its entries don't change once it's made"
+  reworded = Draw { ..draw, notice: Notice { note: "Called off." } }
+  expect broken_by("manager", after_drawing(), db => db.draws.put(christmas, reworded)) == rule
+  expect broken_by("caio", after_drawing(), db => db.entries.put((christmas, "103"), entry)) == rule
+  expect broken_by("ana", after_drawing(), db => db.entries.remove((christmas, "101"))) == rule
 }

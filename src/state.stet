@@ -1,12 +1,14 @@
 // What the server saves. Rows are held in memory, and each change is synced to a log on disk before
 // the reply is sent. rules.stet says how they may change.
 import calls
+import json { Json }
 import time { Date }
 import server/members
 import server/private_rows { Private }
 import server/saved_state
 import server/store
 import ../share/holidays { Holiday }
+import ../share/lottery { Entrant, Step }
 import ./roles { Role }
 import ./rules
 
@@ -41,6 +43,11 @@ pub const seed_owner = "the draw"
 // Who entered an apartment, and when.
 pub data Entry { user_id: Text, at: Moment }
 
+// All that went into a draw, and all that came out. The steps are in the order of the places.
+pub data Drawing { entrants: List<Entrant>, seed: Text, steps: List<Step>, at: Moment }
+
+pub Drawing is Json  // Residents are meant to see all of it.
+
 pub type State {
   // By user id. Show these to others, and not email addresses.
   pub names: store.Table<Text, UserName> = store.Table(),
@@ -55,6 +62,7 @@ pub type State {
   // By the holiday's date, so the room can't be drawn twice for one day.
   pub draws: store.Table<Date, Draw> = store.Table(),
   pub seeds: store.Table<Date, Private<Text>> = store.Table(),
+  pub drawings: store.Table<Date, Drawing> = store.Table(),
 
   // By date and apartment, so an apartment has room for only one entry in each draw.
   pub entries: store.Table<(Date, Text), Entry> = store.Table(),
@@ -80,17 +88,31 @@ pub State is saved_state.Stored {
 
   fn rules(before: State, after: State, edit tx: saved_state.Tx) {
     // A new table won't compile until it's listed here, which is a reminder to give it a rule.
-    State { names: _, apartments: _, homes: _, claimed_homes: _, draws: _, seeds: _, entries: _ } =
-      after
+    State {
+      names: _,
+      apartments: _,
+      homes: _,
+      claimed_homes: _,
+      draws: _,
+      seeds: _,
+      drawings: _,
+      entries: _,
+    } = after
+
     rules.check_people(before, after, edit tx)
     rules.check_draws(before, after, edit tx)
     rules.check_entries(before, after, edit tx)
+    rules.check_drawings(before, after, edit tx)
   }
 }
 
 // Returns the draw if it's still taking entries, and otherwise fails with the reason.
 pub fn State.open_draw(self, date: Date, now: Moment) -> Draw {
   draw = @draws.get(date) else fail calls.not_found("There's no draw for that date.")
+  if @drawings.has(date) {
+    fail calls.invalid("This draw has already been made, and can't be changed.")
+  }
+
   if holidays.day_of(now) > date { fail calls.invalid("That holiday has gone by.") }
   draw
 }

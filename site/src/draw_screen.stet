@@ -28,6 +28,11 @@ view DrawScreen(date: Date) at "/draws/{date}" in Shell {
   }
   match @draw.stage {
     :open => <OpenDraw details={@details} me={@me}/>
+    :drawn => <ol>
+      for step in @details.drawing?.steps else [] key step.entrant.apartment {
+        <li>{step.entrant.apartment}</li>
+      }
+    </ol>
     :lapsed => <p class="alert">"The holiday went by without a draw, so nobody won or lost."</p>
   }
 }

@@ -2,9 +2,11 @@
 import icons { Icon }
 import locale
 import router
+import time
 import widgets/dialog
 import ../../src/account { Me }
 import ../../src/draws { Details, Summary }
+import ../../src/results
 import ../../src/schedule
 import ./entry_button { EntryButton }
 import ./schedule_forms { NoticeDialog }
@@ -39,6 +41,11 @@ view ManagerButtons(draw: Summary) {
   var is_editing = false
 
   <div class="row">
+    if draw.entrant_count > 0 {
+      <button on.click={await close(draw)}>
+        <Icon name={icons.dices}/>"Close entries and draw"
+      </button>
+    }
     <button class="ghost" on.click={@is_editing = true}>"Edit the notice"</button>
     if draw.entrant_count == 0 {
       <button class="ghost" on.click={await remove(draw)}>"Remove this draw"</button>
@@ -46,6 +53,18 @@ view ManagerButtons(draw: Summary) {
   </div>
   if @is_editing {
     <NoticeDialog draw={draw} on.close={@is_editing = false}/>
+  }
+}
+
+fn close(draw: Summary) {
+  var detail =
+    "{wording.turnout(draw)} The order is drawn at once, and nobody can rerun or change it."
+  if draw.notice.planned_for is some(day) and time.days_between(day, draw.date) < draw.days_away {
+    detail += " Residents aren't expecting it until {locale.date(day, :month_and_day)}."
+  }
+
+  if await dialog.confirm("Draw {wording.title(draw)} now?", detail, accept: "Draw now") {
+    await Server.results.close(draw.date)
   }
 }
 

@@ -1,0 +1,135 @@
+import tasks
+import test_tabs
+import server/scenarios { TestClient, checkpoint, power_loss, start }
+import ../share/holidays { Holiday }
+import ./account { signed_in }
+import ./draws
+import ./entries
+import ./homes { resident }
+import ./main { play }
+import ./schedule { go_to, opened }
+
+// Gives each apartment one resident, who signs in by its label, as in `signed_in("101")`.
+pub fn populate(apartments: [Str]) {
+  for apartment in apartments { _ = resident(apartment, apartment) }
+}
+
+pub fn enter_all(date: Date, apartments: [Str]) {
+  for apartment in apartments {
+    signed_in(apartment).send(Server.entries.enter(date, Text(apartment)))
+  }
+}
+
+// Opens a draw, enters these apartments and closes it. Returns its date, and the order.
+pub fn drawn(holiday: Holiday, apartments: [Str]) -> (Date, List<Text>) {
+  (date, manager) = (opened(holiday), signed_in("manager"))
+  enter_all(date, apartments)
+  manager.send(Server.results.close(date))
+  (date, drawing_of(manager, date).steps.map(step => step.entrant.apartment))
+}
+
+pub fn drawing_of(client: TestClient, date: Date) -> Drawing {
+  client.send(Server.draws.one(date)).drawing else panic("it hasn't been drawn")
+}
+
+test "losers get more chances, and last year's winner comes last" with scenarios {
+  play(() => {
+    populate(["101", "102", "103", "104"])
+    (_, first) = drawn(:easter, ["101", "102", "103"])
+    expect first.sorted() == ["101", "102", "103"]
+
+    go_to("2028-01-10")
+    (date, second) = drawn(:easter, ["101", "102", "103", "104"])
+    drawing = drawing_of(signed_in("104"), date)
+    expect second.last() == first[0]
+    for entrant in drawing.entrants {
+      expect entrant.chances() == if first[1..].has(entrant.apartment) { 2 } else { 1 }
+    }
+
+    expect drawing.steps[0].ticket_count == 5
+  })
+}
+
+test "a draw that has been made can't be run again, changed or removed" with scenarios {
+  play(() => {
+    populate(["101", "102", "103"])
+    ((date, _), manager) = (drawn(:easter, ["101", "102"]), signed_in("manager"))
+    before = drawing_of(manager, date)
+    power_loss()
+    start([])
+
+    refusal = "This draw has already been made, and can't be changed."
+    expect manager.send(Server.results.close(date)) fails e and e.message == refusal
+    expect manager.send(Server.schedule.remove(date)) fails e and e.message == refusal
+    expect enter_all(date, ["103"]) fails e and e.message == refusal
+    expect signed_in("101").send(Server.entries.withdraw(date, "101")) fails e
+      and e.message == refusal
+    expect opened(:easter) fails e and e.message.contains("already has a draw")
+    expect drawing_of(manager, date) == before
+  })
+}
+
+test "only a manager closes a draw, and not an empty one or one that's past" with scenarios {
+  play(() => {
+    (ana, date) = (resident("101", "101"), opened(:easter))
+    expect signed_in("manager").send(Server.results.close(date)) fails e
+      and e.message == "Nobody has entered, so there's nothing to draw."
+    enter_all(date, ["101"])
+    expect ana.send(Server.results.close(date)) fails e and e.kind is :forbidden
+    go_to("2027-03-29")
+    expect signed_in("manager").send(Server.results.close(date)) fails e
+      and e.message == "That holiday has gone by."
+  })
+}
+
+test "two closings race an entry: there's one draw, with every accepted entry" with scenarios {
+  play(() => {
+    populate(["101"])
+    (late, manager, date) = (resident("102", "102"), signed_in("manager"), opened(:easter))
+    enter_all(date, ["101"])
+    requests = [
+      manager.new_call(Server.results.close(date)),
+      late.new_call(Server.entries.enter(date, "102")),
+      manager.new_call(Server.results.close(date)),
+    ]
+
+    simulate(only: [], () => {
+      worked = tasks.map_index(3, i => requests[i].send().status() < 300)
+      expect worked[0] != worked[2]
+      expect drawing_of(manager, date).steps.size == if worked[1] { 2 } else { 1 }
+    })
+  })
+}
+
+test "whatever fails during a closing, the order is the one that was sealed" with scenarios {
+  play(() => {
+    populate(["101", "102"])
+    (manager, date) = (signed_in("manager"), opened(:easter))
+    enter_all(date, ["101", "102"])
+    sealed = manager.send(Server.draws.one(date)).fingerprint
+    closer = manager.with_header("idempotency-key", "closing")
+    simulate(() => { _ = closer.post_call(Server.results.close(date)) })
+    closer.send(Server.results.close(date))
+
+    drawing = drawing_of(manager, date)
+    expect lottery.fingerprint(drawing.seed) == sealed
+    expect drawing.steps == lottery.draw(drawing.entrants, drawing.seed)
+  })
+}
+
+test "nobody is sent the seed until the draw is made" with scenarios, test_tabs {
+  play(() => {
+    populate(["101"])
+    (since, manager, date) = (checkpoint(), signed_in("manager"), opened(:easter))
+    enter_all(date, ["101"])
+    office = manager.open_tab("/")
+    office.click("Easter 2027")
+    received_while_open = office.received_text()
+    office.click("Close entries and draw")
+    office.click("Draw now")
+
+    seed = drawing_of(manager, date).seed
+    expect office.received_text().contains(seed) and not received_while_open.contains(seed)
+    expect since.places_reached(seed).is_empty()
+  })
+}
