@@ -23,6 +23,7 @@
   text-decoration: none;
   white-space: nowrap;
 }
+.door.own { border-color: var(--primary); background: var(--selected); color: var(--primary-text) }
 
 .sign-in { width: 100%; max-width: 24rem; margin-inline: auto }
 .signed-out { visibility: hidden }

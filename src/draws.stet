@@ -2,8 +2,12 @@
 import time { Date }
 import server/backend { Now, User }
 import ../share/holidays { Holiday }
+import ../share/lottery { Entrant }
+import ../share/odds
 import ./access { Viewer }
 import ./account
+import ./history
+import ./standing { PastDraw }
 import ./state { Draw, Drawing, Notice, State }
 
 // A draw lapses if its holiday goes by before the manager closes it.
@@ -20,40 +24,71 @@ pub data Summary {
 }
 
 // Where the viewer's own apartment stands in a draw.
-pub data OwnPart { apartment: Text, entered_by: Text? }
+pub data OwnPart { apartment: Text, entered_by: Text?, prospects: Prospects? }
 
-pub data Details { summary: Summary, fingerprint: Text, drawing: Drawing? }
+// What an apartment has in an open draw, or would have if it entered now.
+pub data Prospects { entrant: Entrant, odds: F64 }
+
+pub data Details { summary: Summary, fingerprint: Text, entrants: List<Entrant>, drawing: Drawing? }
 
 // Every draw, in the order of their dates.
 export query list(user: User, db: State, now: Now) -> List<Summary> {
-  viewer = access.viewer(db, user)
-  access.draws(db, viewer).map(((date, draw)) => summarize(db, viewer, date, draw, now))
+  (viewer, past) = (access.viewer(db, user), history.past_draws(db))
+  access.draws(db, viewer).map(((date, draw)) => summarize(db, viewer, past, date, draw, now))
 }
 
 export query one(user: User, db: State, now: Now, date: Date) -> Details {
-  viewer = access.viewer(db, user)
+  (viewer, past) = (access.viewer(db, user), history.past_draws(db))
   draw = access.draw(db, viewer, date)
+  drawing = db.drawings.get(date)
   Details {
-    summary: summarize(db, viewer, date, draw, now),
+    summary: summarize(db, viewer, past, date, draw, now),
     fingerprint: draw.fingerprint,
-    drawing: db.drawings.get(date),
+    entrants: drawing?.entrants else history.entrants(db, past, date, draw.holiday),
+    drawing,
   }
 }
 
-fn summarize(db: State, viewer: Viewer, date: Date, draw: Draw, now: Moment) -> Summary {
+fn summarize(
+  db: State,
+  viewer: Viewer,
+  past: [PastDraw],
+  date: Date,
+  draw: Draw,
+  now: Moment,
+) -> Summary {
   days_away = time.days_between(holidays.day_of(now), date)
+  stage: Stage = if db.drawings.has(date) {
+    :drawn
+  } else if days_away < 0 {
+    :lapsed
+  } else {
+    :open
+  }
+
+  own = (viewer.home?.apartment).map(apartment => OwnPart {
+    apartment,
+    entered_by: db.entries.get((date, apartment)).map(entry => account.name_of(db, entry.user_id)),
+    prospects: if stage is :open {
+      prospects(db, past, date, draw.holiday, apartment)
+    } else {
+      none
+    },
+  })
+
   Summary {
     date,
     holiday: draw.holiday,
     notice: draw.notice,
-    stage: if db.drawings.has(date) { :drawn } else if days_away < 0 { :lapsed } else { :open },
+    stage,
     days_away,
     entrant_count: db.entries.count_under(date),
-    own: viewer.home.map(home => own_part(db, date, home.apartment)),
+    own,
   }
 }
 
-fn own_part(db: State, date: Date, apartment: Str) -> OwnPart {
-  entry = db.entries.get((date, apartment))
-  OwnPart { apartment, entered_by: entry.map(it => account.name_of(db, it.user_id)) }
+fn prospects(db: State, past: [PastDraw], date: Date, holiday: Holiday, own: Str) -> Prospects {
+  entrant = standing.entrant(past, own, holiday, date.year)
+  rivals = history.entrants(db, past, date, holiday).filter(it => it.apartment != own)
+  Prospects { entrant, odds: odds.of_winning(rivals + [entrant], own) }
 }

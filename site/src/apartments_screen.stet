@@ -5,6 +5,7 @@ import extra/data_table { DataTable }
 import ../../src/account
 import ../../src/apartments
 import ./add_apartments { AddApartments }
+import ./door { Door }
 import ./layout { Shell }
 
 const columns = [
@@ -31,7 +32,7 @@ view ApartmentsScreen() at "/apartments" in Shell {
   <DataTable table={@table} label="Apartments" empty="No apartments yet">
     view cell(apartment, field) {
       match field {
-        "label" => <span class="door">{apartment.label}</span>
+        "label" => <Door label={apartment.label} own={@me.apartment}/>
         else => "{locale.list(apartment.residents)}"
       }
     }

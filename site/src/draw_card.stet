@@ -1,7 +1,7 @@
 // One draw, as the first screen shows it.
 import locale
 import ../../src/draws { Summary }
-import ./entry_button { EntryButton }
+import ./entry_button { EntryButton, OwnOdds }
 import ./holiday_look { Emblem, theme }
 import ./wording
 
@@ -16,6 +16,7 @@ pub view DrawCard(draw: Summary) {
     </div>
     <div class="facts">
       <p>{wording.turnout(draw)}</p>
+      if draw.own is some(own) { <OwnOdds own={own}/> }
       if draw.notice.planned_for is some(day) {
         <p class="muted">"The draw is planned for {locale.date(day, :month_and_day)}."</p>
       }

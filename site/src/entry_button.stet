@@ -1,8 +1,27 @@
-// The button that enters someone's apartment in a draw, or withdraws it.
+// Where someone's apartment stands in an open draw, and the button that enters or withdraws it.
 import icons { Icon }
 import ../../src/draws { OwnPart, Summary }
 import ../../src/entries
+import ./tickets { Stubs }
 import ./wording
+
+pub view OwnOdds(own: OwnPart) {
+  if own.prospects is some(prospects) {
+    chances = prospects.entrant.chances()
+    odds = wording.percent(prospects.odds)
+    <p class="own-odds">
+      if prospects.entrant.won_last_year {
+        "{own.apartment} won last year, so it comes after every other entrant."
+      } else if own.entered_by is none {
+        <Stubs chances={chances}/>
+        " You'd have {wording.chances(chances)}: odds of {odds} for now."
+      } else {
+        <Stubs chances={chances}/>
+        " You have {wording.chances(chances)}: odds of {odds} for now."
+      }
+    </p>
+  }
+}
 
 // The two buttons aren't in the same place, so that a double click can't undo itself.
 pub view EntryButton(draw: Summary, own: OwnPart) {

@@ -8,8 +8,10 @@ import ../../src/account { Me }
 import ../../src/draws { Details, Summary }
 import ../../src/results
 import ../../src/schedule
-import ./entry_button { EntryButton }
+import ./entry_button { EntryButton, OwnOdds }
 import ./schedule_forms { NoticeDialog }
+import ./tickets { Bowl }
+import ./weights_table { WeightsTable }
 import ./wording
 
 pub view OpenDraw(details: Details, me: Me) {
@@ -23,7 +25,10 @@ pub view OpenDraw(details: Details, me: Me) {
         if @draw.notice.planned_for is some(day) {
           <p>"The draw is planned for {locale.date(day, :month_and_day)}."</p>
         }
-        if @draw.own is some(own) { <EntryButton draw={@draw} own={own}/> }
+        if @draw.own is some(own) {
+          <OwnOdds own={own}/>
+          <EntryButton draw={@draw} own={own}/>
+        }
         if me.is_manager { <ManagerButtons draw={@draw}/> }
       </div>
       <div class="card stack">
@@ -33,6 +38,18 @@ pub view OpenDraw(details: Details, me: Me) {
         </p>
         <code class="digest">{details.fingerprint}</code>
       </div>
+    </div>
+    <div class="wide stack">
+      <h2>"In the bowl so far"</h2>
+      if details.entrants.is_empty() {
+        <p class="empty">"Each apartment's tickets will show here as it enters."</p>
+      } else {
+        <Bowl remaining={details.entrants} own={me.apartment}/>
+        <WeightsTable entrants={details.entrants} own={me.apartment}/>
+        <p class="muted">
+          "Weights are fixed when entries close. Until then, other draws can change them."
+        </p>
+      }
     </div>
   </div>
 }

@@ -9,6 +9,7 @@ import widgets/menus
 import ../../src/homes
 import ../../src/people { Person }
 import ../../src/roles { Role }
+import ./door { Door }
 import ./layout { Shell }
 import ./people_forms { AssignDialog, InviteDialog, placement_of }
 
@@ -51,7 +52,7 @@ view PeopleScreen() at "/people" in Shell {
   <DataTable table={@table} label="People">
     view cell(person, field) {
       match field {
-        "apartment" => if person.apartment is some(label) { <span class="door">{label}</span> }
+        "apartment" => if person.apartment is some(label) { <Door label={label}/> }
         "role" => <Badges person={person}/>
         "actions" => <Actions person={person} on.assign={@assigning = person.id}/>
         else => "{@table.cell_text(person, field)}"

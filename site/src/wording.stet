@@ -24,3 +24,7 @@ pub fn turnout(draw: Summary) -> Text {
     else => "{draw.entrant_count} apartments have entered."
   }
 }
+
+pub fn chances(count: Int) -> Text { count.with_noun("chance", "chances") }
+
+pub fn percent(odds: F64) -> Text { locale.percent(odds, max_decimals: 1) }
