@@ -8,7 +8,9 @@ import ./access { Viewer }
 import ./account
 import ./history
 import ./standing { PastDraw }
-import ./state { Draw, Drawing, Notice, State }
+import ./state { Draw, Notice, State }
+
+pub type Drawing = state.Drawing
 
 // A draw lapses if its holiday goes by before the manager closes it.
 pub type Stage = open | drawn | lapsed
@@ -20,11 +22,12 @@ pub data Summary {
   stage: Stage,
   days_away: Int,
   entrant_count: Int,
+  holder: Text?,  // The apartment that has the date.
   own: OwnPart?,  // A manager who has no apartment has none.
 }
 
 // Where the viewer's own apartment stands in a draw.
-pub data OwnPart { apartment: Text, entered_by: Text?, prospects: Prospects? }
+pub data OwnPart { apartment: Text, entered_by: Text?, prospects: Prospects?, place: Int? }
 
 // What an apartment has in an open draw, or would have if it entered now.
 pub data Prospects { entrant: Entrant, odds: F64 }
@@ -58,13 +61,8 @@ fn summarize(
   now: Moment,
 ) -> Summary {
   days_away = time.days_between(holidays.day_of(now), date)
-  stage: Stage = if db.drawings.has(date) {
-    :drawn
-  } else if days_away < 0 {
-    :lapsed
-  } else {
-    :open
-  }
+  made = past.first_where(it => it.date == date)
+  stage: Stage = if made is not none { :drawn } else if days_away < 0 { :lapsed } else { :open }
 
   own = (viewer.home?.apartment).map(apartment => OwnPart {
     apartment,
@@ -74,6 +72,7 @@ fn summarize(
     } else {
       none
     },
+    place: made?.order.find(apartment).map(position => position + 1),
   })
 
   Summary {
@@ -83,6 +82,7 @@ fn summarize(
     stage,
     days_away,
     entrant_count: db.entries.count_under(date),
+    holder: made?.holder(),
     own,
   }
 }

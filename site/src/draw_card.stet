@@ -14,13 +14,24 @@ pub view DrawCard(draw: Summary) {
         <p>{wording.when(draw)}</p>
       </div>
     </div>
-    <div class="facts">
-      <p>{wording.turnout(draw)}</p>
-      if draw.own is some(own) { <OwnOdds own={own}/> }
-      if draw.notice.planned_for is some(day) {
-        <p class="muted">"The draw is planned for {locale.date(day, :month_and_day)}."</p>
-      }
-    </div>
-    if draw.own is some(own) { <footer><EntryButton draw={draw} own={own}/></footer> }
+    if draw.stage is :open { <Entering draw={draw}/> } else { <Decided draw={draw}/> }
   </li>
+}
+
+view Entering(draw: Summary) {
+  <div class="facts">
+    <p>{wording.turnout(draw)}</p>
+    if draw.own is some(own) { <OwnOdds own={own}/> }
+    if draw.notice.planned_for is some(day) {
+      <p class="muted">"The draw is planned for {locale.date(day, :month_and_day)}."</p>
+    }
+  </div>
+  if draw.own is some(own) { <footer><EntryButton draw={draw} own={own}/></footer> }
+}
+
+view Decided(draw: Summary) {
+  <div class="facts">
+    <p><b>"{wording.verdict(draw)}."</b></p>
+    if draw.own is some(own) { <p class="muted">{wording.own_place(draw, own)}</p> }
+  </div>
 }

@@ -4,6 +4,7 @@ import ../../src/account
 import ../../src/draws
 import ./holiday_look { Bunting, Emblem, theme }
 import ./layout { Shell }
+import ./made_draw { MadeDraw }
 import ./open_draw { OpenDraw }
 import ./wording
 
@@ -28,11 +29,9 @@ view DrawScreen(date: Date) at "/draws/{date}" in Shell {
   }
   match @draw.stage {
     :open => <OpenDraw details={@details} me={@me}/>
-    :drawn => <ol>
-      for step in @details.drawing?.steps else [] key step.entrant.apartment {
-        <li>{step.entrant.apartment}</li>
-      }
-    </ol>
+    :drawn => if @details.drawing is some(drawing) {
+      <MadeDraw details={@details} drawing={drawing} own={@me.apartment}/>
+    }
     :lapsed => <p class="alert">"The holiday went by without a draw, so nobody won or lost."</p>
   }
 }

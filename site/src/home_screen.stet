@@ -11,6 +11,7 @@ view HomeScreen() at "/" in Shell {
   live me = await Server.account.me()
   live all_draws = await Server.draws.list()
   live open = @all_draws.filter(draw => draw.stage is :open)
+  live decided = @all_draws.filter(draw => draw.stage is :drawn and draw.days_away >= 0)
   var is_opening = false
 
   <div class="banner">
@@ -36,6 +37,12 @@ view HomeScreen() at "/" in Shell {
   } else {
     <ul class="cards open">
       for draw in @open { <DrawCard draw={draw}/> }
+    </ul>
+  }
+  if not @decided.is_empty() {
+    <h2>"Drawn, and coming up"</h2>
+    <ul class="cards decided">
+      for draw in @decided { <DrawCard draw={draw}/> }
     </ul>
   }
   if @is_opening { <OpenDialog on.close={@is_opening = false}/> }

@@ -1,6 +1,6 @@
 // Phrases that several screens use.
 import locale
-import ../../src/draws { Summary }
+import ../../src/draws { OwnPart, Summary }
 
 pub fn title(draw: Summary) -> Text { "{draw.holiday.title} {draw.date.year}" }
 
@@ -28,3 +28,30 @@ pub fn turnout(draw: Summary) -> Text {
 pub fn chances(count: Int) -> Text { count.with_noun("chance", "chances") }
 
 pub fn percent(odds: F64) -> Text { locale.percent(odds, max_decimals: 1) }
+
+pub fn ordinal(number: Int) -> Text {
+  suffix = match (number % 100, number % 10) {
+    (11..=13, _) => "th"
+    (_, 1) => "st"
+    (_, 2) => "nd"
+    (_, 3) => "rd"
+    else => "th"
+  }
+
+  "{number}{suffix}"
+}
+
+expect [1, 2, 3, 4, 11, 13, 22, 112].map(ordinal).join(" ")
+  == "1st 2nd 3rd 4th 11th 13th 22nd 112th"
+
+// Who has the date of a draw that has been made.
+pub fn verdict(draw: Summary) -> Text {
+  apartment = draw.holder else return "Every entrant gave up the date"
+  "Apartment {apartment} {if draw.days_away < 0 { "had" } else { "has" }} the party room"
+}
+
+pub fn own_place(draw: Summary, own: OwnPart) -> Text {
+  place = own.place else return "Your apartment didn't enter."
+  if draw.holder == own.apartment { return "That's you. Boa festa!" }
+  "You came {ordinal(place)} of {draw.entrant_count}, which earns you another chance."
+}

@@ -1,0 +1,81 @@
+// A draw that has been made: who has the date, the whole order, and how it came about.
+import icons { Icon }
+import locale
+import ../../share/lottery { Step }
+import ../../src/draws { Details, Drawing, Summary }
+import ./door { Door }
+import ./replay { Replay }
+import ./weights_table { WeightsTable }
+import ./wording
+
+pub view MadeDraw(details: Details, drawing: Drawing, own: Text?) {
+  <Holder draw={details.summary} drawn_at={drawing.at}/>
+  <div class="columns">
+    <div class="stack">
+      <h2>"The order"</h2>
+      <ol class="list order">
+        for position, step in drawing.steps key step.entrant.apartment {
+          <Place position={position} step={step} own={own}/>
+        }
+      </ol>
+    </div>
+    <div class="wide stack">
+      <h2>"How it was drawn"</h2>
+      <Replay drawing={drawing} own={own}/>
+      <h2>"The weights"</h2>
+      <WeightsTable entrants={drawing.entrants} own={own}/>
+      <Audit drawing={drawing} fingerprint={details.fingerprint}/>
+    </div>
+  </div>
+}
+
+view Holder(draw: Summary, drawn_at: Moment) {
+  <div class="card holder">
+    if draw.holder is some(apartment) { <span class="plate">{apartment}</span> }
+    <div>
+      <h2>{wording.verdict(draw)}</h2>
+      if draw.own is some(own) { <p>{wording.own_place(draw, own)}</p> }
+      <p class="muted">"Drawn on {locale.date_time(drawn_at)}."</p>
+    </div>
+  </div>
+}
+
+view Place(position: Int, step: Step, own: Text?) {
+  <li>
+    <span class="rank">{wording.ordinal(position + 1)}</span>
+    <Door label={step.entrant.apartment} own={own}/>
+    <div class="muted">
+      if step.entrant.won_last_year {
+        "Won last year"
+      } else {
+        "Ticket {step.ticket} of {step.ticket_count}"
+      }
+    </div>
+  </li>
+}
+
+// The page draws the order again by itself, and compares that with the server's.
+view Audit(drawing: Drawing, fingerprint: Text) {
+  live is_sound = lottery.fingerprint(drawing.seed) == fingerprint
+    and lottery.draw(drawing.entrants, drawing.seed) == drawing.steps
+
+  <div class="card stack">
+    if @is_sound {
+      <h2 class="success"><Icon name={icons.shield_check}/> " Checked on your device"</h2>
+      <p class="muted">
+        "This seed has the fingerprint below, and these weights and this seed give this order."
+      </p>
+    } else {
+      <h2 class="danger"><Icon name={icons.shield_alert}/> " This draw doesn't check out"</h2>
+      <p>
+        "The seed doesn't match its fingerprint, or doesn't give this order. Tell your neighbors."
+      </p>
+    }
+    <dl>
+      <dt>"Fingerprint, shown since the draw opened"</dt>
+      <dd><code class="digest">{fingerprint}</code></dd>
+      <dt>"Seed, secret until it closed"</dt>
+      <dd><code class="digest">{drawing.seed}</code></dd>
+    </dl>
+  </div>
+}

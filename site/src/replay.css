@@ -1,0 +1,1 @@
+details p { overflow-wrap: anywhere }
