@@ -37,5 +37,8 @@ The brief leaves these open. Each has the answer that the app gives today.
 - A draw that isn't closed by the end of its holiday lapses, and nobody wins or loses it.
 - A draw can be removed only while it's open and has no entries.
 - Entries, losses and dates belong to the apartment, and stay with it when its residents change.
-- Someone who moves in after their apartment was entered has to wait a week to withdraw it, so a manager can't slip into a rival's apartment to do that.
+- Someone who moves in after their apartment was entered, or its draw was made, has to wait a week to withdraw it or give up its date, so a manager can't slip into a rival's apartment to do that.
 - A draw with no entries can't be closed. An apartment's weight is worked out when the draw is closed, so it counts every draw that was made before then.
+- A date can be given up until the end of the holiday's eve, so nobody can hold their party and then disown the win. An apartment that only got it on the eve or later has until the holiday's end.
+- If every entrant gives up a date, nobody has it, and it isn't drawn again.
+- An apartment that's waiting in line has its loss at once. The loss goes if the date reaches it, unless it gives the date up.

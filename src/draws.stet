@@ -6,6 +6,7 @@ import ../share/lottery { Entrant }
 import ../share/odds
 import ./access { Viewer }
 import ./account
+import ./give_ups
 import ./history
 import ./standing { PastDraw }
 import ./state { Draw, Notice, State }
@@ -23,11 +24,18 @@ pub data Summary {
   days_away: Int,
   entrant_count: Int,
   holder: Text?,  // The apartment that has the date.
+  passes: Int,    // How many have given it up.
   own: OwnPart?,  // A manager who has no apartment has none.
 }
 
 // Where the viewer's own apartment stands in a draw.
-pub data OwnPart { apartment: Text, entered_by: Text?, prospects: Prospects?, place: Int? }
+pub data OwnPart {
+  apartment: Text,
+  entered_by: Text?,
+  prospects: Prospects?,
+  place: Int?,
+  give_up_by: Date?,
+}
 
 // What an apartment has in an open draw, or would have if it entered now.
 pub data Prospects { entrant: Entrant, odds: F64 }
@@ -60,19 +68,18 @@ fn summarize(
   draw: Draw,
   now: Moment,
 ) -> Summary {
-  days_away = time.days_between(holidays.day_of(now), date)
+  today = holidays.day_of(now)
   made = past.first_where(it => it.date == date)
-  stage: Stage = if made is not none { :drawn } else if days_away < 0 { :lapsed } else { :open }
-
-  own = (viewer.home?.apartment).map(apartment => OwnPart {
-    apartment,
-    entered_by: db.entries.get((date, apartment)).map(entry => account.name_of(db, entry.user_id)),
-    prospects: if stage is :open {
-      prospects(db, past, date, draw.holiday, apartment)
-    } else {
-      none
-    },
-    place: made?.order.find(apartment).map(position => position + 1),
+  stage: Stage = if made is not none { :drawn } else if today > date { :lapsed } else { :open }
+  own = viewer.home.map(home => {
+    (label, entry) = (home.apartment, db.entries.get((date, home.apartment)))
+    OwnPart {
+      apartment: label,
+      entered_by: entry.map(it => account.name_of(db, it.user_id)),
+      prospects: if stage is :open { prospects(db, past, date, draw.holiday, label) } else { none },
+      place: made?.order.find(label).map(position => position + 1),
+      give_up_by: if made?.holder() == label { coming_deadline(db, date, today) } else { none },
+    }
   })
 
   Summary {
@@ -80,9 +87,10 @@ fn summarize(
     holiday: draw.holiday,
     notice: draw.notice,
     stage,
-    days_away,
+    days_away: time.days_between(today, date),
     entrant_count: db.entries.count_under(date),
     holder: made?.holder(),
+    passes: made?.passes else 0,
     own,
   }
 }
@@ -91,4 +99,10 @@ fn prospects(db: State, past: [PastDraw], date: Date, holiday: Holiday, own: Str
   entrant = standing.entrant(past, own, holiday, date.year)
   rivals = history.entrants(db, past, date, holiday).filter(it => it.apartment != own)
   Prospects { entrant, odds: odds.of_winning(rivals + [entrant], own) }
+}
+
+// The last day to give up the date, unless that has gone by.
+fn coming_deadline(db: State, date: Date, today: Date) -> Date? {
+  deadline = give_ups.deadline(db, date, try db.drawings.get(date)?.at)
+  if today <= deadline { deadline } else { none }
 }

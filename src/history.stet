@@ -17,7 +17,7 @@ pub fn past_draw(db: State, date: Date, drawing: Drawing) -> PastDraw {
     date,
     holiday: draw.holiday,
     order: drawing.steps.map(step => step.entrant.apartment),
-    passes: 0,
+    passes: db.give_ups.count_under(date),
   }
 }
 

@@ -6,6 +6,7 @@ import ./account_mail
 import ./apartments
 import ./draws
 import ./entries
+import ./give_ups
 import ./homes
 import ./people
 import ./reset
@@ -26,6 +27,7 @@ pub fn add(edit router: backend.Router) {
   apartments.add_routes(edit router)
   draws.add_routes(edit router)
   entries.add_routes(edit router)
+  give_ups.add_routes(edit router)
   homes.add_routes(edit router)
   people.add_routes(edit router)
   reset.add_routes(edit router)

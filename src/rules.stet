@@ -79,3 +79,17 @@ fn is_fair(before: State, date: Date, drawing: Drawing) -> Bool {
     and drawing.entrants == history.entrants(before, history.past_draws(before), date, draw.holiday)
     and drawing.steps == lottery.draw(drawing.entrants, drawing.seed)
 }
+
+pub fn check_give_ups(before: State, after: State, edit tx: Tx) {
+  are_final = after.give_ups.all_old_rows(before.give_ups, _ => false)
+  tx.guard_rule("a date that's given up never comes back", are_final)
+
+  own_apartment = before.homes.get(tx.user_id)?.apartment
+  by_holder = after.give_ups.all_changes(before.give_ups, (key, _, _) => {
+    (date, position) = key
+    step = before.drawings.get(date)?.steps.get(position) else return false
+    position == before.give_ups.count_under(date) and own_apartment == step.entrant.apartment
+  })
+
+  tx.guard_rule("only someone in the apartment that has a date can give it up", by_holder)
+}

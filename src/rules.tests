@@ -4,7 +4,7 @@
 import ../share/holidays { Holiday, on }
 import ../share/lottery { Entrant }
 import ./roles { Role }
-import ./state { Apartment, Draw, Entry, Home, Notice }
+import ./state { Apartment, Draw, Entry, GiveUp, Home, Notice }
 
 // Returns the rule that this edit would break. The user "manager" is one.
 fn broken_by(user_id: Str, before: State, make_edit: fn(edit State)) -> Text? {
@@ -138,4 +138,21 @@ test "a draw and its entries don't change once it's made" {
   expect broken_by("manager", after_drawing(), db => db.draws.put(christmas, reworded)) == rule
   expect broken_by("caio", after_drawing(), db => db.entries.put((christmas, "103"), entry)) == rule
   expect broken_by("ana", after_drawing(), db => db.entries.remove((christmas, "101"))) == rule
+}
+
+test "a date is given up by its holder, in order, and for good" {
+  is_101_first = drawing().steps[0].entrant.apartment == "101"
+  (first, second) = if is_101_first { ("ana", "bia") } else { ("bia", "ana") }
+  give_up = GiveUp { user_id: first, at: Moment.epoch() }
+  var db = after_drawing()
+  expect broken_by(first, db, it => it.give_ups.put((christmas, 0), give_up)) is none
+
+  rule = "only someone in the apartment that has a date can give it up"
+  expect broken_by("manager", db, it => it.give_ups.put((christmas, 0), give_up)) == rule
+  expect broken_by(second, db, it => it.give_ups.put((christmas, each(0, 1)), give_up)) == rule
+
+  db.give_ups.put((christmas, 0), give_up)
+  expect broken_by(second, db, it => it.give_ups.put((christmas, 1), give_up)) is none
+  expect broken_by(first, db, it => it.give_ups.remove((christmas, 0)))
+    == "a date that's given up never comes back"
 }

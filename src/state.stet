@@ -48,6 +48,8 @@ pub data Drawing { entrants: List<Entrant>, seed: Text, steps: List<Step>, at: M
 
 pub Drawing is Json  // Residents are meant to see all of it.
 
+pub data GiveUp { user_id: Text, at: Moment }
+
 pub type State {
   // By user id. Show these to others, and not email addresses.
   pub names: store.Table<Text, UserName> = store.Table(),
@@ -66,6 +68,9 @@ pub type State {
 
   // By date and apartment, so an apartment has room for only one entry in each draw.
   pub entries: store.Table<(Date, Text), Entry> = store.Table(),
+
+  // By date and position in the order, from 0. Their count is the position that has the date now.
+  pub give_ups: store.Table<(Date, Int), GiveUp> = store.Table(),
 }
 
 pub State is store.Tables
@@ -97,12 +102,14 @@ pub State is saved_state.Stored {
       seeds: _,
       drawings: _,
       entries: _,
+      give_ups: _,
     } = after
 
     rules.check_people(before, after, edit tx)
     rules.check_draws(before, after, edit tx)
     rules.check_entries(before, after, edit tx)
     rules.check_drawings(before, after, edit tx)
+    rules.check_give_ups(before, after, edit tx)
   }
 }
 

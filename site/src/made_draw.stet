@@ -4,18 +4,19 @@ import locale
 import ../../share/lottery { Step }
 import ../../src/draws { Details, Drawing, Summary }
 import ./door { Door }
+import ./give_up_button { GiveUpButton }
 import ./replay { Replay }
 import ./weights_table { WeightsTable }
 import ./wording
 
 pub view MadeDraw(details: Details, drawing: Drawing, own: Text?) {
-  <Holder draw={details.summary} drawn_at={drawing.at}/>
+  <Holder draw={details.summary} drawing={drawing}/>
   <div class="columns">
     <div class="stack">
       <h2>"The order"</h2>
       <ol class="list order">
         for position, step in drawing.steps key step.entrant.apartment {
-          <Place position={position} step={step} own={own}/>
+          <Place position={position} passes={details.summary.passes} step={step} own={own}/>
         }
       </ol>
     </div>
@@ -29,18 +30,22 @@ pub view MadeDraw(details: Details, drawing: Drawing, own: Text?) {
   </div>
 }
 
-view Holder(draw: Summary, drawn_at: Moment) {
+view Holder(draw: Summary, drawing: Drawing) {
   <div class="card holder">
     if draw.holder is some(apartment) { <span class="plate">{apartment}</span> }
     <div>
       <h2>{wording.verdict(draw)}</h2>
       if draw.own is some(own) { <p>{wording.own_place(draw, own)}</p> }
-      <p class="muted">"Drawn on {locale.date_time(drawn_at)}."</p>
+      <p class="muted">"Drawn on {locale.date_time(drawing.at)}."</p>
     </div>
+    if draw.own is some(own) and own.give_up_by is some(deadline) {
+      next = drawing.steps.get(draw.passes + 1)?.entrant.apartment
+      <GiveUpButton draw={draw} apartment={own.apartment} deadline={deadline} next={next}/>
+    }
   </div>
 }
 
-view Place(position: Int, step: Step, own: Text?) {
+view Place(position: Int, passes: Int, step: Step, own: Text?) {
   <li>
     <span class="rank">{wording.ordinal(position + 1)}</span>
     <Door label={step.entrant.apartment} own={own}/>
@@ -51,6 +56,11 @@ view Place(position: Int, step: Step, own: Text?) {
         "Ticket {step.ticket} of {step.ticket_count}"
       }
     </div>
+    if position < passes {
+      <span class="badge">"Gave it up"</span>
+    } else if position == passes {
+      <span class="badge success">"Has the date"</span>
+    }
   </li>
 }
 

@@ -1,0 +1,1 @@
+.give-up { --gap: 0.35rem; text-align: center }

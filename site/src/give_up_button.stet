@@ -1,0 +1,23 @@
+// The button with which the apartment that has a date passes it on.
+import locale
+import time { Date }
+import widgets/dialog
+import ../../src/draws { Summary }
+import ../../src/give_ups
+import ./wording
+
+pub view GiveUpButton(draw: Summary, apartment: Text, deadline: Date, next: Text?) {
+  fn give_up() {
+    heir = if next is some(label) { "It passes to {label}" } else { "Nobody else is in line" }
+    question = "Give up {wording.title(draw)}?"
+    detail = "{heir}, and you can't get it back."
+    if await dialog.confirm(question, detail, accept: "Give it up", is_destructive: true) {
+      await Server.give_ups.give_up(draw.date, apartment)
+    }
+  }
+
+  <div class="stack give-up">
+    <button on.click={await give_up()}>"Give up the date"</button>
+    <small class="muted">"You can until the end of {locale.date(deadline, :month_and_day)}."</small>
+  </div>
+}

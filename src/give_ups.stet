@@ -1,0 +1,36 @@
+// Giving up a date, which passes it to the next apartment in the order.
+import calls
+import time { Date }
+import server/backend { Tx, User }
+import ../share/holidays
+import ./access
+import ./state { GiveUp, State }
+
+export mutation give_up(_user: User, edit db: State, edit tx: Tx, date: Date, apartment: Text) {
+  home = access.own_home(db, tx, apartment)
+  drawing = db.drawings.get(date) else fail calls.invalid("That date hasn't been drawn.")
+  position = db.give_ups.count_under(date)
+  if drawing.steps.get(position)?.entrant.apartment != apartment {
+    fail calls.invalid("{apartment} doesn't have this date, so it can't give it up.")
+  }
+
+  if holidays.day_of(tx.now) > deadline(db, date, drawing.at) {
+    fail calls.invalid("It's too late to give up this date.")
+  }
+
+  access.check_may_undo(home, drawing.at, tx.now)
+  db.give_ups.insert((date, position), GiveUp { user_id: tx.user_id, at: tx.now })
+}
+
+// The last day on which the apartment that has the date can give it up.
+pub fn deadline(db: State, date: Date, drawn_at: Moment) -> Date {
+  latest = db.give_ups.get((date, db.give_ups.count_under(date) - 1))
+  last_day(date, holidays.day_of(latest?.at else drawn_at))
+}
+
+// That's the holiday's eve, or an apartment could hold its party and then disown the win. One that
+// only got the date on the eve or later has another day, so that it isn't stuck with a win.
+fn last_day(date: Date, received_on: Date) -> Date {
+  eve = date.plus_days(-1) else panic("no holiday is on the calendar's first day")
+  if received_on < eve { eve } else { date }
+}
