@@ -4,7 +4,8 @@
 @palette { color: #b3235c; gray: warm }
 
 :root {
-  --radius: 0.75rem;
+  --radius: 0.625rem;
+  --font-size: 0.95rem;
   --font-heading: "Iowan Old Style", "Palatino Linotype", Palatino, Georgia, serif;
 }
 
@@ -76,4 +77,11 @@ fieldset[name=code] { display: contents }
 .banner .medallion { width: clamp(3rem, 8vw, 4.25rem); height: auto; aspect-ratio: 1; background: var(--card) }
 
 /* A seed or a fingerprint. */
-.digest { font-size: 0.8rem; overflow-wrap: anywhere }
+.digest { display: block; width: fit-content; padding: 0.35rem 0.55rem; font-size: 0.8rem; overflow-wrap: anywhere }
+
+/* A narrow column beside a wide one, or above it on a phone. */
+.beside { display: grid; grid-template-columns: minmax(0, 1fr); align-items: start; gap: 2rem 2.5rem; margin-block-start: 1.75rem }
+@media (min-width: 56rem) {
+  .beside { grid-template-columns: 23rem minmax(0, 1fr) }
+}
+.beside .stack:not(.card) > h2:not(:first-child) { margin-block-start: 1rem }

@@ -10,10 +10,11 @@
   color: var(--ink);
 }
 .heading :global(.medallion) { background: var(--card) }
-.heading h3 { font-size: 1.2rem }
+.draw-card :global(p) { margin: 0 }
+.heading h3 { margin: 0; font-size: 1.2rem }
 .heading a { color: inherit; text-decoration: none }
 .heading a:hover { text-decoration: underline }
 .heading a::after { content: ""; position: absolute; inset: 0 }
 
-.facts { display: grid; flex: 1; align-content: start; gap: 0.35rem; padding: 1rem 1.15rem }
-footer { padding: 0 1.15rem 1rem }
+.facts { display: grid; flex: 1; align-content: start; gap: 0.5rem; padding: 1rem 1.15rem }
+.action { padding: 0 1.15rem 1rem }

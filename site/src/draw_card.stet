@@ -26,7 +26,9 @@ view Entering(draw: Summary) {
       <p class="muted">"The draw is planned for {locale.date(day, :month_and_day)}."</p>
     }
   </div>
-  if draw.own is some(own) { <footer><EntryButton draw={draw} own={own}/></footer> }
+  if draw.own is some(own) {
+    <div class="action"><EntryButton draw={draw} own={own}/></div>
+  }
 }
 
 view Decided(draw: Summary) {

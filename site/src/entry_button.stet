@@ -14,10 +14,10 @@ pub view OwnOdds(own: OwnPart) {
         "{own.apartment} won last year, so it comes after every other entrant."
       } else if own.entered_by is none {
         <Stubs chances={chances}/>
-        " You'd have {wording.chances(chances)}: odds of {odds} for now."
+        " You'd have {wording.chances(chances)}, or {odds} so far."
       } else {
         <Stubs chances={chances}/>
-        " You have {wording.chances(chances)}: odds of {odds} for now."
+        " You have {wording.chances(chances)}, or {odds} so far."
       }
     </p>
   }

@@ -5,3 +5,6 @@
   padding: 0;
   list-style: none;
 }
+
+.heading { margin-block: 2rem 0.75rem }
+h2 { font-size: 1.25rem }

@@ -23,15 +23,15 @@ view HomeScreen() at "/" in Shell {
       </hgroup>
     </header>
   </div>
-  <header>
+  <div class="row heading">
     <h2>"Open for entries"</h2>
     if @me.is_manager {
-      <button class="primary" on.click={@is_opening = true}>
+      <button class="primary end" on.click={@is_opening = true}>
         <Icon name={icons.plus}/>
         "Open a draw"
       </button>
     }
-  </header>
+  </div>
   if @open.is_empty() {
     <p class="empty">"No draw is open right now."</p>
   } else {
@@ -40,7 +40,7 @@ view HomeScreen() at "/" in Shell {
     </ul>
   }
   if not @decided.is_empty() {
-    <h2>"Drawn, and coming up"</h2>
+    <h2 class="heading">"Drawn, and coming up"</h2>
     <ul class="cards decided">
       for draw in @decided { <DrawCard draw={draw}/> }
     </ul>

@@ -1,6 +1,7 @@
 .holder { display: flex; flex-wrap: wrap; align-items: center; gap: 1rem 1.5rem }
 .holder > div { display: grid; flex: 1 1 14rem; gap: 0.25rem }
-.holder h2 { font-size: 1.4rem }
+.holder p { margin: 0 }
+.holder h2 { margin: 0; font-size: 1.4rem }
 
 /* The winner's door plate, in brass. */
 .plate {
@@ -14,6 +15,7 @@
   font: 700 2.2rem / 1.2 var(--font-heading);
 }
 
+.order li { align-items: center }
 .rank { min-width: 2.4em; color: var(--muted-foreground); font-variant-numeric: tabular-nums }
 
 dl { display: grid; gap: 0.15rem }

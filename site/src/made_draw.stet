@@ -11,7 +11,7 @@ import ./wording
 
 pub view MadeDraw(details: Details, drawing: Drawing, own: Text?) {
   <Holder draw={details.summary} drawing={drawing}/>
-  <div class="columns">
+  <div class="beside">
     <div class="stack">
       <h2>"The order"</h2>
       <ol class="list order">
@@ -20,7 +20,7 @@ pub view MadeDraw(details: Details, drawing: Drawing, own: Text?) {
         }
       </ol>
     </div>
-    <div class="wide stack">
+    <div class="stack">
       <h2>"How it was drawn"</h2>
       <Replay drawing={drawing} own={own}/>
       <h2>"The weights"</h2>

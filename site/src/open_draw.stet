@@ -17,7 +17,7 @@ import ./wording
 pub view OpenDraw(details: Details, me: Me) {
   live draw = details.summary
 
-  <div class="columns">
+  <div class="beside">
     <div class="stack">
       <div class="card stack">
         <h2>"Entries are open"</h2>
@@ -39,7 +39,7 @@ pub view OpenDraw(details: Details, me: Me) {
         <code class="digest">{details.fingerprint}</code>
       </div>
     </div>
-    <div class="wide stack">
+    <div class="stack">
       <h2>"In the bowl so far"</h2>
       if details.entrants.is_empty() {
         <p class="empty">"Each apartment's tickets will show here as it enters."</p>
@@ -57,15 +57,15 @@ pub view OpenDraw(details: Details, me: Me) {
 view ManagerButtons(draw: Summary) {
   var is_editing = false
 
-  <div class="row">
+  <div class="row managing">
     if draw.entrant_count > 0 {
-      <button on.click={await close(draw)}>
+      <button class="primary" on.click={await close(draw)}>
         <Icon name={icons.dices}/>"Close entries and draw"
       </button>
     }
-    <button class="ghost" on.click={@is_editing = true}>"Edit the notice"</button>
+    <button on.click={@is_editing = true}>"Edit the notice"</button>
     if draw.entrant_count == 0 {
-      <button class="ghost" on.click={await remove(draw)}>"Remove this draw"</button>
+      <button on.click={await remove(draw)}>"Remove this draw"</button>
     }
   </div>
   if @is_editing {

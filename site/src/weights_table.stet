@@ -13,9 +13,9 @@ Weight is fields.Fields
 
 const columns = [
   data_table.column("apartment", "Apartment"),
-  data_table.column("losses", "Past losses", numeric: true),
+  data_table.column("losses", "Losses", numeric: true),
   data_table.column("chances", "Chances", numeric: true),
-  data_table.column("odds", "Odds of winning", numeric: true),
+  data_table.column("odds", "Odds", numeric: true),
 ]
 
 pub view WeightsTable(entrants: List<Entrant>, own: Text?) {
@@ -32,10 +32,10 @@ pub view WeightsTable(entrants: List<Entrant>, own: Text?) {
   <data_table.Table table={@table} label="Weights" class="weights" cards={false}>
     view cell(weight, field) {
       match field {
-        "apartment" => {
+        "apartment" => <span class="entrant">
           <Door label={weight.apartment} own={own}/>
           if weight.won_last_year { " " <span class="badge warning">"Won last year"</span> }
-        }
+        </span>
         "chances" => <span>
           <span class="wide-only"><Stubs chances={weight.chances}/></span> " {weight.chances}"
         </span>
