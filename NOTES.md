@@ -42,3 +42,4 @@ The brief leaves these open. Each has the answer that the app gives today.
 - A date can be given up until the end of the holiday's eve, so nobody can hold their party and then disown the win. An apartment that only got it on the eve or later has until the holiday's end.
 - If every entrant gives up a date, nobody has it, and it isn't drawn again.
 - An apartment that's waiting in line has its loss at once. The loss goes if the date reaches it, unless it gives the date up.
+- An apartment can't be renamed, and can be removed only while it has no residents and no entries.

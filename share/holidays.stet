@@ -23,6 +23,9 @@ pub table Holiday   | title: Str            | local_name: Str {
   new_years_eve     | "New Year's Eve"      | "Réveillon"
 }
 
+// As in "Easter 2027".
+pub fn Holiday.title_on(self, date: Date) -> Text { "{@title} {date.year}" }
+
 // It's none only for a year that the calendar doesn't have.
 pub fn Holiday.date_in(self, year: Int) -> Date? {
   match self {

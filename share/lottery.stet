@@ -7,7 +7,9 @@ import sha256
 
 pub data Entrant { key apartment: Text, losses: u32, won_last_year: Bool }
 
-pub fn Entrant.chances(self) -> Int { 1 + Int(@losses) }
+pub fn chances_after(losses: u32) -> Int { 1 + Int(losses) }
+
+pub fn Entrant.chances(self) -> Int { chances_after(@losses) }
 
 // Tickets are numbered from 1 to `ticket_count`.
 pub data Step { entrant: Entrant, ticket: Int, ticket_count: Int }

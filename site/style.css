@@ -24,6 +24,7 @@
   text-decoration: none;
   white-space: nowrap;
 }
+.door:hover { border-color: var(--input) }
 .door.own { border-color: var(--primary); background: var(--selected); color: var(--primary-text) }
 
 .sign-in { width: 100%; max-width: 24rem; margin-inline: auto }

@@ -15,6 +15,7 @@ test "each route keeps users apart" with scenarios {
     :shared("/_calls/account/join"),
     :shared("/_calls/reset/*"),
     :shared("/_calls/apartments/list"),
+    :shared("/_calls/apartments/one"),
     :shared("/_calls/draws/*"),
   ])
 }
@@ -55,7 +56,7 @@ fn set_up_users(name: Str) -> Customer {
     staff: [copy manager],
     staff_only: [
       "/_calls/people/*", "/_calls/schedule/*", "/_calls/results/close", "/_calls/apartments/add",
-      "/_calls/homes/assign", "/_calls/homes/unassign",
+      "/_calls/apartments/remove", "/_calls/homes/assign", "/_calls/homes/unassign",
     ],
     refused: [
       (signed_out, "/_calls/account/me"),

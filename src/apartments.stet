@@ -1,19 +1,71 @@
-// The condominium's apartments.
+// The condominium's apartments, and how each has fared.
 import calls
 import fields
+import time { Date }
 import server/backend { Staff, Tx, User }
+import ../share/holidays { Holiday }
 import ../share/labels { Label }
-import ./access
+import ../share/lottery
+import ./access { Viewer }
+import ./history
+import ./standing { Outcome, PastDraw }
 import ./state { Apartment, State }
 
-pub data ListedApartment { key label: Text, residents: List<Text> }
+pub data ListedApartment {
+  key label: Text,
+  residents: List<Text>,
+  wins: Int,
+  losses: Int,
+  chances: Int,
+}
 
 pub ListedApartment is fields.Fields
 
+// One draw that an apartment was in.
+pub data Attempt {
+  key date: Date,
+  holiday: Holiday,
+  place: Int,
+  entrant_count: Int,
+  outcome: Outcome,
+}
+
+pub data Record { apartment: ListedApartment, attempts: List<Attempt>, is_unused: Bool }
+
 export query list(user: User, db: State) -> List<ListedApartment> {
-  viewer = access.viewer(db, user)
-  access.apartments(db, viewer)
-    .map(label => ListedApartment { label, residents: access.resident_names(db, viewer, label) })
+  (viewer, past) = (access.viewer(db, user), history.past_draws(db))
+  access.apartments(db, viewer).map(label => describe(db, viewer, past, label))
+}
+
+export query one(user: User, db: State, label: Text) -> Record {
+  (viewer, past) = (access.viewer(db, user), history.past_draws(db))
+  if not db.apartments.has(label) { fail calls.not_found("There's no such apartment.") }
+  Record {
+    apartment: describe(db, viewer, past, label),
+    attempts: past.reversed().filter_map(draw => attempt(draw, label)),
+    is_unused: db.is_unused(label),
+  }
+}
+
+fn describe(db: State, viewer: Viewer, past: [PastDraw], label: Str) -> ListedApartment {
+  losses = standing.count_losses(past, label)
+  ListedApartment {
+    label,
+    residents: access.resident_names(db, viewer, label),
+    wins: past.count(draw => draw.holder() == label),
+    losses,
+    chances: lottery.chances_after(losses),
+  }
+}
+
+fn attempt(draw: PastDraw, label: Str) -> Attempt? {
+  Attempt {
+    date: draw.date,
+    holiday: draw.holiday,
+    place: try draw.place_of(label),
+    entrant_count: draw.order.size,
+    outcome: try draw.outcome_for(label),
+  }
 }
 
 // Skips those that are there already, and returns how many were new.
@@ -25,4 +77,14 @@ export mutation add(_: Staff, edit db: State, edit tx: Tx, wanted: List<Label>) 
 
   if db.apartments.size() == size_before { fail calls.invalid("None of those apartments is new.") }
   db.apartments.size() - size_before
+}
+
+// For one that was added by mistake.
+export mutation remove(_: Staff, edit db: State, label: Text) {
+  if not db.apartments.has(label) { fail calls.not_found("There's no such apartment.") }
+  if not db.is_unused(label) {
+    fail calls.invalid("An apartment that has residents or entries can't be removed.")
+  }
+
+  db.apartments.remove(label)
 }

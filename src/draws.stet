@@ -77,7 +77,7 @@ fn summarize(
       apartment: label,
       entered_by: entry.map(it => account.name_of(db, it.user_id)),
       prospects: if stage is :open { prospects(db, past, date, draw.holiday, label) } else { none },
-      place: made?.order.find(label).map(position => position + 1),
+      place: made?.place_of(label),
       give_up_by: if made?.holder() == label { coming_deadline(db, date, today) } else { none },
     }
   })

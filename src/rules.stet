@@ -16,6 +16,12 @@ pub fn check_people(before: State, after: State, edit tx: Tx) {
   same_apartments = after.apartments.all_changes(before.apartments, (_, _, _) => false)
   tx.guard_rule("only a manager can add or remove an apartment", is_manager or same_apartments)
 
+  only_unused = after.apartments.all_changes(before.apartments, (label, _, apartment) => {
+    apartment is not none or after.is_unused(label)
+  })
+
+  tx.guard_rule("an apartment that has residents or entries isn't removed", only_unused)
+
   same_homes = after.homes.all_changes(before.homes, (_, _, _) => false)
   tx.guard_rule("only a manager can say who lives where", is_manager or same_homes)
 }

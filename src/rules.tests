@@ -156,3 +156,10 @@ test "a date is given up by its holder, in order, and for good" {
   expect broken_by(first, db, it => it.give_ups.remove((christmas, 0)))
     == "a date that's given up never comes back"
 }
+
+test "an apartment that has residents or entries isn't removed" {
+  var db = with_entries()
+  db.homes.remove("ana")
+  expect broken_by("manager", db, it => it.apartments.remove(each("101", "103")))
+    == "an apartment that has residents or entries isn't removed"
+}

@@ -11,6 +11,11 @@ pub type Outcome = won | gave_up | lost
 // It's none if every entrant has given the date up.
 pub fn PastDraw.holder(self) -> Text? { @order.get(@passes) }
 
+// Places count from 1.
+pub fn PastDraw.place_of(self, apartment: Str) -> Int? {
+  @order.find_where(it => it == apartment).map(position => position + 1)
+}
+
 // It's none if the apartment didn't enter.
 pub fn PastDraw.outcome_for(self, apartment: Str) -> Outcome? {
   if not @order.any(it => it == apartment) { return none }

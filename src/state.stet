@@ -43,6 +43,12 @@ pub const seed_owner = "the draw"
 // Who entered an apartment, and when.
 pub data Entry { user_id: Text, at: Moment }
 
+pub data EntryIndexes { apartment: store.Index<Text> }
+
+pub EntryIndexes is store.Indexes<(Date, Text), Entry> {
+  fn add_keys(edit self, key: (Date, Text), _entry: Entry) { @apartment.add(key.1) }
+}
+
 // All that went into a draw, and all that came out. The steps are in the order of the places.
 pub data Drawing { entrants: List<Entrant>, seed: Text, steps: List<Step>, at: Moment }
 
@@ -67,7 +73,7 @@ pub type State {
   pub drawings: store.Table<Date, Drawing> = store.Table(),
 
   // By date and apartment, so an apartment has room for only one entry in each draw.
-  pub entries: store.Table<(Date, Text), Entry> = store.Table(),
+  pub entries: store.Table<(Date, Text), Entry, store.InMemory, EntryIndexes> = store.Table(),
 
   // By date and position in the order, from 0. Their count is the position that has the date now.
   pub give_ups: store.Table<(Date, Int), GiveUp> = store.Table(),
@@ -122,4 +128,10 @@ pub fn State.open_draw(self, date: Date, now: Moment) -> Draw {
 
   if holidays.day_of(now) > date { fail calls.invalid("That holiday has gone by.") }
   draw
+}
+
+// Whether nobody lives in the apartment, and it isn't in any draw.
+pub fn State.is_unused(self, label: Str) -> Bool {
+  @homes.count_by(it => it.apartment, label) == 0
+    and @entries.count_by(it => it.apartment, label) == 0
 }

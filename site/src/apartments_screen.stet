@@ -7,10 +7,14 @@ import ../../src/apartments
 import ./add_apartments { AddApartments }
 import ./door { Door }
 import ./layout { Shell }
+import ./tickets { Stubs }
 
 const columns = [
   data_table.column("label", "Apartment"),
   data_table.column("residents", "Residents", sortable: false),
+  data_table.column("wins", "Wins", numeric: true, searchable: false),
+  data_table.column("losses", "Losses", numeric: true, searchable: false),
+  data_table.column("chances", "Chances", numeric: true, searchable: false),
 ]
 
 view ApartmentsScreen() at "/apartments" in Shell {
@@ -21,7 +25,10 @@ view ApartmentsScreen() at "/apartments" in Shell {
 
   <title>"Apartments"</title>
   <header>
-    <h1>"Apartments"</h1>
+    <hgroup>
+      <h1>"Apartments"</h1>
+      <p>"Each has one chance, and another for every draw that it has lost."</p>
+    </hgroup>
     if @me.is_manager {
       <button class="primary" on.click={@is_adding = true}>
         <Icon name={icons.plus}/>
@@ -33,7 +40,9 @@ view ApartmentsScreen() at "/apartments" in Shell {
     view cell(apartment, field) {
       match field {
         "label" => <Door label={apartment.label} own={@me.apartment}/>
-        else => "{locale.list(apartment.residents)}"
+        "residents" => "{locale.list(apartment.residents)}"
+        "chances" => <span><Stubs chances={apartment.chances}/> " {apartment.chances}"</span>
+        else => "{@table.cell_text(apartment, field)}"
       }
     }
   </DataTable>

@@ -5,6 +5,7 @@ import site
 import ../../share/joining
 import ./layout { Layout }
 import ./account_screen
+import ./apartment_screen
 import ./apartments_screen
 import ./draw_screen
 import ./home_screen

@@ -1,4 +1,5 @@
-// An apartment's label, as a plate on its door. The viewer's own stands out.
+// An apartment's label, as a plate on its door that leads to its record. The viewer's own stands
+// out.
 pub view Door(label: Str, own: Text? = none) {
-  <span class="door" class.own={own == label}>{label}</span>
+  <a class="door" class.own={own == label} href="/apartments/{label}">{label}</a>
 }

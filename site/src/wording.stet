@@ -2,7 +2,7 @@
 import locale
 import ../../src/draws { OwnPart, Summary }
 
-pub fn title(draw: Summary) -> Text { "{draw.holiday.title} {draw.date.year}" }
+pub fn title(draw: Summary) -> Text { draw.holiday.title_on(draw.date) }
 
 // As in "Friday, Dec 24 · in 3 days".
 pub fn when(draw: Summary) -> Text {

@@ -1,0 +1,71 @@
+// One apartment, with the draws that account for its chances.
+import locale
+import router
+import widgets/dialog
+import ../../src/account
+import ../../src/apartments { Attempt }
+import ./holiday_look { Emblem }
+import ./layout { Shell }
+import ./tickets { Stubs }
+import ./wording
+
+view ApartmentScreen(label: Text) at "/apartments/{label}" in Shell {
+  live me = await Server.account.me()
+  live record = await Server.apartments.one(label)
+  live apartment = @record.apartment
+
+  <title>"Apartment {label}"</title>
+  <header>
+    <hgroup>
+      <h1>"Apartment {label}"</h1>
+      <p>
+        if @apartment.residents.is_empty() {
+          "No residents yet"
+        } else {
+          "{locale.list(@apartment.residents)}"
+        }
+      </p>
+    </hgroup>
+    if @me.is_manager and @record.is_unused {
+      <button on.click={await remove(label)}>"Remove this apartment"</button>
+    }
+  </header>
+  <dl class="stats">
+    <div>
+      <dt>"Chances in its next draw"</dt>
+      <dd>"{@apartment.chances} " <Stubs chances={@apartment.chances}/></dd>
+    </div>
+    <div><dt>"Losses"</dt><dd>"{@apartment.losses}"</dd></div>
+    <div><dt>"Wins"</dt><dd>"{@apartment.wins}"</dd></div>
+  </dl>
+  <h2>"Its draws"</h2>
+  if @record.attempts.is_empty() {
+    <p class="empty">"It hasn't been in a draw yet. Every apartment starts with one chance."</p>
+  } else {
+    <ul class="list attempts">
+      for attempt in @record.attempts { <AttemptRow attempt={attempt}/> }
+    </ul>
+  }
+}
+
+view AttemptRow(attempt: Attempt) {
+  <li>
+    <Emblem holiday={attempt.holiday}/>
+    <div>
+      <a href="/draws/{attempt.date}">{attempt.holiday.title_on(attempt.date)}</a>
+      <small>"{wording.ordinal(attempt.place)} of {attempt.entrant_count}"</small>
+    </div>
+    match attempt.outcome {
+      :won => <span class="badge success">"Won"</span>
+      :gave_up => <span class="badge">"Won, and gave it up"</span>
+      :lost => <span class="badge warning">"Lost: +1 chance"</span>
+    }
+  </li>
+}
+
+fn remove(label: Text) {
+  if await dialog.confirm("Remove apartment {label}?", accept: "Remove", is_destructive: true) {
+    await Server.apartments.remove(label)
+    router.replace("/apartments")
+  }
+}
