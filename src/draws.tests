@@ -98,3 +98,21 @@ test "the first screen sorts draws into open and coming up" with scenarios, test
     ]
   })
 }
+
+test "the results list every draw that's over, latest first" with scenarios, test_tabs {
+  play(() => {
+    expect signed_in("manager").open_tab("/results").is_visible("No draw has been made yet")
+    _ = opened(:tiradentes)
+    play_two_years()
+    _ = opened(:easter)
+    expect rows(signed_in("101").open_tab("/results"), "table", 5) == [
+      "Christmas Day | Dec 25, 2028 | 103 | 2 | –",
+      "Labor Day | May 1, 2028 | 103 | 2 | 2nd",
+      "Easter | Apr 16, 2028 | 102 | 2 | 2nd",
+      "Christmas Day | Dec 25, 2027 | 102 | 1 | –",
+      "Labor Day | May 1, 2027 | 101 | 1 | 1st",
+      "Tiradentes Day | Apr 21, 2027 | Never drawn | 0 | –",
+      "Easter | Mar 28, 2027 | 101 | 1 | 1st",
+    ]
+  })
+}

@@ -36,6 +36,9 @@ pub view Shell(children: view()) in Layout {
       <a class="brand" href="/"><Icon name={icons.party_popper}/>"Party Room"</a>
       <nav>
         <a href="/" aria-current={current_if("draws")}><Icon name={icons.ticket}/>"Draws"</a>
+        <a href="/results" aria-current={current_if("results")}>
+          <Icon name={icons.trophy}/>"Results"
+        </a>
         <a href="/apartments" aria-current={current_if("apartments")}>
           <Icon name={icons.building_2}/>
           "Apartments"
