@@ -3,11 +3,12 @@
 import calls
 import time { Date }
 import server/backend { Tx, User }
+import server/store
 import ../share/joining
 import ../share/labels
 import ./account
 import ./roles
-import ./state { Draw, Home, State }
+import ./state { Draw, Home, LogEntry, State }
 
 // Someone who may see the condominium. Only this module can make one.
 pub check Viewer { pub readonly home: Home? }
@@ -40,6 +41,12 @@ pub fn draws(db: State, _viewer: Viewer) -> List<(Date, Draw)> { db.draws.all().
 
 pub fn draw(db: State, _viewer: Viewer, date: Date) -> Draw {
   db.draws.get(date) else fail calls.not_found("There's no draw for that date.")
+}
+
+pub fn logbook(db: State, _viewer: Viewer) -> store.Iter<Text, LogEntry> {
+  from db
+
+  db.logbook.all().reversed()
 }
 
 // ## Acting for an apartment

@@ -17,6 +17,7 @@ test "each route keeps users apart" with scenarios {
     :shared("/_calls/apartments/list"),
     :shared("/_calls/apartments/one"),
     :shared("/_calls/draws/*"),
+    :shared("/_calls/logbook/list"),
   ])
 }
 

@@ -8,6 +8,7 @@ import ../share/labels { Label }
 import ../share/lottery
 import ./access { Viewer }
 import ./history
+import ./logbook
 import ./standing { Outcome, PastDraw }
 import ./state { Apartment, State }
 
@@ -75,16 +76,19 @@ export mutation add(_: Staff, edit db: State, edit tx: Tx, wanted: List<Label>) 
     if not db.apartments.has(label) { db.apartments.insert(label, Apartment { added_at: tx.now }) }
   }
 
-  if db.apartments.size() == size_before { fail calls.invalid("None of those apartments is new.") }
-  db.apartments.size() - size_before
+  added = db.apartments.size() - size_before
+  if added == 0 { fail calls.invalid("None of those apartments is new.") }
+  logbook.record(edit db, edit tx, "added {added.with_noun("apartment", "apartments")}")
+  added
 }
 
 // For one that was added by mistake.
-export mutation remove(_: Staff, edit db: State, label: Text) {
+export mutation remove(_: Staff, edit db: State, edit tx: Tx, label: Text) {
   if not db.apartments.has(label) { fail calls.not_found("There's no such apartment.") }
   if not db.is_unused(label) {
     fail calls.invalid("An apartment that has residents or entries can't be removed.")
   }
 
   db.apartments.remove(label)
+  logbook.record(edit db, edit tx, "removed apartment {label}")
 }

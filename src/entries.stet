@@ -5,23 +5,36 @@ import time { Date }
 import server/backend { Tx, User }
 import ./access
 import ./account
+import ./logbook
 import ./state { Entry, State }
 
 export mutation enter(_user: User, edit db: State, edit tx: Tx, date: Date, apartment: Text) {
   _ = access.own_home(db, tx, apartment)
-  _ = db.open_draw(date, tx.now)
+  draw = db.open_draw(date, tx.now)
   if db.entries.get((date, apartment)) is some(entry) {
     fail calls.invalid("{account.name_of(db, entry.user_id)} has already entered {apartment}.")
   }
 
   db.entries.insert((date, apartment), Entry { user_id: tx.user_id, at: tx.now })
+  logbook.record(
+    edit db,
+    edit tx,
+    "entered {apartment} for {draw.holiday.title_on(date)}",
+    draw: date,
+  )
 }
 
 export mutation withdraw(_user: User, edit db: State, edit tx: Tx, date: Date, apartment: Text) {
   home = access.own_home(db, tx, apartment)
-  _ = db.open_draw(date, tx.now)
+  draw = db.open_draw(date, tx.now)
   entry =
     db.entries.get((date, apartment)) else fail calls.invalid("{apartment} isn't in this draw.")
   access.check_may_undo(home, entry.at, tx.now)
   db.entries.remove((date, apartment))
+  logbook.record(
+    edit db,
+    edit tx,
+    "withdrew {apartment} from {draw.holiday.title_on(date)}",
+    draw: date,
+  )
 }

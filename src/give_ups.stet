@@ -4,6 +4,8 @@ import time { Date }
 import server/backend { Tx, User }
 import ../share/holidays
 import ./access
+import ./history
+import ./logbook
 import ./state { GiveUp, State }
 
 export mutation give_up(_user: User, edit db: State, edit tx: Tx, date: Date, apartment: Text) {
@@ -20,6 +22,8 @@ export mutation give_up(_user: User, edit db: State, edit tx: Tx, date: Date, ap
 
   access.check_may_undo(home, drawing.at, tx.now)
   db.give_ups.insert((date, position), GiveUp { user_id: tx.user_id, at: tx.now })
+  title = history.past_draw(db, date, drawing).holiday.title_on(date)
+  logbook.record(edit db, edit tx, "gave up {title} on behalf of {apartment}", draw: date)
 }
 
 // The last day on which the apartment that has the date can give it up.

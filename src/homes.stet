@@ -1,6 +1,8 @@
 // Who lives in which apartment. A newcomer says where they live, and a manager decides.
 import calls { Seen }
 import server/backend { Staff, Tx, User }
+import ./account
+import ./logbook
 import ./state { Home, State }
 
 pub type ClaimedHome = state.ClaimedHome
@@ -37,9 +39,9 @@ export mutation assign(
   move_in(edit db, edit tx, user_id, apartment)
 }
 
-export mutation unassign(_: Staff, edit db: State, seen: Seen<Placement>) {
+export mutation unassign(_: Staff, edit db: State, edit tx: Tx, seen: Seen<Placement>) {
   seen.check_unchanged(placement_of(db, seen.value.user_id))
-  move_out(edit db, seen.value.user_id)
+  move_out(edit db, edit tx, seen.value.user_id)
 }
 
 pub fn move_in(edit db: State, edit tx: Tx, user_id: Str, apartment: Str) {
@@ -48,11 +50,14 @@ pub fn move_in(edit db: State, edit tx: Tx, user_id: Str, apartment: Str) {
   }
 
   if db.homes.get(user_id)?.apartment == apartment { return }
-  move_out(edit db, user_id)
+  move_out(edit db, edit tx, user_id)
   db.homes.put(user_id, Home { apartment, since: tx.now })
+  logbook.record(edit db, edit tx, "assigned {account.name_of(db, user_id)} to {apartment}")
 }
 
-pub fn move_out(edit db: State, user_id: Str) {
+pub fn move_out(edit db: State, edit tx: Tx, user_id: Str) {
   db.claimed_homes.remove(user_id)
+  home = db.homes.get(user_id) else return
   db.homes.remove(user_id)
+  logbook.record(edit db, edit tx, "moved {account.name_of(db, user_id)} out of {home.apartment}")
 }

@@ -11,6 +11,7 @@ import ./account
 import ./account { UserName }
 import ./account_mail
 import ./homes
+import ./logbook
 import ./roles
 import ./roles { Role }
 import ./state { database, State }
@@ -87,12 +88,13 @@ Invitation is backend.Change {
 // Removes someone who hasn't accepted, which ends their link and frees their address.
 export mutation withdraw(manager: Staff, edit db: State, edit tx: Tx, id: Text) {
   members.withdraw_invitation(edit tx, id, members.as_staff(manager), database)
-  homes.move_out(edit db, id)
+  homes.move_out(edit db, edit tx, id)
   db.names.remove(id)
 }
 
-export mutation set_role(manager: Staff, edit _db: State, edit tx: Tx, id: Text, role: Role) {
+export mutation set_role(manager: Staff, edit db: State, edit tx: Tx, id: Text, role: Role) {
   members.set_role(edit tx, id, role.rank(), members.as_staff(manager), database)
+  logbook.record(edit db, edit tx, "made {account.name_of(db, id)} a {role.name}")
 }
 
 // For someone who has left. They're moved out and signed out, and can't sign in.
@@ -105,7 +107,7 @@ export mutation set_disabled(
 ) {
   if is_disabled {
     members.disable(edit tx, id, members.as_staff(manager), database)
-    homes.move_out(edit db, id)
+    homes.move_out(edit db, edit tx, id)
   } else {
     members.enable(edit tx, id, members.as_staff(manager), database)
   }

@@ -13,7 +13,7 @@ pub fn invited(name: Str, role: Role = :resident) -> (TestClient, Text) {
   manager.send(Server.people.invite(name, "{name}@example.com", none))
   anonymous().send(Server.reset.set_password(mailed_code(name, since), "a-password"))
   id = id_of(manager, name)
-  manager.send(Server.people.set_role(id, role))
+  if role is :manager { manager.send(Server.people.set_role(id, role)) }
   (signed_in(name), id)
 }
 

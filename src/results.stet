@@ -5,6 +5,7 @@ import server/backend { Staff, Tx }
 import server/private_rows
 import ../share/lottery
 import ./history
+import ./logbook
 import ./state { Drawing, State }
 
 // Closing and drawing are one change, so nobody can see the order and then keep entries open.
@@ -19,4 +20,12 @@ export mutation close(_: Staff, edit db: State, edit tx: Tx, date: Date) {
   seed = sealed.read(private_rows.read_as(state.seed_owner)) else panic("the draw owns its seed")
   steps = lottery.draw(entrants, seed)
   db.drawings.insert(date, Drawing { entrants, seed, steps, at: tx.now })
+
+  (title, winner) = (draw.holiday.title_on(date), steps[0].entrant.apartment)
+  logbook.record(
+    edit db,
+    edit tx,
+    "closed entries for {title}, and {winner} was drawn first",
+    draw: date,
+  )
 }

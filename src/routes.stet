@@ -8,6 +8,7 @@ import ./draws
 import ./entries
 import ./give_ups
 import ./homes
+import ./logbook
 import ./people
 import ./reset
 import ./results
@@ -29,6 +30,7 @@ pub fn add(edit router: backend.Router) {
   entries.add_routes(edit router)
   give_ups.add_routes(edit router)
   homes.add_routes(edit router)
+  logbook.add_routes(edit router)
   people.add_routes(edit router)
   reset.add_routes(edit router)
   results.add_routes(edit router)

@@ -99,3 +99,8 @@ pub fn check_give_ups(before: State, after: State, edit tx: Tx) {
 
   tx.guard_rule("only someone in the apartment that has a date can give it up", by_holder)
 }
+
+pub fn check_logbook(before: State, after: State, edit tx: Tx) {
+  is_final = after.logbook.all_old_rows(before.logbook, _ => false)
+  tx.guard_rule("nobody can change or remove a line of the logbook", is_final)
+}

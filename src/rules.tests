@@ -4,7 +4,7 @@
 import ../share/holidays { Holiday, on }
 import ../share/lottery { Entrant }
 import ./roles { Role }
-import ./state { Apartment, Draw, Entry, GiveUp, Home, Notice }
+import ./state { Apartment, Draw, Entry, GiveUp, Home, LogEntry, Notice }
 
 // Returns the rule that this edit would break. The user "manager" is one.
 fn broken_by(user_id: Str, before: State, make_edit: fn(edit State)) -> Text? {
@@ -162,4 +162,20 @@ test "an apartment that has residents or entries isn't removed" {
   db.homes.remove("ana")
   expect broken_by("manager", db, it => it.apartments.remove(each("101", "103")))
     == "an apartment that has residents or entries isn't removed"
+}
+
+test "nobody can change or remove a line of the logbook" {
+  line = LogEntry {
+    at: Moment.epoch(),
+    author: "Manager",
+    deed: "moved Ana out of 101",
+    draw: none,
+  }
+
+  var db = State {}
+  db.logbook.put("1", line)
+  rule = "nobody can change or remove a line of the logbook"
+  expect broken_by("manager", db, it => it.logbook.put("2", line)) is none
+  expect broken_by("manager", db, it => it.logbook.remove("1")) == rule
+  expect broken_by("manager", db, it => it.logbook.put("1", LogEntry { ..line, deed: "" })) == rule
 }

@@ -6,6 +6,7 @@ import server/backend { After, Now, Staff, Tx }
 import server/private_rows { Private }
 import ../share/holidays { Holiday }
 import ../share/lottery
+import ./logbook
 import ./state { Draw, State }
 
 pub type Note = state.Note
@@ -40,6 +41,7 @@ Opening is backend.Change {
     fingerprint = lottery.fingerprint(@seed)
     db.draws.insert(date, Draw { holiday: @holiday, notice: @notice, fingerprint })
     db.seeds.put(date, Private(state.seed_owner, @seed))
+    logbook.record(edit db, edit tx, "opened the draw for {@holiday.title_on(date)}", draw: date)
     date
   }
 }
@@ -47,26 +49,33 @@ Opening is backend.Change {
 export mutation set_notice(
   _: Staff,
   edit db: State,
-  now: Now,
+  edit tx: Tx,
   date: Date,
   notice: Edit<Notice>,
 ) -> Notice {
-  draw = db.open_draw(date, now)
+  draw = db.open_draw(date, tx.now)
   new_notice = notice.over(draw.notice)
-  if new_notice.planned_for != draw.notice.planned_for { check_plan(new_notice, date, now) }
+  if new_notice.planned_for != draw.notice.planned_for { check_plan(new_notice, date, tx.now) }
   db.draws.put(date, Draw { ..draw, notice: new_notice })
+  logbook.record(
+    edit db,
+    edit tx,
+    "edited the notice for {draw.holiday.title_on(date)}",
+    draw: date,
+  )
   new_notice
 }
 
 // For a draw that was opened by mistake.
-export mutation remove(_: Staff, edit db: State, now: Now, date: Date) {
-  _ = db.open_draw(date, now)
+export mutation remove(_: Staff, edit db: State, edit tx: Tx, date: Date) {
+  draw = db.open_draw(date, tx.now)
   if db.entries.count_under(date) > 0 {
     fail calls.invalid("A draw can't be removed while it has entries.")
   }
 
   db.draws.remove(date)
   db.seeds.remove(date)
+  logbook.record(edit db, edit tx, "removed the draw for {draw.holiday.title_on(date)}", draw: date)
 }
 
 fn check_plan(notice: Notice, date: Date, now: Moment) {

@@ -56,6 +56,9 @@ pub Drawing is Json  // Residents are meant to see all of it.
 
 pub data GiveUp { user_id: Text, at: Moment }
 
+// This keeps the author's name as it was, and the date of the draw that it's about.
+pub data LogEntry { at: Moment, author: Text, deed: Text, draw: Date? }
+
 pub type State {
   // By user id. Show these to others, and not email addresses.
   pub names: store.Table<Text, UserName> = store.Table(),
@@ -77,6 +80,9 @@ pub type State {
 
   // By date and position in the order, from 0. Their count is the position that has the date now.
   pub give_ups: store.Table<(Date, Int), GiveUp> = store.Table(),
+
+  // By an id that sorts after earlier ones.
+  pub logbook: store.Table<Text, LogEntry> = store.Table(),
 }
 
 pub State is store.Tables
@@ -109,6 +115,7 @@ pub State is saved_state.Stored {
       drawings: _,
       entries: _,
       give_ups: _,
+      logbook: _,
     } = after
 
     rules.check_people(before, after, edit tx)
@@ -116,6 +123,7 @@ pub State is saved_state.Stored {
     rules.check_entries(before, after, edit tx)
     rules.check_drawings(before, after, edit tx)
     rules.check_give_ups(before, after, edit tx)
+    rules.check_logbook(before, after, edit tx)
   }
 }
 

@@ -9,6 +9,7 @@ import ./apartment_screen
 import ./apartments_screen
 import ./draw_screen
 import ./home_screen
+import ./logbook_screen
 import ./people_screen
 import ./reset_screens
 import ./results_screen

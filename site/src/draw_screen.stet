@@ -34,4 +34,5 @@ view DrawScreen(date: Date) at "/draws/{date}" in Shell {
     }
     :lapsed => <p class="alert">"The holiday went by without a draw, so nobody won or lost."</p>
   }
+  <p><a href="/logbook?draw={date}">"See this draw in the logbook"</a></p>
 }

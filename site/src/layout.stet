@@ -43,6 +43,9 @@ pub view Shell(children: view()) in Layout {
           <Icon name={icons.building_2}/>
           "Apartments"
         </a>
+        <a href="/logbook" aria-current={current_if("logbook")}>
+          <Icon name={icons.scroll_text}/>"Logbook"
+        </a>
         if @me.is_manager {
           <a href="/people" aria-current={current_if("people")}>
             <Icon name={icons.users}/>

@@ -1,0 +1,30 @@
+// A record of who did what, which every resident can read and nobody can change.
+import time { Date }
+import server/backend { Tx, User }
+import ./access
+import ./account
+import ./state { LogEntry, State }
+
+// `deed` follows the name of whoever is making the change, as in "entered 101 for Easter 2027".
+pub fn record(edit db: State, edit tx: Tx, deed: Text, draw: Date? = none) {
+  author = account.name_of(db, tx.user_id)
+  db.logbook.insert(tx.new_id(), LogEntry { at: tx.now, author, deed, draw })
+}
+
+pub data Line { key id: Text, at: Moment, author: Text, deed: Text, draw: Date? }
+
+// `next` is what to pass as `before` for the following page, if there is one.
+pub data LogPage { lines: List<Line>, next: Text? }
+
+const page_size = 50
+
+// Gives the latest lines first. With `draw`, it gives only those about that draw.
+export query list(user: User, db: State, draw: Date?, before: Text?) -> LogPage {
+  page = access.logbook(db, access.viewer(db, user))
+    .page(before else "", page_size, (id, entry) => {
+      if draw is not none and entry.draw != draw { return none }
+      Line { id, at: entry.at, author: entry.author, deed: entry.deed, draw: entry.draw }
+    })
+
+  LogPage { lines: page.items, next: page.next }
+}

@@ -1,0 +1,56 @@
+import test_tabs { css }
+import server/scenarios
+import ./account { signed_in }
+import ./entries
+import ./give_ups
+import ./homes { move, resident }
+import ./main { play }
+import ./results
+import ./schedule { opened }
+
+test "residents can read who did what, or just what concerns one draw" with scenarios, test_tabs {
+  play(() => {
+    (ana, manager, date) = (resident("ana", "101"), signed_in("manager"), opened(:easter))
+    ana.send(Server.entries.enter(date, "101"))
+    manager.send(Server.results.close(date))
+    ana.send(Server.give_ups.give_up(date, "101"))
+    manager.send(Server.schedule.remove(opened(:christmas)))
+    move("ana", "102")
+
+    tab = ana.open_tab("/logbook")
+    lines = tab.texts(css(".logbook div > span"))
+    expect lines == [
+      "Manager assigned ana to 102.",
+      "Manager moved ana out of 101.",
+      "Manager added 1 apartment.",
+      "Manager removed the draw for Christmas Day 2027.",
+      "Manager opened the draw for Christmas Day 2027.",
+      "ana gave up Easter 2027 on behalf of 101.",
+      "Manager closed entries for Easter 2027, and 101 was drawn first.",
+      "ana entered 101 for Easter 2027.",
+      "Manager opened the draw for Easter 2027.",
+      "Manager assigned ana to 101.",
+      "Manager added 1 apartment.",
+    ]
+
+    tab.visit("/draws/{date}")
+    tab.click("See this draw in the logbook")
+    expect tab.texts(css(".logbook div > span")) == lines[5..9]
+  })
+}
+
+test "the second page starts where the first one ends" with scenarios, test_tabs {
+  play(() => {
+    (ana, date) = (resident("ana", "101"), opened(:easter))
+    for _ in 0..25 {
+      ana.send(Server.entries.enter(date, "101"))
+      ana.send(Server.entries.withdraw(date, "101"))
+    }
+
+    tab = ana.open_tab("/logbook?draw={date}")
+    expect tab.texts(css(".logbook div > span"))[0] == "ana withdrew 101 from Easter 2027."
+    expect tab.count(css(".logbook li")) == 50
+    tab.click("Older")
+    expect tab.texts(css(".logbook div > span")) == ["Manager opened the draw for Easter 2027."]
+  })
+}
