@@ -43,3 +43,5 @@ The brief leaves these open. Each has the answer that the app gives today.
 - If every entrant gives up a date, nobody has it, and it isn't drawn again.
 - An apartment that's waiting in line has its loss at once. The loss goes if the date reaches it, unless it gives the date up.
 - An apartment can't be renamed, and can be removed only while it has no residents and no entries.
+- Residents get an email when a draw opens, when a draw that they're in is made, when their apartment gives up or is passed a date, when someone is assigned to their apartment, and when they're moved out. Someone who hasn't accepted their invitation gets none of those.
+- Disabling someone moves them out of their apartment.

@@ -6,6 +6,7 @@ import ../share/holidays
 import ./access
 import ./history
 import ./logbook
+import ./news
 import ./state { GiveUp, State }
 
 export mutation give_up(_user: User, edit db: State, edit tx: Tx, date: Date, apartment: Text) {
@@ -22,8 +23,11 @@ export mutation give_up(_user: User, edit db: State, edit tx: Tx, date: Date, ap
 
   access.check_may_undo(home, drawing.at, tx.now)
   db.give_ups.insert((date, position), GiveUp { user_id: tx.user_id, at: tx.now })
-  title = history.past_draw(db, date, drawing).holiday.title_on(date)
+
+  made = history.past_draw(db, date, drawing)
+  title = made.holiday.title_on(date)
   logbook.record(edit db, edit tx, "gave up {title} on behalf of {apartment}", draw: date)
+  news.date_given_up(db, edit tx, made, apartment)
 }
 
 // The last day on which the apartment that has the date can give it up.

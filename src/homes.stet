@@ -3,6 +3,7 @@ import calls { Seen }
 import server/backend { Staff, Tx, User }
 import ./account
 import ./logbook
+import ./news
 import ./state { Home, State }
 
 pub type ClaimedHome = state.ClaimedHome
@@ -52,7 +53,10 @@ pub fn move_in(edit db: State, edit tx: Tx, user_id: Str, apartment: Str) {
   if db.homes.get(user_id)?.apartment == apartment { return }
   move_out(edit db, edit tx, user_id)
   db.homes.put(user_id, Home { apartment, since: tx.now })
-  logbook.record(edit db, edit tx, "assigned {account.name_of(db, user_id)} to {apartment}")
+
+  name = account.name_of(db, user_id)
+  logbook.record(edit db, edit tx, "assigned {name} to {apartment}")
+  news.moved_in(db, edit tx, name, apartment)
 }
 
 pub fn move_out(edit db: State, edit tx: Tx, user_id: Str) {
@@ -60,4 +64,5 @@ pub fn move_out(edit db: State, edit tx: Tx, user_id: Str) {
   home = db.homes.get(user_id) else return
   db.homes.remove(user_id)
   logbook.record(edit db, edit tx, "moved {account.name_of(db, user_id)} out of {home.apartment}")
+  news.moved_out(edit tx, user_id, home.apartment)
 }

@@ -6,6 +6,8 @@ import server/private_rows
 import ../share/lottery
 import ./history
 import ./logbook
+import ./news
+import ./standing { PastDraw }
 import ./state { Drawing, State }
 
 // Closing and drawing are one change, so nobody can see the order and then keep entries open.
@@ -18,14 +20,14 @@ export mutation close(_: Staff, edit db: State, edit tx: Tx, date: Date) {
 
   sealed = db.seeds.get(date) else panic("every draw is opened with a seed")
   seed = sealed.read(private_rows.read_as(state.seed_owner)) else panic("the draw owns its seed")
-  steps = lottery.draw(entrants, seed)
-  db.drawings.insert(date, Drawing { entrants, seed, steps, at: tx.now })
+  drawing = Drawing { entrants, seed, steps: lottery.draw(entrants, seed), at: tx.now }
+  db.drawings.insert(date, drawing)
+  announce(edit db, edit tx, history.past_draw(db, date, drawing))
+}
 
-  (title, winner) = (draw.holiday.title_on(date), steps[0].entrant.apartment)
-  logbook.record(
-    edit db,
-    edit tx,
-    "closed entries for {title}, and {winner} was drawn first",
-    draw: date,
-  )
+fn announce(edit db: State, edit tx: Tx, made: PastDraw) {
+  deed =
+    "closed entries for {made.holiday.title_on(made.date)}, and {made.order[0]} was drawn first"
+  logbook.record(edit db, edit tx, deed, draw: made.date)
+  news.draw_made(db, edit tx, made)
 }

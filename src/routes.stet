@@ -8,6 +8,7 @@ import ./draws
 import ./entries
 import ./give_ups
 import ./homes
+import ./letters
 import ./logbook
 import ./people
 import ./reset
@@ -38,6 +39,7 @@ pub fn add(edit router: backend.Router) {
   backend.add_sign_out(edit router, database)
   router.background(() => account_mail.send_codes(database))
   router.background(() => account_mail.send_links(database))
+  router.background(() => letters.send_queued())
 }
 
 // Says who sent each request.

@@ -7,6 +7,7 @@ import server/private_rows { Private }
 import ../share/holidays { Holiday }
 import ../share/lottery
 import ./logbook
+import ./news
 import ./state { Draw, State }
 
 pub type Note = state.Note
@@ -42,6 +43,7 @@ Opening is backend.Change {
     db.draws.insert(date, Draw { holiday: @holiday, notice: @notice, fingerprint })
     db.seeds.put(date, Private(state.seed_owner, @seed))
     logbook.record(edit db, edit tx, "opened the draw for {@holiday.title_on(date)}", draw: date)
+    news.draw_opened(db, edit tx, @holiday, date)
     date
   }
 }

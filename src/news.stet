@@ -1,0 +1,65 @@
+// Who is told of each thing that happens, and in what words.
+import time { Date }
+import server/saved_state { Tx }
+import ../share/holidays { Holiday }
+import ./account
+import ./letters { Letter }
+import ./standing { PastDraw }
+import ./state { State }
+
+pub fn draw_opened(db: State, edit tx: Tx, holiday: Holiday, date: Date) {
+  letters.to_everyone(db, edit tx, Letter {
+    subject: "Entries are open for {holiday.title_on(date)}",
+    text: "If you'd like the party room that day, enter your apartment before the draw.",
+    draw: date,
+  })
+}
+
+pub fn draw_made(db: State, edit tx: Tx, made: PastDraw) {
+  title = made.holiday.title_on(made.date)
+  for position, apartment in made.order {
+    place = "Your apartment is number {position + 1} of {made.order.size} in the order."
+    letter = if position == 0 {
+      Letter { subject: "You won the party room for {title}", text: pass_it_on }
+    } else {
+      Letter { subject: "Apartment {made.order[0]} won {title}", text: "{place} {hope}" }
+    }
+
+    letters.to_apartment(db, edit tx, apartment, Letter { ..letter, draw: made.date })
+  }
+}
+
+const pass_it_on = "If you can't use the date, please give it up, so that a neighbor can."
+const hope = "The date may still pass down to you. If not, you have another chance next time."
+
+// `made` is the draw as it is once `apartment` has given its date up.
+pub fn date_given_up(db: State, edit tx: Tx, made: PastDraw, apartment: Str) {
+  title = made.holiday.title_on(made.date)
+  letters.to_apartment(db, edit tx, apartment, Letter {
+    subject: "Your apartment gave up {title}",
+    text: "{account.name_of(db, tx.user_id)} gave up the date for {apartment}.",
+    draw: made.date,
+  })
+
+  heir = made.holder() else return
+  letters.to_apartment(db, edit tx, heir, Letter {
+    subject: "The party room is yours for {title}",
+    text: "Apartment {apartment} gave up the date, and you were next in the order. {pass_it_on}",
+    draw: made.date,
+  })
+}
+
+// Everyone in the apartment is told, so that nobody is moved in behind their backs.
+pub fn moved_in(db: State, edit tx: Tx, name: Str, apartment: Str) {
+  letters.to_apartment(db, edit tx, apartment, Letter {
+    subject: "A resident was assigned to {apartment}",
+    text: "{name} can now enter party room draws for apartment {apartment}.",
+  })
+}
+
+pub fn moved_out(edit tx: Tx, user_id: Str, apartment: Str) {
+  letters.to_person(edit tx, user_id, Letter {
+    subject: "You're no longer assigned to {apartment}",
+    text: "If you still live there, tell the manager.",
+  })
+}
