@@ -1,6 +1,7 @@
 import test_tabs { BrowserTab, css }
 import server/scenarios
-import ./account { signed_in }
+import ./account { joined, signed_in }
+import ./homes { resident }
 import ./main { play }
 import ./results { drawing_of, drawn, enter_all, populate }
 import ./schedule { go_to, opened }
@@ -114,5 +115,21 @@ test "the results list every draw that's over, latest first" with scenarios, tes
       "Tiradentes Day | Apr 21, 2027 | Never drawn | 0 | –",
       "Easter | Mar 28, 2027 | 101 | 1 | 1st",
     ]
+  })
+}
+
+test "the first screen guides a new manager, and shows a resident's chances"
+    with scenarios, test_tabs {
+  play(() => {
+    office = signed_in("manager").open_tab("/")
+    expect office.is_visible("Set up your condominium") and office.count(css(".steps .badge")) == 0
+    _ = (joined("new"), resident("ana", "101"))
+    office.reload()
+    expect office.count(css(".steps .badge")) == 2
+    expect office.is_visible("1 person is waiting for an apartment.")
+
+    play_two_years()
+    expect signed_in("ana").open_tab("/").texts(css(".own-chances b")) == ["3 chances"]
+    expect not signed_in("manager").open_tab("/").is_visible("Set up your condominium")
   })
 }

@@ -13,10 +13,9 @@ import ./logbook_screen
 import ./people_screen
 import ./reset_screens
 import ./results_screen
-import ./sign_in { SignInForm }
 import ./waiting_room { WaitingRoom }
+import ./welcome { Welcome }
 
-// The page's settings, which an ordinary app leaves as they are.
 const config = site.Config {}
 
 // This takes a screen's place if there's no such address, or if a query that the screen awaits is
@@ -24,13 +23,13 @@ const config = site.Config {}
 view ErrorPage(error: CallError) at else in Layout {
   // If a session has just ended, the layout is already offering a sign-in.
   if error.kind is :signed_out and not Server.session_ended {
-    <main class="flow narrow"><SignInForm/></main>
+    <Welcome/>
   } else if error.code == joining.waiting_code {
-    <main class="flow narrow"><WaitingRoom/></main>
+    <WaitingRoom/>
   } else {
-    <main class="flow narrow">
+    <div class="empty">
       <h1>{error.message}</h1>
       <a href="/">"Go to the draws"</a>
-    </main>
+    </div>
   }
 }

@@ -40,6 +40,6 @@ pub view Emblem(holiday: Holiday) {
 // A string of the little flags that go up for a festa junina.
 pub view Bunting() {
   <div class="bunting" aria-hidden="true">
-    for _ in 0..48 { <i></i> }
+    for _ in 0..96 { <i></i> }
   </div>
 }

@@ -1,11 +1,17 @@
 // The first screen, with the draws for the holidays to come.
 import icons { Icon }
 import ../../src/account
+import ../../src/apartments
 import ../../src/draws
+import ../../src/people
 import ./draw_card { DrawCard }
+import ./first_steps { FirstSteps }
 import ./holiday_look { Bunting }
+import ./how_it_works { HowItWorks }
 import ./layout { Shell }
 import ./schedule_forms { OpenDialog }
+import ./tickets { Stubs }
+import ./wording
 
 view HomeScreen() at "/" in Shell {
   live me = await Server.account.me()
@@ -21,8 +27,11 @@ view HomeScreen() at "/" in Shell {
         <h1>"Who gets the party room?"</h1>
         <p>"Enter the holidays that you'd like. Each draw that you lose improves your odds."</p>
       </hgroup>
+      if @me.apartment is some(label) { <OwnChances key={label} label={label}/> }
     </header>
   </div>
+  if @me.is_manager { <Newcomers/> }
+  if @me.is_manager and @all_draws.is_empty() { <FirstSteps/> }
   <div class="row heading">
     <h2>"Open for entries"</h2>
     if @me.is_manager {
@@ -45,5 +54,32 @@ view HomeScreen() at "/" in Shell {
       for draw in @decided { <DrawCard draw={draw}/> }
     </ul>
   }
+  <h2 class="heading">"How it works"</h2>
+  <HowItWorks/>
   if @is_opening { <OpenDialog on.close={@is_opening = false}/> }
+}
+
+view OwnChances(label: Text) {
+  live record = Server.apartments.one(label)
+
+  if @record?.apartment.chances is some(chances) {
+    <a class="card own-chances" href="/apartments/{label}">
+      <small>"Apartment {label} has "</small>
+      <b>{wording.chances(chances)}</b>
+      <Stubs chances={chances}/>
+    </a>
+  }
+}
+
+view Newcomers() {
+  live everyone = Server.people.list()
+  live waiting = @everyone?.count(person => person.is_waiting) else 0
+
+  if @waiting > 0 {
+    <p class="alert warning">
+      <a href="/people">
+        "{@waiting.with_noun("person is", "people are")} waiting for an apartment."
+      </a>
+    </p>
+  }
 }

@@ -6,9 +6,6 @@ import ./layout { Field }
 pub view WaitingRoom() {
   live claimed = Server.homes.my_claim()
 
-  // The screen that they asked for replaces this one as soon as they're assigned.
-  task live { await Server.follow_changes() }
-
   <title>"Almost there"</title>
   <div class="card stack sign-in">
     <span class="medallion"><Icon name={icons.key_round}/></span>
@@ -21,6 +18,5 @@ pub view WaitingRoom() {
     if @claimed is some(some(apartment)) {
       <p class="alert success" role="status">"The manager can see that you live in {apartment}."</p>
     }
-    <button class="ghost" on.click={Server.sign_out("/")}>"Sign out"</button>
   </div>
 }
