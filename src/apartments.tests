@@ -53,7 +53,7 @@ test "each apartment's chances are listed, and explained by its draws" with scen
     ]
 
     tab.click(css(".door", text: "101"))
-    expect tab.texts(css(".stats dd")) == ["3", "2", "2"]
+    expect tab.texts(css(".stats .figure")) == ["3", "2", "2"]
     expect tab.texts(css(".attempts a"))
       == ["St. John's Day 2029", "Labor Day 2028", "Easter 2028", "Labor Day 2027", "Easter 2027"]
     expect tab.texts(css(".attempts small"))

@@ -34,11 +34,11 @@ test "an open draw shows everyone's tickets, weights and odds" with scenarios, t
     expect tab.texts(css(".bowl li")) == ["101 #1–3", "103 #4"]
     expect rows(tab, ".weights", 4)
       == ["101 | 2 | 3 | 75%", "102 Won last year | 1 | 2 | Goes last", "103 | 0 | 1 | 25%"]
-    expect tab.is_visible("You'd have 1 chance, or 20% so far.")
+    expect tab.is_visible("You'd have 1 chance, or 20% odds so far.")
 
     tab.click("Enter 104 for Easter 2029")
-    expect tab.is_visible("You have 1 chance, or 20% so far.")
-    expect signed_in("101").open_tab("/").is_visible("You have 3 chances, or 60% so far.")
+    expect tab.is_visible("You have 1 chance, or 20% odds so far.")
+    expect signed_in("101").open_tab("/").is_visible("You have 3 chances, or 60% odds so far.")
     expect signed_in("102").open_tab("/").texts(css(".own-odds"))
       == ["102 won last year, so it comes after every other entrant."]
   })

@@ -51,7 +51,7 @@ view BlockForm(on.add: List<Label>, on.cancel) {
   live wanted = labels_of(@block.trim(), @floors, @doors) else []
 
   <form on.submit={await on.add(@wanted)}>
-    <Field label="Block, if there are several" placeholder="A" maxlength="6" value={edit @block}/>
+    <Field label="Block's letter, if there are several" maxlength="6" value={edit @block}/>
     <Field label="Floors" inputmode="numeric" required value={edit @floors}/>
     <Field label="Apartments on each floor" inputmode="numeric" required value={edit @doors}/>
     <p class="muted" role="status">

@@ -32,11 +32,12 @@ view ApartmentScreen(label: Text) at "/apartments/{label}" in Shell {
   </header>
   <dl class="stats">
     <div>
-      <dt>"Chances in its next draw"</dt>
-      <dd>"{@apartment.chances} " <Stubs chances={@apartment.chances}/></dd>
+      <dt>"Chances"</dt>
+      <dd class="figure">"{@apartment.chances}"</dd>
+      <dd><Stubs chances={@apartment.chances}/></dd>
     </div>
-    <div><dt>"Losses"</dt><dd>"{@apartment.losses}"</dd></div>
-    <div><dt>"Wins"</dt><dd>"{@apartment.wins}"</dd></div>
+    <div><dt>"Losses"</dt><dd class="figure">"{@apartment.losses}"</dd></div>
+    <div><dt>"Wins"</dt><dd class="figure">"{@apartment.wins}"</dd></div>
   </dl>
   <h2>"Its draws"</h2>
   if @record.attempts.is_empty() {

@@ -14,10 +14,10 @@ pub view OwnOdds(own: OwnPart) {
         "{own.apartment} won last year, so it comes after every other entrant."
       } else if own.entered_by is none {
         <Stubs chances={chances}/>
-        " You'd have {wording.chances(chances)}, or {odds} so far."
+        " You'd have {wording.chances(chances)}, or {odds} odds so far."
       } else {
         <Stubs chances={chances}/>
-        " You have {wording.chances(chances)}, or {odds} so far."
+        " You have {wording.chances(chances)}, or {odds} odds so far."
       }
     </p>
   }

@@ -14,9 +14,8 @@ import ./layout { Shell }
 import ./people_forms { AssignDialog, InviteDialog, placement_of }
 
 const columns = [
-  data_table.column("name", "Name"),
+  data_table.column("name", "Name", also_shows: ["email"]),
   data_table.column("apartment", "Apartment"),
-  data_table.column("email", "Email"),
   data_table.column("role", "Role"),
   data_table.actions_column("Actions"),
 ]
@@ -55,7 +54,7 @@ view PeopleScreen() at "/people" in Shell {
         "apartment" => if person.apartment is some(label) { <Door label={label}/> }
         "role" => <Badges person={person}/>
         "actions" => <Actions person={person} on.assign={@assigning = person.id}/>
-        else => "{@table.cell_text(person, field)}"
+        else => <div class="who">{person.name} <small class="muted">{person.email}</small></div>
       }
     }
   </DataTable>
