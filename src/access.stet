@@ -13,16 +13,19 @@ import ./state { Draw, Home, LogEntry, State }
 // Someone who may see the condominium. Only this module can make one.
 pub check Viewer { pub readonly home: Home? }
 
+pub fn is_let_in(db: State, user: User) -> Bool {
+  db.homes.has(user.id) or roles.is_manager(user.role)
+}
+
 pub fn viewer(db: State, user: User) -> Viewer {
   claim succeeds == (db.homes.has(user.id) or roles.is_manager(user.role))
 
-  home = db.homes.get(user.id)
-  if home is none and not roles.is_manager(user.role) {
+  if not is_let_in(db, user) {
     refusal = calls.forbidden("The manager hasn't assigned you to an apartment yet.")
     fail refusal.with_code(joining.waiting_code)
   }
 
-  Viewer { home }
+  Viewer { home: db.homes.get(user.id) }
 }
 
 // Every apartment's label, in order.

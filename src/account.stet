@@ -1,8 +1,10 @@
 // Joining, signing in, and a user's own account.
-import calls
-import server/backend { Password, Session, User }
+import calls { Edit }
+import server/backend { Password, Session, Tx, User }
 import ../share/joining { anyone_may_join }
+import ./access
 import ./account_mail
+import ./logbook
 import ./roles
 import ./state { database, State }
 
@@ -10,14 +12,30 @@ pub type UserName = state.UserName
 
 pub fn name_of(db: State, user_id: Str) -> Text { db.names.get(user_id) else "" }
 
-pub data Me { name: Text, apartment: Text?, is_manager: Bool }
+fn own_name(db: State, user: User) -> UserName {
+  db.names.get(user.id) else panic("every account is added with a name")
+}
+
+pub data Me { name: UserName, apartment: Text?, is_manager: Bool }
 
 export query me(user: User, db: State) -> Me {
   Me {
-    name: name_of(db, user.id),
+    name: own_name(db, user),
     apartment: db.homes.get(user.id)?.apartment,
     is_manager: roles.is_manager(user.role),
   }
+}
+
+// The logbook goes by names, so it says when someone who can appear in it takes a new one.
+export mutation rename(user: User, edit db: State, edit tx: Tx, name: Edit<UserName>) -> UserName {
+  old_name = own_name(db, user)
+  new_name = name.over(old_name)
+  if new_name != old_name and access.is_let_in(db, user) {
+    logbook.record(edit db, edit tx, "changed their name to {new_name}")
+  }
+
+  db.names.put(user.id, new_name)
+  new_name
 }
 
 // The page calls this twice: the first call mails a code, and the second brings it. Without that, a

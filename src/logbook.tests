@@ -1,6 +1,7 @@
+import calls { Edit }
 import test_tabs { css }
 import server/scenarios
-import ./account { signed_in }
+import ./account { joined, signed_in }
 import ./entries
 import ./give_ups
 import ./homes { move, resident }
@@ -52,5 +53,16 @@ test "the second page starts where the first one ends" with scenarios, test_tabs
     expect tab.count(css(".logbook li")) == 50
     tab.click("Older")
     expect tab.texts(css(".logbook div > span")) == ["Manager opened the draw for Easter 2027."]
+  })
+}
+
+test "a change of name is recorded, unless it's a newcomer's" with scenarios, test_tabs {
+  play(() => {
+    _ = joined("new").send(Server.account.rename(Edit.of("new", "Buy my stuff")))
+    tab = signed_in("manager").open_tab("/account")
+    tab.type("Your name, as neighbors see it", "Dona Célia")
+    tab.click("Save name")
+    tab.click("Logbook")
+    expect tab.texts(css(".logbook div > span")) == ["Manager changed their name to Dona Célia."]
   })
 }
