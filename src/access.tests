@@ -1,29 +1,37 @@
+import calls { Edit }
 import server/access_test { Customer }
-import server/scenarios { anonymous }
+import server/request_search
+import server/scenarios { TestClient, anonymous }
 import server/two_worlds
+import ../share/holidays { Holiday }
 import ./account { joined, signed_in }
-import ./homes { resident }
+import ./apartments
+import ./entries
+import ./give_ups
+import ./homes { move, resident, seen_at_home }
 import ./main { play }
-import ./people { invited }
+import ./people { id_of, invited }
+import ./results
+import ./schedule { Notice, opened }
 
-// This fails if a user can see or change what's another's, or use what's only for staff. It finds
-// each export by itself, so keep it when you replace the example. If the app is meant to share
-// something, list that here.
+// This fails if a user can see or change what's another's, or use what's only for managers. It
+// finds each export by itself. What's meant for every resident is listed as shared.
 test "each route keeps users apart" with scenarios {
   set_time_limit(5m)
-  access_test.run(play, set_up_users, [
+  access_test.run(play, set_up_household, [
     :shared("/_calls/account/join"),
     :shared("/_calls/reset/*"),
     :shared("/_calls/apartments/list"),
     :shared("/_calls/apartments/one"),
     :shared("/_calls/draws/*"),
     :shared("/_calls/logbook/list"),
+    // Every household uses the same draws. The apartment that's named beside the date isn't shared.
+    :shared_input("/_calls/entries/* /_calls/give_ups/*", "date"),
   ])
 }
 
 // The test above lets a `:shared` route send anything. This one plays a scene twice, changing only
-// a secret, and fails if any route then sends an outsider something different. Copy it for each
-// thing that your app hides, such as a private title or a bid.
+// a secret, and fails if any route then sends an outsider something different.
 test "only a manager can tell what someone's email address is" with scenarios {
   set_time_limit(5m)
   two_worlds.run(play, worlds => {
@@ -37,32 +45,79 @@ test "only a manager can tell what someone's email address is" with scenarios {
   })
 }
 
+test "no request breaks a rule, or crashes" (seed: request_search.Seed) with scenarios {
+  set_time_limit(10m)
+  request_search.run(play, seed, set_up_household, requests: 400)
+}
+
+// The first test can't try these, since each only works once.
+test "a resident can't use the manager's calls that add and remove" with scenarios {
+  play(() => {
+    (manager, ana) = (signed_in("manager"), resident("ana", "101"))
+    _ = manager.send(Server.apartments.add(["102"]))
+    manager.send(Server.people.invite("bia", "bia@example.com", none))
+    attempts = [
+      ana.post_call(Server.apartments.add(["103"])),
+      ana.post_call(Server.apartments.remove("102")),
+      ana.post_call(Server.homes.assign(seen_at_home("ana"), "102")),
+      ana.post_call(Server.people.withdraw(id_of(manager, "bia"))),
+    ]
+
+    expect attempts.all(reply => reply.status() == 403)
+  })
+}
+
 // What a newcomer may use follows `except`, so that a route that's added later is refused too.
 const closed_to_newcomers = """
   /_calls/* except /_calls/account/* /_calls/reset/* /_calls/session /_calls/sign_out
   /_calls/homes/my_claim /_calls/homes/claim_home
   """
 
-// This is called for each of two users, on one server.
-fn set_up_users(name: Str) -> Customer {
-  (user, signed_out, manager) =
-    (resident(name, name.upper_ascii()), joined("old-{name}"), signed_in("manager"))
+const only_for_managers: List<Text> = [
+  "/_calls/people/*", "/_calls/schedule/*", "/_calls/results/close", "/_calls/apartments/add",
+  "/_calls/apartments/remove", "/_calls/homes/assign", "/_calls/homes/unassign",
+]
+
+// This is called for each of two households, on one server.
+fn set_up_household(name: Str) -> Customer {
+  (manager, user) = (signed_in("manager"), joined(name))
+  (newcomer, signed_out) = (joined("new-{name}"), joined("old-{name}"))
   expect signed_out.post("/_calls/sign_out", "").status() == 204
 
-  // Nothing here is one person's own, so someone who has left is listed as refused everything.
+  // What residents see is shared, so someone who has left is listed as refused all of it.
   (leaver, leaver_id) = invited("left-{name}", :manager)
   manager.send(Server.people.set_disabled(leaver_id, true))
+
+  newcomer.send(Server.homes.claim_home("with {name}"))
+  manager.send(Server.people.invite("late-{name}", "late-{name}@example.com", none))
+  manager.send(Server.people.withdraw(id_of(manager, "late-{name}")))
+  move(name, "TYPO")
+  manager.send(Server.homes.unassign(seen_at_home(name)))
+  manager.send(Server.apartments.remove("TYPO"))
+  move(name, name.upper_ascii())
+  take_part(user, name)
+  mistake = opened(:new_years_eve)
+  _ = manager.send(Server.schedule.set_notice(mistake, Edit.of(Notice {}, Notice { note: "Oops" })))
+  manager.send(Server.schedule.remove(mistake))
   Customer {
-    people: [user],
-    staff: [copy manager],
-    staff_only: [
-      "/_calls/people/*", "/_calls/schedule/*", "/_calls/results/close", "/_calls/apartments/add",
-      "/_calls/apartments/remove", "/_calls/homes/assign", "/_calls/homes/unassign",
-    ],
+    people: [user, copy newcomer],
+    staff: [manager],
+    staff_only: only_for_managers,
     refused: [
       (signed_out, "/_calls/account/me"),
       (leaver, closed_to_newcomers),
-      (joined("new-{name}"), closed_to_newcomers),
+      (newcomer, closed_to_newcomers),
     ],
   }
+}
+
+// Leaves the household with a date that it gave up, one that it has, an open draw that it
+// has withdrawn from, and one that it's in.
+fn take_part(user: TestClient, name: Str) {
+  own_holidays = Holiday.all[if name == access_test.names[0] { 0 } else { 4 }..][..4]
+  (dates, apartment) = (own_holidays.map(holiday => opened(holiday)), name.upper_ascii())
+  for date in dates { user.send(Server.entries.enter(date, apartment)) }
+  for date in dates[..2] { signed_in("manager").send(Server.results.close(date)) }
+  user.send(Server.give_ups.give_up(dates[0], apartment))
+  user.send(Server.entries.withdraw(dates[2], apartment))
 }
