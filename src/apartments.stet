@@ -73,6 +73,10 @@ fn attempt(draw: PastDraw, label: Str) -> Attempt? {
 export mutation add(_: Staff, edit db: State, edit tx: Tx, wanted: List<Label>) -> Int {
   size_before = db.apartments.size()
   for label in wanted {
+    invariant every kept: Text {
+      if (old db).apartments.has(kept) { db.apartments.has(kept) }
+    }
+
     if not db.apartments.has(label) { db.apartments.insert(label, Apartment { added_at: tx.now }) }
   }
 

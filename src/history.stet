@@ -23,7 +23,23 @@ pub fn past_draw(db: State, date: Date, drawing: Drawing) -> PastDraw {
 
 // The entrants of an open draw as they stand now, in the order that their tickets are numbered.
 pub fn entrants(db: State, history: [PastDraw], date: Date, holiday: Holiday) -> List<Entrant> {
-  entered = db.entries.all().under(date).keys().map(key => key.1)
-  in_order = entered.sorted_by(label => labels.sort_key(label))
-  in_order.map(label => standing.entrant(history, label, holiday, date.year))
+  // Every apartment that entered is an entrant, and no other.
+  claim every entrant in result { db.entries.has((date, entrant.apartment)) }
+  claim every label: Text {
+    if db.entries.has((date, label)) { result.any(it => it.apartment == label) }
+  }
+
+  keys = db.entries.all().under(date).keys()
+  prove every label: Text {
+    if db.entries.has((date, label)) { keys.has((date, label)) }
+  }
+
+  prove every key in keys { key.0 == date and db.entries.has(key) }
+  in_order = keys.sorted_by(key => labels.sort_key(key.1))
+  prove every label: Text {
+    if db.entries.has((date, label)) { in_order.has((date, label)) }
+  }
+
+  prove every key in in_order { db.entries.has((date, key.1)) }
+  in_order.map(key => standing.entrant(history, key.1, holiday, date.year))
 }

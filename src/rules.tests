@@ -6,6 +6,8 @@ import ../share/lottery { Entrant }
 import ./roles { Role }
 import ./state { Apartment, Draw, Entry, GiveUp, Home, LogEntry, Notice }
 
+const only_a_manager = "only a manager can change apartments, homes or draws"
+
 // Returns the rule that this edit would break. The user "manager" is one.
 fn broken_by(user_id: Str, before: State, make_edit: fn(edit State)) -> Text? {
   role = if user_id == "manager" { Role.manager } else { Role.resident }
@@ -24,15 +26,13 @@ test "only a manager can set someone else's name" {
 test "only a manager can add an apartment" {
   apartment = Apartment { added_at: Moment.epoch() }
   expect broken_by("manager", State {}, db => db.apartments.put("101", apartment)) is none
-  expect broken_by("ana", State {}, db => db.apartments.put("101", apartment))
-    == "only a manager can add or remove an apartment"
+  expect broken_by("ana", State {}, db => db.apartments.put("101", apartment)) == only_a_manager
 }
 
 test "only a manager can say who lives where" {
   home = Home { apartment: "101", since: Moment.epoch() }
   expect broken_by("manager", State {}, db => db.homes.put("ana", home)) is none
-  expect broken_by("ana", State {}, db => db.homes.put("ana", home))
-    == "only a manager can say who lives where"
+  expect broken_by("ana", State {}, db => db.homes.put("ana", home)) == only_a_manager
 }
 
 const christmas = on("2027-12-25")
@@ -45,8 +45,7 @@ const draw = Draw {
 
 test "only a manager can open a draw, and only on its holiday" {
   expect broken_by("manager", State {}, db => db.draws.put(christmas, draw)) is none
-  expect broken_by("ana", State {}, db => db.draws.put(christmas, draw))
-    == "only a manager can open or change a draw"
+  expect broken_by("ana", State {}, db => db.draws.put(christmas, draw)) == only_a_manager
   expect broken_by("manager", State {}, db => db.draws.put(on("2027-12-26"), draw))
     == "a draw is on its holiday's date"
 }
@@ -109,7 +108,7 @@ fn after_drawing() -> State {
 test "only a manager can close a draw" {
   expect broken_by("manager", with_entries(), db => db.drawings.put(christmas, drawing())) is none
   expect broken_by("ana", with_entries(), db => db.drawings.put(christmas, drawing()))
-    == "only a manager can close a draw"
+    == only_a_manager
 }
 
 test "a rigged draw isn't saved" {
@@ -117,12 +116,16 @@ test "a rigged draw isn't saved" {
     drawing(apartments: ["101"]),
     drawing(apartments: ["101", "102", "103"]),
     drawing(losses: 1),
-    drawing(seed: "luckier"),
     Drawing { ..drawing(), steps: drawing().steps.reversed() },
   )
 
   expect broken_by("manager", with_entries(), db => db.drawings.put(christmas, rigged))
-    == "an order comes from the entries, their weights and the sealed seed"
+    == "an order comes from the entries, their weights and the seed"
+  expect broken_by(
+    "manager",
+    with_entries(),
+    db => db.drawings.put(christmas, drawing(seed: "luckier")),
+  ) == "a draw uses the seed that was sealed"
 }
 
 test "nobody can rerun a draw or change its order" {

@@ -1,5 +1,5 @@
 // What the server saves. Rows are held in memory, and each change is synced to a log on disk before
-// the reply is sent. rules.stet says how they may change.
+// the reply is sent.
 import calls
 import json { Json }
 import time { Date }
@@ -103,6 +103,8 @@ pub State is saved_state.Stored {
   keeps_jobs = true
   staff_role = Role.manager.rank()
 
+  // This runs after every change, whichever mutation, job or sign-up made it. If a rule is broken,
+  // nothing is saved. `proved require` has `stet prove` show that no change ever breaks it.
   fn rules(before: State, after: State, edit tx: saved_state.Tx) {
     // A new table won't compile until it's listed here, which is a reminder to give it a rule.
     State {
@@ -118,12 +120,79 @@ pub State is saved_state.Stored {
       logbook: _,
     } = after
 
-    rules.check_people(before, after, edit tx)
-    rules.check_draws(before, after, edit tx)
-    rules.check_entries(before, after, edit tx)
-    rules.check_drawings(before, after, edit tx)
-    rules.check_give_ups(before, after, edit tx)
-    rules.check_logbook(before, after, edit tx)
+    kept_own_names = tx.keeps_rule(
+      "only a manager can set someone else's name",
+      rules.names_are_own(before, after, tx),
+    )
+    proved require kept_own_names
+
+    kept_managed = tx.keeps_rule(
+      "only a manager can change apartments, homes or draws",
+      rules.only_managers_manage(before, after, tx),
+    )
+    proved require kept_managed
+
+    kept_own_entries = tx.keeps_rule(
+      "only someone who lives in an apartment can enter or withdraw it",
+      rules.entries_are_own(before, after, tx),
+    )
+    proved require kept_own_entries
+
+    kept_final_orders = tx.keeps_rule(
+      "nobody can rerun a draw or change its order",
+      after.drawings.all_old_rows(before.drawings, _ => false),
+    )
+    proved require kept_final_orders
+
+    kept_final_give_ups = tx.keeps_rule(
+      "a date that's given up never comes back",
+      after.give_ups.all_old_rows(before.give_ups, _ => false),
+    )
+    proved require kept_final_give_ups
+
+    kept_by_holder = tx.keeps_rule(
+      "only someone in the apartment that has a date can give it up",
+      rules.holders_give_up(before, after, tx),
+    )
+    proved require kept_by_holder
+
+    kept_final_lines = tx.keeps_rule(
+      "nobody can change or remove a line of the logbook",
+      after.logbook.all_old_rows(before.logbook, _ => false),
+    )
+    proved require kept_final_lines
+
+    kept_apartments = tx.keeps_rule(
+      "an apartment that has residents or entries isn't removed",
+      rules.used_apartments_stay(before, after),
+    )
+    proved require kept_apartments
+
+    kept_entered_draws = tx.keeps_rule(
+      "a draw that has entries isn't removed",
+      rules.entered_draws_stay(before, after),
+    )
+    proved require kept_entered_draws
+
+    kept_seals = tx.keeps_rule(
+      "a draw keeps its holiday and its seed's fingerprint",
+      rules.seals_are_kept(before, after),
+    )
+    proved require kept_seals
+
+    kept_closed = tx.keeps_rule(
+      "a draw and its entries don't change once it's made",
+      rules.made_draws_are_closed(before, after),
+    )
+    proved require kept_closed
+
+    // These three are checked on every change, but not proved.
+    tx.guard_rule(
+      "an order comes from the entries, their weights and the seed",
+      rules.drawings_are_fair(before, after),
+    )
+    tx.guard_rule("a draw uses the seed that was sealed", rules.seeds_were_sealed(before, after))
+    tx.guard_rule("a draw is on its holiday's date", rules.draws_are_on_holidays(before, after))
   }
 }
 
