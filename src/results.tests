@@ -1,13 +1,13 @@
 import tasks
-import test_tabs
+import test_tabs { css }
 import server/scenarios { TestClient, checkpoint, power_loss, start }
-import ../share/holidays { Holiday }
+import ../share/holidays { Holiday, on }
 import ./account { signed_in }
 import ./draws
 import ./entries
 import ./homes { resident }
 import ./main { play }
-import ./schedule { go_to, opened }
+import ./schedule { Notice, go_to, opened }
 
 // Gives each apartment one resident, who signs in by its label, as in `signed_in("101")`.
 pub fn populate(apartments: [Str]) {
@@ -131,5 +131,40 @@ test "nobody is sent the seed until the draw is made" with scenarios, test_tabs 
     seed = drawing_of(manager, date).seed
     expect office.received_text().contains(seed) and not received_while_open.contains(seed)
     expect since.places_reached(seed).is_empty()
+  })
+}
+
+test "the manager is warned before drawing earlier than planned" with scenarios, test_tabs {
+  play(() => {
+    populate(["101"])
+    notice = Notice { planned_for: on("2027-03-10") }
+    date = signed_in("manager").send(Server.schedule.open(:easter, notice))
+    enter_all(date, ["101"])
+    (today, is_early) = each(("2027-03-09", true), ("2027-03-10", false))
+    go_to(today)
+    expect not signed_in("101").open_tab("/draws/{date}").is_visible("Close entries and draw")
+
+    office = signed_in("manager").open_tab("/draws/{date}")
+    office.click("Close entries and draw")
+    expect office.has_text(css("dialog"), "1 apartment has entered.")
+    expect office.has_text(css("dialog"), "aren't expecting it until Mar 10.") == is_early
+    office.click("Cancel")
+    expect office.is_visible("Entries are open")
+  })
+}
+
+test "someone who enters just after the closing is told why they can't" with scenarios, test_tabs {
+  play(() => {
+    populate(["101", "102"])
+    date = opened(:easter)
+    enter_all(date, ["101"])
+    tab = signed_in("102").open_tab("/")
+    tab.set_network(:late_request(5s))
+    tab.click("Enter 102 for Easter 2027")
+    signed_in("manager").send(Server.results.close(date))
+    tab.set_network(:ok)
+    test_tabs.wait(6s)
+    expect tab.has_text(css("body"), "This draw has already been made, and can't be changed.")
+    expect tab.is_visible("Your apartment didn't enter.")
   })
 }

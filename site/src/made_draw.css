@@ -17,7 +17,3 @@
 
 .order li { align-items: center }
 .rank { min-width: 2.4em; color: var(--muted-foreground); font-variant-numeric: tabular-nums }
-
-dl { display: grid; gap: 0.15rem }
-dt { color: var(--muted-foreground); font-size: 0.85rem }
-dd { margin: 0 0 0.4rem }

@@ -28,6 +28,12 @@ pub view OpenDraw(details: Details, me: Me) {
         if @draw.own is some(own) {
           <OwnOdds own={own}/>
           <EntryButton draw={@draw} own={own}/>
+        } else {
+          <p class="muted">
+            "If you live here too, "
+            <a href="/people">"assign yourself an apartment"</a>
+            " to enter."
+          </p>
         }
         if me.is_manager { <ManagerButtons draw={@draw}/> }
       </div>

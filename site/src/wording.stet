@@ -52,7 +52,10 @@ pub fn verdict(draw: Summary) -> Text {
 
 pub fn own_place(draw: Summary, own: OwnPart) -> Text {
   place = own.place else return "Your apartment didn't enter."
-  if draw.holder == own.apartment { return "That's you. Boa festa!" }
+  if draw.holder == own.apartment {
+    return if draw.days_away < 0 { "That was you." } else { "That's you. Boa festa!" }
+  }
+
   if place <= draw.passes { return "You gave up the date." }
   loss = "You came {ordinal(place)} of {draw.entrant_count}, which earns you another chance."
   is_next = place == draw.passes + 2 and draw.days_away >= 0
