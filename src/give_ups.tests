@@ -38,8 +38,13 @@ test "a date passes down the order, until nobody is left" with scenarios, test_t
     )
     expect tabs[2].texts(css(".order .badge")) == ["Gave it up", "Has the date"]
 
-    give_up_as(order[1], date)
-    give_up_as(order[2], date)
+    tabs[1].click("Give up the date")
+    expect tabs[1].is_visible("It passes to {order[2]}, and you can't get it back.")
+    tabs[1].click("Give it up")
+    tabs[2].reload()
+    tabs[2].click("Give up the date")
+    expect tabs[2].is_visible("Nobody else is in line, and you can't get it back.")
+    tabs[2].click("Give it up")
     expect test_tabs.becomes_true(5s, () => tabs[0].is_visible("Every entrant gave up the date"))
     expect drawing_of(signed_in("manager"), date) == before
   })

@@ -168,3 +168,27 @@ test "someone who enters just after the closing is told why they can't" with sce
     expect tab.is_visible("Your apartment didn't enter.")
   })
 }
+
+test "a draw can still be entered and made on its holiday" with scenarios {
+  play(() => {
+    (_, date) = (resident("101", "101"), opened(:easter))
+    go_to("2027-03-28")
+    manager = signed_in("manager")
+    expect manager.send(Server.draws.one(date)).summary.stage is :open
+    enter_all(date, ["101"])
+    manager.send(Server.results.close(date))
+    expect manager.send(Server.draws.one(date)).summary.holder == "101"
+  })
+}
+
+test "tickets are numbered by block, and then by floor" with scenarios {
+  play(() => {
+    date = opened(:easter)
+    for (name, apartment) in [("ana", "B-101"), ("bia", "A-1001"), ("caio", "A-901")] {
+      resident(name, apartment).send(Server.entries.enter(date, Text(apartment)))
+    }
+
+    entrants = signed_in("ana").send(Server.draws.one(date)).entrants
+    expect entrants.map(entrant => entrant.apartment) == ["A-901", "A-1001", "B-101"]
+  })
+}
