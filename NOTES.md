@@ -3,7 +3,7 @@
 ## Open questions
 The brief leaves these open. Each has the answer that the app gives today.
 
-- **Do losses ever expire?** No. The brief says "every past loss", so losses on all holidays add up, and a win doesn't clear them.
+- **Do losses ever expire?** No. The brief says "every past loss", so losses on all holidays add up, and a win doesn't clear them. An apartment can therefore build up chances by entering holidays that it doesn't want.
 - **Who is "last year's winner" when the date was passed down?** The apartment that had the date in the end. One that gave it up isn't held back the next year.
 - **Is giving up a loss?** Not for the apartment that was drawn first, or it could collect chances by winning and giving up. One that lost the draw, was passed the date and gave it up too keeps its loss.
 - **Which holidays?** A fixed list of national ones and family Sundays, whose dates the app works out. If the manager could name a holiday, a new spelling would get round both "only once" and "last year's winner". So there are no local holidays.
@@ -13,7 +13,7 @@ The brief leaves these open. Each has the answer that the app gives today.
 ## Who may do what
 - **A visitor** can create an account and sign in, and sees nothing else.
 - **A newcomer** has an account but no apartment. They can tell the manager where they live, and see nothing of the condominium.
-- **A resident** sees every apartment, its residents' names, its chances, every draw and the logbook. They can enter their own apartment, withdraw it, and give up a date that it holds.
+- **A resident** sees every apartment, its residents' names, its chances, every draw and the logbook, and can change their own name. They can enter their own apartment, withdraw it, and give up a date that it holds.
 - **A manager** sees the same, and email addresses too. They add apartments, invite people, assign them to apartments, and open and close draws. A manager who is assigned to an apartment acts for it as any resident does, and for no other.
 
 ## Rules that must always hold
@@ -24,7 +24,7 @@ The brief leaves these open. Each has the answer that the app gives today.
 5. The order has every entrant exactly once, and nobody else.
 6. A holiday is drawn only once a year, and a date only once.
 7. Nobody, including the manager, can rerun a draw, delete it, or change its order, weights or entries.
-8. Nobody can choose a draw's luck or see it in advance. It comes from a secret seed that's fixed when the draw opens, and is shown when it closes.
+8. The app lets nobody choose a draw's luck or see it in advance. It comes from a secret seed that's fixed when the draw opens, and is shown when it closes.
 9. A date that's given up passes to the next apartment in the order, and never comes back.
 10. Only a manager can add or remove apartments, assign residents, or open and close a draw.
 11. Nobody can change or remove a line of the logbook.
