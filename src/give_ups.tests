@@ -1,9 +1,11 @@
 import tasks
 import test_tabs { css }
-import server/scenarios
-import ./account { signed_in }
+import server/scenarios { checkpoint, move_clock, wait }
+import ./account { joined, signed_in }
 import ./draws
+import ./entries
 import ./homes { move, resident }
+import ./logbook
 import ./main { play }
 import ./results { drawing_of, drawn, enter_all, populate }
 import ./schedule { go_to, opened }
@@ -121,5 +123,122 @@ test "next year, it's the apartment that kept the date that comes last" with sce
     chances =
       order.filter_map(label => entrants.first_where(it => it.apartment == label)?.chances())
     expect chances == [1, 1, 2]
+  })
+}
+
+// ## The week that a new resident waits
+
+// The manager lives in 102, which won Easter 2027. At noon on 10 January 2028, residents enter 101
+// and 102 for the next Easter, so its order will be 101, 102. Bia has no apartment yet.
+fn entered_for_easter_2028() -> Date {
+  populate(["101", "102"])
+  move("manager", "102")
+  _ = (joined("bia"), drawn(:easter, ["102"]))
+  go_to("2028-01-10")
+  date = opened(:easter)
+  enter_all(date, ["101", "102"])
+  date
+}
+
+fn close(date: Date) { signed_in("manager").send(Server.results.close(date)) }
+
+fn give_up_for(apartment: Str, name: Str, date: Date) {
+  signed_in(name).send(Server.give_ups.give_up(date, Text(apartment)))
+}
+
+fn expect_told_to_wait(apartment: Str, name: Str, date: Date) {
+  expect give_up_for(apartment, name, date) fails e
+    and e.kind is :forbidden
+    and e.message.contains("Ask another of its residents, or wait a week")
+  expect holder(date) == apartment
+}
+
+test "a manager who moves in before the closing can't give the date away" with scenarios {
+  play(() => {
+    date = entered_for_easter_2028()
+    move("manager", "101")
+    close(date)
+    wait(1m)
+    (since, logged) = (checkpoint(), signed_in("101").send(Server.logbook.list(none, none)))
+    expect_told_to_wait("101", "manager", date)
+    wait(1m)
+    expect signed_in("101").send(Server.logbook.list(none, none)) == logged
+    expect since.outgoing_calls("MAIL").is_empty()
+  })
+}
+
+test "the week runs from moving in, and not from the closing" with scenarios, test_tabs {
+  play(() => {
+    date = entered_for_easter_2028()
+    go_to("2028-01-12")
+    move("bia", "101")
+    go_to("2028-01-15")
+    close(date)
+
+    go_to("2028-01-19")
+    move_clock(-1m)
+    tab = signed_in("bia").open_tab("/draws/{date}")
+    tab.click("Give up the date")
+    tab.click("Give it up")
+    expect tab.has_text(css("body"), "Ask another of its residents, or wait a week")
+    expect holder(date) == "101"
+
+    move_clock(2m)
+    give_up_for("101", "bia", date)
+    expect holder(date) == "102"
+  })
+}
+
+test "a new resident also waits to give up a date that was passed down" with scenarios {
+  play(() => {
+    date = entered_for_easter_2028()
+    go_to("2028-01-11")
+    move("bia", "102")
+    close(date)
+    give_up_as("101", date)
+    expect_told_to_wait("102", "bia", date)
+    give_up_as("102", date)
+    expect holder(date) is none
+  })
+}
+
+test "the entry that counts is the one that stood at the closing" with scenarios {
+  play(() => {
+    date = entered_for_easter_2028()
+    go_to("2028-01-11")
+    move("bia", "101")
+    signed_in("101").send(Server.entries.withdraw(date, "101"))
+    signed_in("bia").send(Server.entries.enter(date, "101"))
+    close(date)
+    give_up_for("101", "bia", date)
+    expect holder(date) == "102"
+  })
+}
+
+test "someone who is moved out and back waits, even if the entry is theirs" with scenarios {
+  play(() => {
+    date = entered_for_easter_2028()
+    go_to("2028-01-11")
+    move("101", "102")
+    move("101", "101")
+    close(date)
+    expect_told_to_wait("101", "101", date)
+    go_to("2028-01-19")
+    give_up_as("101", date)
+    expect holder(date) == "102"
+  })
+}
+
+test "on the last day, a new resident still waits, and an earlier one doesn't" with scenarios {
+  play(() => {
+    date = entered_for_easter_2028()
+    go_to("2028-04-14")
+    move("bia", "101")
+    close(date)
+    go_to("2028-04-15")
+    move_clock(11h + 59m)
+    expect_told_to_wait("101", "bia", date)
+    give_up_as("101", date)
+    expect holder(date) == "102"
   })
 }
