@@ -242,3 +242,74 @@ test "on the last day, a new resident still waits, and an earlier one doesn't" w
     expect holder(date) == "102"
   })
 }
+
+type Neighbor = manager | ana | bia
+
+type Deed =
+  | move_to(Neighbor, is_101: Bool)
+  | withdraw_and_enter(Neighbor)
+  | give_up_date(Neighbor)
+  | wait_an_hour
+  | wait_167_hours
+
+type Deeds = List<Deed> where it.size <= 10
+
+// The model goes by the order of events, and compares no saved times.
+data Stay { apartment: Text, hours: Int = 0, is_after_entry: Bool }
+
+fn Stay.may_undo(self) -> Bool { not @is_after_entry or @hours >= 168 }
+
+test "whatever the order of events, just those who moved in after the entry wait" (
+  while_open: Deeds,
+  once_drawn: Deeds,
+) with scenarios {
+  set_time_limit(5m)
+  play(() => {
+    var stays = Map<Text, Stay>()
+    date = opened(:christmas)
+    for (name, apartment) in [("ana", "101"), ("bia", "102")] {
+      resident(name, apartment).send(Server.entries.enter(date, Text(apartment)))
+      stays[name] = Stay { apartment, is_after_entry: false }
+    }
+
+    for deed in while_open { act_out(edit stays, deed, date) }
+    close(date)
+    for deed in once_drawn { act_out(edit stays, deed, date) }
+    for neighbor in Neighbor.all { act_out(edit stays, :give_up_date(neighbor), date) }
+  })
+}
+
+fn act_out(edit stays: Map<Text, Stay>, deed: Deed, date: Date) {
+  match deed {
+    :move_to(who, is_101) => {
+      apartment = if is_101 { "101" } else { "102" }
+      move(who.name, apartment)
+      if stays.get(who.name)?.apartment == apartment { return }
+      stays[who.name] = Stay { apartment, is_after_entry: true }
+    }
+    :withdraw_and_enter(who) => {
+      (stay, client) = (copy stays.get(who.name) else return, signed_in(who.name))
+      is_open = client.send(Server.draws.one(date)).drawing is none
+      reply = client.post_call(Server.entries.withdraw(date, stay.apartment))
+      expect reply.status() == if not is_open { 400 } else if stay.may_undo() { 200 } else { 403 }
+      if reply.status() != 200 { return }
+      client.send(Server.entries.enter(date, stay.apartment))
+      for _, edit other in stays {
+        if other.apartment == stay.apartment { other.is_after_entry = false }
+      }
+    }
+    :give_up_date(who) => {
+      stay = stays.get(who.name) else return
+      has_date = holder(date) == stay.apartment
+      reply = signed_in(who.name).post_call(Server.give_ups.give_up(date, stay.apartment))
+      expect reply.status() == if not has_date { 400 } else if stay.may_undo() { 200 } else { 403 }
+    }
+    :wait_an_hour => pass_hours(edit stays, 1)
+    :wait_167_hours => pass_hours(edit stays, 167)
+  }
+}
+
+fn pass_hours(edit stays: Map<Text, Stay>, hours: Int) {
+  move_clock(1h * hours)
+  for _, edit stay in stays { stay.hours += hours }
+}

@@ -35,6 +35,21 @@ pub fn holders_give_up(before: State, after: State, tx: Tx) -> Bool {
   })
 }
 
+// Two other rules say that whoever takes away an entry or a date lives in its apartment.
+pub fn new_residents_wait(before: State, after: State, tx: Tx) -> Bool {
+  after.entries.all_changes(before.entries, (key, was, _) => {
+    was is none or is_settled_in(before, tx, key.0)
+  })
+    and after.give_ups.all_changes(before.give_ups, (key, _, _) => is_settled_in(before, tx, key.0))
+}
+
+// Whether the user has lived in their apartment since it was entered in this draw, or for a week.
+fn is_settled_in(before: State, tx: Tx, date: Date) -> Bool {
+  home = before.homes.get(tx.user_id) else return false
+  entry = before.entries.get((date, home.apartment)) else return false
+  home.since <= entry.at or home.since + 168h <= tx.now
+}
+
 // ## What can't be changed
 
 pub fn used_apartments_stay(before: State, after: State) -> Bool {
@@ -65,6 +80,15 @@ pub fn made_draws_are_closed(before: State, after: State) -> Bool {
 }
 
 // ## What a new row has to be
+
+// The week's wait goes by these times.
+pub fn moves_and_entries_are_dated(before: State, after: State, tx: Tx) -> Bool {
+  after.homes.all_changes(before.homes, (_, _, home) => home is none or home?.since == tx.now)
+    and after.entries.all_changes(
+      before.entries,
+      (_, _, entry) => entry is none or entry?.at == tx.now,
+    )
+}
 
 // A draw's key is its date, so this leaves room for one draw of each holiday in each year.
 pub fn draws_are_on_holidays(before: State, after: State) -> Bool {

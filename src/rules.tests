@@ -9,9 +9,14 @@ import ./state { Apartment, Draw, Entry, GiveUp, Home, LogEntry, Notice }
 const only_a_manager = "only a manager can change apartments, homes or draws"
 
 // Returns the rule that this edit would break. The user "manager" is one.
-fn broken_by(user_id: Str, before: State, make_edit: fn(edit State)) -> Text? {
+fn broken_by(
+  user_id: Str,
+  before: State,
+  make_edit: fn(edit State),
+  now: Moment = Moment.epoch(),
+) -> Text? {
   role = if user_id == "manager" { Role.manager } else { Role.resident }
-  var after = copy before, tx = saved_state.fake_tx(user_id, Moment.epoch(), role.rank())
+  var after = copy before, tx = saved_state.fake_tx(user_id, now, role.rank())
   make_edit(edit after)
   saved_state.run_rules(before, after, edit tx)
   tx.broken_rule.map(error => "{error.text()}")
@@ -158,6 +163,39 @@ test "a date is given up by its holder, in order, and for good" {
   expect broken_by(second, db, it => it.give_ups.put((christmas, 1), give_up)) is none
   expect broken_by(first, db, it => it.give_ups.remove((christmas, 0)))
     == "a date that's given up never comes back"
+}
+
+test "someone who moved in after an entry waits a week to withdraw it or give up its date" {
+  (moved_in, winner) = (entry.at + 1ms, drawing().steps[0].entrant.apartment)
+  var before_closing = with_entries()
+  before_closing.homes.put("manager", Home { apartment: winner, since: moved_in })
+  var closed = copy before_closing
+  closed.drawings.put(christmas, Drawing { ..drawing(), at: moved_in + 1h })
+
+  rule = "someone who moved in after an entry waits a week to withdraw it or give up its date"
+  (stay, broken) = each<(Duration, Text?)>((168h - 1ms, rule), (168h, none))
+  now = moved_in + stay
+  give_up = GiveUp { user_id: "manager", at: now }
+  expect broken_by(
+    "manager",
+    before_closing,
+    db => db.entries.remove((christmas, winner)),
+    now: now,
+  ) == broken
+  expect broken_by("manager", closed, db => db.give_ups.put((christmas, 0), give_up), now: now)
+    == broken
+}
+
+test "a move or an entry can't be backdated" {
+  rule = "a move or an entry is saved with the time that it was made"
+  (home, now) = (Home { apartment: "102", since: Moment.epoch() }, Moment.epoch() + 1h)
+  expect broken_by("manager", with_entries(), db => db.homes.put("ana", home), now: now) == rule
+  expect broken_by(
+    "caio",
+    with_entries(),
+    db => db.entries.put((christmas, "103"), entry),
+    now: now,
+  ) == rule
 }
 
 test "an apartment that has residents or entries isn't removed" {

@@ -186,6 +186,18 @@ pub State is saved_state.Stored {
     )
     proved require kept_closed
 
+    kept_wait = tx.keeps_rule(
+      "someone who moved in after an entry waits a week to withdraw it or give up its date",
+      rules.new_residents_wait(before, after, tx),
+    )
+    proved require kept_wait
+
+    kept_times = tx.keeps_rule(
+      "a move or an entry is saved with the time that it was made",
+      rules.moves_and_entries_are_dated(before, after, tx),
+    )
+    proved require kept_times
+
     // These three are checked on every change, but not proved.
     tx.guard_rule(
       "an order comes from the entries, their weights and the seed",
