@@ -29,6 +29,8 @@ The brief leaves these open. Each has the answer that the app gives today.
 10. Only a manager can add or remove apartments, assign residents, or open and close a draw.
 11. Nobody can change or remove a line of the logbook.
 12. Only managers see other people's email addresses.
+13. Nobody who moved in after an apartment was entered can take away its entry or its date within a week (168 hours) of moving in. That goes for managers too, whenever the draw was closed, and for a date that was passed down.
+14. Someone who has lived there without a break since before the entry can give up its date at any time up to the deadline.
 
 ## Other rules
 - Days begin and end at midnight in Brasília.
@@ -37,7 +39,8 @@ The brief leaves these open. Each has the answer that the app gives today.
 - A draw that isn't closed by the end of its holiday lapses, and nobody wins or loses it.
 - A draw can be removed only while it's open and has no entries.
 - Entries, losses and dates belong to the apartment, and stay with it when its residents change.
-- Someone who moves in after their apartment was entered, or its draw was made, has to wait a week to withdraw it or give up its date, so a manager can't slip into a rival's apartment to do that.
+- For giving up a date, the entry that counts is the one that stood at the closing. Someone who is moved out and back has moved in anew, even if they made that entry. A move in the entry's own millisecond counts as before it.
+- The week's wait doesn't extend a deadline. Someone who has to wait is told to ask another resident, or wait.
 - A draw with no entries can't be closed. An apartment's weight is worked out when the draw is closed, so it counts every draw that was made before then.
 - A date can be given up until the end of the holiday's eve, so nobody can hold their party and then disown the win. An apartment that only got it on the eve or later has until the holiday's end.
 - If every entrant gives up a date, nobody has it, and it isn't drawn again.

@@ -14,6 +14,7 @@ Opening a draw picks a secret seed, and shows its SHA-256 fingerprint. Closing i
 The app can't protect against everything:
 - Whoever can read the server's disk can see a seed early, so the manager shouldn't be the one who runs the server.
 - A manager decides who lives where, so could move in an accomplice or add an apartment that doesn't exist. Every resident can see that in the logbook and the list of apartments.
+- Someone who moves in after an apartment was entered waits a week to withdraw it or give up its date. The app can't know who really lives where, so the wait doesn't stop someone who was assigned before the entry, or who stays a week.
 - Any manager can demote or disable any other.
 
 ## What's proved, and what's tested
@@ -21,6 +22,7 @@ The app can't protect against everything:
 - A draw that has been made is never rerun, changed or removed, and nor are its entries.
 - Only someone who lives in an apartment can enter or withdraw it.
 - Only someone in the apartment that has a date can give it up. It then moves one place down the order, and never comes back.
+- Someone who moved in after an apartment was entered can't withdraw it or give up its date until 168 hours after moving in, by the server's clock.
 - Only a manager can change the apartments, say who lives where, or open and close a draw.
 - A draw that has entries can't be removed, and a draw's fingerprint is never edited.
 - No line of the logbook is changed or removed.
@@ -34,7 +36,7 @@ These say what can't happen. That each fair request works is only tested.
 
 **Checked on every change, but not proved:** a saved order is the one that those functions give, from the seed that was sealed, and a draw is on its holiday's date. An apartment can't have two entries, nor a date two draws, since those are their tables' keys. The compiler checks that only closing a draw can read its stored seed.
 
-**Only tested:** the holidays' dates, the deadlines, the week that a new resident waits, who can see what, that each deed reaches the logbook, the email, and everything on the page. The tests include several people acting at once, screens that are out of date, lost replies and crashes.
+**Only tested:** the holidays' dates, the deadlines, that nobody but a new resident is made to wait, who can see what, that each deed reaches the logbook, the email, and everything on the page. The tests include several people acting at once, screens that are out of date, lost replies and crashes.
 
     stet prove --thorough
     stet test --thorough --scripts

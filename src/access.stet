@@ -8,7 +8,7 @@ import ../share/joining
 import ../share/labels
 import ./account
 import ./roles
-import ./state { Draw, Home, LogEntry, State }
+import ./state { Draw, Entry, Home, LogEntry, State }
 
 // Someone who may see the condominium. Only this module can make one.
 pub check Viewer { pub readonly home: Home? }
@@ -66,8 +66,8 @@ const settling_in = 168h
 
 // Without this, a manager could move into a rival's apartment, withdraw its entry or give up its
 // date, and move out before anyone noticed.
-pub fn check_may_undo(home: Home, done_at: Moment, now: Moment) {
-  if home.since > done_at and now < home.since + settling_in {
+pub fn check_may_undo(home: Home, entry: Entry, now: Moment) {
+  if home.since > entry.at and now < home.since + settling_in {
     fail calls.forbidden(
       "That was settled before you moved into {home.apartment}. Ask another of its residents, or wait a week from when you moved in."
     )

@@ -29,7 +29,7 @@ export mutation withdraw(_user: User, edit db: State, edit tx: Tx, date: Date, a
   draw = db.open_draw(date, tx.now)
   entry =
     db.entries.get((date, apartment)) else fail calls.invalid("{apartment} isn't in this draw.")
-  access.check_may_undo(home, entry.at, tx.now)
+  access.check_may_undo(home, entry, tx.now)
   db.entries.remove((date, apartment))
   logbook.record(
     edit db,

@@ -21,7 +21,9 @@ export mutation give_up(_user: User, edit db: State, edit tx: Tx, date: Date, ap
     fail calls.invalid("It's too late to give up this date.")
   }
 
-  access.check_may_undo(home, drawing.at, tx.now)
+  entry =
+    db.entries.get((date, apartment)) else panic("a draw that has been made keeps its entries")
+  access.check_may_undo(home, entry, tx.now)
   db.give_ups.insert((date, position), GiveUp { user_id: tx.user_id, at: tx.now })
 
   made = history.past_draw(db, date, drawing)
