@@ -1,11 +1,13 @@
 import calls { Edit }
+import tasks
 import test_tabs { css }
-import server/scenarios
+import server/scenarios { TestClient }
 import ./account { joined, signed_in }
 import ./entries
 import ./give_ups
 import ./homes { move, resident }
 import ./main { play }
+import ./people { id_of, invited }
 import ./results
 import ./schedule { opened }
 
@@ -64,5 +66,67 @@ test "a change of name is recorded, unless it's a newcomer's" with scenarios, te
     tab.click("Save name")
     tab.click("Logbook")
     expect tab.texts(css(".logbook div > span")) == ["Manager changed their name to Dona Célia."]
+  })
+}
+
+// ## Accounts
+
+// Returns the lines that `act` adds, oldest first.
+fn lines_added(reader: TestClient, act: fn()) -> List<Text> {
+  latest = reader.send(Server.logbook.list(none, none)).lines.first()?.id else ""
+  act()
+  added = reader.send(Server.logbook.list(none, none)).lines.filter(line => line.id > latest)
+  added.reversed().map(line => "{line.author} {line.deed}")
+}
+
+test "residents can read that a manager was disabled, and enabled" with scenarios, test_tabs {
+  play(() => {
+    (ana, manager, (_, zed)) =
+      (resident("ana", "101"), signed_in("manager"), invited("zed", :manager))
+    for is_disabled in [false, true, true, false, false] {
+      manager.send(Server.people.set_disabled(zed, is_disabled))
+    }
+
+    expect ana.open_tab("/logbook").texts(css(".logbook div > span"))[..3]
+      == ["Manager enabled zed.", "Manager disabled zed.", "Manager made zed a manager."]
+  })
+}
+
+test "two managers who disable a third at once add one line" with scenarios {
+  play(() => {
+    (managers, (_, zed)) =
+      ([signed_in("manager"), invited("bo", :manager).0], invited("zed", :manager))
+    simulate(only: [], () => {
+      lines = lines_added(managers[0], () => {
+        _ = tasks.map_index(2, i => managers[i].send(Server.people.set_disabled(zed, true)))
+      })
+
+      expect lines == ["Manager disabled zed"] or lines == ["bo disabled zed"]
+    })
+  })
+}
+
+test "withdrawing a manager's invitation is recorded" with scenarios {
+  play(() => {
+    manager = signed_in("manager")
+    manager.send(Server.people.invite("Zed", "zed@example.com", none))
+    zed = id_of(manager, "zed")
+    manager.send(Server.people.set_role(zed, :manager))
+    expect lines_added(manager, () => manager.send(Server.people.withdraw(zed)))
+      == ["Manager withdrew Zed's invitation"]
+  })
+}
+
+test "inviting a resident again under another name is recorded, with both names" with scenarios {
+  play(() => {
+    (ana, manager) = (resident("ana", "101"), signed_in("manager"))
+    for (name, lines) in [
+      ("Ann", "Manager assigned Ann to 101"),
+      ("Bob", "Manager changed Ann's name to Bob"),
+      ("Bob", ""),
+    ] {
+      invitation = Server.people.invite(name, "ann@example.com", "101")
+      expect lines_added(ana, () => manager.send(invitation)).join("; ") == lines
+    }
   })
 }
