@@ -1,14 +1,15 @@
-import calls { Edit }
+import calls { Edit, Seen }
 import tasks
 import test_tabs { css }
 import server/scenarios { TestClient }
 import ./account { joined, signed_in }
 import ./entries
 import ./give_ups
-import ./homes { move, resident }
+import ./homes { Placement, move, resident }
 import ./main { play }
-import ./people { id_of, invited }
+import ./people { Person, id_of, invited }
 import ./results
+import ./roles { Role }
 import ./schedule { opened }
 
 test "residents can read who did what, or just what concerns one draw" with scenarios, test_tabs {
@@ -129,4 +130,101 @@ test "inviting a resident again under another name is recorded, with both names"
       expect lines_added(ana, () => manager.send(invitation)).join("; ") == lines
     }
   })
+}
+
+// The invitee never accepts, and so can be invited again.
+type Who = invitee | member
+type Name = ann | bob | cris
+
+type Request =
+  | invite(Who, Name, has_apartment: Bool)
+  | rename_self(Name)
+  | set_role(Who, Role)
+  | set_disabled(Who, Bool)
+  | move_out(Who)
+  | withdraw(Who)
+
+type Requests = List<Request> where it.size <= 16
+
+test "whatever happens to the account of a resident or a manager, the logbook says so" (
+  requests: Requests,
+) with scenarios {
+  set_time_limit(5m)
+  play(() => {
+    (manager, _) = (signed_in("manager"), resident("member", "101"))
+    manager.send(Server.people.invite("invitee", "invitee@example.com", "101"))
+    for request in requests {
+      before = manager.send(Server.people.list())
+      lines = lines_added(manager, () => attempt(request, before))
+      after = manager.send(Server.people.list())
+
+      // Moves and roles have lines of their own.
+      others = ["Manager assigned ", "Manager moved ", "Manager made "]
+      expect lines.filter(line => not others.any(start => line.starts_with(start)))
+        == before.flat_map(was => lines_owed(was, after.first_where(it => it.id == was.id)))
+    }
+  })
+}
+
+// A request may be refused, and then it changes nothing and is owed no line.
+fn attempt(request: Request, everyone: [Person]) {
+  manager = signed_in("manager")
+  reply = match request {
+    :invite(who, name, has_apartment) => {
+      apartment: Text? = if has_apartment { "101" } else { none }
+      manager.post_call(Server.people.invite(name.name, "{who.name}@example.com", apartment))
+    }
+    :rename_self(name) => {
+      person = listed(everyone, :member) else return
+      if person.is_disabled { return }
+      signed_in("member").post_call(Server.account.rename(Edit.of(person.name, name.name)))
+    }
+    :set_role(who, role) =>
+      manager.post_call(Server.people.set_role(listed(everyone, who)?.id else return, role))
+    :set_disabled(who, is_disabled) => manager.post_call(
+      Server.people.set_disabled(listed(everyone, who)?.id else return, is_disabled)
+    )
+    :move_out(who) => {
+      person = listed(everyone, who) else return
+      seen = Seen.of(Placement { user_id: person.id, apartment: person.apartment })
+      manager.post_call(Server.homes.unassign(seen))
+    }
+    :withdraw(who) =>
+      manager.post_call(Server.people.withdraw(listed(everyone, who)?.id else return))
+  }
+
+  expect reply.status() < 500
+}
+
+fn listed(everyone: [Person], who: Who) -> Person? {
+  everyone.first_where(it => it.email == "{who.name}@example.com")
+}
+
+// This goes by what became of the account, whichever request did it.
+fn lines_owed(was: Person, became: Person?) -> List<Text> {
+  is_manager = was.role is :manager
+  now = became
+    else return if is_manager { ["Manager withdrew {was.name}'s invitation"] } else { [] }
+
+  var lines = List<Text>()
+  if is_manager and now.is_disabled and not was.is_disabled {
+    lines.push("Manager disabled {was.name}")
+  }
+
+  if is_manager and was.is_disabled and not now.is_disabled {
+    lines.push("Manager enabled {was.name}")
+  }
+
+  is_known = is_manager or was.apartment is not none or now.apartment is not none
+  if is_known and now.name != was.name {
+    lines.push(
+      if was.is_invited {
+        "Manager changed {was.name}'s name to {now.name}"
+      } else {
+        "{was.name} changed their name to {now.name}"
+      }
+    )
+  }
+
+  lines
 }

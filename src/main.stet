@@ -10,6 +10,7 @@ import server/compression
 import server/config
 import server/earlier_pages
 import server/http
+import server/members
 import server/private_rows
 import server/saved_state
 import ./people
@@ -19,6 +20,11 @@ import ./state { database }
 
 // Only closing a draw can look at its seed.
 claim never uses private_rows.read_as except [results.close]
+
+// State.rules can't see an account change, so that's kept to the calls that tell the logbook.
+claim never uses members.disable except [people.set_disabled]
+claim never uses members.enable except [people.set_disabled]
+claim never uses members.withdraw_invitation except [people.withdraw]
 
 fn main() {
   system.private_file_modes()  // so that this machine's other users can't read what it saves

@@ -50,6 +50,24 @@ fn is_settled_in(before: State, tx: Tx, date: Date) -> Bool {
   home.since <= entry.at or home.since + 168h <= tx.now
 }
 
+// ## What the logbook has to say
+
+pub fn new_names_are_logged(before: State, after: State) -> Bool {
+  after.names.all_changes(before.names, (id, old_name, new_name) => {
+    (some(was), some(name)) = (old_name, new_name) else return true
+    is_resident = before.homes.has(id) or after.homes.has(id)
+    name == was or not is_resident or adds_line_naming(before, after, was, name)
+  })
+}
+
+// Someone who renames themselves is the line's author, under their old name.
+fn adds_line_naming(before: State, after: State, old_name: Str, new_name: Str) -> Bool {
+  not after.logbook.all_changes(before.logbook, (_, _, new_line) => {
+    line = new_line else return true
+    not ((line.author == old_name or line.deed.contains(old_name)) and line.deed.contains(new_name))
+  })
+}
+
 // ## What can't be changed
 
 pub fn used_apartments_stay(before: State, after: State) -> Bool {

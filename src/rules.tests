@@ -220,3 +220,19 @@ test "nobody can change or remove a line of the logbook" {
   expect broken_by("manager", db, it => it.logbook.remove("1")) == rule
   expect broken_by("manager", db, it => it.logbook.put("1", LogEntry { ..line, deed: "" })) == rule
 }
+
+test "a resident's new name gets a line in the logbook, with the old one" {
+  var db = with_entries()
+  db.names.put("ana", "Ann")
+  rule = "a resident's new name gets a line in the logbook, with the old one"
+  expect broken_by("manager", db, it => it.names.put("ana", "Ann")) is none
+  expect broken_by(each("manager", "ana"), db, it => it.names.put("ana", "Bob")) == rule
+
+  (deed, is_enough) = each(("renamed Ann to Bob", true), ("moved Ann", false), ("moved Bob", false))
+  broken = broken_by("manager", db, it => {
+    it.names.put("ana", "Bob")
+    it.logbook.put("1", LogEntry { at: Moment.epoch(), author: "Manager", deed, draw: none })
+  })
+
+  expect broken == if is_enough { none } else { some(rule) }
+}

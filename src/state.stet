@@ -198,6 +198,12 @@ pub State is saved_state.Stored {
     )
     proved require kept_times
 
+    kept_logged_names = tx.keeps_rule(
+      "a resident's new name gets a line in the logbook, with the old one",
+      rules.new_names_are_logged(before, after),
+    )
+    proved require kept_logged_names
+
     // These three are checked on every change, but not proved.
     tx.guard_rule(
       "an order comes from the entries, their weights and the seed",
