@@ -26,6 +26,7 @@ The app can't protect against everything:
 - Only a manager can change the apartments, say who lives where, or open and close a draw.
 - A draw that has entries can't be removed, and a draw's fingerprint is never edited.
 - No line of the logbook is changed or removed.
+- Nobody who has an apartment gets a new name without a new line in the logbook that has both names.
 
 These say what can't happen. That each fair request works is only tested.
 
@@ -36,7 +37,7 @@ These say what can't happen. That each fair request works is only tested.
 
 **Checked on every change, but not proved:** a saved order is the one that those functions give, from the seed that was sealed, and a draw is on its holiday's date. An apartment can't have two entries, nor a date two draws, since those are their tables' keys. The compiler checks that only closing a draw can read its stored seed.
 
-**Only tested:** the holidays' dates, the deadlines, that nobody but a new resident is made to wait, who can see what, that each deed reaches the logbook, the email, and everything on the page. The tests include several people acting at once, screens that are out of date, lost replies and crashes.
+**Only tested:** the holidays' dates, the deadlines, that nobody but a new resident is made to wait, who can see what, that every other deed reaches the logbook, such as disabling or enabling a manager, the email, and everything on the page. The tests include several people acting at once, screens that are out of date, lost replies and crashes.
 
     stet prove --thorough
     stet test --thorough --scripts

@@ -80,6 +80,15 @@ data Invitation { name: UserName, email: Text, apartment: Text? }
 Invitation is backend.Change {
   fn save(self, manager: Staff, edit db: State, edit tx: Tx) {
     member = password_reset.invite(edit tx, @email, members.as_staff(manager), database)
+
+    // As in account.rename, a newcomer's name stays out of the logbook.
+    is_let_in = db.homes.has(member.id) or @apartment is not none or roles.is_manager(member.role)
+    if is_let_in and db.names.get(member.id) is some(old_name) and old_name != @name {
+      deed = "changed {old_name}'s name to {@name}"
+      prove deed.contains(old_name) and deed.contains(@name)  // State.rules asks for both.
+      logbook.record(edit db, edit tx, deed)
+    }
+
     db.names.put(member.id, @name)
     if @apartment is some(label) { homes.move_in(edit db, edit tx, member.id, label) }
   }
@@ -87,7 +96,12 @@ Invitation is backend.Change {
 
 // Removes someone who hasn't accepted, which ends their link and frees their address.
 export mutation withdraw(manager: Staff, edit db: State, edit tx: Tx, id: Text) {
+  was = tx.members.get(id)
   members.withdraw_invitation(edit tx, id, members.as_staff(manager), database)
+  if was is some(member) and roles.is_manager(member.role) {
+    logbook.record(edit db, edit tx, "withdrew {account.name_of(db, id)}'s invitation")
+  }
+
   homes.move_out(edit db, edit tx, id)
   db.names.remove(id)
 }
@@ -105,10 +119,16 @@ export mutation set_disabled(
   id: Text,
   is_disabled: Bool,
 ) {
+  was = tx.members.get(id)
   if is_disabled {
     members.disable(edit tx, id, members.as_staff(manager), database)
     homes.move_out(edit db, edit tx, id)
   } else {
     members.enable(edit tx, id, members.as_staff(manager), database)
+  }
+
+  if was is some(member) and roles.is_manager(member.role) and member.disabled != is_disabled {
+    verb = if is_disabled { "disabled" } else { "enabled" }
+    logbook.record(edit db, edit tx, "{verb} {account.name_of(db, id)}")
   }
 }
