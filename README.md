@@ -26,7 +26,7 @@ The app can't protect against everything:
 - Only a manager can change the apartments, say who lives where, or open and close a draw.
 - A draw that has entries can't be removed, and a draw's fingerprint is never edited.
 - No line of the logbook is changed or removed.
-- Nobody who has an apartment gets a new name without a new line in the logbook that has both names.
+- A change that replaces the name of someone who has an apartment also adds a line to the logbook, with both names.
 
 These say what can't happen. That each fair request works is only tested.
 
