@@ -16,7 +16,11 @@ import server/saved_state
 import ./people
 import ./results
 import ./routes
+import ./schedule
 import ./state { database }
+
+// A seed can only come from schedule.open, which claims that it can't be guessed.
+claim never uses private_rows.Private.new except [schedule.Opening.save]
 
 // Only closing a draw can look at its seed.
 claim never uses private_rows.read_as except [results.close]

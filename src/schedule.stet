@@ -26,6 +26,12 @@ export query openable(_: Staff, db: State, now: Now) -> List<Occasion> {
 
 // Only a holiday's next date can be opened, so last year's winner is settled by then.
 export mutation open(_: Staff, holiday: Holiday, notice: Notice) -> After<Opening, Date> {
+  // Nobody can guess the seed: it's at least 128 fresh bits from the system, and nothing else.
+  claim succeeds
+    and any Random.bytes(count) returned bytes {
+      count >= 16 and result.value.seed == codec.hex(bytes)
+    }
+
   After(Opening { holiday, notice, seed: codec.hex(Random.bytes(16)) })
 }
 
@@ -33,6 +39,8 @@ data Opening { holiday: Holiday, notice: Notice, seed: Text }
 
 Opening is backend.Change {
   fn save(self, _: Staff, edit db: State, edit tx: Tx) -> Date {
+    claim if succeeds { db.seeds.row(result) == Private(state.seed_owner, @seed) }
+
     date = @holiday.next_from(holidays.day_of(tx.now)) else panic("the calendar has run out")
     if db.draws.get(date) is some(taken) {
       fail calls.invalid("That date already has a draw, for {taken.holiday.title}.")

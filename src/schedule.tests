@@ -4,6 +4,7 @@ import ../share/holidays { on }
 import ./account { signed_in }
 import ./homes { resident }
 import ./main { play }
+import ./draws
 
 // Has the manager open the holiday's next draw, and returns its date.
 pub fn opened(holiday: Holiday) -> Date {
@@ -73,5 +74,19 @@ test "a draw lapses when its holiday is over" with scenarios, test_tabs {
     expect manager.send(Server.schedule.remove(date)) fails e
       and e.message == "That holiday has gone by."
     expect manager.open_tab("/draws/{date}").has_text(css("main"), "went by without a draw")
+  })
+}
+
+test "a draw that's opened again, on the same day, has a new seed" with scenarios {
+  play(() => {
+    var fingerprints = Set<Text>()
+    manager = signed_in("manager")
+    for _ in 0..20 {
+      date = opened(:easter)
+      fingerprints.add(manager.send(Server.draws.one(date)).fingerprint)
+      manager.send(Server.schedule.remove(date))
+    }
+
+    expect fingerprints.size == 20
   })
 }
