@@ -8,10 +8,17 @@ import ./state { Drawing, State }
 
 // Every draw that has been made, in the order of their holidays.
 pub fn past_draws(db: State) -> List<PastDraw> {
+  // However long the history is, no draw is left out, repeated or misread.
+  spec saved = db.drawings.entries()
+  claim result.size == saved.size
+  claim every i in 0..saved.size { is_read_from(result[i], db, saved[i].0, saved[i].1) }
+
   db.drawings.all().to_list().map(((date, drawing)) => past_draw(db, date, drawing))
 }
 
 pub fn past_draw(db: State, date: Date, drawing: Drawing) -> PastDraw {
+  claim is_read_from(result, db, date, drawing)
+
   draw = db.draws.get(date) else panic("a draw that has been made isn't removed")
   PastDraw {
     date,
@@ -21,12 +28,25 @@ pub fn past_draw(db: State, date: Date, drawing: Drawing) -> PastDraw {
   }
 }
 
+spec fn is_read_from(past: PastDraw, db: State, date: Date, drawing: Drawing) -> Bool {
+  past.date == date
+    and db.draws.row(date)?.holiday == past.holiday
+    and past.order == drawing.steps.map(step => step.entrant.apartment)
+    and past.passes == db.give_ups.count_in(:under(date))
+}
+
 // The entrants of an open draw as they stand now, in the order that their tickets are numbered.
 pub fn entrants(db: State, history: [PastDraw], date: Date, holiday: Holiday) -> List<Entrant> {
   // Every apartment that entered is an entrant, and no other.
   claim every entrant in result { db.entries.has((date, entrant.apartment)) }
   claim every label: Text {
     if db.entries.has((date, label)) { result.any(it => it.apartment == label) }
+  }
+
+  // None is in twice, and each has the weight that its history gives it.
+  claim result.all_distinct(it => it.apartment)
+  claim every entrant in result {
+    entrant == standing.entrant(history, entrant.apartment, holiday, date.year)
   }
 
   keys = db.entries.all().under(date).keys()
