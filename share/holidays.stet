@@ -28,6 +28,8 @@ pub fn Holiday.title_on(self, date: Date) -> Text { "{@title} {date.year}" }
 
 // It's none only for a year that the calendar doesn't have.
 pub fn Holiday.date_in(self, year: Int) -> Date? {
+  claim if 0 <= year <= 9999 { result?.year == year } else { result is none }
+
   match self {
     :new_years_day => Date.of(year, 1, 1)
     :carnival_saturday => easter_in(year)?.plus_days(-50)
@@ -52,6 +54,8 @@ pub fn Holiday.date_in(self, year: Int) -> Date? {
 
 // The first time that the holiday falls on or after `day`.
 pub fn Holiday.next_from(self, day: Date) -> Date? {
+  claim if result is some(date) { date >= day and @date_in(date.year) == date }
+
   this_year = try @date_in(day.year)
   if this_year >= day { this_year } else { @date_in(day.year + 1) }
 }

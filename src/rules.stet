@@ -131,6 +131,15 @@ pub fn drawings_are_fair(before: State, after: State) -> Bool {
 }
 
 fn is_fair(before: State, date: Date, drawing: Drawing) -> Bool {
+  // No apartment that entered is left out or placed twice, and no other gets in.
+  spec order = drawing.steps.map(step => step.entrant)
+  claim if result { order.all_distinct(it => it.apartment) }
+  claim if result {
+    every label: Text {
+      order.any(it => it.apartment == label) == before.entries.has((date, label))
+    }
+  }
+
   draw = before.draws.get(date) else return false
   drawing.entrants == history.entrants(before, history.past_draws(before), date, draw.holiday)
     and drawing.steps == lottery.draw(drawing.entrants, drawing.seed)

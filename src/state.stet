@@ -204,13 +204,17 @@ pub State is saved_state.Stored {
     )
     proved require kept_logged_names
 
-    // These three are checked on every change, but not proved.
-    tx.guard_rule(
+    kept_fair = tx.keeps_rule(
       "an order comes from the entries, their weights and the seed",
       rules.drawings_are_fair(before, after),
     )
+    proved require kept_fair
+
     tx.guard_rule("a draw uses the seed that was sealed", rules.seeds_were_sealed(before, after))
-    tx.guard_rule("a draw is on its holiday's date", rules.draws_are_on_holidays(before, after))
+
+    kept_on_holidays =
+      tx.keeps_rule("a draw is on its holiday's date", rules.draws_are_on_holidays(before, after))
+    proved require kept_on_holidays
   }
 }
 
