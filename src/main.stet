@@ -22,8 +22,8 @@ import ./state { database }
 // A seed can only come from schedule.open, which claims that it can't be guessed.
 claim never uses private_rows.Private.new except [schedule.Opening.save]
 
-// Only closing a draw can look at its seed.
-claim never uses private_rows.read_as except [results.close]
+// Only closing a draw can look at its seed, apart from the test that it matches its fingerprint.
+claim never uses private_rows.read_as except [results.close, state.State.invariants]
 
 // State.rules can't see an account change, so that's kept to the calls that tell the logbook.
 claim never uses members.disable except [people.set_disabled]

@@ -89,6 +89,12 @@ pub fn seals_are_kept(before: State, after: State) -> Bool {
   })
 }
 
+pub fn seeds_are_fixed(before: State, after: State) -> Bool {
+  after.seeds.all_changes(before.seeds, (date, _, _) => {
+    before.draws.has(date) != after.draws.has(date)
+  })
+}
+
 pub fn made_draws_are_closed(before: State, after: State) -> Bool {
   after.entries.all_changes(before.entries, (key, _, _) => not after.drawings.has(key.0))
     and after.draws.all_changes(

@@ -1,6 +1,7 @@
 // These tests break each rule on purpose. The mutations never do, so nothing else
 // would notice if a rule were weakened or removed.
 
+import server/private_rows { Private }
 import ../share/holidays { Holiday, on }
 import ../share/lottery { Entrant }
 import ./roles { Role }
@@ -48,28 +49,55 @@ const draw = Draw {
   fingerprint: lottery.fingerprint("sealed"),
 }
 
+fn open_on(edit db: State, date: Date, seed: Text = "sealed", owner: Str = state.seed_owner) {
+  db.draws.put(date, draw)
+  db.seeds.put(date, Private(owner, seed))
+}
+
+fn with_open_draw() -> State {
+  var db = State {}
+  open_on(edit db, christmas)
+  db
+}
+
 test "only a manager can open a draw, and only on its holiday" {
-  expect broken_by("manager", State {}, db => db.draws.put(christmas, draw)) is none
-  expect broken_by("ana", State {}, db => db.draws.put(christmas, draw)) == only_a_manager
-  expect broken_by("manager", State {}, db => db.draws.put(on("2027-12-26"), draw))
+  expect broken_by("manager", State {}, db => open_on(edit db, christmas)) is none
+  expect broken_by("ana", State {}, db => open_on(edit db, christmas)) == only_a_manager
+  expect broken_by("manager", State {}, db => open_on(edit db, on("2027-12-26")))
     == "a draw is on its holiday's date"
 }
 
 test "a draw's seed can't be swapped" {
-  var before = State {}
-  before.draws.put(christmas, draw)
-  expect broken_by("manager", before, db => db.draws.put(christmas, Draw {
+  expect broken_by("manager", with_open_draw(), db => db.draws.put(christmas, Draw {
     ..draw,
     fingerprint: "",
   })) == "a draw keeps its holiday and its seed's fingerprint"
+
+  (rule, luckier) = (
+    "a seed comes and goes with its draw, and is never changed",
+    Private(state.seed_owner, Text("luckier")),
+  )
+  anyone = each("manager", "ana")
+  expect broken_by(anyone, with_open_draw(), db => db.seeds.put(christmas, luckier)) == rule
+  expect broken_by(anyone, with_open_draw(), db => db.seeds.remove(christmas)) == rule
+  expect broken_by(anyone, State {}, db => db.seeds.put(christmas, luckier)) == rule
+}
+
+test "a draw has the seed of its fingerprint, whether or not it's the first" {
+  var before = State {}
+  if each(false, true) { open_on(edit before, on("2026-12-25")) }
+  rule = "a draw has the seed of its fingerprint"
+  expect broken_by("manager", before, db => db.draws.put(christmas, draw)) == rule
+  expect broken_by("manager", before, db => open_on(edit db, christmas, seed: "luckier")) == rule
+  expect broken_by("manager", before, db => open_on(edit db, christmas, owner: "manager")) == rule
+  expect broken_by("manager", with_open_draw(), db => db.draws.remove(christmas)) == rule
 }
 
 const entry = Entry { user_id: "ana", at: Moment.epoch() }
 
 // Ana lives in 101 and Bia in 102. Both apartments have entered for Christmas, and 103 hasn't.
 fn with_entries() -> State {
-  var db = State {}
-  db.draws.put(christmas, draw)
+  var db = with_open_draw()
   for (user_id, apartment) in [("ana", "101"), ("bia", "102"), ("caio", "103")] {
     db.apartments.put(apartment, Apartment { added_at: Moment.epoch() })
     db.homes.put(user_id, Home { apartment, since: Moment.epoch() })

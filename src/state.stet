@@ -11,6 +11,7 @@ import ../share/holidays { Holiday }
 import ../share/lottery { Entrant, Step }
 import ./roles { Role }
 import ./rules
+import ./seals
 
 // A form shows the message that follows each `where`.
 pub type UserName = Text
@@ -210,11 +211,31 @@ pub State is saved_state.Stored {
     )
     proved require kept_fair
 
-    tx.guard_rule("a draw uses the seed that was sealed", rules.seeds_were_sealed(before, after))
+    kept_seeds = tx.keeps_rule(
+      "a seed comes and goes with its draw, and is never changed",
+      rules.seeds_are_fixed(before, after),
+    )
+    proved require kept_seeds
+
+    // This one's proof rests on `invariants`, and also shows that no change breaks those.
+    was_sealed = rules.seeds_were_sealed(before, after)
+    tx.guard_rule("a draw uses the seed that was sealed", was_sealed)
+    if not tx.skips_proof {
+      proved require if seals.all_hold(before) { was_sealed and seals.all_hold(after) }
+    }
 
     kept_on_holidays =
       tx.keeps_rule("a draw is on its holiday's date", rules.draws_are_on_holidays(before, after))
     proved require kept_on_holidays
+  }
+
+  // This runs after every change too, and on all the rows when a new release first starts.
+  fn invariants(before: State, after: State, edit checks: saved_state.Checks) {
+    are_sealed = seals.still_hold(before, after)
+    checks.guard_rule("a draw has the seed of its fingerprint", are_sealed)
+    proved require if seals.all_hold(before) and checks.have_passed() and are_sealed {
+      seals.all_hold(after)
+    }
   }
 }
 
