@@ -61,7 +61,11 @@ pub fn Holiday.next_from(self, day: Date) -> Date? {
 }
 
 // Brasília is three hours behind UTC, and has had no summer time since 2019.
-pub fn day_of(moment: Moment) -> Date { time.date(moment - 3h) }
+pub fn day_of(moment: Moment) -> Date {
+  claim if 0 < result.year < 9999 { 0s <= moment - (result.start_of_day() + 3h) < 24h }
+
+  time.date(moment - 3h)
+}
 
 fn second_sunday(year: Int, month: Int) -> Date? {
   eighth = try Date.of(year, month, 8)

@@ -2,6 +2,7 @@
 // and looks only at the rows that changed. rules.tests breaks each on purpose.
 import time { Date }
 import server/saved_state { Tx }
+import ../share/holidays
 import ../share/lottery
 import ./history
 import ./roles
@@ -50,6 +51,42 @@ fn is_settled_in(before: State, tx: Tx, date: Date) -> Bool {
   home.since <= entry.at or home.since + 168h <= tx.now
 }
 
+// ## When it may be changed
+
+// Last year's date has gone by, so its winner can't change any more.
+pub fn draws_open_in_turn(before: State, after: State, tx: Tx) -> Bool {
+  today = holidays.day_of(tx.now)
+  after.draws.all_changes(before.draws, (date, old_draw, new_draw) => {
+    (none, some(draw)) = (old_draw, new_draw) else return true
+    today <= date and not (draw.holiday.date_in(date.year - 1) is some(last) and today <= last)
+  })
+}
+
+pub fn lapsed_draws_are_closed(before: State, after: State, tx: Tx) -> Bool {
+  after.entries.all_changes(before.entries, (key, _, _) => is_running(before, tx, key.0))
+    and after.drawings.all_changes(before.drawings, (date, _, _) => is_running(before, tx, date))
+    and after.draws.all_changes(
+      before.draws,
+      (date, was, _) => was is none or is_running(before, tx, date),
+    )
+}
+
+fn is_running(before: State, tx: Tx, date: Date) -> Bool {
+  before.draws.has(date) and holidays.day_of(tx.now) <= date
+}
+
+// This doesn't call give_ups.deadline, or a slip there would move the rule along with the code.
+pub fn give_ups_are_in_time(before: State, after: State, tx: Tx) -> Bool {
+  after.give_ups.all_changes(before.give_ups, (key, _, _) => {
+    (date, position) = key
+    passed_at = before.give_ups.get((date, position - 1))?.at
+    received_at = passed_at else before.drawings.get(date)?.at else return false
+    days_left = time.days_between(holidays.day_of(tx.now), date)
+    days_left >= 1
+      or (days_left == 0 and time.days_between(holidays.day_of(received_at), date) <= 1)
+  })
+}
+
 // ## What the logbook has to say
 
 pub fn new_names_are_logged(before: State, after: State) -> Bool {
@@ -79,6 +116,14 @@ pub fn used_apartments_stay(before: State, after: State) -> Bool {
 pub fn entered_draws_stay(before: State, after: State) -> Bool {
   after.draws.all_changes(before.draws, (date, _, draw) => {
     draw is not none or after.entries.count_under(date) == 0
+  })
+}
+
+// Otherwise a manager could make a rival wait a week, by assigning them to where they already live.
+pub fn stays_are_unbroken(before: State, after: State) -> Bool {
+  after.homes.all_changes(before.homes, (_, old_home, new_home) => {
+    (some(was), some(home)) = (old_home, new_home) else return true
+    home.apartment != was.apartment or home.since == was.since
   })
 }
 
@@ -112,6 +157,12 @@ pub fn moves_and_entries_are_dated(before: State, after: State, tx: Tx) -> Bool 
       before.entries,
       (_, _, entry) => entry is none or entry?.at == tx.now,
     )
+}
+
+// The deadline for giving up goes by these.
+pub fn closings_and_give_ups_are_dated(before: State, after: State, tx: Tx) -> Bool {
+  after.drawings.all_new_values(before.drawings, drawing => drawing.at, at => at == tx.now)
+    and after.give_ups.all_new_values(before.give_ups, give_up => give_up.at, at => at == tx.now)
 }
 
 // A draw's key is its date, so this leaves room for one draw of each holiday in each year.

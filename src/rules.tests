@@ -9,13 +9,12 @@ import ./state { Apartment, Draw, Entry, GiveUp, Home, LogEntry, Notice }
 
 const only_a_manager = "only a manager can change apartments, homes or draws"
 
+fn midnight_before(day: Str) -> Moment { on(day).start_of_day() + 3h }
+
+const today = midnight_before("2027-03-01")
+
 // Returns the rule that this edit would break. The user "manager" is one.
-fn broken_by(
-  user_id: Str,
-  before: State,
-  make_edit: fn(edit State),
-  now: Moment = Moment.epoch(),
-) -> Text? {
+fn broken_by(user_id: Str, before: State, make_edit: fn(edit State), now: Moment = today) -> Text? {
   role = if user_id == "manager" { Role.manager } else { Role.resident }
   var after = copy before, tx = saved_state.fake_tx(user_id, now, role.rank())
   make_edit(edit after)
@@ -30,13 +29,13 @@ test "only a manager can set someone else's name" {
 }
 
 test "only a manager can add an apartment" {
-  apartment = Apartment { added_at: Moment.epoch() }
+  apartment = Apartment { added_at: today }
   expect broken_by("manager", State {}, db => db.apartments.put("101", apartment)) is none
   expect broken_by("ana", State {}, db => db.apartments.put("101", apartment)) == only_a_manager
 }
 
 test "only a manager can say who lives where" {
-  home = Home { apartment: "101", since: Moment.epoch() }
+  home = Home { apartment: "101", since: today }
   expect broken_by("manager", State {}, db => db.homes.put("ana", home)) is none
   expect broken_by("ana", State {}, db => db.homes.put("ana", home)) == only_a_manager
 }
@@ -93,14 +92,14 @@ test "a draw has the seed of its fingerprint, whether or not it's the first" {
   expect broken_by("manager", with_open_draw(), db => db.draws.remove(christmas)) == rule
 }
 
-const entry = Entry { user_id: "ana", at: Moment.epoch() }
+const entry = Entry { user_id: "ana", at: today }
 
 // Ana lives in 101 and Bia in 102. Both apartments have entered for Christmas, and 103 hasn't.
 fn with_entries() -> State {
   var db = with_open_draw()
   for (user_id, apartment) in [("ana", "101"), ("bia", "102"), ("caio", "103")] {
-    db.apartments.put(apartment, Apartment { added_at: Moment.epoch() })
-    db.homes.put(user_id, Home { apartment, since: Moment.epoch() })
+    db.apartments.put(apartment, Apartment { added_at: today })
+    db.homes.put(user_id, Home { apartment, since: today })
     if apartment != "103" { db.entries.put((christmas, apartment), entry) }
   }
 
@@ -129,7 +128,7 @@ fn drawing(
   seed: Str = "sealed",
 ) -> Drawing {
   entrants = apartments.map(apartment => Entrant { apartment, losses, won_last_year: false })
-  Drawing { entrants, seed, steps: lottery.draw(entrants, seed), at: Moment.epoch() }
+  Drawing { entrants, seed, steps: lottery.draw(entrants, seed), at: today }
 }
 
 fn after_drawing() -> State {
@@ -179,7 +178,7 @@ test "a draw and its entries don't change once it's made" {
 test "a date is given up by its holder, in order, and for good" {
   is_101_first = drawing().steps[0].entrant.apartment == "101"
   (first, second) = if is_101_first { ("ana", "bia") } else { ("bia", "ana") }
-  give_up = GiveUp { user_id: first, at: Moment.epoch() }
+  give_up = GiveUp { user_id: first, at: today }
   var db = after_drawing()
   expect broken_by(first, db, it => it.give_ups.put((christmas, 0), give_up)) is none
 
@@ -216,7 +215,7 @@ test "someone who moved in after an entry waits a week to withdraw it or give up
 
 test "a move or an entry can't be backdated" {
   rule = "a move or an entry is saved with the time that it was made"
-  (home, now) = (Home { apartment: "102", since: Moment.epoch() }, Moment.epoch() + 1h)
+  (home, now) = (Home { apartment: "102", since: today }, today + 1h)
   expect broken_by("manager", with_entries(), db => db.homes.put("ana", home), now: now) == rule
   expect broken_by(
     "caio",
@@ -224,6 +223,90 @@ test "a move or an entry can't be backdated" {
     db => db.entries.put((christmas, "103"), entry),
     now: now,
   ) == rule
+}
+
+test "a closing or a giving up can't be given another time" {
+  (rule, now) =
+    ("a closing or a giving up is saved with the time that it was made", today + each(-1h, 1h))
+  expect broken_by("manager", with_entries(), db => db.drawings.put(christmas, drawing()), now: now)
+    == rule
+  expect broken_by(resident_at(0), after_drawing(), db => give_up_at(edit db, 0, today), now: now)
+    == rule
+}
+
+test "someone who stays in their apartment keeps the time that they moved in" {
+  now = today + 1h
+  expect broken_by(
+    "manager",
+    with_entries(),
+    db => db.homes.put("ana", Home { apartment: "102", since: now }),
+    now: now,
+  ) is none
+  expect broken_by(
+    "manager",
+    with_entries(),
+    db => db.homes.put("ana", Home { apartment: "101", since: now }),
+    now: now,
+  ) == "someone who stays in their apartment keeps the time that they moved in"
+}
+
+test "a draw is only opened for its holiday's next date" {
+  (now, is_in_turn) = each(
+    (midnight_before("2026-12-26") - 1ms, false),
+    (midnight_before("2026-12-26"), true),
+    (midnight_before("2027-12-26") - 1ms, true),
+    (midnight_before("2027-12-26"), false),
+  )
+
+  expect broken_by("manager", State {}, db => open_on(edit db, christmas), now: now)
+    == if is_in_turn { none } else { some("a draw is only opened for its holiday's next date") }
+}
+
+test "nothing happens to a draw that has lapsed, or was never opened" {
+  rule = "a draw is only entered, withdrawn from, edited, removed or closed until its holiday ends"
+  (late_by, broken) = each<(Duration, Text?)>((-1ms, none), (0s, rule))
+  now = midnight_before("2027-12-26") + late_by
+  (db, late_entry) = (with_entries(), Entry { ..entry, at: now })
+  (closing, reworded) =
+    (Drawing { ..drawing(), at: now }, Draw { ..draw, notice: Notice { note: "Late" } })
+  expect broken_by("caio", db, it => it.entries.put((christmas, "103"), late_entry), now: now)
+    == broken
+  expect broken_by("ana", db, it => it.entries.remove((christmas, "101")), now: now) == broken
+  expect broken_by("manager", db, it => it.drawings.put(christmas, closing), now: now) == broken
+  expect broken_by("manager", db, it => it.draws.put(christmas, reworded), now: now) == broken
+  expect broken_by("manager", with_open_draw(), it => {
+    it.draws.remove(christmas)
+    it.seeds.remove(christmas)
+  }, now: now) == broken
+
+  expect broken_by("ana", db, it => it.entries.put((on("2027-12-31"), "101"), entry)) == rule
+}
+
+// Who lives in the apartment that `drawing()` puts at this position.
+fn resident_at(position: Int) -> Text {
+  if drawing().steps[position].entrant.apartment == "101" { "ana" } else { "bia" }
+}
+
+fn give_up_at(edit db: State, position: Int, at: Moment) {
+  db.give_ups.put((christmas, position), GiveUp { user_id: resident_at(position), at })
+}
+
+test "a date is only given up until its deadline, whether it was won or passed down" {
+  eve = midnight_before("2027-12-24")
+  (received_at, deadline) = each((eve - 1ms, eve + 24h), (eve, eve + 48h), (eve + 30h, eve + 48h))
+  position = each(0, 1)
+  var db = with_entries()
+  db.drawings.put(christmas, Drawing {
+    ..drawing(),
+    at: if position == 0 { received_at } else { today },
+  })
+
+  if position == 1 { give_up_at(edit db, 0, received_at) }
+
+  rule = "a date is only given up until its deadline"
+  (now, broken) = each<(Moment, Text?)>((deadline - 1ms, none), (deadline, rule))
+  expect broken_by(resident_at(position), db, it => give_up_at(edit it, position, now), now: now)
+    == broken
 }
 
 test "an apartment that has residents or entries isn't removed" {
@@ -234,12 +317,7 @@ test "an apartment that has residents or entries isn't removed" {
 }
 
 test "nobody can change or remove a line of the logbook" {
-  line = LogEntry {
-    at: Moment.epoch(),
-    author: "Manager",
-    deed: "moved Ana out of 101",
-    draw: none,
-  }
+  line = LogEntry { at: today, author: "Manager", deed: "moved Ana out of 101", draw: none }
 
   var db = State {}
   db.logbook.put("1", line)
@@ -259,7 +337,7 @@ test "a resident's new name gets a line in the logbook, with the old one" {
   (deed, is_enough) = each(("renamed Ann to Bob", true), ("moved Ann", false), ("moved Bob", false))
   broken = broken_by("manager", db, it => {
     it.names.put("ana", "Bob")
-    it.logbook.put("1", LogEntry { at: Moment.epoch(), author: "Manager", deed, draw: none })
+    it.logbook.put("1", LogEntry { at: today, author: "Manager", deed, draw: none })
   })
 
   expect broken == if is_enough { none } else { some(rule) }

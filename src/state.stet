@@ -227,6 +227,36 @@ pub State is saved_state.Stored {
     kept_on_holidays =
       tx.keeps_rule("a draw is on its holiday's date", rules.draws_are_on_holidays(before, after))
     proved require kept_on_holidays
+
+    kept_next_dates = tx.keeps_rule(
+      "a draw is only opened for its holiday's next date",
+      rules.draws_open_in_turn(before, after, tx),
+    )
+    proved require kept_next_dates
+
+    kept_lapsed = tx.keeps_rule(
+      "a draw is only entered, withdrawn from, edited, removed or closed until its holiday ends",
+      rules.lapsed_draws_are_closed(before, after, tx),
+    )
+    proved require kept_lapsed
+
+    kept_deadline = tx.keeps_rule(
+      "a date is only given up until its deadline",
+      rules.give_ups_are_in_time(before, after, tx),
+    )
+    proved require kept_deadline
+
+    kept_deadline_times = tx.keeps_rule(
+      "a closing or a giving up is saved with the time that it was made",
+      rules.closings_and_give_ups_are_dated(before, after, tx),
+    )
+    proved require kept_deadline_times
+
+    kept_stays = tx.keeps_rule(
+      "someone who stays in their apartment keeps the time that they moved in",
+      rules.stays_are_unbroken(before, after),
+    )
+    proved require kept_stays
   }
 
   // This runs after every change too, and on all the rows when a new release first starts.
