@@ -62,6 +62,13 @@ pub fn own_home(db: State, tx: Tx, apartment: Str) -> Home {
   fail calls.forbidden("Only someone who lives in {apartment} can do that.")
 }
 
+// The user has lived in the apartment since it was entered in this draw, or for a week.
+pub spec fn may_undo(db: State, user_id: Str, date: Date, apartment: Text, now: Moment) -> Bool {
+  home = db.homes.row(user_id) else return false
+  entry = db.entries.row((date, apartment)) else return false
+  home.apartment == apartment and (home.since <= entry.at or home.since + 168h <= now)
+}
+
 const settling_in = 168h
 
 // Without this, a manager could move into a rival's apartment, withdraw its entry or give up its

@@ -9,6 +9,13 @@ import ./logbook
 import ./state { Entry, State }
 
 export mutation enter(_user: User, edit db: State, edit tx: Tx, date: Date, apartment: Text) {
+  spec lives_there = old db.homes.row(tx.user_id)?.apartment == apartment
+  spec is_entered = old db.entries.row((date, apartment)) is not none
+  claim succeeds == (lives_there and (old db).takes_entries(date, old tx.now) and not is_entered)
+  claim if succeeds {
+    db.entries.row((date, apartment)) == Entry { user_id: old tx.user_id, at: old tx.now }
+  }
+
   _ = access.own_home(db, tx, apartment)
   draw = db.open_draw(date, tx.now)
   if db.entries.get((date, apartment)) is some(entry) {
@@ -25,6 +32,10 @@ export mutation enter(_user: User, edit db: State, edit tx: Tx, date: Date, apar
 }
 
 export mutation withdraw(_user: User, edit db: State, edit tx: Tx, date: Date, apartment: Text) {
+  spec may_undo = access.may_undo(old db, old tx.user_id, date, apartment, old tx.now)
+  claim succeeds == (may_undo and (old db).takes_entries(date, old tx.now))
+  claim if succeeds { db.entries.row((date, apartment)) is none }
+
   home = access.own_home(db, tx, apartment)
   draw = db.open_draw(date, tx.now)
   entry =

@@ -10,6 +10,13 @@ import ./news
 import ./state { GiveUp, State }
 
 export mutation give_up(_user: User, edit db: State, edit tx: Tx, date: Date, apartment: Text) {
+  spec may_undo = access.may_undo(old db, old tx.user_id, date, apartment, old tx.now)
+  claim succeeds == (may_undo and is_free_to_give_up(old db, date, apartment, old tx.now))
+
+  // The date passes down by one place.
+  spec passes_before = (old db).give_ups.count_in(:under(date))
+  claim if succeeds { db.give_ups.count_in(:under(date)) == passes_before + 1 }
+
   home = access.own_home(db, tx, apartment)
   drawing = db.drawings.get(date) else fail calls.invalid("That date hasn't been drawn.")
   position = db.give_ups.count_under(date)
@@ -30,6 +37,16 @@ export mutation give_up(_user: User, edit db: State, edit tx: Tx, date: Date, ap
   title = made.holiday.title_on(date)
   logbook.record(edit db, edit tx, "gave up {title} on behalf of {apartment}", draw: date)
   news.date_given_up(db, edit tx, made, apartment)
+}
+
+// The apartment has the date, and its deadline hasn't gone by.
+spec fn is_free_to_give_up(db: State, date: Date, apartment: Str, now: Moment) -> Bool {
+  drawing = db.drawings.row(date) else return false
+  passes = db.give_ups.count_in(:under(date))
+  received_on = holidays.day_of(db.give_ups.row((date, passes - 1))?.at else drawing.at)
+  came_late = time.days_between(received_on, date) <= 1
+  drawing.steps.get(passes)?.entrant.apartment == apartment
+    and (holidays.day_of(now) < date or (holidays.day_of(now) == date and came_late))
 }
 
 // The last day on which the apartment that has the date can give it up.

@@ -12,6 +12,10 @@ import ./state { Drawing, State }
 
 // Closing and drawing are one change, so nobody can see the order and then keep entries open.
 export mutation close(_: Staff, edit db: State, edit tx: Tx, date: Date) {
+  spec has_entries = any label: Text { (old db).entries.row((date, label)) is not none }
+  claim succeeds == ((old db).takes_entries(date, old tx.now) and has_entries)
+  claim if succeeds { db.drawings.row(date) is not none }
+
   draw = db.open_draw(date, tx.now)
   entrants = history.entrants(db, history.past_draws(db), date, draw.holiday)
   if entrants.is_empty() {

@@ -39,6 +39,12 @@ data Opening { holiday: Holiday, notice: Notice, seed: Text }
 
 Opening is backend.Change {
   fn save(self, _: Staff, edit db: State, edit tx: Tx) -> Date {
+    spec today = holidays.day_of(old tx.now)
+    claim succeeds
+      == (@holiday.next_from(today) is some(next)
+        and (old db).draws.row(next) is none
+        and not (@notice.planned_for is some(day) and (day < today or day > next)))
+    claim if succeeds { db.draws.row(result)?.holiday == @holiday }
     claim if succeeds { db.seeds.row(result) == Private(state.seed_owner, @seed) }
 
     date = @holiday.next_from(holidays.day_of(tx.now)) else panic("the calendar has run out")

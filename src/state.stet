@@ -269,6 +269,10 @@ pub State is saved_state.Stored {
   }
 }
 
+pub spec fn State.takes_entries(self, date: Date, now: Moment) -> Bool {
+  @draws.row(date) is not none and @drawings.row(date) is none and holidays.day_of(now) <= date
+}
+
 // Returns the draw if it's still taking entries, and otherwise fails with the reason.
 pub fn State.open_draw(self, date: Date, now: Moment) -> Draw {
   draw = @draws.get(date) else fail calls.not_found("There's no draw for that date.")
