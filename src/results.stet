@@ -16,6 +16,10 @@ export mutation close(_: Staff, edit db: State, edit tx: Tx, date: Date) {
   claim succeeds == ((old db).takes_entries(date, old tx.now) and has_entries)
   claim if succeeds { db.drawings.row(date) is not none }
 
+  // It looks at no other draw's seed, and at none if it refuses.
+  claim before private_rows.Private<Text>.read(sealed, _) { (old db).seeds.row(date) == sealed }
+  claim if fails { private_rows.Private.read never called }
+
   draw = db.open_draw(date, tx.now)
   entrants = history.entrants(db, history.past_draws(db), date, draw.holiday)
   if entrants.is_empty() {

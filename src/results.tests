@@ -1,6 +1,6 @@
 import tasks
 import test_tabs { css }
-import server/scenarios { TestClient, checkpoint, power_loss, start }
+import server/scenarios { Reply, TestClient, checkpoint, power_loss, start, wait }
 import ../share/holidays { Holiday, on }
 import ./account { signed_in }
 import ./draws
@@ -8,6 +8,9 @@ import ./entries
 import ./homes { resident }
 import ./main { play }
 import ./schedule { Notice, go_to, opened }
+import ./apartments
+import ./give_ups
+import ./people
 
 // Gives each apartment one resident, who signs in by its label, as in `signed_in("101")`.
 pub fn populate(apartments: [Str]) {
@@ -190,5 +193,52 @@ test "tickets are numbered by block, and then by floor" with scenarios {
 
     entrants = signed_in("ana").send(Server.draws.one(date)).entrants
     expect entrants.map(entrant => entrant.apartment) == ["A-901", "A-1001", "B-101"]
+  })
+}
+
+// What the manager, an entrant and another resident are sent while an Easter draw is open, with its
+// fingerprint left out. The draw is then removed, so that the next call has a new seed.
+fn sent_about_an_open_draw() -> List<Text> {
+  (since, manager, ana) = (checkpoint(), signed_in("manager"), signed_in("101"))
+  opening = manager.post_call(Server.schedule.open(:easter, Notice {}))
+  date = on("2027-03-28")
+  var replies: List<Reply> = [opening, manager.post_call(Server.results.close(date))]
+  enter_all(date, ["101", "102"])
+
+  var sent = List<Text>()
+  for client in [copy manager, copy ana, signed_in("103")] {
+    replies.append([
+      client.post_call(Server.account.me()),
+      client.post_call(Server.apartments.list()),
+      client.post_call(Server.apartments.one("101")),
+      client.post_call(Server.draws.list()),
+      client.post_call(Server.draws.one(date)),
+      client.post_call(Server.give_ups.give_up(date, "101")),
+      client.post_call(Server.people.list()),
+      client.post_call(Server.schedule.openable()),
+      client.post_call(Server.schedule.remove(date)),
+    ])
+    sent.append(client.send(Server.logbook.list(date, none)).lines[..3].map(line => line.deed))
+  }
+
+  fingerprint = ana.send(Server.draws.one(date)).fingerprint
+  for label in ["101", "102"] {
+    replies.push(signed_in(label).post_call(Server.entries.withdraw(date, Text(label))))
+  }
+
+  replies.push(manager.post_call(Server.schedule.remove(date)))
+  wait(1m)
+  mail = since.outgoing_calls("MAIL").map(it => "{it.header("subject")}: {it.body}")
+  expect mail.size == 3
+  sent + mail + replies.map(it => "{it.status()} {it.body.replace(fingerprint, "")}")
+}
+
+// With this many seeds, even one leaked bit would show.
+test "an open draw looks the same whatever its seed, apart from the fingerprint" with scenarios {
+  play(() => {
+    populate(["101", "102", "103"])
+    wait(1m)
+    first = sent_about_an_open_draw()
+    for _ in 0..20 { expect sent_about_an_open_draw() == first }
   })
 }

@@ -8,6 +8,7 @@ import ../share/holidays { Holiday }
 import ../share/lottery
 import ./logbook
 import ./news
+import ./seals
 import ./state { Draw, State }
 
 pub type Note = state.Note
@@ -29,13 +30,21 @@ export mutation open(_: Staff, holiday: Holiday, notice: Notice) -> After<Openin
   // Nobody can guess the seed: it's at least 128 fresh bits from the system, and nothing else.
   claim succeeds
     and any Random.bytes(count) returned bytes {
-      count >= 16 and result.value.seed == codec.hex(bytes)
+      count >= 16 and result.value.seed == Private(state.seed_owner, codec.hex(bytes))
     }
 
-  After(Opening { holiday, notice, seed: codec.hex(Random.bytes(16)) })
+  // None of it gets into the notice, or the server's log.
+  claim succeeds and result.value.holiday == holiday and result.value.notice == notice
+  claim never uses Log
+
+  seed = codec.hex(Random.bytes(16))
+  fingerprint = lottery.fingerprint(seed)
+  After(Opening { holiday, notice, seed: Private(state.seed_owner, seed), fingerprint })
 }
 
-data Opening { holiday: Holiday, notice: Notice, seed: Text }
+// The seed is private already, so `save` can't put any of it in the logbook or in a letter.
+type Opening { holiday: Holiday, notice: Notice, seed: Private<Text>, fingerprint: Text }
+  claim seals.matches(@seed, @fingerprint)
 
 Opening is backend.Change {
   fn save(self, _: Staff, edit db: State, edit tx: Tx) -> Date {
@@ -45,7 +54,7 @@ Opening is backend.Change {
         and (old db).draws.row(next) is none
         and not (@notice.planned_for is some(day) and (day < today or day > next)))
     claim if succeeds { db.draws.row(result)?.holiday == @holiday }
-    claim if succeeds { db.seeds.row(result) == Private(state.seed_owner, @seed) }
+    claim if succeeds { db.seeds.row(result) == @seed }
 
     date = @holiday.next_from(holidays.day_of(tx.now)) else panic("the calendar has run out")
     if db.draws.get(date) is some(taken) {
@@ -53,9 +62,8 @@ Opening is backend.Change {
     }
 
     check_plan(@notice, date, tx.now)
-    fingerprint = lottery.fingerprint(@seed)
-    db.draws.insert(date, Draw { holiday: @holiday, notice: @notice, fingerprint })
-    db.seeds.put(date, Private(state.seed_owner, @seed))
+    db.draws.insert(date, Draw { holiday: @holiday, notice: @notice, fingerprint: @fingerprint })
+    db.seeds.put(date, @seed)
     logbook.record(edit db, edit tx, "opened the draw for {@holiday.title_on(date)}", draw: date)
     news.draw_opened(db, edit tx, @holiday, date)
     date

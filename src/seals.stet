@@ -1,7 +1,7 @@
 // The test behind `State.invariants`: each draw has the seed of its fingerprint, and each seed has
 // a draw. It looks at secret seeds, so main.stet lets nothing else call it.
 import time { Date }
-import server/private_rows
+import server/private_rows { Private }
 import ../share/lottery
 import ./state { State }
 
@@ -11,8 +11,12 @@ pub spec fn all_hold(db: State) -> Bool {
 
 spec fn holds(db: State, date: Date) -> Bool {
   sealed = db.seeds.row(date) else return db.draws.row(date) is none
+  db.draws.row(date) is some(draw) and matches(sealed, draw.fingerprint)
+}
+
+pub spec fn matches(sealed: Private<Text>, fingerprint: Str) -> Bool {
   sealed.read(private_rows.read_as(state.seed_owner)) is some(seed)
-    and db.draws.row(date)?.fingerprint == lottery.fingerprint(seed)
+    and lottery.fingerprint(seed) == fingerprint
 }
 
 pub proof fn hold_on_a_new_server() { claim all_hold(State {}) }
