@@ -1,10 +1,11 @@
 import calls { Edit }
+import time { Date }
 import server/access_test { Customer }
 import server/request_search
-import server/scenarios { TestClient, anonymous }
+import server/scenarios { Reply, TestClient, anonymous, checkpoint, wait }
 import server/two_worlds
 import ../share/holidays { Holiday }
-import ./account { joined, signed_in }
+import ./account { joined, mailed_code, signed_in }
 import ./apartments
 import ./entries
 import ./give_ups
@@ -13,6 +14,7 @@ import ./main { play }
 import ./people { id_of, invited }
 import ./results
 import ./schedule { Notice, opened }
+import ./reset
 
 // This fails if a user can see or change what's another's, or use what's only for managers. It
 // finds each export by itself. What's meant for every resident is listed as shared.
@@ -43,6 +45,88 @@ test "only a manager can tell what someone's email address is" with scenarios {
       () => manager.post_call(Server.people.invite("Ann", "amy@example.com", none)),
     )
   })
+}
+
+test "a neighbor can't tell a resident's address from anything that becomes of them"
+    with scenarios {
+  set_time_limit(5m)
+  (is_invited, leaves) = each((false, false), (true, true))
+
+  // Replays of these would bring Ann's mailed code or her password, and whoever has one is meant to
+  // learn that her account exists. So the scene tries them with guesses.
+  two_worlds.run(
+    play,
+    except: ["POST /_calls/account/join", "POST /_calls/account/sign_in"],
+    worlds => {
+      (manager, bo) = (signed_in("manager"), resident("bo", "101"))
+      (open_date, since) = (opened(:christmas), checkpoint())
+      _ = worlds.secretly_either(
+        owner: manager,
+        outsiders: [copy bo, anonymous()],
+        () => live_with_bo("first.secret", is_invited, leaves, open_date),
+        () => live_with_bo("other.longer.secret", is_invited, leaves, open_date),
+      )
+
+      guess = "first.secret@example.com"
+      for outsider in [copy bo, anonymous()] {
+        for code in [none, some(Text("aaaa-aaaa-aaaa"))] {
+          _ = outsider.post_call(Server.account.join("Eve", guess, "a-guessed-one", code))
+        }
+
+        _ = outsider.post_call(Server.account.sign_in(guess, "a-guessed-one"))
+        _ = outsider.post_call(Server.reset.send_link(guess))
+      }
+
+      // This refusal names whoever made the entry.
+      expect bo.post_call(Server.entries.enter(open_date, "101")).status() == 400
+
+      // two_worlds doesn't compare mail.
+      wait(1m)
+      letters = since.outgoing_calls("MAIL bo@example.com")
+      expect letters.size >= 4 and not letters.any(letter => letter.contains("secret"))
+    },
+  )
+}
+
+// Someone whose address starts with `mailbox` moves into 101, and does all that leaves a trace for
+// neighbors to see. They go by the same names whatever it is.
+fn live_with_bo(mailbox: Str, is_invited: Bool, leaves: Bool, open_date: Date) -> Reply {
+  (manager, address, since) = (signed_in("manager"), "{mailbox}@example.com", checkpoint())
+  if is_invited {
+    manager.send(Server.people.invite("Anne", address, "101"))
+    manager.send(Server.people.invite("Ann", address, "101"))
+    wait(1m)
+    anonymous().send(Server.reset.set_password(mailed_code(mailbox, since), "a-password"))
+  } else {
+    _ = anonymous().post_call(Server.account.join("Ann", address, "a-password", none))
+    code = mailed_code(mailbox, since)
+    anonymous().send(Server.account.join("Ann", address, "a-password", code))
+    move(mailbox, "101")
+  }
+
+  id = id_of(manager, mailbox)
+  manager.send(Server.people.set_role(id, :manager))
+  ann = signed_in(mailbox)
+  _ = ann.send(Server.account.rename(Edit.of("Ann", "Annie")))
+  date = ann.send(Server.schedule.open(:easter, Notice {}))
+  ann.send(Server.entries.enter(date, "101"))
+  ann.send(Server.results.close(date))
+  ann.send(Server.give_ups.give_up(date, "101"))
+  ann.send(Server.entries.enter(open_date, "101"))
+  ann.send(Server.entries.withdraw(open_date, "101"))
+  ann.send(Server.entries.enter(open_date, "101"))
+
+  // A manager's invitation gets a line in the logbook when it's withdrawn.
+  manager.send(Server.people.invite("Guest", "guest.{address}", "101"))
+  guest_id = id_of(manager, "guest.{mailbox}")
+  manager.send(Server.people.set_role(guest_id, :manager))
+  manager.send(Server.people.withdraw(guest_id))
+
+  if leaves {
+    for is_disabled in [true, false] { manager.send(Server.people.set_disabled(id, is_disabled)) }
+  }
+
+  manager.post_call(Server.people.set_role(id, :resident))
 }
 
 test "no request breaks a rule, or crashes" (seed: request_search.Seed) with scenarios {
