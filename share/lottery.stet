@@ -32,16 +32,44 @@ pub fn draw(entrants: [Entrant], seed: Str) -> List<Step> {
     }
   }
 
+  // Each place goes to the holder of the ticket that the seed picks.
+  spec others = entrants.filter(it => not it.won_last_year)
+  spec held_back = entrants.filter(it => it.won_last_year)
+  claim result.map(step => step.entrant)
+    == by_hand(others, seed, 1) + by_hand(held_back, seed, others.size + 1)
+
   first = empty_bowl(entrants.filter(entrant => not entrant.won_last_year), seed, 0)
   first + empty_bowl(entrants.filter(entrant => entrant.won_last_year), seed, first.size)
 }
 
+// The order as README.md tells anyone to work it out, from step `number` on.
+spec fn by_hand(bowl: [Entrant], seed: Str, number: Int) -> [Entrant] {
+  require 1 <= number and number + bowl.size <= Int.max_value()
+  decreases bowl.size
+
+  if bowl.is_empty() { return [] }
+  ticket = lucky_number(seed, number) % bowl.sum(it => 1 + it.losses) + 1
+  position = count_off(bowl, ticket)
+  [bowl[position]] + by_hand(bowl.without(position), seed, number + 1)
+}
+
+// The position of the entrant that has this ticket, when each has one and another for each loss.
+spec fn count_off(bowl: [Entrant], ticket: Int) -> Int {
+  claim 0 <= result < max(bowl.size, 1)
+
+  if bowl.size <= 1 or ticket <= 1 + bowl[0].losses { return 0 }
+  1 + count_off(bowl[1..], ticket - (1 + bowl[0].losses))
+}
+
 fn empty_bowl(entrants: [Entrant], seed: Str, steps_before: Size) -> List<Step> {
   claim is_permutation(result.map(step => step.entrant), entrants)
+  claim result.map(step => step.entrant) == by_hand(entrants, seed, steps_before + 1)
 
   var bowl: List<Entrant> = entrants, steps = List<Step>()
   while not bowl.is_empty() {
     invariant is_permutation(steps.map(step => step.entrant) + bowl, entrants)
+    invariant steps.map(step => step.entrant) + by_hand(bowl, seed, steps_before + steps.size + 1)
+      == by_hand(entrants, seed, steps_before + 1)
 
     ticket_count = count_tickets(bowl)
     ticket = pick_ticket(seed, steps_before + steps.size + 1, ticket_count)
@@ -59,10 +87,13 @@ fn find_holder(bowl: [Entrant], ticket: Int) -> Size {
   // An entrant holds a run of tickets: one, and another for each of its losses.
   claim result < bowl.size
   claim 1 <= ticket - bowl[..result].sum(it => 1 + it.losses) <= 1 + bowl[result].losses
+  claim result == count_off(bowl, ticket)
 
   var handed_out = 0
   for position, entrant in bowl {
     invariant handed_out == bowl[..position].sum(it => 1 + it.losses) and handed_out < ticket
+    invariant position == bowl.size
+      or count_off(bowl, ticket) == position + count_off(bowl[position..], ticket - handed_out)
 
     handed_out += entrant.chances()
     if ticket <= handed_out { return position }
