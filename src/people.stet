@@ -119,6 +119,18 @@ export mutation set_disabled(
   id: Text,
   is_disabled: Bool,
 ) {
+  // State.rules can't see accounts, so this claim is what requires the line.
+  spec changes_a_manager = (old tx).members.get(id) is some(member)
+    and roles.is_manager(member.role)
+    and member.disabled != is_disabled
+  spec name = account.name_of(old db, id)
+  spec owed = if is_disabled { "disabled {name}" } else { "enabled {name}" }
+  claim if succeeds and changes_a_manager {
+    any key: Text {
+      (old db).logbook.row(key) is none and db.logbook.row(key)?.deed == owed
+    }
+  }
+
   was = tx.members.get(id)
   if is_disabled {
     members.disable(edit tx, id, members.as_staff(manager), database)
