@@ -18,26 +18,43 @@ The app can't protect against everything:
 - Any manager can demote or disable any other.
 
 ## What's proved, and what's tested
-**Proved for every change to the saved data** (src/state.stet):
+**Proved for every change to the saved data** (src/state.stet), including those that are written later:
 - A draw that has been made is never rerun, changed or removed, and nor are its entries.
+- A saved order is the lottery's, from that draw's entries, their weights and the seed that was sealed.
+- A draw's seed and fingerprint are never edited, and always match. Rows from an earlier release are checked for that when this one first starts.
+- A draw is opened only on its holiday's date, and only for the next one, so last year's date has gone by.
+- Once its holiday is over, a draw can't be entered, withdrawn from, edited, removed or closed.
 - Only someone who lives in an apartment can enter or withdraw it.
-- Only someone in the apartment that has a date can give it up. It then moves one place down the order, and never comes back.
-- Someone who moved in after an apartment was entered can't withdraw it or give up its date until 168 hours after moving in, by the server's clock.
+- Only someone in the apartment that has a date can give it up, and only until the deadline in NOTES.md. It then moves one place down the order, and never comes back.
+- Someone who moved in after an apartment was entered can't withdraw it or give up its date until 168 hours after moving in. Assigning someone to where they already live doesn't count as a move.
 - Only a manager can change the apartments, say who lives where, or open and close a draw.
-- A draw that has entries can't be removed, and a draw's fingerprint is never edited.
+- A draw that has entries can't be removed.
 - No line of the logbook is changed or removed.
 - A change that replaces the name of someone who has an apartment also adds a line to the logbook, with both names.
 
-These say what can't happen. That each fair request works is only tested.
+Times go by the server's clock, and a day is proved to begin at 03:00 UTC, which is midnight in Brasília. That the calendar has each holiday on the right day is only tested. An apartment can't have two entries, nor a date two draws, since those are their tables' keys.
 
-**Proved of the functions that make a draw** (share/lottery.stet, src/standing.stet and src/history.stet):
-- The entrants are the apartments that entered, and no others. Each entrant gets exactly one place, and last year's winner comes after all the rest.
-- An entrant holds one ticket, and another for each loss. That every ticket is equally likely to come out is only tested.
-- Losses and last year's winner are worked out from a list of past draws as NOTES.md says. Reading that list from the saved draws is only tested.
+**Proved of the lottery** (share/lottery.stet, src/standing.stet and src/history.stet):
+- Each apartment that entered gets exactly one place, and no other gets any. Last year's winner comes after all the rest.
+- Losses and last year's winner are worked out from all the saved draws, however many there are, as NOTES.md says.
+- An entrant holds one ticket, and another for each loss. Each place goes to the holder of the ticket that the step's number picks.
 
-**Checked on every change, but not proved:** a saved order is the one that those functions give, from the seed that was sealed, and a draw is on its holiday's date. An apartment can't have two entries, nor a date two draws, since those are their tables' keys. The compiler checks that only closing a draw can read its stored seed.
+It's only tested that a step's number and a fingerprint are the SHA-256 described above, that every ticket is equally likely, that tickets are numbered in the apartments' order, and that the ticket numbers and odds on show are right.
 
-**Only tested:** the holidays' dates, the deadlines, that nobody but a new resident is made to wait, who can see what, that every other deed reaches the logbook, such as disabling or enabling a manager, the email, and everything on the page. The tests include several people acting at once, screens that are out of date, lost replies and crashes.
+**Proved of a seed** (src/schedule.stet, src/results.stet and src/secrecy.stet):
+- Opening a draw makes its seed from 128 fresh bits of the system's randomness, and nothing else. That those can't be predicted is taken on trust.
+- No reply or refusal of a query about the draws, the apartments, the logbook or one's own account depends on an open draw's seed, apart from the fingerprint. That says nothing of how long a reply takes, and a new query has to be added to the proof.
+- Closing reads only its own draw's seed, and only if it then makes the draw.
+
+For all other code, the compiler checks that nothing but opening can make a seed, and that nothing can look inside one but closing and the check against its fingerprint. That wouldn't stop a new mutation from copying one draw's seed, unread, to another.
+
+**Proved of today's requests,** once the server has let the caller in:
+- A request to open, enter, withdraw, close or give up is refused just when NOTES.md says so, and otherwise takes effect. So someone who has lived in an apartment since before its entry can give up its date until the deadline.
+- Disabling or enabling a manager adds a line to the logbook that names them. The compiler checks that no other code does either.
+
+These proofs cover calls that end with an answer. That a fair request doesn't crash, and gets through sign-in and the page, is only tested. All the proofs take Stet's store and accounts on trust.
+
+**Only tested:** that other fair requests work, who can see what, that every other deed reaches the logbook, the email, and everything on the page. That only managers see email addresses is tested by playing a resident's whole stay twice, with two addresses, and comparing all that a neighbor and a visitor are sent. The tests also include several people acting at once, screens that are out of date, lost replies, crashes and a hundred years of draws.
 
     stet prove --thorough
     stet test --thorough --scripts
