@@ -37,7 +37,7 @@ The brief leaves these open. Each has the answer that the app gives today.
 ## Other rules
 - Days begin and end at midnight in Brasília.
 - A draw can only be opened for a holiday's next date, so last year's winner is settled by then. If two holidays fall on one day, only the first to be opened is drawn.
-- A draw's planned day is only a notice. Entries stay open until the manager closes them.
+- A draw's planned day has to be between today and the holiday, and is only a notice. Entries stay open until the manager closes them.
 - A draw that isn't closed by the end of its holiday lapses, and nobody wins or loses it.
 - A draw can be removed only while it's open and has no entries. If it's opened again, it gets a new seed.
 - Entries, losses and dates belong to the apartment, and stay with it when its residents change.
