@@ -107,6 +107,28 @@ test "two managers who disable a third at once add one line" with scenarios {
   })
 }
 
+test "a manager can't be disabled unseen, by a demotion and a promotion" with scenarios {
+  play(() => {
+    (manager, (_, zed)) = (signed_in("manager"), invited("zed", :manager))
+    lines = lines_added(manager, () => {
+      manager.send(Server.people.set_role(zed, :resident))
+      manager.send(Server.people.set_disabled(zed, true))
+      expect manager.send(Server.people.set_role(zed, :manager)) fails e
+        and e.message == "Enable their account first."
+    })
+
+    expect lines == ["Manager made zed a resident"]
+  })
+}
+
+test "giving someone the role that they have adds no line" with scenarios {
+  play(() => {
+    role = each(Role.resident, Role.manager)
+    (manager, (_, zed)) = (signed_in("manager"), invited("zed", role))
+    expect lines_added(manager, () => manager.send(Server.people.set_role(zed, role))).is_empty()
+  })
+}
+
 test "withdrawing a manager's invitation is recorded" with scenarios {
   play(() => {
     manager = signed_in("manager")
