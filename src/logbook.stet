@@ -11,6 +11,12 @@ pub fn record(edit db: State, edit tx: Tx, deed: Text, draw: Date? = none) {
   db.logbook.insert(tx.new_id(), LogEntry { at: tx.now, author, deed, draw })
 }
 
+pub spec fn gained(before: State, after: State, deed: Str) -> Bool {
+  any key: Text {
+    before.logbook.row(key) is none and after.logbook.row(key)?.deed == deed
+  }
+}
+
 pub data Line { key id: Text, at: Moment, author: Text, deed: Text, draw: Date? }
 
 // `next` is what to pass as `before` for the following page, if there is one.

@@ -250,3 +250,34 @@ fn lines_owed(was: Person, became: Person?) -> List<Text> {
 
   lines
 }
+
+// This doesn't ask which request owes a line, but what someone who reads them all would believe.
+test "whatever is done to an account, the logbook tells whether it can act as a manager"
+    with scenarios {
+  set_time_limit(2m)
+  play(() => {
+    (manager, _) = (signed_in("manager"), invited("member"))
+    choices: List<Request> = [
+      :set_role(:member, :manager),
+      :set_role(:member, :resident),
+      :set_disabled(:member, true),
+      :set_disabled(:member, false),
+    ]
+
+    // Three requests are enough to try each one with every role and state.
+    var seems_in_office = false
+    for choice in [each(0..4), each(0..4), each(0..4)] {
+      before = manager.send(Server.people.list())
+      lines = lines_added(manager, () => attempt(choices[choice], before))
+      if lines.last() is some(line) {
+        seems_in_office =
+          line == "Manager made member a manager" or line == "Manager enabled member"
+      }
+
+      after = manager.send(Server.people.list())
+      person = listed(after, :member) else panic("nothing here removes them")
+      expect seems_in_office == (person.role is :manager and not person.is_disabled)
+      if after == before { expect lines.is_empty() }
+    }
+  })
+}

@@ -33,6 +33,7 @@ claim never uses results.close except [results.add_routes]
 // State.rules can't see an account change, so that's kept to the calls that tell the logbook.
 claim never uses members.disable except [people.set_disabled]
 claim never uses members.enable except [people.set_disabled]
+claim never uses members.set_role except [people.set_role]
 claim never uses members.withdraw_invitation except [people.withdraw]
 
 fn main() {

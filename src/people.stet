@@ -107,6 +107,17 @@ export mutation withdraw(manager: Staff, edit db: State, edit tx: Tx, id: Text) 
 }
 
 export mutation set_role(manager: Staff, edit db: State, edit tx: Tx, id: Text, role: Role) {
+  // A new role gets a line, and nothing else does.
+  spec account_before = (old tx).members.get(id)
+  spec owed = "made {account.name_of(old db, id)} a {role.name}"
+  claim if succeeds and account_before?.role != role.rank() { logbook.gained(old db, db, owed) }
+  claim if succeeds and account_before?.role == role.rank() {
+    every key: Text { db.logbook.row(key) == (old db).logbook.row(key) }
+  }
+
+  // Nobody is announced as a manager while they can't sign in.
+  claim if succeeds and role is :manager { account_before?.disabled == false }
+
   members.set_role(edit tx, id, role.rank(), members.as_staff(manager), database)
   logbook.record(edit db, edit tx, "made {account.name_of(db, id)} a {role.name}")
 }
@@ -125,11 +136,7 @@ export mutation set_disabled(
     and member.disabled != is_disabled
   spec name = account.name_of(old db, id)
   spec owed = if is_disabled { "disabled {name}" } else { "enabled {name}" }
-  claim if succeeds and changes_a_manager {
-    any key: Text {
-      (old db).logbook.row(key) is none and db.logbook.row(key)?.deed == owed
-    }
-  }
+  claim if succeeds and changes_a_manager { logbook.gained(old db, db, owed) }
 
   was = tx.members.get(id)
   if is_disabled {
