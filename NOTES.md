@@ -8,7 +8,7 @@ The brief leaves these open. Each has the answer that the app gives today.
 - **Is giving up a loss?** Not for the apartment that was drawn first, or it could collect chances by winning and giving up. One that lost the draw, was passed the date and gave it up too keeps its loss.
 - **Which holidays?** A fixed list of national ones and family Sundays, whose dates the app works out. If the manager could name a holiday, a new spelling would get round both "only once" and "last year's winner". So there are no local holidays.
 - **Do draws from before the app count?** No. Typing in old results would let the manager set the odds.
-- **Is disabling someone who isn't a manager in the logbook?** Only as their move out of an apartment. So a manager who is demoted, disabled or enabled, and promoted again leaves just the two lines about their role.
+- **Is disabling someone who isn't a manager in the logbook?** Only as their move out of an apartment. A disabled account has to be enabled before it's made a manager, so a line that says "made Zed a manager" means that Zed isn't disabled.
 - **Portuguese?** The brief is in English, and so is the app.
 
 ## Who may do what
@@ -50,6 +50,6 @@ The brief leaves these open. Each has the answer that the app gives today.
 - An apartment can't be renamed, and can be removed only while it has no residents and no entries.
 - Residents get an email when a draw opens, when a draw that they're in is made, when their apartment gives up or is passed a date, when someone is assigned to their apartment, and when they're moved out. Someone who hasn't accepted their invitation gets none of those.
 - Disabling someone moves them out of their apartment.
-- The logbook says who disabled or enabled which manager, or withdrew their invitation.
+- The logbook says who promoted, demoted, disabled or enabled which manager, or withdrew their invitation.
 - When inviting again renames a resident, a manager, or someone to whom that invitation gives an apartment, a line gives both names. A newcomer's new name gets no line.
-- Those lines show no email address, and a request that leaves the account's state or name as it was adds none of them.
+- Those lines show no email address, and a request that leaves the account's role, state or name as it was adds none of them.

@@ -3,6 +3,7 @@
 //
 // Nothing here sets a password or an address, since whoever can do that can sign in as anyone, and
 // read what's private to them. People choose their own passwords, by a link that's mailed to them.
+import calls
 import fields
 import server/backend { After, Staff, Tx }
 import server/members
@@ -118,8 +119,14 @@ export mutation set_role(manager: Staff, edit db: State, edit tx: Tx, id: Text, 
   // Nobody is announced as a manager while they can't sign in.
   claim if succeeds and role is :manager { account_before?.disabled == false }
 
+  was = tx.members.get(id) else fail calls.not_found("That person has been removed.")
+
+  // Only a manager's disabling gets a line, so the logbook may not have told of this one.
+  if role is :manager and was.disabled { fail calls.invalid("Enable their account first.") }
   members.set_role(edit tx, id, role.rank(), members.as_staff(manager), database)
-  logbook.record(edit db, edit tx, "made {account.name_of(db, id)} a {role.name}")
+  if was.role != role.rank() {
+    logbook.record(edit db, edit tx, "made {account.name_of(db, id)} a {role.name}")
+  }
 }
 
 // For someone who has left. They're moved out and signed out, and can't sign in.

@@ -47,6 +47,21 @@ test "a manager invites a resident, promotes, demotes and disables them" with sc
   })
 }
 
+test "a disabled manager can be demoted, but not promoted again until they're enabled"
+    with scenarios, test_tabs {
+  play(() => {
+    (_, office) = (invited("ann", :manager), signed_in("manager").open_tab("/people"))
+    choose(office, "ann", "Move out and disable")
+    choose(office, "ann", "Make resident")
+    office.click("Actions for ann@example.com")
+    expect not office.is_visible("Make manager")
+    office.click("Enable")
+    choose(office, "ann", "Make manager")
+    office.click("OK")
+    expect signed_in("ann").send(Server.account.me()).is_manager
+  })
+}
+
 fn choose(office: BrowserTab, name: Str, action: Str) {
   office.click("Actions for {name}@example.com")
   office.click(action)

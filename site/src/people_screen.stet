@@ -101,9 +101,11 @@ view Actions(person: Person, on.assign) {
       </menus.MenuItem>
     }
     if person.may_change {
-      <menus.MenuItem on.click={await set_role(person, @other_role)}>
-        "Make {@other_role.name}"
-      </menus.MenuItem>
+      if person.role is :manager or not person.is_disabled {
+        <menus.MenuItem on.click={await set_role(person, @other_role)}>
+          "Make {@other_role.name}"
+        </menus.MenuItem>
+      }
       <menus.MenuItem
         on.click={await Server.people.set_disabled(person.id, not person.is_disabled)}
       >
