@@ -80,3 +80,11 @@ test "nobody joins without the code that was mailed to their address" with scena
     expect anonymous().send(Server.account.sign_in("bo@example.com", "a-password")) fails _
   })
 }
+
+test "a name can't turn the logbook's lines backward, or leave them with no author" with scenarios {
+  play(() => {
+    name = each<UserName>("Manager\u{202e}", "\u{3164}")
+    expect signed_in("manager").send(Server.account.rename(Edit.of("Manager", name))) fails e
+      and e.kind is :invalid
+  })
+}
