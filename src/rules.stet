@@ -5,6 +5,7 @@ import server/saved_state { Tx }
 import ../share/holidays
 import ../share/lottery
 import ./history
+import ./names
 import ./roles
 import ./state { Drawing, State }
 
@@ -149,6 +150,11 @@ pub fn made_draws_are_closed(before: State, after: State) -> Bool {
 }
 
 // ## What a new row has to be
+
+// UserName can't ask this, since it has to accept every name that an earlier release saved.
+pub fn new_names_are_legible(before: State, after: State) -> Bool {
+  after.names.all_new_values(before.names, name => name, name => names.is_legible(name))
+}
 
 // The week's wait goes by these times.
 pub fn moves_and_entries_are_dated(before: State, after: State, tx: Tx) -> Bool {

@@ -28,6 +28,14 @@ test "only a manager can set someone else's name" {
     == "only a manager can set someone else's name"
 }
 
+test "a new name is legible, though one that was saved earlier may not be" {
+  var db = State {}
+  expect broken_by("ana", db, it => it.names.put("ana", "Ana\u{202e}")) == "a new name is legible"
+  db.names.put("ana", "Ana\u{202e}")
+  expect broken_by("bia", db, it => it.names.put("bia", "Bia")) is none
+  expect broken_by("ana", db, it => it.names.put("ana", "Ana")) is none
+}
+
 test "only a manager can add an apartment" {
   apartment = Apartment { added_at: today }
   expect broken_by("manager", State {}, db => db.apartments.put("101", apartment)) is none

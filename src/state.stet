@@ -205,6 +205,10 @@ pub State is saved_state.Stored {
     )
     proved require kept_logged_names
 
+    kept_legible_names =
+      tx.keeps_rule("a new name is legible", rules.new_names_are_legible(before, after))
+    proved require kept_legible_names
+
     kept_fair = tx.keeps_rule(
       "an order comes from the entries, their weights and the seed",
       rules.drawings_are_fair(before, after),

@@ -1,0 +1,24 @@
+// What a person can be called. Names go into the logbook's sentences, which nobody can correct.
+import unicode
+
+// A legible name shows a letter or a digit, and can't disturb the words around it.
+pub fn is_legible(name: Str) -> Bool {
+  var is_visible = false
+  for char in name.chars {
+    if disturbs_text(char) { return false }
+    if shows_as_writing(char) { is_visible = true }
+  }
+
+  is_visible
+}
+
+// Control characters, line breaks, and the marks that set the direction of what follows them.
+fn disturbs_text(char: Char) -> Bool {
+  unicode.category(char) is :control | :line_separator | :paragraph_separator
+    or char is '\u{202a}'..='\u{202e}' | '\u{2066}'..='\u{2069}'
+}
+
+// A few letters, such as the Hangul filler, are invisible.
+fn shows_as_writing(char: Char) -> Bool {
+  (unicode.is_letter(char) or unicode.is_digit(char)) and not unicode.is_default_ignorable(char)
+}
