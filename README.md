@@ -31,6 +31,7 @@ The app can't protect against everything:
 - A draw that has entries can't be removed.
 - No line of the logbook is changed or removed.
 - A change that replaces the name of someone who has an apartment also adds a line to the logbook, with both names.
+- A new name passes the test of legibility in src/names.stet. Which characters that refuses is only tested.
 
 Times go by the server's clock, and a day is proved to begin at 03:00 UTC, which is midnight in Brasília. That the calendar has each holiday on the right day is only tested. An apartment can't have two entries, nor a date two draws, since those are their tables' keys.
 

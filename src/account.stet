@@ -5,6 +5,7 @@ import ../share/joining { anyone_may_join }
 import ./access
 import ./account_mail
 import ./logbook
+import ./names
 import ./roles
 import ./state { database, State }
 
@@ -30,6 +31,7 @@ export query me(user: User, db: State) -> Me {
 export mutation rename(user: User, edit db: State, edit tx: Tx, name: Edit<UserName>) -> UserName {
   old_name = own_name(db, user)
   new_name = name.over(old_name)
+  names.check_legible(new_name)
   if new_name != old_name and access.is_let_in(db, user) {
     logbook.record(edit db, edit tx, "changed their name to {new_name}")
   }
@@ -52,6 +54,7 @@ export mutation join(
   safe to repeat
 
   if not anyone_may_join { fail calls.forbidden("You need an invitation to join.") }
+  names.check_legible(name)
   account_mail.check_can_send()
   backend.sign_up_with_code(edit session, email, password, code, database, (draft, user) => {
     draft.state.names.insert(user.id, name)

@@ -88,3 +88,22 @@ test "a name can't turn the logbook's lines backward, or leave them with no auth
       and e.kind is :invalid
   })
 }
+
+test "joining, inviting and renaming each say why a name is refused" with scenarios, test_tabs {
+  play(() => {
+    (manager, advice) =
+      (signed_in("manager"), "Type the name in letters, with no hidden characters.")
+    name: UserName = "Ann\u{202e}"
+    expect anonymous()
+        .send(Server.account.join(name, "ann@example.com", "a-password", none)) fails e
+      and e.message == advice
+    expect manager.send(Server.people.invite(name, "ann@example.com", none)) fails e
+      and e.message == advice
+    expect manager.send(Server.people.list()).size == 1
+
+    tab = manager.open_tab("/account")
+    tab.type("Your name, as neighbors see it", name)
+    tab.click("Save name")
+    expect tab.is_visible(advice)
+  })
+}

@@ -3,6 +3,7 @@ import time { Date }
 import server/backend { Tx, User }
 import ./access
 import ./account
+import ./names
 import ./state { LogEntry, State }
 
 // `deed` follows the name of whoever is making the change, as in "entered 101 for Easter 2027".
@@ -29,7 +30,8 @@ export query list(user: User, db: State, draw: Date?, before: Text?) -> LogPage 
   page = access.logbook(db, access.viewer(db, user))
     .page(before else "", page_size, (id, entry) => {
       if draw is not none and entry.draw != draw { return none }
-      Line { id, at: entry.at, author: entry.author, deed: entry.deed, draw: entry.draw }
+      (author, deed) = (names.undisturbed(entry.author), names.undisturbed(entry.deed))
+      Line { id, at: entry.at, author, deed, draw: entry.draw }
     })
 
   LogPage { lines: page.items, next: page.next }

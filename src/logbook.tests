@@ -70,6 +70,15 @@ test "a change of name is recorded, unless it's a newcomer's" with scenarios, te
   })
 }
 
+test "a line that an earlier release let a name turn backward is shown the right way round" {
+  (name, at) = ("Célia\u{202e}", Moment.epoch())
+  var db = State {}
+  db.homes.put("ana", state.Home { apartment: "101", since: at })
+  db.logbook.put("1", LogEntry { at, author: name, deed: "assigned {name} to 102", draw: none })
+  line = list(backend.fake_user("ana"), db, none, none).lines[0]
+  expect "{line.author} {line.deed}" == "Célia assigned Célia to 102"
+}
+
 // ## Accounts
 
 // Returns the lines that `act` adds, oldest first.

@@ -1,4 +1,5 @@
 // What a person can be called. Names go into the logbook's sentences, which nobody can correct.
+import calls
 import unicode
 
 // A legible name shows a letter or a digit, and can't disturb the words around it.
@@ -10,6 +11,24 @@ pub fn is_legible(name: Str) -> Bool {
   }
 
   is_visible
+}
+
+pub fn check_legible(name: Str) {
+  claim succeeds == is_legible(name)
+
+  if not is_legible(name) {
+    fail calls.invalid("Type the name in letters, with no hidden characters.", field: "name")
+  }
+}
+
+// For text that may have a name from an earlier release in it.
+pub fn undisturbed(text: Str) -> Text {
+  var kept = ""
+  for char in text.chars {
+    if not disturbs_text(char) { kept.push_char(char) }
+  }
+
+  kept
 }
 
 // Control characters, line breaks, and the marks that set the direction of what follows them.

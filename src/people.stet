@@ -13,9 +13,14 @@ import ./account { UserName }
 import ./account_mail
 import ./homes
 import ./logbook
+import ./names
 import ./roles
 import ./roles { Role }
 import ./state { database, State }
+
+// The type has this tested at build time, which tells the proof of State.rules that it's legible.
+const first_managers_name: LegibleName = "Manager"
+type LegibleName = UserName where names.is_legible(it)
 
 // If the role went to whoever joined first, a stranger could take over a new server. If no manager
 // can sign in, a new ADMIN_EMAIL adds another, who can then disable the old ones.
@@ -25,7 +30,7 @@ pub fn add_first_manager() {
     "ADMIN_PASSWORD",
     database,
     Role.manager.rank(),
-    (draft, manager) => { draft.state.names.insert(manager.id, "Manager") },
+    (draft, manager) => { draft.state.names.insert(manager.id, first_managers_name) },
   )
 }
 
@@ -80,6 +85,7 @@ data Invitation { name: UserName, email: Text, apartment: Text? }
 
 Invitation is backend.Change {
   fn save(self, manager: Staff, edit db: State, edit tx: Tx) {
+    names.check_legible(@name)
     member = password_reset.invite(edit tx, @email, members.as_staff(manager), database)
 
     // As in account.rename, a newcomer's name stays out of the logbook.
