@@ -1,9 +1,10 @@
+import calls { Edit }
 import tasks
 import test_tabs { css }
 import server/scenarios { TestClient, anonymous, kill, start }
 import ./account { joined, signed_in }
 import ./draws
-import ./homes { move, resident }
+import ./homes { move, resident, seen_at_home }
 import ./main { play }
 import ./schedule { go_to, opened }
 
@@ -103,5 +104,20 @@ test "nobody can enter once the holiday has gone by" with scenarios {
     go_to("2027-03-29")
     expect signed_in("ana").send(Server.entries.enter(date, "101")) fails e
       and e.message == "That holiday has gone by."
+  })
+}
+
+test "someone who was moved out can't put a neighbor's name on their entry"
+    with scenarios, test_tabs {
+  play(() => {
+    (ana, rui, date) = (resident("ana", "101"), resident("rui", "101"), opened(:easter))
+    ana.send(Server.entries.enter(date, "101"))
+    signed_in("manager").send(Server.homes.unassign(seen_at_home("ana")))
+    _ = ana.send(Server.account.rename(Edit.of("ana", "rui")))
+    if each(false, true) { move("ana", "101") }
+
+    expect rui.open_tab("/").texts(css(".entry p")) == ["Entered by someone who has since moved"]
+    expect rui.send(Server.entries.enter(date, "101")) fails e
+      and e.message == "Someone has already entered 101."
   })
 }
