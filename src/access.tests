@@ -129,6 +129,29 @@ fn live_with_bo(mailbox: Str, is_invited: Bool, leaves: Bool, open_date: Date) -
   manager.post_call(Server.people.set_role(id, :resident))
 }
 
+// Their new name gets no line in the logbook, so it mustn't show anywhere else.
+test "nothing that someone types after they're moved out reaches a resident" with scenarios {
+  set_time_limit(5m)
+  two_worlds.run(play, worlds => {
+    (ann, bo, date) = (resident("ann", "101"), resident("bo", "101"), opened(:easter))
+    ann.send(Server.entries.enter(date, "101"))
+    signed_in("manager").send(Server.homes.unassign(seen_at_home("ann")))
+    _ = worlds.secretly_either(
+      owner: ann,
+      outsiders: [copy bo],
+      () => type_everywhere(ann, "Bo did it"),
+      () => type_everywhere(ann, "Buy my stuff"),
+    )
+
+    expect bo.post_call(Server.entries.enter(date, "101")).status() == 400
+  })
+}
+
+fn type_everywhere(ann: TestClient, words: homes.ClaimedHome) -> Reply {
+  ann.send(Server.homes.claim_home(words))
+  ann.post_call(Server.account.rename(Edit.of("ann", words)))
+}
+
 test "no request breaks a rule, or crashes" (seed: request_search.Seed) with scenarios {
   set_time_limit(10m)
   request_search.run(play, seed, set_up_household, requests: 400)
