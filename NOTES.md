@@ -41,6 +41,7 @@ The brief leaves these open. Each has the answer that the app gives today.
 - A draw that isn't closed by the end of its holiday lapses, and nobody wins or loses it.
 - A draw can be removed only while it's open and has no entries. If it's opened again, it gets a new seed.
 - Entries, losses and dates belong to the apartment, and stay with it when its residents change.
+- An apartment's residents see who entered it, unless that person has moved since. The logbook still says.
 - For giving up a date, the entry that counts is the one that stood at the closing. Someone who is moved out and back has moved in anew, even if they made that entry. A move in the entry's own millisecond counts as before it.
 - The week's wait doesn't extend a deadline. Someone who has to wait is told to ask another resident, or wait.
 - A draw with no entries can't be closed. An apartment's weight is worked out when the draw is closed, so it counts every draw that was made before then.

@@ -39,6 +39,13 @@ pub fn resident_names(db: State, _viewer: Viewer, apartment: Str) -> List<Text> 
   user_ids.map(id => account.name_of(db, id)).sorted()
 }
 
+// It's none if they've moved since, as they may have taken a name that the logbook doesn't know.
+pub fn author_name(db: State, entry: Entry, apartment: Str) -> Text? {
+  home = try db.homes.get(entry.user_id)
+  if home.apartment != apartment or home.since > entry.at { return none }
+  account.name_of(db, entry.user_id)
+}
+
 // Every draw, in the order of their dates.
 pub fn draws(db: State, _viewer: Viewer) -> List<(Date, Draw)> { db.draws.all().to_list() }
 

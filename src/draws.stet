@@ -5,7 +5,6 @@ import ../share/holidays { Holiday }
 import ../share/lottery { Entrant }
 import ../share/odds
 import ./access { Viewer }
-import ./account
 import ./give_ups
 import ./history
 import ./standing { PastDraw }
@@ -75,7 +74,9 @@ fn summarize(
     (label, entry) = (home.apartment, db.entries.get((date, home.apartment)))
     OwnPart {
       apartment: label,
-      entered_by: entry.map(it => account.name_of(db, it.user_id)),
+      entered_by: entry.map(
+        it => access.author_name(db, it, label) else "someone who has since moved"
+      ),
       prospects: if stage is :open { prospects(db, past, date, draw.holiday, label) } else { none },
       place: made?.place_of(label),
       give_up_by: if made?.holder() == label { coming_deadline(db, date, today) } else { none },

@@ -4,7 +4,6 @@ import calls
 import time { Date }
 import server/backend { Tx, User }
 import ./access
-import ./account
 import ./logbook
 import ./state { Entry, State }
 
@@ -19,7 +18,8 @@ export mutation enter(_user: User, edit db: State, edit tx: Tx, date: Date, apar
   _ = access.own_home(db, tx, apartment)
   draw = db.open_draw(date, tx.now)
   if db.entries.get((date, apartment)) is some(entry) {
-    fail calls.invalid("{account.name_of(db, entry.user_id)} has already entered {apartment}.")
+    author = access.author_name(db, entry, apartment) else "Someone"
+    fail calls.invalid("{author} has already entered {apartment}.")
   }
 
   db.entries.insert((date, apartment), Entry { user_id: tx.user_id, at: tx.now })
