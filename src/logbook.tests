@@ -1,7 +1,7 @@
 import calls { Edit, Seen }
 import tasks
 import test_tabs { css }
-import server/scenarios { TestClient }
+import server/scenarios { TestClient, wait }
 import ./account { joined, signed_in }
 import ./entries
 import ./give_ups
@@ -77,6 +77,28 @@ test "a line that an earlier release let a name turn backward is shown the right
   db.logbook.put("1", LogEntry { at, author: name, deed: "assigned {name} to 102", draw: none })
   line = list(backend.fake_user("ana"), db, none, none).lines[0]
   expect "{line.author} {line.deed}" == "Célia assigned Célia to 102"
+}
+
+// ## Floods
+
+test "a resident can withdraw 50 times in a day, and then can still enter" with scenarios {
+  play(() => {
+    (ana, rui, date) = (resident("ana", "101"), resident("rui", "101"), opened(:easter))
+    for _ in 0..50 {
+      ana.send(Server.entries.enter(date, "101"))
+      ana.send(Server.entries.withdraw(date, "101"))
+    }
+
+    ana.send(Server.entries.enter(date, "101"))
+    expect ana.send(Server.entries.withdraw(date, "101")) fails e
+      and e.message == "That's too many changes for one day. Try again tomorrow."
+
+    // Nobody else is held up, and nor is she on the next day.
+    rui.send(Server.entries.withdraw(date, "101"))
+    rui.send(Server.entries.enter(date, "101"))
+    wait(25h)
+    signed_in("ana").send(Server.entries.withdraw(date, "101"))
+  })
 }
 
 // ## Accounts
