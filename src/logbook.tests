@@ -101,6 +101,48 @@ test "a resident can withdraw 50 times in a day, and then can still enter" with 
   })
 }
 
+// Every change that a resident can ask for, apart from their password.
+type Habit = enter | withdraw | give_up | rename | claim_home
+
+test "whatever two requests a resident repeats, they add about a hundred lines in a day at most"
+    with scenarios {
+  set_time_limit(5m)
+  play(() => {
+    (ana, manager) = (resident("ana", "101"), signed_in("manager"))
+    (won, open) = (opened(:easter), opened(:christmas))
+    ana.send(Server.entries.enter(won, "101"))
+    manager.send(Server.results.close(won))
+
+    (habits, lines_before) = ([each(Habit.all), each(Habit.all)], count_lines(manager))
+    for _ in 0..110 {
+      for habit in habits {
+        reply = match habit {
+          :enter => ana.post_call(Server.entries.enter(open, "101"))
+          :withdraw => ana.post_call(Server.entries.withdraw(open, "101"))
+          :give_up => ana.post_call(Server.give_ups.give_up(won, "101"))
+          :claim_home => ana.post_call(Server.homes.claim_home("102"))
+          :rename => {
+            name = ana.send(Server.account.me()).name
+            ana.post_call(
+              Server.account.rename(Edit.of(name, if name == "ana" { "Ana" } else { "ana" }))
+            )
+          }
+        }
+
+        expect reply.status() < 500
+      }
+    }
+
+    // That's 50 withdrawals, an entry before each, and one that stands.
+    expect count_lines(manager) - lines_before <= 101
+  })
+}
+
+fn count_lines(reader: TestClient, before: Text? = none) -> Int {
+  page = reader.send(Server.logbook.list(none, before))
+  page.lines.size + if page.next is none { 0 } else { count_lines(reader, page.next) }
+}
+
 // ## Accounts
 
 // Returns the lines that `act` adds, oldest first.
