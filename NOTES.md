@@ -50,6 +50,7 @@ The brief leaves these open. Each has the answer that the app gives today.
 - An apartment that's waiting in line has its loss at once. The loss goes if the date reaches it, unless it gives the date up.
 - An apartment can't be renamed, and can be removed only while it has no residents and no entries.
 - Residents get an email when a draw opens, when a draw that they're in is made, when their apartment gives up or is passed a date, when someone is assigned to their apartment, and when they're moved out. Someone who hasn't accepted their invitation gets none of those.
+- Each person can ask to withdraw or to change their name 50 times in 24 hours, so that they can't flood the logbook. Refused requests count too, and a restart clears the count. Entering and giving up have no limit.
 - A new name needs a letter or a digit that can be seen, and can't have a control character, a line break or a mark that sets the direction of text. If an older name has one of those, the logbook is shown without it.
 - Disabling someone moves them out of their apartment.
 - The logbook says who promoted, demoted, disabled or enabled which manager, or withdrew their invitation.

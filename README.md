@@ -50,7 +50,7 @@ It's only tested that a step's number and a fingerprint are the SHA-256 describe
 For all other code, the compiler checks that nothing but opening can make a seed, and that nothing can look inside one but closing and the check against its fingerprint. That wouldn't stop a new mutation from copying one draw's seed, unread, to another.
 
 **Proved of today's requests,** once the server has let the caller in:
-- A request to open, enter, withdraw, close or give up is refused just when NOTES.md says so, and otherwise takes effect. So someone who has lived in an apartment since before its entry can give up its date until the deadline.
+- A request to open, enter, withdraw, close or give up is refused just when NOTES.md says so, and otherwise takes effect. So someone who has lived in an apartment since before its entry can give up its date until the deadline. A withdrawal first has to pass the daily limit, which is only tested.
 - Disabling or enabling a manager adds a line to the logbook that names them, and so does giving anyone a new role. Nobody is made a manager while they're disabled. The compiler checks that no other code disables, enables or sets a role, though ADMIN_EMAIL adds a manager with no line.
 
 These proofs cover calls that end with an answer. That a fair request doesn't crash, and gets through sign-in and the page, is only tested. All the proofs take Stet's store and accounts on trust.

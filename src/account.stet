@@ -1,6 +1,6 @@
 // Joining, signing in, and a user's own account.
 import calls { Edit }
-import server/backend { Password, Session, Tx, User }
+import server/backend { After, Password, Session, Tx, User }
 import ../share/joining { anyone_may_join }
 import ./access
 import ./account_mail
@@ -27,17 +27,26 @@ export query me(user: User, db: State) -> Me {
   }
 }
 
-// The logbook goes by names, so it says when someone who can appear in it takes a new one.
-export mutation rename(user: User, edit db: State, edit tx: Tx, name: Edit<UserName>) -> UserName {
-  old_name = own_name(db, user)
-  new_name = name.over(old_name)
-  names.check_legible(new_name)
-  if new_name != old_name and access.is_let_in(db, user) {
-    logbook.record(edit db, edit tx, "changed their name to {new_name}")
-  }
+export mutation rename(user: User, name: Edit<UserName>) -> After<Renaming, UserName> {
+  logbook.spend_allowance(user)
+  After(Renaming { name })
+}
 
-  db.names.put(user.id, new_name)
-  new_name
+data Renaming { name: Edit<UserName> }
+
+Renaming is backend.Change {
+  // The logbook goes by names, so it says when someone who can appear in it takes a new one.
+  fn save(self, user: User, edit db: State, edit tx: Tx) -> UserName {
+    old_name = own_name(db, user)
+    new_name = @name.over(old_name)
+    names.check_legible(new_name)
+    if new_name != old_name and access.is_let_in(db, user) {
+      logbook.record(edit db, edit tx, "changed their name to {new_name}")
+    }
+
+    db.names.put(user.id, new_name)
+    new_name
+  }
 }
 
 // The page calls this twice: the first call mails a code, and the second brings it. Without that, a

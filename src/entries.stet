@@ -2,7 +2,7 @@
 // has just been moved doesn't act for another by mistake.
 import calls
 import time { Date }
-import server/backend { Tx, User }
+import server/backend { After, Tx, User }
 import ./access
 import ./logbook
 import ./state { Entry, State }
@@ -31,21 +31,34 @@ export mutation enter(_user: User, edit db: State, edit tx: Tx, date: Date, apar
   )
 }
 
-export mutation withdraw(_user: User, edit db: State, edit tx: Tx, date: Date, apartment: Text) {
-  spec may_undo = access.may_undo(old db, old tx.user_id, date, apartment, old tx.now)
-  claim succeeds == (may_undo and (old db).takes_entries(date, old tx.now))
-  claim if succeeds { db.entries.row((date, apartment)) is none }
+export mutation withdraw(user: User, date: Date, apartment: Text) -> After<Withdrawal, ()> {
+  claim if succeeds {
+    result.value.date == date and result.value.apartment == apartment
+  }
 
-  home = access.own_home(db, tx, apartment)
-  draw = db.open_draw(date, tx.now)
-  entry =
-    db.entries.get((date, apartment)) else fail calls.invalid("{apartment} isn't in this draw.")
-  access.check_may_undo(home, entry, tx.now)
-  db.entries.remove((date, apartment))
-  logbook.record(
-    edit db,
-    edit tx,
-    "withdrew {apartment} from {draw.holiday.title_on(date)}",
-    draw: date,
-  )
+  logbook.spend_allowance(user)
+  After(Withdrawal { date, apartment })
+}
+
+data Withdrawal { date: Date, apartment: Text }
+
+Withdrawal is backend.Change {
+  fn save(self, _user: User, edit db: State, edit tx: Tx) {
+    spec may_undo = access.may_undo(old db, old tx.user_id, @date, @apartment, old tx.now)
+    claim succeeds == (may_undo and (old db).takes_entries(@date, old tx.now))
+    claim if succeeds { db.entries.row((@date, @apartment)) is none }
+
+    home = access.own_home(db, tx, @apartment)
+    draw = db.open_draw(@date, tx.now)
+    entry = db.entries.get((@date, @apartment))
+      else fail calls.invalid("{@apartment} isn't in this draw.")
+    access.check_may_undo(home, entry, tx.now)
+    db.entries.remove((@date, @apartment))
+    logbook.record(
+      edit db,
+      edit tx,
+      "withdrew {@apartment} from {draw.holiday.title_on(@date)}",
+      draw: @date,
+    )
+  }
 }

@@ -1,6 +1,8 @@
 // A record of who did what, which every resident can read and nobody can change.
+import calls
 import time { Date }
 import server/backend { Tx, User }
+import server/rate
 import ./access
 import ./account
 import ./names
@@ -10,6 +12,16 @@ import ./state { LogEntry, State }
 pub fn record(edit db: State, edit tx: Tx, deed: Text, draw: Date? = none) {
   author = account.name_of(db, tx.user_id)
   db.logbook.insert(tx.new_id(), LogEntry { at: tx.now, author, deed, draw })
+}
+
+// That's enough to withdraw from every holiday's draw twice.
+const repeatable_deeds = rate.Rate { name: "repeatable deeds", n: 50, per: 24h }
+
+// Call this before a deed that a resident could repeat without end, since no line is ever removed.
+pub fn spend_allowance(user: User) {
+  if not rate.spend(repeatable_deeds, user.id, 1) {
+    fail calls.forbidden("That's too many changes for one day. Try again tomorrow.")
+  }
 }
 
 pub spec fn gained(before: State, after: State, deed: Str) -> Bool {
