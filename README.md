@@ -47,7 +47,7 @@ It's only tested that a step's number and a fingerprint are the SHA-256 describe
 - No reply or refusal of a query about the draws, the apartments, the logbook or one's own account depends on an open draw's seed, apart from the fingerprint. That says nothing of how long a reply takes, and a new query has to be added to the proof.
 - Closing reads only its own draw's seed, and only if it then makes the draw.
 
-For all other code, the compiler checks that nothing but opening can make a seed, and that nothing can look inside one but closing and the check against its fingerprint. That wouldn't stop a new mutation from copying one draw's seed, unread, to another.
+For all other code, the compiler checks that nothing but opening can make a seed, and that nothing can look inside one but closing and the check against its fingerprint. That a new draw doesn't have a copy of another draw's seed isn't proved, but is checked on every change.
 
 **Proved of today's requests,** once the server has let the caller in:
 - A request to open, enter, withdraw, close or give up is refused just when NOTES.md says so, and otherwise takes effect. So someone who has lived in an apartment since before its entry can give up its date until the deadline. A withdrawal first has to pass the daily limit, which is only tested.

@@ -179,6 +179,18 @@ pub fn draws_are_on_holidays(before: State, after: State) -> Bool {
   })
 }
 
+// A seed can be copied without being read, and a made draw's is public. A copy would have the same
+// fingerprint.
+pub fn new_seeds_are_unshared(before: State, after: State) -> Bool {
+  after.draws.all_new_values(
+    before.draws,
+    draw => draw.fingerprint,
+    fingerprint => {
+      after.draws.all().values().count(draw => draw.fingerprint == fingerprint) == 1
+    },
+  )
+}
+
 pub fn seeds_were_sealed(before: State, after: State) -> Bool {
   after.drawings.all_changes(before.drawings, (date, _, new_drawing) => {
     drawing = new_drawing else return true

@@ -90,9 +90,22 @@ test "a draw's seed can't be swapped" {
   expect broken_by(anyone, State {}, db => db.seeds.put(christmas, luckier)) == rule
 }
 
+fn open_last_year(edit db: State, seed: Text) {
+  db.draws.put(on("2026-12-25"), Draw { ..draw, fingerprint: lottery.fingerprint(seed) })
+  db.seeds.put(on("2026-12-25"), Private(state.seed_owner, seed))
+}
+
+test "a draw can't be opened with another draw's seed" {
+  (seed, broken) =
+    each<(Text, Text?)>(("older", none), ("sealed", "a new draw's seed is no other draw's"))
+  var before = State {}
+  open_last_year(edit before, seed)
+  expect broken_by("manager", before, db => open_on(edit db, christmas)) == broken
+}
+
 test "a draw has the seed of its fingerprint, whether or not it's the first" {
   var before = State {}
-  if each(false, true) { open_on(edit before, on("2026-12-25")) }
+  if each(false, true) { open_last_year(edit before, "older") }
   rule = "a draw has the seed of its fingerprint"
   expect broken_by("manager", before, db => db.draws.put(christmas, draw)) == rule
   expect broken_by("manager", before, db => open_on(edit db, christmas, seed: "luckier")) == rule

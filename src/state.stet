@@ -228,6 +228,12 @@ pub State is saved_state.Stored {
       proved require if seals.all_hold(before) { was_sealed and seals.all_hold(after) }
     }
 
+    // This one can't be proved, since two random seeds are only unlikely to be the same.
+    tx.guard_rule(
+      "a new draw's seed is no other draw's",
+      rules.new_seeds_are_unshared(before, after),
+    )
+
     kept_on_holidays =
       tx.keeps_rule("a draw is on its holiday's date", rules.draws_are_on_holidays(before, after))
     proved require kept_on_holidays
