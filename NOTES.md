@@ -3,12 +3,17 @@
 ## Open questions
 The brief leaves these open. Each has the answer that the app gives today.
 
+**Settle the first two before a release,** since each lets someone take the room unfairly.
+
+- **Must entries stay open for some time?** No. A manager who lives in the building can open a draw, enter it and close it within a second, whatever its planned day. As the only entrant they win, even as last year's winner, and the draw can't be run again. They can also let a draw lapse if they dislike its entrants. The alternative is to refuse a closing before the planned day, or in a draw's first week.
+- **Is a date that arrives too late to use a win?** Yes. If a draw is made or its date is passed on the eve or later, the holder can hold its party and give up at 23:59. The next apartment then loses its extra chance and comes last next year, and the one that had the party doesn't. The alternative is that giving up on the holiday itself changes nobody's record.
 - **Do losses ever expire?** No. The brief says "every past loss", so losses on all holidays add up, and a win doesn't clear them. An apartment can therefore build up chances by entering holidays that it doesn't want.
 - **Who is "last year's winner" when the date was passed down?** The apartment that had the date in the end. One that gave it up isn't held back the next year.
 - **Is giving up a loss?** Not for the apartment that was drawn first, or it could collect chances by winning and giving up. One that lost the draw, was passed the date and gave it up too keeps its loss.
 - **Which holidays?** A fixed list of national ones and family Sundays, whose dates the app works out. If the manager could name a holiday, a new spelling would get round both "only once" and "last year's winner". So there are no local holidays.
 - **Do draws from before the app count?** No. Typing in old results would let the manager set the odds.
 - **Is disabling someone who isn't a manager in the logbook?** Only as their move out of an apartment. A disabled account has to be enabled before it's made a manager, so a line that says "made Zed a manager" means that Zed isn't disabled.
+- **Should the logbook follow a person, and not just a name?** It doesn't. If Ann is moved out, renamed and assigned again, it says that Ann left and Bob came, as it would for two people. Two people can have one name, and each manager that ADMIN_EMAIL adds is called "Manager" and gets no line. The alternative is to show a fixed number beside each name.
 - **Portuguese?** The brief is in English, and so is the app.
 
 ## Who may do what
@@ -45,12 +50,12 @@ The brief leaves these open. Each has the answer that the app gives today.
 - For giving up a date, the entry that counts is the one that stood at the closing. Someone who is moved out and back has moved in anew, even if they made that entry. A move in the entry's own millisecond counts as before it.
 - The week's wait doesn't extend a deadline. Someone who has to wait is told to ask another resident, or wait.
 - A draw with no entries can't be closed. An apartment's weight is worked out when the draw is closed, so it counts every draw that was made before then.
-- A date can be given up until the end of the holiday's eve, so nobody can hold their party and then disown the win. An apartment that only got it on the eve or later has until the holiday's end.
+- A date can be given up until the end of the holiday's eve. An apartment that only got it on the eve or later has until the holiday's end.
 - If every entrant gives up a date, nobody has it, and it isn't drawn again.
 - An apartment that's waiting in line has its loss at once. The loss goes if the date reaches it, unless it gives the date up.
 - An apartment can't be renamed, and can be removed only while it has no residents and no entries.
 - Residents get an email when a draw opens, when a draw that they're in is made, when their apartment gives up or is passed a date, when someone is assigned to their apartment, and when they're moved out. Someone who hasn't accepted their invitation gets none of those.
-- Each person can ask to withdraw or to change their name 50 times in 24 hours, so that they can't flood the logbook. Refused requests count too, and a restart clears the count. Entering and giving up have no limit.
+- Each person can ask to withdraw or to change their name 50 times in 24 hours, so that they can't flood the logbook. Refused requests count too, and a restart clears the count. Entering, giving up and a manager's work have no limit.
 - A new name needs a letter or a digit that can be seen, and can't have a control character, a line break or a mark that sets the direction of text. If an older name has one of those, the logbook is shown without it.
 - Disabling someone moves them out of their apartment.
 - The logbook says who promoted, demoted, disabled or enabled which manager, or withdrew their invitation.

@@ -15,6 +15,8 @@ The app can't protect against everything:
 - Whoever can read the server's disk can see a seed early, so the manager shouldn't be the one who runs the server.
 - A manager decides who lives where, so could move in an accomplice or add an apartment that doesn't exist. Every resident can see that in the logbook and the list of apartments.
 - Someone who moves in after an apartment was entered waits a week to withdraw it or give up its date. The app can't know who really lives where, so the wait doesn't stop someone who was assigned before the entry, or who stays a week.
+- A manager decides when entries close, so could close a draw as soon as their own apartment has entered. The logbook shows when each happened.
+- A backup from before a closing brings that draw back open, with a seed that everyone has seen.
 - Any manager can demote or disable any other.
 
 ## What's proved, and what's tested
@@ -55,7 +57,7 @@ For all other code, the compiler checks that nothing but opening can make a seed
 
 These proofs cover calls that end with an answer. That a fair request doesn't crash, and gets through sign-in and the page, is only tested. All the proofs take Stet's store and accounts on trust.
 
-**Only tested:** that other fair requests work, who can see what, that every other deed reaches the logbook, the email, and everything on the page. That only managers see email addresses is tested by playing a resident's whole stay twice, with two addresses, and comparing all that a neighbor and a visitor are sent. The tests also include several people acting at once, screens that are out of date, lost replies, crashes and a hundred years of draws.
+**Only tested:** that other fair requests work, who can see what, that every other deed reaches the logbook, that a line has the right author, the email, and everything on the page. That only managers see email addresses is tested by playing a resident's whole stay twice, with two addresses, and comparing all that a neighbor and a visitor are sent. The tests also include several people acting at once, screens that are out of date, lost replies, crashes and a hundred years of draws.
 
     stet prove --thorough
     stet test --thorough --scripts
