@@ -158,7 +158,7 @@ test "no request breaks a rule, or crashes" (seed: request_search.Seed) with sce
 }
 
 // The first test can't try these, since each only works once.
-test "a resident can't use the manager's calls that add and remove" with scenarios {
+test "a resident can't use the manager's calls that add, remove and promote" with scenarios {
   play(() => {
     (manager, ana) = (signed_in("manager"), resident("ana", "101"))
     _ = manager.send(Server.apartments.add(["102"]))
@@ -168,6 +168,7 @@ test "a resident can't use the manager's calls that add and remove" with scenari
       ana.post_call(Server.apartments.remove("102")),
       ana.post_call(Server.homes.assign(seen_at_home("ana"), "102")),
       ana.post_call(Server.people.withdraw(id_of(manager, "bia"))),
+      ana.post_call(Server.people.set_role(id_of(manager, "ana"), :manager)),
     ]
 
     expect attempts.all(reply => reply.status() == 403)

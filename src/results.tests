@@ -104,6 +104,25 @@ test "two closings race an entry: there's one draw, with every accepted entry" w
   })
 }
 
+test "a withdrawal races a closing: it's accepted just if it's left out of the order"
+    with scenarios {
+  play(() => {
+    populate(["101", "102"])
+    (manager, date) = (signed_in("manager"), opened(:easter))
+    enter_all(date, ["101", "102"])
+    requests = [
+      manager.new_call(Server.results.close(date)),
+      signed_in("102").new_call(Server.entries.withdraw(date, "102")),
+    ]
+
+    simulate(only: [], () => {
+      statuses = tasks.map_index(2, i => requests[i].send().status())
+      is_left_out = drawing_of(manager, date).steps.size == 1
+      expect statuses == [200, if is_left_out { 200 } else { 400 }]
+    })
+  })
+}
+
 test "whatever fails during a closing, the order is the one that was sealed" with scenarios {
   play(() => {
     populate(["101", "102"])
