@@ -13,7 +13,7 @@ import ./homes { move, resident, seen_at_home }
 import ./main { play }
 import ./people { id_of, invited }
 import ./results
-import ./schedule { Notice, opened }
+import ./schedule { Notice, go_to_planned_day, in_four_days, opened }
 import ./reset
 
 // This fails if a user can see or change what's another's, or use what's only for managers. It
@@ -108,8 +108,9 @@ fn live_with_bo(mailbox: Str, is_invited: Bool, leaves: Bool, open_date: Date) -
   manager.send(Server.people.set_role(id, :manager))
   ann = signed_in(mailbox)
   _ = ann.send(Server.account.rename(Edit.of("Ann", "Annie")))
-  date = ann.send(Server.schedule.open(:easter, Notice {}))
+  date = ann.send(Server.schedule.open(:easter, in_four_days()))
   ann.send(Server.entries.enter(date, "101"))
+  go_to_planned_day(date)
   ann.send(Server.results.close(date))
   ann.send(Server.give_ups.give_up(date, "101"))
   ann.send(Server.entries.enter(open_date, "101"))
@@ -204,8 +205,9 @@ fn set_up_household(name: Str) -> Customer {
   manager.send(Server.apartments.remove("TYPO"))
   move(name, name.upper_ascii())
   take_part(user, name)
-  mistake = opened(:new_years_eve)
-  _ = manager.send(Server.schedule.set_notice(mistake, Edit.of(Notice {}, Notice { note: "Oops" })))
+  (mistake, notice) = (opened(:new_years_eve), in_four_days())
+  rewording = Edit.of(notice, Notice { ..notice, note: "Oops" })
+  _ = manager.send(Server.schedule.set_notice(mistake, rewording))
   manager.send(Server.schedule.remove(mistake))
   Customer {
     people: [user, copy newcomer],
@@ -225,6 +227,7 @@ fn take_part(user: TestClient, name: Str) {
   own_holidays = Holiday.all[if name == access_test.names[0] { 0 } else { 4 }..][..4]
   (dates, apartment) = (own_holidays.map(holiday => opened(holiday)), name.upper_ascii())
   for date in dates { user.send(Server.entries.enter(date, apartment)) }
+  go_to_planned_day(dates[0])
   for date in dates[..2] { signed_in("manager").send(Server.results.close(date)) }
   user.send(Server.give_ups.give_up(dates[0], apartment))
   user.send(Server.entries.withdraw(dates[2], apartment))

@@ -4,7 +4,7 @@ import ./account { joined, signed_in }
 import ./homes { resident }
 import ./main { play }
 import ./results { drawing_of, drawn, enter_all, populate }
-import ./schedule { go_to, opened }
+import ./schedule { go_to, go_to_planned_day, opened }
 
 // Plays two years in which luck has no part, since each loser is that holiday's last winner. By
 // January 2029, 101 has two losses, 102 has one and won Easter 2028, and 103 and 104 have none.
@@ -49,6 +49,7 @@ test "a resident watches the draw being made, and steps through it" with scenari
     play_two_years()
     date = opened(:easter)
     enter_all(date, ["101", "102", "103"])
+    go_to_planned_day(date)
     tab = signed_in("102").open_tab("/draws/{date}")
     signed_in("manager").send(Server.results.close(date))
     expect test_tabs.becomes_true(5s, () => tab.is_visible("Checked on your device"))

@@ -8,7 +8,7 @@ import ./homes { move, resident }
 import ./logbook
 import ./main { play }
 import ./results { drawing_of, drawn, enter_all, populate }
-import ./schedule { go_to, opened }
+import ./schedule { go_to, go_to_planned_day, opened }
 
 pub fn give_up_as(apartment: Str, date: Date) {
   signed_in(apartment).send(Server.give_ups.give_up(date, Text(apartment)))
@@ -85,7 +85,7 @@ test "a manager can't move in with the winner and give its date away" with scena
   play(() => {
     populate(["101"])
     (date, _) = drawn(:easter, ["101"])
-    go_to("2027-03-02")
+    go_to("2027-03-06")
     move("manager", "101")
     expect signed_in("manager").send(Server.give_ups.give_up(date, "101")) fails e
       and e.message.contains("wait a week")
@@ -134,8 +134,9 @@ fn entered_for_easter_2028() -> Date {
   populate(["101", "102"])
   move("manager", "102")
   _ = (joined("bia"), drawn(:easter, ["102"]))
-  go_to("2028-01-10")
+  go_to("2028-01-06")
   date = opened(:easter)
+  go_to("2028-01-10")
   enter_all(date, ["101", "102"])
   date
 }
@@ -267,6 +268,7 @@ test "whatever the order of events, just those who moved in after the entry wait
   play(() => {
     var stays = Map<Text, Stay>()
     date = opened(:christmas)
+    go_to_planned_day(date)
     for (name, apartment) in [("ana", "101"), ("bia", "102")] {
       resident(name, apartment).send(Server.entries.enter(date, Text(apartment)))
       stays[name] = Stay { apartment, is_after_entry: false }

@@ -45,7 +45,7 @@ test "after two years of every holiday, each weight agrees with a tally" with sc
     var losses = Map.of(everyone, apartment => (Text(apartment), 0))
     var winners = Map<Holiday, Text>()
     for year in [2028, 2029] {
-      go_to("{year}-01-01")
+      go_to("{year - 1}-12-28")
       for holiday in Holiday.all {
         (date, order) = drawn(holiday, everyone)
         for entrant in drawing_of(signed_in("manager"), date).entrants {

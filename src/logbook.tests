@@ -10,12 +10,13 @@ import ./main { play }
 import ./people { Person, id_of, invited }
 import ./results
 import ./roles { Role }
-import ./schedule { opened }
+import ./schedule { go_to_planned_day, opened }
 
 test "residents can read who did what, or just what concerns one draw" with scenarios, test_tabs {
   play(() => {
     (ana, manager, date) = (resident("ana", "101"), signed_in("manager"), opened(:easter))
     ana.send(Server.entries.enter(date, "101"))
+    go_to_planned_day(date)
     manager.send(Server.results.close(date))
     ana.send(Server.give_ups.give_up(date, "101"))
     manager.send(Server.schedule.remove(opened(:christmas)))
@@ -111,6 +112,7 @@ test "whatever two requests a resident repeats, they add about a hundred lines i
     (ana, manager) = (resident("ana", "101"), signed_in("manager"))
     (won, open) = (opened(:easter), opened(:christmas))
     ana.send(Server.entries.enter(won, "101"))
+    go_to_planned_day(won)
     manager.send(Server.results.close(won))
 
     (habits, lines_before) = ([each(Habit.all), each(Habit.all)], count_lines(manager))

@@ -1,13 +1,13 @@
 import tasks
 import test_tabs { css }
-import server/scenarios { Reply, TestClient, checkpoint, power_loss, start, wait }
+import server/scenarios { Reply, TestClient, checkpoint, move_clock, power_loss, start, wait }
 import ../share/holidays { Holiday, on }
 import ./account { signed_in }
 import ./draws
 import ./entries
 import ./homes { resident }
 import ./main { play }
-import ./schedule { Notice, go_to, opened }
+import ./schedule { Notice, go_to, go_to_planned_day, in_four_days, opened }
 import ./apartments
 import ./give_ups
 import ./people
@@ -23,10 +23,11 @@ pub fn enter_all(date: Date, apartments: [Str]) {
   }
 }
 
-// Opens a draw, enters these apartments and closes it. Returns its date, and the order.
+// Opens a draw, enters these apartments and closes it four days on. Returns its date and the order.
 pub fn drawn(holiday: Holiday, apartments: [Str]) -> (Date, List<Text>) {
   (date, manager) = (opened(holiday), signed_in("manager"))
   enter_all(date, apartments)
+  go_to_planned_day(date)
   manager.send(Server.results.close(date))
   (date, drawing_of(manager, date).steps.map(step => step.entrant.apartment))
 }
@@ -75,6 +76,7 @@ test "a draw that has been made can't be run again, changed or removed" with sce
 test "only a manager closes a draw, and not an empty one or one that's past" with scenarios {
   play(() => {
     (ana, date) = (resident("101", "101"), opened(:easter))
+    go_to_planned_day(date)
     expect signed_in("manager").send(Server.results.close(date)) fails e
       and e.message == "Nobody has entered, so there's nothing to draw."
     enter_all(date, ["101"])
@@ -90,6 +92,7 @@ test "two closings race an entry: there's one draw, with every accepted entry" w
     populate(["101"])
     (late, manager, date) = (resident("102", "102"), signed_in("manager"), opened(:easter))
     enter_all(date, ["101"])
+    go_to_planned_day(date)
     requests = [
       manager.new_call(Server.results.close(date)),
       late.new_call(Server.entries.enter(date, "102")),
@@ -110,6 +113,7 @@ test "a withdrawal races a closing: it's accepted just if it's left out of the o
     populate(["101", "102"])
     (manager, date) = (signed_in("manager"), opened(:easter))
     enter_all(date, ["101", "102"])
+    go_to_planned_day(date)
     requests = [
       manager.new_call(Server.results.close(date)),
       signed_in("102").new_call(Server.entries.withdraw(date, "102")),
@@ -128,6 +132,7 @@ test "whatever fails during a closing, the order is the one that was sealed" wit
     populate(["101", "102"])
     (manager, date) = (signed_in("manager"), opened(:easter))
     enter_all(date, ["101", "102"])
+    go_to_planned_day(date)
     sealed = manager.send(Server.draws.one(date)).fingerprint
     closer = manager.with_header("idempotency-key", "closing")
     simulate(() => { _ = closer.post_call(Server.results.close(date)) })
@@ -144,6 +149,7 @@ test "nobody is sent the seed until the draw is made" with scenarios, test_tabs 
     populate(["101"])
     (since, manager, date) = (checkpoint(), signed_in("manager"), opened(:easter))
     enter_all(date, ["101"])
+    go_to_planned_day(date)
     office = manager.open_tab("/")
     office.click("Easter 2027")
     received_while_open = office.received_text()
@@ -180,6 +186,7 @@ test "someone who enters just after the closing is told why they can't" with sce
     populate(["101", "102"])
     date = opened(:easter)
     enter_all(date, ["101"])
+    go_to_planned_day(date)
     tab = signed_in("102").open_tab("/")
     tab.set_network(:late_request(5s))
     tab.click("Enter 102 for Easter 2027")
@@ -216,12 +223,15 @@ test "tickets are numbered by block, and then by floor" with scenarios {
 }
 
 // What the manager, an entrant and another resident are sent while an Easter draw is open, with its
-// fingerprint left out. The draw is then removed, so that the next call has a new seed.
+// fingerprint left out. The draw is then removed and the clock put back, so that the next call
+// differs only in its seed.
 fn sent_about_an_open_draw() -> List<Text> {
-  (since, manager, ana) = (checkpoint(), signed_in("manager"), signed_in("101"))
-  opening = manager.post_call(Server.schedule.open(:easter, Notice {}))
-  date = on("2027-03-28")
-  var replies: List<Reply> = [opening, manager.post_call(Server.results.close(date))]
+  (since, opener, date) = (checkpoint(), signed_in("manager"), on("2027-03-28"))
+  opening = opener.post_call(Server.schedule.open(:easter, in_four_days()))
+  var replies: List<Reply> = [opening, opener.post_call(Server.results.close(date))]
+  move_clock(96h)
+  (manager, ana) = (signed_in("manager"), signed_in("101"))
+  replies.push(manager.post_call(Server.results.close(date)))
   enter_all(date, ["101", "102"])
 
   var sent = List<Text>()
@@ -249,6 +259,7 @@ fn sent_about_an_open_draw() -> List<Text> {
   wait(1m)
   mail = since.outgoing_calls("MAIL").map(it => "{it.header("subject")}: {it.body}")
   expect mail.size == 3
+  move_clock(-96h)
   sent + mail + replies.map(it => "{it.status()} {it.body.replace(fingerprint, "")}")
 }
 

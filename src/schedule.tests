@@ -6,16 +6,30 @@ import ./homes { resident }
 import ./main { play }
 import ./draws
 
-// Has the manager open the holiday's next draw, and returns its date.
-pub fn opened(holiday: Holiday) -> Date {
-  signed_in("manager").send(Server.schedule.open(holiday, Notice {}))
+fn scene_time() -> Moment {
+  Moment.checked_from_ms(checkpoint().at) else panic("that's a real time")
 }
 
-// Moves the clock to noon in Brasília on that day. A long jump signs everyone out.
-pub fn go_to(day: Str) {
-  now = Moment.checked_from_ms(checkpoint().at) else panic("that's a real time")
-  move_clock(on(day).start_of_day() + 15h - now)
+pub fn in_four_days() -> Notice {
+  Notice { planned_for: holidays.day_of(scene_time()).plus_days(4) }
 }
+
+// Has the manager open the holiday's next draw, planned for four days on, and returns its date.
+pub fn opened(holiday: Holiday) -> Date {
+  signed_in("manager").send(Server.schedule.open(holiday, in_four_days()))
+}
+
+// Moves the clock to that day in Brasília, at noon by default. A long jump signs everyone out.
+pub fn go_to(day: Str, at: Duration = 12h) {
+  move_clock(on(day).start_of_day() + 3h + at - scene_time())
+}
+
+fn planned_day(date: Date) -> Date {
+  notice = signed_in("manager").send(Server.draws.one(date)).summary.notice
+  notice.planned_for else panic("it was opened with one")
+}
+
+pub fn go_to_planned_day(date: Date) { go_to("{planned_day(date)}") }
 
 test "the manager opens a draw, edits its notice and removes it" with scenarios, test_tabs {
   play(() => {
