@@ -5,7 +5,7 @@ import ../share/holidays { Holiday, on }
 import ./account { signed_in }
 import ./draws
 import ./entries
-import ./homes { resident }
+import ./homes { move, resident }
 import ./main { play }
 import ./schedule { Notice, go_to, go_to_planned_day, in_four_days, opened }
 import ./apartments
@@ -159,6 +159,18 @@ test "nobody is sent the seed until the draw is made" with scenarios, test_tabs 
     seed = drawing_of(manager, date).seed
     expect office.received_text().contains(seed) and not received_while_open.contains(seed)
     expect since.places_reached(seed).is_empty()
+  })
+}
+
+test "a manager can't open a draw, enter it and close it before the neighbors can" with scenarios {
+  play(() => {
+    move("manager", "104")
+    (manager, notice) = (signed_in("manager"), Notice { planned_for: on("2027-12-01") })
+    date = manager.send(Server.schedule.open(:new_years_eve, notice))
+    manager.send(Server.entries.enter(date, "104"))
+    expect manager.send(Server.results.close(date)) fails e
+      and e.message == "This draw can't be closed until its planned day, 1 December 2027."
+    expect manager.send(Server.draws.one(date)).summary.stage is :open
   })
 }
 
