@@ -63,6 +63,32 @@ pub fn draws_open_in_turn(before: State, after: State, tx: Tx) -> Bool {
   })
 }
 
+pub fn closings_wait_for_the_plan(before: State, after: State, tx: Tx) -> Bool {
+  after.drawings.all_changes(before.drawings, (date, _, _) => {
+    planned_day = before.draws.get(date)?.notice.planned_for else return true
+    planned_day <= holidays.day_of(tx.now)
+  })
+}
+
+// Whenever a draw could be closed sooner than residents have been told, they get three whole days.
+// Only a draw from an earlier release has no planned day, and that could be closed at any time.
+pub fn residents_get_notice(before: State, after: State, tx: Tx) -> Bool {
+  after.draws.all_changes(before.draws, (_, old_draw, new_draw) => {
+    draw = new_draw else return true
+    if old_draw is some(was) and was.notice.planned_for is none { return true }
+    day = draw.notice.planned_for else return false
+    whole_days_between = time.days_between(holidays.day_of(tx.now), day) - 1
+    whole_days_between >= 3 or (old_draw?.notice.planned_for is some(told) and told <= day)
+  })
+}
+
+pub fn plans_are_in_range(before: State, after: State, tx: Tx) -> Bool {
+  after.draws.all_changes(before.draws, (date, old_draw, new_draw) => {
+    day = new_draw?.notice.planned_for else return true
+    old_draw?.notice.planned_for == day or holidays.day_of(tx.now) <= day <= date
+  })
+}
+
 pub fn lapsed_draws_are_closed(before: State, after: State, tx: Tx) -> Bool {
   after.entries.all_changes(before.entries, (key, _, _) => is_running(before, tx, key.0))
     and after.drawings.all_changes(before.drawings, (date, _, _) => is_running(before, tx, date))

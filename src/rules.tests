@@ -50,20 +50,24 @@ test "only a manager can say who lives where" {
 
 const christmas = on("2027-12-25")
 
+// It has no planned day, as an earlier release allowed, so it can be closed at any time.
 const draw = Draw {
   holiday: :christmas,
   notice: Notice {},
   fingerprint: lottery.fingerprint("sealed"),
 }
 
+fn planned_for(day: Date?) -> Draw { Draw { ..draw, notice: Notice { planned_for: day } } }
+
 fn open_on(edit db: State, date: Date, seed: Text = "sealed", owner: Str = state.seed_owner) {
-  db.draws.put(date, draw)
+  db.draws.put(date, planned_for(date))
   db.seeds.put(date, Private(owner, seed))
 }
 
 fn with_open_draw() -> State {
   var db = State {}
   open_on(edit db, christmas)
+  db.draws.put(christmas, draw)
   db
 }
 
@@ -107,7 +111,7 @@ test "a draw has the seed of its fingerprint, whether or not it's the first" {
   var before = State {}
   if each(false, true) { open_last_year(edit before, "older") }
   rule = "a draw has the seed of its fingerprint"
-  expect broken_by("manager", before, db => db.draws.put(christmas, draw)) == rule
+  expect broken_by("manager", before, db => db.draws.put(christmas, planned_for(christmas))) == rule
   expect broken_by("manager", before, db => open_on(edit db, christmas, seed: "luckier")) == rule
   expect broken_by("manager", before, db => open_on(edit db, christmas, owner: "manager")) == rule
   expect broken_by("manager", with_open_draw(), db => db.draws.remove(christmas)) == rule
@@ -272,15 +276,58 @@ test "someone who stays in their apartment keeps the time that they moved in" {
 }
 
 test "a draw is only opened for its holiday's next date" {
-  (now, is_in_turn) = each(
-    (midnight_before("2026-12-26") - 1ms, false),
-    (midnight_before("2026-12-26"), true),
-    (midnight_before("2027-12-26") - 1ms, true),
-    (midnight_before("2027-12-26"), false),
+  rule = "a draw is only opened for its holiday's next date"
+  (now, broken) = each<(Moment, Text?)>(
+    (midnight_before("2026-12-26") - 1ms, rule),
+    (midnight_before("2026-12-26"), none),
+    (midnight_before("2027-12-22") - 1ms, none),
+    (midnight_before("2027-12-26") - 1ms, three_days_notice),
+    (midnight_before("2027-12-26"), rule),
   )
 
-  expect broken_by("manager", State {}, db => open_on(edit db, christmas), now: now)
-    == if is_in_turn { none } else { some("a draw is only opened for its holiday's next date") }
+  expect broken_by("manager", State {}, db => open_on(edit db, christmas), now: now) == broken
+}
+
+test "no draw is closed before its planned day" {
+  var db = with_entries()
+  db.draws.put(christmas, planned_for(on("2027-12-01")))
+  (late_by, broken) =
+    each<(Duration, Text?)>((-1ms, "no draw is closed before its planned day"), (0s, none))
+  now = midnight_before("2027-12-01") + late_by
+  closing = Drawing { ..drawing(), at: now }
+  expect broken_by("manager", db, it => it.drawings.put(christmas, closing), now: now) == broken
+}
+
+const three_days_notice = "residents get three whole days' notice of a new draw or an earlier day"
+
+test "residents get three whole days' notice of a new draw or an earlier day" {
+  var later = with_open_draw()
+  later.draws.put(christmas, planned_for(on("2027-12-01")))
+  before = if each(false, true) { later } else { State {} }
+  (day, broken) = each<(Date?, Text?)>(
+    (none, three_days_notice),
+    (on("2027-03-04"), three_days_notice),
+    (on("2027-03-05"), none),
+  )
+
+  expect broken_by("manager", before, db => {
+    open_on(edit db, christmas)
+    db.draws.put(christmas, planned_for(day))
+  }, now: today + each(0s, 24h - 1ms)) == broken
+}
+
+test "a draw is put off, or given its first planned day, only from today to its holiday" {
+  var db = with_open_draw()
+  db.draws.put(christmas, planned_for(each<Date?>(none, on("2027-02-20"))))
+  rule = "a draw is only planned for a day from today to its holiday"
+  (day, broken) = each<(Text, Text?)>(
+    ("2027-02-28", rule),
+    ("2027-03-01", none),
+    ("2027-12-25", none),
+    ("2027-12-26", rule),
+  )
+
+  expect broken_by("manager", db, it => it.draws.put(christmas, planned_for(on(day)))) == broken
 }
 
 test "nothing happens to a draw that has lapsed, or was never opened" {

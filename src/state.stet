@@ -267,6 +267,24 @@ pub State is saved_state.Stored {
       rules.stays_are_unbroken(before, after),
     )
     proved require kept_stays
+
+    kept_planned_days = tx.keeps_rule(
+      "no draw is closed before its planned day",
+      rules.closings_wait_for_the_plan(before, after, tx),
+    )
+    proved require kept_planned_days
+
+    kept_notice = tx.keeps_rule(
+      "residents get three whole days' notice of a new draw or an earlier day",
+      rules.residents_get_notice(before, after, tx),
+    )
+    proved require kept_notice
+
+    kept_plans = tx.keeps_rule(
+      "a draw is only planned for a day from today to its holiday",
+      rules.plans_are_in_range(before, after, tx),
+    )
+    proved require kept_plans
   }
 
   // This runs after every change too, and on all the rows when a new release first starts.
