@@ -3,9 +3,8 @@
 ## Open questions
 The brief leaves these open. Each has the answer that the app gives today.
 
-**Settle the first two before a release,** since each lets someone take the room unfairly.
+**Settle the first before a release,** since it lets someone take the room unfairly.
 
-- **Must entries stay open for some time?** No. A manager who lives in the building can open a draw, enter it and close it within a second, whatever its planned day. As the only entrant they win, even as last year's winner, and the draw can't be run again. They can also let a draw lapse if they dislike its entrants. The alternative is to refuse a closing before the planned day, or in a draw's first week.
 - **Is a date that arrives too late to use a win?** Yes. If a draw is made or its date is passed on the eve or later, the holder can hold its party and give up at 23:59. The next apartment then loses its extra chance and comes last next year, and the one that had the party doesn't. The alternative is that giving up on the holiday itself changes nobody's record.
 - **Do losses ever expire?** No. The brief says "every past loss", so losses on all holidays add up, and a win doesn't clear them. An apartment can therefore build up chances by entering holidays that it doesn't want.
 - **Who is "last year's winner" when the date was passed down?** The apartment that had the date in the end. One that gave it up isn't held back the next year.
@@ -38,11 +37,15 @@ The brief leaves these open. Each has the answer that the app gives today.
 13. Nobody who moved in after an apartment was entered can take away its entry or its date within a week (168 hours) of moving in. That goes for managers too, whenever the draw was closed, and for a date that was passed down.
 14. Someone who has lived there without a break since before the entry can give up its date at any time up to the deadline.
 15. A manager is never disabled or enabled, and a resident never gets a new name, without a line in the logbook.
+16. No draw is closed before its planned day, and residents get three whole days' notice of a new draw or an earlier day.
 
 ## Other rules
 - Days begin and end at midnight in Brasília.
 - A draw can only be opened for a holiday's next date, so last year's winner is settled by then. If two holidays fall on one day, only the first to be opened is drawn.
-- A draw's planned day has to be between today and the holiday, and is only a notice. Entries stay open until the manager closes them.
+- A new draw needs a planned day, at least four days after today and no later than its holiday. A holiday that's nearer than that isn't offered, and can't be opened.
+- Closing is refused until the planned day begins, and the manager's screen says when that is. The draw's page and the opening email tell residents to enter before that day, though entries stay open until the manager closes them.
+- The planned day can be put off to any day from today to the holiday, brought forward only to a day at least four days after today, and never removed. The logbook's line gives both days.
+- A draw from an earlier release that has no planned day can be closed at any time, or given any day from today to the holiday.
 - A draw that isn't closed by the end of its holiday lapses, and nobody wins or loses it.
 - A draw can be removed only while it's open and has no entries. If it's opened again, it gets a new seed.
 - Entries, losses and dates belong to the apartment, and stay with it when its residents change.
@@ -54,7 +57,7 @@ The brief leaves these open. Each has the answer that the app gives today.
 - If every entrant gives up a date, nobody has it, and it isn't drawn again.
 - An apartment that's waiting in line has its loss at once. The loss goes if the date reaches it, unless it gives the date up.
 - An apartment can't be renamed, and can be removed only while it has no residents and no entries.
-- Residents get an email when a draw opens, when a draw that they're in is made, when their apartment gives up or is passed a date, when someone is assigned to their apartment, and when they're moved out. Someone who hasn't accepted their invitation gets none of those.
+- Residents get an email when a draw opens or is brought forward, when a draw that they're in is made, when their apartment gives up or is passed a date, when someone is assigned to their apartment, and when they're moved out. Someone who hasn't accepted their invitation gets none of those.
 - Each person can ask to withdraw or to change their name 50 times in 24 hours, so that they can't flood the logbook. Refused requests count too, and a restart clears the count. Entering, giving up and a manager's work have no limit.
 - A new name needs a letter or a digit that can be seen, and can't have a control character, a line break or a mark that sets the direction of text. If an older name has one of those, the logbook is shown without it.
 - Disabling someone moves them out of their apartment.

@@ -67,6 +67,9 @@ pub fn day_of(moment: Moment) -> Date {
   time.date(moment - 3h)
 }
 
+// As in "1 December 2027", for the text that the server writes. The page uses the reader's locale.
+pub fn in_words(day: Date) -> Text { "{day.day} {time.month_names[day.month - 1]} {day.year}" }
+
 fn second_sunday(year: Int, month: Int) -> Date? {
   eighth = try Date.of(year, month, 8)
   eighth.monday().plus_days(6)

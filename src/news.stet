@@ -7,12 +7,31 @@ import ./letters { Letter }
 import ./standing { PastDraw }
 import ./state { State }
 
-pub fn draw_opened(db: State, edit tx: Tx, holiday: Holiday, date: Date) {
+pub fn draw_opened(db: State, edit tx: Tx, holiday: Holiday, date: Date, planned_day: Date) {
   letters.to_everyone(db, edit tx, Letter {
     subject: "Entries are open for {holiday.title_on(date)}",
-    text: "If you'd like the party room that day, enter your apartment before the draw.",
+    text: enter_before(planned_day),
     draw: date,
   })
+}
+
+pub fn draw_brought_forward(
+  db: State,
+  edit tx: Tx,
+  holiday: Holiday,
+  date: Date,
+  planned_day: Date,
+) {
+  letters.to_everyone(db, edit tx, Letter {
+    subject: "The draw for {holiday.title_on(date)} was brought forward",
+    text: enter_before(planned_day),
+    draw: date,
+  })
+}
+
+fn enter_before(planned_day: Date) -> Text {
+  day = holidays.in_words(planned_day)
+  "If you'd like the party room for that holiday, enter your apartment before {day}, when the draw is planned."
 }
 
 pub fn draw_made(db: State, edit tx: Tx, made: PastDraw) {

@@ -37,6 +37,8 @@ test "residents hear of a draw, entrants of its result, and the next in line of 
     expect subjects(since, "104").join("; ") == opening
     expect subjects(since, "stranger").is_empty()
 
+    first_mail = since.outgoing_calls("MAIL 104@example.com")[0]
+    expect first_mail.contains("enter your apartment before 5 March 2027,")
     last_mail = last_as_reply(since.outgoing_calls("MAIL {order[2]}@example.com"))
     expect last_mail.contains("number 3 of 3")
     expect last_mail.contains("https://app.example/draws/2027-03-28")

@@ -3,6 +3,7 @@ import calls
 import time { Date }
 import server/backend { Staff, Tx }
 import server/private_rows
+import ../share/holidays
 import ../share/lottery
 import ./history
 import ./logbook
@@ -13,7 +14,9 @@ import ./state { Drawing, State }
 // Closing and drawing are one change, so nobody can see the order and then keep entries open.
 export mutation close(_: Staff, edit db: State, edit tx: Tx, date: Date) {
   spec has_entries = any label: Text { (old db).entries.row((date, label)) is not none }
-  claim succeeds == ((old db).takes_entries(date, old tx.now) and has_entries)
+  spec is_early =
+    (old db).draws.row(date)?.notice.planned_for is some(day) and holidays.day_of(old tx.now) < day
+  claim succeeds == ((old db).takes_entries(date, old tx.now) and has_entries and not is_early)
   claim if succeeds { db.drawings.row(date) is not none }
 
   // It looks at no other draw's seed, and at none if it refuses.
@@ -21,6 +24,7 @@ export mutation close(_: Staff, edit db: State, edit tx: Tx, date: Date) {
   claim if fails { private_rows.Private.read never called }
 
   draw = db.open_draw(date, tx.now)
+  check_not_early(draw.notice.planned_for, tx.now)
   entrants = history.entrants(db, history.past_draws(db), date, draw.holiday)
   if entrants.is_empty() {
     fail calls.invalid("Nobody has entered, so there's nothing to draw.")
@@ -31,6 +35,12 @@ export mutation close(_: Staff, edit db: State, edit tx: Tx, date: Date) {
   drawing = Drawing { entrants, seed, steps: lottery.draw(entrants, seed), at: tx.now }
   db.drawings.insert(date, drawing)
   announce(edit db, edit tx, history.past_draw(db, date, drawing))
+}
+
+fn check_not_early(planned_for: Date?, now: Moment) {
+  if planned_for is some(day) and holidays.day_of(now) < day {
+    fail calls.invalid("This draw can't be closed until its planned day, {holidays.in_words(day)}.")
+  }
 }
 
 fn announce(edit db: State, edit tx: Tx, made: PastDraw) {

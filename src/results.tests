@@ -174,6 +174,14 @@ test "a manager can't open a draw, enter it and close it before the neighbors ca
   })
 }
 
+// No scene can open these any more.
+test "a draw that an earlier release opened waits for its planned day, if it has one" {
+  (tomorrow, midnight) = (on("2027-03-02"), on("2027-03-02").start_of_day() + 3h)
+  check_not_early(none, midnight - 1ms)
+  expect check_not_early(tomorrow, midnight - 1ms) fails _
+  check_not_early(tomorrow, midnight)
+}
+
 test "the manager is warned before drawing earlier than planned" with scenarios, test_tabs {
   play(() => {
     populate(["101"])

@@ -16,13 +16,15 @@ pub type Notice = state.Notice
 
 pub data Occasion { key holiday: Holiday, date: Date }
 
-// The holidays that have no draw yet, soonest first.
+// The holidays that have no draw yet and aren't too near for one, soonest first.
 export query openable(_: Staff, db: State, now: Now) -> List<Occasion> {
   coming = Holiday.all.filter_map(holiday => {
     holiday.next_from(holidays.day_of(now)).map(date => Occasion { holiday, date })
   })
 
-  coming.filter(it => not db.draws.has(it.date)).sorted_by(it => it.date)
+  coming
+    .filter(it => not db.draws.has(it.date) and gives_notice(it.date, now))
+    .sorted_by(it => it.date)
 }
 
 // Only a holiday's next date can be opened, so last year's winner is settled by then.
@@ -52,8 +54,11 @@ Opening is backend.Change {
     claim succeeds
       == (@holiday.next_from(today) is some(next)
         and (old db).draws.row(next) is none
-        and not (@notice.planned_for is some(day) and (day < today or day > next)))
+        and @notice.planned_for is some(day)
+        and time.days_between(today, day) >= 4
+        and day <= next)
     claim if succeeds { db.draws.row(result)?.holiday == @holiday }
+    claim if succeeds { db.draws.row(result)?.notice == @notice }
     claim if succeeds { db.seeds.row(result) == @seed }
 
     date = @holiday.next_from(holidays.day_of(tx.now)) else panic("the calendar has run out")
@@ -61,11 +66,11 @@ Opening is backend.Change {
       fail calls.invalid("That date already has a draw, for {taken.holiday.title}.")
     }
 
-    check_plan(@notice, date, tx.now)
+    planned_day = check_first_plan(@notice.planned_for, date, tx.now)
     db.draws.insert(date, Draw { holiday: @holiday, notice: @notice, fingerprint: @fingerprint })
     db.seeds.put(date, @seed)
     logbook.record(edit db, edit tx, "opened the draw for {@holiday.title_on(date)}", draw: date)
-    news.draw_opened(db, edit tx, @holiday, date)
+    news.draw_opened(db, edit tx, @holiday, date, planned_day)
     date
   }
 }
@@ -79,14 +84,19 @@ export mutation set_notice(
 ) -> Notice {
   draw = db.open_draw(date, tx.now)
   new_notice = notice.over(draw.notice)
-  if new_notice.planned_for != draw.notice.planned_for { check_plan(new_notice, date, tx.now) }
+  var deed = "edited the notice for {draw.holiday.title_on(date)}"
+  was = draw.notice.planned_for
+  if new_notice.planned_for != was {
+    day = check_new_plan(was, new_notice.planned_for, date, tx.now)
+    old_day = was.map(holidays.in_words) else "none"
+    deed += ", and changed its planned day from {old_day} to {holidays.in_words(day)}"
+    if is_brought_forward(was, day) {
+      news.draw_brought_forward(db, edit tx, draw.holiday, date, day)
+    }
+  }
+
   db.draws.put(date, Draw { ..draw, notice: new_notice })
-  logbook.record(
-    edit db,
-    edit tx,
-    "edited the notice for {draw.holiday.title_on(date)}",
-    draw: date,
-  )
+  logbook.record(edit db, edit tx, deed, draw: date)
   new_notice
 }
 
@@ -102,8 +112,37 @@ export mutation remove(_: Staff, edit db: State, edit tx: Tx, date: Date) {
   logbook.record(edit db, edit tx, "removed the draw for {draw.holiday.title_on(date)}", draw: date)
 }
 
-fn check_plan(notice: Notice, date: Date, now: Moment) {
-  if notice.planned_for is some(day) and not (holidays.day_of(now) <= day <= date) {
+// Whether residents who are told now have three whole days before that one.
+fn gives_notice(day: Date, now: Moment) -> Bool {
+  time.days_between(holidays.day_of(now), day) >= 4
+}
+
+fn is_brought_forward(was: Date?, day: Date) -> Bool { was is some(old_day) and day < old_day }
+
+// Returns the planned day of a new draw for `date`, or fails with the reason.
+fn check_first_plan(wanted: Date?, date: Date, now: Moment) -> Date {
+  if not gives_notice(date, now) {
+    fail calls.invalid("That holiday is too near, since residents get three whole days to enter.")
+  }
+
+  if wanted is some(day) and gives_notice(day, now) and day <= date { return day }
+  fail calls.invalid(
+    "Plan the draw for a day that's at least four days after today, and no later than the holiday."
+  )
+}
+
+// Returns the day that takes the place of `was`, or fails with the reason.
+fn check_new_plan(was: Date?, wanted: Date?, date: Date, now: Moment) -> Date {
+  day = wanted else fail calls.invalid("The planned day can be changed, but not removed.")
+  if is_brought_forward(was, day) and not gives_notice(day, now) {
+    fail calls.invalid(
+      "A draw can only be brought forward to a day that's at least four days after today."
+    )
+  }
+
+  if not (holidays.day_of(now) <= day <= date) {
     fail calls.invalid("Plan the draw for a day between today and the holiday.")
   }
+
+  day
 }

@@ -1,10 +1,13 @@
+import calls { Edit }
 import test_tabs { css }
-import server/scenarios { checkpoint, move_clock }
+import server/scenarios { checkpoint, move_clock, wait }
 import ../share/holidays { on }
 import ./account { signed_in }
 import ./homes { resident }
 import ./main { play }
 import ./draws
+import ./entries
+import ./results
 
 fn scene_time() -> Moment {
   Moment.checked_from_ms(checkpoint().at) else panic("that's a real time")
@@ -31,6 +34,9 @@ fn planned_day(date: Date) -> Date {
 
 pub fn go_to_planned_day(date: Date) { go_to("{planned_day(date)}") }
 
+const bad_first_plan =
+  "Plan the draw for a day that's at least four days after today, and no later than the holiday."
+
 test "the manager opens a draw, edits its notice and removes it" with scenarios, test_tabs {
   play(() => {
     (ana, office) = (resident("ana", "101"), signed_in("manager").open_tab("/"))
@@ -39,7 +45,7 @@ test "the manager opens a draw, edits its notice and removes it" with scenarios,
     office.type("Holiday", "Easter, Mar 28, 2027")
     office.type("Planned day of the draw (optional)", "2027-03-29")
     office.click("Open entries")
-    expect office.is_visible("Plan the draw for a day between today and the holiday.")
+    expect office.is_visible(bad_first_plan)
     office.type("Planned day of the draw (optional)", "2027-03-10")
     office.click("Open entries")
     expect office.address() == "/draws/2027-03-28"
@@ -103,4 +109,93 @@ test "a draw that's opened again, on the same day, has a new seed" with scenario
 
     expect fingerprints.size == 20
   })
+}
+
+// ## The planned day
+
+fn open_for(holiday: Holiday, planned_for: Date?) -> Date {
+  signed_in("manager").send(Server.schedule.open(holiday, Notice { planned_for }))
+}
+
+fn replan(date: Date, day: Date?) {
+  change = Edit.of(Notice { planned_for: planned_day(date) }, Notice { planned_for: day })
+  _ = signed_in("manager").send(Server.schedule.set_notice(date, change))
+}
+
+fn latest_deed() -> Text {
+  signed_in("manager").send(Server.logbook.list(none, none)).lines[0].deed
+}
+
+test "a new draw is planned four days ahead or more, and is closed from that day on"
+    with scenarios {
+  play(() => {
+    (ana, bia, manager) = (resident("ana", "101"), resident("bia", "102"), signed_in("manager"))
+    for day in [none, some(on("2027-03-04")), some(on("2027-03-29"))] {
+      expect open_for(:easter, day) fails e and e.message == bad_first_plan
+    }
+
+    date = open_for(:easter, on("2027-03-05"))
+    ana.send(Server.entries.enter(date, "101"))
+    go_to("2027-03-04", at: 23h + 59m)
+    before = (ana.send(Server.draws.one(date)), latest_deed())
+    expect manager.send(Server.results.close(date)) fails e
+      and e.message == "This draw can't be closed until its planned day, 5 March 2027."
+    expect (ana.send(Server.draws.one(date)), latest_deed()) == before
+
+    go_to("2027-03-05", at: 0s)
+    bia.send(Server.entries.enter(date, "102"))
+    manager.send(Server.results.close(date))
+    expect ana.send(Server.draws.one(date)).drawing?.steps.size == 2
+  })
+}
+
+test "a planned day is put off freely, brought forward with notice, and never removed"
+    with scenarios {
+  play(() => {
+    (ana, date) = (resident("ana", "101"), open_for(:new_years_eve, on("2027-12-01")))
+    ana.send(Server.entries.enter(date, "101"))
+    wait(1m)
+    go_to("2027-06-10")
+    since = checkpoint()
+    expect replan(date, none) fails e
+      and e.message == "The planned day can be changed, but not removed."
+    expect replan(date, on("2027-06-13")) fails e and e.message.contains("at least four days after")
+    replan(date, on("2027-06-14"))
+    expect latest_deed()
+      == "edited the notice for New Year's Eve 2027, and changed its planned day from 1 December 2027 to 14 June 2027"
+
+    wait(1m)
+    go_to("2027-06-13")
+    replan(date, on("2027-06-15"))
+    expect latest_deed().ends_with("from 14 June 2027 to 15 June 2027")
+    wait(1m)
+    [letter] = since.outgoing_calls("MAIL ana@example.com") else panic("just one is owed")
+    expect letter.header("subject") == "The draw for New Year's Eve 2027 was brought forward"
+    expect letter.contains("enter your apartment before 14 June 2027,")
+
+    go_to("2027-06-14")
+    expect signed_in("manager").send(Server.results.close(date)) fails e
+      and e.message.ends_with("15 June 2027.")
+  })
+}
+
+test "a holiday that's under four days away isn't offered, and can't be opened" with scenarios {
+  play(() => {
+    go_to("2027-12-21", at: each(0s, 23h + 59m))
+    offered = signed_in("manager").send(Server.schedule.openable()).map(it => it.holiday)
+    expect offered[0] is :christmas and not offered.has(:christmas_eve)
+    expect open_for(:christmas_eve, on(each("2027-12-24", "2027-12-25"))) fails e
+      and e.message.starts_with("That holiday is too near")
+    expect open_for(:christmas, on("2027-12-25")) == on("2027-12-25")
+  })
+}
+
+// Days are of March, and 0 stands for none. Today is the 10th, and the holiday is the 28th.
+test "just the changes of day that NOTES.md allows are accepted" {
+  (was, wanted) = (each(0, 5, 10, 12, 20, 28), each(0..=29))
+  if wanted == was { return }
+  (easter, now) = (on("2027-03-28"), on("2027-03-10").start_of_day() + 3h + each(0s, 24h - 1ms))
+  is_refused = check_new_plan(Date.of(2027, 3, was), Date.of(2027, 3, wanted), easter, now) fails _
+  earliest = if wanted < was { 14 } else { 10 }
+  expect is_refused != (earliest <= wanted <= 28)
 }

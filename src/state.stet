@@ -33,7 +33,8 @@ pub HomeIndexes is store.Indexes<Text, Home> {
 
 pub type Note = Text where it.char_count() <= 500, "Keep the note to 500 characters."
 
-// What the manager tells residents about a draw. The planned day doesn't close it.
+// What the manager tells residents about a draw. It can't be closed before its planned day, which
+// only a draw from an earlier release can lack.
 pub data Notice { planned_for: Date? = none, note: Note = "" }
 
 pub data Draw { holiday: Holiday, notice: Notice, fingerprint: Text }
