@@ -15,7 +15,7 @@ The app can't protect against everything:
 - Whoever can read the server's disk can see a seed early, so the manager shouldn't be the one who runs the server.
 - A manager decides who lives where, so could move in an accomplice or add an apartment that doesn't exist. Every resident can see that in the logbook and the list of apartments.
 - Someone who moves in after an apartment was entered waits a week to withdraw it or give up its date. The app can't know who really lives where, so the wait doesn't stop someone who was assigned before the entry, or who stays a week.
-- A manager decides when entries close, so could close a draw as soon as their own apartment has entered. The logbook shows when each happened.
+- From its planned day on, a manager chooses the moment that a draw closes. A draw that an earlier release opened with no planned day can be closed at any time. The logbook shows when each was closed.
 - A backup from before a closing brings that draw back open, with a seed that everyone has seen.
 - Any manager can demote or disable any other.
 
@@ -25,6 +25,8 @@ The app can't protect against everything:
 - A saved order is the lottery's, from that draw's entries, their weights and the seed that was sealed.
 - A draw's seed and fingerprint are never edited, and always match. Rows from an earlier release are checked for that when this one first starts.
 - A draw is opened only on its holiday's date, and only for the next one, so last year's date has gone by.
+- No draw is closed before its planned day. A new draw has one, and it's never removed.
+- A new draw's planned day, or an earlier one, leaves three whole days after today. A day that's set is never past, or after the holiday.
 - Once its holiday is over, a draw can't be entered, withdrawn from, edited, removed or closed.
 - Only someone who lives in an apartment can enter or withdraw it.
 - Only someone in the apartment that has a date can give it up, and only until the deadline in NOTES.md. It then moves one place down the order, and never comes back.

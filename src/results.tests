@@ -182,20 +182,26 @@ test "a draw that an earlier release opened waits for its planned day, if it has
   check_not_early(tomorrow, midnight)
 }
 
-test "the manager is warned before drawing earlier than planned" with scenarios, test_tabs {
+test "until the planned day, residents are told to enter and the manager to wait"
+    with scenarios, test_tabs {
   play(() => {
     populate(["101"])
     notice = Notice { planned_for: on("2027-03-10") }
     date = signed_in("manager").send(Server.schedule.open(:easter, notice))
     enter_all(date, ["101"])
-    (today, is_early) = each(("2027-03-09", true), ("2027-03-10", false))
-    go_to(today)
-    expect not signed_in("101").open_tab("/draws/{date}").is_visible("Close entries and draw")
+    go_to("2027-03-09", at: 23h + 59m)
+    (tab, office) =
+      (signed_in("101").open_tab("/draws/{date}"), signed_in("manager").open_tab("/draws/{date}"))
+    expect tab.is_visible("The draw is planned for Mar 10. Enter before that day.")
+    expect office.is_visible("You can close entries from Mar 10.")
+    expect not office.is_visible("Close entries and draw")
 
-    office = signed_in("manager").open_tab("/draws/{date}")
+    test_tabs.wait(2m)
+    expect tab.is_visible("The draw is planned for Mar 10. Entries can close at any moment.")
+    expect not tab.is_visible("Close entries and draw")
+    expect not office.is_visible("You can close entries from Mar 10.")
     office.click("Close entries and draw")
     expect office.has_text(css("dialog"), "1 apartment has entered.")
-    expect office.has_text(css("dialog"), "aren't expecting it until Mar 10.") == is_early
     office.click("Cancel")
     expect office.is_visible("Entries are open")
   })

@@ -43,19 +43,23 @@ test "the manager opens a draw, edits its notice and removes it" with scenarios,
     expect office.is_visible("No draw is open right now.")
     office.click("Open a draw")
     office.type("Holiday", "Easter, Mar 28, 2027")
-    office.type("Planned day of the draw (optional)", "2027-03-29")
+    office.type("Planned day of the draw", "2027-03-29")
     office.click("Open entries")
     expect office.is_visible(bad_first_plan)
-    office.type("Planned day of the draw (optional)", "2027-03-10")
+    office.type("Planned day of the draw", "2027-03-10")
     office.click("Open entries")
     expect office.address() == "/draws/2027-03-28"
 
     office.click("Edit the notice")
     office.type("Note to residents (optional)", "The grill is broken.")
+    office.type("Planned day of the draw", "")
+    office.click("Save")
+    expect office.is_visible("The planned day can be changed, but not removed.")
+    office.type("Planned day of the draw", "2027-03-09")
     office.click("Save")
     tab = ana.open_tab("/")
     expect tab.texts(css(".heading p")) == ["Sunday, Mar 28 · in 27 days"]
-    expect tab.is_visible("The draw is planned for Mar 10.") and not tab.is_visible("Open a draw")
+    expect tab.is_visible("The draw is planned for Mar 9.") and not tab.is_visible("Open a draw")
     tab.click("Easter 2027")
     expect tab.is_visible("From the manager: The grill is broken.")
 

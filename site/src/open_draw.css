@@ -1,3 +1,3 @@
 .managing { padding-block-start: 1rem; border-block-start: 1px solid var(--border) }
 .managing button { flex: 1 1 auto }
-.managing .primary { flex-basis: 100% }
+.managing .primary, .managing p { flex-basis: 100% }

@@ -2,7 +2,7 @@
 import icons { Icon }
 import locale
 import router
-import time
+import time { Date }
 import widgets/dialog
 import ../../src/account { Me }
 import ../../src/draws { Details, Summary }
@@ -23,7 +23,14 @@ pub view OpenDraw(details: Details, me: Me) {
         <h2>"Entries are open"</h2>
         <p>{wording.turnout(@draw)}</p>
         if @draw.notice.planned_for is some(day) {
-          <p>"The draw is planned for {locale.date(day, :month_and_day)}."</p>
+          <p>
+            "The draw is planned for {locale.date(day, :month_and_day)}. "
+            if is_ahead(@draw, day) {
+              "Enter before that day."
+            } else {
+              "Entries can close at any moment."
+            }
+          </p>
         }
         if @draw.own is some(own) {
           <OwnOdds own={own}/>
@@ -60,11 +67,16 @@ pub view OpenDraw(details: Details, me: Me) {
   </div>
 }
 
+// This goes by the server's day, and not the device's.
+fn is_ahead(draw: Summary, day: Date) -> Bool { time.days_between(day, draw.date) < draw.days_away }
+
 view ManagerButtons(draw: Summary) {
   var is_editing = false
 
   <div class="row managing">
-    if draw.entrant_count > 0 {
+    if draw.notice.planned_for is some(day) and is_ahead(draw, day) {
+      <p class="muted">"You can close entries from {locale.date(day, :month_and_day)}."</p>
+    } else if draw.entrant_count > 0 {
       <button class="primary" on.click={await close(draw)}>
         <Icon name={icons.dices}/>"Close entries and draw"
       </button>
@@ -80,12 +92,7 @@ view ManagerButtons(draw: Summary) {
 }
 
 fn close(draw: Summary) {
-  var detail =
-    "{wording.turnout(draw)} The order is drawn at once, and nobody can rerun or change it."
-  if draw.notice.planned_for is some(day) and time.days_between(day, draw.date) < draw.days_away {
-    detail += " Residents aren't expecting it until {locale.date(day, :month_and_day)}."
-  }
-
+  detail = "{wording.turnout(draw)} The order is drawn at once, and nobody can rerun or change it."
   if await dialog.confirm("Draw {wording.title(draw)} now?", detail, accept: "Draw now") {
     await Server.results.close(draw.date)
   }

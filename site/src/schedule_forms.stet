@@ -31,9 +31,11 @@ pub view OpenDialog(on.close) {
           }
         </select>
       </label>
-      <Field label="Planned day of the draw (optional)" name="planned_for" type="date"/>
+      <Field label="Planned day of the draw" name="planned_for" type="date" required/>
       <label>"Note to residents (optional)" <textarea name="note"></textarea></label>
-      <p class="muted">"Entries stay open until you close them."</p>
+      <p class="muted">
+        "Plan it for at least four days after today. You can close entries from that day on, and they stay open until you do."
+      </p>
       <footer>
         <button type="button" on.click={on.close()}>"Cancel"</button>
         <button class="primary">"Open entries"</button>
@@ -55,12 +57,11 @@ pub view NoticeDialog(draw: Summary, on.close) {
       }
     >
       <h2>"Notice to residents"</h2>
-      <Field
-        label="Planned day of the draw (optional)"
-        type="date"
-        value={edit @draft.planned_for}
-      />
+      <Field label="Planned day of the draw" type="date" value={edit @draft.planned_for}/>
       <label>"Note to residents (optional)" <textarea value={edit @draft.note}></textarea></label>
+      <p class="muted">
+        "You can put the draw off until its holiday. An earlier day has to be at least four days after today, and residents get an email."
+      </p>
       <footer>
         <button type="button" on.click={on.close()}>"Cancel"</button>
         <button class="primary">"Save"</button>
