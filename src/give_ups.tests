@@ -2,6 +2,7 @@ import tasks
 import test_tabs { css }
 import server/scenarios { checkpoint, move_clock, wait }
 import ./account { joined, signed_in }
+import ./apartments
 import ./draws
 import ./entries
 import ./homes { move, resident }
@@ -123,6 +124,68 @@ test "next year, it's the apartment that kept the date that comes last" with sce
     chances =
       order.filter_map(label => entrants.first_where(it => it.apartment == label)?.chances())
     expect chances == [1, 1, 2]
+  })
+}
+
+// ## A date that's passed down late
+
+// Draws Christmas 2027 at noon on that day, among apartments that have no losses.
+fn christmas_drawn_on(day: Str, apartments: [Str]) -> (Date, List<Text>) {
+  populate(apartments)
+  date = opened(:christmas)
+  enter_all(date, apartments)
+  go_to(day)
+  close(date)
+  (date, drawing_of(signed_in("manager"), date).steps.map(step => step.entrant.apartment))
+}
+
+// Draws Christmas 2028, and returns these apartments' chances in it, and who was held back.
+fn next_christmas(apartments: [Text]) -> (List<Int>, List<Text>) {
+  go_to("2028-11-01")
+  (date, _) = drawn(:christmas, apartments.map(it => it[..]))
+  entrants = drawing_of(signed_in("manager"), date).entrants
+  (
+    apartments.filter_map(label => entrants.first_where(it => it.apartment == label)?.chances()),
+    entrants.filter(it => it.won_last_year).map(it => it.apartment),
+  )
+}
+
+test "a date that's passed down on the eve or later isn't a win" with scenarios {
+  play(() => {
+    (date, order) = christmas_drawn_on("2027-11-10", ["101", "102", "103"])
+    go_to("2027-12-24", at: 0s)
+    give_up_as(order[0], date)
+    expect holder(date) == order[1]
+    expect signed_in("manager").send(Server.apartments.one(order[1])).apartment.chances == 2
+
+    if each(true, false) {
+      go_to("2027-12-25", at: 23h + 58m)
+      give_up_as(order[1], date)
+      expect holder(date) == order[2]
+    }
+
+    expect next_christmas(order) == ([1, 2, 2], [])
+  })
+}
+
+test "a date that's passed down before the eve is a win" with scenarios {
+  play(() => {
+    (date, order) = christmas_drawn_on("2027-11-10", ["101", "102", "103"])
+    go_to("2027-12-23", at: 23h + 59m)
+    give_up_as(order[0], date)
+    expect next_christmas(order) == ([1, 1, 2], [order[1]])
+  })
+}
+
+test "an apartment that was drawn first, and gives up on the holiday, is still the winner"
+    with scenarios {
+  play(() => {
+    (date, order) = christmas_drawn_on("2027-12-24", ["101", "102"])
+    is_holiday = each(false, true)
+    if is_holiday { go_to("2027-12-25", at: 0s) } else { go_to("2027-12-24", at: 23h + 59m) }
+    give_up_as(order[0], date)
+    expect holder(date) == order[1]
+    expect next_christmas(order) == ([1, 2], if is_holiday { [order[0]] } else { [] })
   })
 }
 
