@@ -3,10 +3,11 @@
 import time { Date }
 import server/saved_state { Tx }
 import ../share/holidays
-import ../share/lottery
+import ../share/lottery { Entrant }
 import ./history
 import ./names
 import ./roles
+import ./standing
 import ./state { Drawing, State }
 
 // ## Who may change what
@@ -112,6 +113,32 @@ pub fn give_ups_are_in_time(before: State, after: State, tx: Tx) -> Bool {
     days_left >= 1
       or (days_left == 0 and time.days_between(holidays.day_of(received_at), date) <= 1)
   })
+}
+
+// ## What a late giving up can do to next year's draw
+
+pub fn late_dates_cost_nothing(before: State, after: State, tx: Tx) -> Bool {
+  after.give_ups.all_changes(before.give_ups, (key, _, _) => {
+    (date, position) = key
+    if time.days_between(holidays.day_of(tx.now), date) > 1 { return true }
+    was = next_year(before, date, position + 1) else return true
+    heir = next_year(after, date, position + 1) else return false
+    heir.losses >= was.losses and (was.won_last_year or not heir.won_last_year)
+  })
+}
+
+pub fn wins_stand_on_the_holiday(before: State, after: State, tx: Tx) -> Bool {
+  after.give_ups.all_changes(before.give_ups, (key, _, _) => {
+    (date, position) = key
+    holidays.day_of(tx.now) < date
+      or next_year(after, date, position) == next_year(before, date, position)
+  })
+}
+
+// How the apartment at this position would enter the holiday's next draw, from this one alone.
+fn next_year(db: State, date: Date, position: Int) -> Entrant? {
+  made = history.past_draw(db, date, try db.drawings.get(date))
+  standing.entrant([made], try made.order.get(position), made.holiday, date.year + 1)
 }
 
 // ## What the logbook has to say

@@ -286,6 +286,18 @@ pub State is saved_state.Stored {
       rules.plans_are_in_range(before, after, tx),
     )
     proved require kept_plans
+
+    kept_chances = tx.keeps_rule(
+      "no apartment loses a chance or comes last for a date that's passed on the eve or later",
+      rules.late_dates_cost_nothing(before, after, tx),
+    )
+    proved require kept_chances
+
+    kept_wins = tx.keeps_rule(
+      "nobody can undo a win on the holiday itself",
+      rules.wins_stand_on_the_holiday(before, after, tx),
+    )
+    proved require kept_wins
   }
 
   // This runs after every change too, and on all the rows when a new release first starts.
