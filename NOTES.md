@@ -3,11 +3,8 @@
 ## Open questions
 The brief leaves these open. Each has the answer that the app gives today.
 
-**Settle the first before a release,** since it lets someone take the room unfairly.
-
-- **Is a date that arrives too late to use a win?** Yes. If a draw is made or its date is passed on the eve or later, the holder can hold its party and give up at 23:59. The next apartment then loses its extra chance and comes last next year, and the one that had the party doesn't. The alternative is that giving up on the holiday itself changes nobody's record.
 - **Do losses ever expire?** No. The brief says "every past loss", so losses on all holidays add up, and a win doesn't clear them. An apartment can therefore build up chances by entering holidays that it doesn't want.
-- **Who is "last year's winner" when the date was passed down?** The apartment that had the date in the end. One that gave it up isn't held back the next year.
+- **Who is "last year's winner" when the date was passed down?** The apartment that had the date in the end, if it came before the eve. One that gave it up before the holiday isn't held back the next year.
 - **Is giving up a loss?** Not for the apartment that was drawn first, or it could collect chances by winning and giving up. One that lost the draw, was passed the date and gave it up too keeps its loss.
 - **Which holidays?** A fixed list of national ones and family Sundays, whose dates the app works out. If the manager could name a holiday, a new spelling would get round both "only once" and "last year's winner". So there are no local holidays.
 - **Do draws from before the app count?** No. Typing in old results would let the manager set the odds.
@@ -38,6 +35,8 @@ The brief leaves these open. Each has the answer that the app gives today.
 14. Someone who has lived there without a break since before the entry can give up its date at any time up to the deadline.
 15. A manager is never disabled or enabled, and a resident never gets a new name, without a line in the logbook.
 16. No draw is closed before its planned day, and residents get three whole days' notice of a new draw or an earlier day.
+17. No apartment loses a chance, or comes last next year, for a date that was passed to it on the eve or later.
+18. Nobody can undo a win on the holiday itself.
 
 ## Other rules
 - Days begin and end at midnight in Brasília.
@@ -55,7 +54,10 @@ The brief leaves these open. Each has the answer that the app gives today.
 - A draw with no entries can't be closed. An apartment's weight is worked out when the draw is closed, so it counts every draw that was made before then.
 - A date can be given up until the end of the holiday's eve. An apartment that only got it on the eve or later has until the holiday's end.
 - If every entrant gives up a date, nobody has it, and it isn't drawn again.
-- An apartment that's waiting in line has its loss at once. The loss goes if the date reaches it, unless it gives the date up.
+- An apartment that's waiting in line has its loss at once. The loss goes if the date reaches it before the eve, unless it gives the date up.
+- A date that's passed down on the eve or later is that apartment's to use, but isn't a win. The draw's page, the apartment's record and its email say so.
+- An apartment that was drawn first, and gives up on the holiday itself, still has the win, and is told so before it confirms. The date passes down as usual.
+- A draw that has been made keeps its weights and its order. A later draw counts all past ones by today's rules.
 - An apartment can't be renamed, and can be removed only while it has no residents and no entries.
 - Residents get an email when a draw opens or is brought forward, when a draw that they're in is made, when their apartment gives up or is passed a date, when someone is assigned to their apartment, and when they're moved out. Someone who hasn't accepted their invitation gets none of those.
 - Each person can ask to withdraw or to change their name 50 times in 24 hours, so that they can't flood the logbook. Refused requests count too, and a restart clears the count. Entering, giving up and a manager's work have no limit.

@@ -53,7 +53,7 @@ fn describe(db: State, viewer: Viewer, past: [PastDraw], label: Str) -> ListedAp
   ListedApartment {
     label,
     residents: access.resident_names(db, viewer, label),
-    wins: past.count(draw => draw.holder() == label),
+    wins: past.count(draw => draw.winner() == label),
     losses,
     chances: lottery.chances_after(losses),
   }

@@ -20,11 +20,14 @@ pub fn past_draw(db: State, date: Date, drawing: Drawing) -> PastDraw {
   claim is_read_from(result, db, date, drawing)
 
   draw = db.draws.get(date) else panic("a draw that has been made isn't removed")
+  passes = db.give_ups.count_under(date)
   PastDraw {
     date,
     holiday: draw.holiday,
     order: drawing.steps.map(step => step.entrant.apartment),
-    passes: db.give_ups.count_under(date),
+    passes,
+    first_passed_on: db.give_ups.get((date, 0)).map(give_up => holidays.day_of(give_up.at)),
+    received_on: holidays.day_of(db.give_ups.get((date, passes - 1))?.at else drawing.at),
   }
 }
 
@@ -33,6 +36,9 @@ spec fn is_read_from(past: PastDraw, db: State, date: Date, drawing: Drawing) ->
     and db.draws.row(date)?.holiday == past.holiday
     and past.order == drawing.steps.map(step => step.entrant.apartment)
     and past.passes == db.give_ups.count_in(:under(date))
+    and past.first_passed_on == db.give_ups.row((date, 0)).map(it => holidays.day_of(it.at))
+    and past.received_on
+      == holidays.day_of(db.give_ups.row((date, past.passes - 1))?.at else drawing.at)
 }
 
 // The entrants of an open draw as they stand now, in the order that their tickets are numbered.

@@ -377,6 +377,22 @@ test "a date is only given up until its deadline, whether it was won or passed d
     == broken
 }
 
+// Only a giving up that's backdated can break these two, and another rule would refuse that first.
+test "a late giving up costs the next apartment nothing, and on the holiday undoes no win" {
+  (eve, is_backdated) = (midnight_before("2027-12-24"), each(false, true))
+  (now, is_eve_or_later, is_holiday) = each(
+    (eve - 1ms, false, false),
+    (eve, true, false),
+    (eve + 24h - 1ms, true, false),
+    (eve + 24h, true, true),
+  )
+  (before, tx) = (after_drawing(), saved_state.fake_tx(resident_at(0), now))
+  var after = copy before
+  give_up_at(edit after, 0, if is_backdated { today } else { now })
+  expect late_dates_cost_nothing(before, after, tx) != (is_backdated and is_eve_or_later)
+  expect wins_stand_on_the_holiday(before, after, tx) != (is_backdated and is_holiday)
+}
+
 test "an apartment that has residents or entries isn't removed" {
   var db = with_entries()
   db.homes.remove("ana")

@@ -1,5 +1,19 @@
 fn past(holiday: Holiday, year: Int, order: List<Text>, passes: Size = 0) -> PastDraw {
-  PastDraw { date: holiday.date_in(year) else panic("no such year"), holiday, order, passes }
+  passed_at(holiday, year, order, List.filled(passes, 10))
+}
+
+// The date was given up that many days before the holiday, by each apartment in turn.
+fn passed_at(holiday: Holiday, year: Int, order: List<Text>, days_left: [Int]) -> PastDraw {
+  date = holiday.date_in(year) else panic("no such year")
+  days = days_left.filter_map(count => date.plus_days(-count))
+  PastDraw {
+    date,
+    holiday,
+    order,
+    passes: days.size,
+    first_passed_on: days.first(),
+    received_on: days.last() else date,
+  }
 }
 
 test "losses add up over every holiday, and a win doesn't clear them" {
@@ -29,4 +43,27 @@ test "a win only holds an apartment back for that holiday, in the next year" {
   expect entrant(history, "101", :christmas_eve, 2027).won_last_year
   expect not entrant(history, "101", :christmas_eve, 2028).won_last_year
   expect not entrant(history, "101", :christmas, 2027).won_last_year
+}
+
+test "who has the win, and who a loss, by the days on which a date was passed down" {
+  (days_left, outcomes, winners) = each<(List<Int>, Text, List<Text>)>(
+    ([], "won lost lost", ["A"]),
+    ([2], "gave_up won lost", ["B"]),
+    ([1], "gave_up got_it_late lost", []),
+    ([0], "gave_up_on_the_day got_it_late lost", ["A"]),
+    ([2, 2], "gave_up lost won", ["C"]),
+    ([2, 1], "gave_up lost got_it_late", []),
+    ([1, 0], "gave_up lost got_it_late", []),
+    ([0, 0], "gave_up_on_the_day lost got_it_late", ["A"]),
+    ([1, 0, 0], "gave_up lost lost", []),
+    ([0, 0, 0], "gave_up_on_the_day lost lost", ["A"]),
+  )
+
+  // New Year's Day has its eve in the year before.
+  holiday = each(Holiday.christmas, Holiday.new_years_day)
+  draw = passed_at(holiday, 2027, ["A", "B", "C"], days_left)
+  expect draw.order.filter_map(it => draw.outcome_for(it)?.name).join(" ") == outcomes
+  expect draw.order.filter(it => entrant([draw], it, holiday, 2028).won_last_year) == winners
+  expect draw.order.filter(it => count_losses([draw], it) == 1)
+    == draw.order[1..].filter(it => not winners.has(it))
 }

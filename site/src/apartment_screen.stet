@@ -59,7 +59,8 @@ view AttemptRow(attempt: Attempt) {
     match attempt.outcome {
       :won => <span class="badge success">"Won"</span>
       :gave_up => <span class="badge">"Won, and gave it up"</span>
-      :lost => <span class="badge warning">"Lost: +1 chance"</span>
+      :gave_up_on_the_day => <span class="badge success">"Won, and gave it up"</span>
+      :lost | :got_it_late => <span class="badge warning">"Lost: +1 chance"</span>
     }
   </li>
 }
