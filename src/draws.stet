@@ -23,6 +23,7 @@ pub data Summary {
   days_away: Int,
   entrant_count: Int,
   holder: Text?,  // The apartment that has the date.
+  winner: Text?,  // The one that has the win, which differs if the date was passed down late.
   passes: Int,    // How many have given it up.
   own: OwnPart?,  // A manager who has no apartment has none.
 }
@@ -91,6 +92,7 @@ fn summarize(
     days_away: time.days_between(today, date),
     entrant_count: db.entries.count_under(date),
     holder: made?.holder(),
+    winner: made?.winner(),
     passes: made?.passes else 0,
     own,
   }

@@ -189,6 +189,56 @@ test "an apartment that was drawn first, and gives up on the holiday, is still t
   })
 }
 
+test "the draw, the record and the email say when a date came too late to be a win"
+    with scenarios, test_tabs {
+  play(() => {
+    (date, order) = christmas_drawn_on("2027-11-10", ["101", "102"])
+    (heir, is_late) = (order[1], each(false, true))
+    wait(1m)
+    go_to(if is_late { "2027-12-24" } else { "2027-12-23" })
+    since = checkpoint()
+    give_up_as(order[0], date)
+    wait(1m)
+    [letter] = since.outgoing_calls("MAIL {heir}@example.com") else panic("just one is owed")
+    expect letter.contains("isn't a win: you keep your extra chance") == is_late
+
+    tab = signed_in(heir).open_tab("/draws/{date}")
+    expect tab.is_visible("Apartment {heir} has the party room")
+    expect tab.has_text(css(".holder"), "isn't a win. {heir} keeps its loss") == is_late
+    expect not tab.has_text(css(".holder"), "still the winner")
+    tab.click("Give up the date")
+    expect tab.is_visible("Nobody else is in line, and you can't get it back.")
+
+    tab.visit("/apartments/{heir}")
+    expect tab.texts(css(".stats .figure"))
+      == if is_late { ["2", "1", "0"] } else { ["1", "0", "1"] }
+    expect tab.texts(css(".attempts .badge")) == [if is_late { "Lost: +1 chance" } else { "Won" }]
+    expect tab.has_text(css(".attempts"), "on the eve or later, which isn't a win.") == is_late
+  })
+}
+
+test "a winner is warned that its win will stand, even if midnight comes as it decides"
+    with scenarios, test_tabs {
+  play(() => {
+    (date, order) = christmas_drawn_on("2027-12-24", ["101", "102"])
+    go_to(each("2027-12-24", "2027-12-25"), at: 23h + 56m)
+    tab = signed_in(order[0]).open_tab("/draws/{date}")
+    tab.click("Give up the date")
+    expect tab.has_text(css("dialog"), "holiday itself, Dec 25, you still count as the winner")
+    go_to("2027-12-25", at: 23h + 58m)
+    tab.click("Give it up")
+    expect tab.has_text(
+      css(".holder"),
+      "{order[0]} gave up on the holiday itself, so it's still the winner",
+    )
+    expect tab.has_text(css(".holder"), "{order[1]} keeps its loss")
+
+    tab.visit("/apartments/{order[0]}")
+    expect tab.texts(css(".stats .figure")) == ["1", "0", "1"]
+    expect tab.is_visible("It gave up on the holiday itself, so the win still counts.")
+  })
+}
+
 // ## The week that a new resident waits
 
 // The manager lives in 102, which won Easter 2027. At noon on 10 January 2028, residents enter 101

@@ -51,6 +51,8 @@ pub fn draw_made(db: State, edit tx: Tx, made: PastDraw) {
 const pass_it_on = "If you can't use the date, please give it up, so that a neighbor can."
 const hope = "The date may still pass down to you. If not, you have another chance next time."
 
+const not_a_win = "It came on the eve or later, so it isn't a win: you keep your extra chance, and won't come last next year."
+
 // `made` is the draw as it is once `apartment` has given its date up.
 pub fn date_given_up(db: State, edit tx: Tx, made: PastDraw, apartment: Str) {
   title = made.holiday.title_on(made.date)
@@ -61,9 +63,11 @@ pub fn date_given_up(db: State, edit tx: Tx, made: PastDraw, apartment: Str) {
   })
 
   heir = made.holder() else return
+  var text = "Apartment {apartment} gave up the date, and you were next in the order."
+  if made.winner() != heir { text += " {not_a_win}" }
   letters.to_apartment(db, edit tx, heir, Letter {
     subject: "The party room is yours for {title}",
-    text: "Apartment {apartment} gave up the date, and you were next in the order. {pass_it_on}",
+    text: "{text} {pass_it_on}",
     draw: made.date,
   })
 }

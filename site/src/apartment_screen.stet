@@ -55,6 +55,11 @@ view AttemptRow(attempt: Attempt) {
     <div>
       <a href="/draws/{attempt.date}">{attempt.holiday.title_on(attempt.date)}</a>
       <small>"{wording.ordinal(attempt.place)} of {attempt.entrant_count}"</small>
+      if attempt.outcome is :got_it_late {
+        <small>"It was passed the date on the eve or later, which isn't a win."</small>
+      } else if attempt.outcome is :gave_up_on_the_day {
+        <small>"It gave up on the holiday itself, so the win still counts."</small>
+      }
     </div>
     match attempt.outcome {
       :won => <span class="badge success">"Won"</span>

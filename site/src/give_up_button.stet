@@ -10,7 +10,14 @@ pub view GiveUpButton(draw: Summary, apartment: Text, deadline: Date, next: Text
   fn give_up() {
     heir = if next is some(label) { "It passes to {label}" } else { "Nobody else is in line" }
     question = "Give up {wording.title(draw)}?"
-    detail = "{heir}, and you can't get it back."
+    var detail = "{heir}, and you can't get it back."
+
+    // This is said on the eve too, since midnight may come while the question is open.
+    if draw.winner == apartment and deadline == draw.date {
+      day = locale.date(draw.date, :month_and_day)
+      detail += " If you give it up on the holiday itself, {day}, you still count as the winner, and come last next year."
+    }
+
     if await dialog.confirm(question, detail, accept: "Give it up", is_destructive: true) {
       await Server.give_ups.give_up(draw.date, apartment)
     }

@@ -10,7 +10,7 @@ pub view HowItWorks() {
       "You have one chance, and another for every draw that your apartment has lost."
     </Rule>
     <Rule icon={icons.repeat} title="Winners take turns">
-      "Whoever had the room for a holiday last year comes after every other entrant."
+      "Whoever won a holiday last year comes after every other entrant. A date that's passed down on the eve or later isn't a win."
     </Rule>
     <Rule icon={icons.shield_check} title="Drawn once, in the open">
       "Nobody can rerun a draw, not even the manager. A date that's given up passes down the order."

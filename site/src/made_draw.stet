@@ -36,6 +36,16 @@ view Holder(draw: Summary, drawing: Drawing) {
     <div>
       <h2>{wording.verdict(draw)}</h2>
       if draw.own is some(own) { <p>{wording.own_place(draw, own)}</p> }
+      if draw.holder is some(apartment) and draw.winner != apartment {
+        <p>
+          "The date reached {apartment} on the eve or later, so it isn't a win. {apartment} keeps its loss, and isn't held back next year."
+        </p>
+      }
+      if draw.winner is some(apartment) and draw.holder != apartment {
+        <p>
+          "{apartment} gave up on the holiday itself, so it's still the winner, and comes last next year."
+        </p>
+      }
       <p class="muted">"Drawn on {locale.date_time(drawing.at)}."</p>
     </div>
     if draw.own is some(own) and own.give_up_by is some(deadline) {

@@ -1,0 +1,1 @@
+.attempts small { white-space: normal }
