@@ -2,6 +2,7 @@ import calls { Edit }
 import tasks
 import test_tabs { css }
 import server/scenarios { TestClient, anonymous, kill, start }
+import ../share/holidays { Holiday }
 import ./account { joined, signed_in }
 import ./draws
 import ./homes { move, resident, seen_at_home }
@@ -22,6 +23,27 @@ test "one resident enters, and another sees it and withdraws" with scenarios, te
     expect his.is_visible("1 apartment has entered.")
     his.click("Withdraw from Easter 2027")
     expect his.is_visible("Nobody has entered yet.")
+  })
+}
+
+test "a resident's first withdrawal of the day works, for St. John's Day" with scenarios {
+  play(() => {
+    (ana, date) = (resident("ana", "101"), opened(:saint_john))
+    ana.send(Server.entries.enter(date, "101"))
+    ana.send(Server.entries.withdraw(date, "101"))
+    expect entrant_count(ana, date) == 0
+  })
+}
+
+test "a resident can withdraw from any holiday's draw" with scenarios {
+  play(() => {
+    ana = resident("ana", "101")
+    for holiday in Holiday.all {
+      date = opened(holiday)
+      ana.send(Server.entries.enter(date, "101"))
+      ana.send(Server.entries.withdraw(date, "101"))
+      expect entrant_count(ana, date) == 0
+    }
   })
 }
 
