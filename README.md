@@ -55,7 +55,7 @@ It's only tested that a step's number and a fingerprint are the SHA-256 describe
 For all other code, the compiler checks that nothing but opening can make a seed, and that nothing can look inside one but closing and the check against its fingerprint. That a new draw doesn't have a copy of another draw's seed isn't proved, but is checked on every change.
 
 **Proved of today's requests,** once the server has let the caller in:
-- A request to open, enter, withdraw, close or give up is refused just when NOTES.md says so, and otherwise takes effect. So someone who has lived in an apartment since before its entry can give up its date until the deadline. A withdrawal first has to pass the daily limit, which is only tested.
+- A request to open, enter, withdraw, close or give up is refused just when NOTES.md says so, and otherwise takes effect. So someone who has lived in an apartment since before its entry can give up its date until the deadline. The daily limit is a withdrawal's only other refusal, and each request is charged to it once, under its own user. That Stet's rate limiter counts to 50 is only tested.
 - Disabling or enabling a manager adds a line to the logbook that names them, and so does giving anyone a new role. Nobody is made a manager while they're disabled. The compiler checks that no other code disables, enables or sets a role, though ADMIN_EMAIL adds a manager with no line.
 
 These proofs cover calls that end with an answer. That a fair request doesn't crash, and gets through sign-in and the page, is only tested. All the proofs take Stet's store and accounts on trust.
