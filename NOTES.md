@@ -3,14 +3,19 @@
 ## Open questions
 The brief leaves these open. Each has the answer that the app gives today.
 
+- **May two neighbors arrange a party that isn't a win?** They can. If the winner tells the next apartment early, and gives up only on the eve, that one has the room and keeps its loss, and neither comes last next year. Rule 17 requires that for the second. The alternative is to hold back a winner who gives up on the eve too.
 - **Do losses ever expire?** No. The brief says "every past loss", so losses on all holidays add up, and a win doesn't clear them. An apartment can therefore build up chances by entering holidays that it doesn't want.
 - **Who is "last year's winner" when the date was passed down?** The apartment that had the date in the end, if it came before the eve. One that gave it up before the holiday isn't held back the next year.
 - **Is giving up a loss?** Not for the apartment that was drawn first, or it could collect chances by winning and giving up. One that lost the draw, was passed the date and gave it up too keeps its loss.
 - **Which holidays?** A fixed list of national ones and family Sundays, whose dates the app works out. If the manager could name a holiday, a new spelling would get round both "only once" and "last year's winner". So there are no local holidays.
 - **Do draws from before the app count?** No. Typing in old results would let the manager set the odds.
-- **Is disabling someone who isn't a manager in the logbook?** Only as their move out of an apartment. A disabled account has to be enabled before it's made a manager, so a line that says "made Zed a manager" means that Zed isn't disabled.
-- **Should the logbook follow a person, and not just a name?** It doesn't. If Ann is moved out, renamed and assigned again, it says that Ann left and Bob came, as it would for two people. Two people can have one name, and each manager that ADMIN_EMAIL adds is called "Manager" and gets no line. The alternative is to show a fixed number beside each name.
 - **Portuguese?** The brief is in English, and so is the app.
+
+## Decided by the owner
+- **Disabling someone who isn't a manager** shows in the logbook only as their move out of an apartment. A disabled account has to be enabled before it's made a manager, so a line that says "made Zed a manager" means that Zed isn't disabled.
+- **The logbook goes by names.** If Ann is moved out, renamed and assigned again, it says that Ann left and Bob came, as it would for two people. Two people can have one name.
+- **ADMIN_EMAIL adds a manager with no line** in the logbook. Each one that it adds is called "Manager".
+- **A manager can let a draw lapse,** by not closing it.
 
 ## Who may do what
 - **A visitor** can create an account and sign in, and sees nothing else.

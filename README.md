@@ -16,6 +16,7 @@ The app can't protect against everything:
 - A manager decides who lives where, so could move in an accomplice or add an apartment that doesn't exist. Every resident can see that in the logbook and the list of apartments.
 - Someone who moves in after an apartment was entered waits a week to withdraw it or give up its date. The app can't know who really lives where, so the wait doesn't stop someone who was assigned before the entry, or who stays a week.
 - From its planned day on, a manager chooses the moment that a draw closes. A draw that an earlier release opened with no planned day can be closed at any time. The logbook shows when each was closed.
+- A manager can let a draw lapse by never closing it, say if they dislike its entrants. Nobody then wins or loses it, and the results list it as never drawn.
 - A backup from before a closing brings that draw back open, with a seed that everyone has seen.
 - Any manager can demote or disable any other.
 
@@ -60,7 +61,7 @@ For all other code, the compiler checks that nothing but opening can make a seed
 
 These proofs cover calls that end with an answer. That a fair request doesn't crash, and gets through sign-in and the page, is only tested. All the proofs take Stet's store and accounts on trust.
 
-**Only tested:** that other fair requests work, who can see what, that every other deed reaches the logbook, that a line has the right author, the email, and everything on the page. That only managers see email addresses is tested by playing a resident's whole stay twice, with two addresses, and comparing all that a neighbor and a visitor are sent. The tests also include several people acting at once, screens that are out of date, lost replies, crashes and a hundred years of draws.
+**Only tested:** that other fair requests work, such as changing a planned day, who can see what, that every other deed reaches the logbook, that a line has the right author, the email, and everything on the page. That only managers see email addresses is tested by playing a resident's whole stay twice, with two addresses, and comparing all that a neighbor and a visitor are sent. The tests also include several people acting at once, screens that are out of date, lost replies, crashes and a hundred years of draws.
 
     stet prove --thorough
     stet test --thorough --scripts
