@@ -31,7 +31,7 @@ The app can't protect against everything:
 - Once its holiday is over, a draw can't be entered, withdrawn from, edited, removed or closed.
 - Only someone who lives in an apartment can enter or withdraw it.
 - Only someone in the apartment that has a date can give it up, and only until the deadline in NOTES.md. It then moves one place down the order, and never comes back.
-- Passing a date down on the eve or later costs the next apartment no chance, and doesn't make it last year's winner. Giving up on the holiday itself changes nothing for the apartment that does it, so it undoes no win.
+- Passing a date down on the eve or later costs the next apartment no chance, and doesn't make it last year's winner. An apartment that gives up on the holiday itself keeps its chances, and its win if it had one.
 - Someone who moved in after an apartment was entered can't withdraw it or give up its date until 168 hours after moving in. Assigning someone to where they already live doesn't count as a move.
 - Only a manager can change the apartments, say who lives where, or open and close a draw.
 - A draw that has entries can't be removed.

@@ -4,7 +4,7 @@ import server/access_test { Customer }
 import server/request_search
 import server/scenarios { Reply, TestClient, anonymous, checkpoint, wait }
 import server/two_worlds
-import ../share/holidays { Holiday }
+import ../share/holidays { Holiday, on }
 import ./account { joined, mailed_code, signed_in }
 import ./apartments
 import ./entries
@@ -38,6 +38,7 @@ test "only a manager can tell what someone's email address is" with scenarios {
   set_time_limit(5m)
   two_worlds.run(play, worlds => {
     (manager, bo) = (signed_in("manager"), resident("bo", "101"))
+    expect bo.post_call(Server.schedule.open(:easter, in_four_days())).status() == 403
     _ = worlds.secretly_either(
       owner: manager,
       outsiders: [bo, anonymous()],
@@ -108,6 +109,7 @@ fn live_with_bo(mailbox: Str, is_invited: Bool, leaves: Bool, open_date: Date) -
   manager.send(Server.people.set_role(id, :manager))
   ann = signed_in(mailbox)
   _ = ann.send(Server.account.rename(Edit.of("Ann", "Annie")))
+  open_by_mistake(ann)
   date = ann.send(Server.schedule.open(:easter, in_four_days()))
   ann.send(Server.entries.enter(date, "101"))
   go_to_planned_day(date)
@@ -205,10 +207,7 @@ fn set_up_household(name: Str) -> Customer {
   manager.send(Server.apartments.remove("TYPO"))
   move(name, name.upper_ascii())
   take_part(user, name)
-  (mistake, notice) = (opened(:new_years_eve), in_four_days())
-  rewording = Edit.of(notice, Notice { ..notice, note: "Oops" })
-  _ = manager.send(Server.schedule.set_notice(mistake, rewording))
-  manager.send(Server.schedule.remove(mistake))
+  open_by_mistake(manager)
   Customer {
     people: [user, copy newcomer],
     staff: [manager],
@@ -219,6 +218,15 @@ fn set_up_household(name: Str) -> Customer {
       (newcomer, closed_to_newcomers),
     ],
   }
+}
+
+// The planned day is far off, so that these calls still work when they're replayed later.
+fn open_by_mistake(manager: TestClient) {
+  notice = Notice { planned_for: on("2027-12-01") }
+  date = manager.send(Server.schedule.open(:new_years_eve, notice))
+  earlier = Notice { planned_for: on("2027-11-01"), note: "Oops" }
+  _ = manager.send(Server.schedule.set_notice(date, Edit.of(notice, earlier)))
+  manager.send(Server.schedule.remove(date))
 }
 
 // Leaves the household with a date that it gave up, one that it has, an open draw that it

@@ -1,3 +1,4 @@
+import calls { Edit }
 import tasks
 import test_tabs { css }
 import server/scenarios { Reply, TestClient, checkpoint, move_clock, power_loss, start, wait }
@@ -10,7 +11,7 @@ import ./main { play }
 import ./schedule { Notice, go_to, go_to_planned_day, in_four_days, opened }
 import ./apartments
 import ./give_ups
-import ./people
+import ./people { invited }
 
 // Gives each apartment one resident, who signs in by its label, as in `signed_in("101")`.
 pub fn populate(apartments: [Str]) {
@@ -123,6 +124,27 @@ test "a withdrawal races a closing: it's accepted just if it's left out of the o
       statuses = tasks.map_index(2, i => requests[i].send().status())
       is_left_out = drawing_of(manager, date).steps.size == 1
       expect statuses == [200, if is_left_out { 200 } else { 400 }]
+    })
+  })
+}
+
+test "a closing races another manager who puts the draw off: just one of them works"
+    with scenarios {
+  play(() => {
+    populate(["101"])
+    (manager, (other, _)) = (signed_in("manager"), invited("bo", :manager))
+    (date, notice) = (opened(:easter), in_four_days())
+    enter_all(date, ["101"])
+    go_to_planned_day(date)
+    requests = [
+      manager.new_call(Server.results.close(date)),
+      other.new_call(Server.schedule.set_notice(date, Edit.of(notice, in_four_days()))),
+    ]
+
+    simulate(only: [], () => {
+      statuses = tasks.map_index(2, i => requests[i].send().status())
+      is_drawn = manager.send(Server.draws.one(date)).drawing is not none
+      expect statuses == if is_drawn { [200, 400] } else { [400, 200] }
     })
   })
 }
