@@ -1,9 +1,10 @@
 # Notes
 
 ## Open questions
-The brief leaves these open. Each has the answer that the app gives today.
+The brief and the tickets leave these open. Each has the answer that the app gives today.
 
-- **May two neighbors arrange a party that isn't a win?** They can. If the winner tells the next apartment early, and gives up only on the eve, that one has the room and keeps its loss, and neither comes last next year. Rule 17 requires that for the second. The alternative is to hold back a winner who gives up on the eve too.
+- **What can be done to an open season once its first holiday has gone by?** It can be closed, and its note edited. Its planned day can't change, since that holiday is the limit. If it has no entries it can be removed, but the dates that lapsed stay in the results as never drawn.
+- **Does a date that nobody asked for go to an apartment that later gives up its own?** No, since no other date moves. Nor does a date go back up its order to one that was passed over. So the room can stay empty while an entrant has nothing.
 - **Do losses ever expire?** No. The brief says "every past loss", so losses on all holidays add up, and a win doesn't clear them. An apartment can therefore build up chances by entering holidays that it doesn't want.
 - **Who is "last year's winner" when the date was passed down?** The apartment that had the date in the end, if it came before the eve. One that gave it up before the holiday isn't held back the next year.
 - **Is giving up a loss?** Not for the apartment that was drawn first, or it could collect chances by winning and giving up. One that lost the draw, was passed the date and gave it up too keeps its loss.
@@ -16,23 +17,24 @@ The brief leaves these open. Each has the answer that the app gives today.
 - **The logbook goes by names.** If Ann is moved out, renamed and assigned again, it says that Ann left and Bob came, as it would for two people. Two people can have one name.
 - **ADMIN_EMAIL adds a manager with no line** in the logbook. Each one that it adds is called "Manager".
 - **A manager can let a draw lapse,** by not closing it.
+- **Two neighbors can arrange a party that isn't a win.** If the winner tells the next apartment early, and gives up only on the eve, that one has the room and keeps its loss, and neither comes last next year.
 
 ## Who may do what
 - **A visitor** can create an account and sign in, and sees nothing else.
 - **A newcomer** has an account but no apartment. They can tell the manager where they live, and see nothing of the condominium.
-- **A resident** sees every apartment, its residents' names, its chances, every draw and the logbook, and can change their own name. They can enter their own apartment, withdraw it, and give up a date that it holds.
-- **A manager** sees the same, and email addresses too. They add apartments, invite people, assign them to apartments, and open and close draws. A manager who is assigned to an apartment acts for it as any resident does, and for no other.
+- **A resident** sees every apartment, its residents' names, its chances, its wishes, every draw and the logbook, and can change their own name. They can enter their own apartment, withdraw it, rank its wishes, and give up a date that it holds.
+- **A manager** sees the same, and email addresses too. They add apartments, invite people, assign them to apartments, and open and close draws and seasons. A manager who is assigned to an apartment acts for it as any resident does, and for no other.
 
 ## Rules that must always hold
 1. An apartment has at most one entry in a draw, however many of its residents sign in.
-2. Only someone who lives in an apartment can enter it, withdraw it or give up its date.
+2. Only someone who lives in an apartment can enter it, withdraw it, rank its wishes or give up its date.
 3. Each apartment gets one chance, plus another for every past loss.
 4. Last year's winner of a holiday comes after every other entrant.
 5. The order has every entrant exactly once, and nobody else.
 6. A holiday is drawn only once a year, and a date only once.
 7. Nobody, including the manager, can rerun a draw, delete it, or change its order, weights or entries.
 8. The app lets nobody choose a draw's luck or see it in advance. It comes from a secret seed that's fixed when the draw opens, and is shown when it closes.
-9. A date that's given up passes to the next apartment in the order, and never comes back.
+9. A date that's given up passes to the next apartment in the order, and never comes back. In a season, that's the next one that has no win in the season just then.
 10. Only a manager can add or remove apartments, assign residents, or open and close a draw.
 11. Nobody can change or remove a line of the logbook.
 12. Only managers see other people's email addresses.
@@ -42,6 +44,9 @@ The brief leaves these open. Each has the answer that the app gives today.
 16. No draw is closed before its planned day, and residents get three whole days' notice of a new draw or an earlier day.
 17. No apartment loses a chance, or comes last next year, for a date that was passed to it on the eve or later.
 18. Nobody can undo a win on the holiday itself.
+19. No apartment ever has two wins in one season.
+20. At a season's closing, no apartment misses a date that it ranked above what it got, unless that date went to one that's earlier in its order. Getting nothing ranks last.
+21. A season's dates are drawn all at once or not at all, and nobody can change its wishes, orders or sharing afterward.
 
 ## Other rules
 - Days begin and end at midnight in Brasília.
@@ -65,9 +70,25 @@ The brief leaves these open. Each has the answer that the app gives today.
 - A draw that has been made keeps its weights and its order. A later draw counts all past ones by today's rules.
 - An apartment can't be renamed, and can be removed only while it has no residents and no entries.
 - Residents get an email when a draw opens or is brought forward, when a draw that they're in is made, when their apartment gives up or is passed a date, when someone is assigned to their apartment, and when they're moved out. Someone who hasn't accepted their invitation gets none of those.
-- Each person can ask to withdraw or to change their name 50 times in 24 hours, so that they can't flood the logbook. Refused requests count too, and a restart clears the count. Entering, giving up and a manager's work have no limit.
+- Each person can ask to withdraw, to reorder wishes or to change their name 50 times in 24 hours, so that they can't flood the logbook. Refused requests count too, and a restart clears the count. Entering, giving up and a manager's work have no limit.
 - A new name needs a letter or a digit that can be seen, and can't have a control character, a line break or a mark that sets the direction of text. If an older name has one of those, the logbook is shown without it.
 - Disabling someone moves them out of their apartment.
 - The logbook says who promoted, demoted, disabled or enabled which manager, or withdrew their invitation.
 - When inviting again renames a resident, a manager, or someone to whom that invitation gives an apartment, a line gives both names. A newcomer's new name gets no line.
 - Those lines show no email address, and a request that leaves the account's role, state or name as it was adds none of them.
+
+## Seasons
+The rules above hold for each date of a season, apart from what these change.
+- A season is two or more holidays, with one note and one planned day. Each must be openable today, on a different date, or nothing opens. The earliest is the limit for the planned day.
+- No date is added, closed, replanned or removed alone. A season can be removed only while none of its dates has an entry.
+- Residents get one email when a season opens or is brought forward. Each apartment that's in one of its orders gets one at the closing.
+- What's done to a whole season gets one line in the logbook, which is listed under each of its dates.
+- An apartment's entries are its wishes, and a new entry ranks last. A date that lapsed before the closing is no longer a wish.
+- Until the closing, a resident can reorder the wishes, unless they have to wait to withdraw any of them. A ranking has to list each wish once, and nothing else. The logbook shows it.
+- One closing draws every date, each with its own seed and complete order. All weights come from before that closing.
+- A date that has gone by is ignored. One with no entries leaves the season, and stays open as a single draw with the same notice and seed. If there's nothing to draw, closing is refused and no date leaves.
+- Each apartment asks for its first wish, and each date keeps the asker that's earliest in its order. One that's turned down or displaced asks for its next wish, until each has a date or has run out. If nobody asked for a date, nobody has it.
+- An apartment that has a date at the closing counts as drawn first for it, for wins, deadlines and next year.
+- A date that's given up never moves back up its order, and no other date moves. If nobody further down is without a win, nobody has it. An apartment that gave up before the holiday, or only has a date that came on the eve or later, has no win, and can be passed another.
+- A season is one loss at most. An apartment has that loss if it was in one of the orders, had no date at the closing, and has no win in the season. Its record shows the loss beside the earliest date that it was in.
+- The odds on a date's page are of coming first in its order, and not of getting it.
