@@ -26,6 +26,12 @@ pub table Holiday   | title: Str            | local_name: Str {
 // As in "Easter 2027".
 pub fn Holiday.title_on(self, date: Date) -> Text { "{@title} {date.year}" }
 
+// As in "season from Christmas Eve 2027 to New Year's Eve 2027", given its holidays' titles.
+pub fn season_name(titles: [Text]) -> Text {
+  if titles.size < 2 { return "season of {titles.join("")}" }
+  "season from {titles[0]} to {titles[titles.size - 1]}"
+}
+
 // It's none only for a year that the calendar doesn't have.
 pub fn Holiday.date_in(self, year: Int) -> Date? {
   claim if 0 <= year <= 9999 { result?.year == year } else { result is none }

@@ -18,6 +18,7 @@ pub type Stage = open | drawn | lapsed
 pub data Summary {
   key date: Date,
   holiday: Holiday,
+  season: Text?,
   notice: Notice,
   stage: Stage,
   days_away: Int,
@@ -87,6 +88,7 @@ fn summarize(
   Summary {
     date,
     holiday: draw.holiday,
+    season: draw.season,
     notice: draw.notice,
     stage,
     days_away: time.days_between(today, date),

@@ -9,8 +9,8 @@ import server/saved_state { Tx }
 import ./mail_settings { Mailer }
 import ./state { database, State }
 
-// A letter links to its draw if it has one, and otherwise to the first screen.
-pub data Letter { subject: Text, text: Text, draw: Date? = none }
+// A letter links to its draw or its season if it has one, and otherwise to the first screen.
+pub data Letter { subject: Text, text: Text, draw: Date? = none, season: Text? = none }
 
 pub Letter is Json { is_saved = true }
 
@@ -57,7 +57,12 @@ fn send(mailer: Mailer, site_url: Href, job: jobs.Job<Envelope>) {
   letter = job.value.letter
   member = database.members().get(job.value.user_id) else return
   address = smtp.Address.parse_international(member.name) else return
-  link: Href = if letter.draw is some(date) { "{site_url}/draws/{date}" } else { site_url }
+  link: Href = match (letter.draw, letter.season) {
+    (some(date), _) => "{site_url}/draws/{date}"
+    (_, some(season)) => "{site_url}/seasons/{season}"
+    else => site_url
+  }
+
   message = smtp.Mail {
     sender: smtp.Mailbox { name: "Party Room", address: mailer.sender },
     to: [smtp.Mailbox { name: "", address }],

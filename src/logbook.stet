@@ -9,9 +9,9 @@ import ./names
 import ./state { LogEntry, State }
 
 // `deed` follows the name of whoever is making the change, as in "entered 101 for Easter 2027".
-pub fn record(edit db: State, edit tx: Tx, deed: Text, draw: Date? = none) {
+pub fn record(edit db: State, edit tx: Tx, deed: Text, draw: Date? = none, season: List<Date> = []) {
   author = account.name_of(db, tx.user_id)
-  db.logbook.insert(tx.new_id(), LogEntry { at: tx.now, author, deed, draw })
+  db.logbook.insert(tx.new_id(), LogEntry { at: tx.now, author, deed, draw, season })
 }
 
 // That's enough to withdraw from every holiday's draw twice.
@@ -37,11 +37,11 @@ pub data LogPage { lines: List<Line>, next: Text? }
 
 const page_size = 50
 
-// Gives the latest lines first. With `draw`, it gives only those about that draw.
+// Gives the latest lines first. With `draw`, it gives only those about that draw or its season.
 export query list(user: User, db: State, draw: Date?, before: Text?) -> LogPage {
   page = access.logbook(db, access.viewer(db, user))
     .page(before else "", page_size, (id, entry) => {
-      if draw is not none and entry.draw != draw { return none }
+      if draw is some(date) and entry.draw != date and not entry.season.has(date) { return none }
       (author, deed) = (names.undisturbed(entry.author), names.undisturbed(entry.deed))
       Line { id, at: entry.at, author, deed, draw: entry.draw }
     })

@@ -20,8 +20,8 @@ import ./schedule
 import ./secrecy
 import ./state { database }
 
-// Only schedule.open can make a seed, and it claims that it can't be guessed.
-claim never uses private_rows.Private.new except [schedule.open]
+// Only schedule.new_seal can make a seed, and it claims that it can't be guessed.
+claim never uses private_rows.Private.new except [schedule.new_seal]
 
 // Only closing a draw can look at its seed, apart from the test that it matches its fingerprint.
 claim never uses private_rows.read_as except [results.close, state.State.invariants]

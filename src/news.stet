@@ -4,6 +4,7 @@ import server/saved_state { Tx }
 import ../share/holidays { Holiday }
 import ./account
 import ./letters { Letter }
+import ./seasons
 import ./standing { PastDraw }
 import ./state { State }
 
@@ -32,6 +33,28 @@ pub fn draw_brought_forward(
 fn enter_before(planned_day: Date) -> Text {
   day = holidays.in_words(planned_day)
   "If you'd like the party room for that holiday, enter your apartment before {day}, when the draw is planned."
+}
+
+pub fn season_opened(db: State, edit tx: Tx, season: Text, planned_day: Date) {
+  letters.to_everyone(db, edit tx, Letter {
+    subject: "Entries are open for {seasons.name_of(db, season)}",
+    text: wish_before(db, season, planned_day),
+    season,
+  })
+}
+
+pub fn season_brought_forward(db: State, edit tx: Tx, season: Text, planned_day: Date) {
+  letters.to_everyone(db, edit tx, Letter {
+    subject: "The draw for {seasons.name_of(db, season)} was brought forward",
+    text: wish_before(db, season, planned_day),
+    season,
+  })
+}
+
+fn wish_before(db: State, season: Str, planned_day: Date) -> Text {
+  titles = seasons.titles(db, seasons.dates_of(db, season)).join(", ")
+  "These holidays are drawn together, and an apartment wins one at most: {titles}. "
+    + "Enter those that you'd like, and rank them, before {holidays.in_words(planned_day)}, when the draw is planned."
 }
 
 pub fn draw_made(db: State, edit tx: Tx, made: PastDraw) {

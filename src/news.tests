@@ -8,12 +8,12 @@ import ./results { drawn, populate }
 import ./schedule { opened }
 
 // Lets earlier mail go out first.
-fn from_now() -> Checkpoint {
+pub fn from_now() -> Checkpoint {
   wait(1m)
   checkpoint()
 }
 
-fn subjects(since: Checkpoint, name: Str) -> List<Text> {
+pub fn subjects(since: Checkpoint, name: Str) -> List<Text> {
   since.outgoing_calls("MAIL {name}@example.com").map(call => call.header("subject")).sorted()
 }
 

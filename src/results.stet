@@ -16,14 +16,15 @@ export mutation close(_: Staff, edit db: State, edit tx: Tx, date: Date) {
   spec has_entries = any label: Text { (old db).entries.row((date, label)) is not none }
   spec is_early =
     (old db).draws.row(date)?.notice.planned_for is some(day) and holidays.day_of(old tx.now) < day
-  claim succeeds == ((old db).takes_entries(date, old tx.now) and has_entries and not is_early)
+  spec is_single = (old db).draws.row(date)?.season is none
+  claim succeeds == ((old db).takes_entries(date, old tx.now) and is_single and has_entries and not is_early)
   claim if succeeds { db.drawings.row(date) is not none }
 
   // It looks at no other draw's seed, and at none if it refuses.
   claim before private_rows.Private<Text>.read(sealed, _) { (old db).seeds.row(date) == sealed }
   claim if fails { private_rows.Private.read never called }
 
-  draw = db.open_draw(date, tx.now)
+  draw = db.single_draw(date, tx.now)
   check_not_early(draw.notice.planned_for, tx.now)
   entrants = history.entrants(db, history.past_draws(db), date, draw.holiday)
   if entrants.is_empty() {

@@ -7,6 +7,7 @@ import ../share/lottery { Entrant }
 import ./history
 import ./names
 import ./roles
+import ./seasons
 import ./standing
 import ./state { Drawing, State }
 
@@ -139,6 +140,23 @@ pub fn wins_stand_on_the_holiday(before: State, after: State, tx: Tx) -> Bool {
 fn next_year(db: State, date: Date, position: Int) -> Entrant? {
   made = history.past_draw(db, date, try db.drawings.get(date))
   standing.entrant([made], try made.order.get(position), made.holiday, date.year + 1)
+}
+
+// ## Seasons
+
+// A date that has lapsed can't be edited or removed, so it stays behind.
+pub fn seasons_change_together(before: State, after: State, tx: Tx) -> Bool {
+  after.draws.all_changes(before.draws, (_, old_draw, new_draw) => {
+    if (old_draw, new_draw) is (some(was), some(draw)) and was.season != draw.season {
+      return false
+    }
+
+    season = new_draw?.season else old_draw?.season else return true
+    if old_draw is none and not seasons.dates_of(before, season).is_empty() { return false }
+    seasons.dates_of(after, season).all(date => {
+      date < holidays.day_of(tx.now) or after.draws.get(date)?.notice == new_draw?.notice
+    })
+  })
 }
 
 // ## What the logbook has to say

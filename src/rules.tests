@@ -426,3 +426,51 @@ test "a resident's new name gets a line in the logbook, with the old one" {
 
   expect broken == if is_enough { none } else { some(rule) }
 }
+
+// ## Seasons
+
+const new_year = on("2027-12-31")
+
+// Opens the holiday as a date of the season "year-end". Its seed is its date.
+fn open_in_season(edit db: State, holiday: Holiday, season: Text? = "year-end") {
+  date = holiday.date_in(2027) else panic("the calendar has that year")
+  db.seeds.put(date, Private(state.seed_owner, "{date}"))
+  db.draws.put(date, Draw {
+    holiday,
+    notice: Notice { planned_for: on("2027-12-01") },
+    fingerprint: lottery.fingerprint("{date}"),
+    season,
+  })
+}
+
+fn with_season() -> State {
+  var db = State {}
+  for holiday in [Holiday.christmas, :new_years_eve] { open_in_season(edit db, holiday) }
+  db
+}
+
+fn put_off(edit db: State, date: Date) {
+  _ = db.draws.update(date, it => { it.notice.planned_for = on("2027-12-02") })
+}
+
+fn remove_draw(edit db: State, date: Date) {
+  db.draws.remove(date)
+  db.seeds.remove(date)
+}
+
+test "no date of a season is added, replanned or removed alone" {
+  (rule, db) = ("no date of a season is added, replanned or removed alone", with_season())
+  expect broken_by("manager", db, it => open_in_season(edit it, :christmas_eve)) == rule
+  expect broken_by("manager", db, it => open_in_season(edit it, :christmas, season: none)) == rule
+  expect broken_by("manager", db, it => put_off(edit it, christmas)) == rule
+  expect broken_by("manager", db, it => remove_draw(edit it, christmas)) == rule
+
+  both = [christmas, new_year]
+  expect broken_by("manager", db, it => {
+    for date in both { put_off(edit it, date) }
+  }) is none
+
+  expect broken_by("manager", db, it => {
+    for date in both { remove_draw(edit it, date) }
+  }) is none
+}

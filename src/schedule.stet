@@ -1,4 +1,4 @@
-// What a manager does to put a holiday up for a draw.
+// What a manager does to put a holiday, or a season of them, up for a draw.
 import calls { Edit }
 import codec
 import time { Date }
@@ -9,6 +9,7 @@ import ../share/lottery
 import ./logbook
 import ./news
 import ./seals
+import ./seasons
 import ./state { Draw, State }
 
 pub type Note = state.Note
@@ -32,21 +33,32 @@ export mutation open(_: Staff, holiday: Holiday, notice: Notice) -> After<Openin
   // Nobody can guess the seed: it's at least 128 fresh bits from the system, and nothing else.
   claim succeeds
     and any Random.bytes(count) returned bytes {
-      count >= 16 and result.value.seed == Private(state.seed_owner, codec.hex(bytes))
+      count >= 16 and result.value.seal.seed == Private(state.seed_owner, codec.hex(bytes))
     }
 
   // None of it gets into the notice, or the server's log.
   claim succeeds and result.value.holiday == holiday and result.value.notice == notice
   claim never uses Log
 
-  seed = codec.hex(Random.bytes(16))
-  fingerprint = lottery.fingerprint(seed)
-  After(Opening { holiday, notice, seed: Private(state.seed_owner, seed), fingerprint })
+  After(Opening { holiday, notice, seal: new_seal() })
 }
 
 // The seed is private already, so `save` can't put any of it in the logbook or in a letter.
-type Opening { holiday: Holiday, notice: Notice, seed: Private<Text>, fingerprint: Text }
+pub type Seal { seed: Private<Text>, fingerprint: Text }
   claim seals.matches(@seed, @fingerprint)
+
+pub fn new_seal() -> Seal {
+  claim any Random.bytes(count) returned bytes {
+    count >= 16 and result.seed == Private(state.seed_owner, codec.hex(bytes))
+  }
+
+  claim never uses Log
+
+  seed = codec.hex(Random.bytes(16))
+  Seal { seed: Private(state.seed_owner, seed), fingerprint: lottery.fingerprint(seed) }
+}
+
+type Opening { holiday: Holiday, notice: Notice, seal: Seal }
 
 Opening is backend.Change {
   fn save(self, _: Staff, edit db: State, edit tx: Tx) -> Date {
@@ -59,16 +71,17 @@ Opening is backend.Change {
         and day <= next)
     claim if succeeds { db.draws.row(result)?.holiday == @holiday }
     claim if succeeds { db.draws.row(result)?.notice == @notice }
-    claim if succeeds { db.seeds.row(result) == @seed }
+    claim if succeeds { db.seeds.row(result) == @seal.seed }
 
-    date = @holiday.next_from(holidays.day_of(tx.now)) else panic("the calendar has run out")
-    if db.draws.get(date) is some(taken) {
-      fail calls.invalid("That date already has a draw, for {taken.holiday.title}.")
-    }
-
+    date = free_date(db, @holiday, tx.now)
     planned_day = check_first_plan(@notice.planned_for, date, tx.now)
-    db.draws.insert(date, Draw { holiday: @holiday, notice: @notice, fingerprint: @fingerprint })
-    db.seeds.put(date, @seed)
+    db.draws.insert(date, Draw {
+      holiday: @holiday,
+      notice: @notice,
+      fingerprint: @seal.fingerprint,
+    })
+
+    db.seeds.put(date, @seal.seed)
     logbook.record(edit db, edit tx, "opened the draw for {@holiday.title_on(date)}", draw: date)
     news.draw_opened(db, edit tx, @holiday, date, planned_day)
     date
@@ -82,14 +95,13 @@ export mutation set_notice(
   date: Date,
   notice: Edit<Notice>,
 ) -> Notice {
-  draw = db.open_draw(date, tx.now)
+  draw = db.single_draw(date, tx.now)
   new_notice = notice.over(draw.notice)
   var deed = "edited the notice for {draw.holiday.title_on(date)}"
   was = draw.notice.planned_for
   if new_notice.planned_for != was {
     day = check_new_plan(was, new_notice.planned_for, date, tx.now)
-    old_day = was.map(holidays.in_words) else "none"
-    deed += ", and changed its planned day from {old_day} to {holidays.in_words(day)}"
+    deed += change_of_day(was, day)
     if is_brought_forward(was, day) {
       news.draw_brought_forward(db, edit tx, draw.holiday, date, day)
     }
@@ -102,7 +114,7 @@ export mutation set_notice(
 
 // For a draw that was opened by mistake.
 export mutation remove(_: Staff, edit db: State, edit tx: Tx, date: Date) {
-  draw = db.open_draw(date, tx.now)
+  draw = db.single_draw(date, tx.now)
   if db.entries.count_under(date) > 0 {
     fail calls.invalid("A draw can't be removed while it has entries.")
   }
@@ -110,6 +122,113 @@ export mutation remove(_: Staff, edit db: State, edit tx: Tx, date: Date) {
   db.draws.remove(date)
   db.seeds.remove(date)
   logbook.record(edit db, edit tx, "removed the draw for {draw.holiday.title_on(date)}", draw: date)
+}
+
+// ## Seasons
+
+// Returns the season's id.
+export mutation open_season(
+  _: Staff,
+  wanted: List<Holiday>,
+  notice: Notice,
+) -> After<SeasonOpening, Text> {
+  if wanted.size < 2 { fail calls.invalid("A season needs two or more holidays.") }
+  if Set.of(wanted).size < wanted.size { fail calls.invalid("Choose each holiday only once.") }
+  After(SeasonOpening { sealed: wanted.map(holiday => (holiday, new_seal())), notice })
+}
+
+type SeasonOpening { sealed: List<(Holiday, Seal)>, notice: Notice }
+
+SeasonOpening is backend.Change {
+  fn save(self, _: Staff, edit db: State, edit tx: Tx) -> Text {
+    season = tx.new_id()
+    if not seasons.dates_of(db, season).is_empty() { panic("a new id is unused") }
+    next_dates = @sealed.map(((holiday, _)) => free_date(db, holiday, tx.now))
+    if Set.of(next_dates).size < next_dates.size {
+      fail calls.invalid("Two of those holidays fall on one day, so choose just one of them.")
+    }
+
+    for (holiday, seal) in @sealed {
+      date = free_date(db, holiday, tx.now)
+      _ = check_first_plan(@notice.planned_for, date, tx.now)
+      db.draws.insert(date, Draw {
+        holiday,
+        notice: @notice,
+        fingerprint: seal.fingerprint,
+        season,
+      })
+
+      db.seeds.put(date, seal.seed)
+    }
+
+    dates = seasons.dates_of(db, season)
+    deed = "opened a season of {seasons.titles(db, dates).join(", ")}"
+    logbook.record(edit db, edit tx, deed, season: dates)
+    news.season_opened(db, edit tx, season, @notice.planned_for else panic("that was checked"))
+    season
+  }
+}
+
+export mutation set_season_notice(
+  _: Staff,
+  edit db: State,
+  edit tx: Tx,
+  season: Text,
+  notice: Edit<Notice>,
+) -> Notice {
+  (dates, coming) = (seasons.dates_of(db, season), seasons.open_dates(db, season, tx.now))
+  old_notice = db.open_draw(coming[0], tx.now).notice
+  new_notice = notice.over(old_notice)
+  earliest = dates.min() else panic("an open season has dates")
+  for date in coming {
+    draw = db.open_draw(date, tx.now)
+    if new_notice.planned_for != draw.notice.planned_for {
+      _ = check_new_plan(draw.notice.planned_for, new_notice.planned_for, earliest, tx.now)
+    }
+
+    db.draws.put(date, Draw { ..draw, notice: new_notice })
+  }
+
+  var deed = "edited the notice for {seasons.name_of(db, season)}"
+  was = old_notice.planned_for
+  if new_notice.planned_for is some(day) and was != day {
+    deed += change_of_day(was, day)
+    if is_brought_forward(was, day) { news.season_brought_forward(db, edit tx, season, day) }
+  }
+
+  logbook.record(edit db, edit tx, deed, season: dates)
+  new_notice
+}
+
+// A date that has lapsed stays in the results, as a single draw would.
+export mutation remove_season(_: Staff, edit db: State, edit tx: Tx, season: Text) {
+  (dates, coming) = (seasons.dates_of(db, season), seasons.open_dates(db, season, tx.now))
+  if dates.any(date => db.entries.count_under(date) > 0) {
+    fail calls.invalid("A season can't be removed while it has entries.")
+  }
+
+  logbook.record(edit db, edit tx, "removed {seasons.name_of(db, season)}", season: dates)
+  for date in coming {
+    db.draws.remove(date)
+    db.seeds.remove(date)
+  }
+}
+
+// ## Dates and planned days
+
+// Returns the holiday's next date, or fails if that has a draw.
+fn free_date(db: State, holiday: Holiday, now: Moment) -> Date {
+  date = holiday.next_from(holidays.day_of(now)) else panic("the calendar has run out")
+  if db.draws.get(date) is some(taken) {
+    fail calls.invalid("That date already has a draw, for {taken.holiday.title}.")
+  }
+
+  date
+}
+
+fn change_of_day(was: Date?, day: Date) -> Text {
+  old_day = was.map(holidays.in_words) else "none"
+  ", and changed its planned day from {old_day} to {holidays.in_words(day)}"
 }
 
 // Whether residents who are told now have three whole days before that one.

@@ -7,6 +7,7 @@ import ./homes { resident }
 import ./main { play }
 import ./draws
 import ./entries
+import ./news { from_now, subjects }
 import ./results
 
 fn scene_time() -> Moment {
@@ -126,7 +127,7 @@ fn replan(date: Date, day: Date?) {
   _ = signed_in("manager").send(Server.schedule.set_notice(date, change))
 }
 
-fn latest_deed() -> Text {
+pub fn latest_deed() -> Text {
   signed_in("manager").send(Server.logbook.list(none, none)).lines[0].deed
 }
 
@@ -202,4 +203,132 @@ test "just the changes of day that NOTES.md allows are accepted" {
   is_refused = check_new_plan(Date.of(2027, 3, was), Date.of(2027, 3, wanted), easter, now) fails _
   earliest = if wanted < was { 14 } else { 10 }
   expect is_refused != (earliest <= wanted <= 28)
+}
+
+// ## Seasons
+
+pub const eve = on("2027-12-24")
+pub const christmas = on("2027-12-25")
+pub const new_year = on("2027-12-31")
+pub const year_end: List<Holiday> = [:christmas_eve, :christmas, :new_years_eve]
+
+pub fn season_of(wanted: List<Holiday>, planned_for: Str = "2027-12-01") -> Text {
+  notice = Notice { planned_for: on(planned_for) }
+  signed_in("manager").send(Server.schedule.open_season(wanted, notice))
+}
+
+pub fn all_draws() -> List<draws.Summary> { signed_in("manager").send(Server.draws.list()) }
+
+fn renotice(season: Text, day: Date?, note: Note = "") {
+  was = all_draws().last()?.notice else panic("it's open")
+  change = Edit.of(was, Notice { planned_for: day, note })
+  _ = signed_in("manager").send(Server.schedule.set_season_notice(season, change))
+}
+
+test "a season opens with one email, one line, and a seed for each date" with scenarios {
+  play(() => {
+    _ = (resident("ana", "101"), from_now())
+    go_to("2027-11-01")
+    (since, season) = (checkpoint(), season_of([:new_years_eve, :christmas_eve, :christmas]))
+    expect all_draws().map(it => (it.date, it.season == season, it.notice.planned_for))
+      == [eve, christmas, new_year].map(date => (date, true, some(on("2027-12-01"))))
+
+    wait(1m)
+    expect subjects(since, "ana")
+      == ["Entries are open for the season from Christmas Eve 2027 to New Year's Eve 2027"]
+    letter = since.outgoing_calls("MAIL ana@example.com")[0]
+    expect letter.contains("Christmas Eve 2027, Christmas Day 2027, New Year's Eve 2027.")
+    expect letter.contains("before 1 December 2027,")
+    expect letter.contains("https://app.example/seasons/{season}")
+
+    ana = signed_in("ana")
+    expect Set.of(all_draws().map(it => ana.send(Server.draws.one(it.date)).fingerprint)).size == 3
+    expect ana.send(Server.logbook.list(each(eve, christmas, new_year), none)).lines
+        .map(it => it.deed)
+      == ["opened a season of Christmas Eve 2027, Christmas Day 2027, New Year's Eve 2027"]
+  })
+}
+
+test "if any of a season can't be opened, none of it is" with scenarios {
+  play(() => {
+    _ = (resident("ana", "101"), from_now())
+    go_to("2027-11-01")
+    since = checkpoint()
+    expect season_of([:christmas]) fails e and e.message == "A season needs two or more holidays."
+    expect season_of([:christmas, :christmas]) fails e
+      and e.message == "Choose each holiday only once."
+    for day in ["2027-11-04", "2027-12-25"] {
+      expect season_of(year_end.reversed(), day) fails e and e.message == bad_first_plan
+    }
+
+    expect signed_in("manager").send(Server.schedule.open_season(year_end, Notice {})) fails e
+      and e.message == bad_first_plan
+    _ = opened(:christmas)
+    expect season_of(year_end) fails e
+      and e.message == "That date already has a draw, for Christmas Day."
+    wait(1m)
+    expect subjects(since, "ana") == ["Entries are open for Christmas Day 2027"]
+
+    go_to("2027-12-21")
+    expect season_of([:christmas_eve, :new_years_eve], "2027-12-25") fails e
+      and e.message.starts_with("That holiday is too near")
+    go_to("2030-01-10")
+    expect season_of([:easter, :christmas, :tiradentes], "2030-02-01") fails e
+      and e.message.starts_with("Two of those holidays fall on one day")
+    expect all_draws().map(it => it.date) == [christmas]
+  })
+}
+
+test "no date of a season is closed, replanned or removed alone" with scenarios {
+  play(() => {
+    (ana, season) = (resident("ana", "101"), season_of(year_end))
+    ana.send(Server.entries.enter(christmas, "101"))
+    go_to("2027-12-01")
+    manager = signed_in("manager")
+    refusal = "That date is in a season, and can't be closed, changed or removed alone."
+    expect manager.send(Server.results.close(christmas)) fails e and e.message == refusal
+    expect manager.send(Server.schedule.remove(eve)) fails e and e.message == refusal
+    expect replan(new_year, on("2027-12-10")) fails e and e.message == refusal
+    expect manager.send(Server.schedule.remove_season(season)) fails e
+      and e.message == "A season can't be removed while it has entries."
+
+    signed_in("ana").send(Server.entries.withdraw(christmas, "101"))
+    manager.send(Server.schedule.remove_season(season))
+    expect all_draws().is_empty()
+    expect latest_deed() == "removed the season from Christmas Eve 2027 to New Year's Eve 2027"
+    expect manager.send(Server.schedule.remove_season(season)) fails e and e.kind is :not_found
+  })
+}
+
+test "a season is replanned as a draw is, up to its earliest holiday" with scenarios {
+  play(() => {
+    (_, season, _) = (resident("ana", "101"), season_of(year_end), from_now())
+    go_to("2027-11-01")
+    since = checkpoint()
+    expect renotice(season, none) fails e and e.message.ends_with("but not removed.")
+    expect renotice(season, on("2027-11-04")) fails e and e.message.contains("at least four days")
+    expect renotice(season, christmas) fails e and e.message.contains("between today and")
+    renotice(season, eve)
+    renotice(season, on("2027-11-05"), note: "No grill.")
+    expect all_draws().map(it => it.notice)
+      == List.filled(3, Notice { planned_for: on("2027-11-05"), note: "No grill." })
+
+    name = "the season from Christmas Eve 2027 to New Year's Eve 2027"
+    expect latest_deed()
+      == "edited the notice for {name}, and changed its planned day from 24 December 2027 to 5 November 2027"
+    wait(1m)
+    expect subjects(since, "ana") == ["The draw for {name} was brought forward"]
+  })
+}
+
+test "a date that has lapsed stays as it was when its season is edited or removed" with scenarios {
+  play(() => {
+    season = season_of(year_end)
+    go_to("2027-12-25")
+    expect renotice(season, christmas) fails e and e.message.contains("between today and")
+    renotice(season, on("2027-12-01"), note: "Last call.")
+    expect all_draws().map(it => Text(it.notice.note)) == ["", "Last call.", "Last call."]
+    signed_in("manager").send(Server.schedule.remove_season(season))
+    expect all_draws().map(it => (it.date, it.stage)) == [(eve, :lapsed)]
+  })
 }

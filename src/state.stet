@@ -37,7 +37,16 @@ pub type Note = Text where it.char_count() <= 500, "Keep the note to 500 charact
 // only a draw from an earlier release can lack.
 pub data Notice { planned_for: Date? = none, note: Note = "" }
 
-pub data Draw { holiday: Holiday, notice: Notice, fingerprint: Text }
+// A season's draws have its id, and each has a copy of its notice.
+pub data Draw { holiday: Holiday, notice: Notice, fingerprint: Text, season: Text? = none }
+
+pub data DrawIndexes { season: store.Index<Text> }
+
+pub DrawIndexes is store.Indexes<Date, Draw> {
+  fn add_keys(edit self, _date: Date, draw: Draw) {
+    if draw.season is some(season) { @season.add(season) }
+  }
+}
 
 // The owner of every seed, which is no user's id.
 pub const seed_owner = "the draw"
@@ -58,8 +67,9 @@ pub Drawing is Json  // Residents are meant to see all of it.
 
 pub data GiveUp { user_id: Text, at: Moment }
 
-// This keeps the author's name as it was, and the date of the draw that it's about.
-pub data LogEntry { at: Moment, author: Text, deed: Text, draw: Date? }
+// This keeps the author's name as it was, and the date of the draw that it's about, or the dates of
+// the season.
+pub data LogEntry { at: Moment, author: Text, deed: Text, draw: Date?, season: List<Date> = [] }
 
 pub type State {
   // By user id. Show these to others, and not email addresses.
@@ -73,7 +83,7 @@ pub type State {
   pub claimed_homes: store.Table<Text, ClaimedHome> = store.Table(),
 
   // By the holiday's date, so the room can't be drawn twice for one day.
-  pub draws: store.Table<Date, Draw> = store.Table(),
+  pub draws: store.Table<Date, Draw, store.InMemory, DrawIndexes> = store.Table(),
   pub seeds: store.Table<Date, Private<Text>> = store.Table(),
   pub drawings: store.Table<Date, Drawing> = store.Table(),
 
@@ -298,6 +308,12 @@ pub State is saved_state.Stored {
       rules.wins_stand_on_the_holiday(before, after, tx),
     )
     proved require kept_wins
+
+    kept_whole_seasons = tx.keeps_rule(
+      "no date of a season is added, replanned or removed alone",
+      rules.seasons_change_together(before, after, tx),
+    )
+    proved require kept_whole_seasons
   }
 
   // This runs after every change too, and on all the rows when a new release first starts.
@@ -322,6 +338,16 @@ pub fn State.open_draw(self, date: Date, now: Moment) -> Draw {
   }
 
   if holidays.day_of(now) > date { fail calls.invalid("That holiday has gone by.") }
+  draw
+}
+
+// The same, for what can't be done to just one date of a season.
+pub fn State.single_draw(self, date: Date, now: Moment) -> Draw {
+  draw = @open_draw(date, now)
+  if draw.season is not none {
+    fail calls.invalid("That date is in a season, and can't be closed, changed or removed alone.")
+  }
+
   draw
 }
 
