@@ -8,6 +8,7 @@ import ../share/joining
 import ../share/labels
 import ./account
 import ./roles
+import ./seasons
 import ./state { Draw, Entry, Home, LogEntry, State }
 
 // Someone who may see the condominium. Only this module can make one.
@@ -51,6 +52,12 @@ pub fn draws(db: State, _viewer: Viewer) -> List<(Date, Draw)> { db.draws.all().
 
 pub fn draw(db: State, _viewer: Viewer, date: Date) -> Draw {
   db.draws.get(date) else fail calls.not_found("There's no draw for that date.")
+}
+
+pub fn season_dates(db: State, _viewer: Viewer, season: Str) -> List<Date> {
+  dates = seasons.dates_of(db, season)
+  if dates.is_empty() { fail calls.not_found("There's no such season.") }
+  dates
 }
 
 pub fn logbook(db: State, _viewer: Viewer) -> store.Iter<Text, LogEntry> {

@@ -9,6 +9,7 @@ import ./give_ups
 import ./history
 import ./standing { PastDraw }
 import ./state { Draw, Notice, State }
+import ./wishes
 
 pub type Drawing = state.Drawing
 
@@ -33,6 +34,7 @@ pub data Summary {
 pub data OwnPart {
   apartment: Text,
   entered_by: Text?,
+  rank: Int?,  // Of two wishes in a season, it wants the one with the lower rank more.
   prospects: Prospects?,
   place: Int?,
   give_up_by: Date?,
@@ -43,6 +45,11 @@ pub data Prospects { entrant: Entrant, odds: F64 }
 
 pub data Details { summary: Summary, fingerprint: Text, entrants: List<Entrant>, drawing: Drawing? }
 
+// An apartment's wishes, with the one that it wants most first.
+pub data Ranking { key apartment: Text, dates: List<Date> }
+
+pub data Season { dates: List<Details>, wishes: List<Ranking> }
+
 // Every draw, in the order of their dates.
 export query list(user: User, db: State, now: Now) -> List<Summary> {
   (viewer, past) = (access.viewer(db, user), history.past_draws(db))
@@ -50,7 +57,22 @@ export query list(user: User, db: State, now: Now) -> List<Summary> {
 }
 
 export query one(user: User, db: State, now: Now, date: Date) -> Details {
+  detail(db, access.viewer(db, user), history.past_draws(db), date, now)
+}
+
+export query season(user: User, db: State, now: Now, id: Text) -> Season {
   (viewer, past) = (access.viewer(db, user), history.past_draws(db))
+  dates = access.season_dates(db, viewer, id).map(date => detail(db, viewer, past, date, now))
+  counted = dates.filter(it => it.summary.stage is not :lapsed).map(it => it.summary.date)
+  rankings = access.apartments(db, viewer).map(apartment => Ranking {
+    apartment,
+    dates: wishes.of(db, counted, apartment),
+  })
+
+  Season { dates, wishes: rankings.filter(it => not it.dates.is_empty()) }
+}
+
+fn detail(db: State, viewer: Viewer, past: [PastDraw], date: Date, now: Moment) -> Details {
   draw = access.draw(db, viewer, date)
   drawing = db.drawings.get(date)
   Details {
@@ -79,6 +101,7 @@ fn summarize(
       entered_by: entry.map(
         it => access.author_name(db, it, label) else "someone who has since moved"
       ),
+      rank: entry?.rank,
       prospects: if stage is :open { prospects(db, past, date, draw.holiday, label) } else { none },
       place: made?.place_of(label),
       give_up_by: if made?.holder() == label { coming_deadline(db, date, today) } else { none },

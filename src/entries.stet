@@ -7,13 +7,16 @@ import server/rate
 import ./access
 import ./logbook
 import ./state { Entry, State }
+import ./wishes
 
 export mutation enter(_user: User, edit db: State, edit tx: Tx, date: Date, apartment: Text) {
   spec lives_there = old db.homes.row(tx.user_id)?.apartment == apartment
   spec is_entered = old db.entries.row((date, apartment)) is not none
   claim succeeds == (lives_there and (old db).takes_entries(date, old tx.now) and not is_entered)
   claim if succeeds {
-    db.entries.row((date, apartment)) == Entry { user_id: old tx.user_id, at: old tx.now }
+    db.entries.row((date, apartment)) is some(entry)
+      and entry.user_id == old tx.user_id
+      and entry.at == old tx.now
   }
 
   _ = access.own_home(db, tx, apartment)
@@ -23,7 +26,8 @@ export mutation enter(_user: User, edit db: State, edit tx: Tx, date: Date, apar
     fail calls.invalid("{author} has already entered {apartment}.")
   }
 
-  db.entries.insert((date, apartment), Entry { user_id: tx.user_id, at: tx.now })
+  rank = if draw.season is some(season) { wishes.next_rank(db, season, apartment) } else { 0 }
+  db.entries.insert((date, apartment), Entry { user_id: tx.user_id, at: tx.now, rank })
   logbook.record(
     edit db,
     edit tx,

@@ -9,7 +9,13 @@ import ./names
 import ./state { LogEntry, State }
 
 // `deed` follows the name of whoever is making the change, as in "entered 101 for Easter 2027".
-pub fn record(edit db: State, edit tx: Tx, deed: Text, draw: Date? = none, season: List<Date> = []) {
+pub fn record(
+  edit db: State,
+  edit tx: Tx,
+  deed: Text,
+  draw: Date? = none,
+  season: List<Date> = [],
+) {
   author = account.name_of(db, tx.user_id)
   db.logbook.insert(tx.new_id(), LogEntry { at: tx.now, author, deed, draw, season })
 }

@@ -10,7 +10,8 @@ import ./main { play }
 import ./people { Person, id_of, invited }
 import ./results
 import ./roles { Role }
-import ./schedule { go_to_planned_day, opened }
+import ./schedule { eve, go_to_planned_day, opened, season_of }
+import ./wishes
 
 test "residents can read who did what, or just what concerns one draw" with scenarios, test_tabs {
   play(() => {
@@ -103,7 +104,7 @@ test "a resident can withdraw 50 times in a day, and then can still enter" with 
 }
 
 // Every change that a resident can ask for, apart from their password.
-type Habit = enter | withdraw | give_up | rename | claim_home
+type Habit = enter | withdraw | reorder | give_up | rename | claim_home
 
 test "whatever two requests a resident repeats, they add about a hundred lines in a day at most"
     with scenarios {
@@ -111,7 +112,8 @@ test "whatever two requests a resident repeats, they add about a hundred lines i
   play(() => {
     (ana, manager) = (resident("ana", "101"), signed_in("manager"))
     (won, open) = (opened(:easter), opened(:christmas))
-    ana.send(Server.entries.enter(won, "101"))
+    season = season_of([:christmas_eve, :new_years_eve])
+    for date in [won, eve] { ana.send(Server.entries.enter(date, "101")) }
     go_to_planned_day(won)
     manager.send(Server.results.close(won))
 
@@ -121,6 +123,7 @@ test "whatever two requests a resident repeats, they add about a hundred lines i
         reply = match habit {
           :enter => ana.post_call(Server.entries.enter(open, "101"))
           :withdraw => ana.post_call(Server.entries.withdraw(open, "101"))
+          :reorder => ana.post_call(Server.wishes.reorder(season, "101", [eve]))
           :give_up => ana.post_call(Server.give_ups.give_up(won, "101"))
           :claim_home => ana.post_call(Server.homes.claim_home("102"))
           :rename => {

@@ -227,13 +227,13 @@ pub fn new_names_are_legible(before: State, after: State) -> Bool {
   after.names.all_new_values(before.names, name => name, name => names.is_legible(name))
 }
 
-// The week's wait goes by these times.
+// The week's wait goes by these times. An entry keeps its own when it's given another rank.
 pub fn moves_and_entries_are_dated(before: State, after: State, tx: Tx) -> Bool {
   after.homes.all_changes(before.homes, (_, _, home) => home is none or home?.since == tx.now)
-    and after.entries.all_changes(
-      before.entries,
-      (_, _, entry) => entry is none or entry?.at == tx.now,
-    )
+    and after.entries.all_changes(before.entries, (_, was, new_entry) => {
+      entry = new_entry else return true
+      entry.at == (was?.at else tx.now)
+    })
 }
 
 // The deadline for giving up goes by these.

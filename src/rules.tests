@@ -250,6 +250,26 @@ test "a move or an entry can't be backdated" {
   ) == rule
 }
 
+test "only a settled resident can give an entry another rank, and it keeps its time" {
+  now = today + 1h
+  var db = with_entries()
+  db.homes.put("rui", Home { apartment: "101", since: now })
+  (user_id, at, broken) = each<(Text, Moment, Text?)>(
+    ("ana", today, none),
+    ("ana", now, "a move or an entry is saved with the time that it was made"),
+    ("bia", today, "only someone who lives in an apartment can enter or withdraw it"),
+    (
+      "rui",
+      today,
+      "someone who moved in after an entry waits a week to withdraw it or give up its date",
+    ),
+  )
+
+  reranked = Entry { ..entry, at, rank: 1 }
+  expect broken_by(user_id, db, it => it.entries.put((christmas, "101"), reranked), now: now)
+    == broken
+}
+
 test "a closing or a giving up can't be given another time" {
   (rule, now) =
     ("a closing or a giving up is saved with the time that it was made", today + each(-1h, 1h))

@@ -21,6 +21,7 @@ pub type Query =
   | apartment(label: Text)
   | draw_list
   | draw(Date)
+  | season(id: Text)
   | openable(Staff)
   | log_page(draw: Date?, before: Text?)
 
@@ -31,6 +32,7 @@ type Reply =
   | apartment(apartments.Record)
   | draw_list(List<draws.Summary>)
   | draw(draws.Details)
+  | season(draws.Season)
   | openable(List<schedule.Occasion>)
   | log_page(logbook.LogPage)
 
@@ -48,6 +50,7 @@ fn ask(db: State, user: User, now: Now, query: Query) -> Reply {
     :apartment(label) => :apartment(apartments.one(user, db, label))
     :draw_list => :draw_list(draws.list(user, db, now))
     :draw(date) => :draw(draws.one(user, db, now, date))
+    :season(id) => :season(draws.season(user, db, now, id))
     :openable(manager) => :openable(schedule.openable(manager, db, now))
     :log_page(draw, before) => :log_page(logbook.list(user, db, draw, before))
   }

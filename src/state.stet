@@ -51,8 +51,8 @@ pub DrawIndexes is store.Indexes<Date, Draw> {
 // The owner of every seed, which is no user's id.
 pub const seed_owner = "the draw"
 
-// Who entered an apartment, and when.
-pub data Entry { user_id: Text, at: Moment }
+// Who entered an apartment, and when. In a season, it wants a date with a lower rank more.
+pub data Entry { user_id: Text, at: Moment, rank: Int = 0 }
 
 pub data EntryIndexes { apartment: store.Index<Text> }
 

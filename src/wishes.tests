@@ -1,0 +1,146 @@
+import tasks
+import server/scenarios { move_clock }
+import ../share/holidays { on }
+import ./account { joined, signed_in }
+import ./draws
+import ./entries
+import ./homes { move, resident }
+import ./main { play }
+import ./schedule { christmas, eve, go_to, latest_deed, new_year, season_of, year_end }
+
+// Has the apartment's resident, who signs in by its label, enter these dates in turn.
+pub fn wish_for(apartment: Str, dates: [Date]) {
+  client = signed_in(apartment)
+  for date in dates { client.send(Server.entries.enter(date, Text(apartment))) }
+}
+
+pub fn wishes_of(season: Text, apartment: Str) -> List<Date> {
+  listed = signed_in("manager").send(Server.draws.season(season)).wishes
+  listed.first_where(it => it.apartment == apartment)?.dates else []
+}
+
+pub fn reorder_as(name: Str, season: Text, ranking: List<Date>) {
+  signed_in(name).send(Server.wishes.reorder(season, "101", ranking))
+}
+
+fn entered_by_ana() -> Text {
+  (ana, season) = (resident("ana", "101"), season_of(year_end))
+  for date in [new_year, christmas] { ana.send(Server.entries.enter(date, "101")) }
+  season
+}
+
+test "wishes are ranked as they were entered, until a resident reorders them" with scenarios {
+  play(() => {
+    season = entered_by_ana()
+    expect wishes_of(season, "101") == [new_year, christmas]
+    reorder_as("ana", season, [christmas, new_year])
+    expect wishes_of(season, "101") == [christmas, new_year]
+    expect latest_deed() == "ranked 101's wishes: Christmas Day 2027, then New Year's Eve 2027"
+
+    ana = signed_in("ana")
+    ana.send(Server.entries.withdraw(christmas, "101"))
+    ana.send(Server.entries.enter(christmas, "101"))
+    expect wishes_of(season, "101") == [new_year, christmas]
+    ana.send(Server.entries.enter(eve, "101"))
+    expect wishes_of(season, "101") == [new_year, christmas, eve]
+  })
+}
+
+test "a ranking can't leave out a wish, repeat one or add one" with scenarios {
+  play(() => {
+    season = entered_by_ana()
+    wrong: List<List<Date>> = [
+      [],
+      [christmas],
+      [christmas, christmas],
+      [christmas, new_year, new_year],
+      [christmas, new_year, eve],
+      [christmas, eve],
+    ]
+
+    for ranking in wrong {
+      expect reorder_as("ana", season, ranking) fails e
+        and e.message == "A ranking has to list each date that 101 has entered, just once."
+    }
+
+    expect wishes_of(season, "101") == [new_year, christmas]
+  })
+}
+
+test "nobody else can reorder an apartment's wishes, though a neighbor sees them" with scenarios {
+  play(() => {
+    (season, bia, stranger) = (entered_by_ana(), resident("bia", "102"), joined("new"))
+    expect reorder_as(each("bia", "manager", "new"), season, [christmas, new_year]) fails e
+      and e.message == "Only someone who lives in 101 can do that."
+    expect bia.send(Server.wishes.reorder(season, "102", [])) fails e
+      and e.message == "102 isn't in this season."
+    expect bia.send(Server.draws.season(season)).wishes.map(it => it.dates)
+      == [[new_year, christmas]]
+    expect stranger.send(Server.draws.season(season)) fails e and e.kind is :forbidden
+  })
+}
+
+test "someone who moved in after any wish was entered waits 168 hours to reorder" with scenarios {
+  play(() => {
+    season = entered_by_ana()
+    go_to("2027-03-02")
+    move("manager", "101")
+    signed_in("manager").send(Server.entries.enter(eve, "101"))
+
+    // Ana's reordering doesn't make the entries any newer.
+    reorder_as("ana", season, [christmas, new_year, eve])
+    go_to("2027-03-09", at: 11h + 59m)
+    expect reorder_as("manager", season, [christmas, eve, new_year]) fails e
+      and e.message.contains("wait a week")
+    expect wishes_of(season, "101") == [christmas, new_year, eve]
+    move_clock(2m)
+    reorder_as("manager", season, [eve, christmas, new_year])
+    expect wishes_of(season, "101") == [eve, christmas, new_year]
+  })
+}
+
+test "a date that has lapsed is no longer a wish" with scenarios {
+  play(() => {
+    season = entered_by_ana()
+    signed_in("ana").send(Server.entries.enter(eve, "101"))
+    go_to("2027-12-25")
+    expect wishes_of(season, "101") == [new_year, christmas]
+    reorder_as("ana", season, [christmas, new_year])
+    expect wishes_of(season, "101") == [christmas, new_year]
+  })
+}
+
+test "reordering and withdrawing share one daily limit" with scenarios {
+  play(() => {
+    (season, ana) = (entered_by_ana(), signed_in("ana"))
+    for _ in 0..49 {
+      ana.send(Server.wishes.reorder(season, "101", [christmas, new_year]))
+    }
+
+    ana.send(Server.entries.withdraw(new_year, "101"))
+    limit = "That's too many changes for one day. Try again tomorrow."
+    expect ana.send(Server.wishes.reorder(season, "101", [christmas])) fails e
+      and e.message == limit
+    expect ana.send(Server.entries.withdraw(christmas, "101")) fails e and e.message == limit
+  })
+}
+
+test "a reordering races a spouse's entry: it's accepted just if it came first" with scenarios {
+  play(() => {
+    (season, rui) = (entered_by_ana(), resident("rui", "101"))
+    requests = [
+      signed_in("ana").new_call(Server.wishes.reorder(season, "101", [christmas, new_year])),
+      rui.new_call(Server.entries.enter(eve, "101")),
+    ]
+
+    simulate(only: [], () => {
+      statuses = tasks.map_index(2, i => requests[i].send().status())
+      expect (statuses, wishes_of(season, "101"))
+        == if statuses[0] == 200 {
+          ([200, 200], [christmas, new_year, eve])
+        } else {
+          ([400, 200], [new_year, christmas, eve])
+        }
+    })
+  })
+}
