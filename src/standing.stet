@@ -9,10 +9,16 @@ pub data PastDraw {
   holiday: Holiday,
   order: List<Text>,
   passes: Size,            // How many apartments have given its date up.
-  first_passed_on: Date?,  // When the one that was drawn first did.
+  first_passed_on: Date?,  // When the one that had it first did.
   received_on: Date,       // When the latest did, or else when the draw was made.
-}
 
+  // Only in a season is anyone passed over.
+  season: Text? = none,
+  first: Size = 0,        // How many were at the closing. The next counts as drawn first.
+  passed_over: Size = 0,  // How many have been in all.
+} where passes > 0 or passed_over == first
+
+// How an apartment fared in one draw. In a season, `is_loss` says whether losing it counts.
 pub type Outcome =
   | won
   | gave_up
@@ -20,13 +26,20 @@ pub type Outcome =
   | lost
   | got_it_late  // That's still a loss.
 
-// The apartment that may use the room. It's none if every entrant has given the date up.
-pub fn PastDraw.holder(self) -> Text? { @order.get(@passes) }
+// How far down its order the date is, from 0.
+pub fn PastDraw.position(self) -> Int { @passes + @passed_over }
+
+// The apartment that may use the room. It's none if every entrant has given the date up, or was
+// passed over.
+pub fn PastDraw.holder(self) -> Text? { @order.get(@position()) }
+
+// The apartment that had the date at the closing.
+pub fn PastDraw.drawn_first(self) -> Text? { @order.get(@first) }
 
 // The apartment that has the win on its record, and so comes last next year.
 pub fn PastDraw.winner(self) -> Text? {
   // Otherwise it could hold its party, and then disown the win.
-  if @first_passed_on is some(day) and day >= @date { return @order.first() }
+  if @first_passed_on is some(day) and day >= @date { return @drawn_first() }
   came_late = @passes > 0 and time.days_between(@received_on, @date) <= 1
   if came_late { none } else { @holder() }
 }
@@ -35,8 +48,20 @@ pub fn PastDraw.winner(self) -> Text? {
 // eve.
 spec fn has_won(past: PastDraw, apartment: Str) -> Bool {
   first_had_the_day = past.passes == 0 or (past.first_passed_on is some(day) and day >= past.date)
-  if first_had_the_day { return past.order.get(0) == apartment }
-  past.order.get(past.passes) == apartment and time.days_between(past.received_on, past.date) >= 2
+  if first_had_the_day { return past.order.get(past.first) == apartment }
+  past.order.get(past.passes + past.passed_over) == apartment
+    and time.days_between(past.received_on, past.date) >= 2
+}
+
+spec fn has_entered(past: PastDraw, apartment: Str) -> Bool {
+  past.order.any(it => it == apartment)
+}
+
+// It entered, wasn't drawn first, and didn't come to win.
+spec fn has_missed(past: PastDraw, apartment: Str) -> Bool {
+  has_entered(past, apartment)
+    and past.order.get(past.first) != apartment
+    and not has_won(past, apartment)
 }
 
 // Places count from 1.
@@ -52,30 +77,44 @@ pub fn PastDraw.outcome_for(self, apartment: Str) -> Outcome? {
     return if has_date { :won } else { :gave_up_on_the_day }
   }
 
-  if @order[0] == apartment { return :gave_up }
+  if @drawn_first() == apartment { return :gave_up }
 
   // An apartment that was passed the date, and couldn't use it, still lost the draw.
   if has_date { :got_it_late } else { :lost }
 }
 
+// Whether this draw of the history gives the apartment another chance. A season is a loss if it
+// missed every date that it was in, and that's counted at the earliest of them.
+pub fn is_loss(history: [PastDraw], past: PastDraw, apartment: Str) -> Bool {
+  if past.outcome_for(apartment) is not some(:lost | :got_it_late) { return false }
+  past.season is none or history.all(other => {
+    if other.season != past.season { return true }
+    outcome = other.outcome_for(apartment) else return true
+    outcome is :lost | :got_it_late and past.date <= other.date
+  })
+}
+
 pub fn count_losses(history: [PastDraw], apartment: Str) -> u32 {
-  // A loss is a draw that it entered, wasn't drawn first in, and didn't come to win.
+  // A loss is a single draw that it missed, or the first date of a season in which it missed all.
   claim result == history.count(past => {
-    past.order.any(it => it == apartment)
-      and past.order.get(0) != apartment
-      and not has_won(past, apartment)
+    has_missed(past, apartment)
+      and (past.season is none or history.all(other => {
+        other.season != past.season
+          or not has_entered(other, apartment)
+          or (has_missed(other, apartment) and past.date <= other.date)
+      }))
   })
 
   // Nobody is rewarded for a draw that they stayed out of, or for a date that they had in good
   // time.
   claim result <= history.count(past => past.order.any(it => it == apartment))
   claim result <= history.count(past => {
-    past.order.get(past.passes) != apartment
+    past.order.get(past.passes + past.passed_over) != apartment
       or (past.passes > 0 and time.days_between(past.received_on, past.date) <= 1)
       or (past.first_passed_on is some(day) and day >= past.date)
   })
 
-  u32(history.count(past => past.outcome_for(apartment) is some(:lost | :got_it_late)))
+  u32(history.count(past => is_loss(history, past, apartment)))
 }
 
 // The apartment as it would go into the draw for this holiday and year.
@@ -92,4 +131,19 @@ pub fn entrant(history: [PastDraw], apartment: Str, holiday: Holiday, year: Int)
       past => past.holiday == holiday and past.date.year == year - 1 and past.winner() == apartment
     ),
   }
+}
+
+// Where in its order the date would go if it were given up now. That's past the end if nobody is
+// left. `history` has to have the rest of its season.
+pub fn next_position(history: [PastDraw], past: PastDraw) -> Int {
+  var next = past.position() + 1
+  while past.order.get(next) is some(apartment) and has_win(history, past.season, apartment) {
+    next += 1
+  }
+
+  next
+}
+
+fn has_win(history: [PastDraw], season: Text?, apartment: Str) -> Bool {
+  season is not none and history.any(past => past.season == season and past.winner() == apartment)
 }

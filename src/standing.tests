@@ -67,3 +67,47 @@ test "who has the win, and who a loss, by the days on which a date was passed do
   expect draw.order.filter(it => count_losses([draw], it) == 1)
     == draw.order[1..].filter(it => not winners.has(it))
 }
+
+// ## Seasons
+
+// At the closing, the date went to the apartment at position `first`.
+fn shared(holiday: Holiday, order: List<Text>, first: Size, year: Int = 2027) -> PastDraw {
+  PastDraw { ..past(holiday, year, order), season: "{year}", first, passed_over: first }
+}
+
+fn year_end(year: Int = 2027) -> List<PastDraw> {
+  [
+    shared(:christmas_eve, ["101", "103", "104"], 1, year: year),
+    shared(:christmas, ["101", "104", "102"], 0, year: year),
+    shared(:new_years_eve, ["101", "102", "103"], 1, year: year),
+  ]
+}
+
+test "a season is one loss for an apartment that got nothing, and none for the rest" {
+  everyone = ["101", "102", "103", "104", "105"]
+  expect everyone.map(it => count_losses(year_end(), it)) == [0, 0, 0, 1, 0]
+  expect year_end().map(it => is_loss(year_end(), it, "104")) == [true, false, false]
+
+  history = year_end() + [past(:easter, 2028, ["104", "101"])] + year_end(year: 2028)
+  expect everyone.map(it => count_losses(history, it)) == [1, 0, 0, 2, 0]
+}
+
+test "in a season, it's the apartment that got a date that comes last for it" {
+  (holiday, winner) =
+    each<(Holiday, Str)>((:christmas_eve, "103"), (:christmas, "101"), (:new_years_eve, "102"))
+  expect ["101", "102", "103", "104"].filter(
+    it => entrant(year_end(), it, holiday, 2028).won_last_year
+  ) == [winner]
+}
+
+test "a date that nobody asked for has no winner, and is nobody's loss" {
+  history = [shared(:christmas, ["101"], 0), shared(:new_years_eve, ["101"], 1)]
+  expect history[1].holder() is none and history[1].winner() is none
+  expect count_losses(history, "101") == 0
+}
+
+test "the next in line is the next apartment, or in a season the next with no win" {
+  expect year_end().map(it => next_position(year_end(), it)) == [2, 1, 3]
+  singles = [past(:easter, 2027, ["101", "102"]), past(:christmas, 2027, ["102", "101"])]
+  expect singles.map(it => next_position(singles, it)) == [1, 1]
+}
