@@ -64,10 +64,8 @@ export query season(user: User, db: State, now: Now, id: Text) -> Season {
   (viewer, past) = (access.viewer(db, user), history.past_draws(db))
   dates = access.season_dates(db, viewer, id).map(date => detail(db, viewer, past, date, now))
   counted = dates.filter(it => it.summary.stage is not :lapsed).map(it => it.summary.date)
-  rankings = access.apartments(db, viewer).map(apartment => Ranking {
-    apartment,
-    dates: wishes.of(db, counted, apartment),
-  })
+  rankings = access.apartments(db, viewer)
+    .map(apartment => Ranking { apartment, dates: wishes.of(db, counted, apartment) })
 
   Season { dates, wishes: rankings.filter(it => not it.dates.is_empty()) }
 }

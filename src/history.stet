@@ -3,6 +3,7 @@ import time { Date }
 import ../share/holidays { Holiday }
 import ../share/labels
 import ../share/lottery { Entrant }
+import ./seasons
 import ./standing { PastDraw }
 import ./state { Drawing, State }
 
@@ -21,14 +22,35 @@ pub fn past_draw(db: State, date: Date, drawing: Drawing) -> PastDraw {
 
   draw = db.draws.get(date) else panic("a draw that has been made isn't removed")
   passes = db.give_ups.count_under(date)
+  first = passed_over_at_closing(db, date, draw.season, drawing)
+  latest = db.give_ups.get((date, passes - 1))
   PastDraw {
     date,
     holiday: draw.holiday,
     order: drawing.steps.map(step => step.entrant.apartment),
     passes,
     first_passed_on: db.give_ups.get((date, 0)).map(give_up => holidays.day_of(give_up.at)),
-    received_on: holidays.day_of(db.give_ups.get((date, passes - 1))?.at else drawing.at),
+    received_on: holidays.day_of(latest?.at else drawing.at),
+    season: draw.season,
+    first,
+    passed_over: if passes == 0 { first } else { latest?.passed_over else first },
   }
+}
+
+// If nobody asked for the date, that's everyone in its order.
+fn passed_over_at_closing(db: State, date: Date, season: Text?, drawing: Drawing) -> Size {
+  id = season else return 0
+  db.sharings.get(id)?.get(date) else drawing.steps.size
+}
+
+// The draws that were made together in this season.
+pub fn season_draws(db: State, season: Text?) -> List<PastDraw> {
+  id = season else return []
+  seasons.dates_of(db, id).filter_map(date => made_on(db, date))
+}
+
+pub fn made_on(db: State, date: Date) -> PastDraw? {
+  past_draw(db, date, try db.drawings.get(date))
 }
 
 spec fn is_read_from(past: PastDraw, db: State, date: Date, drawing: Drawing) -> Bool {
@@ -39,6 +61,17 @@ spec fn is_read_from(past: PastDraw, db: State, date: Date, drawing: Drawing) ->
     and past.first_passed_on == db.give_ups.row((date, 0)).map(it => holidays.day_of(it.at))
     and past.received_on
       == holidays.day_of(db.give_ups.row((date, past.passes - 1))?.at else drawing.at)
+    and db.draws.row(date)?.season == past.season
+    and past.first == match past.season {
+      some(season) => db.sharings.row(season)?.get(date) else drawing.steps.size
+      none => 0
+    }
+    and past.passed_over
+      == if past.passes == 0 {
+        past.first
+      } else {
+        db.give_ups.row((date, past.passes - 1))?.passed_over else past.first
+      }
 }
 
 // The entrants of an open draw as they stand now, in the order that their tickets are numbered.

@@ -24,11 +24,17 @@ import ./state { database }
 claim never uses private_rows.Private.new except [schedule.new_seal]
 
 // Only closing a draw can look at its seed, apart from the test that it matches its fingerprint.
-claim never uses private_rows.read_as except [results.close, state.State.invariants]
+claim never uses private_rows.read_as except [
+  results.close,
+  results.close_season,
+  state.State.invariants,
+]
+
 claim never uses private_rows.Private.read_for_index
 
 // Nor can other code close a copy of a draw, to preview its order.
 claim never uses results.close except [results.add_routes]
+claim never uses results.close_season except [results.add_routes]
 
 // State.rules can't see an account change, so that's kept to the calls that tell the logbook.
 claim never uses members.disable except [people.set_disabled]

@@ -71,6 +71,32 @@ pub fn draw_made(db: State, edit tx: Tx, made: PastDraw) {
   }
 }
 
+// Each apartment gets one letter, however many of the orders it's in.
+pub fn season_drawn(db: State, edit tx: Tx, season: Text, name: Str, made: [PastDraw]) {
+  for apartment in Set.of(made.flat_map(it => it.order)) {
+    letter = if made.first_where(it => it.holder() == apartment) is some(won) {
+      Letter {
+        subject: "You won the party room for {won.holiday.title_on(won.date)}",
+        text: pass_it_on,
+      }
+    } else {
+      places = made.filter_map(it => {
+        "number {try it.place_of(apartment)} of {it.order.size} for {it.holiday.title_on(it.date)}"
+      })
+
+      Letter {
+        subject: "You didn't get a date in {name}",
+        text: "Your apartment is {places.join(", and ")}. {hope_in_season}",
+      }
+    }
+
+    letters.to_apartment(db, edit tx, apartment, Letter { ..letter, season })
+  }
+}
+
+const hope_in_season =
+  "A date may still pass down to you. If not, you have one more chance next time."
+
 const pass_it_on = "If you can't use the date, please give it up, so that a neighbor can."
 const hope = "The date may still pass down to you. If not, you have another chance next time."
 

@@ -144,11 +144,12 @@ fn next_year(db: State, date: Date, position: Int) -> Entrant? {
 
 // ## Seasons
 
-// A date that has lapsed can't be edited or removed, so it stays behind.
+// The dates that are still to come all have the changed one's notice, or are all gone with it. One
+// that has lapsed can't be edited or removed, so it stays as it was.
 pub fn seasons_change_together(before: State, after: State, tx: Tx) -> Bool {
   after.draws.all_changes(before.draws, (_, old_draw, new_draw) => {
     if (old_draw, new_draw) is (some(was), some(draw)) and was.season != draw.season {
-      return false
+      return draw.season is none and was.season is some(left) and is_closing(before, after, left)
     }
 
     season = new_draw?.season else old_draw?.season else return true
@@ -156,6 +157,31 @@ pub fn seasons_change_together(before: State, after: State, tx: Tx) -> Bool {
     seasons.dates_of(after, season).all(date => {
       date < holidays.day_of(tx.now) or after.draws.get(date)?.notice == new_draw?.notice
     })
+  })
+}
+
+fn is_closing(before: State, after: State, season: Text) -> Bool {
+  after.sharings.has(season) and not before.sharings.has(season)
+}
+
+pub fn seasons_are_drawn_together(before: State, after: State, tx: Tx) -> Bool {
+  none_is_alone = after.drawings.all_changes(before.drawings, (date, _, _) => {
+    season = before.draws.get(date)?.season else return true
+    is_closing(before, after, season)
+  })
+
+  none_is_alone and after.sharings.all_changes(before.sharings, (season, _, _) => {
+    dates = seasons.dates_of(before, season)
+    dates.any(date => after.drawings.has(date)) and dates.all(date => {
+      has_left = after.draws.get(date)?.season is none and after.entries.count_under(date) == 0
+      date < holidays.day_of(tx.now) or after.drawings.has(date) or has_left
+    })
+  })
+}
+
+pub fn sharings_are_fair(before: State, after: State) -> Bool {
+  after.sharings.all_changes(before.sharings, (season, _, shared) => {
+    shared == seasons.share_out(after, season)
   })
 }
 

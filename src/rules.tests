@@ -494,3 +494,65 @@ test "no date of a season is added, replanned or removed alone" {
     for date in both { remove_draw(edit it, date) }
   }) is none
 }
+
+const closing_time = midnight_before("2027-12-01")
+
+// Ana has entered 101 for Christmas, and then for New Year.
+fn with_wishes() -> State {
+  var db = with_season()
+  db.homes.put("ana", Home { apartment: "101", since: today })
+  for rank, date in [christmas, new_year] { db.entries.put((date, "101"), Entry { ..entry, rank }) }
+  db
+}
+
+fn close_with(edit db: State, drawn: [Date], shared: [Date]?) {
+  for date in drawn {
+    db.drawings.put(date, Drawing {
+      ..drawing(apartments: ["101"], seed: "{date}"),
+      at: closing_time,
+    })
+  }
+
+  if shared is some(dates) {
+    db.sharings.put("year-end", Map.of(dates, date => (date, Size(0))))
+  }
+}
+
+fn broken_at_closing(before: State, make_edit: fn(edit State)) -> Text? {
+  broken_by("manager", before, make_edit, now: closing_time)
+}
+
+test "a season's dates are drawn all at once or not at all" {
+  (rule, db) = ("a season's dates are drawn all at once or not at all", with_wishes())
+  expect broken_at_closing(db, it => close_with(edit it, [christmas, new_year], [christmas]))
+    is none
+  expect broken_at_closing(db, it => close_with(edit it, [christmas, new_year], none)) == rule
+  expect broken_at_closing(db, it => close_with(edit it, [christmas], [christmas])) == rule
+  expect broken_at_closing(db, it => close_with(edit it, [], [])) == rule
+}
+
+test "a date leaves its season only at the closing, and only if it has no entries" {
+  var db = with_wishes()
+  has_entry = each(false, true)
+  if not has_entry { db.entries.remove((new_year, "101")) }
+  broken = broken_at_closing(db, it => {
+    close_with(edit it, [christmas], [christmas])
+    open_in_season(edit it, :new_years_eve, season: none)
+  })
+
+  expect (broken is none) != has_entry
+}
+
+test "a season is shared out by its orders and its wishes, once and for all" {
+  (both, rigged) = ([christmas, new_year], each<List<Date>>([], [new_year], [christmas, new_year]))
+  var db = with_wishes()
+  expect broken_at_closing(db, it => close_with(edit it, both, rigged))
+    == "a season is shared out by its orders and its wishes"
+
+  close_with(edit db, both, [christmas])
+  rule = "nobody can change how a season was shared out"
+  expect broken_at_closing(db, it => close_with(edit it, [], rigged)) == rule
+  expect broken_at_closing(db, it => it.sharings.remove("year-end")) == rule
+  expect broken_by("ana", db, it => it.entries.put((christmas, "101"), Entry { ..entry, rank: 2 }))
+    == "a draw and its entries don't change once it's made"
+}

@@ -9,6 +9,7 @@ import server/saved_state
 import server/store
 import ../share/holidays { Holiday }
 import ../share/lottery { Entrant, Step }
+import ../share/sharing { Sharing }
 import ./roles { Role }
 import ./rules
 import ./seals
@@ -65,7 +66,9 @@ pub data Drawing { entrants: List<Entrant>, seed: Text, steps: List<Step>, at: M
 
 pub Drawing is Json  // Residents are meant to see all of it.
 
-pub data GiveUp { user_id: Text, at: Moment }
+// In a season, `passed_over` is how many apartments the date has gone past by the time that it
+// reaches its next holder, counting those at the closing.
+pub data GiveUp { user_id: Text, at: Moment, passed_over: Size = 0 }
 
 // This keeps the author's name as it was, and the date of the draw that it's about, or the dates of
 // the season.
@@ -87,10 +90,13 @@ pub type State {
   pub seeds: store.Table<Date, Private<Text>> = store.Table(),
   pub drawings: store.Table<Date, Drawing> = store.Table(),
 
+  // By season. A season gets its row when it's closed.
+  pub sharings: store.Table<Text, Sharing> = store.Table(),
+
   // By date and apartment, so an apartment has room for only one entry in each draw.
   pub entries: store.Table<(Date, Text), Entry, store.InMemory, EntryIndexes> = store.Table(),
 
-  // By date and position in the order, from 0. Their count is the position that has the date now.
+  // By date, and by how many had given it up before.
   pub give_ups: store.Table<(Date, Int), GiveUp> = store.Table(),
 
   // By an id that sorts after earlier ones.
@@ -127,6 +133,7 @@ pub State is saved_state.Stored {
       draws: _,
       seeds: _,
       drawings: _,
+      sharings: _,
       entries: _,
       give_ups: _,
       logbook: _,
@@ -314,6 +321,24 @@ pub State is saved_state.Stored {
       rules.seasons_change_together(before, after, tx),
     )
     proved require kept_whole_seasons
+
+    kept_final_sharings = tx.keeps_rule(
+      "nobody can change how a season was shared out",
+      after.sharings.all_old_rows(before.sharings, _ => false),
+    )
+    proved require kept_final_sharings
+
+    kept_one_closing = tx.keeps_rule(
+      "a season's dates are drawn all at once or not at all",
+      rules.seasons_are_drawn_together(before, after, tx),
+    )
+    proved require kept_one_closing
+
+    kept_fair_sharings = tx.keeps_rule(
+      "a season is shared out by its orders and its wishes",
+      rules.sharings_are_fair(before, after),
+    )
+    proved require kept_fair_sharings
   }
 
   // This runs after every change too, and on all the rows when a new release first starts.

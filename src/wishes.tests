@@ -1,6 +1,5 @@
 import tasks
 import server/scenarios { move_clock }
-import ../share/holidays { on }
 import ./account { joined, signed_in }
 import ./draws
 import ./entries

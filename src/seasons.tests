@@ -1,0 +1,260 @@
+import tasks
+import server/scenarios { checkpoint, power_loss, start, stored_rows, wait }
+import ../share/holidays { Holiday, on }
+import ../share/lottery { Entrant }
+import ./account { signed_in }
+import ./apartments
+import ./draws
+import ./entries
+import ./main { play }
+import ./news { from_now, subjects }
+import ./results { drawing_of, drawn, populate }
+import ./schedule { all_draws, christmas, eve, go_to, latest_deed, new_year, season_of, year_end }
+import ./wishes { reorder_as, wish_for, wishes_of }
+
+pub const four: [Str] = ["101", "102", "103", "104"]
+
+// Opens the season again and again, until its seeds will give these orders to apartments that have
+// no past. It reads the seeds from the server's disk. `orders` starts at the earliest date.
+pub fn season_with_orders(
+  wanted: List<Holiday>,
+  orders: [Str],
+  planned_for: Str = "2027-12-01",
+) -> Text {
+  loop {
+    season = season_of(wanted, planned_for)
+    seeds = stored_rows("seeds").map(row => Text(row.value.split('"').list()[3]))
+    if every i in 0..orders.size { gives(seeds[i], orders[i]) } { return season }
+    signed_in("manager").send(Server.schedule.remove_season(season))
+  }
+}
+
+fn gives(seed: Str, order: Str) -> Bool {
+  labels = order.words().list().map(label => Text(label))
+  entrants =
+    labels.sorted().map(apartment => Entrant { apartment, losses: 0, won_last_year: false })
+  lottery.draw(entrants, seed).map(step => step.entrant.apartment) == labels
+}
+
+pub fn close_season(season: Text) {
+  signed_in("manager").send(Server.results.close_season(season))
+}
+
+// Who has each date, soonest first.
+pub fn holders(season: Text) -> Text {
+  dates = signed_in("manager").send(Server.draws.season(season)).dates
+  dates.map(it => it.summary.holder else "nobody").join(" ")
+}
+
+// Every apartment's chances.
+pub fn chances() -> List<Int> {
+  signed_in("manager").send(Server.apartments.list()).map(it => it.chances)
+}
+
+// Opens next year's season for all four apartments, and returns who comes last for each date.
+pub fn held_back_in_2028() -> List<Text> {
+  go_to("2028-11-01")
+  season = season_of(year_end, "2028-12-01")
+  for apartment in four {
+    wish_for(apartment, ["2028-12-24", "2028-12-25", "2028-12-31"].map(day => on(day)))
+  }
+
+  signed_in("manager").send(Server.draws.season(season)).dates.map(date => {
+    date.entrants.filter(it => it.won_last_year).map(it => it.apartment).join(" ")
+  })
+}
+
+// It's 1 December. Closing will give Eve to 103, Christmas to 101 and New Year to 102.
+pub fn four_have_wished() -> Text {
+  season = season_with_orders(year_end, ["101 103 104", "101 104 102", "101 102 103"])
+  populate(four)
+  wish_for("101", [christmas, new_year, eve])
+  wish_for("102", [christmas, new_year])
+  wish_for("103", [new_year, eve])
+  wish_for("104", [christmas, eve])
+  _ = from_now()
+  go_to("2027-12-01")
+  season
+}
+
+test "one closing shares the dates out, tells each apartment once, and is one loss at most"
+    with scenarios {
+  set_time_limit(2m)
+  play(() => {
+    (season, since) = (four_have_wished(), checkpoint())
+    close_season(season)
+    expect holders(season) == "103 101 102"
+    expect chances() == [1, 1, 1, 2]
+
+    name = "the season from Christmas Eve 2027 to New Year's Eve 2027"
+    expect latest_deed()
+      == "closed entries for {name}: 103 has Christmas Eve 2027, 101 has Christmas Day 2027, 102 has New Year's Eve 2027"
+    wait(1m)
+    expect four.map(apartment => subjects(since, apartment).join("; ")) == [
+      "You won the party room for Christmas Day 2027",
+      "You won the party room for New Year's Eve 2027",
+      "You won the party room for Christmas Eve 2027",
+      "You didn't get a date in {name}",
+    ]
+    expect since.outgoing_calls("MAIL 104@example.com")[0]
+      .contains("number 3 of 3 for Christmas Eve 2027, and number 2 of 3 for Christmas Day 2027.")
+
+    expect held_back_in_2028() == ["103", "101", "102"]
+  })
+}
+
+test "an apartment gets its first wish, though another is earlier in that order" with scenarios {
+  play(() => {
+    season = season_with_orders([:christmas, :new_years_eve], ["102 101", "101 102"])
+    populate(["101", "102"])
+    wish_for("101", [christmas, new_year])
+    wish_for("102", [new_year, christmas])
+    go_to("2027-12-01")
+    close_season(season)
+    expect holders(season) == "101 102"
+  })
+}
+
+test "a season is closed by a manager, from its planned day, with something to draw"
+    with scenarios {
+  play(() => {
+    populate(["101"])
+    season = season_of(year_end)
+    wish_for("101", [eve])
+    go_to("2027-11-30", at: 23h + 59m)
+    expect close_season(season) fails e
+      and e.message == "This draw can't be closed until its planned day, 1 December 2027."
+    go_to("2027-12-01")
+    expect signed_in("101").send(Server.results.close_season(season)) fails e
+      and e.kind is :forbidden
+
+    go_to("2027-12-25")
+    expect close_season(season) fails e and e.message.ends_with("there's nothing to draw.")
+    expect all_draws().all(it => it.season == season and it.stage is not :drawn)
+    go_to("2028-01-01")
+    expect close_season(season) fails e and e.message == "Those holidays have gone by."
+    expect chances() == [1]
+  })
+}
+
+test "nothing about a season can be changed once it's closed" with scenarios {
+  play(() => {
+    populate(["101", "102"])
+    season = season_of([:christmas, :new_years_eve])
+    wish_for("101", [christmas, new_year])
+    reorder_as("101", season, [new_year, christmas])
+    go_to("2027-12-01")
+    close_season(season)
+    expect holders(season) == "nobody 101"
+    (manager, ana) = (signed_in("manager"), signed_in("101"))
+    before = ana.send(Server.draws.season(season))
+    power_loss()
+    start([])
+
+    refusal = "This season has already been drawn, and can't be changed."
+    expect close_season(season) fails e and e.message == refusal
+    expect reorder_as("101", season, [christmas, new_year]) fails e and e.message == refusal
+    expect manager.send(Server.schedule.remove_season(season)) fails e and e.message == refusal
+    expect wish_for("102", [christmas]) fails e and e.message.contains("already been made")
+    expect ana.send(Server.entries.withdraw(new_year, "101")) fails e
+      and e.message.contains("already been made")
+    expect ana.send(Server.draws.season(season)) == before
+  })
+}
+
+// It's 25 December, and Eve has lapsed. Christmas goes to 102, and New Year to 103.
+pub fn closed_on_christmas() -> Text {
+  season = season_with_orders(year_end + [:new_years_day], ["", "102 104", "103 102"], "2027-12-20")
+  populate(four)
+  wish_for("101", [eve])
+  wish_for("102", [christmas, new_year])
+  wish_for("103", [new_year])
+  wish_for("104", [christmas])
+  go_to("2027-12-25")
+  close_season(season)
+  season
+}
+
+test "a date that has gone by is ignored, and one with no entries stays open alone" with scenarios {
+  play(() => {
+    (season, new_years_day) = (closed_on_christmas(), on("2028-01-01"))
+    expect all_draws().map(it => (it.stage, it.season == season))
+      == [(:lapsed, true), (:drawn, true), (:drawn, true), (:open, false)]
+    expect holders(season) == "nobody 102 103" and wishes_of(season, "101").is_empty()
+    expect chances() == [1, 1, 1, 2]
+    expect latest_deed().ends_with("New Year's Day 2028 stays open as a single draw")
+
+    // Its seed is the one that was sealed, and a winner in the season can win it too.
+    manager = signed_in("manager")
+    single = manager.send(Server.draws.one(new_years_day))
+    expect single.drawing is none
+    wish_for("102", [new_years_day])
+    manager.send(Server.results.close(new_years_day))
+    expect lottery.fingerprint(drawing_of(manager, new_years_day).seed) == single.fingerprint
+    expect manager.send(Server.apartments.one("102")).apartment.wins == 2
+  })
+}
+
+test "every date's weights come from before the closing" with scenarios {
+  play(() => {
+    // In 2028, 101 loses two holidays that it won in 2027.
+    populate(four)
+    for holiday in [Holiday.easter, :labor_day] { _ = drawn(holiday, ["101"]) }
+    _ = drawn(:christmas, ["102"])
+    go_to("2028-01-10")
+    for holiday in [Holiday.easter, :labor_day] { _ = drawn(holiday, ["101", "104"]) }
+
+    season = season_of([:christmas, :new_years_eve], "2028-12-01")
+    dates = [on("2028-12-25"), on("2028-12-31")]
+    for apartment in four[..3] { wish_for(apartment, dates) }
+    go_to("2028-12-01")
+    close_season(season)
+
+    [first, second] =
+      dates.map(date => drawing_of(signed_in("manager"), date)) else panic("there are two")
+    expect first.entrants.map(it => (it.chances(), it.won_last_year))
+      == [(3, false), (1, true), (1, false)]
+    expect second.entrants.map(it => (it.chances(), it.won_last_year))
+      == [(3, false), (1, false), (1, false)]
+    expect first.steps[2].entrant.apartment == "102" and first.seed != second.seed
+  })
+}
+
+// 101 is alone in a season of Christmas and New Year, which can be closed.
+fn ready_to_close() -> Text {
+  populate(["101"])
+  season = season_of([:christmas, :new_years_eve], "2027-03-05")
+  wish_for("101", [christmas, new_year])
+  go_to("2027-03-05")
+  season
+}
+
+test "two closings race a reordering: there's one sharing, by the ranking that stood"
+    with scenarios {
+  play(() => {
+    (season, manager) = (ready_to_close(), signed_in("manager"))
+    requests = [
+      manager.new_call(Server.results.close_season(season)),
+      signed_in("101").new_call(Server.wishes.reorder(season, "101", [new_year, christmas])),
+      manager.new_call(Server.results.close_season(season)),
+    ]
+
+    simulate(only: [], () => {
+      worked = tasks.map_index(3, i => requests[i].send().status() < 300)
+      expect worked[0] != worked[2]
+      expect holders(season) == if worked[1] { "nobody 101" } else { "101 nobody" }
+    })
+  })
+}
+
+test "whatever fails during a closing, all of the dates are drawn or none" with scenarios {
+  play(() => {
+    (season, manager) = (ready_to_close(), signed_in("manager"))
+    closer = manager.with_header("idempotency-key", "closing")
+    simulate(() => { _ = closer.post_call(Server.results.close_season(season)) })
+    stages = manager.send(Server.draws.list()).map(it => it.stage)
+    expect stages == [:open, :open] or stages == [:drawn, :drawn]
+    closer.send(Server.results.close_season(season))
+    expect holders(season) == "101 nobody"
+  })
+}
