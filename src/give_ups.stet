@@ -1,4 +1,5 @@
-// Giving up a date, which passes it to the next apartment in the order.
+// Giving up a date, which passes it to the next apartment in the order. In a season, that's the
+// next one with no win.
 import calls
 import time { Date }
 import server/backend { Tx, User }
@@ -7,20 +8,21 @@ import ./access
 import ./history
 import ./logbook
 import ./news
+import ./standing
 import ./state { GiveUp, State }
 
 export mutation give_up(_user: User, edit db: State, edit tx: Tx, date: Date, apartment: Text) {
   spec may_undo = access.may_undo(old db, old tx.user_id, date, apartment, old tx.now)
   claim succeeds == (may_undo and is_free_to_give_up(old db, date, apartment, old tx.now))
 
-  // The date passes down by one place.
+  // One giving up is saved, and State.rules says where that takes the date.
   spec passes_before = (old db).give_ups.count_in(:under(date))
   claim if succeeds { db.give_ups.count_in(:under(date)) == passes_before + 1 }
 
   home = access.own_home(db, tx, apartment)
   drawing = db.drawings.get(date) else fail calls.invalid("That date hasn't been drawn.")
-  position = db.give_ups.count_under(date)
-  if drawing.steps.get(position)?.entrant.apartment != apartment {
+  held = history.past_draw(db, date, drawing)
+  if held.holder() != apartment {
     fail calls.invalid("{apartment} doesn't have this date, so it can't give it up.")
   }
 
@@ -31,7 +33,9 @@ export mutation give_up(_user: User, edit db: State, edit tx: Tx, date: Date, ap
   entry =
     db.entries.get((date, apartment)) else panic("a draw that has been made keeps its entries")
   access.check_may_undo(home, entry, tx.now)
-  db.give_ups.insert((date, position), GiveUp { user_id: tx.user_id, at: tx.now })
+  next = standing.next_position(history.season_draws(db, held.season), held)
+  passed_over = next - (held.passes + 1)
+  db.give_ups.insert((date, held.passes), GiveUp { user_id: tx.user_id, at: tx.now, passed_over })
 
   made = history.past_draw(db, date, drawing)
   title = made.holiday.title_on(date)
@@ -45,7 +49,7 @@ spec fn is_free_to_give_up(db: State, date: Date, apartment: Str, now: Moment) -
   passes = db.give_ups.count_in(:under(date))
   received_on = holidays.day_of(db.give_ups.row((date, passes - 1))?.at else drawing.at)
   came_late = time.days_between(received_on, date) <= 1
-  drawing.steps.get(passes)?.entrant.apartment == apartment
+  drawing.steps.get(passes + history.passed_over(db, date, drawing))?.entrant.apartment == apartment
     and (holidays.day_of(now) < date or (holidays.day_of(now) == date and came_late))
 }
 

@@ -8,8 +8,13 @@ import ./entries
 import ./homes { move, resident }
 import ./logbook
 import ./main { play }
+import ./seasons {
+  chances, close_season, closed_on_christmas, four_have_wished, held_back_in_2028, holders,
+  season_with_orders,
+}
+import ./wishes { wish_for }
 import ./results { drawing_of, drawn, enter_all, populate }
-import ./schedule { go_to, go_to_planned_day, opened }
+import ./schedule { christmas, eve, go_to, go_to_planned_day, new_year, opened }
 
 pub fn give_up_as(apartment: Str, date: Date) {
   signed_in(apartment).send(Server.give_ups.give_up(date, Text(apartment)))
@@ -236,6 +241,84 @@ test "a winner is warned that its win will stand, even if midnight comes as it d
     tab.visit("/apartments/{order[0]}")
     expect tab.texts(css(".stats .figure")) == ["1", "0", "1"]
     expect tab.is_visible("It gave up on the holiday itself, so the win still counts.")
+  })
+}
+
+// ## In a season
+
+test "a date passes over an apartment that has a win, and never comes back to it" with scenarios {
+  set_time_limit(2m)
+  play(() => {
+    season = four_have_wished()
+    close_season(season)
+    go_to("2027-12-10")
+    expect give_up_as("101", new_year) fails e and e.message.contains("doesn't have this date")
+    if each(true, false) {
+      give_up_as("102", new_year)
+      expect holders(season) == "103 101 nobody"
+      give_up_as("103", eve)
+      expect holders(season) == "104 101 nobody"
+    } else {
+      give_up_as("103", eve)
+      give_up_as("102", new_year)
+      expect holders(season) == "104 101 103"
+    }
+
+    expect chances() == [1, 1, 1, 1]
+  })
+}
+
+test "an apartment whose date came on the eve can be passed another, as a win" with scenarios {
+  set_time_limit(2m)
+  play(() => {
+    season = four_have_wished()
+    close_season(season)
+    wait(1m)
+    go_to("2027-12-23")
+    since = checkpoint()
+    give_up_as("103", eve)
+    expect holders(season) == "104 101 102" and chances() == [1, 1, 1, 2]
+    wait(1m)
+    give_up_as("101", christmas)
+    expect holders(season) == "104 104 102" and chances() == [1, 1, 1, 1]
+    wait(1m)
+    expect since.outgoing_calls("MAIL 104@example.com").map(it => it.contains("it isn't a win"))
+      == [true, false]
+    expect held_back_in_2028() == ["", "104", "102"]
+  })
+}
+
+test "an apartment that gave up on the holiday has its win, and is passed over" with scenarios {
+  play(() => {
+    season = closed_on_christmas()
+    give_up_as("102", christmas)
+    expect holders(season) == "nobody 104 103"
+    go_to("2027-12-26")
+    give_up_as("103", new_year)
+    expect holders(season) == "nobody 104 nobody"
+    expect chances() == [1, 1, 1, 2]
+    expect signed_in("manager").send(Server.apartments.list()).map(it => it.wins) == [0, 1, 0, 0]
+  })
+}
+
+test "two dates that are given up at once don't both go to the same apartment" with scenarios {
+  play(() => {
+    season = season_with_orders([:christmas, :new_years_eve], ["101 103", "102 103"])
+    populate(["101", "102", "103"])
+    wish_for("101", [christmas])
+    wish_for("102", [new_year])
+    wish_for("103", [christmas, new_year])
+    go_to("2027-12-01")
+    close_season(season)
+    requests = [
+      signed_in("101").new_call(Server.give_ups.give_up(christmas, "101")),
+      signed_in("102").new_call(Server.give_ups.give_up(new_year, "102")),
+    ]
+
+    simulate(only: [], () => {
+      expect tasks.map_index(2, i => requests[i].send().status()) == [200, 200]
+      expect holders(season) is "103 nobody" | "nobody 103"
+    })
   })
 }
 

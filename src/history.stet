@@ -62,16 +62,21 @@ spec fn is_read_from(past: PastDraw, db: State, date: Date, drawing: Drawing) ->
     and past.received_on
       == holidays.day_of(db.give_ups.row((date, past.passes - 1))?.at else drawing.at)
     and db.draws.row(date)?.season == past.season
-    and past.first == match past.season {
-      some(season) => db.sharings.row(season)?.get(date) else drawing.steps.size
-      none => 0
-    }
-    and past.passed_over
-      == if past.passes == 0 {
-        past.first
-      } else {
-        db.give_ups.row((date, past.passes - 1))?.passed_over else past.first
-      }
+    and past.first == first_position(db, date, drawing)
+    and past.passed_over == passed_over(db, date, drawing)
+}
+
+// Where in its order a date went at the closing.
+spec fn first_position(db: State, date: Date, drawing: Drawing) -> Int {
+  season = db.draws.row(date)?.season else return 0
+  db.sharings.row(season)?.get(date) else drawing.steps.size
+}
+
+// How many apartments the date has gone past, without their giving it up.
+pub spec fn passed_over(db: State, date: Date, drawing: Drawing) -> Int {
+  passes = db.give_ups.count_in(:under(date))
+  if passes > 0 and db.give_ups.row((date, passes - 1)) is some(latest) { return latest.passed_over }
+  first_position(db, date, drawing)
 }
 
 // The entrants of an open draw as they stand now, in the order that their tickets are numbered.

@@ -102,6 +102,9 @@ const hope = "The date may still pass down to you. If not, you have another chan
 
 const not_a_win = "It came on the eve or later, so it isn't a win: you keep your extra chance, and won't come last next year."
 
+// An apartment that had a date at the closing has no extra chance to keep.
+const not_a_win_in_season = "It came on the eve or later, so it isn't a win: it costs you no chance, and you won't come last for it next year."
+
 // `made` is the draw as it is once `apartment` has given its date up.
 pub fn date_given_up(db: State, edit tx: Tx, made: PastDraw, apartment: Str) {
   title = made.holiday.title_on(made.date)
@@ -112,8 +115,14 @@ pub fn date_given_up(db: State, edit tx: Tx, made: PastDraw, apartment: Str) {
   })
 
   heir = made.holder() else return
-  var text = "Apartment {apartment} gave up the date, and you were next in the order."
-  if made.winner() != heir { text += " {not_a_win}" }
+  (next, if_late) = if made.season is none {
+    ("next in the order", not_a_win)
+  } else {
+    ("the next in the order with no win in the season", not_a_win_in_season)
+  }
+
+  var text = "Apartment {apartment} gave up the date, and you were {next}."
+  if made.winner() != heir { text += " {if_late}" }
   letters.to_apartment(db, edit tx, heir, Letter {
     subject: "The party room is yours for {title}",
     text: "{text} {pass_it_on}",

@@ -33,9 +33,9 @@ pub fn entries_are_own(before: State, after: State, tx: Tx) -> Bool {
 pub fn holders_give_up(before: State, after: State, tx: Tx) -> Bool {
   own_apartment = before.homes.get(tx.user_id)?.apartment
   after.give_ups.all_changes(before.give_ups, (key, _, _) => {
-    (date, position) = key
-    step = before.drawings.get(date)?.steps.get(position) else return false
-    position == before.give_ups.count_under(date) and own_apartment == step.entrant.apartment
+    (date, turn) = key
+    holder = history.made_on(before, date)?.holder() else return false
+    turn == before.give_ups.count_under(date) and own_apartment == holder
   })
 }
 
@@ -107,8 +107,8 @@ fn is_running(before: State, tx: Tx, date: Date) -> Bool {
 // This doesn't call give_ups.deadline, or a slip there would move the rule along with the code.
 pub fn give_ups_are_in_time(before: State, after: State, tx: Tx) -> Bool {
   after.give_ups.all_changes(before.give_ups, (key, _, _) => {
-    (date, position) = key
-    passed_at = before.give_ups.get((date, position - 1))?.at
+    (date, turn) = key
+    passed_at = before.give_ups.get((date, turn - 1))?.at
     received_at = passed_at else before.drawings.get(date)?.at else return false
     days_left = time.days_between(holidays.day_of(tx.now), date)
     days_left >= 1
@@ -120,26 +120,28 @@ pub fn give_ups_are_in_time(before: State, after: State, tx: Tx) -> Bool {
 
 pub fn late_dates_cost_nothing(before: State, after: State, tx: Tx) -> Bool {
   after.give_ups.all_changes(before.give_ups, (key, _, _) => {
-    (date, position) = key
+    date = key.0
     if time.days_between(holidays.day_of(tx.now), date) > 1 { return true }
-    was = next_year(before, date, position + 1) else return true
-    heir = next_year(after, date, position + 1) else return false
+    apartment = history.made_on(after, date)?.holder() else return true
+    was = next_year(before, date, apartment) else return true
+    heir = next_year(after, date, apartment) else return false
     heir.losses >= was.losses and (was.won_last_year or not heir.won_last_year)
   })
 }
 
 pub fn wins_stand_on_the_holiday(before: State, after: State, tx: Tx) -> Bool {
   after.give_ups.all_changes(before.give_ups, (key, _, _) => {
-    (date, position) = key
+    date = key.0
+    apartment = history.made_on(before, date)?.holder() else return true
     holidays.day_of(tx.now) < date
-      or next_year(after, date, position) == next_year(before, date, position)
+      or next_year(after, date, apartment) == next_year(before, date, apartment)
   })
 }
 
-// How the apartment at this position would enter the holiday's next draw, from this one alone.
-fn next_year(db: State, date: Date, position: Int) -> Entrant? {
-  made = history.past_draw(db, date, try db.drawings.get(date))
-  standing.entrant([made], try made.order.get(position), made.holiday, date.year + 1)
+// How the apartment would enter the holiday's next draw, from this one alone.
+fn next_year(db: State, date: Date, apartment: Str) -> Entrant? {
+  made = try history.made_on(db, date)
+  standing.entrant([made], apartment, made.holiday, date.year + 1)
 }
 
 // ## Seasons
@@ -184,6 +186,30 @@ pub fn sharings_are_fair(before: State, after: State) -> Bool {
     shared == seasons.share_out(after, season)
   })
 }
+
+pub fn dates_pass_down(before: State, after: State) -> Bool {
+  after.give_ups.all_changes(before.give_ups, (key, _, _) => {
+    was = history.made_on(before, key.0) else return false
+    history.made_on(after, key.0)?.position()
+      == standing.next_position(history.season_draws(before, was.season), was)
+  })
+}
+
+pub fn nobody_wins_twice(before: State, after: State) -> Bool {
+  after.drawings.all_changes(before.drawings, (date, _, _) => is_only_win(after, date))
+    and after.give_ups.all_changes(before.give_ups, (key, _, _) => {
+      winner(after, key.0) == winner(before, key.0) or is_only_win(after, key.0)
+    })
+}
+
+// Whether the date's winner, if it has one, wins no other in its season.
+fn is_only_win(db: State, date: Date) -> Bool {
+  season = db.draws.get(date)?.season else return true
+  apartment = winner(db, date) else return true
+  seasons.dates_of(db, season).all(other => other == date or winner(db, other) != apartment)
+}
+
+fn winner(db: State, date: Date) -> Text? { history.made_on(db, date)?.winner() }
 
 // ## What the logbook has to say
 

@@ -556,3 +556,44 @@ test "a season is shared out by its orders and its wishes, once and for all" {
   expect broken_by("ana", db, it => it.entries.put((christmas, "101"), Entry { ..entry, rank: 2 }))
     == "a draw and its entries don't change once it's made"
 }
+
+// 101 has Christmas and 102 has New Year, and each is next in the other's order.
+fn after_sharing() -> State {
+  var db = with_entries()
+  db.entries.put((new_year, "102"), entry)
+  for holiday in [Holiday.christmas, :new_years_eve] { open_in_season(edit db, holiday) }
+  steps = drawing().steps.sorted_by(step => step.entrant.apartment)
+  db.drawings.put(christmas, Drawing { ..drawing(), steps })
+  db.drawings.put(new_year, Drawing { ..drawing(), steps: steps.reversed() })
+  db.sharings.put("year-end", Map.of([christmas, new_year], date => (date, Size(0))))
+  db
+}
+
+fn pass_on(edit db: State, date: Date, passed_over: Size) {
+  db.give_ups.put((date, 0), GiveUp { user_id: "", at: today, passed_over })
+}
+
+test "a date passes over just the apartments that have a win in its season" {
+  rule = "a date passes to the next apartment in its order that has no win in its season"
+  expect broken_by(resident_at(0), after_drawing(), it => pass_on(edit it, christmas, 1)) == rule
+
+  var db = after_sharing()
+  expect broken_by("ana", db, it => pass_on(edit it, christmas, 0)) == rule
+  expect broken_by("ana", db, it => pass_on(edit it, christmas, 1)) is none
+  pass_on(edit db, christmas, 1)
+  expect broken_by("bia", db, it => pass_on(edit it, new_year, 0)) is none
+  expect broken_by("bia", db, it => pass_on(edit it, new_year, 1)) == rule
+}
+
+// Other rules would refuse these first.
+test "no closing or giving up leaves an apartment with two wins in one season" {
+  (open, passed_over) = (with_wishes(), each<Size>(0, 1))
+  var closed = copy open
+  close_with(edit closed, [christmas, new_year], [christmas, new_year][..2 - passed_over])
+  expect nobody_wins_twice(open, closed) == (passed_over == 1)
+
+  shared = after_sharing()
+  var passed = copy shared
+  pass_on(edit passed, christmas, passed_over)
+  expect nobody_wins_twice(shared, passed) == (passed_over == 1)
+}

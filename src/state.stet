@@ -339,6 +339,16 @@ pub State is saved_state.Stored {
       rules.sharings_are_fair(before, after),
     )
     proved require kept_fair_sharings
+
+    kept_heirs = tx.keeps_rule(
+      "a date passes to the next apartment in its order that has no win in its season",
+      rules.dates_pass_down(before, after),
+    )
+    proved require kept_heirs
+
+    kept_single_wins =
+      tx.keeps_rule("no apartment has two wins in one season", rules.nobody_wins_twice(before, after))
+    proved require kept_single_wins
   }
 
   // This runs after every change too, and on all the rows when a new release first starts.
