@@ -78,6 +78,14 @@ fieldset[name=code] { display: contents }
 .banner h1 { color: var(--ink, var(--primary-text)); font-size: clamp(1.5rem, 4vw, 2.2rem) }
 .banner .medallion { width: clamp(3rem, 8vw, 4.25rem); height: auto; aspect-ratio: 1; background: var(--card) }
 
+/* What the manager has told residents. */
+.note {
+  padding-inline-start: 0.9rem;
+  border-inline-start: 3px solid var(--primary);
+  white-space: pre-line;
+  overflow-wrap: anywhere;
+}
+
 /* A seed or a fingerprint. */
 .digest { display: block; width: fit-content; padding: 0.35rem 0.55rem; font-size: 0.8rem; overflow-wrap: anywhere }
 

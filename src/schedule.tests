@@ -1,5 +1,5 @@
 import calls { Edit }
-import test_tabs { css }
+import test_tabs { css, role }
 import server/scenarios { checkpoint, move_clock, wait }
 import ../share/holidays { on }
 import ./account { signed_in }
@@ -223,6 +223,37 @@ fn renotice(season: Text, day: Date?, note: Note = "") {
   was = all_draws().last()?.notice else panic("it's open")
   change = Edit.of(was, Notice { planned_for: day, note })
   _ = signed_in("manager").send(Server.schedule.set_season_notice(season, change))
+}
+
+test "the manager opens a season, edits its notice and removes it" with scenarios, test_tabs {
+  play(() => {
+    office = signed_in("manager").open_tab("/")
+    office.click("Open a season")
+    office.type("Planned day of the draw", "2027-12-01")
+    office.type(css("[role=combobox]"), "christmas d")
+    office.click(role(:option, "Christmas Day, Dec 25, 2027"))
+    office.click("Open entries")
+    expect office.is_visible("A season needs two or more holidays.")
+    office.type(css("[role=combobox]"), "year's eve")
+    office.click(role(:option, "New Year's Eve, Dec 31, 2027"))
+    office.click("Open entries")
+    expect office.texts(css("h1")) == ["The season from Christmas Day 2027 to New Year's Eve 2027"]
+    expect office.is_visible("You can close entries from Dec 1.")
+    expect office.is_visible("No apartment has a wish.")
+
+    office.click("Edit the notice")
+    office.type("Note to residents (optional)", "The grill is broken.")
+    office.click("Save")
+    expect office.is_visible("From the manager: The grill is broken.")
+    office.click("New Year's Eve 2027")
+    expect office.is_visible("From the manager: The grill is broken.")
+    expect not office.is_visible("Remove this draw") and not office.is_visible("Edit the notice")
+
+    office.click("a season")
+    office.click("Remove this season")
+    office.click("Remove")
+    expect office.is_visible("No draw is open right now.")
+  })
 }
 
 test "a season opens with one email, one line, and a seed for each date" with scenarios {

@@ -1,11 +1,12 @@
 import tasks
+import test_tabs { css }
 import server/scenarios { move_clock }
 import ./account { joined, signed_in }
-import ./draws
+import ./draws { rows }
 import ./entries
 import ./homes { move, resident }
 import ./main { play }
-import ./schedule { christmas, eve, go_to, latest_deed, new_year, season_of, year_end }
+import ./schedule { christmas, eve, go_to, latest_deed, new_year, opened, season_of, year_end }
 
 // Has the apartment's resident, who signs in by its label, enter these dates in turn.
 pub fn wish_for(apartment: Str, dates: [Date]) {
@@ -141,5 +142,49 @@ test "a reordering races a spouse's entry: it's accepted just if it came first" 
           ([400, 200], [new_year, christmas, eve])
         }
     })
+  })
+}
+
+// ## On the page
+
+test "a resident enters a season and ranks it from its one card" with scenarios, test_tabs {
+  play(() => {
+    (ana, bia, season) = (resident("ana", "101"), resident("bia", "102"), season_of(year_end))
+    _ = opened(:easter)
+    tab = ana.open_tab("/")
+    expect tab.texts(css(".cards h3"))
+      == ["Easter 2027", "The season from Christmas Eve 2027 to New Year's Eve 2027"]
+    tab.click("Enter 101 for New Year's Eve 2027")
+    tab.click("Enter 101 for Christmas Day 2027")
+    expect tab.texts(css(".wishes li")) == ["1st New Year's Eve 2027", "2nd Christmas Day 2027"]
+
+    tab.drag(
+      css(".wishes li", text: "2nd Christmas Day 2027"),
+      css(".wishes li", text: "1st New Year's Eve 2027"),
+    )
+    expect tab.texts(css(".wishes li")) == ["1st Christmas Day 2027", "2nd New Year's Eve 2027"]
+    expect wishes_of(season, "101") == [christmas, new_year]
+
+    neighbor = bia.open_tab("/draws/{eve}")
+    neighbor.click("Enter 102 for Christmas Eve 2027")
+    neighbor.click("a season")
+    expect rows(neighbor, ".all-wishes", 2)
+      == ["101 | Christmas Day, then New Year's Eve", "102 | Christmas Eve"]
+    expect not neighbor.is_visible("Edit the notice")
+  })
+}
+
+test "a ranking that's refused goes back, and the page says why" with scenarios, test_tabs {
+  play(() => {
+    _ = entered_by_ana()
+    go_to("2027-03-02")
+    move("manager", "101")
+    tab = signed_in("manager").open_tab("/")
+    tab.drag(
+      css(".wishes li", text: "2nd Christmas Day 2027"),
+      css(".wishes li", text: "1st New Year's Eve 2027"),
+    )
+    expect tab.has_text(css("body"), "wait a week")
+    expect tab.texts(css(".wishes li")) == ["1st New Year's Eve 2027", "2nd Christmas Day 2027"]
   })
 }

@@ -13,6 +13,7 @@ import ./logbook_screen
 import ./people_screen
 import ./reset_screens
 import ./results_screen
+import ./season_screen
 import ./waiting_room { WaitingRoom }
 import ./welcome { Welcome }
 

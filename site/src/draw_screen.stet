@@ -27,6 +27,14 @@ view DrawScreen(date: Date) at "/draws/{date}" in Shell {
   if not @draw.notice.note.is_blank() {
     <p class="note"><b>"From the manager: "</b> {@draw.notice.note}</p>
   }
+  if @draw.season is some(season) {
+    <p class="alert">
+      <span>
+        "This date is in " <a href="/seasons/{season}">"a season"</a>
+        ", whose dates are shared out by each apartment's wishes. The odds here are of coming first in this order."
+      </span>
+    </p>
+  }
   match @draw.stage {
     :open => <OpenDraw details={@details} me={@me}/>
     :drawn => if @details.drawing is some(drawing) {

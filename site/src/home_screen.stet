@@ -2,14 +2,15 @@
 import icons { Icon }
 import ../../src/account
 import ../../src/apartments
-import ../../src/draws
+import ../../src/draws { Summary }
 import ../../src/people
 import ./draw_card { DrawCard }
 import ./first_steps { FirstSteps }
 import ./holiday_look { Bunting }
 import ./how_it_works { HowItWorks }
 import ./layout { Shell }
-import ./schedule_forms { OpenDialog }
+import ./schedule_forms { OpenDialog, OpenSeasonDialog }
+import ./season_card { SeasonCard }
 import ./tickets { Stubs }
 import ./wording
 
@@ -19,6 +20,7 @@ view HomeScreen() at "/" in Shell {
   live open = @all_draws.filter(draw => draw.stage is :open)
   live decided = @all_draws.filter(draw => draw.stage is :drawn and draw.days_away >= 0)
   var is_opening = false
+  var is_opening_season = false
 
   <div class="banner">
     <Bunting/>
@@ -35,7 +37,8 @@ view HomeScreen() at "/" in Shell {
   <div class="row heading">
     <h2>"Open for entries"</h2>
     if @me.is_manager {
-      <button class="primary end" on.click={@is_opening = true}>
+      <button class="end" on.click={@is_opening_season = true}>"Open a season"</button>
+      <button class="primary" on.click={@is_opening = true}>
         <Icon name={icons.plus}/>
         "Open a draw"
       </button>
@@ -45,18 +48,32 @@ view HomeScreen() at "/" in Shell {
     <p class="empty">"No draw is open right now."</p>
   } else {
     <ul class="cards open">
-      for draw in @open { <DrawCard draw={draw}/> }
+      <Cards listed={@open} all_draws={@all_draws}/>
     </ul>
   }
   if not @decided.is_empty() {
     <h2 class="heading">"Drawn, and coming up"</h2>
     <ul class="cards decided">
-      for draw in @decided { <DrawCard draw={draw}/> }
+      <Cards listed={@decided} all_draws={@all_draws}/>
     </ul>
   }
   <h2 class="heading">"How it works"</h2>
   <HowItWorks/>
   if @is_opening { <OpenDialog on.close={@is_opening = false}/> }
+  if @is_opening_season { <OpenSeasonDialog on.close={@is_opening_season = false}/> }
+}
+
+// A season has one card, in the place of its first date that's listed.
+view Cards(listed: List<Summary>, all_draws: List<Summary>) {
+  for draw in listed {
+    if draw.season is some(season) {
+      if listed.first_where(it => it.season == season)?.date == draw.date {
+        <SeasonCard season={season} dates={all_draws.filter(it => it.season == season)}/>
+      }
+    } else {
+      <DrawCard draw={draw}/>
+    }
+  }
 }
 
 view OwnChances(label: Text) {

@@ -22,16 +22,7 @@ pub view OpenDraw(details: Details, me: Me) {
       <div class="card stack">
         <h2>"Entries are open"</h2>
         <p>{wording.turnout(@draw)}</p>
-        if @draw.notice.planned_for is some(day) {
-          <p>
-            "The draw is planned for {locale.date(day, :month_and_day)}. "
-            if is_ahead(@draw, day) {
-              "Enter before that day."
-            } else {
-              "Entries can close at any moment."
-            }
-          </p>
-        }
+        <PlannedDay draw={@draw}/>
         if @draw.own is some(own) {
           <OwnOdds own={own}/>
           <EntryButton draw={@draw} own={own}/>
@@ -42,7 +33,7 @@ pub view OpenDraw(details: Details, me: Me) {
             " to enter."
           </p>
         }
-        if me.is_manager { <ManagerButtons draw={@draw}/> }
+        if me.is_manager and @draw.season is none { <ManagerButtons draw={@draw}/> }
       </div>
       <div class="card stack">
         <h2><Icon name={icons.lock}/> " The luck is sealed"</h2>
@@ -67,23 +58,54 @@ pub view OpenDraw(details: Details, me: Me) {
   </div>
 }
 
+pub view PlannedDay(draw: Summary) {
+  if draw.notice.planned_for is some(day) {
+    <p>
+      "The draw is planned for {locale.date(day, :month_and_day)}. "
+      if is_ahead(draw, day) { "Enter before that day." } else { "Entries can close at any moment." }
+    </p>
+  }
+}
+
 // This goes by the server's day, and not the device's.
 fn is_ahead(draw: Summary, day: Date) -> Bool { time.days_between(day, draw.date) < draw.days_away }
 
 view ManagerButtons(draw: Summary) {
+  <Managing
+    draw={draw}
+    kind="draw"
+    can_close={draw.entrant_count > 0}
+    can_remove={draw.entrant_count == 0}
+    on.close={await close(draw)}
+    on.remove={await remove(draw)}
+  />
+}
+
+pub view SeasonButtons(season: Text, dates: List<Summary>, first_open: Summary) {
+  <Managing
+    draw={first_open}
+    kind="season"
+    can_close={dates.any(it => it.stage is :open and it.entrant_count > 0)}
+    can_remove={dates.all(it => it.entrant_count == 0)}
+    on.close={await close_season(season, dates)}
+    on.remove={await remove_season(season)}
+  />
+}
+
+view Managing(draw: Summary, kind: Str, can_close: Bool, can_remove: Bool, on.close, on.remove) {
   var is_editing = false
 
   <div class="row managing">
     if draw.notice.planned_for is some(day) and is_ahead(draw, day) {
       <p class="muted">"You can close entries from {locale.date(day, :month_and_day)}."</p>
-    } else if draw.entrant_count > 0 {
-      <button class="primary" on.click={await close(draw)}>
+    } else if can_close {
+      <button class="primary" on.click={await on.close()}>
         <Icon name={icons.dices}/>"Close entries and draw"
       </button>
     }
     <button on.click={@is_editing = true}>"Edit the notice"</button>
-    if draw.entrant_count == 0 {
-      <button on.click={await remove(draw)}>"Remove this draw"</button>
+    if can_remove {
+      <button on.click={await on.remove()}>"Remove this {kind}"</button>
     }
   </div>
   if @is_editing {
@@ -102,6 +124,26 @@ fn remove(draw: Summary) {
   question = "Remove the draw for {wording.title(draw)}?"
   if await dialog.confirm(question, accept: "Remove", is_destructive: true) {
     await Server.schedule.remove(draw.date)
+    router.replace("/")
+  }
+}
+
+fn close_season(season: Text, dates: [Summary]) {
+  var detail = "Every date is drawn and shared out at once, and nobody can rerun or change that."
+  for draw in dates {
+    if draw.stage is :open and draw.entrant_count == 0 {
+      detail += " Nobody has entered {wording.title(draw)}, so it stays open as a single draw."
+    }
+  }
+
+  if await dialog.confirm("Draw this season now?", detail, accept: "Draw now") {
+    await Server.results.close_season(season)
+  }
+}
+
+fn remove_season(season: Text) {
+  if await dialog.confirm("Remove this season?", accept: "Remove", is_destructive: true) {
+    await Server.schedule.remove_season(season)
     router.replace("/")
   }
 }

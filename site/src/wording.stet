@@ -1,8 +1,11 @@
 // Phrases that several screens use.
 import locale
+import ../../share/holidays
 import ../../src/draws { OwnPart, Summary }
 
 pub fn title(draw: Summary) -> Text { draw.holiday.title_on(draw.date) }
+
+pub fn season_title(dates: [Summary]) -> Text { "The {holidays.season_name(dates.map(title))}" }
 
 // As in "Friday, Dec 24 · in 3 days".
 pub fn when(draw: Summary) -> Text {

@@ -1,0 +1,1 @@
+span { white-space: normal }
