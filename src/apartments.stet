@@ -29,6 +29,8 @@ pub data Attempt {
   place: Int,
   entrant_count: Int,
   outcome: Outcome,
+  season: Text?,
+  is_loss: Bool,  // Of a season's dates, one at most is.
 }
 
 pub data Record { apartment: ListedApartment, attempts: List<Attempt>, is_unused: Bool }
@@ -43,7 +45,7 @@ export query one(user: User, db: State, label: Text) -> Record {
   if not db.apartments.has(label) { fail calls.not_found("There's no such apartment.") }
   Record {
     apartment: describe(db, viewer, past, label),
-    attempts: past.reversed().filter_map(draw => attempt(draw, label)),
+    attempts: past.reversed().filter_map(draw => attempt(past, draw, label)),
     is_unused: db.is_unused(label),
   }
 }
@@ -59,13 +61,15 @@ fn describe(db: State, viewer: Viewer, past: [PastDraw], label: Str) -> ListedAp
   }
 }
 
-fn attempt(draw: PastDraw, label: Str) -> Attempt? {
+fn attempt(past: [PastDraw], draw: PastDraw, label: Str) -> Attempt? {
   Attempt {
     date: draw.date,
     holiday: draw.holiday,
     place: try draw.place_of(label),
     entrant_count: draw.order.size,
     outcome: try draw.outcome_for(label),
+    season: draw.season,
+    is_loss: standing.is_loss(past, draw, label),
   }
 }
 

@@ -8,10 +8,11 @@ import ./access { Viewer }
 import ./give_ups
 import ./history
 import ./standing { PastDraw }
-import ./state { Draw, Notice, State }
+import ./state { Draw, State }
 import ./wishes
 
 pub type Drawing = state.Drawing
+pub type Notice = state.Notice
 
 // A draw lapses if its holiday goes by before the manager closes it.
 pub type Stage = open | drawn | lapsed
@@ -26,9 +27,16 @@ pub data Summary {
   entrant_count: Int,
   holder: Text?,  // The apartment that has the date.
   winner: Text?,  // The one that has the win, which differs if the date was passed down late.
-  passes: Int,    // How many have given it up.
+  next: Text?,  // The one that it would pass to now. It's none once the holiday is over.
+  passed: List<Passing>,  // One for each apartment that the date has gone past, from the top.
   own: OwnPart?,  // A manager who has no apartment has none.
 }
+
+// Why a date went on down its order.
+pub type Passing =
+  | gave_up
+  | preferred(Holiday)  // At a season's closing, the apartment got a date that it ranked higher.
+  | had_a_win           // It had a win in the season when the date was given up.
 
 // Where the viewer's own apartment stands in a draw.
 pub data OwnPart {
@@ -116,9 +124,28 @@ fn summarize(
     entrant_count: db.entries.count_under(date),
     holder: made?.holder(),
     winner: made?.winner(),
-    passes: made?.passes else 0,
+    next: if today <= date and made is some(it) {
+      it.order.get(standing.next_position(past, it))
+    } else {
+      none
+    },
+    passed: if made is some(it) { passings(db, past, it) } else { [] },
     own,
   }
+}
+
+fn passings(db: State, past: [PastDraw], made: PastDraw) -> List<Passing> {
+  var passed: List<Passing> = made.order[..made.first].map(apartment => {
+    got = past.first_where(it => it.season == made.season and it.drawn_first() == apartment)
+    :preferred(got?.holiday else panic("one that had nothing would have asked for this date"))
+  })
+
+  for turn, give_up in db.give_ups.all().under(made.date).values() {
+    passed.push(:gave_up)
+    while passed.size < turn + 1 + give_up.passed_over { passed.push(:had_a_win) }
+  }
+
+  passed
 }
 
 fn prospects(db: State, past: [PastDraw], date: Date, holiday: Holiday, own: Str) -> Prospects {

@@ -75,7 +75,10 @@ spec fn first_position(db: State, date: Date, drawing: Drawing) -> Int {
 // How many apartments the date has gone past, without their giving it up.
 pub spec fn passed_over(db: State, date: Date, drawing: Drawing) -> Int {
   passes = db.give_ups.count_in(:under(date))
-  if passes > 0 and db.give_ups.row((date, passes - 1)) is some(latest) { return latest.passed_over }
+  if passes > 0 and db.give_ups.row((date, passes - 1)) is some(latest) {
+    return latest.passed_over
+  }
+
   first_position(db, date, drawing)
 }
 

@@ -9,7 +9,7 @@ import server/saved_state { Tx }
 import ./mail_settings { Mailer }
 import ./state { database, State }
 
-// A letter links to its draw or its season if it has one, and otherwise to the first screen.
+// A letter links to its draw if it has one, or else to its season, or else to the first screen.
 pub data Letter { subject: Text, text: Text, draw: Date? = none, season: Text? = none }
 
 pub Letter is Json { is_saved = true }

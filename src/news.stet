@@ -78,6 +78,7 @@ pub fn season_drawn(db: State, edit tx: Tx, season: Text, name: Str, made: [Past
       Letter {
         subject: "You won the party room for {won.holiday.title_on(won.date)}",
         text: pass_it_on,
+        draw: won.date,
       }
     } else {
       places = made.filter_map(it => {

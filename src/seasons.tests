@@ -1,4 +1,5 @@
 import tasks
+import test_tabs { css }
 import server/scenarios { checkpoint, power_loss, start, stored_rows, wait }
 import ../share/holidays { Holiday, on }
 import ../share/lottery { Entrant }
@@ -6,6 +7,7 @@ import ./account { signed_in }
 import ./apartments
 import ./draws
 import ./entries
+import ./give_ups { give_up_as }
 import ./main { play }
 import ./news { from_now, subjects }
 import ./results { drawing_of, drawn, populate }
@@ -256,5 +258,62 @@ test "whatever fails during a closing, all of the dates are drawn or none" with 
     expect stages == [:open, :open] or stages == [:drawn, :drawn]
     closer.send(Server.results.close_season(season))
     expect holders(season) == "101 nobody"
+  })
+}
+
+// ## On the page
+
+test "the season's page says who has each date, and who was passed over and why"
+    with scenarios, test_tabs {
+  set_time_limit(2m)
+  play(() => {
+    season = four_have_wished()
+    office = signed_in("manager").open_tab("/seasons/{season}")
+    office.click("Close entries and draw")
+    office.click("Draw now")
+    expect office.is_visible("Checked on your device")
+    expect office.texts(css(".season-dates b"))
+      == ["103", "101", "102"].map(label => "Apartment {label} has the party room.")
+    expect office.texts(css(".order .badge"))
+      == ["Passed over", "Has the date", "Has the date", "Passed over", "Has the date"]
+    expect office.texts(css(".order small"))
+      == List.filled(2, "It got Christmas Day, which it ranked higher.")
+
+    tab = signed_in("102").open_tab("/")
+    expect tab.count(css(".cards > li")) == 1
+    expect tab.texts(css(".season-dates p.muted"))
+      == ["Your apartment didn't enter.", "You came 3rd of 3.", "That's you. Boa festa!"]
+    tab.click("New Year's Eve 2027")
+    tab.click("Give up the date")
+    expect tab.is_visible("Nobody else is in line, and you can't get it back.")
+    tab.click("Give it up")
+    expect tab.is_visible("Nobody is left to take the date")
+    expect tab.texts(css(".order .badge")) == ["Passed over", "Gave it up", "Passed over"]
+    expect tab.is_visible("It had a win in this season when the date reached it.")
+
+    neighbor = signed_in("103").open_tab("/seasons/{season}")
+    expect neighbor.is_visible("Checked on your device")
+    expect neighbor.is_visible("You were passed over, since you had a win in this season.")
+  })
+}
+
+test "an apartment's record shows a season as one loss, until it has a win"
+    with scenarios, test_tabs {
+  set_time_limit(2m)
+  play(() => {
+    close_season(four_have_wished())
+    tab = signed_in("104").open_tab("/apartments/104")
+    expect tab.texts(css(".stats .figure")) == ["2", "1", "0"]
+    expect tab.texts(css(".attempts .badge")) == ["No extra chance", "Lost the season: +1 chance"]
+    expect tab.has_text(css(".attempts"), "It has no win in this season, which is one loss in all.")
+
+    give_up_as("103", eve)
+    tab.reload()
+    expect tab.texts(css(".stats .figure")) == ["1", "0", "1"]
+    expect tab.texts(css(".attempts .badge")) == ["No extra chance", "Won"]
+    expect tab.has_text(
+      css(".attempts"),
+      "It got another date in this season, so this isn't a loss.",
+    )
   })
 }

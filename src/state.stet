@@ -346,8 +346,10 @@ pub State is saved_state.Stored {
     )
     proved require kept_heirs
 
-    kept_single_wins =
-      tx.keeps_rule("no apartment has two wins in one season", rules.nobody_wins_twice(before, after))
+    kept_single_wins = tx.keeps_rule(
+      "no apartment has two wins in one season",
+      rules.nobody_wins_twice(before, after),
+    )
     proved require kept_single_wins
   }
 

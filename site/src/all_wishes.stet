@@ -27,7 +27,11 @@ pub view AllWishes(season: Season, own: Text?) {
   } else {
     <data_table.Table table={@table} label="Wishes" class="all-wishes" cards={false}>
       view cell(line, field) {
-        if field == "apartment" { <Door label={line.apartment} own={own}/> } else { <span>{line.wishes}</span> }
+        if field == "apartment" {
+          <Door label={line.apartment} own={own}/>
+        } else {
+          <span>{line.wishes}</span>
+        }
       }
     </data_table.Table>
     if @table.page_count > 1 { <data_table.Footer table={@table}/> }

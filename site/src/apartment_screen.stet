@@ -44,12 +44,15 @@ view ApartmentScreen(label: Text) at "/apartments/{label}" in Shell {
     <p class="empty">"It hasn't been in a draw yet. Every apartment starts with one chance."</p>
   } else {
     <ul class="list attempts">
-      for attempt in @record.attempts { <AttemptRow attempt={attempt}/> }
+      for attempt in @record.attempts {
+        has_lost_season = @record.attempts.any(it => it.season == attempt.season and it.is_loss)
+        <AttemptRow attempt={attempt} has_lost_season={has_lost_season}/>
+      }
     </ul>
   }
 }
 
-view AttemptRow(attempt: Attempt) {
+view AttemptRow(attempt: Attempt, has_lost_season: Bool) {
   <li>
     <Emblem holiday={attempt.holiday}/>
     <div>
@@ -60,12 +63,25 @@ view AttemptRow(attempt: Attempt) {
       } else if attempt.outcome is :gave_up_on_the_day {
         <small>"It gave up on the holiday itself, so the win still counts."</small>
       }
+      if attempt.season is some(season) and attempt.outcome is :lost | :got_it_late {
+        <small>
+          if has_lost_season { "It has no win in " } else { "It got another date in " }
+          <a href="/seasons/{season}">"this season"</a>
+          if has_lost_season { ", which is one loss in all." } else { ", so this isn't a loss." }
+        </small>
+      }
     </div>
     match attempt.outcome {
       :won => <span class="badge success">"Won"</span>
       :gave_up => <span class="badge">"Won, and gave it up"</span>
       :gave_up_on_the_day => <span class="badge success">"Won, and gave it up"</span>
-      :lost | :got_it_late => <span class="badge warning">"Lost: +1 chance"</span>
+      :lost | :got_it_late => if not attempt.is_loss {
+        <span class="badge">"No extra chance"</span>
+      } else if attempt.season is none {
+        <span class="badge warning">"Lost: +1 chance"</span>
+      } else {
+        <span class="badge warning">"Lost the season: +1 chance"</span>
+      }
     }
   </li>
 }

@@ -31,7 +31,7 @@ view DrawScreen(date: Date) at "/draws/{date}" in Shell {
     <p class="alert">
       <span>
         "This date is in " <a href="/seasons/{season}">"a season"</a>
-        ", whose dates are shared out by each apartment's wishes. The odds here are of coming first in this order."
+        ", whose dates are shared out by each apartment's wishes. Its page checks the sharing. The odds here are of coming first in this order."
       </span>
     </p>
   }

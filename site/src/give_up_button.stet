@@ -6,9 +6,9 @@ import ../../src/draws { Summary }
 import ../../src/give_ups
 import ./wording
 
-pub view GiveUpButton(draw: Summary, apartment: Text, deadline: Date, next: Text?) {
+pub view GiveUpButton(draw: Summary, apartment: Text, deadline: Date) {
   fn give_up() {
-    heir = if next is some(label) { "It passes to {label}" } else { "Nobody else is in line" }
+    heir = if draw.next is some(label) { "It passes to {label}" } else { "Nobody else is in line" }
     question = "Give up {wording.title(draw)}?"
     var detail = "{heir}, and you can't get it back."
 

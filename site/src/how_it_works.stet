@@ -12,6 +12,9 @@ pub view HowItWorks() {
     <Rule icon={icons.repeat} title="Winners take turns">
       "Whoever won a holiday last year comes after every other entrant. A date that's passed down on the eve or later isn't a win."
     </Rule>
+    <Rule icon={icons.calendar_heart} title="A season is shared out">
+      "When holidays are drawn together, you rank those that you enter. You win one at most, and getting none is one loss."
+    </Rule>
     <Rule icon={icons.shield_check} title="Drawn once, in the open">
       "Nobody can rerun a draw, not even the manager. A date that's given up passes down the order."
     </Rule>

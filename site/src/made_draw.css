@@ -17,3 +17,4 @@
 
 .order li { align-items: center }
 .rank { min-width: 2.4em; color: var(--muted-foreground); font-variant-numeric: tabular-nums }
+.order small { white-space: normal }

@@ -1,7 +1,7 @@
 // A draw that has been made: who has the date, the whole order, and how it came about.
 import locale
 import ../../share/lottery { Step }
-import ../../src/draws { Details, Drawing, Summary }
+import ../../src/draws { Details, Drawing, Passing, Summary }
 import ./audit { Audit }
 import ./door { Door }
 import ./give_up_button { GiveUpButton }
@@ -14,11 +14,7 @@ pub view MadeDraw(details: Details, drawing: Drawing, own: Text?) {
   <div class="beside">
     <div class="stack">
       <h2>"The order"</h2>
-      <ol class="list order">
-        for position, step in drawing.steps key step.entrant.apartment {
-          <Place position={position} passes={details.summary.passes} step={step} own={own}/>
-        }
-      </ol>
+      <Order draw={details.summary} steps={drawing.steps} own={own}/>
     </div>
     <div class="stack">
       <h2>"How it was drawn"</h2>
@@ -37,8 +33,9 @@ view Holder(draw: Summary, drawing: Drawing) {
       <h2>{wording.verdict(draw)}</h2>
       if draw.own is some(own) { <p>{wording.own_place(draw, own)}</p> }
       if draw.holder is some(apartment) and draw.winner != apartment {
+        keeps = if draw.season is none { "keeps its loss" } else { "loses no chance by it" }
         <p>
-          "The date reached {apartment} on the eve or later, so it isn't a win. {apartment} keeps its loss, and isn't held back next year."
+          "The date reached {apartment} on the eve or later, so it isn't a win. {apartment} {keeps}, and isn't held back next year."
         </p>
       }
       if draw.winner is some(apartment) and draw.holder != apartment {
@@ -49,13 +46,20 @@ view Holder(draw: Summary, drawing: Drawing) {
       <p class="muted">"Drawn on {locale.date_time(drawing.at)}."</p>
     </div>
     if draw.own is some(own) and own.give_up_by is some(deadline) {
-      next = drawing.steps.get(draw.passes + 1)?.entrant.apartment
-      <GiveUpButton draw={draw} apartment={own.apartment} deadline={deadline} next={next}/>
+      <GiveUpButton draw={draw} apartment={own.apartment} deadline={deadline}/>
     }
   </div>
 }
 
-view Place(position: Int, passes: Int, step: Step, own: Text?) {
+pub view Order(draw: Summary, steps: [Step], own: Text?) {
+  <ol class="list order">
+    for position, step in steps key step.entrant.apartment {
+      <Place position={position} passed={draw.passed} step={step} own={own}/>
+    }
+  </ol>
+}
+
+view Place(position: Int, passed: [Passing], step: Step, own: Text?) {
   <li>
     <span class="rank">{wording.ordinal(position + 1)}</span>
     <Door label={step.entrant.apartment} own={own}/>
@@ -65,10 +69,19 @@ view Place(position: Int, passes: Int, step: Step, own: Text?) {
       } else {
         "Ticket {step.ticket} of {step.ticket_count}"
       }
+      match passed.get(position) {
+        some(:preferred(holiday)) => <small>
+          "It got {holiday.title}, which it ranked higher."
+        </small>
+        some(:had_a_win) => <small>"It had a win in this season when the date reached it."</small>
+        else => {}
+      }
     </div>
-    if position < passes {
-      <span class="badge">"Gave it up"</span>
-    } else if position == passes {
+    if passed.get(position) is some(passing) {
+      <span class="badge">
+        if passing is :gave_up { "Gave it up" } else { "Passed over" }
+      </span>
+    } else if position == passed.size {
       <span class="badge success">"Has the date"</span>
     }
   </li>

@@ -62,7 +62,11 @@ pub view PlannedDay(draw: Summary) {
   if draw.notice.planned_for is some(day) {
     <p>
       "The draw is planned for {locale.date(day, :month_and_day)}. "
-      if is_ahead(draw, day) { "Enter before that day." } else { "Entries can close at any moment." }
+      if is_ahead(draw, day) {
+        "Enter before that day."
+      } else {
+        "Entries can close at any moment."
+      }
     </p>
   }
 }

@@ -42,10 +42,12 @@ pub view OpenSeasonDialog(on.close) {
   var chosen: List<Option> = []
   var search = ""
   live occasions = Server.schedule.openable()
-  live options = @occasions?.map(it => Option {
-    value: it.holiday.name,
-    label: "{it.holiday.title}, {locale.date(it.date)}",
-  }).filter(it => text_search.contains(it.label, @search))
+  live options = @occasions
+    ?.map(it => Option {
+      value: it.holiday.name,
+      label: "{it.holiday.title}, {locale.date(it.date)}",
+    })
+    .filter(it => text_search.contains(it.label, @search))
 
   fn open(planned_for: time.Date?, note: schedule.Note) {
     wanted = @chosen.filter_map(it => Holiday.from_name(it.value))
@@ -54,6 +56,7 @@ pub view OpenSeasonDialog(on.close) {
   }
 
   <dialog.Dialog aria-label="New season" on.close={on.close()}>
+    // allow(unchecked-edit): This opens a new season, and replaces nothing that's saved.
     <form on.submit={await open(form)}>
       <h2>"New season"</h2>
       <p class="muted">
@@ -61,7 +64,12 @@ pub view OpenSeasonDialog(on.close) {
       </p>
       <label>
         "Holidays"
-        <MultiSelect chosen={@chosen} options={@options} on.search={@search = value} on.change={@chosen = value}/>
+        <MultiSelect
+          chosen={@chosen}
+          options={@options}
+          on.search={@search = value}
+          on.change={@chosen = value}
+        />
       </label>
       <FirstNotice on.cancel={on.close()}/>
     </form>

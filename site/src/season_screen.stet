@@ -1,12 +1,13 @@
 // One season, from its opening to its result.
-import time { Date }
 import ../../src/account
-import ../../src/draws { Ranking, Summary }
+import ../../src/draws
 import ./all_wishes { AllWishes }
+import ./audit { SeasonAudit }
 import ./holiday_look { Bunting }
 import ./layout { Shell }
 import ./open_draw { PlannedDay, SeasonButtons }
 import ./season_dates { SeasonDates }
+import ./season_orders { SeasonOrders }
 import ./wish_list { WishList }
 import ./wording
 
@@ -25,6 +26,7 @@ view SeasonScreen(id: Text) at "/seasons/{id}" in Shell {
       </hgroup>
     </header>
   </div>
+
   // A date that has lapsed keeps the note that it had then.
   if @dates.last()?.notice.note is some(note) and not note.is_blank() {
     <p class="note"><b>"From the manager: "</b> {note}</p>
@@ -34,9 +36,19 @@ view SeasonScreen(id: Text) at "/seasons/{id}" in Shell {
     if @dates.first_where(it => it.stage is :open) is some(open) {
       <WishList season={id} dates={@dates}/>
       <PlannedDay draw={open}/>
-      if @me.is_manager { <SeasonButtons season={id} dates={@dates} first_open={open}/> }
+      if @me.is_manager {
+        <SeasonButtons season={id} dates={@dates} first_open={open}/>
+      }
     }
   </div>
+  if @dates.any(it => it.stage is :drawn) {
+    <h2>"The orders"</h2>
+    <p class="muted">
+      "Each apartment asked for its first wish, and each date kept the asker that's earliest in its order. Those that were turned down asked for their next wish, until each had a date or had run out."
+    </p>
+    <SeasonOrders season={@season} own={@me.apartment}/>
+    <SeasonAudit season={@season}/>
+  }
   <h2>"Everyone's wishes"</h2>
   <AllWishes season={@season} own={@me.apartment}/>
 }

@@ -1,4 +1,5 @@
-// The viewer's apartment's wishes in an open season, which they put in order by dragging or tapping.
+// The viewer's apartment's wishes in an open season, which they put in order by dragging or
+// tapping.
 import time { Date }
 import extra/sortable { Sortable }
 import ../../src/draws { Summary }
@@ -6,7 +7,9 @@ import ../../src/wishes
 import ./wording
 
 pub view WishList(season: Text, dates: List<Summary>) {
-  live saved = dates.filter(it => it.stage is :open and it.own?.rank is not none).sorted_by(it => it.own?.rank else 0)
+  live saved = dates
+    .filter(it => it.stage is :open and it.own?.rank is not none)
+    .sorted_by(it => it.own?.rank else 0)
 
   // A new ranking shows at once, and goes back if it's refused.
   live sent = Server.wishes.reorder.pending_for(season)?.ranking
@@ -22,9 +25,13 @@ pub view WishList(season: Text, dates: List<Summary>) {
     <div class="stack wishes">
       <h4>"Your wishes"</h4>
       if @wished.size < 2 {
-        <p class="muted">"Enter every date that you'd take. You can then put your favorite first."</p>
+        <p class="muted">
+          "Enter every date that you'd take. You can then put your favorite first."
+        </p>
       } else {
-        <p class="muted">"Your favorite goes first. Drag a date, or tap its handle and then its new place."</p>
+        <p class="muted">
+          "Your favorite goes first. Drag a date, or tap its handle and then its new place."
+        </p>
         <Sortable
           items={@wished}
           id={draw => draw.date}

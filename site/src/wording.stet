@@ -49,6 +49,14 @@ expect [1, 2, 3, 4, 11, 13, 22, 112].map(ordinal).join(" ")
 
 // Who has the date of a draw that has been made.
 pub fn verdict(draw: Summary) -> Text {
+  if draw.season is not none and draw.holder is none {
+    return if draw.passed.has(:gave_up) {
+      "Nobody is left to take the date"
+    } else {
+      "Every entrant got a date that it ranked higher"
+    }
+  }
+
   apartment = draw.holder else return "Every entrant gave up the date"
   "Apartment {apartment} {if draw.days_away < 0 { "had" } else { "has" }} the party room"
 }
@@ -59,8 +67,17 @@ pub fn own_place(draw: Summary, own: OwnPart) -> Text {
     return if draw.days_away < 0 { "That was you." } else { "That's you. Boa festa!" }
   }
 
-  if place <= draw.passes { return "You gave up the date." }
-  loss = "You came {ordinal(place)} of {draw.entrant_count}, which earns you another chance."
-  is_next = place == draw.passes + 2 and draw.days_away >= 0
-  if is_next { "{loss} You're next in line." } else { loss }
+  if draw.passed.get(place - 1) is some(passing) {
+    return match passing {
+      :gave_up => "You gave up the date."
+      :preferred(holiday) =>
+        "You were passed over, since you got {holiday.title}, which you ranked higher."
+      :had_a_win => "You were passed over, since you had a win in this season."
+    }
+  }
+
+  // A season is one loss at most, so no single date of it earns a chance.
+  reward = if draw.season is none { ", which earns you another chance" } else { "" }
+  loss = "You came {ordinal(place)} of {draw.entrant_count}{reward}."
+  if draw.next == own.apartment { "{loss} You're next in line." } else { loss }
 }
