@@ -287,7 +287,7 @@ test "the season's page says who has each date, and who was passed over and why"
     tab.click("Give up the date")
     expect tab.is_visible("Nobody else is in line, and you can't get it back.")
     tab.click("Give it up")
-    expect tab.is_visible("Nobody is left to take the date")
+    expect tab.is_visible("The date went to nobody")
     expect tab.texts(css(".order .badge")) == ["Passed over", "Gave it up", "Passed over"]
     expect tab.is_visible("It had a win in this season when the date reached it.")
 
@@ -304,7 +304,7 @@ test "an apartment's record shows a season as one loss, until it has a win"
     close_season(four_have_wished())
     tab = signed_in("104").open_tab("/apartments/104")
     expect tab.texts(css(".stats .figure")) == ["2", "1", "0"]
-    expect tab.texts(css(".attempts .badge")) == ["No extra chance", "Lost the season: +1 chance"]
+    expect tab.texts(css(".attempts .badge")) == ["No extra chance", "Lost: +1 chance"]
     expect tab.has_text(css(".attempts"), "It has no win in this season, which is one loss in all.")
 
     give_up_as("103", eve)

@@ -156,20 +156,21 @@ test "a resident enters a season and ranks it from its one card" with scenarios,
       == ["Easter 2027", "The season from Christmas Eve 2027 to New Year's Eve 2027"]
     tab.click("Enter 101 for New Year's Eve 2027")
     tab.click("Enter 101 for Christmas Day 2027")
-    expect tab.texts(css(".wishes li")) == ["1st New Year's Eve 2027", "2nd Christmas Day 2027"]
+    expect tab.texts(css(".wishes span")) == ["1st New Year's Eve 2027", "2nd Christmas Day 2027"]
 
-    tab.drag(
-      css(".wishes li", text: "2nd Christmas Day 2027"),
-      css(".wishes li", text: "1st New Year's Eve 2027"),
-    )
-    expect tab.texts(css(".wishes li")) == ["1st Christmas Day 2027", "2nd New Year's Eve 2027"]
+    tab.click("Move Christmas Day 2027 up")
+    expect tab.texts(css(".wishes span")) == ["1st Christmas Day 2027", "2nd New Year's Eve 2027"]
     expect wishes_of(season, "101") == [christmas, new_year]
+    tab.click("Enter 101 for Christmas Eve 2027")
+    tab.click("Put Christmas Eve 2027 first")
+    tab.click("Move New Year's Eve 2027 up")
+    expect wishes_of(season, "101") == [eve, new_year, christmas]
 
     neighbor = bia.open_tab("/draws/{eve}")
     neighbor.click("Enter 102 for Christmas Eve 2027")
     neighbor.click("a season")
     expect rows(neighbor, ".all-wishes", 2)
-      == ["101 | Christmas Day, then New Year's Eve", "102 | Christmas Eve"]
+      == ["101 | Christmas Eve, then New Year's Eve, then Christmas Day", "102 | Christmas Eve"]
     expect not neighbor.is_visible("Edit the notice")
   })
 }
@@ -180,11 +181,8 @@ test "a ranking that's refused goes back, and the page says why" with scenarios,
     go_to("2027-03-02")
     move("manager", "101")
     tab = signed_in("manager").open_tab("/")
-    tab.drag(
-      css(".wishes li", text: "2nd Christmas Day 2027"),
-      css(".wishes li", text: "1st New Year's Eve 2027"),
-    )
+    tab.click("Move Christmas Day 2027 up")
     expect tab.has_text(css("body"), "wait a week")
-    expect tab.texts(css(".wishes li")) == ["1st New Year's Eve 2027", "2nd Christmas Day 2027"]
+    expect tab.texts(css(".wishes span")) == ["1st New Year's Eve 2027", "2nd Christmas Day 2027"]
   })
 }

@@ -75,12 +75,10 @@ view AttemptRow(attempt: Attempt, has_lost_season: Bool) {
       :won => <span class="badge success">"Won"</span>
       :gave_up => <span class="badge">"Won, and gave it up"</span>
       :gave_up_on_the_day => <span class="badge success">"Won, and gave it up"</span>
-      :lost | :got_it_late => if not attempt.is_loss {
-        <span class="badge">"No extra chance"</span>
-      } else if attempt.season is none {
+      :lost | :got_it_late => if attempt.is_loss {
         <span class="badge warning">"Lost: +1 chance"</span>
       } else {
-        <span class="badge warning">"Lost the season: +1 chance"</span>
+        <span class="badge">"No extra chance"</span>
       }
     }
   </li>

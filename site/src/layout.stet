@@ -61,7 +61,8 @@ pub view Shell(children: view()) in Layout {
 
 // Marks the link to the part of the app that's open.
 fn current_if(section: Str) -> Literal? {
-  if (router.segments().first() else "draws") == section { "page" } else { none }
+  open = router.segments().first() else "draws"
+  if open == section or (open == "seasons" and section == "draws") { "page" } else { none }
 }
 
 view AccountMenu(me: Me) {

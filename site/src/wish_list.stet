@@ -1,7 +1,6 @@
-// The viewer's apartment's wishes in an open season, which they put in order by dragging or
-// tapping.
+// The viewer's apartment's wishes in an open season, with the buttons that put them in order.
+import icons { Icon }
 import time { Date }
-import extra/sortable { Sortable }
 import ../../src/draws { Summary }
 import ../../src/wishes
 import ./wording
@@ -15,35 +14,44 @@ pub view WishList(season: Text, dates: List<Summary>) {
   live sent = Server.wishes.reorder.pending_for(season)?.ranking
   live wished = @saved.sorted_by(it => @sent?.find(it.date) else 0)
 
-  fn reorder(apartment: Text, move: sortable.Move<Date>) {
-    var ranking = @wished.map(it => it.date)
-    move.apply(edit ranking, date => date)
+  fn move(apartment: Text, date: Date, position: Int) {
+    var ranking = @wished.map(it => it.date).filter(it => it != date)
+    ranking.insert(position, date)
     Server.wishes.reorder(season, apartment, ranking)
   }
 
   if dates.first()?.own is some(own) {
     <div class="stack wishes">
-      <h4>"Your wishes"</h4>
+      <h4>"Your wishes, with your favorite first"</h4>
       if @wished.size < 2 {
-        <p class="muted">
-          "Enter every date that you'd take. You can then put your favorite first."
-        </p>
+        <p class="muted">"Enter every date that you'd take. You can then put them in order."</p>
       } else {
-        <p class="muted">
-          "Your favorite goes first. Drag a date, or tap its handle and then its new place."
-        </p>
-        <Sortable
-          items={@wished}
-          id={draw => draw.date}
-          name={draw => wording.title(draw)}
-          label="Your wishes"
-          on.move={reorder(own.apartment, value)}
-        >
-          view row(draw) {
-            <b>{wording.ordinal((@wished.find_where(it => it.date == draw.date) else 0) + 1)}</b>
-            " {wording.title(draw)}"
+        <ol class="list">
+          for position, draw in @wished {
+            title = wording.title(draw)
+            <li>
+              <div><span><b>{wording.ordinal(position + 1)}</b> " {title}"</span></div>
+              if position > 1 {
+                <button
+                  class="icon"
+                  aria-label="Put {title} first"
+                  on.click={move(own.apartment, draw.date, 0)}
+                >
+                  <Icon name={icons.chevrons_up}/>
+                </button>
+              }
+              if position > 0 {
+                <button
+                  class="icon"
+                  aria-label="Move {title} up"
+                  on.click={move(own.apartment, draw.date, position - 1)}
+                >
+                  <Icon name={icons.chevron_up}/>
+                </button>
+              }
+            </li>
           }
-        </Sortable>
+        </ol>
       }
     </div>
   }

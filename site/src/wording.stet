@@ -49,14 +49,7 @@ expect [1, 2, 3, 4, 11, 13, 22, 112].map(ordinal).join(" ")
 
 // Who has the date of a draw that has been made.
 pub fn verdict(draw: Summary) -> Text {
-  if draw.season is not none and draw.holder is none {
-    return if draw.passed.has(:gave_up) {
-      "Nobody is left to take the date"
-    } else {
-      "Every entrant got a date that it ranked higher"
-    }
-  }
-
+  if draw.season is not none and draw.holder is none { return "The date went to nobody" }
   apartment = draw.holder else return "Every entrant gave up the date"
   "Apartment {apartment} {if draw.days_away < 0 { "had" } else { "has" }} the party room"
 }
