@@ -3,12 +3,12 @@
 import calls
 import time { Date }
 import server/backend { Tx, User }
+import server/store
 import ../share/holidays
 import ./access
 import ./history
 import ./logbook
 import ./news
-import ./standing
 import ./state { GiveUp, State }
 
 export mutation give_up(_user: User, edit db: State, edit tx: Tx, date: Date, apartment: Text) {
@@ -21,7 +21,7 @@ export mutation give_up(_user: User, edit db: State, edit tx: Tx, date: Date, ap
 
   home = access.own_home(db, tx, apartment)
   drawing = db.drawings.get(date) else fail calls.invalid("That date hasn't been drawn.")
-  held = history.past_draw(db, date, drawing)
+  held = history.made_on(db, date) else panic("it has been drawn")
   if held.holder() != apartment {
     fail calls.invalid("{apartment} doesn't have this date, so it can't give it up.")
   }
@@ -33,14 +33,25 @@ export mutation give_up(_user: User, edit db: State, edit tx: Tx, date: Date, ap
   entry =
     db.entries.get((date, apartment)) else panic("a draw that has been made keeps its entries")
   access.check_may_undo(home, entry, tx.now)
-  next = standing.next_position(history.season_draws(db, held.season), held)
+  next = history.next_position(db, held)
   passed_over = next - (held.passes + 1)
-  db.give_ups.insert((date, held.passes), GiveUp { user_id: tx.user_id, at: tx.now, passed_over })
+  add_next(edit db.give_ups, date, GiveUp { user_id: tx.user_id, at: tx.now, passed_over })
 
   made = history.past_draw(db, date, drawing)
+  prove made.position() == next
   title = made.holiday.title_on(date)
   logbook.record(edit db, edit tx, "gave up {title} on behalf of {apartment}", draw: date)
   news.date_given_up(db, edit tx, made, apartment)
+  proof history.passing_down_gives_no_second_win(old db, db, date, drawing)
+}
+
+fn add_next(edit give_ups: store.Table<(Date, Int), GiveUp>, date: Date, row: GiveUp) {
+  claim every day: Date {
+    give_ups.count_in(:under(day))
+      == (old give_ups).count_in(:under(day)) + if day == date { 1 } else { 0 }
+  }
+
+  give_ups.insert((date, give_ups.count_under(date)), row)
 }
 
 // The apartment has the date, and its deadline hasn't gone by.

@@ -5,7 +5,7 @@ import ../share/labels
 import ../share/lottery { Entrant }
 import ./seasons
 import ./standing { PastDraw }
-import ./state { Drawing, State }
+import ./state { Drawing, GiveUp, State }
 
 // Every draw that has been made, in the order of their holidays.
 pub fn past_draws(db: State) -> List<PastDraw> {
@@ -45,12 +45,135 @@ fn passed_over_at_closing(db: State, date: Date, season: Text?, drawing: Drawing
 
 // The draws that were made together in this season.
 pub fn season_draws(db: State, season: Text?) -> List<PastDraw> {
+  claim every past in result { past.season == season }
+  claim every label: Text {
+    (any past in result { standing.has_won(past, label) }) == has_win(db, season, label)
+  }
+
   id = season else return []
-  seasons.dates_of(db, id).filter_map(date => made_on(db, date))
+  var made = List<PastDraw>()
+  dates = seasons.dates_of(db, id)
+  for done, date in dates {
+    invariant every past in made { past.season == season }
+    invariant every label: Text {
+      (any past in made { standing.has_won(past, label) })
+        == any day in dates[..done] { has_won(db, day, label) }
+    }
+
+    found = made_on(db, date)
+    proof wins_are_read_right(db, date, found)
+    if found is some(past) { made.push(past) }
+  }
+
+  made
 }
 
 pub fn made_on(db: State, date: Date) -> PastDraw? {
   past_draw(db, date, try db.drawings.get(date))
+}
+
+proof fn wins_are_read_right(db: State, date: Date, made: PastDraw?) {
+  require if db.drawings.row(date) is some(drawing) {
+    made is some(past) and is_read_from(past, db, date, drawing)
+  } else {
+    made is none
+  }
+
+  claim every label: Text {
+    (made is some(past) and standing.has_won(past, label)) == has_won(db, date, label)
+  }
+}
+
+// Where in its order the date would go if it were given up now.
+pub fn next_position(db: State, made: PastDraw) -> Int {
+  // It only moves down, past the apartments that have a win in its season and no others.
+  claim result > made.position()
+  claim every position in made.position() + 1..result {
+    made.order.get(position) is some(apartment) and has_win(db, made.season, apartment)
+  }
+
+  claim if made.order.get(result) is some(apartment) { not has_win(db, made.season, apartment) }
+
+  standing.next_position(season_draws(db, made.season), made)
+}
+
+// A single draw has no season, so no win counts against it.
+spec fn has_win(db: State, season: Text?, apartment: Str) -> Bool {
+  season is not none and any date: Date {
+    db.draws.row(date)?.season == season and has_won(db, date, apartment)
+  }
+}
+
+// An apartment that comes to win this date has no other win in its season.
+pub spec fn gives_no_second_win(before: State, after: State, date: Date) -> Bool {
+  season = after.draws.row(date)?.season else return true
+  every label: Text {
+    every other: Date {
+      if has_won(after, date, label) and not has_won(before, date, label) and other != date {
+        after.draws.row(other)?.season != season or not has_won(after, other, label)
+      }
+    }
+  }
+}
+
+// `after` is `before` with one more giving up of this date, which passes it to an apartment with no
+// win.
+pub proof fn passing_down_gives_no_second_win(
+  before: State,
+  after: State,
+  date: Date,
+  drawing: Drawing,
+) {
+  spec passes = before.give_ups.count_in(:under(date))
+
+  require identical(after.draws, before.draws) and identical(after.sharings, before.sharings)
+  require identical(after.drawings, before.drawings) and before.drawings.row(date) == drawing
+  require every key: (Date, Int) {
+    (key.0 == date and key.1 == passes) or after.give_ups.row(key) == before.give_ups.row(key)
+  }
+
+  require every day: Date {
+    after.give_ups.count_in(:under(day))
+      == before.give_ups.count_in(:under(day)) + if day == date { 1 } else { 0 }
+  }
+
+  spec heir = drawing.steps.get(passes + 1 + passed_over(after, date, drawing))?.entrant.apartment
+
+  require if heir is some(label) { not has_win(before, before.draws.row(date)?.season, label) }
+
+  claim gives_no_second_win(before, after, date)
+
+  prove every day: Date {
+    every label: Text {
+      if has_won(after, day, label) {
+        has_won(before, day, label) or (day == date and heir == label)
+      }
+    }
+  }
+}
+
+// Whether the saved rows give the apartment this date's win.
+pub spec fn has_won(db: State, date: Date, apartment: Str) -> Bool {
+  opaque
+
+  drawing = db.drawings.row(date) else return false
+  passes = db.give_ups.count_in(:under(date))
+  if passes == 0
+      or (db.give_ups.row((date, 0)) is some(first) and holidays.day_of(first.at) >= date) {
+    return drawing.steps.get(first_position(db, date, drawing))?.entrant.apartment == apartment
+  }
+
+  received_at = latest_give_up(db, date)?.at else drawing.at
+  drawing.steps.get(passes + passed_over(db, date, drawing))?.entrant.apartment == apartment
+    and time.days_between(holidays.day_of(received_at), date) >= 2
+}
+
+pub fn winner_on(db: State, date: Date) -> Text? {
+  claim every apartment: Text { (result == apartment) == has_won(db, date, apartment) }
+
+  made = made_on(db, date)
+  proof wins_are_read_right(db, date, made)
+  made?.winner()
 }
 
 spec fn is_read_from(past: PastDraw, db: State, date: Date, drawing: Drawing) -> Bool {
@@ -74,12 +197,12 @@ spec fn first_position(db: State, date: Date, drawing: Drawing) -> Int {
 
 // How many apartments the date has gone past, without their giving it up.
 pub spec fn passed_over(db: State, date: Date, drawing: Drawing) -> Int {
-  passes = db.give_ups.count_in(:under(date))
-  if passes > 0 and db.give_ups.row((date, passes - 1)) is some(latest) {
-    return latest.passed_over
-  }
+  latest_give_up(db, date)?.passed_over else first_position(db, date, drawing)
+}
 
-  first_position(db, date, drawing)
+spec fn latest_give_up(db: State, date: Date) -> GiveUp? {
+  passes = db.give_ups.count_in(:under(date))
+  if 0 < passes <= Int.max_value() { db.give_ups.row((date, passes - 1)) } else { none }
 }
 
 // The entrants of an open draw as they stand now, in the order that their tickets are numbered.

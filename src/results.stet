@@ -10,13 +10,12 @@ import ./logbook
 import ./news
 import ./seasons
 import ./standing { PastDraw }
-import ./state { Drawing, State }
+import ./state { Draw, Drawing, State }
 
 // Closing and drawing are one change, so nobody can see the order and then keep entries open.
 export mutation close(_: Staff, edit db: State, edit tx: Tx, date: Date) {
   spec has_entries = any label: Text { (old db).entries.row((date, label)) is not none }
-  spec is_early =
-    (old db).draws.row(date)?.notice.planned_for is some(day) and holidays.day_of(old tx.now) < day
+  spec is_early = is_before_the_plan(old db, date, old tx.now)
   spec is_single = (old db).draws.row(date)?.season is none
   claim succeeds
     == ((old db).takes_entries(date, old tx.now) and is_single and has_entries and not is_early)
@@ -39,8 +38,34 @@ export mutation close(_: Staff, edit db: State, edit tx: Tx, date: Date) {
 }
 
 export mutation close_season(_: Staff, edit db: State, edit tx: Tx, season: Text) {
+  spec has_entries = any date: Date {
+    seasons.is_coming(old db, season, date, old tx.now)
+      and (old db).entries.count_in(:under(date)) > 0
+  }
+
+  spec is_early = any date: Date {
+    seasons.is_coming(old db, season, date, old tx.now)
+      and is_before_the_plan(old db, date, old tx.now)
+  }
+
+  claim succeeds
+    == (seasons.takes_entries(old db, season, old tx.now) and has_entries and not is_early)
+  claim if succeeds { db.sharings.row(season) is not none }
+
+  // It looks at no seed if it refuses, and otherwise only at those of the dates that it draws.
+  claim if fails { private_rows.Private.read never called }
+  claim before private_rows.Private<Text>.read(sealed, _) {
+    any date: Date {
+      (old db).seeds.row(date) == sealed
+        and seasons.is_coming(old db, season, date, old tx.now)
+        and (old db).entries.count_in(:under(date)) > 0
+    }
+  }
+
   coming = seasons.open_dates(db, season, tx.now)
-  for date in coming {
+  for done, date in coming {
+    invariant every checked in coming[..done] { not is_before_the_plan(db, checked, tx.now) }
+
     check_not_early(db.open_draw(date, tx.now).notice.planned_for, tx.now)
   }
 
@@ -58,12 +83,51 @@ export mutation close_season(_: Staff, edit db: State, edit tx: Tx, season: Text
     (date, unseal_and_draw(db, date, history.entrants(db, past, date, holiday), tx.now))
   })
 
-  for (date, drawing) in drawings { db.drawings.insert(date, drawing) }
+  for done, (date, drawing) in drawings {
+    invariant every day: Date {
+      db.drawings.row(day) == (old db).drawings.row(day)
+        or (entered.has(day) and any i in 0..done {
+          drawings[i].0 == day and db.drawings.row(day) == drawings[i].1
+        })
+    }
+
+    invariant every day in entered[..done] { db.drawings.has(day) }
+
+    db.drawings.insert(date, drawing)
+  }
+
   leaving = coming.filter(date => db.entries.count_under(date) == 0)
-  for date in leaving {
+  for done, date in leaving {
+    invariant every day: Date {
+      db.draws.row(day)
+        == if leaving[..done].has(day) {
+          (old db).draws.row(day).map(it => Draw { ..it, season: none })
+        } else {
+          (old db).draws.row(day)
+        }
+    }
+
     _ = db.draws.update(date, draw => { draw.season = none })
   }
 
+  prove entered.has(entered[0]) and db.drawings.has(entered[0]) and coming.has(entered[0])
+  prove every date: Date {
+    if coming.has(date) { entered.has(date) or leaving.has(date) }
+  }
+
+  prove every date: Date {
+    if entered.has(date) { db.drawings.has(date) }
+  }
+
+  prove every date: Date {
+    if leaving.has(date) {
+      db.draws.row(date)?.season is none and db.entries.count_under(date) == 0
+    }
+  }
+
+  spec all_dates = seasons.dates_of(old db, season)
+  prove all_dates.has(entered[0]) and all_dates.any(date => db.drawings.has(date))
+  prove every date in all_dates { date < holidays.day_of(tx.now) or coming.has(date) }
   db.sharings.insert(season, seasons.share_out(db, season))
   announce_season(edit db, edit tx, season, name, leaving)
 }
@@ -72,6 +136,10 @@ fn unseal_and_draw(db: State, date: Date, entrants: List<Entrant>, now: Moment) 
   sealed = db.seeds.get(date) else panic("every draw is opened with a seed")
   seed = sealed.read(private_rows.read_as(state.seed_owner)) else panic("the draw owns its seed")
   Drawing { entrants, seed, steps: lottery.draw(entrants, seed), at: now }
+}
+
+spec fn is_before_the_plan(db: State, date: Date, now: Moment) -> Bool {
+  db.draws.row(date)?.notice.planned_for is some(day) and holidays.day_of(now) < day
 }
 
 fn check_not_early(planned_for: Date?, now: Moment) {

@@ -190,26 +190,31 @@ pub fn sharings_are_fair(before: State, after: State) -> Bool {
 pub fn dates_pass_down(before: State, after: State) -> Bool {
   after.give_ups.all_changes(before.give_ups, (key, _, _) => {
     was = history.made_on(before, key.0) else return false
-    history.made_on(after, key.0)?.position()
-      == standing.next_position(history.season_draws(before, was.season), was)
+    history.made_on(after, key.0)?.position() == history.next_position(before, was)
   })
 }
 
+// At the closing, that's a claim of seasons.share_out. After it, only giving up changes a winner.
 pub fn nobody_wins_twice(before: State, after: State) -> Bool {
-  after.drawings.all_changes(before.drawings, (date, _, _) => is_only_win(after, date))
-    and after.give_ups.all_changes(before.give_ups, (key, _, _) => {
-      winner(after, key.0) == winner(before, key.0) or is_only_win(after, key.0)
-    })
+  after.give_ups.all_changes(before.give_ups, (key, _, _) => is_first_win(before, after, key.0))
 }
 
-// Whether the date's winner, if it has one, wins no other in its season.
-fn is_only_win(db: State, date: Date) -> Bool {
-  season = db.draws.get(date)?.season else return true
-  apartment = winner(db, date) else return true
-  seasons.dates_of(db, season).all(other => other == date or winner(db, other) != apartment)
-}
+// Whether the date's new winner, if it has one, wins no other in its season.
+fn is_first_win(before: State, after: State, date: Date) -> Bool {
+  claim result == history.gives_no_second_win(before, after, date)
 
-fn winner(db: State, date: Date) -> Text? { history.made_on(db, date)?.winner() }
+  season = after.draws.get(date)?.season else return true
+  winner = history.winner_on(after, date) else return true
+  if history.winner_on(before, date) == winner { return true }
+  dates = seasons.dates_of(after, season)
+  for done, other in dates {
+    invariant every day in dates[..done] { day == date or not history.has_won(after, day, winner) }
+
+    if other != date and history.winner_on(after, other) == winner { return false }
+  }
+
+  true
+}
 
 // ## What the logbook has to say
 

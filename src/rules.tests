@@ -585,14 +585,9 @@ test "a date passes over just the apartments that have a win in its season" {
   expect broken_by("bia", db, it => pass_on(edit it, new_year, 1)) == rule
 }
 
-// Other rules would refuse these first.
-test "no closing or giving up leaves an apartment with two wins in one season" {
-  (open, passed_over) = (with_wishes(), each<Size>(0, 1))
-  var closed = copy open
-  close_with(edit closed, [christmas, new_year], [christmas, new_year][..2 - passed_over])
-  expect nobody_wins_twice(open, closed) == (passed_over == 1)
-
-  shared = after_sharing()
+// Another rule would refuse this first.
+test "no giving up leaves an apartment with two wins in one season" {
+  (shared, passed_over) = (after_sharing(), each<Size>(0, 1))
   var passed = copy shared
   pass_on(edit passed, christmas, passed_over)
   expect nobody_wins_twice(shared, passed) == (passed_over == 1)

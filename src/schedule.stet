@@ -149,6 +149,13 @@ SeasonOpening is backend.Change {
     }
 
     for (holiday, seal) in @sealed {
+      invariant every day: Date {
+        db.draws.row(day) == (old db).draws.row(day)
+          or ((old db).draws.row(day) is none
+            and db.draws.row(day)?.season == season
+            and db.draws.row(day)?.notice == @notice)
+      }
+
       date = free_date(db, holiday, tx.now)
       _ = check_first_plan(@notice.planned_for, date, tx.now)
       db.draws.insert(date, Draw {
@@ -180,7 +187,16 @@ export mutation set_season_notice(
   old_notice = db.open_draw(coming[0], tx.now).notice
   new_notice = notice.over(old_notice)
   earliest = dates.min() else panic("an open season has dates")
-  for date in coming {
+  for done, date in coming {
+    invariant every day: Date {
+      db.draws.row(day)
+        == if coming[..done].has(day) {
+          (old db).draws.row(day).map(it => Draw { ..it, notice: new_notice })
+        } else {
+          (old db).draws.row(day)
+        }
+    }
+
     draw = db.open_draw(date, tx.now)
     if new_notice.planned_for != draw.notice.planned_for {
       _ = check_new_plan(draw.notice.planned_for, new_notice.planned_for, earliest, tx.now)
@@ -208,7 +224,15 @@ export mutation remove_season(_: Staff, edit db: State, edit tx: Tx, season: Tex
   }
 
   logbook.record(edit db, edit tx, "removed {seasons.name_of(db, season)}", season: dates)
-  for date in coming {
+  for done, date in coming {
+    invariant every day: Date {
+      db.draws.row(day) == if coming[..done].has(day) { none } else { (old db).draws.row(day) }
+    }
+
+    invariant every day: Date {
+      db.seeds.row(day) == if coming[..done].has(day) { none } else { (old db).seeds.row(day) }
+    }
+
     db.draws.remove(date)
     db.seeds.remove(date)
   }

@@ -46,7 +46,7 @@ pub fn PastDraw.winner(self) -> Text? {
 
 // It was drawn first and didn't give up before the holiday, or it kept a date that came before the
 // eve.
-spec fn has_won(past: PastDraw, apartment: Str) -> Bool {
+pub spec fn has_won(past: PastDraw, apartment: Str) -> Bool {
   first_had_the_day = past.passes == 0 or (past.first_passed_on is some(day) and day >= past.date)
   if first_had_the_day { return past.order.get(past.first) == apartment }
   past.order.get(past.passes + past.passed_over) == apartment
@@ -117,6 +117,27 @@ pub fn count_losses(history: [PastDraw], apartment: Str) -> u32 {
   u32(history.count(past => is_loss(history, past, apartment)))
 }
 
+// A season is a loss just if the apartment was in one of its orders, had no date at the closing and
+// has no win in it. That loss is never counted at two dates.
+pub proof fn a_season_is_one_loss(history: [PastDraw], season: Text, apartment: Str) {
+  spec dates = history.filter(past => past.season == season and has_entered(past, apartment))
+  claim dates.any(past => is_loss(history, past, apartment))
+    == (dates.size > 0 and dates.all(past => has_missed(past, apartment)))
+  claim every past in dates {
+    every other in dates {
+      if is_loss(history, past, apartment) and is_loss(history, other, apartment) {
+        past.date == other.date
+      }
+    }
+  }
+
+  if dates.min_by(past => past.date) is some(earliest) {
+    prove if dates.all(past => has_missed(past, apartment)) {
+      is_loss(history, earliest, apartment)
+    }
+  }
+}
+
 // The apartment as it would go into the draw for this holiday and year.
 pub fn entrant(history: [PastDraw], apartment: Str, holiday: Holiday, year: Int) -> Entrant {
   claim result.apartment == apartment and result.losses == count_losses(history, apartment)
@@ -136,6 +157,18 @@ pub fn entrant(history: [PastDraw], apartment: Str, holiday: Holiday, year: Int)
 // Where in its order the date would go if it were given up now. That's past the end if nobody is
 // left. `history` has to have the rest of its season.
 pub fn next_position(history: [PastDraw], past: PastDraw) -> Int {
+  // It only moves down, past the apartments that have a win in the season and no others.
+  claim result > past.position()
+  claim every position in past.position() + 1..result {
+    past.order.get(position) is some(apartment) and has_win(history, past.season, apartment)
+  }
+
+  claim if past.order.get(result) is some(apartment) {
+    not has_win(history, past.season, apartment)
+  }
+
+  claim if past.season is none { result == past.position() + 1 }
+
   var next = past.position() + 1
   while past.order.get(next) is some(apartment) and has_win(history, past.season, apartment) {
     next += 1
@@ -145,5 +178,9 @@ pub fn next_position(history: [PastDraw], past: PastDraw) -> Int {
 }
 
 fn has_win(history: [PastDraw], season: Text?, apartment: Str) -> Bool {
+  claim result
+    == (season is not none
+      and any past in history { past.season == season and has_won(past, apartment) })
+
   season is not none and history.any(past => past.season == season and past.winner() == apartment)
 }

@@ -2,6 +2,7 @@
 import calls
 import time { Date }
 import server/backend { After, Tx, User }
+import server/rate
 import ./access
 import ./logbook
 import ./seasons
@@ -9,9 +10,23 @@ import ./state { Entry, State }
 
 // Those of these dates that the apartment has entered, with the one that it wants most first.
 pub fn of(db: State, dates: [Date], apartment: Text) -> List<Date> {
+  claim is_ranking(db, dates, apartment, result)
+  claim if dates.all_distinct(it => it) { result.all_distinct(it => it) }
+
   dates
     .filter(date => db.entries.has((date, apartment)))
     .sorted_by(date => rank_of(db, date, apartment))
+}
+
+pub spec fn is_ranking(db: State, dates: [Date], apartment: Text, ranking: [Date]) -> Bool {
+  (every date: Date {
+    ranking.has(date) == (dates.has(date) and db.entries.has((date, apartment)))
+  })
+    and every later in 0..ranking.size {
+      every earlier in 0..later {
+        rank_of(db, ranking[earlier], apartment) <= rank_of(db, ranking[later], apartment)
+      }
+    }
 }
 
 fn rank_of(db: State, date: Date, apartment: Text) -> Int {
@@ -20,6 +35,12 @@ fn rank_of(db: State, date: Date, apartment: Text) -> Int {
 
 // The rank that puts a new entry after the apartment's other wishes.
 pub fn next_rank(db: State, season: Str, apartment: Text) -> Int {
+  claim every date: Date {
+    if db.draws.row(date)?.season == season and db.entries.row((date, apartment)) is some(entry) {
+      entry.rank < result
+    }
+  }
+
   last = of(db, seasons.dates_of(db, season), apartment).last() else return 0
   rank_of(db, last, apartment) + 1
 }
@@ -30,6 +51,15 @@ export mutation reorder(
   apartment: Text,
   ranking: List<Date>,
 ) -> After<Reordering, ()> {
+  // Only the daily limit keeps a request from `save`, and it's the one that withdrawals share.
+  claim fails == (rate.spend returned false)
+  claim rate.spend.calls.size == 1
+  claim before rate.spend(limit, key, n) {
+    limit == rate.Rate { name: "repeatable deeds", n: 50, per: 24h } and key == user.id and n == 1
+  }
+
+  claim if succeeds { result.value == Reordering { season, apartment, ranking } }
+
   logbook.spend_allowance(user)
   After(Reordering { season, apartment, ranking })
 }
@@ -38,16 +68,51 @@ data Reordering { season: Text, apartment: Text, ranking: List<Date> }
 
 Reordering is backend.Change {
   fn save(self, _user: User, edit db: State, edit tx: Tx) {
+    // The season is open, the ranking has all the wishes, and the user could withdraw each.
+    claim if succeeds { seasons.takes_entries(old db, @season, old tx.now) }
+    claim if succeeds {
+      every date: Date {
+        @ranking.has(date)
+          == (seasons.is_coming(old db, @season, date, old tx.now)
+            and (old db).entries.has((date, @apartment)))
+      }
+    }
+
+    claim if succeeds {
+      every date in @ranking {
+        access.may_undo(old db, old tx.user_id, date, @apartment, old tx.now)
+      }
+    }
+
+    claim if succeeds {
+      every i in 0..@ranking.size { db.entries.row((@ranking[i], @apartment))?.rank == i }
+    }
+
     home = access.own_home(db, tx, @apartment)
     wished = of(db, seasons.open_dates(db, @season, tx.now), @apartment)
     if wished.is_empty() { fail calls.invalid("{@apartment} isn't in this season.") }
+    spec entered = wished
     if @ranking.sorted() != wished.sorted() {
       fail calls.invalid(
         "A ranking has to list each date that {@apartment} has entered, just once."
       )
     }
 
+    prove every date: Date { @ranking.has(date) == entered.has(date) }
+    prove @ranking.all_distinct(it => it)
     for rank, date in @ranking {
+      invariant every i in 0..rank { db.entries.row((@ranking[i], @apartment))?.rank == i }
+      invariant every key: (Date, Text) { db.entries.row(key)?.at == (old db).entries.row(key)?.at }
+
+      invariant every key: (Date, Text) {
+        db.entries.row(key) == (old db).entries.row(key)
+          or (key.1 == @apartment and @ranking[..rank].has(key.0))
+      }
+
+      invariant every done in @ranking[..rank] {
+        access.may_undo(old db, old tx.user_id, done, @apartment, old tx.now)
+      }
+
       entry = db.entries.get((date, @apartment)) else panic("a wish is an entry")
       access.check_may_undo(home, entry, tx.now)
       db.entries.put((date, @apartment), Entry { ..entry, rank })
