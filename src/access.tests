@@ -13,8 +13,10 @@ import ./homes { move, resident, seen_at_home }
 import ./main { play }
 import ./people { id_of, invited }
 import ./results
-import ./schedule { Notice, go_to_planned_day, in_four_days, opened }
+import ./schedule { Notice, go_to_planned_day, in_four_days, opened, year_end }
 import ./reset
+import ./wishes
+import ./draws
 
 // This fails if a user can see or change what's another's, or use what's only for managers. It
 // finds each export by itself. What's meant for every resident is listed as shared.
@@ -29,6 +31,8 @@ test "each route keeps users apart" with scenarios {
     :shared("/_calls/logbook/list"),
     // Every household uses the same draws. The apartment that's named beside the date isn't shared.
     :shared_input("/_calls/entries/* /_calls/give_ups/*", "date"),
+    :shared_input("/_calls/wishes/*", "season"),
+    :shared_input("/_calls/wishes/*", "ranking"),
   ])
 }
 
@@ -39,6 +43,7 @@ test "only a manager can tell what someone's email address is" with scenarios {
   two_worlds.run(play, worlds => {
     (manager, bo) = (signed_in("manager"), resident("bo", "101"))
     expect bo.post_call(Server.schedule.open(:easter, in_four_days())).status() == 403
+    try_seasons(bo)
     _ = worlds.secretly_either(
       owner: manager,
       outsiders: [bo, anonymous()],
@@ -77,6 +82,8 @@ test "a neighbor can't tell a resident's address from anything that becomes of t
         _ = outsider.post_call(Server.account.sign_in(guess, "a-guessed-one"))
         _ = outsider.post_call(Server.reset.send_link(guess))
       }
+
+      try_seasons(bo)
 
       // This refusal names whoever made the entry.
       expect bo.post_call(Server.entries.enter(open_date, "101")).status() == 400
@@ -147,7 +154,14 @@ test "nothing that someone types after they're moved out reaches a resident" wit
     )
 
     expect bo.post_call(Server.entries.enter(date, "101")).status() == 400
+    try_seasons(bo)
   })
+}
+
+// This shows two_worlds what these calls take.
+fn try_seasons(bo: TestClient) {
+  expect bo.post_call(Server.schedule.open_season(year_end, in_four_days())).status() == 403
+  expect bo.post_call(Server.wishes.reorder("none", "101", [])).status() == 404
 }
 
 fn type_everywhere(ann: TestClient, words: homes.ClaimedHome) -> Reply {
@@ -185,7 +199,7 @@ const closed_to_newcomers = """
   """
 
 const only_for_managers: List<Text> = [
-  "/_calls/people/*", "/_calls/schedule/*", "/_calls/results/close", "/_calls/apartments/add",
+  "/_calls/people/*", "/_calls/schedule/*", "/_calls/results/*", "/_calls/apartments/add",
   "/_calls/apartments/remove", "/_calls/homes/assign", "/_calls/homes/unassign",
 ]
 
@@ -207,7 +221,9 @@ fn set_up_household(name: Str) -> Customer {
   manager.send(Server.apartments.remove("TYPO"))
   move(name, name.upper_ascii())
   take_part(user, name)
+  take_part_in_seasons(user, name)
   open_by_mistake(manager)
+  open_season_by_mistake(manager)
   Customer {
     people: [user, copy newcomer],
     staff: [manager],
@@ -229,6 +245,14 @@ fn open_by_mistake(manager: TestClient) {
   manager.send(Server.schedule.remove(date))
 }
 
+fn open_season_by_mistake(manager: TestClient) {
+  notice = Notice { planned_for: on("2027-12-01") }
+  season = manager.send(Server.schedule.open_season([:christmas, :new_years_eve], notice))
+  earlier = Notice { planned_for: on("2027-11-01"), note: "Oops" }
+  _ = manager.send(Server.schedule.set_season_notice(season, Edit.of(notice, earlier)))
+  manager.send(Server.schedule.remove_season(season))
+}
+
 // Leaves the household with a date that it gave up, one that it has, an open draw that it
 // has withdrawn from, and one that it's in.
 fn take_part(user: TestClient, name: Str) {
@@ -239,4 +263,18 @@ fn take_part(user: TestClient, name: Str) {
   for date in dates[..2] { signed_in("manager").send(Server.results.close(date)) }
   user.send(Server.give_ups.give_up(dates[0], apartment))
   user.send(Server.entries.withdraw(dates[2], apartment))
+}
+
+// Leaves the household in a season that has been drawn, and one in which it has ranked its wishes.
+fn take_part_in_seasons(user: TestClient, name: Str) {
+  own_holidays = Holiday.all[if name == access_test.names[0] { 8 } else { 12 }..][..4]
+  (manager, apartment) = (signed_in("manager"), name.upper_ascii())
+  drawn = manager.send(Server.schedule.open_season(own_holidays[..2], in_four_days()))
+  open = manager.send(Server.schedule.open_season(own_holidays[2..], in_four_days()))
+  dates = own_holidays.filter_map(holiday => holiday.date_in(2027))
+  for date in dates { user.send(Server.entries.enter(date, apartment)) }
+  user.send(Server.wishes.reorder(open, apartment, dates[2..].reversed()))
+  _ = user.send(Server.draws.season(open))
+  go_to_planned_day(dates[0])
+  manager.send(Server.results.close_season(drawn))
 }

@@ -1,8 +1,10 @@
+import random
 import tasks
 import test_tabs { css }
 import server/scenarios { checkpoint, power_loss, start, stored_rows, wait }
 import ../share/holidays { Holiday, on }
 import ../share/lottery { Entrant }
+import ../share/sharing { share_by_hand }
 import ./account { signed_in }
 import ./apartments
 import ./draws
@@ -258,6 +260,87 @@ test "whatever fails during a closing, all of the dates are drawn or none" with 
     expect stages == [:open, :open] or stages == [:drawn, :drawn]
     closer.send(Server.results.close_season(season))
     expect holders(season) == "101 nobody"
+  })
+}
+
+// ## Against a model
+
+// It follows the ticket's words event by event, and calls none of the server's code.
+data Model {
+  orders: Orders,
+  has: Map<Date, Text>,
+  at_closing: Map<Date, Text>,
+  wins: Map<Date, Text>,
+  received_on: Map<Date, Date>,
+}
+
+fn Model.has_win(self, apartment: Str) -> Bool { @wins.values().any(it => it == apartment) }
+
+fn Model.may_give_up(self, date: Date, today: Date) -> Bool {
+  today < date or (today == date and time.days_between(@received_on[date], date) <= 1)
+}
+
+fn Model.give_up(edit self, date: Date, today: Date) {
+  giver = @has.swap_remove(date) else panic("somebody has it")
+  if today < date { @wins.swap_remove(date) }
+  below = @orders[date][(@orders[date].find(giver) else panic("it's in the order")) + 1..]
+  heir = copy (below.first_where(it => not @has_win(it)) else return)
+  if time.days_between(today, date) >= 2 { @wins[date] = copy heir }
+  @has[date] = heir
+  @received_on[date] = today
+}
+
+fn Model.chances(self, apartment: Text) -> Int {
+  was_in = @orders.values().any(order => order.has(apartment))
+  if was_in and not @at_closing.values().has(apartment) and not @has_win(apartment) { 2 } else { 1 }
+}
+
+test "whatever is wished and given up, and whenever, a season agrees with the model" (seed: u32)
+    with scenarios {
+  set_time_limit(5m)
+  play(() => {
+    var rng = random.new(seed), wished = Wishes(), today = on("2027-12-21")
+    (season, dates) = (season_of(year_end), [eve, christmas, new_year])
+    populate(four)
+    for apartment in four {
+      var wanted = dates.filter(date => date == new_year or rng.below(4) > 0)
+      rng.shuffle(edit wanted)
+      wish_for(apartment, wanted)
+      wished[apartment] = wanted
+    }
+
+    today = today.plus_days(rng.below(6)) else panic("that's in December")
+    go_to("{today}")
+    close_season(season)
+    var orders = Orders()
+    for details in signed_in("manager").send(Server.draws.season(season)).dates {
+      drawing = details.drawing else continue
+      orders[details.summary.date] = drawing.steps.map(step => step.entrant.apartment)
+    }
+
+    for _, edit wanted in wished { wanted.retain(date => date >= today) }
+    has = share_by_hand(orders, wished)
+    received_on = Map.of(dates, date => (date, today))
+    var model = Model { orders, has, at_closing: has, wins: has, received_on }
+    for _ in 0..8 {
+      if rng.below(3) == 0 {
+        today = today.plus_days(1) else panic("that's a date")
+        go_to("{today}")
+      }
+
+      date = dates[rng.below(3)]
+      if copy model.has.get(date) is some(holder) {
+        expect (give_up_as(holder, date) fails _) != model.may_give_up(date, today)
+        if model.may_give_up(date, today) { model.give_up(date, today) }
+      }
+
+      expect dates.map(day => all_draws().first_where(it => it.date == day)?.holder)
+        == dates.map(day => copy model.has.get(day))
+      for listed in signed_in("manager").send(Server.apartments.list()) {
+        expect listed.chances == model.chances(listed.label)
+        expect listed.wins == if model.has_win(listed.label) { 1 } else { 0 }
+      }
+    }
   })
 }
 
