@@ -1,6 +1,6 @@
 # Party Room Holiday Draw
 
-A condominium's lottery for its party room on popular holidays. The manager assigns residents to apartments and opens a draw for each holiday. Each apartment that enters gets one chance, plus another for every past loss, and last year's winner comes last. Closing entries draws a complete order, which everyone can step through. A date that's given up passes down that order, and is a win only if it comes before the holiday's eve. Residents get the news by email, and a logbook shows who did what.
+A condominium's lottery for its party room on popular holidays. The manager assigns residents to apartments and opens a draw for each holiday. Each apartment that enters gets one chance, plus another for every past loss, and last year's winner comes last. Closing entries draws a complete order, which everyone can step through. A date that's given up passes down that order, and is a win only if it comes before the holiday's eve. Several holidays can be drawn together as a season, in which apartments rank their wishes and each wins one date at most. Residents get the news by email, and a logbook shows who did what.
 
     ADMIN_EMAIL=you@example.com ADMIN_PASSWORD=a-long-password stet run --watch
 
@@ -10,6 +10,13 @@ Open http://127.0.0.1:8081, sign in with those as the manager, and follow the st
 
 ## How a draw can be checked
 Opening a draw picks a secret seed, and shows its SHA-256 fingerprint. Closing it shows the seed. At step N, the ticket is the first 12 hex digits of the SHA-256 of `SEED:N`, modulo the number of tickets left, plus 1. Each browser works the order out again, and says whether it agrees. So the same entries and weights always give the same order, even after a crash or from a backup.
+
+A season's page also checks the sharing. To do that by hand, check each date's order as above, and take everyone's wishes from that page. Leave out any date that lapsed.
+1. Take any apartment that has no date and has wishes left. It asks for the best one that it hasn't asked for yet.
+2. If nobody has that date, the apartment keeps it for now. Otherwise the date stays with whichever of the two is earlier in its order, and the other has no date.
+3. Repeat until every apartment has a date or has run out of wishes. It makes no difference who goes first.
+
+That's who had each date at the closing. The browser's check stops there: it doesn't work out who was passed over when a date was given up later, which the logbook lets you follow.
 
 The app can't protect against everything:
 - Whoever can read the server's disk can see a seed early, so the manager shouldn't be the one who runs the server.
@@ -29,9 +36,13 @@ The app can't protect against everything:
 - No draw is closed before its planned day. A new draw has one, and it's never removed.
 - A new draw's planned day, or an earlier one, leaves three whole days after today. A day that's set is never past, or after the holiday.
 - Once its holiday is over, a draw can't be entered, withdrawn from, edited, removed or closed.
-- Only someone who lives in an apartment can enter or withdraw it.
-- Only someone in the apartment that has a date can give it up, and only until the deadline in NOTES.md. It then moves one place down the order, and never comes back.
+- Only someone who lives in an apartment can enter it, withdraw it or change its ranking.
+- Only someone in the apartment that has a date can give it up, and only until the deadline in NOTES.md. It then moves one place down the order, or in a season to the next apartment that has no win there, and never comes back.
 - Passing a date down on the eve or later costs the next apartment no chance, and doesn't make it last year's winner. An apartment that gives up on the holiday itself keeps its chances, and its win if it had one.
+- No date joins a season after it opens, or leaves it before the closing. Its dates that are still to come are edited or removed together.
+- A season's closing draws every date that's still to come and has entries, and no date of a season is drawn at any other time. Its wishes, orders and sharing never change afterward.
+- At the closing, no apartment gets two dates. None misses a date that it ranked above what it got, unless that date went to one that's earlier in its order.
+- No giving up leaves an apartment with a second win in its season.
 - Someone who moved in after an apartment was entered can't withdraw it or give up its date until 168 hours after moving in. Assigning someone to where they already live doesn't count as a move.
 - Only a manager can change the apartments, say who lives where, or open and close a draw.
 - A draw that has entries can't be removed.
@@ -41,37 +52,40 @@ The app can't protect against everything:
 
 Times go by the server's clock, and a day is proved to begin at 03:00 UTC, which is midnight in Brasília. That the calendar has each holiday on the right day is only tested. An apartment can't have two entries, nor a date two draws, since those are their tables' keys.
 
-**Proved of the lottery** (share/lottery.stet, src/standing.stet and src/history.stet):
+**Proved of the lottery** (share/lottery.stet, share/sharing.stet, src/standing.stet and src/history.stet):
 - Each apartment that entered gets exactly one place, and no other gets any. Last year's winner comes after all the rest.
 - Losses and last year's winner are worked out from all the saved draws, however many there are, as NOTES.md says.
+- A season is one loss at most, and is one just for an apartment that was in one of its orders, had no date at the closing and has no win in it.
+- A season's date only goes to an apartment that's in its order and wished for it.
 - An entrant holds one ticket, and another for each loss. Each place goes to the holder of the ticket that the step's number picks.
 
-It's only tested that a step's number and a fingerprint are the SHA-256 described above, that every ticket is equally likely, that tickets are numbered in the apartments' order, and that the ticket numbers and odds on show are right.
+It's only tested that a step's number and a fingerprint are the SHA-256 described above, that every ticket is equally likely, that tickets are numbered in the apartments' order, and that the ticket numbers and odds on show are right. More than one sharing can be fair in the sense above. That the app picks the one that the steps by hand give is only tested, against a plain version of them.
 
 **Proved of a seed** (src/schedule.stet, src/results.stet and src/secrecy.stet):
-- Opening a draw makes its seed from 128 fresh bits of the system's randomness, and nothing else. That those can't be predicted is taken on trust.
-- No reply or refusal of a query about the draws, the apartments, the logbook or one's own account depends on an open draw's seed, apart from the fingerprint. That says nothing of how long a reply takes, and a new query has to be added to the proof.
-- Closing reads only its own draw's seed, and only if it then makes the draw.
+- Opening a draw or a season makes each seed from 128 fresh bits of the system's randomness, and nothing else. That those can't be predicted is taken on trust.
+- No reply or refusal of a query about the draws, a season, the apartments, the logbook or one's own account depends on an open draw's seed, apart from the fingerprint. That says nothing of how long a reply takes, and a new query has to be added to the proof.
+- Closing reads only the seeds of the draws that it then makes, so not that of a date which leaves its season.
 
-For all other code, the compiler checks that nothing but opening can make a seed, and that nothing can look inside one but closing and the check against its fingerprint. That a new draw doesn't have a copy of another draw's seed isn't proved, but is checked on every change.
+For all other code, the compiler checks that a seed can only be made in that way, and that nothing can look inside one but closing and the check against its fingerprint. That a new draw doesn't have a copy of another draw's seed isn't proved, but is checked on every change.
 
 **Proved of today's requests,** once the server has let the caller in:
-- A request to open, enter, withdraw, close or give up is refused just when NOTES.md says so, and otherwise takes effect. So someone who has lived in an apartment since before its entry can give up its date until the deadline. The daily limit is a withdrawal's only other refusal, and each request is charged to it once, under its own user. That Stet's rate limiter counts to 50 is only tested.
+- A request to open a single draw, to enter, to withdraw, to close a draw or a season, or to give up is refused just when NOTES.md says so, and otherwise takes effect. So someone who has lived in an apartment since before its entry can give up its date until the deadline. The daily limit is a withdrawal's only other refusal, and each request is charged to it once, under its own user. That Stet's rate limiter counts to 50 is only tested.
+- Wishes are only reordered while the season is open, by a ranking that has each of them and nothing else, and by someone who could withdraw them all. They're then ranked as asked. Each request is charged once to the same daily limit.
 - Disabling or enabling a manager adds a line to the logbook that names them, and so does giving anyone a new role. Nobody is made a manager while they're disabled. The compiler checks that no other code disables, enables or sets a role, though ADMIN_EMAIL adds a manager with no line.
 
 These proofs cover calls that end with an answer. That a fair request doesn't crash, and gets through sign-in and the page, is only tested. All the proofs take Stet's store and accounts on trust.
 
-**Only tested:** that other fair requests work, such as changing a planned day, who can see what, that every other deed reaches the logbook, that a line has the right author, the email, and everything on the page. That only managers see email addresses is tested by playing a resident's whole stay twice, with two addresses, and comparing all that a neighbor and a visitor are sent. The tests also include several people acting at once, screens that are out of date, lost replies, crashes and a hundred years of draws.
+**Only tested:** that other fair requests work, such as changing a planned day, opening a season or reordering wishes, that a season has two or more holidays, that a new entry ranks last, who can see what, that every other deed reaches the logbook, that a line has the right author, the email, and everything on the page. That only managers see email addresses is tested by playing a resident's whole stay twice, with two addresses, and comparing all that a neighbor and a visitor are sent. The tests also include several people acting at once, screens that are out of date, lost replies, crashes, a hundred years of draws, and random seasons that are compared with a model.
 
     stet prove --thorough
     stet test --thorough --scripts
 
 ## The code
-- share/ has the lottery and the calendar, which both the server and the page use.
+- share/ has the lottery, a season's sharing and the calendar, which both the server and the page use.
 - src/ is the server. Start at state.stet, which has the data and its rules, and access.stet, which says who may see and do what. After changing a saved type, run `stet accept`.
 - site/ is the page, which starts in site/src/app.stet.
 
-The page uses Stet's look, data tables, dialogs, menus, tabs, toasts, combobox, avatars and icons. A draw's order, an apartment's draws and the logbook are lists and not data tables, since they have one order and no columns to sort. It leaves out tooltips, because most residents are on phones, and relative_time, because a record needs exact times.
+The page uses Stet's look, data tables, dialogs, menus, tabs, toasts, combobox, avatars and icons. A draw's order, an apartment's draws and the logbook are lists and not data tables, since they have one order and no columns to sort. It leaves out tooltips, because most residents are on phones, and relative_time, because a record needs exact times. Wishes are ranked with buttons and not with extra/sortable. In Stet 56, a page that imports that makes `stet build` refuse the server's claim that a seed never reaches the log.
 
 ## Putting it online
 Stet's pages are experimental, and `stet doc KNOWN.pages` lists their known bugs.
@@ -82,3 +96,5 @@ For a hosting service, run `stet release --verify --target x86_64-linux-gnu` and
 - DATA is the folder that it saves in, which has to be on a disk that lasts. After the first start, set DATA_THERE=1, so that it won't start empty if that disk is missing. Back it up with `out/backup --from FOLDER --to NEW_FOLDER`, and never with cp.
 - ADMIN_EMAIL and ADMIN_PASSWORD add a manager. Use an address that's yours, since its mail can reset the password. If no manager can sign in, a new address adds another.
 - SMTP is the mail relay's HOST:PORT, and SMTP_LOGIN is user:password@HOST if it needs a login. MAIL_FROM is the sender's address, and SITE_URL is where a mail's links lead.
+
+A release from before seasons won't start on data that this one has saved, so back up before you upgrade.
