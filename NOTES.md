@@ -3,8 +3,8 @@
 ## Open questions
 The brief and the tickets leave these open. Each has the answer that the app gives today.
 
-- **What can be done to an open season once its first holiday has gone by?** It can be closed, and its note edited. Its planned day can't change, since that holiday is the limit. If it has no entries it can be removed, but the dates that lapsed stay in the results as never drawn.
-- **Does a date that nobody asked for go to an apartment that later gives up its own?** No, since no other date moves. Nor does a date go back up its order to one that was passed over. So the room can stay empty while an entrant has nothing.
+- **Can an apartment take a date that it gave up?** No, whether it had won the date, been passed it or taken it. The ticket lets any apartment take a free date, but rule 9 says that one that's given up never comes back. Otherwise a winner could give up, take the date again, and have the party without coming last next year. So the room stays empty if only that apartment wants it.
+- **Who waits to give up a taken date, if the apartment had also entered its draw?** Only someone who moved in after the taking. The entry didn't get it the date, so its time doesn't count.
 - **Do losses ever expire?** No. The brief says "every past loss", so losses on all holidays add up, and a win doesn't clear them. An apartment can therefore build up chances by entering holidays that it doesn't want.
 - **Who is "last year's winner" when the date was passed down?** The apartment that had the date in the end, if it came before the eve. One that gave it up before the holiday isn't held back the next year.
 - **Is giving up a loss?** Not for the apartment that was drawn first, or it could collect chances by winning and giving up. One that lost the draw, was passed the date and gave it up too keeps its loss.
@@ -18,27 +18,29 @@ The brief and the tickets leave these open. Each has the answer that the app giv
 - **ADMIN_EMAIL adds a manager with no line** in the logbook. Each one that it adds is called "Manager".
 - **A manager can let a draw lapse,** by not closing it.
 - **Two neighbors can arrange a party that isn't a win.** If the winner tells the next apartment early, and gives up only on the eve, that one has the room and keeps its loss, and neither comes last next year.
+- **No date moves by itself, but a free one can be taken.** A date that nobody asked for doesn't go to an apartment that later gives up its own, and no date goes back up its order to one that was passed over.
+- **An open season whose first holiday has gone by** can be closed, and its note edited. Its planned day can't change, since that holiday is the limit. If it has no entries it can be removed, but the dates that lapsed stay in the results as never drawn.
 
 ## Who may do what
 - **A visitor** can create an account and sign in, and sees nothing else.
 - **A newcomer** has an account but no apartment. They can tell the manager where they live, and see nothing of the condominium.
-- **A resident** sees every apartment, its residents' names, its chances, its wishes, every draw and the logbook, and can change their own name. They can enter their own apartment, withdraw it, rank its wishes, and give up a date that it holds.
+- **A resident** sees every apartment, its residents' names, its chances, its wishes, every draw and the logbook, and can change their own name. They can enter their own apartment, withdraw it, rank its wishes, take a free date for it, and give up a date that it holds.
 - **A manager** sees the same, and email addresses too. They add apartments, invite people, assign them to apartments, and open and close draws and seasons. A manager who is assigned to an apartment acts for it as any resident does, and for no other.
 
 ## Rules that must always hold
 1. An apartment has at most one entry in a draw, however many of its residents sign in.
-2. Only someone who lives in an apartment can enter it, withdraw it, rank its wishes or give up its date.
+2. Only someone who lives in an apartment can enter it, withdraw it, rank its wishes, take a date for it or give up its date.
 3. Each apartment gets one chance, plus another for every past loss.
 4. Last year's winner of a holiday comes after every other entrant.
 5. The order has every entrant exactly once, and nobody else.
 6. A holiday is drawn only once a year, and a date only once.
 7. Nobody, including the manager, can rerun a draw, delete it, or change its order, weights or entries.
 8. The app lets nobody choose a draw's luck or see it in advance. It comes from a secret seed that's fixed when the draw opens, and is shown when it closes.
-9. A date that's given up passes to the next apartment in the order, and never comes back. In a season, that's the next one that has no win in the season just then.
+9. A date that's given up passes to the next apartment in the order, and never comes back. In a season, that's the next one that has no win in the season just then. A date that was taken is free again instead, and never comes back either.
 10. Only a manager can add or remove apartments, assign residents, or open and close a draw.
 11. Nobody can change or remove a line of the logbook.
 12. Only managers see other people's email addresses.
-13. Nobody who moved in after an apartment was entered can take away its entry or its date within a week (168 hours) of moving in. That goes for managers too, whenever the draw was closed, and for a date that was passed down.
+13. Nobody who moved in after an apartment was entered can take away its entry or its date within a week (168 hours) of moving in. That goes for managers too, whenever the draw was closed, and for a date that was passed down. For a date that was taken, the taking counts as the entry, here and in rule 14.
 14. Someone who has lived there without a break since before the entry can give up its date at any time up to the deadline.
 15. A manager is never disabled or enabled, and a resident never gets a new name, without a line in the logbook.
 16. No draw is closed before its planned day, and residents get three whole days' notice of a new draw or an earlier day.
@@ -47,6 +49,8 @@ The brief and the tickets leave these open. Each has the answer that the app giv
 19. No apartment ever has two wins in one season.
 20. At a season's closing, no apartment misses a date that it ranked above what it got, unless that date went to one that's earlier in its order. Getting nothing ranks last.
 21. A season's dates are drawn all at once or not at all, and nobody can change its wishes, orders or sharing afterward.
+22. Two apartments never have the same date at once, even if they ask together.
+23. Taking a date changes no order, nobody's chances, and nobody's place next year.
 
 ## Other rules
 - Days begin and end at midnight in Brasília.
@@ -63,14 +67,14 @@ The brief and the tickets leave these open. Each has the answer that the app giv
 - The week's wait doesn't extend a deadline. Someone who has to wait is told to ask another resident, or wait.
 - A draw with no entries can't be closed. An apartment's weight is worked out when the draw is closed, so it counts every draw that was made before then.
 - A date can be given up until the end of the holiday's eve. An apartment that only got it on the eve or later has until the holiday's end.
-- If every entrant gives up a date, nobody has it, and it isn't drawn again.
+- If every entrant gives up a date, it's free, and it isn't drawn again.
 - An apartment that's waiting in line has its loss at once. The loss goes if the date reaches it before the eve, unless it gives the date up.
 - A date that's passed down on the eve or later is that apartment's to use, but isn't a win. The draw's page, the apartment's record and its email say so.
 - An apartment that was drawn first, and gives up on the holiday itself, still has the win, and is told so before it confirms. The date passes down as usual.
 - A draw that has been made keeps its weights and its order. A later draw counts all past ones by today's rules.
-- An apartment can't be renamed, and can be removed only while it has no residents and no entries.
-- Residents get an email when a draw opens or is brought forward, when a draw that they're in is made, when their apartment gives up or is passed a date, when someone is assigned to their apartment, and when they're moved out. Someone who hasn't accepted their invitation gets none of those.
-- Each person can ask to withdraw, to reorder wishes or to change their name 50 times in 24 hours, so that they can't flood the logbook. Refused requests count too, and a restart clears the count. Entering, giving up and a manager's work have no limit.
+- An apartment can't be renamed, and can be removed only while it has no residents and no entries, and has never taken a date.
+- Residents get an email when a draw opens or is brought forward, when a draw that they're in is made, when their apartment takes, gives up or is passed a date, when someone is assigned to their apartment, and when they're moved out. Someone who hasn't accepted their invitation gets none of those.
+- Each person can ask to withdraw, to reorder wishes or to change their name 50 times in 24 hours, so that they can't flood the logbook. Refused requests count too, and a restart clears the count. Entering, taking a date, giving up and a manager's work have no limit.
 - A new name needs a letter or a digit that can be seen, and can't have a control character, a line break or a mark that sets the direction of text. If an older name has one of those, the logbook is shown without it.
 - Disabling someone moves them out of their apartment.
 - The logbook says who promoted, demoted, disabled or enabled which manager, or withdrew their invitation.
@@ -92,3 +96,10 @@ The rules above hold for each date of a season, apart from what these change.
 - A date that's given up never moves back up its order, and no other date moves. If nobody further down is without a win, nobody has it. An apartment that gave up before the holiday, or only has a date that came on the eve or later, has no win, and can be passed another.
 - A season is one loss at most. An apartment has that loss if it was in one of the orders, had no date at the closing, and has no win in the season. Its record shows the loss beside the earliest date that it was in.
 - The odds on a date's page are of coming first in its order, and not of getting it.
+
+## Free dates
+- A date is free when it has been drawn, nobody has it, and its holiday hasn't ended, in a single draw or a season. The first screen, the date's page and its season's page say so.
+- A resident can take a free date for their own apartment, which needn't have entered. The first request that's accepted gets it, and a later one is told who has it.
+- Those screens, the results and the apartment's record then say that it took the date, and the logbook says who did. The record still lists a date that it has given up since.
+- Taking a date, or giving that up, is neither a win nor a loss. An apartment can take any number of dates, whatever it has won, and can still be passed another.
+- A taken date can be given up until the end of its holiday, with the usual email and line in the logbook. It's then free again.
