@@ -15,6 +15,7 @@ import ./people { id_of, invited }
 import ./results
 import ./schedule { Notice, go_to_planned_day, in_four_days, opened, year_end }
 import ./reset
+import ./takings
 import ./wishes
 import ./draws
 
@@ -30,7 +31,7 @@ test "each route keeps users apart" with scenarios {
     :shared("/_calls/draws/*"),
     :shared("/_calls/logbook/list"),
     // Every household uses the same draws. The apartment that's named beside the date isn't shared.
-    :shared_input("/_calls/entries/* /_calls/give_ups/*", "date"),
+    :shared_input("/_calls/entries/* /_calls/give_ups/* /_calls/takings/*", "date"),
     :shared_input("/_calls/wishes/*", "season"),
     :shared_input("/_calls/wishes/*", "ranking"),
   ])
@@ -43,7 +44,7 @@ test "only a manager can tell what someone's email address is" with scenarios {
   two_worlds.run(play, worlds => {
     (manager, bo) = (signed_in("manager"), resident("bo", "101"))
     expect bo.post_call(Server.schedule.open(:easter, in_four_days())).status() == 403
-    try_seasons(bo)
+    try_other_calls(bo)
     _ = worlds.secretly_either(
       owner: manager,
       outsiders: [bo, anonymous()],
@@ -83,7 +84,7 @@ test "a neighbor can't tell a resident's address from anything that becomes of t
         _ = outsider.post_call(Server.reset.send_link(guess))
       }
 
-      try_seasons(bo)
+      try_other_calls(bo)
 
       // This refusal names whoever made the entry.
       expect bo.post_call(Server.entries.enter(open_date, "101")).status() == 400
@@ -154,14 +155,15 @@ test "nothing that someone types after they're moved out reaches a resident" wit
     )
 
     expect bo.post_call(Server.entries.enter(date, "101")).status() == 400
-    try_seasons(bo)
+    try_other_calls(bo)
   })
 }
 
 // This shows two_worlds what these calls take.
-fn try_seasons(bo: TestClient) {
+fn try_other_calls(bo: TestClient) {
   expect bo.post_call(Server.schedule.open_season(year_end, in_four_days())).status() == 403
   expect bo.post_call(Server.wishes.reorder("none", "101", [])).status() == 404
+  expect bo.post_call(Server.takings.take_date(on("2027-12-31"), "101")).status() == 400
 }
 
 fn type_everywhere(ann: TestClient, words: homes.ClaimedHome) -> Reply {
@@ -265,7 +267,8 @@ fn take_part(user: TestClient, name: Str) {
   user.send(Server.entries.withdraw(dates[2], apartment))
 }
 
-// Leaves the household in a season that has been drawn, and one in which it has ranked its wishes.
+// Leaves the household in a season that has been drawn, where it took the date that was left over,
+// and one in which it has ranked its wishes.
 fn take_part_in_seasons(user: TestClient, name: Str) {
   own_holidays = Holiday.all[if name == access_test.names[0] { 8 } else { 12 }..][..4]
   (manager, apartment) = (signed_in("manager"), name.upper_ascii())
@@ -277,4 +280,5 @@ fn take_part_in_seasons(user: TestClient, name: Str) {
   _ = user.send(Server.draws.season(open))
   go_to_planned_day(dates[0])
   manager.send(Server.results.close_season(drawn))
+  user.send(Server.takings.take_date(dates[1], apartment))
 }

@@ -9,6 +9,7 @@ import ./give_ups
 import ./history
 import ./standing { PastDraw }
 import ./state { Draw, State }
+import ./takings
 import ./wishes
 
 pub type Drawing = state.Drawing
@@ -26,6 +27,8 @@ pub data Summary {
   days_away: Int,
   entrant_count: Int,
   holder: Text?,  // The apartment that has the date.
+  is_taken: Bool,  // It has it because it took it, and not from the draw.
+  is_free: Bool,
   winner: Text?,  // The one that has the win, which differs if the date was passed down late.
   next: Text?,  // The one that it would pass to now. It's none once the holiday is over.
   passed: List<Passing>,  // One for each apartment that the date has gone past, from the top.
@@ -100,6 +103,7 @@ fn summarize(
   today = holidays.day_of(now)
   made = past.first_where(it => it.date == date)
   stage: Stage = if made is not none { :drawn } else if today > date { :lapsed } else { :open }
+  holder = if made is some(it) { takings.holder(db, it) } else { none }
   own = viewer.home.map(home => {
     (label, entry) = (home.apartment, db.entries.get((date, home.apartment)))
     OwnPart {
@@ -122,7 +126,9 @@ fn summarize(
     stage,
     days_away: time.days_between(today, date),
     entrant_count: db.entries.count_under(date),
-    holder: made?.holder(),
+    holder,
+    is_taken: takings.taker(db, date) is not none,
+    is_free: stage is :drawn and holder is none and today <= date,
     winner: made?.winner(),
     next: if today <= date and made is some(it) {
       it.order.get(standing.next_position(past, it))

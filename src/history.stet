@@ -97,6 +97,17 @@ pub fn next_position(db: State, made: PastDraw) -> Int {
   standing.next_position(season_draws(db, made.season), made)
 }
 
+// Whether the apartment had this date and gave it up, however it came by it.
+pub fn has_given_up(db: State, made: PastDraw, apartment: Text) -> Bool {
+  if db.takings.get((made.date, apartment))?.is_given_up == true { return true }
+  for turn in 0..made.passes {
+    skipped = db.give_ups.get((made.date, turn - 1))?.passed_over else made.first
+    if made.order.get(turn + skipped) == apartment { return true }
+  }
+
+  false
+}
+
 // A single draw has no season, so no win counts against it.
 spec fn has_win(db: State, season: Text?, apartment: Str) -> Bool {
   season is not none and any date: Date {

@@ -131,6 +131,15 @@ pub fn date_given_up(db: State, edit tx: Tx, made: PastDraw, apartment: Str) {
   })
 }
 
+pub fn date_taken(db: State, edit tx: Tx, made: PastDraw, apartment: Str) {
+  name = account.name_of(db, tx.user_id)
+  letters.to_apartment(db, edit tx, apartment, Letter {
+    subject: "Your apartment took {made.holiday.title_on(made.date)}",
+    text: "{name} took the date for {apartment}, so the party room is yours. That's neither a win nor a loss. {pass_it_on}",
+    draw: made.date,
+  })
+}
+
 // Everyone in the apartment is told, so that nobody is moved in behind their backs.
 pub fn moved_in(db: State, edit tx: Tx, name: Str, apartment: Str) {
   letters.to_apartment(db, edit tx, apartment, Letter {

@@ -15,6 +15,7 @@ import ./reset
 import ./results
 import ./schedule
 import ./state { database }
+import ./takings
 import ./wishes
 
 // To keep one user from filling the server, add `calls_per_tenant` (`stet doc OVERLOAD`).
@@ -37,6 +38,7 @@ pub fn add(edit router: backend.Router) {
   reset.add_routes(edit router)
   results.add_routes(edit router)
   schedule.add_routes(edit router)
+  takings.add_routes(edit router)
   wishes.add_routes(edit router)
   backend.add_sign_out(edit router, database)
   router.background(() => account_mail.send_codes(database))

@@ -70,6 +70,18 @@ pub Drawing is Json  // Residents are meant to see all of it.
 // reaches its next holder, counting those at the closing.
 pub data GiveUp { user_id: Text, at: Moment, passed_over: Size = 0 }
 
+// When an apartment took a date that was free.
+pub data Taking { at: Moment, is_given_up: Bool = false }
+
+pub data TakingIndexes { apartment: store.Index<Text>, kept: store.Index<Date> }
+
+pub TakingIndexes is store.Indexes<(Date, Text), Taking> {
+  fn add_keys(edit self, key: (Date, Text), taking: Taking) {
+    @apartment.add(key.1)
+    if not taking.is_given_up { @kept.add(key.0) }
+  }
+}
+
 // This keeps the author's name as it was, and the date of the draw that it's about, or the dates of
 // the season.
 pub data LogEntry { at: Moment, author: Text, deed: Text, draw: Date?, season: List<Date> = [] }
@@ -98,6 +110,9 @@ pub type State {
 
   // By date, and by how many had given it up before.
   pub give_ups: store.Table<(Date, Int), GiveUp> = store.Table(),
+
+  // By date and apartment. A row stays when its date is given up, so that it can't be taken back.
+  pub takings: store.Table<(Date, Text), Taking, store.InMemory, TakingIndexes> = store.Table(),
 
   // By an id that sorts after earlier ones.
   pub logbook: store.Table<Text, LogEntry> = store.Table(),
@@ -136,6 +151,7 @@ pub State is saved_state.Stored {
       sharings: _,
       entries: _,
       give_ups: _,
+      takings: _,
       logbook: _,
     } = after
 

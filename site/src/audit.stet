@@ -53,8 +53,9 @@ fn season_checks_out(season: Season) -> Bool {
     draw = details.summary
     order = orders.get(draw.date) else return true
     first = draw.passed.find_where(it => it is not :preferred(_)) else draw.passed.size
+    by_the_order = if draw.is_taken { none } else { draw.holder }
     first == (shared.get(draw.date) else order.size)
-      and draw.holder == order.get(draw.passed.size)
+      and by_the_order == order.get(draw.passed.size)
       and (draw.passed.get(first) is none | some(:gave_up))
   })
 }

@@ -30,6 +30,8 @@ fn drawn_on(day: Int, passed: List<Passing>) -> Details {
       days_away: 0,
       entrant_count: 1,
       holder,
+      is_taken: false,
+      is_free: holder is none,
       winner: holder,
       next: none,
       passed,
@@ -64,4 +66,12 @@ test "a season checks out only if its orders and wishes give its sharing" {
   var stolen = copy has
   stolen.summary.holder = "102"
   expect not season_checks_out(wishing([25, 31], [stolen, passed_over]))
+}
+
+test "a taken date checks out only if its order had left it to nobody" {
+  var dates = [drawn_on(25, []), drawn_on(31, [:preferred(:christmas)])].list()
+  taken = each(0, 1)
+  dates[taken].summary.holder = "102"
+  dates[taken].summary.is_taken = true
+  expect season_checks_out(wishing([25, 31], dates)) == (taken == 1)
 }

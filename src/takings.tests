@@ -1,0 +1,192 @@
+import tasks
+import test_tabs { css }
+import server/scenarios { Checkpoint, checkpoint, stored_rows, wait }
+import ../share/holidays { Holiday, on }
+import ./account { joined, signed_in }
+import ./apartments
+import ./draws { Summary }
+import ./give_ups { give_up_as }
+import ./homes { resident }
+import ./main { play }
+import ./news { from_now, subjects }
+import ./results { drawn, enter_all, populate }
+import ./schedule { christmas, go_to, latest_deed, opened }
+import ./seasons { chances, close_season, holders, season_with_orders }
+import ./wishes { wish_for }
+
+const three: [Str] = ["101", "102", "103"]
+const easter = on("2027-03-28")
+const new_years_day = on("2028-01-01")
+
+pub fn take_as(apartment: Str, date: Date) {
+  signed_in(apartment).send(Server.takings.take_date(date, Text(apartment)))
+}
+
+fn summary(date: Date) -> Summary { signed_in("manager").send(Server.draws.one(date)).summary }
+
+fn wins() -> List<Int> {
+  signed_in("manager").send(Server.apartments.list()).map(it => it.wins)
+}
+
+// Opens the holiday's next draw for all three apartments, and returns those that come last in it.
+fn held_back(holiday: Holiday) -> List<Text> {
+  date = opened(holiday)
+  enter_all(date, three)
+  entrants = signed_in("manager").send(Server.draws.one(date)).entrants
+  entrants.filter(it => it.won_last_year).map(it => it.apartment)
+}
+
+// It's 1 December. 101 has Christmas, 102 is next for it, and New Year's Day went to nobody.
+fn new_years_day_left_over() -> Text {
+  season = season_with_orders([:christmas, :new_years_day], ["101 102"])
+  populate(three)
+  wish_for("101", [christmas, new_years_day])
+  wish_for("102", [christmas])
+  _ = from_now()
+  go_to("2027-12-01")
+  close_season(season)
+  season
+}
+
+// It's 10 March. 101 was alone in the draw for Easter, and has given it up.
+fn easter_given_up() {
+  populate(three)
+  _ = (drawn(:easter, ["101"]), from_now())
+  go_to("2027-03-10")
+  give_up_as("101", easter)
+}
+
+test "an apartment that entered nothing takes a free date, and the next to ask is told who has it"
+    with scenarios, test_tabs {
+  play(() => {
+    season = new_years_day_left_over()
+    expect not summary(christmas).is_free and summary(new_years_day).is_free
+    (cida, since) = (resident("Cida", "103"), from_now())
+    cida.send(Server.takings.take_date(new_years_day, "103"))
+    expect holders(season) == "101 103" and not summary(new_years_day).is_free
+    expect take_as("102", new_years_day) fails e
+      and e.message == "Apartment 103 already has this date."
+    wait(1m)
+    expect three.map(it => subjects(since, it).join("; "))
+      == ["", "", "Your apartment took New Year's Day 2028"]
+    expect since.outgoing_calls("MAIL 103@example.com")[0].contains("Cida took the date for 103")
+    expect chances() == [1, 2, 1] and wins() == [1, 0, 0]
+
+    tab = cida.open_tab("/logbook?draw={new_years_day}")
+    expect tab.texts(css(".logbook div > span"))[0]
+      == "Cida took New Year's Day 2028 on behalf of 103."
+    tab.visit("/seasons/{season}")
+    expect tab.is_visible("Checked on your device")
+    tab.visit("/draws/{new_years_day}")
+    expect tab.is_visible("Checked on your device")
+    tab.close()
+
+    go_to("2028-11-01")
+    expect held_back(:new_years_day).is_empty()
+  })
+}
+
+test "an apartment that took a date keeps its loss, and can still be passed another"
+    with scenarios {
+  play(() => {
+    season = new_years_day_left_over()
+    take_as("102", new_years_day)
+    expect chances() == [1, 2, 1]
+    go_to("2027-12-10")
+    give_up_as("101", christmas)
+    expect holders(season) == "102 102" and wins() == [0, 1, 0] and chances() == [1, 1, 1]
+  })
+}
+
+test "a season's winner can take a second date, which isn't a second win" with scenarios {
+  play(() => {
+    season = new_years_day_left_over()
+    take_as("101", new_years_day)
+    expect holders(season) == "101 101" and wins() == [1, 0, 0]
+    go_to("2028-11-01")
+    expect held_back(:christmas) == ["101"] and held_back(:new_years_day).is_empty()
+  })
+}
+
+test "of two apartments that ask together, just one gets the date" with scenarios {
+  play(() => {
+    _ = new_years_day_left_over()
+    askers: List<Text> = ["102", "103"]
+    requests = askers.map(it => signed_in(it).new_call(Server.takings.take_date(new_years_day, it)))
+    simulate(only: [], () => {
+      replies = tasks.map_index(2, i => requests[i].send())
+      first = if replies[0].status() == 200 { 0 } else { 1 }
+      expect replies[first].status() == 200 and replies[1 - first].status() == 400
+      expect replies[1 - first].body.contains("Apartment {askers[first]} already has this date.")
+      expect summary(new_years_day).holder == askers[first] and stored_rows("takings").size == 1
+    })
+  })
+}
+
+test "a winner that gave up on the holiday still comes last, though a neighbor takes the date"
+    with scenarios {
+  play(() => {
+    populate(three)
+    enter_all(opened(:christmas), ["101"])
+    go_to("2027-12-24")
+    signed_in("manager").send(Server.results.close(christmas))
+    go_to("2027-12-25")
+    give_up_as("101", christmas)
+    take_as("102", christmas)
+    expect summary(christmas).holder == "102"
+    go_to("2028-11-01")
+    expect held_back(:christmas) == ["101"]
+  })
+}
+
+fn expect_refused(name: Str, apartment: Text, date: Date, reason: Str) {
+  since = from_now()
+  before = (signed_in("manager").send(Server.draws.list()), latest_deed())
+  expect signed_in(name).send(Server.takings.take_date(date, apartment)) fails e
+    and e.message == reason
+  wait(1m)
+  expect (signed_in("manager").send(Server.draws.list()), latest_deed()) == before
+  expect stored_rows("takings").is_empty() and since.outgoing_calls("MAIL").is_empty()
+}
+
+test "a date that isn't free can't be taken" with scenarios {
+  play(() => {
+    easter_given_up()
+    (lapsed, open, (won, _)) =
+      (opened(:good_friday), opened(:christmas), drawn(:labor_day, ["101"]))
+    _ = from_now()
+    go_to("2027-03-29", at: 0s)
+    for date in [on("2027-04-21"), open, lapsed] {
+      expect_refused("102", "102", date, "That date hasn't been drawn.")
+    }
+
+    expect_refused("102", "102", won, "Apartment 101 already has this date.")
+    expect_refused("102", "102", easter, "That holiday has gone by.")
+    expect [lapsed, open, won, easter].all(date => not summary(date).is_free)
+  })
+}
+
+test "only someone who lives in an apartment can take a date for it" with scenarios {
+  play(() => {
+    easter_given_up()
+    _ = joined("newcomer")
+    for name in ["newcomer", "manager", "103"] {
+      expect_refused(name, "102", easter, "Only someone who lives in 102 can do that.")
+    }
+
+    expect summary(easter).is_free
+  })
+}
+
+test "an apartment can't take back a date that it won or was passed, and gave up" with scenarios {
+  play(() => {
+    populate(three)
+    (_, order) = drawn(:easter, ["101", "102"])
+    for label in order { give_up_as(label, easter) }
+    for label in order {
+      expect_refused(label, label, easter, "{label} gave up this date, so it can't get it back.")
+    }
+
+    take_as("103", easter)
+  })
+}
