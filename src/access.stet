@@ -86,9 +86,9 @@ pub spec fn may_undo(db: State, user_id: Str, date: Date, apartment: Text, now: 
 const settling_in = 168h
 
 // Without this, a manager could move into a rival's apartment, withdraw its entry or give up its
-// date, and move out before anyone noticed.
-pub fn check_may_undo(home: Home, entry: Entry, now: Moment) {
-  if home.since > entry.at and now < home.since + settling_in {
+// date, and move out before anyone noticed. `settled_at` is when it entered, or took the date.
+pub fn check_may_undo(home: Home, settled_at: Moment, now: Moment) {
+  if home.since > settled_at and now < home.since + settling_in {
     fail calls.forbidden(
       "That was settled before you moved into {home.apartment}. Ask another of its residents, or wait a week from when you moved in."
     )

@@ -114,7 +114,7 @@ fn summarize(
       rank: entry?.rank,
       prospects: if stage is :open { prospects(db, past, date, draw.holiday, label) } else { none },
       place: made?.place_of(label),
-      give_up_by: if made?.holder() == label { coming_deadline(db, date, today) } else { none },
+      give_up_by: if holder == label { coming_deadline(db, date, today) } else { none },
     }
   })
 

@@ -67,7 +67,7 @@ Withdrawal is backend.Change {
     draw = db.open_draw(@date, tx.now)
     entry = db.entries.get((@date, @apartment))
       else fail calls.invalid("{@apartment} isn't in this draw.")
-    access.check_may_undo(home, entry, tx.now)
+    access.check_may_undo(home, entry.at, tx.now)
     db.entries.remove((@date, @apartment))
     logbook.record(
       edit db,

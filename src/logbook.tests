@@ -11,6 +11,7 @@ import ./people { Person, id_of, invited }
 import ./results
 import ./roles { Role }
 import ./schedule { eve, go_to_planned_day, opened, season_of }
+import ./takings
 import ./wishes
 
 test "residents can read who did what, or just what concerns one draw" with scenarios, test_tabs {
@@ -104,7 +105,7 @@ test "a resident can withdraw 50 times in a day, and then can still enter" with 
 }
 
 // Every change that a resident can ask for, apart from their password.
-type Habit = enter | withdraw | reorder | give_up | rename | claim_home
+type Habit = enter | withdraw | reorder | take_date | give_up | rename | claim_home
 
 test "whatever two requests a resident repeats, they add about a hundred lines in a day at most"
     with scenarios {
@@ -112,10 +113,12 @@ test "whatever two requests a resident repeats, they add about a hundred lines i
   play(() => {
     (ana, manager) = (resident("ana", "101"), signed_in("manager"))
     (won, open) = (opened(:easter), opened(:christmas))
-    season = season_of([:christmas_eve, :new_years_eve])
+    (season, free) = (season_of([:christmas_eve, :new_years_eve]), opened(:labor_day))
     for date in [won, eve] { ana.send(Server.entries.enter(date, "101")) }
+    resident("bia", "102").send(Server.entries.enter(free, "102"))
     go_to_planned_day(won)
-    manager.send(Server.results.close(won))
+    for date in [won, free] { manager.send(Server.results.close(date)) }
+    signed_in("bia").send(Server.give_ups.give_up(free, "102"))
 
     (habits, lines_before) = ([each(Habit.all), each(Habit.all)], count_lines(manager))
     for _ in 0..110 {
@@ -124,7 +127,11 @@ test "whatever two requests a resident repeats, they add about a hundred lines i
           :enter => ana.post_call(Server.entries.enter(open, "101"))
           :withdraw => ana.post_call(Server.entries.withdraw(open, "101"))
           :reorder => ana.post_call(Server.wishes.reorder(season, "101", [eve]))
-          :give_up => ana.post_call(Server.give_ups.give_up(won, "101"))
+          :take_date => ana.post_call(Server.takings.take_date(free, "101"))
+          :give_up => {
+            expect ana.post_call(Server.give_ups.give_up(free, "101")).status() < 500
+            ana.post_call(Server.give_ups.give_up(won, "101"))
+          }
           :claim_home => ana.post_call(Server.homes.claim_home("102"))
           :rename => {
             name = ana.send(Server.account.me()).name

@@ -1,12 +1,12 @@
 import tasks
 import test_tabs { css }
-import server/scenarios { Checkpoint, checkpoint, stored_rows, wait }
+import server/scenarios { Checkpoint, checkpoint, move_clock, stored_rows, wait }
 import ../share/holidays { Holiday, on }
 import ./account { joined, signed_in }
 import ./apartments
 import ./draws { Summary }
 import ./give_ups { give_up_as }
-import ./homes { resident }
+import ./homes { move, resident }
 import ./main { play }
 import ./news { from_now, subjects }
 import ./results { drawn, enter_all, populate }
@@ -188,5 +188,105 @@ test "an apartment can't take back a date that it won or was passed, and gave up
     }
 
     take_as("103", easter)
+  })
+}
+
+// ## Giving up a date that was taken
+
+fn give_up_easter_for_102(name: Str) {
+  signed_in(name).send(Server.give_ups.give_up(easter, "102"))
+}
+
+test "a taken date can be given up on its holiday and taken again, and nobody wins or loses"
+    with scenarios {
+  play(() => {
+    easter_given_up()
+    go_to("2027-03-11")
+    resident("bia", "102").send(Server.takings.take_date(easter, "102"))
+    go_to("2027-03-12")
+    move("manager", "102")
+    expect give_up_easter_for_102("manager") fails e and e.message.contains("wait a week")
+
+    since = from_now()
+    go_to("2027-03-28")
+    give_up_easter_for_102("bia")
+    expect summary(easter).is_free and latest_deed() == "gave up Easter 2027 on behalf of 102"
+    wait(1m)
+    expect three.map(it => subjects(since, it).join("; "))
+      == ["", "Your apartment gave up Easter 2027", ""]
+
+    go_to("2027-03-28", at: 23h)
+    take_as("103", easter)
+    expect summary(easter).holder == "103" and chances() == [1, 1, 1] and wins() == [0, 0, 0]
+    go_to("2028-01-10")
+    expect held_back(:easter).is_empty()
+  })
+}
+
+test "someone who moved in after a date was taken waits 168 hours to give it up" with scenarios {
+  play(() => {
+    easter_given_up()
+    take_as("102", easter)
+    go_to("2027-03-12")
+    move("manager", "102")
+    move_clock(168h - 1m)
+    expect give_up_easter_for_102("manager") fails e
+      and e.kind is :forbidden
+      and e.message.contains("Ask another of its residents, or wait a week")
+    move_clock(1m)
+    give_up_easter_for_102("manager")
+    expect summary(easter).is_free
+  })
+}
+
+test "the wait goes by the taking, and not by an entry in the same draw" with scenarios {
+  play(() => {
+    _ = new_years_day_left_over()
+    rui = resident("rui", "101")
+    take_as("101", new_years_day)
+    rui.send(Server.give_ups.give_up(new_years_day, "101"))
+    expect rui.send(Server.give_ups.give_up(christmas, "101")) fails e
+      and e.message.contains("wait a week")
+  })
+}
+
+test "only its taker gives a date up, just once, until the holiday ends and for good"
+    with scenarios {
+  play(() => {
+    easter_given_up()
+    take_as("102", easter)
+    expect give_up_easter_for_102("103") fails e and e.kind is :forbidden
+    for label in ["101", "103"] {
+      expect give_up_as(label, easter) fails e and e.message.contains("doesn't have this date")
+    }
+
+    go_to("2027-03-28", at: 23h + 58m)
+    give_up_as("102", easter)
+    expect give_up_as("102", easter) fails e and e.message.contains("doesn't have this date")
+    expect take_as("102", easter) fails e
+      and e.message == "102 gave up this date, so it can't get it back."
+
+    take_as("103", easter)
+    go_to("2027-03-29", at: 0s)
+    expect give_up_as("103", easter) fails e and e.message == "It's too late to give up this date."
+  })
+}
+
+test "two requests race a giving up: one gets the date, or both were too early" with scenarios {
+  play(() => {
+    easter_given_up()
+    take_as("102", easter)
+    requests = [
+      signed_in("103").new_call(Server.takings.take_date(easter, "103")),
+      signed_in("102").new_call(Server.give_ups.give_up(easter, "102")),
+      resident("104", "104").new_call(Server.takings.take_date(easter, "104")),
+    ]
+
+    simulate(only: [], () => {
+      statuses = tasks.map_index(3, i => requests[i].send().status())
+      holder = summary(easter).holder
+      expect statuses
+        == [if holder == "103" { 200 } else { 400 }, 200, if holder == "104" { 200 } else { 400 }]
+    })
   })
 }

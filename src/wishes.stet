@@ -114,7 +114,7 @@ Reordering is backend.Change {
       }
 
       entry = db.entries.get((date, @apartment)) else panic("a wish is an entry")
-      access.check_may_undo(home, entry, tx.now)
+      access.check_may_undo(home, entry.at, tx.now)
       db.entries.put((date, @apartment), Entry { ..entry, rank })
     }
 
