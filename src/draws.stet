@@ -26,7 +26,7 @@ pub data Summary {
   stage: Stage,
   days_away: Int,
   entrant_count: Int,
-  holder: Text?,  // The apartment that has the date.
+  holder: Text?,   // The apartment that has the date.
   is_taken: Bool,  // It has it because it took it, and not from the draw.
   is_free: Bool,
   winner: Text?,  // The one that has the win, which differs if the date was passed down late.
@@ -49,6 +49,7 @@ pub data OwnPart {
   prospects: Prospects?,
   place: Int?,
   give_up_by: Date?,
+  may_take: Bool,
 }
 
 // What an apartment has in an open draw, or would have if it entered now.
@@ -104,6 +105,7 @@ fn summarize(
   made = past.first_where(it => it.date == date)
   stage: Stage = if made is not none { :drawn } else if today > date { :lapsed } else { :open }
   holder = if made is some(it) { takings.holder(db, it) } else { none }
+  is_free = stage is :drawn and holder is none and today <= date
   own = viewer.home.map(home => {
     (label, entry) = (home.apartment, db.entries.get((date, home.apartment)))
     OwnPart {
@@ -115,6 +117,7 @@ fn summarize(
       prospects: if stage is :open { prospects(db, past, date, draw.holiday, label) } else { none },
       place: made?.place_of(label),
       give_up_by: if holder == label { coming_deadline(db, date, today) } else { none },
+      may_take: is_free and made is some(it) and not history.has_given_up(db, it, label),
     }
   })
 
@@ -128,7 +131,7 @@ fn summarize(
     entrant_count: db.entries.count_under(date),
     holder,
     is_taken: takings.taker(db, date) is not none,
-    is_free: stage is :drawn and holder is none and today <= date,
+    is_free,
     winner: made?.winner(),
     next: if today <= date and made is some(it) {
       it.order.get(standing.next_position(past, it))

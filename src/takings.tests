@@ -290,3 +290,71 @@ test "two requests race a giving up: one gets the date, or both were too early" 
     })
   })
 }
+
+// ## On the page
+
+const free_notice = "Free The first apartment to ask gets it, and it isn't a win or a loss."
+
+test "a single draw shows that it's free, then who took it, and is free again once given up"
+    with scenarios, test_tabs {
+  play(() => {
+    easter_given_up()
+    path = each("/", "/draws/2027-03-28")
+    [ana, bia, office] = ["101", "102", "manager"].map(name => signed_in(name).open_tab(path))
+      else panic("there are three")
+    expect office.texts(css(".free-date p, .free-date button")) == [free_notice]
+    expect ana.texts(css(".free-date p, .free-date button"))
+      == [free_notice, "101 gave it up, so it can't get it back."]
+
+    bia.click("Take Easter 2027 for 102")
+    expect bia.is_visible("That's you. Boa festa!") and not bia.is_visible(free_notice)
+    ana.reload()
+    expect ana.has_text(css("main"), "Apartment 102 took the date, and has the party room")
+
+    bia.visit("/draws/{easter}")
+    expect bia.is_visible("The date was free, so taking it is neither a win nor a loss.")
+    expect not bia.has_text(css(".holder"), "on the eve")
+    expect bia.texts(css(".order .badge")) == ["Gave it up"]
+    expect bia.is_visible("You can until the end of Mar 28.")
+    bia.click("Give up the date")
+    expect bia.is_visible("It will be free for a neighbor to take, and you can't get it back.")
+    bia.click("Give it up")
+    expect bia.texts(css(".free-date p, .free-date button"))
+      == [free_notice, "102 gave it up, so it can't get it back."]
+  })
+}
+
+test "a season shows its free date, and someone who asks just too late is told who has it"
+    with scenarios, test_tabs {
+  play(() => {
+    season = new_years_day_left_over()
+    path = if each(false, true) { "/" } else { "/seasons/{season}" }
+    tab = signed_in("102").open_tab(path)
+    expect tab.texts(css(".season-dates li:last-child .free-date p")) == [free_notice]
+    expect tab.count(css(".free-date")) == 1
+    tab.set_network(:late_request(5s))
+    tab.click("Take New Year's Day 2028 for 102")
+    take_as("103", new_years_day)
+    tab.set_network(:ok)
+    test_tabs.wait(6s)
+    expect tab.has_text(css("body"), "Apartment 103 already has this date.")
+    expect tab.count(css(".free-date")) == 0
+    expect tab.texts(css(".season-dates b")) == [
+      "Apartment 101 has the party room.",
+      "Apartment 103 took the date, and has the party room.",
+    ]
+  })
+}
+
+test "once its holiday has ended, a date isn't free, and its page says who took it"
+    with scenarios, test_tabs {
+  play(() => {
+    easter_given_up()
+    is_taken = each(false, true)
+    if is_taken { take_as("102", easter) }
+    go_to("2027-03-29", at: 0s)
+    tab = signed_in("102").open_tab("/draws/{easter}")
+    expect tab.count(css(".free-date")) == 0 and not tab.is_visible("Give up the date")
+    expect tab.is_visible("Apartment 102 took the date, and had the party room") == is_taken
+  })
+}

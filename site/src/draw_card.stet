@@ -2,6 +2,7 @@
 import locale
 import ../../src/draws { Summary }
 import ./entry_button { EntryButton, OwnOdds }
+import ./free_date { FreeDate }
 import ./holiday_look { Emblem, theme }
 import ./wording
 
@@ -35,5 +36,6 @@ view Decided(draw: Summary) {
   <div class="facts">
     <p><b>"{wording.verdict(draw)}."</b></p>
     if draw.own is some(own) { <p class="muted">{wording.own_place(draw, own)}</p> }
+    <FreeDate draw={draw}/>
   </div>
 }

@@ -8,7 +8,12 @@ import ./wording
 
 pub view GiveUpButton(draw: Summary, apartment: Text, deadline: Date) {
   fn give_up() {
-    heir = if draw.next is some(label) { "It passes to {label}" } else { "Nobody else is in line" }
+    heir = match draw.next {
+      some(label) => "It passes to {label}"
+      none if draw.is_taken => "It will be free for a neighbor to take"
+      none => "Nobody else is in line"
+    }
+
     question = "Give up {wording.title(draw)}?"
     var detail = "{heir}, and you can't get it back."
 

@@ -4,6 +4,7 @@ import ../../share/lottery { Step }
 import ../../src/draws { Details, Drawing, Passing, Summary }
 import ./audit { Audit }
 import ./door { Door }
+import ./free_date { FreeDate }
 import ./give_up_button { GiveUpButton }
 import ./replay { Replay }
 import ./weights_table { WeightsTable }
@@ -32,7 +33,9 @@ view Holder(draw: Summary, drawing: Drawing) {
     <div>
       <h2>{wording.verdict(draw)}</h2>
       if draw.own is some(own) { <p>{wording.own_place(draw, own)}</p> }
-      if draw.holder is some(apartment) and draw.winner != apartment {
+      if draw.is_taken {
+        <p>"The date was free, so taking it is neither a win nor a loss."</p>
+      } else if draw.holder is some(apartment) and draw.winner != apartment {
         keeps = if draw.season is none { "keeps its loss" } else { "loses no chance by it" }
         <p>
           "The date reached {apartment} on the eve or later, so it isn't a win. {apartment} {keeps}, and isn't held back next year."
@@ -43,6 +46,7 @@ view Holder(draw: Summary, drawing: Drawing) {
           "{apartment} gave up on the holiday itself, so it's still the winner, and comes last next year."
         </p>
       }
+      <FreeDate draw={draw}/>
       <p class="muted">"Drawn on {locale.date_time(drawing.at)}."</p>
     </div>
     if draw.own is some(own) and own.give_up_by is some(deadline) {

@@ -51,15 +51,17 @@ expect [1, 2, 3, 4, 11, 13, 22, 112].map(ordinal).join(" ")
 pub fn verdict(draw: Summary) -> Text {
   if draw.season is not none and draw.holder is none { return "The date went to nobody" }
   apartment = draw.holder else return "Every entrant gave up the date"
-  "Apartment {apartment} {if draw.days_away < 0 { "had" } else { "has" }} the party room"
+  has = if draw.days_away < 0 { "had" } else { "has" }
+  if draw.is_taken { return "Apartment {apartment} took the date, and {has} the party room" }
+  "Apartment {apartment} {has} the party room"
 }
 
 pub fn own_place(draw: Summary, own: OwnPart) -> Text {
-  place = own.place else return "Your apartment didn't enter."
   if draw.holder == own.apartment {
     return if draw.days_away < 0 { "That was you." } else { "That's you. Boa festa!" }
   }
 
+  place = own.place else return "Your apartment didn't enter."
   if draw.passed.get(place - 1) is some(passing) {
     return match passing {
       :gave_up => "You gave up the date."
