@@ -33,7 +33,15 @@ pub data Attempt {
   is_loss: Bool,  // Of a season's dates, one at most is.
 }
 
-pub data Record { apartment: ListedApartment, attempts: List<Attempt>, is_unused: Bool }
+// A free date that an apartment took.
+pub data TakenDate { key date: Date, holiday: Holiday, is_given_up: Bool }
+
+pub data Record {
+  apartment: ListedApartment,
+  attempts: List<Attempt>,
+  taken: List<TakenDate>,
+  is_unused: Bool,
+}
 
 export query list(user: User, db: State) -> List<ListedApartment> {
   (viewer, past) = (access.viewer(db, user), history.past_draws(db))
@@ -46,6 +54,7 @@ export query one(user: User, db: State, label: Text) -> Record {
   Record {
     apartment: describe(db, viewer, past, label),
     attempts: past.reversed().filter_map(draw => attempt(past, draw, label)),
+    taken: past.reversed().filter_map(draw => taken_date(db, draw, label)),
     is_unused: db.is_unused(label),
   }
 }
@@ -73,6 +82,11 @@ fn attempt(past: [PastDraw], draw: PastDraw, label: Str) -> Attempt? {
   }
 }
 
+fn taken_date(db: State, draw: PastDraw, label: Text) -> TakenDate? {
+  taking = try db.takings.get((draw.date, label))
+  TakenDate { date: draw.date, holiday: draw.holiday, is_given_up: taking.is_given_up }
+}
+
 // Skips those that are there already, and returns how many were new.
 export mutation add(_: Staff, edit db: State, edit tx: Tx, wanted: List<Label>) -> Int {
   size_before = db.apartments.size()
@@ -94,7 +108,7 @@ export mutation add(_: Staff, edit db: State, edit tx: Tx, wanted: List<Label>) 
 export mutation remove(_: Staff, edit db: State, edit tx: Tx, label: Text) {
   if not db.apartments.has(label) { fail calls.not_found("There's no such apartment.") }
   if not db.is_unused(label) {
-    fail calls.invalid("An apartment that has residents or entries can't be removed.")
+    fail calls.invalid("An apartment that has residents, entries or taken dates can't be removed.")
   }
 
   db.apartments.remove(label)

@@ -72,6 +72,6 @@ test "an apartment can be removed only if it has never been used" with scenarios
     office.click("Remove")
     expect office.texts(css("tbody .door")) == ["101"]
     expect manager.send(Server.apartments.remove("101")) fails e
-      and e.message == "An apartment that has residents or entries can't be removed."
+      and e.message == "An apartment that has residents, entries or taken dates can't be removed."
   })
 }

@@ -5,7 +5,7 @@ import server/private_rows { Private }
 import ../share/holidays { Holiday, on }
 import ../share/lottery { Entrant }
 import ./roles { Role }
-import ./state { Apartment, Draw, Entry, GiveUp, Home, LogEntry, Notice }
+import ./state { Apartment, Draw, Entry, GiveUp, Home, LogEntry, Notice, Taking }
 
 const only_a_manager = "only a manager can change apartments, homes or draws"
 
@@ -413,11 +413,13 @@ test "a late giving up costs the next apartment nothing, and on the holiday undo
   expect wins_stand_on_the_holiday(before, after, tx) != (is_backdated and is_holiday)
 }
 
-test "an apartment that has residents or entries isn't removed" {
+test "an apartment that has residents, entries or taken dates isn't removed" {
   var db = with_entries()
   db.homes.remove("ana")
-  expect broken_by("manager", db, it => it.apartments.remove(each("101", "103")))
-    == "an apartment that has residents or entries isn't removed"
+  db.apartments.put("104", Apartment { added_at: today })
+  db.takings.put((christmas, "104"), Taking { at: today, is_given_up: each(false, true) })
+  expect broken_by("manager", db, it => it.apartments.remove(each("101", "103", "104")))
+    == "an apartment that has residents, entries or taken dates isn't removed"
 }
 
 test "nobody can change or remove a line of the logbook" {

@@ -198,7 +198,7 @@ pub State is saved_state.Stored {
     proved require kept_final_lines
 
     kept_apartments = tx.keeps_rule(
-      "an apartment that has residents or entries isn't removed",
+      "an apartment that has residents, entries or taken dates isn't removed",
       rules.used_apartments_stay(before, after),
     )
     proved require kept_apartments
@@ -404,8 +404,9 @@ pub fn State.single_draw(self, date: Date, now: Moment) -> Draw {
   draw
 }
 
-// Whether nobody lives in the apartment, and it isn't in any draw.
+// Whether nobody lives in the apartment, it isn't in any draw, and it has never taken a date.
 pub fn State.is_unused(self, label: Str) -> Bool {
   @homes.count_by(it => it.apartment, label) == 0
     and @entries.count_by(it => it.apartment, label) == 0
+    and @takings.count_by(it => it.apartment, label) == 0
 }

@@ -4,9 +4,9 @@ import server/scenarios { Checkpoint, checkpoint, move_clock, stored_rows, wait 
 import ../share/holidays { Holiday, on }
 import ./account { joined, signed_in }
 import ./apartments
-import ./draws { Summary }
+import ./draws { Summary, rows }
 import ./give_ups { give_up_as }
-import ./homes { move, resident }
+import ./homes { move, resident, seen_at_home }
 import ./main { play }
 import ./news { from_now, subjects }
 import ./results { drawn, enter_all, populate }
@@ -356,5 +356,42 @@ test "once its holiday has ended, a date isn't free, and its page says who took 
     tab = signed_in("102").open_tab("/draws/{easter}")
     expect tab.count(css(".free-date")) == 0 and not tab.is_visible("Give up the date")
     expect tab.is_visible("Apartment 102 took the date, and had the party room") == is_taken
+  })
+}
+
+test "an apartment's record and the results say that it took a date" with scenarios, test_tabs {
+  play(() => {
+    _ = new_years_day_left_over()
+    tab = signed_in("102").open_tab("/apartments/101")
+    expect not tab.is_visible("Free dates that it took")
+    take_as("103", new_years_day)
+    give_up_as("103", new_years_day)
+    take_as("101", new_years_day)
+
+    tab.reload()
+    expect tab.texts(css(".taken a, .taken .badge")) == ["New Year's Day 2028", "Took the date"]
+    expect tab.texts(css(".attempts .badge")) == ["No extra chance", "Won"]
+    expect tab.texts(css(".stats .figure")) == ["1", "0", "1"]
+    tab.visit("/apartments/103")
+    expect tab.texts(css(".taken .badge")) == ["Took it, and gave it up"]
+    expect tab.texts(css(".stats .figure")) == ["1", "0", "0"]
+    tab.visit("/results")
+    expect rows(tab, "table", 5) == [
+      "New Year's Day | Jan 1, 2028 | 101 took it | 1 | –",
+      "Christmas Day | Dec 25, 2027 | 101 | 2 | 2nd",
+    ]
+  })
+}
+
+test "an apartment keeps a date that it took when its residents leave, and can't be removed"
+    with scenarios {
+  play(() => {
+    easter_given_up()
+    take_as("102", easter)
+    manager = signed_in("manager")
+    manager.send(Server.homes.unassign(seen_at_home("102")))
+    expect manager.send(Server.apartments.remove("102")) fails e
+      and e.message == "An apartment that has residents, entries or taken dates can't be removed."
+    expect summary(easter).holder == "102"
   })
 }

@@ -3,7 +3,7 @@ import locale
 import router
 import widgets/dialog
 import ../../src/account
-import ../../src/apartments { Attempt }
+import ../../src/apartments { Attempt, TakenDate }
 import ./holiday_look { Emblem }
 import ./layout { Shell }
 import ./tickets { Stubs }
@@ -50,6 +50,23 @@ view ApartmentScreen(label: Text) at "/apartments/{label}" in Shell {
       }
     </ul>
   }
+  if not @record.taken.is_empty() {
+    <h2>"Free dates that it took"</h2>
+    <p class="muted">"These are neither wins nor losses."</p>
+    <ul class="list taken">
+      for taken in @record.taken { <TakenRow taken={taken}/> }
+    </ul>
+  }
+}
+
+view TakenRow(taken: TakenDate) {
+  <li>
+    <Emblem holiday={taken.holiday}/>
+    <div><a href="/draws/{taken.date}">{taken.holiday.title_on(taken.date)}</a></div>
+    <span class="badge">
+      if taken.is_given_up { "Took it, and gave it up" } else { "Took the date" }
+    </span>
+  </li>
 }
 
 view AttemptRow(attempt: Attempt, has_lost_season: Bool) {

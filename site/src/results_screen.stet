@@ -9,7 +9,7 @@ import ./door { Door }
 import ./layout { Shell }
 import ./wording
 
-data Line { holiday: Text, date: Date, holder: Text?, entrants: Int, place: Int?, has_lapsed: Bool }
+data Line { holiday: Text, date: Date, holder: Text?, is_taken: Bool, entrants: Int, place: Int?, has_lapsed: Bool }
 
 Line is fields.Fields
 
@@ -26,6 +26,7 @@ fn line_of(draw: Summary) -> Line {
     holiday: draw.holiday.title,
     date: draw.date,
     holder: draw.holder,
+    is_taken: draw.is_taken,
     entrants: draw.entrant_count,
     place: draw.own?.place,
     has_lapsed: draw.stage is :lapsed,
@@ -52,6 +53,7 @@ view ResultsScreen() at "/results" in Shell {
         "date" => "{locale.date(line.date)}"
         "holder" => if line.holder is some(label) {
           <Door label={label} own={@me.apartment}/>
+          if line.is_taken { <span class="muted">" took it"</span> }
         } else {
           <span class="muted">
             if line.has_lapsed { "Never drawn" } else { "Nobody" }
