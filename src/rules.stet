@@ -9,7 +9,7 @@ import ./names
 import ./roles
 import ./seasons
 import ./standing
-import ./state { Drawing, State }
+import ./state { Drawing, State, Taking }
 
 // ## Who may change what
 
@@ -214,6 +214,55 @@ fn is_first_win(before: State, after: State, date: Date) -> Bool {
   }
 
   true
+}
+
+// ## Taking a free date
+
+pub fn takings_are_own_and_in_time(before: State, after: State, tx: Tx) -> Bool {
+  own_apartment = before.homes.get(tx.user_id)?.apartment
+  after.takings.all_changes(before.takings, (key, _, _) => {
+    own_apartment == key.1 and holidays.day_of(tx.now) <= key.0
+  })
+}
+
+pub fn new_residents_wait_after_a_taking(before: State, after: State, tx: Tx) -> Bool {
+  after.takings.all_old_rows(before.takings, taking => {
+    home = before.homes.get(tx.user_id) else return false
+    home.since <= taking.at or home.since + 168h <= tx.now
+  })
+}
+
+// The wait goes by its time, and a row that was removed or revived would bring its date back.
+pub fn takings_are_kept(before: State, after: State, tx: Tx) -> Bool {
+  after.takings.all_changes(before.takings, (_, old_taking, new_taking) => {
+    was = old_taking else return new_taking == Taking { at: tx.now }
+    new_taking == Taking { ..was, is_given_up: true }
+  })
+}
+
+pub fn only_free_dates_are_taken(before: State, after: State) -> Bool {
+  after.takings.all_changes(before.takings, (key, was, _) => {
+    if was is not none { return true }
+    made = history.made_on(before, key.0) else return false
+    made.holder() is none and after.takings.count_by(it => it.kept, key.0) == 1
+  })
+}
+
+pub fn nobody_takes_a_date_back(before: State, after: State) -> Bool {
+  after.takings.all_changes(before.takings, (key, was, _) => {
+    made = history.made_on(before, key.0) else return false
+    was is not none or not history.has_given_up(before, made, key.1)
+  })
+}
+
+// Orders, chances and last year's winners are worked out from just these tables.
+pub fn takings_leave_the_draws_alone(before: State, after: State) -> Bool {
+  if after.takings.all_changes(before.takings, (_, _, _) => false) { return true }
+  after.draws.all_changes(before.draws, (_, _, _) => false)
+    and after.entries.all_changes(before.entries, (_, _, _) => false)
+    and after.drawings.all_changes(before.drawings, (_, _, _) => false)
+    and after.sharings.all_changes(before.sharings, (_, _, _) => false)
+    and after.give_ups.all_changes(before.give_ups, (_, _, _) => false)
 }
 
 // ## What the logbook has to say

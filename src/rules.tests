@@ -594,3 +594,100 @@ test "no giving up leaves an apartment with two wins in one season" {
   pass_on(edit passed, christmas, passed_over)
   expect nobody_wins_twice(shared, passed) == (passed_over == 1)
 }
+
+// ## Taking a free date
+
+// 101 and 102 have both given Christmas up. Caio lives in 103, and Dora in 104.
+fn with_free_date() -> State {
+  var db = after_drawing()
+  for position in 0..2 { give_up_at(edit db, position, today) }
+  db.homes.put("dora", Home { apartment: "104", since: today })
+  db
+}
+
+fn take_for(edit db: State, apartment: Text, at: Moment = today, is_given_up: Bool = false) {
+  db.takings.put((christmas, apartment), Taking { at, is_given_up })
+}
+
+fn after_taking() -> State {
+  var db = with_free_date()
+  take_for(edit db, "103")
+  db
+}
+
+test "a date is only taken or freed by the apartment's own resident, until its holiday ends" {
+  rule = "a date is only taken or freed by the apartment's own resident, until its holiday ends"
+  end = midnight_before("2027-12-26")
+  (user_id, now, broken) = each<(Text, Moment, Text?)>(
+    ("caio", end - 1ms, none),
+    ("caio", end, rule),
+    ("dora", today, rule),
+    ("manager", today, rule),
+  )
+
+  expect broken_by(user_id, with_free_date(), db => take_for(edit db, "103", at: now), now: now)
+    == broken
+  expect broken_by(
+    user_id,
+    after_taking(),
+    db => take_for(edit db, "103", is_given_up: true),
+    now: now,
+  ) == broken
+}
+
+test "someone who moved in after a date was taken waits a week to give it up" {
+  rule = "someone who moved in after a date was taken waits a week to give it up"
+  (since, stay, broken) = each<(Moment, Duration, Text?)>(
+    (today, 0s, none),
+    (today + 1ms, 168h - 1ms, rule),
+    (today + 1ms, 168h, none),
+  )
+
+  var db = after_taking()
+  db.homes.put("manager", Home { apartment: "103", since })
+  expect broken_by(
+    "manager",
+    db,
+    it => take_for(edit it, "103", is_given_up: true),
+    now: since + stay,
+  ) == broken
+}
+
+test "a taking can't be backdated, removed or revived" {
+  rule = "a taking is saved with its time, and can then only be given up"
+  expect broken_by("caio", with_free_date(), it => take_for(edit it, "103", at: today - 1h)) == rule
+
+  var db = after_taking()
+  expect broken_by("caio", db, it => take_for(edit it, "103", at: today + 1h)) == rule
+  take_for(edit db, "103", is_given_up: true)
+  expect broken_by("caio", db, it => it.takings.remove((christmas, "103"))) == rule
+  expect broken_by("caio", db, it => take_for(edit it, "103")) == rule
+  expect broken_by("dora", db, it => take_for(edit it, "104")) is none
+}
+
+test "a date is only taken if it's been drawn and nobody has it" {
+  rule = "a date is only taken if it's been drawn and nobody has it"
+  expect broken_by("caio", each(with_entries(), after_drawing()), db => take_for(edit db, "103"))
+    == rule
+  expect broken_by("dora", after_taking(), db => take_for(edit db, "104")) == rule
+}
+
+test "no apartment takes a date that it gave up, though one that was passed over can" {
+  rule = "no apartment takes a date that it gave up"
+  (user_id, apartment) = each<(Text, Text)>(("ana", "101"), ("bia", "102"))
+  expect broken_by(user_id, with_free_date(), db => take_for(edit db, apartment)) == rule
+
+  var db = after_sharing()
+  pass_on(edit db, christmas, 1)
+  expect broken_by(user_id, db, it => take_for(edit it, apartment))
+    == if apartment == "101" { some(rule) } else { none }
+}
+
+test "a change that takes a date leaves every draw alone" {
+  var db = with_free_date()
+  open_in_season(edit db, :new_years_eve, season: none)
+  expect broken_by("caio", db, it => {
+    take_for(edit it, "103")
+    it.entries.put((new_year, "103"), entry)
+  }) == "taking a date changes no order, chances or place next year"
+}

@@ -367,6 +367,42 @@ pub State is saved_state.Stored {
       rules.nobody_wins_twice(before, after),
     )
     proved require kept_single_wins
+
+    kept_own_takings = tx.keeps_rule(
+      "a date is only taken or freed by the apartment's own resident, until its holiday ends",
+      rules.takings_are_own_and_in_time(before, after, tx),
+    )
+    proved require kept_own_takings
+
+    kept_taking_wait = tx.keeps_rule(
+      "someone who moved in after a date was taken waits a week to give it up",
+      rules.new_residents_wait_after_a_taking(before, after, tx),
+    )
+    proved require kept_taking_wait
+
+    kept_takings = tx.keeps_rule(
+      "a taking is saved with its time, and can then only be given up",
+      rules.takings_are_kept(before, after, tx),
+    )
+    proved require kept_takings
+
+    kept_one_holder = tx.keeps_rule(
+      "a date is only taken if it's been drawn and nobody has it",
+      rules.only_free_dates_are_taken(before, after),
+    )
+    proved require kept_one_holder
+
+    kept_given_up = tx.keeps_rule(
+      "no apartment takes a date that it gave up",
+      rules.nobody_takes_a_date_back(before, after),
+    )
+    proved require kept_given_up
+
+    kept_standing = tx.keeps_rule(
+      "taking a date changes no order, chances or place next year",
+      rules.takings_leave_the_draws_alone(before, after),
+    )
+    proved require kept_standing
   }
 
   // This runs after every change too, and on all the rows when a new release first starts.
