@@ -123,6 +123,7 @@ fn live_with_bo(mailbox: Str, is_invited: Bool, leaves: Bool, open_date: Date) -
   go_to_planned_day(date)
   ann.send(Server.results.close(date))
   ann.send(Server.give_ups.give_up(date, "101"))
+  take_a_left_over_date(ann)
   ann.send(Server.entries.enter(open_date, "101"))
   ann.send(Server.entries.withdraw(open_date, "101"))
   ann.send(Server.entries.enter(open_date, "101"))
@@ -138,6 +139,15 @@ fn live_with_bo(mailbox: Str, is_invited: Bool, leaves: Bool, open_date: Date) -
   }
 
   manager.post_call(Server.people.set_role(id, :resident))
+}
+
+fn take_a_left_over_date(ann: TestClient) {
+  season = ann.send(Server.schedule.open_season([:tiradentes, :labor_day], in_four_days()))
+  dates = [on("2027-04-21"), on("2027-05-01")]
+  for date in dates { ann.send(Server.entries.enter(date, "101")) }
+  go_to_planned_day(dates[0])
+  ann.send(Server.results.close_season(season))
+  ann.send(Server.takings.take_date(dates[1], "101"))
 }
 
 // Their new name gets no line in the logbook, so it mustn't show anywhere else.

@@ -14,6 +14,7 @@ import ./main { play }
 import ./news { from_now, subjects }
 import ./results { drawing_of, drawn, populate }
 import ./schedule { all_draws, christmas, eve, go_to, latest_deed, new_year, season_of, year_end }
+import ./takings { take_as }
 import ./wishes { reorder_as, wish_for, wishes_of }
 
 pub const four: [Str] = ["101", "102", "103", "104"]
@@ -272,16 +273,21 @@ data Model {
   at_closing: Map<Date, Text>,
   wins: Map<Date, Text>,
   received_on: Map<Date, Date>,
+  taken: Set<Date> = Set(),
+  given_up: Set<(Date, Text)> = Set(),
 }
 
 fn Model.has_win(self, apartment: Str) -> Bool { @wins.values().any(it => it == apartment) }
 
 fn Model.may_give_up(self, date: Date, today: Date) -> Bool {
+  if @taken.has(date) { return today <= date }
   today < date or (today == date and time.days_between(@received_on[date], date) <= 1)
 }
 
 fn Model.give_up(edit self, date: Date, today: Date) {
   giver = @has.swap_remove(date) else panic("somebody has it")
+  @given_up.add((date, copy giver))
+  if @taken.has(date) { return }
   if today < date { @wins.swap_remove(date) }
   below = @orders[date][(@orders[date].find(giver) else panic("it's in the order")) + 1..]
   heir = copy (below.first_where(it => not @has_win(it)) else return)
@@ -290,13 +296,27 @@ fn Model.give_up(edit self, date: Date, today: Date) {
   @received_on[date] = today
 }
 
+fn Model.is_free(self, date: Date, today: Date) -> Bool {
+  @orders.has(date) and not @has.has(date) and today <= date
+}
+
+fn Model.may_take(self, date: Date, apartment: Text, today: Date) -> Bool {
+  @is_free(date, today) and not @given_up.has((date, apartment))
+}
+
+fn Model.take_date(edit self, date: Date, apartment: Text) {
+  @has[date] = apartment
+  @taken.add(date)
+}
+
 fn Model.chances(self, apartment: Text) -> Int {
   was_in = @orders.values().any(order => order.has(apartment))
   if was_in and not @at_closing.values().has(apartment) and not @has_win(apartment) { 2 } else { 1 }
 }
 
-test "whatever is wished and given up, and whenever, a season agrees with the model" (seed: u32)
-    with scenarios {
+test "whatever is wished, given up and taken, and whenever, a season agrees with the model" (
+  seed: u32,
+) with scenarios {
   set_time_limit(5m)
   play(() => {
     var rng = random.new(seed), wished = Wishes(), today = on("2027-12-21")
@@ -334,6 +354,11 @@ test "whatever is wished and given up, and whenever, a season agrees with the mo
         if model.may_give_up(date, today) { model.give_up(date, today) }
       }
 
+      (asker, asked) = (four[rng.below(4)], dates[rng.below(3)])
+      expect (take_as(asker, asked) fails _) != model.may_take(asked, asker, today)
+      if model.may_take(asked, asker, today) { model.take_date(asked, asker) }
+
+      expect all_draws().map(it => it.is_free) == dates.map(day => model.is_free(day, today))
       expect dates.map(day => all_draws().first_where(it => it.date == day)?.holder)
         == dates.map(day => copy model.has.get(day))
       for listed in signed_in("manager").send(Server.apartments.list()) {
