@@ -116,7 +116,7 @@ fn summarize(
       rank: entry?.rank,
       prospects: if stage is :open { prospects(db, past, date, draw.holiday, label) } else { none },
       place: made?.place_of(label),
-      give_up_by: if holder == label { coming_deadline(db, date, today) } else { none },
+      give_up_by: if holder == label { coming_deadline(made, today) } else { none },
       may_take: is_free and made is some(it) and not history.has_given_up(db, it, label),
     }
   })
@@ -164,7 +164,7 @@ fn prospects(db: State, past: [PastDraw], date: Date, holiday: Holiday, own: Str
 }
 
 // The last day to give up the date, unless that has gone by.
-fn coming_deadline(db: State, date: Date, today: Date) -> Date? {
-  deadline = give_ups.deadline(db, date, try db.drawings.get(date)?.at)
+fn coming_deadline(made: PastDraw?, today: Date) -> Date? {
+  deadline = give_ups.deadline(try made)
   if today <= deadline { deadline } else { none }
 }

@@ -10,16 +10,31 @@ import ./history
 import ./logbook
 import ./news
 import ./standing { PastDraw }
-import ./state { Drawing, GiveUp, Home, State, Taking }
+import ./state { GiveUp, State, Taking }
 import ./takings
 
 export mutation give_up(_user: User, edit db: State, edit tx: Tx, date: Date, apartment: Text) {
-  spec may_undo = access.may_undo(old db, old tx.user_id, date, apartment, old tx.now)
-  claim succeeds == (may_undo and is_free_to_give_up(old db, date, apartment, old tx.now))
-
   // One giving up is saved, and State.rules says where that takes the date.
+  spec was_taken = takings.has_taken(old db, date, apartment)
+  spec may_undo = access.may_undo(old db, old tx.user_id, date, apartment, old tx.now)
   spec passes_before = (old db).give_ups.count_in(:under(date))
-  claim if succeeds { db.give_ups.count_in(:under(date)) == passes_before + 1 }
+  claim if not was_taken {
+    succeeds == (may_undo and is_free_to_give_up(old db, date, apartment, old tx.now))
+  }
+
+  claim if not was_taken and succeeds { db.give_ups.count_in(:under(date)) == passes_before + 1 }
+
+  // If the apartment had taken the date, nobody has it afterward.
+  claim if was_taken and takings.are_sound(old db) {
+    succeeds == may_set_free(old db, old tx.user_id, date, apartment, old tx.now)
+  }
+
+  claim if was_taken and takings.are_sound(old db) and succeeds {
+    every label: Text { not takings.has_date(db, date, label) }
+  }
+
+  // Either way, it's on record as having given the date up, so it can't take it back.
+  claim if succeeds { history.gave_up(db, date, apartment) }
 
   home = access.own_home(db, tx, apartment)
   drawing = db.drawings.get(date) else fail calls.invalid("That date hasn't been drawn.")
@@ -28,40 +43,40 @@ export mutation give_up(_user: User, edit db: State, edit tx: Tx, date: Date, ap
     fail calls.invalid("{apartment} doesn't have this date, so it can't give it up.")
   }
 
-  if holidays.day_of(tx.now) > deadline(db, date, drawing.at) {
+  if holidays.day_of(tx.now) > deadline(held) {
     fail calls.invalid("It's too late to give up this date.")
   }
 
   if held.holder() is none {
-    set_free(edit db, tx, home, date)
-  } else {
-    pass_down(edit db, tx, home, held, drawing)
+    taking = db.takings.get((date, apartment)) else panic("it took the date")
+    access.check_may_undo(home, taking.at, tx.now)
+    db.takings.put((date, apartment), Taking { ..taking, is_given_up: true })
+    return announce(edit db, edit tx, held, apartment)
   }
 
-  made = history.past_draw(db, date, drawing)
-  title = made.holiday.title_on(date)
-  logbook.record(edit db, edit tx, "gave up {title} on behalf of {apartment}", draw: date)
-  news.date_given_up(db, edit tx, made, apartment)
-}
-
-fn set_free(edit db: State, tx: Tx, home: Home, date: Date) {
-  taking = db.takings.get((date, home.apartment)) else panic("it took the date")
-  access.check_may_undo(home, taking.at, tx.now)
-  db.takings.put((date, home.apartment), Taking { ..taking, is_given_up: true })
-}
-
-fn pass_down(edit db: State, tx: Tx, home: Home, held: PastDraw, drawing: Drawing) {
-  entry = db.entries.get((held.date, home.apartment))
-    else panic("a draw that has been made keeps its entries")
+  entry =
+    db.entries.get((date, apartment)) else panic("a draw that has been made keeps its entries")
   access.check_may_undo(home, entry.at, tx.now)
   next = history.next_position(db, held)
   passed_over = next - (held.passes + 1)
-  add_next(edit db.give_ups, held.date, GiveUp { user_id: tx.user_id, at: tx.now, passed_over })
-  prove history.past_draw(db, held.date, drawing).position() == next
-  proof history.passing_down_gives_no_second_win(old db, db, held.date, drawing)
+  add_next(edit db.give_ups, date, GiveUp { user_id: tx.user_id, at: tx.now, passed_over })
+
+  made = history.past_draw(db, date, drawing)
+  prove made.position() == next
+  announce(edit db, edit tx, made, apartment)
+  prove history.held_by(db, date, held.passes) == apartment
+  proof history.passing_down_gives_no_second_win(old db, db, date, drawing)
+}
+
+fn announce(edit db: State, edit tx: Tx, made: PastDraw, apartment: Str) {
+  deed = "gave up {made.holiday.title_on(made.date)} on behalf of {apartment}"
+  logbook.record(edit db, edit tx, deed, draw: made.date)
+  news.date_given_up(db, edit tx, made, apartment)
 }
 
 fn add_next(edit give_ups: store.Table<(Date, Int), GiveUp>, date: Date, row: GiveUp) {
+  spec turn = (old give_ups).count_in(:under(date))
+  claim give_ups.row((date, turn)) == row and give_ups.differs_only_at(old give_ups, (date, turn))
   claim every day: Date {
     give_ups.count_in(:under(day))
       == (old give_ups).count_in(:under(day)) + if day == date { 1 } else { 0 }
@@ -80,11 +95,20 @@ spec fn is_free_to_give_up(db: State, date: Date, apartment: Str, now: Moment) -
     and (holidays.day_of(now) < date or (holidays.day_of(now) == date and came_late))
 }
 
+// The apartment took the date, and the user has lived there since then, or for a week.
+spec fn may_set_free(db: State, user_id: Str, date: Date, apartment: Text, now: Moment) -> Bool {
+  home = db.homes.row(user_id) else return false
+  taking = db.takings.row((date, apartment)) else return false
+  home.apartment == apartment
+    and not taking.is_given_up
+    and holidays.day_of(now) <= date
+    and (home.since <= taking.at or home.since + 168h <= now)
+}
+
 // The last day on which the apartment that has the date can give it up.
-pub fn deadline(db: State, date: Date, drawn_at: Moment) -> Date {
-  if takings.taker(db, date) is not none { return date }  // There's no win to disown.
-  latest = db.give_ups.get((date, db.give_ups.count_under(date) - 1))
-  last_day(date, holidays.day_of(latest?.at else drawn_at))
+pub fn deadline(made: PastDraw) -> Date {
+  if made.holder() is none { return made.date }  // It was taken, so there's no win to disown.
+  last_day(made.date, made.received_on)
 }
 
 // That's the holiday's eve, or an apartment could hold its party and then disown the win. One that

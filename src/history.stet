@@ -99,13 +99,46 @@ pub fn next_position(db: State, made: PastDraw) -> Int {
 
 // Whether the apartment had this date and gave it up, however it came by it.
 pub fn has_given_up(db: State, made: PastDraw, apartment: Text) -> Bool {
+  claim if is_read(made, db) { result == gave_up(db, made.date, apartment) }
+
   if db.takings.get((made.date, apartment))?.is_given_up == true { return true }
   for turn in 0..made.passes {
-    skipped = db.give_ups.get((made.date, turn - 1))?.passed_over else made.first
-    if made.order.get(turn + skipped) == apartment { return true }
+    invariant if is_read(made, db) {
+      every earlier in 0..turn { held_by(db, made.date, earlier) != apartment }
+    }
+
+    if giver(db, made, turn) == apartment { return true }
   }
 
   false
+}
+
+// The apartment that had the date once this many had given it up.
+fn giver(db: State, made: PastDraw, turn: Int) -> Text? {
+  claim if is_read(made, db) and 0 <= turn { result == held_by(db, made.date, turn) }
+
+  latest = if turn == 0 { none } else { db.give_ups.get((made.date, turn - 1)) }
+  made.order.get(turn + (latest?.passed_over else made.first))
+}
+
+pub spec fn gave_up(db: State, date: Date, apartment: Text) -> Bool {
+  opaque
+
+  db.takings.row((date, apartment))?.is_given_up == true
+    or any turn in 0..db.give_ups.count_in(:under(date)) { held_by(db, date, turn) == apartment }
+}
+
+// The apartment that the order gives the date to now.
+pub spec fn drawn_holder(db: State, date: Date) -> Text? {
+  held_by(db, date, db.give_ups.count_in(:under(date)))
+}
+
+// The one that it gave the date to once this many had given it up.
+pub spec fn held_by(db: State, date: Date, passes: Int) -> Text? {
+  drawing = try db.drawings.row(date)
+  latest = if 0 < passes <= Int.max_value() { db.give_ups.row((date, passes - 1)) } else { none }
+  skipped = latest?.passed_over else first_position(db, date, drawing)
+  drawing.steps.get(passes + skipped)?.entrant.apartment
 }
 
 // A single draw has no season, so no win counts against it.
@@ -185,6 +218,10 @@ pub fn winner_on(db: State, date: Date) -> Text? {
   made = made_on(db, date)
   proof wins_are_read_right(db, date, made)
   made?.winner()
+}
+
+spec fn is_read(past: PastDraw, db: State) -> Bool {
+  db.drawings.row(past.date) is some(drawing) and is_read_from(past, db, past.date, drawing)
 }
 
 spec fn is_read_from(past: PastDraw, db: State, date: Date, drawing: Drawing) -> Bool {

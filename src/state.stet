@@ -13,6 +13,7 @@ import ../share/sharing { Sharing }
 import ./roles { Role }
 import ./rules
 import ./seals
+import ./takings
 
 // A form shows the message that follows each `where`.
 pub type UserName = Text
@@ -403,6 +404,11 @@ pub State is saved_state.Stored {
       rules.takings_leave_the_draws_alone(before, after),
     )
     proved require kept_standing
+
+    // So two apartments never have the same date at once.
+    if not tx.skips_proof {
+      proved require if takings.are_sound(before) { takings.are_sound(after) }
+    }
   }
 
   // This runs after every change too, and on all the rows when a new release first starts.

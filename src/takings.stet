@@ -3,7 +3,8 @@
 import calls
 import time { Date }
 import server/backend { Tx, User }
-import ../share/holidays
+import ../share/holidays { Holiday }
+import ../share/lottery { Entrant }
 import ./access
 import ./history
 import ./logbook
@@ -12,10 +13,18 @@ import ./standing { PastDraw }
 import ./state { State, Taking }
 
 export mutation take_date(_user: User, edit db: State, edit tx: Tx, date: Date, apartment: Text) {
+  spec lives_there = old db.homes.row(tx.user_id)?.apartment == apartment
+  spec gave_it_up = history.gave_up(old db, date, apartment)
+  claim succeeds == (lives_there and is_free(old db, date, old tx.now) and not gave_it_up)
+  claim if succeeds {
+    every label: Text { has_date(db, date, label) == (label == apartment) }
+  }
+
   _ = access.own_home(db, tx, apartment)
   made = history.made_on(db, date) else fail calls.invalid("That date hasn't been drawn.")
   if holidays.day_of(tx.now) > date { fail calls.invalid("That holiday has gone by.") }
   if holder(db, made) is some(label) {
+    prove has_date(db, date, label)
     fail calls.invalid("Apartment {label} already has this date.")
   }
 
@@ -35,5 +44,71 @@ pub fn holder(db: State, made: PastDraw) -> Text? { made.holder() else taker(db,
 
 // The apartment that took the date, and hasn't given it up.
 pub fn taker(db: State, date: Date) -> Text? {
+  claim if result is some(label) {
+    has_taken(db, date, label)
+  } else {
+    every label: Text { not has_taken(db, date, label) }
+  }
+
   db.takings.all_with_key(it => it.kept, date).keys().first()?.1
+}
+
+pub spec fn has_taken(db: State, date: Date, apartment: Text) -> Bool {
+  db.takings.row((date, apartment))?.is_given_up == false
+}
+
+pub spec fn has_date(db: State, date: Date, apartment: Text) -> Bool {
+  history.drawn_holder(db, date) == apartment or has_taken(db, date, apartment)
+}
+
+spec fn is_free(db: State, date: Date, now: Moment) -> Bool {
+  db.drawings.row(date) is not none
+    and holidays.day_of(now) <= date
+    and every label: Text { not has_date(db, date, label) }
+}
+
+// A taken date has been drawn, its order gives it to nobody, and no other apartment has taken it.
+// State.rules proves that every change keeps this true.
+pub spec fn are_sound(db: State) -> Bool {
+  every date: Date {
+    every label: Text {
+      if has_taken(db, date, label) {
+        db.draws.row(date) is not none
+          and db.drawings.row(date) is not none
+          and history.drawn_holder(db, date) is none
+          and every other: Text { other == label or not has_taken(db, date, other) }
+      }
+    }
+  }
+}
+
+// That's a new server, or the data of an earlier release.
+pub proof fn are_sound_at_first(db: State) {
+  require db.takings.size() == 0
+  claim are_sound(db)
+}
+
+pub proof fn no_two_have_one_date(db: State, date: Date, one: Text, other: Text) {
+  require are_sound(db) and has_date(db, date, one) and has_date(db, date, other)
+  claim one == other
+}
+
+// Other takings would make no difference to any order, win or loss so far, nor to who has how many
+// chances or comes last in any draw to come. Nothing calls this code.
+pub fn no_standing_depends_on_a_taking(
+  edit db: State,
+  other: State,
+  date: Date,
+  holiday: Holiday,
+) -> ProofOnly<Bool> {
+  claim result
+
+  first = standings(db, date, holiday)
+  db.takings = copy other.takings
+  proof_only(identical(first, standings(db, date, holiday)))
+}
+
+fn standings(db: State, date: Date, holiday: Holiday) -> (List<PastDraw>, List<Entrant>) {
+  past = history.past_draws(db)
+  (past, history.entrants(db, past, date, holiday))
 }

@@ -9,7 +9,15 @@ import ./door { Door }
 import ./layout { Shell }
 import ./wording
 
-data Line { holiday: Text, date: Date, holder: Text?, is_taken: Bool, entrants: Int, place: Int?, has_lapsed: Bool }
+data Line {
+  holiday: Text,
+  date: Date,
+  holder: Text?,
+  is_taken: Bool,
+  entrants: Int,
+  place: Int?,
+  has_lapsed: Bool,
+}
 
 Line is fields.Fields
 

@@ -52,7 +52,10 @@ pub fn verdict(draw: Summary) -> Text {
   if draw.season is not none and draw.holder is none { return "The date went to nobody" }
   apartment = draw.holder else return "Every entrant gave up the date"
   has = if draw.days_away < 0 { "had" } else { "has" }
-  if draw.is_taken { return "Apartment {apartment} took the date, and {has} the party room" }
+  if draw.is_taken {
+    return "Apartment {apartment} took the date, and {has} the party room"
+  }
+
   "Apartment {apartment} {has} the party room"
 }
 
