@@ -1,6 +1,6 @@
 # Party Room Holiday Draw
 
-A condominium's lottery for its party room on popular holidays. The manager assigns residents to apartments and opens a draw for each holiday. Each apartment that enters gets one chance, plus another for every past loss, and last year's winner comes last. Closing entries draws a complete order, which everyone can step through. A date that's given up passes down that order, and is a win only if it comes before the holiday's eve. Several holidays can be drawn together as a season, in which apartments rank their wishes and each wins one date at most. Residents get the news by email, and a logbook shows who did what.
+A condominium's lottery for its party room on popular holidays. The manager assigns residents to apartments and opens a draw for each holiday. Each apartment that enters gets one chance, plus another for every past loss, and last year's winner comes last. Closing entries draws a complete order, which everyone can step through. A date that's given up passes down that order, and is a win only if it comes before the holiday's eve. Several holidays can be drawn together as a season, in which apartments rank their wishes and each wins one date at most. A drawn date that nobody has is free for a neighbor to take, which is neither a win nor a loss. Residents get the news by email, and a logbook shows who did what.
 
     ADMIN_EMAIL=you@example.com ADMIN_PASSWORD=a-long-password stet run --watch
 
@@ -16,12 +16,12 @@ A season's page also checks the sharing. To do that by hand, check each date's o
 2. If nobody has that date, the apartment keeps it for now. Otherwise the date stays with whichever of the two is earlier in its order, and the other has no date.
 3. Repeat until every apartment has a date or has run out of wishes. It makes no difference who goes first.
 
-That's who had each date at the closing. The browser's check stops there: it doesn't work out who was passed over when a date was given up later, which the logbook lets you follow.
+That's who had each date at the closing. The browser's check stops there: it doesn't work out who was passed over when a date was given up later, or who took a free one, which the logbook lets you follow.
 
 The app can't protect against everything:
 - Whoever can read the server's disk can see a seed early, so the manager shouldn't be the one who runs the server.
 - A manager decides who lives where, so could move in an accomplice or add an apartment that doesn't exist. Every resident can see that in the logbook and the list of apartments.
-- Someone who moves in after an apartment was entered waits a week to withdraw it or give up its date. The app can't know who really lives where, so the wait doesn't stop someone who was assigned before the entry, or who stays a week.
+- Someone who moves in after an apartment was entered waits a week to withdraw it or give up its date. The app can't know who really lives where, so the wait doesn't stop someone who was assigned before the entry, or who stays a week. Taking a date has no wait, so a manager could move in, take a free date and give it up, and that apartment couldn't then take it.
 - From its planned day on, a manager chooses the moment that a draw closes. A draw that an earlier release opened with no planned day can be closed at any time. The logbook shows when each was closed.
 - A manager can let a draw lapse by never closing it, say if they dislike its entrants. Nobody then wins or loses it, and the results list it as never drawn.
 - A backup from before a closing brings that draw back open, with a seed that everyone has seen.
@@ -36,16 +36,18 @@ The app can't protect against everything:
 - No draw is closed before its planned day. A new draw has one, and it's never removed.
 - A new draw's planned day, or an earlier one, leaves three whole days after today. A day that's set is never past, or after the holiday.
 - Once its holiday is over, a draw can't be entered, withdrawn from, edited, removed or closed.
-- Only someone who lives in an apartment can enter it, withdraw it or change its ranking.
-- Only someone in the apartment that has a date can give it up, and only until the deadline in NOTES.md. It then moves one place down the order, or in a season to the next apartment that has no win there, and never comes back.
+- Only someone who lives in an apartment can enter it, withdraw it, change its ranking or take a date for it.
+- Only someone in the apartment that has a date can give it up, and only until the deadline in NOTES.md. It then moves one place down the order, or in a season to the next apartment that has no win there, and never comes back. If it had been taken, it's free again.
+- Two apartments never have the same date at once. A date is only taken if it has been drawn, nobody has it and its holiday hasn't ended, and never by an apartment that gave it up.
+- A change that takes a date, or gives a taken one up, touches no draw, entry, order or sharing. Wins, losses, chances and who comes last don't depend on what has been taken (src/takings.stet).
 - Passing a date down on the eve or later costs the next apartment no chance, and doesn't make it last year's winner. An apartment that gives up on the holiday itself keeps its chances, and its win if it had one.
 - No date joins a season after it opens, or leaves it before the closing. Its dates that are still to come are edited or removed together.
 - A season's closing draws every date that's still to come and has entries, and no date of a season is drawn at any other time. Its wishes, orders and sharing never change afterward.
 - At the closing, no apartment gets two dates. None misses a date that it ranked above what it got, unless that date went to one that's earlier in its order.
 - No giving up leaves an apartment with a second win in its season.
-- Someone who moved in after an apartment was entered can't withdraw it or give up its date until 168 hours after moving in. Assigning someone to where they already live doesn't count as a move.
+- Someone who moved in after an apartment was entered can't withdraw it or give up its date until 168 hours after moving in. For a taken date, that goes by when it was taken. Assigning someone to where they already live doesn't count as a move.
 - Only a manager can change the apartments, say who lives where, or open and close a draw.
-- A draw that has entries can't be removed.
+- A draw that has entries can't be removed, nor an apartment that has taken a date.
 - No line of the logbook is changed or removed.
 - A change that replaces the name of someone who has an apartment also adds a line to the logbook, with both names.
 - A new name passes the test of legibility in src/names.stet. Which characters that refuses is only tested.
@@ -69,13 +71,13 @@ It's only tested that a step's number and a fingerprint are the SHA-256 describe
 For all other code, the compiler checks that a seed can only be made in that way, and that nothing can look inside one but closing and the check against its fingerprint. That a new draw doesn't have a copy of another draw's seed isn't proved, but is checked on every change.
 
 **Proved of today's requests,** once the server has let the caller in:
-- A request to open a single draw, to enter, to withdraw, to close a draw or a season, or to give up is refused just when NOTES.md says so, and otherwise takes effect. So someone who has lived in an apartment since before its entry can give up its date until the deadline. The daily limit is a withdrawal's only other refusal, and each request is charged to it once, under its own user. That Stet's rate limiter counts to 50 is only tested.
+- A request to open a single draw, to enter, to withdraw, to close a draw or a season, to take a date or to give one up is refused just when NOTES.md says so, and otherwise takes effect. So someone who has lived in an apartment since before its entry, or its taking, can give up its date until the deadline. The daily limit is a withdrawal's only other refusal, and each request is charged to it once, under its own user. That Stet's rate limiter counts to 50 is only tested.
 - Wishes are only reordered while the season is open, by a ranking that has each of them and nothing else, and by someone who could withdraw them all. They're then ranked as asked. Each request is charged once to the same daily limit.
 - Disabling or enabling a manager adds a line to the logbook that names them, and so does giving anyone a new role. Nobody is made a manager while they're disabled. The compiler checks that no other code disables, enables or sets a role, though ADMIN_EMAIL adds a manager with no line.
 
 These proofs cover calls that end with an answer. That a fair request doesn't crash, and gets through sign-in and the page, is only tested. All the proofs take Stet's store and accounts on trust.
 
-**Only tested:** that other fair requests work, such as changing a planned day, opening a season or reordering wishes, that a season has two or more holidays, that a new entry ranks last, who can see what, that every other deed reaches the logbook, that a line has the right author, the email, and everything on the page. That only managers see email addresses is tested by playing a resident's whole stay twice, with two addresses, and comparing all that a neighbor and a visitor are sent. The tests also include several people acting at once, screens that are out of date, lost replies, crashes, a hundred years of draws, and random seasons that are compared with a model.
+**Only tested:** that other fair requests work, such as changing a planned day, opening a season or reordering wishes, that a season has two or more holidays, that a new entry ranks last, that a later request for a date is told who has it, which dates are shown as free or taken, who can see what, that every other deed reaches the logbook, that a line has the right author, the email, and everything on the page. That only managers see email addresses is tested by playing a resident's whole stay twice, with two addresses, and comparing all that a neighbor and a visitor are sent. The tests also include several people acting at once, screens that are out of date, lost replies, crashes, a hundred years of draws, and random seasons that are compared with a model.
 
     stet prove --thorough
     stet test --thorough --scripts
@@ -97,4 +99,4 @@ For a hosting service, run `stet release --verify --target x86_64-linux-gnu` and
 - ADMIN_EMAIL and ADMIN_PASSWORD add a manager. Use an address that's yours, since its mail can reset the password. If no manager can sign in, a new address adds another.
 - SMTP is the mail relay's HOST:PORT, and SMTP_LOGIN is user:password@HOST if it needs a login. MAIL_FROM is the sender's address, and SITE_URL is where a mail's links lead.
 
-A release from before seasons won't start on data that this one has saved, so back up before you upgrade.
+A release from before dates could be taken won't start on data that this one has saved, so back up before you upgrade.
