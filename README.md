@@ -28,56 +28,83 @@ The app can't protect against everything:
 - Any manager can demote or disable any other.
 
 ## What's proved, and what's tested
-**Proved for every change to the saved data** (src/state.stet), including those that are written later:
+The proofs are about the server, and what the page shows is only tested. They take Stet's store and accounts on trust. Times go by the server's clock, and a day is proved to begin at 03:00 UTC, which is midnight in Brasília.
+
+### Proved for every change to the saved data
+These also hold for code that's written later (src/state.stet).
+
+**Draws**
 - A draw that has been made is never rerun, changed or removed, and nor are its entries.
-- A saved order is the lottery's, from that draw's entries, their weights and the seed that was sealed.
-- A draw's seed and fingerprint are never edited, and always match. Rows from an earlier release are checked for that when this one first starts.
-- A draw is opened only on its holiday's date, and only for the next one, so last year's date has gone by.
+- A saved order is the one that the lottery gives for that draw's entries, their weights and its sealed seed.
+- A draw's seed and fingerprint never change, and always match. An earlier release's data is checked for that at the first start.
+- A draw can only be opened for a holiday's next date, so last year's has gone by.
 - No draw is closed before its planned day. A new draw has one, and it's never removed.
-- A new draw's planned day, or an earlier one, leaves three whole days after today. A day that's set is never past, or after the holiday.
+- A new draw is planned for at least four days after today, and so is one that's brought forward. A planned day can't be set in the past, or after the holiday.
 - Once its holiday is over, a draw can't be entered, withdrawn from, edited, removed or closed.
-- Only someone who lives in an apartment can enter it, withdraw it, change its ranking or take a date for it.
-- Only someone in the apartment that has a date can give it up, and only until the deadline in NOTES.md. It then moves one place down the order, or in a season to the next apartment that has no win there, and never comes back. If it had been taken, it's free again.
-- Two apartments never have the same date at once. A date is only taken if it has been drawn, nobody has it and its holiday hasn't ended, and never by an apartment that gave it up.
-- A change that takes a date, or gives a taken one up, touches no draw, entry, order or sharing. Wins, losses, chances and who comes last don't depend on what has been taken (src/takings.stet).
-- Passing a date down on the eve or later costs the next apartment no chance, and doesn't make it last year's winner. An apartment that gives up on the holiday itself keeps its chances, and its win if it had one.
-- No date joins a season after it opens, or leaves it before the closing. Its dates that are still to come are edited or removed together.
-- A season's closing draws every date that's still to come and has entries, and no date of a season is drawn at any other time. Its wishes, orders and sharing never change afterward.
-- At the closing, no apartment gets two dates. None misses a date that it ranked above what it got, unless that date went to one that's earlier in its order.
-- No giving up leaves an apartment with a second win in its season.
-- Someone who moved in after an apartment was entered can't withdraw it or give up its date until 168 hours after moving in. For a taken date, that goes by when it was taken. Assigning someone to where they already live doesn't count as a move.
+- A draw that has entries can't be removed.
+- An apartment can't have two entries in a draw, nor a date two draws, since those are their tables' keys.
+
+**Who may act**
 - Only a manager can change the apartments, say who lives where, or open and close a draw.
-- A draw that has entries can't be removed, nor an apartment that has taken a date.
-- No line of the logbook is changed or removed.
-- A change that replaces the name of someone who has an apartment also adds a line to the logbook, with both names.
-- A new name passes the test of legibility in src/names.stet. Which characters that refuses is only tested.
+- Only someone who lives in an apartment can enter it, withdraw it, rank its wishes, take a date for it or give up its date.
+- Someone who moved in after an apartment entered for a date, or took it, can't withdraw that entry or give up that date until a week (168 hours) after moving in. Being assigned to where they already live isn't a move.
+- That wait covers nothing else. Someone who has just moved in can enter another date or take a free one, and give it up at once. In a season, that can cost the apartment its extra chance, or its place in line for another date ([REVIEWS.md](REVIEWS.md)).
 
-Times go by the server's clock, and a day is proved to begin at 03:00 UTC, which is midnight in Brasília. That the calendar has each holiday on the right day is only tested. An apartment can't have two entries, nor a date two draws, since those are their tables' keys.
+**Giving up and taking**
+- A date can only be given up until the deadline in NOTES.md, and never comes back to that apartment.
+- It then passes to the next apartment in the order, or in a season to the next that has no win there. A date that had been taken is free again instead.
+- A date that's passed down on the holiday's eve or later costs the next apartment no chance, and doesn't make it come last next year.
+- An apartment that gives up on the holiday itself keeps its chances, and its win if it had one.
+- A date can only be taken if it has been drawn, nobody has it and its holiday hasn't ended.
+- Two apartments never have the same date at once.
+- Taking a date, or giving a taken one up, changes no order, win, loss or chance, nor who comes last (src/takings.stet).
+- An apartment that has taken a date can't be removed.
 
-**Proved of the lottery** (share/lottery.stet, share/sharing.stet, src/standing.stet and src/history.stet):
+**Seasons**
+- No date joins a season after it opens, or leaves it before the closing. Its dates that are still to come are edited or removed together.
+- One closing draws every date that's still to come and has entries, and none is drawn at any other time. The wishes, orders and sharing never change afterward.
+- At the closing, no apartment gets two dates, or a date that it didn't wish for. None misses a date that it ranked above what it got, unless that date went to one that's earlier in its order.
+- Passing a date down never gives an apartment a second win in the season. It can still have a second date, if it took that one or was passed it on the eve or later.
+
+**The logbook**
+- No line is changed or removed.
+- When someone who has an apartment gets a new name, a line gives both names.
+- A new name passes the check in src/names.stet. Which characters that refuses is only tested, and it lets some hidden ones through (REVIEWS.md).
+
+### Proved of the lottery
+See share/lottery.stet, share/sharing.stet, src/standing.stet and src/history.stet.
 - Each apartment that entered gets exactly one place, and no other gets any. Last year's winner comes after all the rest.
-- Losses and last year's winner are worked out from all the saved draws, however many there are, as NOTES.md says.
-- A season is one loss at most, and is one just for an apartment that was in one of its orders, had no date at the closing and has no win in it.
-- A season's date only goes to an apartment that's in its order and wished for it.
 - An entrant holds one ticket, and another for each loss. Each place goes to the holder of the ticket that the step's number picks.
+- Losses and last year's winner are worked out from all the saved draws, as NOTES.md says.
+- A season is one loss at most. An apartment has that loss exactly when it was in one of the orders, had no date at the closing and has no win in the season.
 
-It's only tested that a step's number and a fingerprint are the SHA-256 described above, that every ticket is equally likely, that tickets are numbered in the apartments' order, and that the ticket numbers and odds on show are right. More than one sharing can be fair in the sense above. That the app picks the one that the steps by hand give is only tested, against a plain version of them.
+It's only tested that a step's number and a fingerprint are the SHA-256 described above, that every ticket is equally likely, and that tickets are numbered in the apartments' order. More than one sharing can meet the rule for seasons, and it's only tested that the app picks the one that the steps by hand give.
 
-**Proved of a seed** (src/schedule.stet, src/results.stet and src/secrecy.stet):
-- Opening a draw or a season makes each seed from 128 fresh bits of the system's randomness, and nothing else. That those can't be predicted is taken on trust.
-- No reply or refusal of a query about the draws, a season, the apartments, the logbook or one's own account depends on an open draw's seed, apart from the fingerprint. That says nothing of how long a reply takes, and a new query has to be added to the proof.
-- Closing reads only the seeds of the draws that it then makes, so not that of a date which leaves its season.
+### Proved of a seed
+See src/schedule.stet, src/results.stet and src/secrecy.stet.
+- Each seed is 128 fresh bits of the system's randomness, and nothing else. That those can't be predicted is taken on trust.
+- An open draw's seed makes no difference to the answers about draws, seasons, apartments, the logbook or one's own account, apart from its fingerprint. That doesn't cover how long an answer takes, and a new query has to be added to the proof.
+- Closing reads only the seeds of the draws that it then makes. So a date that leaves its season keeps its secret.
 
-For all other code, the compiler checks that a seed can only be made in that way, and that nothing can look inside one but closing and the check against its fingerprint. That a new draw doesn't have a copy of another draw's seed isn't proved, but is checked on every change.
+The compiler checks that no other code makes a seed, and that only closing and the check of a fingerprint can read one. That no two draws have the same seed isn't proved, but is checked on every change.
 
-**Proved of today's requests,** once the server has let the caller in:
-- A request to open a single draw, to enter, to withdraw, to close a draw or a season, to take a date or to give one up is refused just when NOTES.md says so, and otherwise takes effect. So someone who has lived in an apartment since before its entry, or its taking, can give up its date until the deadline. The daily limit is a withdrawal's only other refusal, and each request is charged to it once, under its own user. That Stet's rate limiter counts to 50 is only tested.
-- Wishes are only reordered while the season is open, by a ranking that has each of them and nothing else, and by someone who could withdraw them all. They're then ranked as asked. Each request is charged once to the same daily limit.
-- Disabling or enabling a manager adds a line to the logbook that names them, and so does giving anyone a new role. Nobody is made a manager while they're disabled. The compiler checks that no other code disables, enables or sets a role, though ADMIN_EMAIL adds a manager with no line.
+### Proved of today's requests
+- A request to open a single draw, enter, withdraw, close a draw or a season, take a date or give one up is refused exactly when NOTES.md says so, and otherwise takes effect. So someone who has lived in an apartment since before it entered, or took the date, can give that date up until the deadline.
+- Wishes can only be reordered while the season is open, by someone who could withdraw them all. The ranking has to list every wish and nothing else, and is saved as asked.
+- Each request to withdraw or reorder counts once toward that person's daily limit. That the limit stops them at 50 is only tested.
+- Giving anyone a new role, and disabling or enabling a manager, adds a line to the logbook that names them. Nobody is made a manager while they're disabled. The compiler checks that no other code does those things, though ADMIN_EMAIL adds a manager with no line.
 
-These proofs cover calls that end with an answer. That a fair request doesn't crash, and gets through sign-in and the page, is only tested. All the proofs take Stet's store and accounts on trust.
+These proofs cover a request that has got past sign-in and runs to its end. That it doesn't crash, or run past the server's limit of 10 seconds, isn't proved.
 
-**Only tested:** that other fair requests work, such as changing a planned day, opening a season or reordering wishes, that a season has two or more holidays, that a new entry ranks last, that a later request for a date is told who has it, which dates are shown as free or taken, who can see what, that every other deed reaches the logbook, that a line has the right author, the email, and everything on the page. That only managers see email addresses is tested by playing a resident's whole stay twice, with two addresses, and comparing all that a neighbor and a visitor are sent. The tests also include several people acting at once, screens that are out of date, lost replies, crashes, a hundred years of draws, and random seasons that are compared with a model.
+### Only tested
+- Who can see what. To check that only managers see email addresses, a test plays a resident's whole stay twice, with two addresses, and compares all that a neighbor and a visitor are sent.
+- That other fair requests work, such as changing a planned day, opening a season or reordering wishes.
+- That the calendar has each holiday on the right day, that a season has two or more holidays, and that a new entry ranks last.
+- That a later request for a date is told who has it.
+- That every other deed reaches the logbook, and that a line has the right author.
+- The email, and everything on the page, including the ticket numbers, the odds, and which dates are shown as free or taken.
+
+The tests also include several people acting at once, screens that are out of date, lost replies, crashes, a hundred years of draws, and random seasons that are compared with a model.
 
     stet prove --thorough
     stet test --thorough --scripts
