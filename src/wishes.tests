@@ -1,12 +1,16 @@
 import tasks
 import test_tabs { css }
 import server/scenarios { move_clock }
+import ../share/holidays { on }
 import ./account { joined, signed_in }
 import ./draws { rows }
 import ./entries
+import ./give_ups { give_up_as }
 import ./homes { move, resident }
 import ./main { play }
+import ./results { populate }
 import ./schedule { christmas, eve, go_to, latest_deed, new_year, opened, season_of, year_end }
+import ./seasons { chances, close_season, holders, season_with_orders }
 
 // Has the apartment's resident, who signs in by its label, enter these dates in turn.
 pub fn wish_for(apartment: Str, dates: [Date]) {
@@ -142,6 +146,77 @@ test "a reordering races a spouse's entry: it's accepted just if it came first" 
           ([400, 200], [new_year, christmas, eve])
         }
     })
+  })
+}
+
+// ## Adding a wish after moving in
+
+const new_years_day = on("2028-01-01")
+const three: [Str] = ["101", "102", "103"]
+
+fn enter_as(name: Str, apartment: Text, date: Date) {
+  signed_in(name).send(Server.entries.enter(date, apartment))
+}
+
+fn expect_told_to_wait(name: Str, apartment: Text, date: Date) {
+  expect enter_as(name, apartment, date) fails e
+    and e.kind is :forbidden
+    and e.message
+      == "{apartment} had wishes in this season before you moved in. Ask another of its residents to add this one, or wait a week from when you moved in."
+}
+
+// It's March, and three apartments want only Christmas, whose order will be 101, 102, 103.
+fn three_want_christmas() -> Text {
+  season = season_with_orders([:christmas, :new_years_day], ["101 102 103"])
+  populate(three)
+  for apartment in three { wish_for(apartment, [christmas]) }
+  season
+}
+
+test "a manager's short stay costs a rival neither its chance nor its place in line"
+    with scenarios {
+  play(() => {
+    move("manager", "103")
+    season = three_want_christmas()
+    go_to("2027-12-01")
+    move("manager", "102")
+    expect_told_to_wait("manager", "102", new_years_day)
+    close_season(season)
+    expect chances() == [1, 2, 2]
+    go_to("2027-12-10")
+    give_up_as("101", christmas)
+    expect holders(season) == "102"
+  })
+}
+
+test "someone who moved in after a wish was entered waits 168 hours to add another"
+    with scenarios, test_tabs {
+  play(() => {
+    (season, _) = (three_want_christmas(), joined("bia"))
+    go_to("2027-11-10", at: 12h - 1s)  // The move takes a moment.
+    move("bia", "102")
+    go_to("2027-11-17", at: 11h + 59m)
+    expect_told_to_wait("bia", "102", new_years_day)
+    tab = signed_in("bia").open_tab("/")
+    tab.click("Enter 102 for New Year's Day 2028")
+    expect tab.has_text(css("body"), "102 had wishes in this season before you moved in.")
+    expect wishes_of(season, "102") == [christmas]
+
+    go_to("2027-11-17")
+    enter_as("bia", "102", new_years_day)
+    expect wishes_of(season, "102") == [christmas, new_years_day]
+  })
+}
+
+test "other entering needs no wait" with scenarios {
+  play(() => {
+    season = three_want_christmas()
+    go_to("2027-11-10")
+    _ = (resident("bia", "102"), resident("dora", "104"))
+    enter_as("bia", "102", opened(:new_years_eve))
+    enter_as("102", "102", new_years_day)
+    for date in [christmas, new_years_day] { enter_as("dora", "104", date) }
+    expect wishes_of(season, each("102", "104")) == [christmas, new_years_day]
   })
 }
 
