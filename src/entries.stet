@@ -12,7 +12,9 @@ import ./wishes
 export mutation enter(_user: User, edit db: State, edit tx: Tx, date: Date, apartment: Text) {
   spec lives_there = old db.homes.row(tx.user_id)?.apartment == apartment
   spec is_entered = old db.entries.row((date, apartment)) is not none
-  claim succeeds == (lives_there and (old db).takes_entries(date, old tx.now) and not is_entered)
+  spec may_add = wishes.may_add(old db, old tx.user_id, date, apartment, old tx.now)
+  claim succeeds
+    == (lives_there and (old db).takes_entries(date, old tx.now) and not is_entered and may_add)
   claim if succeeds {
     db.entries.row((date, apartment)) is some(entry)
       and entry.user_id == old tx.user_id

@@ -47,6 +47,18 @@ pub fn new_residents_wait(before: State, after: State, tx: Tx) -> Bool {
     and after.give_ups.all_changes(before.give_ups, (key, _, _) => is_settled_in(before, tx, key.0))
 }
 
+// A season's entries are shared out together, so a new one or a new rank changes what the others
+// are worth. One whose date has gone by is no longer a wish.
+pub fn new_residents_leave_wishes_alone(before: State, after: State, tx: Tx) -> Bool {
+  after.entries.all_changes(before.entries, (key, _, entry) => {
+    season = before.draws.get(key.0)?.season else return true
+    entry is none or seasons.dates_of(before, season).all(date => {
+      is_wish = holidays.day_of(tx.now) <= date and before.entries.has((date, key.1))
+      not is_wish or is_settled_in(before, tx, date)
+    })
+  })
+}
+
 // Whether the user has lived in their apartment since it was entered in this draw, or for a week.
 fn is_settled_in(before: State, tx: Tx, date: Date) -> Bool {
   home = before.homes.get(tx.user_id) else return false

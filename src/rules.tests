@@ -507,6 +507,29 @@ fn with_wishes() -> State {
   db
 }
 
+test "someone who moved in after any wish was entered waits a week to add or rank one" {
+  rule = "someone who moved in after any wish was entered waits a week to add or rank one"
+  (since, stay, broken) = each<(Moment, Duration, Text?)>(
+    (today, 0s, none),
+    (today + 1ms, 168h - 1ms, rule),
+    (today + 1ms, 168h, none),
+    (midnight_before("2027-12-25"), 24h - 1ms, rule),
+    (midnight_before("2027-12-25"), 24h, none),  // Christmas has gone by.
+  )
+
+  var db = with_wishes()
+  db.homes.put("manager", Home { apartment: "101", since })
+  wish = Entry { user_id: "manager", at: since + stay, rank: 1 }
+  if each(false, true) {
+    db.entries.remove((new_year, "101"))
+  } else {
+    db.entries.put((new_year, "101"), Entry { ..wish, rank: -1 })
+  }
+
+  expect broken_by("manager", db, it => it.entries.put((new_year, "101"), wish), now: wish.at)
+    == broken
+}
+
 fn close_with(edit db: State, drawn: [Date], shared: [Date]?) {
   for date in drawn {
     db.drawings.put(date, Drawing {

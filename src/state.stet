@@ -228,6 +228,12 @@ pub State is saved_state.Stored {
     )
     proved require kept_wait
 
+    kept_wishes = tx.keeps_rule(
+      "someone who moved in after any wish was entered waits a week to add or rank one",
+      rules.new_residents_leave_wishes_alone(before, after, tx),
+    )
+    proved require kept_wishes
+
     kept_times = tx.keeps_rule(
       "a move or an entry is saved with the time that it was made",
       rules.moves_and_entries_are_dated(before, after, tx),

@@ -45,6 +45,16 @@ pub fn next_rank(db: State, season: Str, apartment: Text) -> Int {
   rank_of(db, last, apartment) + 1
 }
 
+// The date is in no season, or the user could withdraw each wish that the apartment has in it.
+pub spec fn may_add(db: State, user_id: Str, date: Date, apartment: Text, now: Moment) -> Bool {
+  season = db.draws.row(date)?.season else return true
+  every wished: Date {
+    if seasons.is_coming(db, season, wished, now) and db.entries.has((wished, apartment)) {
+      access.may_undo(db, user_id, wished, apartment, now)
+    }
+  }
+}
+
 export mutation reorder(
   user: User,
   season: Text,
