@@ -51,6 +51,7 @@ The brief and the tickets leave these open. Each has the answer that the app giv
 21. A season's dates are drawn all at once or not at all, and nobody can change its wishes, orders or sharing afterward.
 22. Two apartments never have the same date at once, even if they ask together.
 23. Taking a date changes no order, nobody's chances, and nobody's place next year.
+24. Someone who moved in after any of an apartment's wishes was entered can't add another to that season, or reorder them, within a week (168 hours) of moving in.
 
 ## Other rules
 - Days begin and end at midnight in Brasília.
@@ -88,7 +89,8 @@ The rules above hold for each date of a season, apart from what these change.
 - Residents get one email when a season opens or is brought forward. Each apartment that's in one of its orders gets one at the closing.
 - What's done to a whole season gets one line in the logbook, which is listed under each of its dates.
 - An apartment's entries are its wishes, and a new entry ranks last. A date that lapsed before the closing is no longer a wish.
-- Until the closing, a resident can reorder the wishes, unless they have to wait to withdraw any of them. A ranking has to list each wish once, and nothing else. The logbook shows it.
+- Until the closing, a resident can add a wish or reorder them, unless they have to wait to withdraw any of them. Then they're told why. No other entering has a wait.
+- A ranking has to list each wish once, and nothing else. The logbook shows it.
 - One closing draws every date, each with its own seed and complete order. All weights come from before that closing.
 - A date that has gone by is ignored. One with no entries leaves the season, and stays open as a single draw with the same notice and seed. If there's nothing to draw, closing is refused and no date leaves.
 - Each apartment asks for its first wish, and each date keeps the asker that's earliest in its order. One that's turned down or displaced asks for its next wish, until each has a date or has run out. If nobody asked for a date, nobody has it.

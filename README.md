@@ -21,7 +21,9 @@ That's who had each date at the closing. The browser's check stops there: it doe
 The app can't protect against everything:
 - Whoever can read the server's disk can see a seed early, so the manager shouldn't be the one who runs the server.
 - A manager decides who lives where, so could move in an accomplice or add an apartment that doesn't exist. Every resident can see that in the logbook and the list of apartments.
-- Someone who moves in after an apartment was entered waits a week to withdraw it or give up its date. The app can't know who really lives where, so the wait doesn't stop someone who was assigned before the entry, or who stays a week. Taking a date has no wait, so a manager could move in, take a free date and give it up, and that apartment couldn't then take it.
+- Someone who moves in after an apartment was entered waits a week to withdraw it or give up its date. The app can't know who really lives where, so the wait doesn't stop someone who was assigned before the entry, or who stays a week.
+- They also wait to add a wish to a season in which the apartment already had one, but other entering has no wait. So someone who has just moved in can enter it in a single draw, or in a season where it has no wishes. That can give it a win that its residents never asked for, and so put it last next year.
+- Taking a date has no wait, so a manager could move in, take a free date and give it up, and that apartment couldn't then take it.
 - From its planned day on, a manager chooses the moment that a draw closes. A draw that an earlier release opened with no planned day can be closed at any time. The logbook shows when each was closed.
 - A manager can let a draw lapse by never closing it, say if they dislike its entrants. Nobody then wins or loses it, and the results list it as never drawn.
 - A backup from before a closing brings that draw back open, with a seed that everyone has seen.
@@ -48,7 +50,7 @@ These also hold for code that's written later (src/state.stet).
 - Only a manager can change the apartments, say who lives where, or open and close a draw.
 - Only someone who lives in an apartment can enter it, withdraw it, rank its wishes, take a date for it or give up its date.
 - Someone who moved in after an apartment entered for a date, or took it, can't withdraw that entry or give up that date until a week (168 hours) after moving in. Being assigned to where they already live isn't a move.
-- That wait covers nothing else. Someone who has just moved in can enter another date or take a free one, and give it up at once. In a season, that can cost the apartment its extra chance, or its place in line for another date ([REVIEWS.md](REVIEWS.md)).
+- Someone who moved in after any of an apartment's wishes was entered waits as long to add another to that season, or to reorder them.
 
 **Giving up and taking**
 - A date can only be given up until the deadline in NOTES.md, and never comes back to that apartment.

@@ -87,10 +87,23 @@ const settling_in = 168h
 
 // Without this, a manager could move into a rival's apartment, withdraw its entry or give up its
 // date, and move out before anyone noticed. `settled_at` is when it entered, or took the date.
+fn has_to_wait(home: Home, settled_at: Moment, now: Moment) -> Bool {
+  home.since > settled_at and now < home.since + settling_in
+}
+
 pub fn check_may_undo(home: Home, settled_at: Moment, now: Moment) {
-  if home.since > settled_at and now < home.since + settling_in {
+  if has_to_wait(home, settled_at, now) {
     fail calls.forbidden(
       "That was settled before you moved into {home.apartment}. Ask another of its residents, or wait a week from when you moved in."
+    )
+  }
+}
+
+// An apartment that gets a date which it didn't want has no loss, and isn't passed another.
+pub fn check_may_add_wish(home: Home, wished: [Entry], now: Moment) {
+  if wished.any(entry => has_to_wait(home, entry.at, now)) {
+    fail calls.forbidden(
+      "{home.apartment} had wishes in this season before you moved in. Ask another of its residents to add this one, or wait a week from when you moved in."
     )
   }
 }

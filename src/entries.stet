@@ -21,14 +21,19 @@ export mutation enter(_user: User, edit db: State, edit tx: Tx, date: Date, apar
       and entry.at == old tx.now
   }
 
-  _ = access.own_home(db, tx, apartment)
+  home = access.own_home(db, tx, apartment)
   draw = db.open_draw(date, tx.now)
   if db.entries.get((date, apartment)) is some(entry) {
     author = access.author_name(db, entry, apartment) else "Someone"
     fail calls.invalid("{author} has already entered {apartment}.")
   }
 
-  rank = if draw.season is some(season) { wishes.next_rank(db, season, apartment) } else { 0 }
+  var rank = 0
+  if draw.season is some(season) {
+    access.check_may_add_wish(home, wishes.entries(db, season, apartment, tx.now), tx.now)
+    rank = wishes.next_rank(db, season, apartment)
+  }
+
   db.entries.insert((date, apartment), Entry { user_id: tx.user_id, at: tx.now, rank })
   logbook.record(
     edit db,

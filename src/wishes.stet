@@ -3,6 +3,7 @@ import calls
 import time { Date }
 import server/backend { After, Tx, User }
 import server/rate
+import ../share/holidays
 import ./access
 import ./logbook
 import ./seasons
@@ -31,6 +32,12 @@ pub spec fn is_ranking(db: State, dates: [Date], apartment: Text, ranking: [Date
 
 fn rank_of(db: State, date: Date, apartment: Text) -> Int {
   db.entries.get((date, apartment))?.rank else 0
+}
+
+// The apartment's entries for those of the season's dates that are still to come.
+pub fn entries(db: State, season: Str, apartment: Text, now: Moment) -> List<Entry> {
+  coming = seasons.dates_of(db, season).filter(date => holidays.day_of(now) <= date)
+  coming.filter_map(date => db.entries.get((date, apartment)))
 }
 
 // The rank that puts a new entry after the apartment's other wishes.

@@ -89,7 +89,7 @@ test "someone who moved in after any wish was entered waits 168 hours to reorder
     season = entered_by_ana()
     go_to("2027-03-02")
     move("manager", "101")
-    signed_in("manager").send(Server.entries.enter(eve, "101"))
+    signed_in("ana").send(Server.entries.enter(eve, "101"))
 
     // Ana's reordering doesn't make the entries any newer.
     reorder_as("ana", season, [christmas, new_year, eve])
@@ -131,7 +131,7 @@ test "reordering and withdrawing share one daily limit" with scenarios {
 
 test "a reordering races a spouse's entry: it's accepted just if it came first" with scenarios {
   play(() => {
-    (season, rui) = (entered_by_ana(), resident("rui", "101"))
+    (rui, season) = (resident("rui", "101"), entered_by_ana())
     requests = [
       signed_in("ana").new_call(Server.wishes.reorder(season, "101", [christmas, new_year])),
       rui.new_call(Server.entries.enter(eve, "101")),
@@ -217,6 +217,24 @@ test "other entering needs no wait" with scenarios {
     enter_as("102", "102", new_years_day)
     for date in [christmas, new_years_day] { enter_as("dora", "104", date) }
     expect wishes_of(season, each("102", "104")) == [christmas, new_years_day]
+  })
+}
+
+test "nobody waits because of a wish that has lapsed or been withdrawn" with scenarios {
+  play(() => {
+    (ana, season) = (resident("ana", "101"), season_of(year_end))
+    ana.send(Server.entries.enter(eve, "101"))
+    go_to("2027-12-24")
+    move("manager", "101")
+    expect_told_to_wait("manager", "101", new_year)
+    if each(false, true) {
+      go_to("2027-12-25", at: 0s)
+    } else {
+      signed_in("ana").send(Server.entries.withdraw(eve, "101"))
+    }
+
+    enter_as("manager", "101", new_year)
+    expect wishes_of(season, "101") == [new_year]
   })
 }
 
