@@ -13,6 +13,7 @@ import ./results { drawn, enter_all, populate }
 import ./schedule { christmas, go_to, latest_deed, opened }
 import ./seasons { chances, close_season, holders, season_with_orders }
 import ./wishes { wish_for }
+import ./entries
 
 const three: [Str] = ["101", "102", "103"]
 const easter = on("2027-03-28")
@@ -288,6 +289,57 @@ test "two requests race a giving up: one gets the date, or both were too early" 
       expect statuses
         == [if holder == "103" { 200 } else { 400 }, 200, if holder == "104" { 200 } else { 400 }]
     })
+  })
+}
+
+// ## Taking a date again
+
+// It's 12 March. Bia has always lived in 102, where the manager took Easter, gave it up and left.
+fn after_the_managers_stay() {
+  easter_given_up()
+  _ = resident("bia", "102")
+  go_to("2027-03-11")
+  move("manager", "102")
+  signed_in("manager").send(Server.takings.take_date(easter, "102"))
+  give_up_easter_for_102("manager")
+  signed_in("manager").send(Server.homes.unassign(seen_at_home("manager")))
+  go_to("2027-03-12")
+}
+
+test "a manager's short stay doesn't bar an apartment from a free date" with scenarios, test_tabs {
+  play(() => {
+    after_the_managers_stay()
+    _ = resident("cida", "102")
+    tab = signed_in("bia").open_tab("/")
+    tab.click("Take Easter 2027 for 102")
+    expect summary(easter).holder == "102"
+    tab.visit("/apartments/102")
+    expect tab.texts(css(".taken a, .taken .badge")) == ["Easter 2027", "Took the date"]
+
+    // The wait goes by Bia's taking, and not by the manager's.
+    _ = resident("dora", "102")
+    expect give_up_easter_for_102("dora") fails e and e.message.contains("wait a week")
+    give_up_easter_for_102("cida")
+    expect take_as("101", easter) fails e
+      and e.message == "101 gave up this date, so it can't get it back."
+    expect summary(easter).is_free and chances() == [1, 1, 1]
+  })
+}
+
+test "each person can take a date 50 times in a day, and can always give it up" with scenarios {
+  play(() => {
+    after_the_managers_stay()
+    (bia, cida) = (signed_in("bia"), resident("cida", "102"))
+    for _ in 0..50 {
+      bia.send(Server.takings.take_date(easter, "102"))
+      bia.send(Server.give_ups.give_up(easter, "102"))
+    }
+
+    limit = "That's too many changes for one day. Try again tomorrow."
+    expect bia.send(Server.takings.take_date(easter, "102")) fails e and e.message == limit
+    expect bia.send(Server.entries.withdraw(easter, "102")) fails e and e.message == limit
+    cida.send(Server.takings.take_date(easter, "102"))
+    bia.send(Server.give_ups.give_up(easter, "102"))
   })
 }
 
