@@ -33,8 +33,8 @@ export mutation give_up(_user: User, edit db: State, edit tx: Tx, date: Date, ap
     every label: Text { not takings.has_date(db, date, label) }
   }
 
-  // Either way, it's on record as having given the date up, so it can't take it back.
-  claim if succeeds { history.gave_up(db, date, apartment) }
+  // If it had won the date or been passed it, that's on record, so it can't take it back.
+  claim if not was_taken and succeeds { history.gave_up(db, date, apartment) }
 
   home = access.own_home(db, tx, apartment)
   drawing = db.drawings.get(date) else fail calls.invalid("That date hasn't been drawn.")

@@ -121,11 +121,11 @@ fn giver(db: State, made: PastDraw, turn: Int) -> Text? {
   made.order.get(turn + (latest?.passed_over else made.first))
 }
 
+// The apartment won this date or was passed it, and gave it up.
 pub spec fn gave_up(db: State, date: Date, apartment: Text) -> Bool {
   opaque
 
-  db.takings.row((date, apartment))?.is_given_up == true
-    or any turn in 0..db.give_ups.count_in(:under(date)) { held_by(db, date, turn) == apartment }
+  any turn in 0..db.give_ups.count_in(:under(date)) { held_by(db, date, turn) == apartment }
 }
 
 // The apartment that the order gives the date to now.

@@ -274,7 +274,7 @@ data Model {
   wins: Map<Date, Text>,
   received_on: Map<Date, Date>,
   taken: Set<Date> = Set(),
-  given_up: Set<(Date, Text)> = Set(),
+  given_up: Set<(Date, Text)> = Set(),  // By apartments that had won them or been passed them.
 }
 
 fn Model.has_win(self, apartment: Str) -> Bool { @wins.values().any(it => it == apartment) }
@@ -286,8 +286,8 @@ fn Model.may_give_up(self, date: Date, today: Date) -> Bool {
 
 fn Model.give_up(edit self, date: Date, today: Date) {
   giver = @has.swap_remove(date) else panic("somebody has it")
-  @given_up.add((date, copy giver))
   if @taken.has(date) { return }
+  @given_up.add((date, copy giver))
   if today < date { @wins.swap_remove(date) }
   below = @orders[date][(@orders[date].find(giver) else panic("it's in the order")) + 1..]
   heir = copy (below.first_where(it => not @has_win(it)) else return)
@@ -312,6 +312,11 @@ fn Model.take_date(edit self, date: Date, apartment: Text) {
 fn Model.chances(self, apartment: Text) -> Int {
   was_in = @orders.values().any(order => order.has(apartment))
   if was_in and not @at_closing.values().has(apartment) and not @has_win(apartment) { 2 } else { 1 }
+}
+
+fn ask_for(edit model: Model, date: Date, apartment: Text, today: Date) {
+  expect (take_as(apartment, date) fails _) != model.may_take(date, apartment, today)
+  if model.may_take(date, apartment, today) { model.take_date(date, apartment) }
 }
 
 test "whatever is wished, given up and taken, and whenever, a season agrees with the model" (
@@ -352,12 +357,10 @@ test "whatever is wished, given up and taken, and whenever, a season agrees with
       if copy model.has.get(date) is some(holder) {
         expect (give_up_as(holder, date) fails _) != model.may_give_up(date, today)
         if model.may_give_up(date, today) { model.give_up(date, today) }
+        if rng.below(2) == 0 { ask_for(edit model, date, holder, today) }
       }
 
-      (asker, asked) = (four[rng.below(4)], dates[rng.below(3)])
-      expect (take_as(asker, asked) fails _) != model.may_take(asked, asker, today)
-      if model.may_take(asked, asker, today) { model.take_date(asked, asker) }
-
+      ask_for(edit model, dates[rng.below(3)], four[rng.below(4)], today)
       expect all_draws().map(it => it.is_free) == dates.map(day => model.is_free(day, today))
       expect dates.map(day => all_draws().first_where(it => it.date == day)?.holder)
         == dates.map(day => copy model.has.get(day))
