@@ -3,8 +3,6 @@
 ## Open questions
 The brief and the tickets leave these open. Each has the answer that the app gives today.
 
-- **Can an apartment take a date that it gave up?** No, whether it had won the date, been passed it or taken it. The ticket lets any apartment take a free date, but rule 9 says that one that's given up never comes back. Otherwise a winner could give up, take the date again, and have the party without coming last next year. So the room stays empty if only that apartment wants it.
-- **Who waits to give up a taken date, if the apartment had also entered its draw?** Only someone who moved in after the taking. The entry didn't get it the date, so its time doesn't count.
 - **Do losses ever expire?** No. The brief says "every past loss", so losses on all holidays add up, and a win doesn't clear them. An apartment can therefore build up chances by entering holidays that it doesn't want.
 - **Who is "last year's winner" when the date was passed down?** The apartment that had the date in the end, if it came before the eve. One that gave it up before the holiday isn't held back the next year.
 - **Is giving up a loss?** Not for the apartment that was drawn first, or it could collect chances by winning and giving up. One that lost the draw, was passed the date and gave it up too keeps its loss.
@@ -36,11 +34,11 @@ The brief and the tickets leave these open. Each has the answer that the app giv
 6. A holiday is drawn only once a year, and a date only once.
 7. Nobody, including the manager, can rerun a draw, delete it, or change its order, weights or entries.
 8. The app lets nobody choose a draw's luck or see it in advance. It comes from a secret seed that's fixed when the draw opens, and is shown when it closes.
-9. A date that's given up passes to the next apartment in the order, and never comes back. In a season, that's the next one that has no win in the season just then. A date that was taken is free again instead, and never comes back either.
+9. A date that's given up passes to the next apartment in the order, and never comes back to one that won it or was passed it. In a season, the next is the next one that has no win in the season just then. A date that was taken is free again instead.
 10. Only a manager can add or remove apartments, assign residents, or open and close a draw.
 11. Nobody can change or remove a line of the logbook.
 12. Only managers see other people's email addresses.
-13. Nobody who moved in after an apartment was entered can take away its entry or its date within a week (168 hours) of moving in. That goes for managers too, whenever the draw was closed, and for a date that was passed down. For a date that was taken, the taking counts as the entry, here and in rule 14.
+13. Nobody who moved in after an apartment was entered can take away its entry or its date within a week (168 hours) of moving in. That goes for managers too, whenever the draw was closed, and for a date that was passed down. For a date that was taken, the latest taking counts, and never an entry, here and in rule 14.
 14. Someone who has lived there without a break since before the entry can give up its date at any time up to the deadline.
 15. A manager is never disabled or enabled, and a resident never gets a new name, without a line in the logbook.
 16. No draw is closed before its planned day, and residents get three whole days' notice of a new draw or an earlier day.
@@ -75,7 +73,7 @@ The brief and the tickets leave these open. Each has the answer that the app giv
 - A draw that has been made keeps its weights and its order. A later draw counts all past ones by today's rules.
 - An apartment can't be renamed, and can be removed only while it has no residents and no entries, and has never taken a date.
 - Residents get an email when a draw opens or is brought forward, when a draw that they're in is made, when their apartment takes, gives up or is passed a date, when someone is assigned to their apartment, and when they're moved out. Someone who hasn't accepted their invitation gets none of those.
-- Each person can ask to withdraw, to reorder wishes or to change their name 50 times in 24 hours, so that they can't flood the logbook. Refused requests count too, and a restart clears the count. Entering, taking a date, giving up and a manager's work have no limit.
+- Each person can ask to withdraw, to reorder wishes, to take a date or to change their name 50 times in all in 24 hours, so that they can't flood the logbook. Refused requests count too, and a restart clears the count. Entering, giving up and a manager's work have no limit.
 - A new name needs a letter or a digit that can be seen, and can't have a control character, a line break or a mark that sets the direction of text. If an older name has one of those, the logbook is shown without it.
 - Disabling someone moves them out of their apartment.
 - The logbook says who promoted, demoted, disabled or enabled which manager, or withdrew their invitation.
@@ -102,6 +100,6 @@ The rules above hold for each date of a season, apart from what these change.
 ## Free dates
 - A date is free when it has been drawn, nobody has it, and its holiday hasn't ended, in a single draw or a season. The first screen, the date's page and its season's page say so.
 - A resident can take a free date for their own apartment, which needn't have entered. The first request that's accepted gets it, and a later one is told who has it.
-- Those screens, the results and the apartment's record then say that it took the date, and the logbook says who did. The record still lists a date that it has given up since.
+- Those screens, the results and the apartment's record then say that it took the date, and the logbook says who did. The record lists each such date once, and says if it has given it up since it last took it.
 - Taking a date, or giving that up, is neither a win nor a loss. An apartment can take any number of dates, whatever it has won, and can still be passed another.
-- A taken date can be given up until the end of its holiday, with the usual email and line in the logbook. It's then free again.
+- A taken date can be given up until the end of its holiday, with the usual email and line in the logbook. It's then free again, for that apartment too.

@@ -23,7 +23,6 @@ The app can't protect against everything:
 - A manager decides who lives where, so could move in an accomplice or add an apartment that doesn't exist. Every resident can see that in the logbook and the list of apartments.
 - Someone who moves in after an apartment was entered waits a week to withdraw it or give up its date. The app can't know who really lives where, so the wait doesn't stop someone who was assigned before the entry, or who stays a week.
 - They also wait to add a wish to a season in which the apartment already had one, but other entering has no wait. So someone who has just moved in can enter it in a single draw, or in a season where it has no wishes. That can give it a win that its residents never asked for, and so put it last next year.
-- Taking a date has no wait, so a manager could move in, take a free date and give it up, and that apartment couldn't then take it.
 - From its planned day on, a manager chooses the moment that a draw closes. A draw that an earlier release opened with no planned day can be closed at any time. The logbook shows when each was closed.
 - A manager can let a draw lapse by never closing it, say if they dislike its entrants. Nobody then wins or loses it, and the results list it as never drawn.
 - A backup from before a closing brings that draw back open, with a seed that everyone has seen.
@@ -49,11 +48,11 @@ These also hold for code that's written later (src/state.stet).
 **Who may act**
 - Only a manager can change the apartments, say who lives where, or open and close a draw.
 - Only someone who lives in an apartment can enter it, withdraw it, rank its wishes, take a date for it or give up its date.
-- Someone who moved in after an apartment entered for a date, or took it, can't withdraw that entry or give up that date until a week (168 hours) after moving in. Being assigned to where they already live isn't a move.
+- Someone who moved in after an apartment entered for a date, or last took it, can't withdraw that entry or give up that date until a week (168 hours) after moving in. Being assigned to where they already live isn't a move.
 - Someone who moved in after any of an apartment's wishes was entered waits as long to add another to that season, or to reorder them.
 
 **Giving up and taking**
-- A date can only be given up until the deadline in NOTES.md, and never comes back to that apartment.
+- A date can only be given up until the deadline in NOTES.md, and never comes back to an apartment that had won it or been passed it.
 - It then passes to the next apartment in the order, or in a season to the next that has no win there. A date that had been taken is free again instead.
 - A date that's passed down on the holiday's eve or later costs the next apartment no chance, and doesn't make it come last next year.
 - An apartment that gives up on the holiday itself keeps its chances, and its win if it had one.
@@ -91,9 +90,9 @@ See src/schedule.stet, src/results.stet and src/secrecy.stet.
 The compiler checks that no other code makes a seed, and that only closing and the check of a fingerprint can read one. That no two draws have the same seed isn't proved, but is checked on every change.
 
 ### Proved of today's requests
-- A request to open a single draw, enter, withdraw, close a draw or a season, take a date or give one up is refused exactly when NOTES.md says so, and otherwise takes effect. So someone who has lived in an apartment since before it entered, or took the date, can give that date up until the deadline.
+- A request to open a single draw, enter, withdraw, close a draw or a season, take a date or give one up is refused exactly when NOTES.md says so, and otherwise takes effect. So someone who has lived in an apartment since before it entered, or last took the date, can give that date up until the deadline. And having taken a date before never bars an apartment from taking it again.
 - Wishes can only be reordered while the season is open, by someone who could withdraw them all. The ranking has to list every wish and nothing else, and is saved as asked.
-- Each request to withdraw or reorder counts once toward that person's daily limit. That the limit stops them at 50 is only tested.
+- Each request to withdraw, reorder or take a date counts once toward that person's daily limit. That the limit stops them at 50 is only tested.
 - Giving anyone a new role, and disabling or enabling a manager, adds a line to the logbook that names them. Nobody is made a manager while they're disabled. The compiler checks that no other code does those things, though ADMIN_EMAIL adds a manager with no line.
 
 These proofs cover a request that has got past sign-in and runs to its end. That it doesn't crash, or run past the server's limit of 10 seconds, isn't proved.

@@ -97,11 +97,10 @@ pub fn next_position(db: State, made: PastDraw) -> Int {
   standing.next_position(season_draws(db, made.season), made)
 }
 
-// Whether the apartment had this date and gave it up, however it came by it.
+// Whether the apartment won this date or was passed it, and gave it up.
 pub fn has_given_up(db: State, made: PastDraw, apartment: Text) -> Bool {
   claim if is_read(made, db) { result == gave_up(db, made.date, apartment) }
 
-  if db.takings.get((made.date, apartment))?.is_given_up == true { return true }
   for turn in 0..made.passes {
     invariant if is_read(made, db) {
       every earlier in 0..turn { held_by(db, made.date, earlier) != apartment }
@@ -121,7 +120,6 @@ fn giver(db: State, made: PastDraw, turn: Int) -> Text? {
   made.order.get(turn + (latest?.passed_over else made.first))
 }
 
-// The apartment won this date or was passed it, and gave it up.
 pub spec fn gave_up(db: State, date: Date, apartment: Text) -> Bool {
   opaque
 

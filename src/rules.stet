@@ -239,22 +239,26 @@ pub fn takings_are_own_and_in_time(before: State, after: State, tx: Tx) -> Bool 
 
 pub fn new_residents_wait_after_a_taking(before: State, after: State, tx: Tx) -> Bool {
   after.takings.all_old_rows(before.takings, taking => {
+    if taking.is_given_up { return true }  // Taking it again has no wait.
     home = before.homes.get(tx.user_id) else return false
     home.since <= taking.at or home.since + 168h <= tx.now
   })
 }
 
-// The wait goes by its time, and a row that was removed or revived would bring its date back.
+// The wait goes by its time, and the apartment's record by its row.
 pub fn takings_are_kept(before: State, after: State, tx: Tx) -> Bool {
   after.takings.all_changes(before.takings, (_, old_taking, new_taking) => {
-    was = old_taking else return new_taking == Taking { at: tx.now }
-    new_taking == Taking { ..was, is_given_up: true }
+    if old_taking is some(was) and not was.is_given_up {
+      return new_taking == Taking { ..was, is_given_up: true }
+    }
+
+    new_taking == Taking { at: tx.now }
   })
 }
 
 pub fn only_free_dates_are_taken(before: State, after: State) -> Bool {
   after.takings.all_changes(before.takings, (key, was, _) => {
-    if was is not none { return true }
+    if was?.is_given_up == false { return true }
     made = history.made_on(before, key.0) else return false
     made.holder() is none and after.takings.count_by(it => it.kept, key.0) == 1
   })
@@ -263,7 +267,7 @@ pub fn only_free_dates_are_taken(before: State, after: State) -> Bool {
 pub fn nobody_takes_a_date_back(before: State, after: State) -> Bool {
   after.takings.all_changes(before.takings, (key, was, _) => {
     made = history.made_on(before, key.0) else return false
-    was is not none or not history.has_given_up(before, made, key.1)
+    was?.is_given_up == false or not history.has_given_up(before, made, key.1)
   })
 }
 

@@ -676,27 +676,35 @@ test "someone who moved in after a date was taken waits a week to give it up" {
   ) == broken
 }
 
-test "a taking can't be backdated, removed or revived" {
-  rule = "a taking is saved with its time, and can then only be given up"
+test "a taking can't be backdated or removed, and is only renewed once it's given up" {
+  rule = "a taking is saved with its time, which stands until it's given up and taken again"
   expect broken_by("caio", with_free_date(), it => take_for(edit it, "103", at: today - 1h)) == rule
 
   var db = after_taking()
   expect broken_by("caio", db, it => take_for(edit it, "103", at: today + 1h)) == rule
   take_for(edit db, "103", is_given_up: true)
   expect broken_by("caio", db, it => it.takings.remove((christmas, "103"))) == rule
-  expect broken_by("caio", db, it => take_for(edit it, "103")) == rule
   expect broken_by("dora", db, it => take_for(edit it, "104")) is none
+
+  // Someone who has moved in since needn't wait for that.
+  now = today + 2h
+  db.homes.put("rui", Home { apartment: "103", since: today + 1h })
+  expect broken_by("rui", db, it => take_for(edit it, "103"), now: now) == rule
+  expect broken_by("rui", db, it => take_for(edit it, "103", at: now), now: now) is none
 }
 
 test "a date is only taken if it's been drawn and nobody has it" {
   rule = "a date is only taken if it's been drawn and nobody has it"
-  expect broken_by("caio", each(with_entries(), after_drawing()), db => take_for(edit db, "103"))
+  expect broken_by("caio", each(with_entries(), after_drawing()), it => take_for(edit it, "103"))
     == rule
-  expect broken_by("dora", after_taking(), db => take_for(edit db, "104")) == rule
+
+  var db = after_taking()
+  if each(false, true) { take_for(edit db, "104", is_given_up: true) }
+  expect broken_by("dora", db, it => take_for(edit it, "104")) == rule
 }
 
-test "no apartment takes a date that it gave up, though one that was passed over can" {
-  rule = "no apartment takes a date that it gave up"
+test "no apartment takes a date that it won or was passed, though one that was passed over can" {
+  rule = "no apartment takes a date that it won or was passed, and gave up"
   (user_id, apartment) = each<(Text, Text)>(("ana", "101"), ("bia", "102"))
   expect broken_by(user_id, with_free_date(), db => take_for(edit db, apartment)) == rule
 

@@ -71,7 +71,7 @@ pub Drawing is Json  // Residents are meant to see all of it.
 // reaches its next holder, counting those at the closing.
 pub data GiveUp { user_id: Text, at: Moment, passed_over: Size = 0 }
 
-// When an apartment took a date that was free.
+// When an apartment last took a date that was free.
 pub data Taking { at: Moment, is_given_up: Bool = false }
 
 pub data TakingIndexes { apartment: store.Index<Text>, kept: store.Index<Date> }
@@ -112,7 +112,7 @@ pub type State {
   // By date, and by how many had given it up before.
   pub give_ups: store.Table<(Date, Int), GiveUp> = store.Table(),
 
-  // By date and apartment. A row stays when its date is given up, so that it can't be taken back.
+  // By date and apartment. A row stays when its date is given up, for the apartment's record.
   pub takings: store.Table<(Date, Text), Taking, store.InMemory, TakingIndexes> = store.Table(),
 
   // By an id that sorts after earlier ones.
@@ -388,7 +388,7 @@ pub State is saved_state.Stored {
     proved require kept_taking_wait
 
     kept_takings = tx.keeps_rule(
-      "a taking is saved with its time, and can then only be given up",
+      "a taking is saved with its time, which stands until it's given up and taken again",
       rules.takings_are_kept(before, after, tx),
     )
     proved require kept_takings
@@ -400,7 +400,7 @@ pub State is saved_state.Stored {
     proved require kept_one_holder
 
     kept_given_up = tx.keeps_rule(
-      "no apartment takes a date that it gave up",
+      "no apartment takes a date that it won or was passed, and gave up",
       rules.nobody_takes_a_date_back(before, after),
     )
     proved require kept_given_up

@@ -2,7 +2,8 @@
 // can count as a win or a loss.
 import calls
 import time { Date }
-import server/backend { Tx, User }
+import server/backend { After, Tx, User }
+import server/rate
 import ../share/holidays { Holiday }
 import ../share/lottery { Entrant }
 import ./access
@@ -12,31 +13,49 @@ import ./news
 import ./standing { PastDraw }
 import ./state { State, Taking }
 
-export mutation take_date(_user: User, edit db: State, edit tx: Tx, date: Date, apartment: Text) {
-  spec lives_there = old db.homes.row(tx.user_id)?.apartment == apartment
-  spec gave_it_up = history.gave_up(old db, date, apartment)
-  claim succeeds == (lives_there and is_free(old db, date, old tx.now) and not gave_it_up)
-  claim if succeeds {
-    every label: Text { has_date(db, date, label) == (label == apartment) }
+export mutation take_date(user: User, date: Date, apartment: Text) -> After<Asking, ()> {
+  // Only the daily limit keeps a request from `save`, and it's the one that withdrawals share.
+  claim fails == (rate.spend returned false)
+  claim rate.spend.calls.size == 1
+  claim before rate.spend(limit, key, n) {
+    limit == rate.Rate { name: "repeatable deeds", n: 50, per: 24h } and key == user.id and n == 1
   }
 
-  _ = access.own_home(db, tx, apartment)
-  made = history.made_on(db, date) else fail calls.invalid("That date hasn't been drawn.")
-  if holidays.day_of(tx.now) > date { fail calls.invalid("That holiday has gone by.") }
-  if holder(db, made) is some(label) {
-    prove has_date(db, date, label)
-    fail calls.invalid("Apartment {label} already has this date.")
-  }
+  claim if succeeds { result.value == Asking { date, apartment } }
 
-  // Otherwise a winner could shed its win, and still have the party.
-  if history.has_given_up(db, made, apartment) {
-    fail calls.invalid("{apartment} gave up this date, so it can't get it back.")
-  }
+  logbook.spend_allowance(user)
+  After(Asking { date, apartment })
+}
 
-  db.takings.insert((date, apartment), Taking { at: tx.now })
-  title = made.holiday.title_on(date)
-  logbook.record(edit db, edit tx, "took {title} on behalf of {apartment}", draw: date)
-  news.date_taken(db, edit tx, made, apartment)
+data Asking { date: Date, apartment: Text }
+
+Asking is backend.Change {
+  fn save(self, _user: User, edit db: State, edit tx: Tx) {
+    spec lives_there = old db.homes.row(tx.user_id)?.apartment == @apartment
+    spec gave_it_up = history.gave_up(old db, @date, @apartment)
+    claim succeeds == (lives_there and is_free(old db, @date, old tx.now) and not gave_it_up)
+    claim if succeeds {
+      every label: Text { has_date(db, @date, label) == (label == @apartment) }
+    }
+
+    _ = access.own_home(db, tx, @apartment)
+    made = history.made_on(db, @date) else fail calls.invalid("That date hasn't been drawn.")
+    if holidays.day_of(tx.now) > @date { fail calls.invalid("That holiday has gone by.") }
+    if holder(db, made) is some(label) {
+      prove has_date(db, @date, label)
+      fail calls.invalid("Apartment {label} already has this date.")
+    }
+
+    // Otherwise a winner could shed its win, and still have the party.
+    if history.has_given_up(db, made, @apartment) {
+      fail calls.invalid("{@apartment} gave up this date, so it can't get it back.")
+    }
+
+    db.takings.put((@date, @apartment), Taking { at: tx.now })
+    title = made.holiday.title_on(@date)
+    logbook.record(edit db, edit tx, "took {title} on behalf of {@apartment}", draw: @date)
+    news.date_taken(db, edit tx, made, @apartment)
+  }
 }
 
 // The apartment that has the date, from its draw or because it took it.

@@ -251,8 +251,7 @@ test "the wait goes by the taking, and not by an entry in the same draw" with sc
   })
 }
 
-test "only its taker gives a date up, just once, until the holiday ends and for good"
-    with scenarios {
+test "only its taker gives a date up, just once, and until the holiday ends" with scenarios {
   play(() => {
     easter_given_up()
     take_as("102", easter)
@@ -264,8 +263,6 @@ test "only its taker gives a date up, just once, until the holiday ends and for 
     go_to("2027-03-28", at: 23h + 58m)
     give_up_as("102", easter)
     expect give_up_as("102", easter) fails e and e.message.contains("doesn't have this date")
-    expect take_as("102", easter) fails e
-      and e.message == "102 gave up this date, so it can't get it back."
 
     take_as("103", easter)
     go_to("2027-03-29", at: 0s)
@@ -369,10 +366,9 @@ test "a single draw shows that it's free, then who took it, and is free again on
     expect bia.texts(css(".order .badge")) == ["Gave it up"]
     expect bia.is_visible("You can until the end of Mar 28.")
     bia.click("Give up the date")
-    expect bia.is_visible("It will be free for a neighbor to take, and you can't get it back.")
+    expect bia.is_visible("It will be free again, for the first apartment that asks.")
     bia.click("Give it up")
-    expect bia.texts(css(".free-date p, .free-date button"))
-      == [free_notice, "102 gave it up, so it can't get it back."]
+    expect bia.texts(css(".free-date p, .free-date button")) == [free_notice, "Take it for 102"]
   })
 }
 

@@ -8,14 +8,12 @@ import ./wording
 
 pub view GiveUpButton(draw: Summary, apartment: Text, deadline: Date) {
   fn give_up() {
-    heir = match draw.next {
-      some(label) => "It passes to {label}"
-      none if draw.is_taken => "It will be free for a neighbor to take"
-      none => "Nobody else is in line"
-    }
-
     question = "Give up {wording.title(draw)}?"
-    var detail = "{heir}, and you can't get it back."
+    var detail = match draw.next {
+      some(label) => "It passes to {label}, and you can't get it back."
+      none if draw.is_taken => "It will be free again, for the first apartment that asks."
+      none => "Nobody else is in line, and you can't get it back."
+    }
 
     // This is said on the eve too, since midnight may come while the question is open.
     if draw.winner == apartment and deadline == draw.date {

@@ -19,7 +19,7 @@ pub view HowItWorks() {
       "Nobody can rerun a draw, not even the manager. A date that's given up passes down the order."
     </Rule>
     <Rule icon={icons.hand} title="A free date can be taken">
-      "If nobody has a date after its draw, the first apartment to ask gets it, unless it gave that date up. It isn't a win or a loss."
+      "If nobody has a date after its draw, the first apartment to ask gets it, unless it won that date or was passed it, and gave it up. It isn't a win or a loss."
     </Rule>
   </ul>
 }
