@@ -1,11 +1,13 @@
+import test_tabs { css }
 import server/scenarios
+import ../share/holidays { on }
 import ./account { signed_in }
 import ./apartments
 import ./draws
 import ./give_ups { give_up_as }
 import ./main { play }
 import ./results { drawing_of, drawn, enter_all, populate }
-import ./schedule { go_to, opened }
+import ./schedule { go_to, go_to_planned_day, in_four_days, opened }
 import ./state { Draw, Entry, Notice }
 
 test "a loss on every holiday for a hundred years counts" {
@@ -26,7 +28,7 @@ test "a loss on every holiday for a hundred years counts" {
     }
   }
 
-  christmas = holidays.on("2127-12-25")
+  christmas = on("2127-12-25")
   for apartment in ["101", "102"] {
     db.entries.put((christmas, Text(apartment)), Entry { user_id: "", at: Moment.epoch() })
   }
@@ -68,5 +70,108 @@ test "after two years of every holiday, each weight agrees with a tally" with sc
     enter_all(date, everyone)
     expect ana.send(Server.draws.one(date)).entrants.map(it => Int(it.losses)) == losses.values()
     expect ana.send(Server.apartments.list()).map(it => it.chances - 1) == losses.values()
+  })
+}
+
+// ## A date on which two holidays fall
+
+// In that year, `moving` falls on the day of `fixed`. The year before, it came first.
+data Clash { year: Int, moving: Holiday, fixed: Holiday }
+
+const clashes = [
+  Clash { year: 2030, moving: :easter, fixed: :tiradentes },
+  Clash { year: 2038, moving: :corpus_christi, fixed: :saint_john },
+]
+
+const three: [Str] = ["101", "102", "103"]
+
+// 101 wins the holiday that moves in the year before, and 102 the other.
+fn win_the_year_before(clash: Clash) {
+  populate(three)
+  go_to("{clash.year - 1}-01-10")
+  _ = (drawn(clash.moving, ["101"]), drawn(clash.fixed, ["102"]))
+}
+
+// Enters all three apartments, and returns those that would come last.
+fn held_back(date: Date) -> List<Text> {
+  enter_all(date, three)
+  entrants = signed_in("manager").send(Server.draws.one(date)).entrants
+  entrants.filter(it => it.won_last_year).map(it => it.apartment)
+}
+
+test "a date counts as both of its holidays, under either name, alone or in a season"
+    with scenarios {
+  play(() => {
+    clash = each(clashes)
+    (name, is_in_season) = (each(clash.moving, clash.fixed), each(false, true))
+    date = clash.fixed.date_in(clash.year) else panic("the calendar has that year")
+    win_the_year_before(clash)
+
+    go_to("{clash.year - 1}-07-01")
+    opening = Server.schedule.open_season([name, :christmas], in_four_days())
+    season: Text? = if is_in_season { signed_in("manager").send(opening) } else { none }
+    if season is none { expect opened(name) == date }
+    expect held_back(date) == ["101", "102"]
+    go_to_planned_day(date)
+    manager = signed_in("manager")
+    if season is some(id) {
+      manager.send(Server.results.close_season(id))
+    } else {
+      manager.send(Server.results.close(date))
+    }
+
+    expect manager.send(Server.draws.one(date)).summary.holder == "103"
+    expect manager.send(Server.apartments.list()).map(it => (it.wins, it.losses))
+      == [(1, 1), (1, 1), (1, 0)]
+
+    go_to("{clash.year + 1}-01-10")
+    for holiday in [clash.moving, clash.fixed] { expect held_back(opened(holiday)) == ["103"] }
+  })
+}
+
+test "a date isn't offered or opened until both of last year's have gone by" with scenarios {
+  play(() => {
+    (holiday, early, last_day, first_day) = each<(Holiday, Str, Str, Str)>(
+      (:easter, "2029-04-10", "2029-04-21", "2029-04-22"),
+      (:corpus_christi, "2037-06-10", "2037-06-24", "2037-06-25"),
+    )
+
+    for day in [early, last_day] {
+      go_to(day, at: 23h + 59m)
+      manager = signed_in("manager")
+      expect not manager.send(Server.schedule.openable()).any(it => it.holiday == holiday)
+      expect opened(holiday) fails e and e.message.ends_with("has gone by.")
+      expect manager.send(
+        Server.schedule.open_season([holiday, :christmas], in_four_days())
+      ) fails e and e.message.ends_with("has gone by.")
+    }
+
+    go_to(first_day, at: 0s)
+    expect signed_in("manager").send(Server.schedule.openable()).any(it => it.holiday == holiday)
+    expect opened(holiday).year == on(first_day).year + 1
+  })
+}
+
+test "a date's page names both of its holidays, and shows how last year's winners were drawn"
+    with scenarios, test_tabs {
+  play(() => {
+    win_the_year_before(clashes[0])
+    go_to("2029-04-22")
+    (date, order) = drawn(each(Holiday.easter, Holiday.tiradentes), three)
+    tab = signed_in("101").open_tab("/draws/{date}")
+    expect tab.is_visible(
+      "This date is both Easter and Tiradentes Day. Last year's winners of both come last, and its winner comes last for both next year."
+    )
+    expect order[0] == "103" and tab.is_visible("Checked on your device")
+
+    ticket = if order[1] == "101" { 1 } else { 2 }
+    expect tab.texts(css(".order .muted"))
+      == ["Ticket 1 of 1", "Won last year. Ticket {ticket} of 2", "Won last year"]
+    tab.click("Next step")
+    expect tab.is_visible(
+      "Only last year's winners were left. Ticket {ticket} of 2 came out. It belongs to {order[1]}, which is 2nd."
+    )
+    tab.visit("/draws/2029-04-21")
+    expect not tab.has_text(css("main"), "This date is both")
   })
 }
