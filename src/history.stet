@@ -265,6 +265,10 @@ pub fn entrants(db: State, history: [PastDraw], date: Date, holiday: Holiday) ->
     entrant == standing.entrant(history, entrant.apartment, holiday, date.year)
   }
 
+  claim every entrant in result {
+    entrant.won_last_year == standing.won_last_year(history, entrant.apartment, date)
+  }
+
   keys = db.entries.all().under(date).keys()
   prove every label: Text {
     if db.entries.has((date, label)) { keys.has((date, label)) }

@@ -2,7 +2,7 @@
 // and looks only at the rows that changed. rules.tests breaks each on purpose.
 import time { Date }
 import server/saved_state { Tx }
-import ../share/holidays
+import ../share/holidays { Holiday }
 import ../share/lottery { Entrant }
 import ./history
 import ./names
@@ -68,12 +68,15 @@ fn is_settled_in(before: State, tx: Tx, date: Date) -> Bool {
 
 // ## When it may be changed
 
-// Last year's date has gone by, so its winner can't change any more.
+// Last year's date has gone by for each holiday on this one, so no winner can change any more.
 pub fn draws_open_in_turn(before: State, after: State, tx: Tx) -> Bool {
   today = holidays.day_of(tx.now)
   after.draws.all_changes(before.draws, (date, old_draw, new_draw) => {
-    (none, some(draw)) = (old_draw, new_draw) else return true
-    today <= date and not (draw.holiday.date_in(date.year - 1) is some(last) and today <= last)
+    if old_draw is not none or new_draw is none { return true }
+    today <= date and Holiday.all.all(holiday => {
+      last = holiday.date_in(date.year - 1) else return true
+      holiday.date_in(date.year) != date or last < today
+    })
   })
 }
 

@@ -295,8 +295,10 @@ test "someone who stays in their apartment keeps the time that they moved in" {
   ) == "someone who stays in their apartment keeps the time that they moved in"
 }
 
+const only_next_dates = "a draw is only opened for the next date of each holiday that falls on it"
+
 test "a draw is only opened for its holiday's next date" {
-  rule = "a draw is only opened for its holiday's next date"
+  rule = only_next_dates
   (now, broken) = each<(Moment, Text?)>(
     (midnight_before("2026-12-26") - 1ms, rule),
     (midnight_before("2026-12-26"), none),
@@ -306,6 +308,20 @@ test "a draw is only opened for its holiday's next date" {
   )
 
   expect broken_by("manager", State {}, db => open_on(edit db, christmas), now: now) == broken
+}
+
+test "a date with two holidays is only opened once last year's of both have gone by" {
+  (date, holiday) = (on("2030-04-21"), each(Holiday.easter, Holiday.tiradentes))
+  (late_by, broken) = each<(Duration, Text?)>((-1ms, only_next_dates), (0s, none))
+  expect broken_by(
+    "manager",
+    State {},
+    db => {
+      open_on(edit db, date)
+      db.draws.put(date, Draw { ..planned_for(date), holiday })
+    },
+    now: midnight_before("2029-04-22") + late_by,
+  ) == broken
 }
 
 test "no draw is closed before its planned day" {

@@ -138,6 +138,15 @@ pub proof fn a_season_is_one_loss(history: [PastDraw], season: Text, apartment: 
   }
 }
 
+// It won last year's date of a holiday that falls on this one, whatever either draw was called.
+pub spec fn won_last_year(history: [PastDraw], apartment: Str, date: Date) -> Bool {
+  any past in history {
+    has_won(past, apartment) and any holiday: Holiday {
+      holiday.date_in(date.year) == date and holiday.date_in(date.year - 1) == past.date
+    }
+  }
+}
+
 // The apartment as it would go into the draw for this holiday and year.
 pub fn entrant(history: [PastDraw], apartment: Str, holiday: Holiday, year: Int) -> Entrant {
   claim result.apartment == apartment and result.losses == count_losses(history, apartment)

@@ -280,7 +280,7 @@ pub State is saved_state.Stored {
     proved require kept_on_holidays
 
     kept_next_dates = tx.keeps_rule(
-      "a draw is only opened for its holiday's next date",
+      "a draw is only opened for the next date of each holiday that falls on it",
       rules.draws_open_in_turn(before, after, tx),
     )
     proved require kept_next_dates
