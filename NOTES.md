@@ -29,7 +29,7 @@ The brief and the tickets leave these open. Each has the answer that the app giv
 1. An apartment has at most one entry in a draw, however many of its residents sign in.
 2. Only someone who lives in an apartment can enter it, withdraw it, rank its wishes, take a date for it or give up its date.
 3. Each apartment gets one chance, plus another for every past loss.
-4. Last year's winner of a holiday comes after every other entrant.
+4. Last year's winner of a holiday comes after every other entrant, whatever name its date is opened under. If a date has two such winners, they're drawn between themselves by their chances.
 5. The order has every entrant exactly once, and nobody else.
 6. A holiday is drawn only once a year, and a date only once.
 7. Nobody, including the manager, can rerun a draw, delete it, or change its order, weights or entries.
@@ -53,7 +53,8 @@ The brief and the tickets leave these open. Each has the answer that the app giv
 
 ## Other rules
 - Days begin and end at midnight in Brasília.
-- A draw can only be opened for a holiday's next date, so last year's winner is settled by then. If two holidays fall on one day, only the first to be opened is drawn.
+- A draw can only be opened for a holiday's next date, so last year's winner is settled by then.
+- A date on which two holidays fall counts as both, whichever name it's opened under, alone or in a season. Its winner comes last for both next year, and its page names both. It isn't offered, and can't be opened, until both of last year's dates have gone by. It's still one draw, and one win or loss.
 - A new draw needs a planned day, at least four days after today and no later than its holiday. A holiday that's nearer than that isn't offered, and can't be opened.
 - Closing is refused until the planned day begins, and the manager's screen says when that is. The draw's page and the opening email tell residents to enter before that day, though entries stay open until the manager closes them.
 - The planned day can be put off to any day from today to the holiday, brought forward only to a day at least four days after today, and never removed. The logbook's line gives both days.

@@ -9,7 +9,7 @@ Open http://127.0.0.1:8081, sign in with those as the manager, and follow the st
 [NOTES.md](NOTES.md) has the rules, and how the brief's open questions were answered.
 
 ## How a draw can be checked
-Opening a draw picks a secret seed, and shows its SHA-256 fingerprint. Closing it shows the seed. At step N, the ticket is the first 12 hex digits of the SHA-256 of `SEED:N`, modulo the number of tickets left, plus 1. Each browser works the order out again, and says whether it agrees. So the same entries and weights always give the same order, even after a crash or from a backup.
+Opening a draw picks a secret seed, and shows its SHA-256 fingerprint. Closing it shows the seed. At step N, the ticket is the first 12 hex digits of the SHA-256 of `SEED:N`, modulo the number of tickets left, plus 1. Last year's winners' tickets are left out until no others remain. Each browser works the order out again, and says whether it agrees. So the same entries and weights always give the same order, even after a crash or from a backup.
 
 A season's page also checks the sharing. To do that by hand, check each date's order as above, and take everyone's wishes from that page. Leave out any date that lapsed.
 1. Take any apartment that has no date and has wishes left. It asks for the best one that it hasn't asked for yet.
@@ -38,7 +38,7 @@ These also hold for code that's written later (src/state.stet).
 - A draw that has been made is never rerun, changed or removed, and nor are its entries.
 - A saved order is the one that the lottery gives for that draw's entries, their weights and its sealed seed.
 - A draw's seed and fingerprint never change, and always match. An earlier release's data is checked for that at the first start.
-- A draw can only be opened for a holiday's next date, so last year's has gone by.
+- A draw can only be opened for a holiday's next date, so last year's has gone by. If two holidays fall on the date, last year's of both have.
 - No draw is closed before its planned day. A new draw has one, and it's never removed.
 - A new draw is planned for at least four days after today, and so is one that's brought forward. A planned day can't be set in the past, or after the holiday.
 - Once its holiday is over, a draw can't be entered, withdrawn from, edited, removed or closed.
@@ -74,9 +74,9 @@ These also hold for code that's written later (src/state.stet).
 
 ### Proved of the lottery
 See share/lottery.stet, share/sharing.stet, src/standing.stet and src/history.stet.
-- Each apartment that entered gets exactly one place, and no other gets any. Last year's winner comes after all the rest.
+- Each apartment that entered gets exactly one place, and no other gets any. Last year's winners come after all the rest.
 - An entrant holds one ticket, and another for each loss. Each place goes to the holder of the ticket that the step's number picks.
-- Losses and last year's winner are worked out from all the saved draws, as NOTES.md says.
+- Losses and last year's winners are worked out from all the saved draws, as NOTES.md says. Those are the winners of every holiday that falls on the date, whatever name either draw was opened under.
 - A season is one loss at most. An apartment has that loss exactly when it was in one of the orders, had no date at the closing and has no win in the season.
 
 It's only tested that a step's number and a fingerprint are the SHA-256 described above, that every ticket is equally likely, and that tickets are numbered in the apartments' order. More than one sharing can meet the rule for seasons, and it's only tested that the app picks the one that the steps by hand give.

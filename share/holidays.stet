@@ -66,6 +66,38 @@ pub fn Holiday.next_from(self, day: Date) -> Date? {
   if this_year >= day { this_year } else { @date_in(day.year + 1) }
 }
 
+// There can be two, as when Easter is also Tiradentes Day.
+pub fn falling_on(date: Date) -> List<Holiday> {
+  claim every holiday: Holiday { result.has(holiday) == (holiday.date_in(date.year) == date) }
+
+  Holiday.all.filter(holiday => holiday.date_in(date.year) == date)
+}
+
+// Last year's date of each holiday that falls on this one.
+pub fn last_years_dates(date: Date) -> List<Date> {
+  claim every day: Date { result.has(day) == is_a_year_before(day, date) }
+
+  var dates = List<Date>()
+  falling = falling_on(date)
+  for done, holiday in falling {
+    invariant every day: Date {
+      dates.has(day) == any seen in falling[..done] { seen.date_in(date.year - 1) == day }
+    }
+
+    if holiday.date_in(date.year - 1) is some(last) { dates.push(last) }
+  }
+
+  dates
+}
+
+pub spec fn is_a_year_before(day: Date, date: Date) -> Bool {
+  opaque
+
+  any holiday: Holiday {
+    holiday.date_in(date.year) == date and holiday.date_in(date.year - 1) == day
+  }
+}
+
 // Brasília is three hours behind UTC, and has had no summer time since 2019.
 pub fn day_of(moment: Moment) -> Date {
   claim if 0 < result.year < 9999 { 0s <= moment - (result.start_of_day() + 3h) < 24h }

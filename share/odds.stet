@@ -1,5 +1,5 @@
 // What an entrant's tickets are worth.
-import ./lottery { Entrant }
+import ./lottery { Entrant, Step }
 
 // The entrants whose tickets are in the bowl, when these have yet to be drawn.
 pub fn bowl(remaining: [Entrant]) -> List<Entrant> {
@@ -13,6 +13,9 @@ pub fn of_winning(entrants: [Entrant], apartment: Str) -> F64 {
   entrant = in_bowl.first_where(it => it.apartment == apartment) else return 0.0
   F64(entrant.chances()) / F64(lottery.count_tickets(in_bowl))
 }
+
+// Whether another apartment's tickets were in the bowl at this step.
+pub fn had_rivals(step: Step) -> Bool { step.ticket_count > step.entrant.chances() }
 
 // An apartment's tickets, which are numbered from `first` to `last`.
 pub data Run { key apartment: Text, first: Int, last: Int }

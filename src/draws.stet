@@ -88,7 +88,7 @@ fn detail(db: State, viewer: Viewer, past: [PastDraw], date: Date, now: Moment) 
   Details {
     summary: summarize(db, viewer, past, date, draw, now),
     fingerprint: draw.fingerprint,
-    entrants: drawing?.entrants else history.entrants(db, past, date, draw.holiday),
+    entrants: drawing?.entrants else history.entrants(db, past, date),
     drawing,
   }
 }
@@ -114,7 +114,7 @@ fn summarize(
         it => access.author_name(db, it, label) else "someone who has since moved"
       ),
       rank: entry?.rank,
-      prospects: if stage is :open { prospects(db, past, date, draw.holiday, label) } else { none },
+      prospects: if stage is :open { prospects(db, past, date, label) } else { none },
       place: made?.place_of(label),
       give_up_by: if holder == label { coming_deadline(made, today) } else { none },
       may_take: is_free and made is some(it) and not history.has_given_up(db, it, label),
@@ -157,9 +157,9 @@ fn passings(db: State, past: [PastDraw], made: PastDraw) -> List<Passing> {
   passed
 }
 
-fn prospects(db: State, past: [PastDraw], date: Date, holiday: Holiday, own: Str) -> Prospects {
-  entrant = standing.entrant(past, own, holiday, date.year)
-  rivals = history.entrants(db, past, date, holiday).filter(it => it.apartment != own)
+fn prospects(db: State, past: [PastDraw], date: Date, own: Str) -> Prospects {
+  entrant = standing.entrant(past, own, date)
+  rivals = history.entrants(db, past, date).filter(it => it.apartment != own)
   Prospects { entrant, odds: odds.of_winning(rivals + [entrant], own) }
 }
 

@@ -1,6 +1,6 @@
 // Reads the saved draws as standing.stet needs them.
 import time { Date }
-import ../share/holidays { Holiday }
+import ../share/holidays
 import ../share/labels
 import ../share/lottery { Entrant }
 import ./seasons
@@ -252,7 +252,7 @@ spec fn latest_give_up(db: State, date: Date) -> GiveUp? {
 }
 
 // The entrants of an open draw as they stand now, in the order that their tickets are numbered.
-pub fn entrants(db: State, history: [PastDraw], date: Date, holiday: Holiday) -> List<Entrant> {
+pub fn entrants(db: State, history: [PastDraw], date: Date) -> List<Entrant> {
   // Every apartment that entered is an entrant, and no other.
   claim every entrant in result { db.entries.has((date, entrant.apartment)) }
   claim every label: Text {
@@ -262,11 +262,7 @@ pub fn entrants(db: State, history: [PastDraw], date: Date, holiday: Holiday) ->
   // None is in twice, and each has the weight that its history gives it.
   claim result.all_distinct(it => it.apartment)
   claim every entrant in result {
-    entrant == standing.entrant(history, entrant.apartment, holiday, date.year)
-  }
-
-  claim every entrant in result {
-    entrant.won_last_year == standing.won_last_year(history, entrant.apartment, date)
+    entrant == standing.entrant(history, entrant.apartment, date)
   }
 
   keys = db.entries.all().under(date).keys()
@@ -281,5 +277,5 @@ pub fn entrants(db: State, history: [PastDraw], date: Date, holiday: Holiday) ->
   }
 
   prove every key in in_order { db.entries.has((date, key.1)) }
-  in_order.map(key => standing.entrant(history, key.1, holiday, date.year))
+  in_order.map(key => standing.entrant(history, key.1, date))
 }

@@ -1,6 +1,6 @@
 import test_tabs { css }
 import server/scenarios
-import ../share/holidays { on }
+import ../share/holidays { Holiday, on }
 import ./account { signed_in }
 import ./apartments
 import ./draws
@@ -33,7 +33,7 @@ test "a loss on every holiday for a hundred years counts" {
     db.entries.put((christmas, Text(apartment)), Entry { user_id: "", at: Moment.epoch() })
   }
 
-  weighed = entrants(db, past_draws(db), christmas, :christmas)
+  weighed = entrants(db, past_draws(db), christmas)
   expect count > 1700
   expect weighed.map(it => (Int(it.losses), it.won_last_year)) == [(0, true), (count, false)]
 }

@@ -27,7 +27,7 @@ export mutation close(_: Staff, edit db: State, edit tx: Tx, date: Date) {
 
   draw = db.single_draw(date, tx.now)
   check_not_early(draw.notice.planned_for, tx.now)
-  entrants = history.entrants(db, history.past_draws(db), date, draw.holiday)
+  entrants = history.entrants(db, history.past_draws(db), date)
   if entrants.is_empty() {
     fail calls.invalid("Nobody has entered, so there's nothing to draw.")
   }
@@ -79,9 +79,12 @@ export mutation close_season(_: Staff, edit db: State, edit tx: Tx, season: Text
   // Every order is drawn before any is saved, so no date's result changes another's weights.
   (past, name) = (history.past_draws(db), seasons.name_of(db, season))
   drawings = entered.map(date => {
-    holiday = db.draws.get(date)?.holiday else panic("a season's date has a draw")
-    (date, unseal_and_draw(db, date, history.entrants(db, past, date, holiday), tx.now))
+    (date, unseal_and_draw(db, date, history.entrants(db, past, date), tx.now))
   })
+
+  prove every i in 0..drawings.size {
+    db.draws.has(drawings[i].0) and db.draws.row(drawings[i].0)?.season == season
+  }
 
   for done, (date, drawing) in drawings {
     invariant every day: Date {

@@ -2,7 +2,7 @@
 // and looks only at the rows that changed. rules.tests breaks each on purpose.
 import time { Date }
 import server/saved_state { Tx }
-import ../share/holidays { Holiday }
+import ../share/holidays
 import ../share/lottery { Entrant }
 import ./history
 import ./names
@@ -73,10 +73,7 @@ pub fn draws_open_in_turn(before: State, after: State, tx: Tx) -> Bool {
   today = holidays.day_of(tx.now)
   after.draws.all_changes(before.draws, (date, old_draw, new_draw) => {
     if old_draw is not none or new_draw is none { return true }
-    today <= date and Holiday.all.all(holiday => {
-      last = holiday.date_in(date.year - 1) else return true
-      holiday.date_in(date.year) != date or last < today
-    })
+    today <= date and holidays.last_years_dates(date).all(last => last < today)
   })
 }
 
@@ -156,7 +153,7 @@ pub fn wins_stand_on_the_holiday(before: State, after: State, tx: Tx) -> Bool {
 // How the apartment would enter the holiday's next draw, from this one alone.
 fn next_year(db: State, date: Date, apartment: Str) -> Entrant? {
   made = try history.made_on(db, date)
-  standing.entrant([made], apartment, made.holiday, date.year + 1)
+  standing.entrant([made], apartment, try made.holiday.date_in(date.year + 1))
 }
 
 // ## Seasons
@@ -411,7 +408,7 @@ fn is_fair(before: State, date: Date, drawing: Drawing) -> Bool {
     }
   }
 
-  draw = before.draws.get(date) else return false
-  drawing.entrants == history.entrants(before, history.past_draws(before), date, draw.holiday)
+  before.draws.has(date)
+    and drawing.entrants == history.entrants(before, history.past_draws(before), date)
     and drawing.steps == lottery.draw(drawing.entrants, drawing.seed)
 }

@@ -17,7 +17,7 @@ pub type Notice = state.Notice
 
 pub data Occasion { key holiday: Holiday, date: Date }
 
-// The holidays that have no draw yet and aren't too near for one, soonest first.
+// The holidays that have no draw yet, and are neither too near for one nor too far, soonest first.
 export query openable(_: Staff, db: State, now: Now) -> List<Occasion> {
   coming = Holiday.all.filter_map(holiday => {
     holiday.next_from(holidays.day_of(now)).map(date => Occasion { holiday, date })
@@ -25,6 +25,7 @@ export query openable(_: Staff, db: State, now: Now) -> List<Occasion> {
 
   coming
     .filter(it => not db.draws.has(it.date) and gives_notice(it.date, now))
+    .filter(it => unsettled_date(it.date, now) is none)
     .sorted_by(it => it.date)
 }
 
@@ -66,6 +67,9 @@ Opening is backend.Change {
     claim succeeds
       == (@holiday.next_from(today) is some(next)
         and (old db).draws.row(next) is none
+        and (every last: Date {
+          if holidays.is_a_year_before(last, next) { last < today }
+        })
         and @notice.planned_for is some(day)
         and time.days_between(today, day) >= 4
         and day <= next)
@@ -240,14 +244,25 @@ export mutation remove_season(_: Staff, edit db: State, edit tx: Tx, season: Tex
 
 // ## Dates and planned days
 
-// Returns the holiday's next date, or fails if that has a draw.
+// Returns the holiday's next date, or fails if that has a draw or can't have one yet.
 fn free_date(db: State, holiday: Holiday, now: Moment) -> Date {
   date = holiday.next_from(holidays.day_of(now)) else panic("the calendar has run out")
   if db.draws.get(date) is some(taken) {
     fail calls.invalid("That date already has a draw, for {taken.holiday.title}.")
   }
 
+  if unsettled_date(date, now) is some(last) {
+    fail calls.invalid(
+      "{holiday.title_on(date)} falls on another holiday too, so it can't be opened until {holidays.in_words(last)} has gone by."
+    )
+  }
+
   date
+}
+
+// If two holidays fall on this date, last year's of one of them may still be to come.
+fn unsettled_date(date: Date, now: Moment) -> Date? {
+  holidays.last_years_dates(date).first_where(last => holidays.day_of(now) <= last)
 }
 
 fn change_of_day(was: Date?, day: Date) -> Text {

@@ -138,28 +138,19 @@ pub proof fn a_season_is_one_loss(history: [PastDraw], season: Text, apartment: 
   }
 }
 
-// It won last year's date of a holiday that falls on this one, whatever either draw was called.
-pub spec fn won_last_year(history: [PastDraw], apartment: Str, date: Date) -> Bool {
-  any past in history {
-    has_won(past, apartment) and any holiday: Holiday {
-      holiday.date_in(date.year) == date and holiday.date_in(date.year - 1) == past.date
-    }
-  }
-}
-
-// The apartment as it would go into the draw for this holiday and year.
-pub fn entrant(history: [PastDraw], apartment: Str, holiday: Holiday, year: Int) -> Entrant {
+// The apartment as it would go into the draw for this date. That counts as every holiday that falls
+// on it, whichever name it's opened under.
+pub fn entrant(history: [PastDraw], apartment: Str, date: Date) -> Entrant {
   claim result.apartment == apartment and result.losses == count_losses(history, apartment)
   claim result.won_last_year == any past in history {
-    past.holiday == holiday and past.date.year + 1 == year and has_won(past, apartment)
+    holidays.is_a_year_before(past.date, date) and has_won(past, apartment)
   }
 
+  last_years = holidays.last_years_dates(date)
   Entrant {
     apartment,
     losses: count_losses(history, apartment),
-    won_last_year: history.any(
-      past => past.holiday == holiday and past.date.year == year - 1 and past.winner() == apartment
-    ),
+    won_last_year: history.any(past => last_years.has(past.date) and past.winner() == apartment),
   }
 }
 

@@ -1,10 +1,12 @@
+fn date_of(holiday: Holiday, year: Int) -> Date { holiday.date_in(year) else panic("no such year") }
+
 fn past(holiday: Holiday, year: Int, order: List<Text>, passes: Size = 0) -> PastDraw {
   passed_at(holiday, year, order, List.filled(passes, 10))
 }
 
 // The date was given up that many days before the holiday, by each apartment in turn.
 fn passed_at(holiday: Holiday, year: Int, order: List<Text>, days_left: [Int]) -> PastDraw {
-  date = holiday.date_in(year) else panic("no such year")
+  date = date_of(holiday, year)
   days = days_left.filter_map(count => date.plus_days(-count))
   PastDraw {
     date,
@@ -29,20 +31,36 @@ test "losses add up over every holiday, and a win doesn't clear them" {
 test "when a date has been passed down twice" {
   draw = past(:easter, 2026, ["101", "102", "103", "104"], passes: 2)
   expect draw.order.filter_map(it => draw.outcome_for(it)) == [:gave_up, :lost, :won, :lost]
-  expect draw.order.filter(it => entrant([draw], it, :easter, 2027).won_last_year) == ["103"]
+  expect draw.order.filter(it => entrant([draw], it, date_of(:easter, 2027)).won_last_year)
+    == ["103"]
 }
 
 test "a date that everyone gave up has no winner" {
   draw = past(:easter, 2026, ["101", "102"], passes: 2)
   expect draw.holder() is none
-  expect not entrant([draw], each("101", "102"), :easter, 2027).won_last_year
+  expect not entrant([draw], each("101", "102"), date_of(:easter, 2027)).won_last_year
 }
 
 test "a win only holds an apartment back for that holiday, in the next year" {
   history = [past(:christmas_eve, 2026, ["101", "102"])]
-  expect entrant(history, "101", :christmas_eve, 2027).won_last_year
-  expect not entrant(history, "101", :christmas_eve, 2028).won_last_year
-  expect not entrant(history, "101", :christmas, 2027).won_last_year
+  expect entrant(history, "101", date_of(:christmas_eve, 2027)).won_last_year
+  expect not entrant(history, "101", date_of(:christmas_eve, 2028)).won_last_year
+  expect not entrant(history, "101", date_of(:christmas, 2027)).won_last_year
+}
+
+// Good Friday is Tiradentes Day in 2079.
+test "a date with two holidays holds back the winners of both, and its winner for both" {
+  (name, other) = each<(Holiday, Holiday)>((:good_friday, :tiradentes), (:tiradentes, :good_friday))
+  history = [past(name, 2078, ["101"]), past(other, 2078, ["102"]), past(name, 2079, ["103"])]
+  (holiday, year, last) = each<(Holiday, Int, Text)>(
+    (other, 2079, "101 102"),
+    (name, 2080, "103"),
+    (other, 2080, "103"),
+    (:easter, 2080, ""),
+  )
+
+  everyone = ["101", "102", "103"].map(it => entrant(history, it, date_of(holiday, year)))
+  expect everyone.filter(it => it.won_last_year).map(it => it.apartment).join(" ") == last
 }
 
 test "who has the win, and who a loss, by the days on which a date was passed down" {
@@ -63,7 +81,8 @@ test "who has the win, and who a loss, by the days on which a date was passed do
   holiday = each(Holiday.christmas, Holiday.new_years_day)
   draw = passed_at(holiday, 2027, ["A", "B", "C"], days_left)
   expect draw.order.filter_map(it => draw.outcome_for(it)?.name).join(" ") == outcomes
-  expect draw.order.filter(it => entrant([draw], it, holiday, 2028).won_last_year) == winners
+  expect draw.order.filter(it => entrant([draw], it, date_of(holiday, 2028)).won_last_year)
+    == winners
   expect draw.order.filter(it => count_losses([draw], it) == 1)
     == draw.order[1..].filter(it => not winners.has(it))
 }
@@ -96,7 +115,7 @@ test "in a season, it's the apartment that got a date that comes last for it" {
   (holiday, winner) =
     each<(Holiday, Str)>((:christmas_eve, "103"), (:christmas, "101"), (:new_years_eve, "102"))
   expect ["101", "102", "103", "104"].filter(
-    it => entrant(year_end(), it, holiday, 2028).won_last_year
+    it => entrant(year_end(), it, date_of(holiday, 2028)).won_last_year
   ) == [winner]
 }
 

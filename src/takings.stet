@@ -4,7 +4,7 @@ import calls
 import time { Date }
 import server/backend { After, Tx, User }
 import server/rate
-import ../share/holidays { Holiday }
+import ../share/holidays
 import ../share/lottery { Entrant }
 import ./access
 import ./history
@@ -118,16 +118,15 @@ pub fn no_standing_depends_on_a_taking(
   edit db: State,
   other: State,
   date: Date,
-  holiday: Holiday,
 ) -> ProofOnly<Bool> {
   claim result
 
-  first = standings(db, date, holiday)
+  first = standings(db, date)
   db.takings = copy other.takings
-  proof_only(identical(first, standings(db, date, holiday)))
+  proof_only(identical(first, standings(db, date)))
 }
 
-fn standings(db: State, date: Date, holiday: Holiday) -> (List<PastDraw>, List<Entrant>) {
+fn standings(db: State, date: Date) -> (List<PastDraw>, List<Entrant>) {
   past = history.past_draws(db)
-  (past, history.entrants(db, past, date, holiday))
+  (past, history.entrants(db, past, date))
 }

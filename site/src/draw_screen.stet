@@ -1,5 +1,6 @@
 // One draw, from its opening to its result.
 import time { Date }
+import ../../share/holidays
 import ../../src/account
 import ../../src/draws
 import ./holiday_look { Bunting, Emblem, theme }
@@ -26,6 +27,11 @@ view DrawScreen(date: Date) at "/draws/{date}" in Shell {
   </div>
   if not @draw.notice.note.is_blank() {
     <p class="note"><b>"From the manager: "</b> {@draw.notice.note}</p>
+  }
+  if holidays.falling_on(date) is [one, other] {
+    <p class="alert">
+      "This date is both {one.title} and {other.title}. Last year's winners of both come last, and its winner comes last for both next year."
+    </p>
   }
   if @draw.season is some(season) {
     <p class="alert">

@@ -1,6 +1,7 @@
 // A draw that has been made: who has the date, the whole order, and how it came about.
 import locale
 import ../../share/lottery { Step }
+import ../../share/odds
 import ../../src/draws { Details, Drawing, Passing, Summary }
 import ./audit { Audit }
 import ./door { Door }
@@ -68,10 +69,12 @@ view Place(position: Int, passed: [Passing], step: Step, own: Text?) {
     <span class="rank">{wording.ordinal(position + 1)}</span>
     <Door label={step.entrant.apartment} own={own}/>
     <div class="muted">
-      if step.entrant.won_last_year {
-        "Won last year"
-      } else {
+      if not step.entrant.won_last_year {
         "Ticket {step.ticket} of {step.ticket_count}"
+      } else if odds.had_rivals(step) {
+        "Won last year. Ticket {step.ticket} of {step.ticket_count}"
+      } else {
+        "Won last year"
       }
       match passed.get(position) {
         some(:preferred(holiday)) => <small>

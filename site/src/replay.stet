@@ -1,6 +1,7 @@
 // Goes through a draw one step at a time, with the bowl as it was at each.
 import icons { Icon }
 import ../../share/lottery { Step }
+import ../../share/odds
 import ../../src/draws { Drawing }
 import ./tickets { Bowl }
 import ./wording
@@ -67,11 +68,10 @@ pub view Replay(drawing: Drawing, own: Text?) {
 
 fn narrate(step: Step, number: Int) -> Text {
   (apartment, place) = (step.entrant.apartment, wording.ordinal(number))
-  if step.entrant.won_last_year {
-    return "{apartment} won last year, so it waited until the bowl was empty. It's {place}."
-  }
-
-  "Ticket {step.ticket} of {step.ticket_count} came out. It belongs to {apartment}, which is {place}."
+  pick = "Ticket {step.ticket} of {step.ticket_count} came out. It belongs to {apartment}, which is {place}."
+  if not step.entrant.won_last_year { return pick }
+  if odds.had_rivals(step) { return "Only last year's winners were left. {pick}" }
+  "{apartment} won last year, so it waited until the bowl was empty. It's {place}."
 }
 
 fn arithmetic(seed: Str, step: Step, number: Int) -> Text {
