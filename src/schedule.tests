@@ -118,11 +118,11 @@ test "a draw that's opened again, on the same day, has a new seed" with scenario
 
 // ## The planned day
 
-fn open_for(holiday: Holiday, planned_for: Date?) -> Date {
+pub fn open_for(holiday: Holiday, planned_for: Date?) -> Date {
   signed_in("manager").send(Server.schedule.open(holiday, Notice { planned_for }))
 }
 
-fn replan(date: Date, day: Date?) {
+pub fn replan(date: Date, day: Date?) {
   change = Edit.of(Notice { planned_for: planned_day(date) }, Notice { planned_for: day })
   _ = signed_in("manager").send(Server.schedule.set_notice(date, change))
 }

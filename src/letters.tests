@@ -1,0 +1,140 @@
+import net
+import streams
+import tasks
+import server/scenarios { Checkpoint, anonymous, checkpoint, kill, set_peer, start, wait }
+import ../share/holidays { on }
+import ./account { joined, mailed_code }
+import ./give_ups { give_up_as }
+import ./homes { resident }
+import ./main { play, play_with }
+import ./news { from_now }
+import ./reset
+import ./results { drawn, populate }
+import ./schedule { open_for, opened, replan }
+
+// The subjects of their mail, as it arrived.
+fn inbox(since: Checkpoint, name: Str) -> List<Text> {
+  since.outgoing_calls("MAIL {name}@example.com").map(call => call.header("subject"))
+}
+
+// Mail is down for 40 minutes, in which `act` happens, and has then been back for one.
+fn outage_with(act: fn()) {
+  set_peer("smtp", :down)
+  act()
+  wait(20m)
+  if each(false, true) {
+    kill()
+    start([])
+  }
+
+  wait(20m)
+  set_peer("smtp", :ok)
+  wait(1m)
+}
+
+test "after an outage, the newest email gives the deadline that stands" with scenarios {
+  play(() => {
+    populate(["101", "102"])
+    since = from_now()
+    outage_with(() => { _ = open_for(:christmas, on("2027-12-01")) })
+    replan(on("2027-12-25"), on("2027-04-01"))
+    wait(15m)
+    for name in ["101", "102"] {
+      expect inbox(since, name) == [
+        "Entries are open for Christmas Day 2027",
+        "The draw for Christmas Day 2027 was brought forward",
+      ]
+    }
+  })
+}
+
+test "after an outage, nobody is told that the room is theirs once they've given it up"
+    with scenarios {
+  play(() => {
+    populate(["101", "102"])
+    ((date, order), since) = (drawn(:easter, ["101", "102"]), from_now())
+    outage_with(() => give_up_as(order[0], date))
+    give_up_as(order[1], date)
+    wait(15m)
+    expect inbox(since, order[1])
+      == ["The party room is yours for Easter 2027", "Your apartment gave up Easter 2027"]
+  })
+}
+
+test "an address that's put off holds up nobody else, and gets all of its mail in the end"
+    with scenarios, Answers = RelayAnswers {} {
+  play_with_picky_relay(() => {
+    _ = (resident("ana", "101"), resident("bia", "102"))
+    since = from_now()
+    Answers.set("ana", "450 4.2.1 Try again later")
+    var owed = List<Text>()
+    for holiday in holidays.Holiday.all {
+      owed.push("Entries are open for {holiday.title_on(opened(holiday))}")
+      wait(1m)
+      expect inbox(since, "bia") == owed
+    }
+
+    // Each of these expects its code within 20 seconds.
+    before_codes = checkpoint()
+    _ = joined("cida")
+    anonymous().send(Server.reset.send_link("bia@example.com"))
+    _ = mailed_code("bia", before_codes)
+
+    wait(24h)
+    expect inbox(since, "ana").is_empty()
+    Answers.clear("ana")
+    wait(15m)
+    expect inbox(since, "ana") == owed
+  })
+}
+
+// ## A relay that treats some addresses differently
+
+// What the relay answers for an address, in place of accepting it.
+type RelayAnswers { by_name: Map<Text, Text> = Map() }
+
+fn RelayAnswers.set(edit self, name: Text, answer: Text) { @by_name[name] = answer }
+
+fn RelayAnswers.clear(edit self, name: Text) { @by_name.swap_remove(name) }
+
+fn RelayAnswers.to(self, command: Text) -> Text? {
+  name = try command.strip_prefix("RCPT TO:<")?.cut('@').0
+  copy @by_name.get(name)
+}
+
+shared port Answers = RelayAnswers { set, clear, to }
+
+// The scene's own relay treats all addresses alike, so this one stands in front of it.
+fn play_with_picky_relay(scene: fn()) {
+  relay_port = scenarios.mail_relay_address("smtp").cut(':').1?.to_int() else panic("it has one")
+  play_with("127.0.0.1:2525", () => serve(net.Port(relay_port)), scene)
+}
+
+fn serve(relay_port: net.Port) {
+  listener = net.listen("127.0.0.1", 2525) catch _ { panic("that port is free") }
+  tasks.workers(
+    () => listener.next_client(),
+    client => {
+      pass_on(client, relay_port) catch _ {}
+    },
+  )
+}
+
+fn pass_on(client: net.Conn, relay_port: net.Port) {
+  relay = net.connect("127.0.0.1", relay_port)
+  var commands = streams.LineReader.new(10_000), replies = streams.LineReader.new(10_000)
+  while relay.next_line(edit replies) {
+    client.add(replies.line_with_ending())
+    if replies.line().get(3) == '-' { continue }
+    is_in_message = replies.line().starts_with("354")
+    while client.next_line(edit commands) {
+      if Answers.to(commands.line().utf8_lossy()) is some(answer) {
+        client.add("{answer}\r\n")
+        continue
+      }
+
+      relay.add(commands.line_with_ending())
+      if not is_in_message or commands.line() == "." { break }
+    }
+  }
+}
