@@ -5,7 +5,7 @@ import server/scenarios { Checkpoint, anonymous, checkpoint, kill, set_peer, sta
 import ../share/holidays { on }
 import ./account { joined, mailed_code }
 import ./give_ups { give_up_as }
-import ./homes { resident }
+import ./homes { move, resident }
 import ./main { play, play_with }
 import ./news { from_now }
 import ./reset
@@ -66,7 +66,7 @@ test "an address that's put off holds up nobody else, and gets all of its mail i
   play_with_picky_relay(() => {
     _ = (resident("ana", "101"), resident("bia", "102"))
     since = from_now()
-    Answers.set("ana", "450 4.2.1 Try again later")
+    Answers.set("ana", try_later)
     var owed = List<Text>()
     for holiday in holidays.Holiday.all {
       owed.push("Entries are open for {holiday.title_on(opened(holiday))}")
@@ -88,7 +88,79 @@ test "an address that's put off holds up nobody else, and gets all of its mail i
   })
 }
 
+// ## Whatever happens
+
+type Person = ana | bia
+
+type Event =
+  | open_a_draw
+  | move_out_and_in(Person)
+  | put_off(Person)
+  | accept(Person)
+  | set_relay(is_up: Bool)
+  | restart
+  | wait_a_while
+
+type Events = List<Event> where it.size <= 14
+
+// A letter can arrive twice, if the server stops just as the relay takes it.
+fn without_repeats(subjects: [Text]) -> List<Text> {
+  var kept = List<Text>()
+  for subject in subjects {
+    if kept.last() != subject { kept.push(subject) }
+  }
+
+  kept
+}
+
+test "whatever goes wrong with mail, each person gets all of their news in order" (events: Events)
+    with scenarios, Answers = RelayAnswers {} {
+  set_time_limit(5m)
+  play_with_picky_relay(() => {
+    var homes = Map.of(Person.all, who => (who, Text("{Int(who)}-HOME")))
+    var owed = Map.of(Person.all, who => (who, List<Text>()))
+    for who, label in homes { _ = resident(who.name, label) }
+    since = from_now()
+    set_peer("smtp", :down, optional: true)
+    for turn, event in events {
+      match event {
+        :open_a_draw => {
+          holiday = holidays.Holiday.all[turn]
+          subject = "Entries are open for {holiday.title_on(opened(holiday))}"
+          for _, edit subjects in owed { subjects.push(subject) }
+        }
+        :move_out_and_in(who) => {
+          move(who.name, "{turn}")
+          owed[who].push("You're no longer assigned to {homes[who]}")
+          owed[who].push("A resident was assigned to {turn}")
+          homes[who] = "{turn}"
+        }
+        :put_off(who) => Answers.set(who.name, try_later)
+        :accept(who) => Answers.clear(who.name)
+        :set_relay(is_up) => set_peer("smtp", if is_up { :ok } else { :down }, optional: true)
+        :restart => {
+          kill()
+          start([])
+        }
+        :wait_a_while => wait(7m)
+      }
+
+      wait(5s)
+    }
+
+    // Whoever can get mail has it all, while the others' is still stuck.
+    set_peer("smtp", :ok, optional: true)
+    for who in Person.all {
+      Answers.clear(who.name)
+      wait(15m)
+      expect without_repeats(inbox(since, who.name)) == owed[who]
+    }
+  })
+}
+
 // ## A relay that treats some addresses differently
+
+const try_later = "450 4.2.1 Try again later"
 
 // What the relay answers for an address, in place of accepting it.
 type RelayAnswers { by_name: Map<Text, Text> = Map() }
