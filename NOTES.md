@@ -50,6 +50,7 @@ The brief and the tickets leave these open. Each has the answer that the app giv
 22. Two apartments never have the same date at once, even if they ask together.
 23. Taking a date changes no order, nobody's chances, and nobody's place next year.
 24. Someone who moved in after any of an apartment's wishes was entered can't add another to that season, or reorder them, within a week (168 hours) of moving in.
+25. Each person's news is sent in the order in which things happened, across a restart too. One person's stuck mail holds up nobody else's, and no code for joining or resetting a password.
 
 ## Other rules
 - Days begin and end at midnight in Brasília.
@@ -74,6 +75,7 @@ The brief and the tickets leave these open. Each has the answer that the app giv
 - A draw that has been made keeps its weights and its order. A later draw counts all past ones by today's rules.
 - An apartment can't be renamed, and can be removed only while it has no residents and no entries, and has never taken a date.
 - Residents get an email when a draw opens or is brought forward, when a draw that they're in is made, when their apartment takes, gives up or is passed a date, when someone is assigned to their apartment, and when they're moved out. Someone who hasn't accepted their invitation gets none of those.
+- An email that still can't be sent three days after it was written is dropped, and then holds up nothing. That counts its time behind the same person's earlier mail, though each email is tried at least once. One that the relay refuses outright is dropped at once.
 - Each person can ask to withdraw, to reorder wishes, to take a date or to change their name 50 times in all in 24 hours, so that they can't flood the logbook. Refused requests count too, and a restart clears the count. Entering, giving up and a manager's work have no limit.
 - A new name needs a letter or a digit that can be seen, and can't have a control character, a line break or a mark that sets the direction of text. If an older name has one of those, the logbook is shown without it.
 - Disabling someone moves them out of their apartment.

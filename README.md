@@ -25,6 +25,7 @@ The app can't protect against everything:
 - They also wait to add a wish to a season in which the apartment already had one, but other entering has no wait. So someone who has just moved in can enter it in a single draw, or in a season where it has no wishes. That can give it a win that its residents never asked for, and so put it last next year.
 - From its planned day on, a manager chooses the moment that a draw closes. A draw that an earlier release opened with no planned day can be closed at any time. The logbook shows when each was closed.
 - A manager can let a draw lapse by never closing it, say if they dislike its entrants. Nobody then wins or loses it, and the results list it as never drawn.
+- Each person's news is sent in order, so an email that can't be sent holds up their later ones. It's dropped three days after it was written, and only the server's log says so. After a longer outage, someone may never hear that a draw has opened.
 - A backup from before a closing brings that draw back open, with a seed that everyone has seen.
 - Any manager can demote or disable any other.
 
@@ -103,9 +104,10 @@ These proofs cover a request that has got past sign-in and runs to its end. That
 - That the calendar has each holiday on the right day, that a season has two or more holidays, and that a new entry ranks last.
 - That a later request for a date is told who has it.
 - That every other deed reaches the logbook, and that a line has the right author.
-- The email, and everything on the page, including the ticket numbers, the odds, and which dates are shown as free or taken.
+- The email, including its order and when it's dropped.
+- Everything on the page, including the ticket numbers, the odds, and which dates are shown as free or taken.
 
-The tests also include several people acting at once, screens that are out of date, lost replies, crashes, a hundred years of draws, and random seasons that are compared with a model.
+The tests also include several people acting at once, screens that are out of date, lost replies, crashes, mail outages, a hundred years of draws, and random seasons that are compared with a model.
 
     stet prove --thorough
     stet test --thorough --scripts
@@ -127,4 +129,4 @@ For a hosting service, run `stet release --verify --target x86_64-linux-gnu` and
 - ADMIN_EMAIL and ADMIN_PASSWORD add a manager. Use an address that's yours, since its mail can reset the password. If no manager can sign in, a new address adds another.
 - SMTP is the mail relay's HOST:PORT, and SMTP_LOGIN is user:password@HOST if it needs a login. MAIL_FROM is the sender's address, and SITE_URL is where a mail's links lead.
 
-A release from before dates could be taken won't start on data that this one has saved, so back up before you upgrade.
+An earlier release may refuse data that this one has saved, as when an email is waiting or a date has been taken, so back up before you upgrade. Email that an earlier release had queued is still sent.

@@ -71,7 +71,7 @@ export mutation give_up(_user: User, edit db: State, edit tx: Tx, date: Date, ap
 fn announce(edit db: State, edit tx: Tx, made: PastDraw, apartment: Str) {
   deed = "gave up {made.holiday.title_on(made.date)} on behalf of {apartment}"
   logbook.record(edit db, edit tx, deed, draw: made.date)
-  news.date_given_up(db, edit tx, made, apartment)
+  news.date_given_up(edit db, edit tx, made, apartment)
 }
 
 fn add_next(edit give_ups: store.Table<(Date, Int), GiveUp>, date: Date, row: GiveUp) {

@@ -56,7 +56,7 @@ pub fn move_in(edit db: State, edit tx: Tx, user_id: Str, apartment: Str) {
 
   name = account.name_of(db, user_id)
   logbook.record(edit db, edit tx, "assigned {name} to {apartment}")
-  news.moved_in(db, edit tx, name, apartment)
+  news.moved_in(edit db, edit tx, name, apartment)
 }
 
 pub fn move_out(edit db: State, edit tx: Tx, user_id: Str) {
@@ -64,5 +64,5 @@ pub fn move_out(edit db: State, edit tx: Tx, user_id: Str) {
   home = db.homes.get(user_id) else return
   db.homes.remove(user_id)
   logbook.record(edit db, edit tx, "moved {account.name_of(db, user_id)} out of {home.apartment}")
-  news.moved_out(edit tx, user_id, home.apartment)
+  news.moved_out(edit db, edit tx, user_id, home.apartment)
 }

@@ -1,10 +1,16 @@
 // The email that tells residents what has happened. A letter is queued in the change that causes
 // it, so a crash can't lose it.
+//
+// A queue's jobs run in any order. So letters wait in `db.outbox`, and each person who has any
+// there has one job, which sends their oldest.
+import error
 import json { Json }
+import logging
 import smtp
 import time { Date }
 import server/jobs
 import server/mail
+import server/rules
 import server/saved_state { Tx }
 import ./mail_settings { Mailer }
 import ./state { database, State }
@@ -14,48 +20,78 @@ pub data Letter { subject: Text, text: Text, draw: Date? = none, season: Text? =
 
 pub Letter is Json { is_saved = true }
 
-data Envelope { user_id: Text, letter: Letter }
+pub data Unsent { letter: Letter, written_at: Moment }
 
-Envelope is Json { is_saved = true }
+// A job's owner and its value are both the person's id.
+data Deliveries {}
 
-data Outbox {}
+Deliveries is jobs.Queue { name = "deliveries" }
 
-Outbox is jobs.Queue {
-  name = "letters"
-  Value = Envelope
+pub fn to_everyone(edit db: State, edit tx: Tx, letter: Letter) {
+  for user_id in db.homes.all().keys() { to_person(edit db, edit tx, user_id, letter) }
 }
 
-pub fn to_everyone(db: State, edit tx: Tx, letter: Letter) {
-  for user_id in db.homes.all().keys() { to_person(edit tx, user_id, letter) }
-}
-
-pub fn to_apartment(db: State, edit tx: Tx, apartment: Str, letter: Letter) {
+pub fn to_apartment(edit db: State, edit tx: Tx, apartment: Str, letter: Letter) {
   for user_id in db.homes.all_with_key(it => it.apartment, apartment).keys() {
-    to_person(edit tx, user_id, letter)
+    to_person(edit db, edit tx, user_id, letter)
   }
 }
 
 // Someone who hasn't accepted their invitation hasn't shown that the address is theirs.
-pub fn to_person(edit tx: Tx, user_id: Str, letter: Letter) {
+pub fn to_person(edit db: State, edit tx: Tx, user_id: Str, letter: Letter) {
   if tx.members.get(user_id) is some(member) and not member.invited {
-    Outbox {}.add(edit tx, "residents", Envelope { user_id, letter })
+    line_up(edit db, edit tx, user_id, Unsent { letter, written_at: tx.now })
   }
 }
+
+fn line_up(edit db: State, edit tx: Tx, user_id: Text, unsent: Unsent) {
+  db.outbox.insert((user_id, tx.new_id()), unsent)
+  if Deliveries {}.count_for(tx, user_id) == 0 {
+    Deliveries {}.add(edit tx, user_id, user_id)
+  } else {
+    Deliveries {}.retry_now_for(edit tx, user_id)  // After an outage, its next try may be far off.
+  }
+}
+
+// ## Sending
+
+// The queue mustn't give a job up, or the letters behind that one would be left waiting.
+const options = jobs.Options { give_up: :not_ever, max_concurrent_per_owner: 1 }
+
+// This counts the time that a letter spends behind others, so that old news can't pile up.
+const keep_trying_for = 72h
 
 // Sends letters until the server stops. With no mail settings they're dropped, since they would be
 // old news by the time there were some.
 pub fn send_queued() {
   (mailer, site_url) = (mail_settings.mailer(), mail_settings.site_url()) catch _ {
-    return Outbox {}.run_calls(database, :one_peer, _ => {})
+    return deliver_each((_, _, _) => {})
   }
 
-  Outbox {}.run_calls(database, :one_peer, job => send(mailer, site_url, job))
+  deliver_each((user_id, id, unsent) => send(mailer, site_url, user_id, id, unsent))
 }
 
-// If this fails, it's called again later.
-fn send(mailer: Mailer, site_url: Href, job: jobs.Job<Envelope>) {
-  letter = job.value.letter
-  member = database.members().get(job.value.user_id) else return
+// If `deliver` fails, it's called again later, for the same letter.
+fn deliver_each(deliver: concurrent fn(Str, Str, Unsent) fails error.Error) {
+  Deliveries {}.run(database, :one_peer, job => {
+    ((_, id), unsent) = oldest_for(database.state(), job.value)
+    deliver(job.value, id, unsent)
+    id
+  }, go_on_to_the_next, options: options)
+}
+
+fn oldest_for(db: State, user_id: Text) -> ((Text, Text), Unsent) {
+  db.outbox.all().under(user_id).limit(1).to_list().first() else panic("a job has a letter")
+}
+
+fn go_on_to_the_next(edit db: State, edit tx: Tx, user_id: Text, done_id: Text) {
+  db.outbox.remove((user_id, done_id))
+  if db.outbox.count_under(user_id) > 0 { Deliveries {}.add(edit tx, user_id, user_id) }
+}
+
+fn send(mailer: Mailer, site_url: Href, user_id: Str, id: Str, unsent: Unsent) {
+  letter = unsent.letter
+  member = database.members().get(user_id) else return
   address = smtp.Address.parse_international(member.name) else return
   link: Href = match (letter.draw, letter.season) {
     (some(date), _) => "{site_url}/draws/{date}"
@@ -71,6 +107,49 @@ fn send(mailer: Mailer, site_url: Href, job: jobs.Job<Envelope>) {
   }
 
   with mail.Transport = mailer.relay {
-    jobs.require_sent(mail.try_send(job.idempotency_key, message))
+    verdict = mail.try_send(id, message)
+    jobs.require_sent(verdict) catch e {
+      is_refused = verdict is :give_up(_, _)
+      if not is_refused and Clock.now() < unsent.written_at + keep_trying_for { fail e }
+      logging.error("dropped a letter to {user_id}: {e}")
+    }
+  }
+}
+
+// ## Letters that an earlier release queued
+
+data Envelope { user_id: Text, letter: Letter }
+
+Envelope is Json { is_saved = true }
+
+// It had a job for each letter, all with one owner.
+data EarlierQueue {}
+
+EarlierQueue is jobs.Queue {
+  name = "letters"
+  Value = Envelope
+}
+
+const earlier_owner = "residents"
+
+// Call this before serving, so that they go ahead of any new ones.
+pub fn adopt_earlier_ones() {
+  queued = database.jobs().count(EarlierQueue {}) + database.jobs().count_given_up(EarlierQueue {})
+  if queued > 0 {
+    database.change(rules.no_caller(), (db, tx) => adopt(edit db, edit tx))
+  }
+}
+
+fn adopt(edit db: State, edit tx: Tx) {
+  var waiting = List<jobs.Job<Envelope>>()
+  while EarlierQueue {}.first_for(tx, earlier_owner) is some(job) {
+    EarlierQueue {}.cancel(edit tx, job)
+    waiting.push(job)
+  }
+
+  EarlierQueue {}.remove_for(edit tx, earlier_owner)  // Those are the ones that it had dropped.
+  for job in waiting.sorted_by(it => it.added_at) {
+    unsent = Unsent { letter: job.value.letter, written_at: job.added_at }
+    line_up(edit db, edit tx, job.value.user_id, unsent)
   }
 }

@@ -1,16 +1,19 @@
 import net
 import streams
 import tasks
-import server/scenarios { Checkpoint, anonymous, checkpoint, kill, set_peer, start, wait }
+import server/scenarios {
+  Checkpoint, anonymous, checkpoint, kill, set_peer, start, stored_rows, wait,
+}
 import ../share/holidays { on }
-import ./account { joined, mailed_code }
+import ./account { joined, mailed_code, signed_in }
 import ./give_ups { give_up_as }
 import ./homes { move, resident }
 import ./main { play, play_with }
 import ./news { from_now }
 import ./reset
 import ./results { drawn, populate }
-import ./schedule { open_for, opened, replan }
+import ./schedule { in_four_days, open_for, opened, replan }
+import ./logbook
 
 // The subjects of their mail, as it arrived.
 fn inbox(since: Checkpoint, name: Str) -> List<Text> {
@@ -63,10 +66,14 @@ test "after an outage, nobody is told that the room is theirs once they've given
 
 test "an address that's put off holds up nobody else, and gets all of its mail in the end"
     with scenarios, Answers = RelayAnswers {} {
+  set_time_limit(2m)
   play_with_picky_relay(() => {
     _ = (resident("ana", "101"), resident("bia", "102"))
     since = from_now()
-    Answers.set("ana", try_later)
+    Answers.set(
+      "ana",
+      each<Text>(try_later, "452 4.2.2 Mailbox full", "421 4.7.0 Not now", silence),
+    )
     var owed = List<Text>()
     for holiday in holidays.Holiday.all {
       owed.push("Entries are open for {holiday.title_on(opened(holiday))}")
@@ -81,11 +88,66 @@ test "an address that's put off holds up nobody else, and gets all of its mail i
     _ = mailed_code("bia", before_codes)
 
     wait(24h)
-    expect inbox(since, "ana").is_empty()
+    a_day_later = checkpoint()
+    move("bia", "103")
+    wait(2m)
+    expect inbox(a_day_later, "bia").size == 2 and inbox(since, "ana").is_empty()
     Answers.clear("ana")
     wait(15m)
     expect inbox(since, "ana") == owed
   })
+}
+
+test "mail is dropped after three days of trying, and then holds up nothing"
+    with scenarios, Answers = RelayAnswers {} {
+  set_time_limit(2m)
+  play_with_picky_relay(() => {
+    _ = resident("ana", "101")
+    since = from_now()
+    Answers.set("ana", each<Text>(try_later, silence))
+    _ = (opened(:easter), opened(:labor_day))
+    wait(3h)
+    _ = opened(:christmas)
+    wait(71h)
+    Answers.clear("ana")
+    wait(15m)
+    _ = opened(:new_years_eve)
+    wait(1m)
+    expect inbox(since, "ana")
+      == ["Entries are open for Christmas Day 2027", "Entries are open for New Year's Eve 2027"]
+    expect since.was_logged("dropped a letter") and stored_rows("outbox").is_empty()
+  })
+}
+
+test "a letter that the relay refuses is dropped at once"
+    with scenarios, Answers = RelayAnswers {} {
+  play_with_picky_relay(() => {
+    _ = resident("ana", "101")
+    since = from_now()
+    Answers.set("ana", "550 5.1.1 No such user")
+    _ = opened(:easter)
+    wait(1m)
+    Answers.clear("ana")
+    _ = opened(:christmas)
+    wait(1m)
+    expect inbox(since, "ana") == ["Entries are open for Christmas Day 2027"]
+  })
+}
+
+test "letters that an earlier release queued are put in line, oldest first" {
+  at = on("2027-03-01").start_of_day()
+  var db = State {}, tx = saved_state.fake_tx("", at)
+  for (user_id, subject) in [("ana", "1"), ("bia", "2"), ("ana", "3"), ("ana", "4")] {
+    envelope = Envelope { user_id, letter: Letter { subject, text: "" } }
+    EarlierQueue {}.add(edit tx, "residents", envelope)
+  }
+
+  adopt(edit db, edit tx)
+  expect db.outbox.all().to_list().map(((key, unsent)) => "{key.0} {unsent.letter.subject}")
+    == ["ana 1", "ana 3", "ana 4", "bia 2"]
+  expect db.outbox.all().values().all(it => it.written_at == at)
+  expect EarlierQueue {}.count_for(tx, "residents") == 0
+  expect Deliveries {}.count_for(tx, each("ana", "bia")) == 1
 }
 
 // ## Whatever happens
@@ -158,9 +220,29 @@ test "whatever goes wrong with mail, each person gets all of their news in order
   })
 }
 
+test "whatever fails while letters are written and sent, none is lost or overtaken" with scenarios {
+  set_time_limit(5m)
+  play(() => {
+    _ = resident("ana", "101")
+    (since, manager) = (from_now(), signed_in("manager"))
+    wanted = [holidays.Holiday.easter, :labor_day, :christmas]
+    openings = wanted.map(it => manager.new_call(Server.schedule.open(it, in_four_days())))
+    simulate(() => {
+      _ = tasks.map_index(3, i => openings[i].send())
+      wait(2s)
+    })
+
+    wait(15m)
+    lines = signed_in("manager").send(Server.logbook.list(none, none)).lines.reversed()
+    titles = lines.filter_map(line => Text(try line.deed.strip_prefix("opened the draw for ")))
+    expect without_repeats(inbox(since, "ana")) == titles.map(it => "Entries are open for {it}")
+  })
+}
+
 // ## A relay that treats some addresses differently
 
 const try_later = "450 4.2.1 Try again later"
+const silence = ""
 
 // What the relay answers for an address, in place of accepting it.
 type RelayAnswers { by_name: Map<Text, Text> = Map() }
@@ -201,7 +283,7 @@ fn pass_on(client: net.Conn, relay_port: net.Port) {
     is_in_message = replies.line().starts_with("354")
     while client.next_line(edit commands) {
       if Answers.to(commands.line().utf8_lossy()) is some(answer) {
-        client.add("{answer}\r\n")
+        if answer != silence { client.add("{answer}\r\n") }
         continue
       }
 

@@ -8,8 +8,8 @@ import ./seasons
 import ./standing { PastDraw }
 import ./state { State }
 
-pub fn draw_opened(db: State, edit tx: Tx, holiday: Holiday, date: Date, planned_day: Date) {
-  letters.to_everyone(db, edit tx, Letter {
+pub fn draw_opened(edit db: State, edit tx: Tx, holiday: Holiday, date: Date, planned_day: Date) {
+  letters.to_everyone(edit db, edit tx, Letter {
     subject: "Entries are open for {holiday.title_on(date)}",
     text: enter_before(planned_day),
     draw: date,
@@ -17,13 +17,13 @@ pub fn draw_opened(db: State, edit tx: Tx, holiday: Holiday, date: Date, planned
 }
 
 pub fn draw_brought_forward(
-  db: State,
+  edit db: State,
   edit tx: Tx,
   holiday: Holiday,
   date: Date,
   planned_day: Date,
 ) {
-  letters.to_everyone(db, edit tx, Letter {
+  letters.to_everyone(edit db, edit tx, Letter {
     subject: "The draw for {holiday.title_on(date)} was brought forward",
     text: enter_before(planned_day),
     draw: date,
@@ -35,16 +35,16 @@ fn enter_before(planned_day: Date) -> Text {
   "If you'd like the party room for that holiday, enter your apartment before {day}, when the draw is planned."
 }
 
-pub fn season_opened(db: State, edit tx: Tx, season: Text, planned_day: Date) {
-  letters.to_everyone(db, edit tx, Letter {
+pub fn season_opened(edit db: State, edit tx: Tx, season: Text, planned_day: Date) {
+  letters.to_everyone(edit db, edit tx, Letter {
     subject: "Entries are open for {seasons.name_of(db, season)}",
     text: wish_before(db, season, planned_day),
     season,
   })
 }
 
-pub fn season_brought_forward(db: State, edit tx: Tx, season: Text, planned_day: Date) {
-  letters.to_everyone(db, edit tx, Letter {
+pub fn season_brought_forward(edit db: State, edit tx: Tx, season: Text, planned_day: Date) {
+  letters.to_everyone(edit db, edit tx, Letter {
     subject: "The draw for {seasons.name_of(db, season)} was brought forward",
     text: wish_before(db, season, planned_day),
     season,
@@ -57,7 +57,7 @@ fn wish_before(db: State, season: Str, planned_day: Date) -> Text {
     + "Enter those that you'd like, and rank them, before {holidays.in_words(planned_day)}, when the draw is planned."
 }
 
-pub fn draw_made(db: State, edit tx: Tx, made: PastDraw) {
+pub fn draw_made(edit db: State, edit tx: Tx, made: PastDraw) {
   title = made.holiday.title_on(made.date)
   for position, apartment in made.order {
     place = "Your apartment is number {position + 1} of {made.order.size} in the order."
@@ -67,12 +67,12 @@ pub fn draw_made(db: State, edit tx: Tx, made: PastDraw) {
       Letter { subject: "Apartment {made.order[0]} won {title}", text: "{place} {hope}" }
     }
 
-    letters.to_apartment(db, edit tx, apartment, Letter { ..letter, draw: made.date })
+    letters.to_apartment(edit db, edit tx, apartment, Letter { ..letter, draw: made.date })
   }
 }
 
 // Each apartment gets one letter, however many of the orders it's in.
-pub fn season_drawn(db: State, edit tx: Tx, season: Text, name: Str, made: [PastDraw]) {
+pub fn season_drawn(edit db: State, edit tx: Tx, season: Text, name: Str, made: [PastDraw]) {
   for apartment in Set.of(made.flat_map(it => it.order)) {
     letter = if made.first_where(it => it.holder() == apartment) is some(won) {
       Letter {
@@ -91,7 +91,7 @@ pub fn season_drawn(db: State, edit tx: Tx, season: Text, name: Str, made: [Past
       }
     }
 
-    letters.to_apartment(db, edit tx, apartment, Letter { ..letter, season })
+    letters.to_apartment(edit db, edit tx, apartment, Letter { ..letter, season })
   }
 }
 
@@ -107,9 +107,9 @@ const not_a_win = "It came on the eve or later, so it isn't a win: you keep your
 const not_a_win_in_season = "It came on the eve or later, so it isn't a win: it costs you no chance, and you won't come last for it next year."
 
 // `made` is the draw as it is once `apartment` has given its date up.
-pub fn date_given_up(db: State, edit tx: Tx, made: PastDraw, apartment: Str) {
+pub fn date_given_up(edit db: State, edit tx: Tx, made: PastDraw, apartment: Str) {
   title = made.holiday.title_on(made.date)
-  letters.to_apartment(db, edit tx, apartment, Letter {
+  letters.to_apartment(edit db, edit tx, apartment, Letter {
     subject: "Your apartment gave up {title}",
     text: "{account.name_of(db, tx.user_id)} gave up the date for {apartment}.",
     draw: made.date,
@@ -124,16 +124,16 @@ pub fn date_given_up(db: State, edit tx: Tx, made: PastDraw, apartment: Str) {
 
   var text = "Apartment {apartment} gave up the date, and you were {next}."
   if made.winner() != heir { text += " {if_late}" }
-  letters.to_apartment(db, edit tx, heir, Letter {
+  letters.to_apartment(edit db, edit tx, heir, Letter {
     subject: "The party room is yours for {title}",
     text: "{text} {pass_it_on}",
     draw: made.date,
   })
 }
 
-pub fn date_taken(db: State, edit tx: Tx, made: PastDraw, apartment: Str) {
+pub fn date_taken(edit db: State, edit tx: Tx, made: PastDraw, apartment: Str) {
   name = account.name_of(db, tx.user_id)
-  letters.to_apartment(db, edit tx, apartment, Letter {
+  letters.to_apartment(edit db, edit tx, apartment, Letter {
     subject: "Your apartment took {made.holiday.title_on(made.date)}",
     text: "{name} took the date for {apartment}, so the party room is yours. That's neither a win nor a loss. {pass_it_on}",
     draw: made.date,
@@ -141,15 +141,15 @@ pub fn date_taken(db: State, edit tx: Tx, made: PastDraw, apartment: Str) {
 }
 
 // Everyone in the apartment is told, so that nobody is moved in behind their backs.
-pub fn moved_in(db: State, edit tx: Tx, name: Str, apartment: Str) {
-  letters.to_apartment(db, edit tx, apartment, Letter {
+pub fn moved_in(edit db: State, edit tx: Tx, name: Str, apartment: Str) {
+  letters.to_apartment(edit db, edit tx, apartment, Letter {
     subject: "A resident was assigned to {apartment}",
     text: "{name} can now enter party room draws for apartment {apartment}.",
   })
 }
 
-pub fn moved_out(edit tx: Tx, user_id: Str, apartment: Str) {
-  letters.to_person(edit tx, user_id, Letter {
+pub fn moved_out(edit db: State, edit tx: Tx, user_id: Str, apartment: Str) {
+  letters.to_person(edit db, edit tx, user_id, Letter {
     subject: "You're no longer assigned to {apartment}",
     text: "If you still live there, tell the manager.",
   })

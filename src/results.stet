@@ -155,7 +155,7 @@ fn announce(edit db: State, edit tx: Tx, made: PastDraw) {
   deed =
     "closed entries for {made.holiday.title_on(made.date)}, and {made.order[0]} was drawn first"
   logbook.record(edit db, edit tx, deed, draw: made.date)
-  news.draw_made(db, edit tx, made)
+  news.draw_made(edit db, edit tx, made)
 }
 
 fn announce_season(edit db: State, edit tx: Tx, season: Text, name: Str, leaving: [Date]) {
@@ -164,5 +164,5 @@ fn announce_season(edit db: State, edit tx: Tx, season: Text, name: Str, leaving
   left = seasons.titles(db, leaving).map(title => "{title} stays open as a single draw")
   deed = "closed entries for {name}: {(shares + left).join(", ")}"
   logbook.record(edit db, edit tx, deed, season: seasons.dates_of(db, season) + leaving)
-  news.season_drawn(db, edit tx, season, name, made)
+  news.season_drawn(edit db, edit tx, season, name, made)
 }

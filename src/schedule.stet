@@ -87,7 +87,7 @@ Opening is backend.Change {
 
     db.seeds.put(date, @seal.seed)
     logbook.record(edit db, edit tx, "opened the draw for {@holiday.title_on(date)}", draw: date)
-    news.draw_opened(db, edit tx, @holiday, date, planned_day)
+    news.draw_opened(edit db, edit tx, @holiday, date, planned_day)
     date
   }
 }
@@ -107,7 +107,7 @@ export mutation set_notice(
     day = check_new_plan(was, new_notice.planned_for, date, tx.now)
     deed += change_of_day(was, day)
     if is_brought_forward(was, day) {
-      news.draw_brought_forward(db, edit tx, draw.holiday, date, day)
+      news.draw_brought_forward(edit db, edit tx, draw.holiday, date, day)
     }
   }
 
@@ -175,7 +175,7 @@ SeasonOpening is backend.Change {
     dates = seasons.dates_of(db, season)
     deed = "opened a season of {seasons.titles(db, dates).join(", ")}"
     logbook.record(edit db, edit tx, deed, season: dates)
-    news.season_opened(db, edit tx, season, @notice.planned_for else panic("that was checked"))
+    news.season_opened(edit db, edit tx, season, @notice.planned_for else panic("that was checked"))
     season
   }
 }
@@ -213,7 +213,7 @@ export mutation set_season_notice(
   was = old_notice.planned_for
   if new_notice.planned_for is some(day) and was != day {
     deed += change_of_day(was, day)
-    if is_brought_forward(was, day) { news.season_brought_forward(db, edit tx, season, day) }
+    if is_brought_forward(was, day) { news.season_brought_forward(edit db, edit tx, season, day) }
   }
 
   logbook.record(edit db, edit tx, deed, season: dates)

@@ -10,6 +10,7 @@ import server/store
 import ../share/holidays { Holiday }
 import ../share/lottery { Entrant, Step }
 import ../share/sharing { Sharing }
+import ./letters { Unsent }
 import ./roles { Role }
 import ./rules
 import ./seals
@@ -117,6 +118,9 @@ pub type State {
 
   // By an id that sorts after earlier ones.
   pub logbook: store.Table<Text, LogEntry> = store.Table(),
+
+  // By user id, and then by an id that sorts after earlier ones.
+  pub outbox: store.Table<(Text, Text), Unsent> = store.Table(),
 }
 
 pub State is store.Tables
@@ -154,6 +158,7 @@ pub State is saved_state.Stored {
       give_ups: _,
       takings: _,
       logbook: _,
+      outbox: _,
     } = after
 
     kept_own_names = tx.keeps_rule(

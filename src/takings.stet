@@ -54,7 +54,7 @@ Asking is backend.Change {
     db.takings.put((@date, @apartment), Taking { at: tx.now })
     title = made.holiday.title_on(@date)
     logbook.record(edit db, edit tx, "took {title} on behalf of {@apartment}", draw: @date)
-    news.date_taken(db, edit tx, made, @apartment)
+    news.date_taken(edit db, edit tx, made, @apartment)
   }
 }
 
