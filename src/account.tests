@@ -107,3 +107,30 @@ test "joining, inviting and renaming each say why a name is refused" with scenar
     expect tab.is_visible(advice)
   })
 }
+
+test "a hidden direction mark is refused anywhere in a name, in joining, inviting and renaming"
+    with scenarios {
+  play(() => {
+    mark = each("\u{200e}", "\u{200f}", "\u{61c}")
+    name = UserName(each<Text>("{mark}Ana", "Ana {mark}101 102", "Ana{mark}"))
+    (manager, advice) =
+      (signed_in("manager"), "Type the name in letters, with no hidden characters.")
+    expect anonymous()
+        .send(Server.account.join(name, "ana@example.com", "a-password", none)) fails e
+      and e.message == advice
+    expect manager.send(Server.people.invite(name, "ana@example.com", none)) fails e
+      and e.message == advice
+    expect manager.send(Server.account.rename(Edit.of("Manager", name))) fails e
+      and e.message == advice
+  })
+}
+
+test "a name can have an accent, be written from right to left, or have a Persian non-joiner"
+    with scenarios {
+  play(() => {
+    (name, manager) = (each<UserName>("José", "שרה", "علی\u{200c}رضا"), signed_in("manager"))
+    anonymous().send(Server.account.join(name, "ana@example.com", "a-password", none))
+    manager.send(Server.people.invite(name, "bia@example.com", none))
+    expect manager.send(Server.account.rename(Edit.of("Manager", name))) == name
+  })
+}

@@ -82,6 +82,15 @@ test "a line that an earlier release let a name turn backward is shown the right
   expect "{line.author} {line.deed}" == "Célia assigned Célia to 102"
 }
 
+test "an older name is shown without its hidden direction mark" {
+  (name, at) = ("Ana {each("\u{200e}", "\u{200f}", "\u{61c}")}101 102", Moment.epoch())
+  var db = State {}
+  db.homes.put("ana", state.Home { apartment: "101", since: at })
+  db.logbook.put("1", LogEntry { at, author: name, deed: "moved {name} out", draw: none })
+  line = list(backend.fake_user("ana"), db, none, none).lines[0]
+  expect line.author == "Ana 101 102" and line.deed == "moved Ana 101 102 out"
+}
+
 // ## Floods
 
 test "a resident can withdraw 50 times in a day, and then can still enter" with scenarios {
