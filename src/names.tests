@@ -30,3 +30,16 @@ test "nor is one with a control, a line break or a change of direction anywhere 
   )
   expect not is_legible(each<Text>("{char}Ana", "A{char}na", "Ana{char}"))
 }
+
+// This goes by Unicode's own list of the marks that set direction, and tries every character.
+test "just controls, line breaks and direction marks are refused, and left out of an older name" {
+  direction_marks = unicode.property_ranges("Bidi_Control") else panic("Unicode has that property")
+  for code in 0..=0x10ffff {
+    char = Char.of(code) else continue
+    disturbs = direction_marks.chunks(2).any(range => range[0] <= code <= range[1])
+      or code is 0..=0x1f | 0x7f..=0x9f | 0x2028 | 0x2029
+    name = "A{char}na"
+    expect (name, is_legible(name)) == (name, not disturbs)
+    expect undisturbed(name) == if disturbs { "Ana" } else { name }
+  }
+}
