@@ -71,7 +71,7 @@ These also hold for code that's written later (src/state.stet).
 **The logbook**
 - No line is changed or removed.
 - When someone who has an apartment gets a new name, a line gives both names.
-- A new name passes the check in src/names.stet. Which characters that refuses is only tested, and it lets some hidden ones through (REVIEWS.md).
+- A new name passes the check in src/names.stet. Which characters that refuses is only tested. It allows invisible ones that don't set direction, such as the non-joiner that Persian needs.
 
 ### Proved of the lottery
 See share/lottery.stet, share/sharing.stet, src/standing.stet and src/history.stet.

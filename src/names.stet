@@ -31,10 +31,11 @@ pub fn undisturbed(text: Str) -> Text {
   kept
 }
 
-// Control characters, line breaks, and the marks that set the direction of what follows them.
+// Control characters, line breaks, and the marks that set the direction of text.
 fn disturbs_text(char: Char) -> Bool {
   unicode.category(char) is :control | :line_separator | :paragraph_separator
-    or char is '\u{202a}'..='\u{202e}' | '\u{2066}'..='\u{2069}'
+    or char is '\u{61c}' | '\u{200e}' | '\u{200f}' | '\u{202a}'..='\u{202e}'
+      | '\u{2066}'..='\u{2069}'
 }
 
 // A few letters, such as the Hangul filler, are invisible.
