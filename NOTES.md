@@ -3,7 +3,7 @@
 ## Open questions
 The brief and the tickets leave these open. Each has the answer that the app gives today.
 
-- **Do losses ever expire?** No. The brief says "every past loss", so losses on all holidays add up, and a win doesn't clear them. An apartment can therefore build up chances by entering holidays that it doesn't want.
+- **Do losses ever expire?** No. The brief says "every past loss", so losses on all holidays add up, and a win doesn't clear them.
 - **Who is "last year's winner" when the date was passed down?** The apartment that had the date in the end, if it came before the eve. One that gave it up before the holiday isn't held back the next year.
 - **Is giving up a loss?** Not for the apartment that was drawn first, or it could collect chances by winning and giving up. One that lost the draw, was passed the date and gave it up too keeps its loss.
 - **Which holidays?** A fixed list of national ones and family Sundays, whose dates the app works out. If the manager could name a holiday, a new spelling would get round both "only once" and "last year's winner". So there are no local holidays.
@@ -18,6 +18,18 @@ The brief and the tickets leave these open. Each has the answer that the app giv
 - **Two neighbors can arrange a party that isn't a win.** If the winner tells the next apartment early, and gives up only on the eve, that one has the room and keeps its loss, and neither comes last next year.
 - **No date moves by itself, but a free one can be taken.** A date that nobody asked for doesn't go to an apartment that later gives up its own, and no date goes back up its order to one that was passed over.
 - **An open season whose first holiday has gone by** can be closed, and its note edited. Its planned day can't change, since that holiday is the limit. If it has no entries it can be removed, but the dates that lapsed stay in the results as never drawn.
+- **The week's wait has gaps.** A manager can keep a winner from giving up by moving them out and back, and an account that's assigned before an entry has no wait.
+- **Chances can be collected,** by entering unwanted holidays and giving up those that are won.
+- **Two winners of a season can swap dates,** by giving up and taking, and neither then has a win.
+- **A date that leaves a season** can be entered and closed at once, and no email says that it's still open.
+- **The order in which draws are closed** changes their weights.
+- **A restored backup can reopen a draw** whose seed is known, and an open draw's seed is plain text on the server's disk.
+- **Ranking a long season can use up the daily limit,** which then blocks withdrawing too.
+- **Mail is dropped after three days,** and a draw can be closed though its opening email never came.
+- **The question before giving up can name the wrong apartment,** if a season changes while it's open.
+- **A name can have any number of accents,** even enough to draw over the logbook.
+- **"By number" takes any word for an apartment,** and says only how many were added.
+- **A very large season can't be closed** within the server's 10 seconds, as with 1,200 apartments in all 18 holidays for five years.
 
 ## Who may do what
 - **A visitor** can create an account and sign in, and sees nothing else.

@@ -1,4 +1,5 @@
 # Reviews
+These describe the commits that they name. The three bugs have been fixed since, and so have the bar on a free date and the date with two holidays. NOTES.md lists the rest as decided.
 
 ## 9 January 2027, of 5bc3a31
 
