@@ -98,6 +98,15 @@ pub spec fn is_a_year_before(day: Date, date: Date) -> Bool {
   }
 }
 
+// Last year's date has gone by for each holiday on this one, so no winner can change any more.
+pub spec fn is_in_turn(date: Date, today: Date) -> Bool {
+  opaque
+
+  every last: Date {
+    if is_a_year_before(last, date) { last < today }
+  }
+}
+
 // Brasília is three hours behind UTC, and has had no summer time since 2019.
 pub fn day_of(moment: Moment) -> Date {
   claim if 0 < result.year < 9999 { 0s <= moment - (result.start_of_day() + 3h) < 24h }

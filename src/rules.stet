@@ -68,13 +68,18 @@ fn is_settled_in(before: State, tx: Tx, date: Date) -> Bool {
 
 // ## When it may be changed
 
-// Last year's date has gone by for each holiday on this one, so no winner can change any more.
 pub fn draws_open_in_turn(before: State, after: State, tx: Tx) -> Bool {
   today = holidays.day_of(tx.now)
   after.draws.all_changes(before.draws, (date, old_draw, new_draw) => {
     if old_draw is not none or new_draw is none { return true }
-    today <= date and holidays.last_years_dates(date).all(last => last < today)
+    today <= date and last_year_is_over(date, today)
   })
+}
+
+fn last_year_is_over(date: Date, today: Date) -> Bool {
+  claim result == holidays.is_in_turn(date, today)
+
+  holidays.last_years_dates(date).all(last => last < today)
 }
 
 pub fn closings_wait_for_the_plan(before: State, after: State, tx: Tx) -> Bool {

@@ -67,9 +67,7 @@ Opening is backend.Change {
     claim succeeds
       == (@holiday.next_from(today) is some(next)
         and (old db).draws.row(next) is none
-        and (every last: Date {
-          if holidays.is_a_year_before(last, next) { last < today }
-        })
+        and holidays.is_in_turn(next, today)
         and @notice.planned_for is some(day)
         and time.days_between(today, day) >= 4
         and day <= next)
@@ -157,7 +155,8 @@ SeasonOpening is backend.Change {
         db.draws.row(day) == (old db).draws.row(day)
           or ((old db).draws.row(day) is none
             and db.draws.row(day)?.season == season
-            and db.draws.row(day)?.notice == @notice)
+            and db.draws.row(day)?.notice == @notice
+            and holidays.is_in_turn(day, holidays.day_of(tx.now)))
       }
 
       date = free_date(db, holiday, tx.now)
@@ -262,6 +261,8 @@ fn free_date(db: State, holiday: Holiday, now: Moment) -> Date {
 
 // If two holidays fall on this date, last year's of one of them may still be to come.
 fn unsettled_date(date: Date, now: Moment) -> Date? {
+  claim (result is none) == holidays.is_in_turn(date, holidays.day_of(now))
+
   holidays.last_years_dates(date).first_where(last => holidays.day_of(now) <= last)
 }
 

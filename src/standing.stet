@@ -146,11 +146,12 @@ pub fn entrant(history: [PastDraw], apartment: Str, date: Date) -> Entrant {
     holidays.is_a_year_before(past.date, date) and has_won(past, apartment)
   }
 
-  last_years = holidays.last_years_dates(date)
   Entrant {
     apartment,
     losses: count_losses(history, apartment),
-    won_last_year: history.any(past => last_years.has(past.date) and past.winner() == apartment),
+    won_last_year: history.any(
+      past => past.winner() == apartment and holidays.last_years_dates(date).has(past.date)
+    ),
   }
 }
 
