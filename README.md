@@ -22,7 +22,7 @@ The app can't protect against everything:
 - Whoever can read the server's disk can see a seed early, so the manager shouldn't be the one who runs the server.
 - A manager decides who lives where, so could move in an accomplice or add an apartment that doesn't exist. Every resident can see that in the logbook and the list of apartments.
 - Someone who moves in after an apartment was entered waits a week to withdraw it or give up its date. The app can't know who really lives where, so the wait doesn't stop someone who was assigned before the entry, or who stays a week.
-- They also wait to add a wish to a season in which the apartment already had one, but other entering has no wait. So someone who has just moved in can enter it in a single draw, or in a season where it has no wishes. That can give it a win that its residents never asked for, and so put it last next year.
+- They also wait to add a wish to a season in which the apartment already had one, but other entering has no wait, and nor has taking a free date. So someone who has just moved in can enter it in a single draw, or in a season where it has no wishes. That can give it a win that its residents never asked for, and so put it last next year.
 - From its planned day on, a manager chooses the moment that a draw closes. A draw that an earlier release opened with no planned day can be closed at any time. The logbook shows when each was closed.
 - A manager can let a draw lapse by never closing it, say if they dislike its entrants. Nobody then wins or loses it, and the results list it as never drawn.
 - Each person's news is sent in order, so an email that can't be sent holds up their later ones. It's dropped three days after it was written, and only the server's log says so. After a longer outage, someone may never hear that a draw has opened.
@@ -104,7 +104,7 @@ These proofs cover a request that has got past sign-in and runs to its end. That
 - That the calendar has each holiday on the right day, that a season has two or more holidays, and that a new entry ranks last.
 - That a later request for a date is told who has it.
 - That every other deed reaches the logbook, and that a line has the right author.
-- The email, including its order and when it's dropped.
+- The email, including its order and when it's dropped. Taking over an earlier release's waiting email at an upgrade is tested, but not in a running server.
 - Everything on the page, including the ticket numbers, the odds, and which dates are shown as free or taken.
 
 The tests also include several people acting at once, screens that are out of date, lost replies, crashes, mail outages, a hundred years of draws, and random seasons that are compared with a model.
