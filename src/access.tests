@@ -5,19 +5,23 @@ import server/request_search
 import server/scenarios { Reply, TestClient, anonymous, checkpoint, wait }
 import server/two_worlds
 import ../share/holidays { Holiday, on }
-import ./account { joined, mailed_code, signed_in }
+import ./account
 import ./apartments
+import ./draws
 import ./entries
 import ./give_ups
-import ./homes { move, resident, seen_at_home }
+import ./homes
 import ./main { play }
-import ./people { id_of, invited }
-import ./results
-import ./schedule { Notice, go_to_planned_day, in_four_days, opened, year_end }
+import ./people
 import ./reset
+import ./results
+import ./scenes {
+  go_to_planned_day, id_of, in_four_days, invited, joined, mailed_code, move, opened, resident,
+  seen_at_home, signed_in, year_end,
+}
+import ./schedule { Notice }
 import ./takings
 import ./wishes
-import ./draws
 
 // This fails if a user can see or change what's another's, or use what's only for managers. It
 // finds each export by itself. What's meant for every resident is listed as shared.

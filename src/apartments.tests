@@ -1,11 +1,7 @@
 import test_tabs { css }
 import server/scenarios
-import ./account { joined, signed_in }
-import ./draws { play_two_years, rows }
-import ./give_ups { give_up_as }
-import ./homes { resident }
 import ./main { play }
-import ./results { drawn }
+import ./scenes { drawn, give_up_as, joined, play_two_years, resident, rows, signed_in }
 
 test "the manager adds a block and some odd apartments, and none twice" with scenarios, test_tabs {
   play(() => {

@@ -1,28 +1,10 @@
-import test_tabs { BrowserTab, css }
+import test_tabs { css }
 import server/scenarios
-import ./account { joined, signed_in }
-import ./homes { resident }
 import ./main { play }
-import ./results { drawing_of, drawn, enter_all, populate }
-import ./schedule { go_to, go_to_planned_day, opened }
-
-// Plays two years in which luck has no part, since each loser is that holiday's last winner. By
-// January 2029, 101 has two losses, 102 has one and won Easter 2028, and 103 and 104 have none.
-pub fn play_two_years() {
-  populate(["101", "102", "103", "104"])
-  _ = drawn(:easter, ["101"])
-  _ = drawn(:labor_day, ["101"])
-  _ = drawn(:christmas, ["102"])
-  go_to("2028-01-10")
-  _ = drawn(:easter, ["101", "102"])
-  _ = drawn(:labor_day, ["101", "103"])
-  _ = drawn(:christmas, ["102", "103"])
-  go_to("2029-01-10")
-}
-
-// Each row of a table, with a bar between its cells.
-pub fn rows(tab: BrowserTab, table: Str, width: Size) -> List<Text> {
-  tab.texts(css("{table} tbody td")).chunks(width).map(cells => cells.join(" | "))
+import ./results
+import ./scenes {
+  drawing_of, drawn, enter_all, go_to, go_to_planned_day, joined, opened, play_two_years, populate,
+  resident, rows, signed_in,
 }
 
 test "an open draw shows everyone's tickets, weights and odds" with scenarios, test_tabs {

@@ -3,11 +3,12 @@ import tasks
 import test_tabs { css }
 import server/scenarios { TestClient, anonymous, kill, start }
 import ../share/holidays { Holiday }
-import ./account { joined, signed_in }
+import ./account
 import ./draws
-import ./homes { move, resident, seen_at_home }
+import ./homes
 import ./main { play }
-import ./schedule { go_to, opened }
+import ./scenes { go_to, joined, move, opened, resident, seen_at_home, signed_in }
+import ./schedule
 
 fn entrant_count(client: TestClient, date: Date) -> Int {
   client.send(Server.draws.one(date)).summary.entrant_count

@@ -1,23 +1,16 @@
 import tasks
 import test_tabs { css }
 import server/scenarios { checkpoint, move_clock, wait }
-import ./account { joined, signed_in }
 import ./apartments
 import ./draws
 import ./entries
-import ./homes { move, resident }
 import ./logbook
 import ./main { play }
-import ./seasons {
-  chances, close_season, closed_on_christmas, four_have_wished, held_back_in_2028, holders,
-  season_with_orders,
-}
-import ./wishes { wish_for }
-import ./results { drawing_of, drawn, enter_all, populate }
-import ./schedule { christmas, eve, go_to, go_to_planned_day, new_year, opened }
-
-pub fn give_up_as(apartment: Str, date: Date) {
-  signed_in(apartment).send(Server.give_ups.give_up(date, Text(apartment)))
+import ./results
+import ./scenes {
+  chances, christmas, close_season, closed_on_christmas, drawing_of, drawn, enter_all, eve,
+  four_have_wished, give_up_as, go_to, go_to_planned_day, held_back_in_2028, holders, joined, move,
+  new_year, opened, populate, resident, season_with_orders, signed_in, wish_for,
 }
 
 fn holder(date: Date) -> Text? {

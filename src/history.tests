@@ -1,13 +1,15 @@
 import test_tabs { css }
 import server/scenarios
 import ../share/holidays { Holiday, on }
-import ./account { signed_in }
 import ./apartments
 import ./draws
-import ./give_ups { give_up_as }
 import ./main { play }
-import ./results { drawing_of, drawn, enter_all, populate }
-import ./schedule { go_to, go_to_planned_day, in_four_days, opened }
+import ./results
+import ./scenes {
+  drawing_of, drawn, enter_all, give_up_as, go_to, go_to_planned_day, in_four_days, opened,
+  populate, signed_in,
+}
+import ./schedule
 import ./state { Draw, Entry, Notice }
 
 test "a loss on every holiday for a hundred years counts" {

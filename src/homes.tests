@@ -1,32 +1,10 @@
 import test_tabs { css, role }
-import server/scenarios { TestClient }
-import ./account { joined, signed_in }
+import server/scenarios
+import ./account
 import ./apartments
 import ./main { play }
-import ./people { id_of }
-
-// Returns someone who has joined, and whom the manager has assigned to this apartment.
-pub fn resident(name: Str, apartment: Str) -> TestClient {
-  client = joined(name)
-  move(name, apartment)
-  client
-}
-
-// Adds the apartment too, if it's new.
-pub fn move(name: Str, apartment: Str) {
-  manager = signed_in("manager")
-  if not manager.send(Server.apartments.list()).any(it => it.label == apartment) {
-    _ = manager.send(Server.apartments.add([Text(apartment)]))
-  }
-
-  manager.send(Server.homes.assign(seen_at_home(name), apartment))
-}
-
-pub fn seen_at_home(name: Str) -> Seen<Placement> {
-  everyone = signed_in("manager").send(Server.people.list())
-  person = everyone.first_where(it => it.email == "{name}@example.com") else panic("not listed")
-  Seen.of(Placement { user_id: person.id, apartment: person.apartment })
-}
+import ./people
+import ./scenes { id_of, joined, move, resident, seen_at_home, signed_in }
 
 test "a newcomer waits, says where they live, and is let in" with scenarios, test_tabs {
   play(() => {

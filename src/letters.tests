@@ -5,15 +5,14 @@ import server/scenarios {
   Checkpoint, anonymous, checkpoint, kill, set_peer, start, stored_rows, wait,
 }
 import ../share/holidays { on }
-import ./account { joined, mailed_code, signed_in }
-import ./give_ups { give_up_as }
-import ./homes { move, resident }
-import ./main { play, play_with }
-import ./news { from_now }
-import ./reset
-import ./results { drawn, populate }
-import ./schedule { in_four_days, open_for, opened, replan }
 import ./logbook
+import ./main { play, play_with }
+import ./reset
+import ./scenes {
+  drawn, from_now, give_up_as, in_four_days, joined, mailed_code, move, open_for, opened, populate,
+  replan, resident, signed_in,
+}
+import ./schedule
 
 // The subjects of their mail, as it arrived.
 fn inbox(since: Checkpoint, name: Str) -> List<Text> {

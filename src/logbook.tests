@@ -2,15 +2,18 @@ import calls { Edit, Seen }
 import tasks
 import test_tabs { css }
 import server/scenarios { TestClient, wait }
-import ./account { joined, signed_in }
+import ./account
 import ./entries
 import ./give_ups
-import ./homes { Placement, move, resident }
+import ./homes { Placement }
 import ./main { play }
-import ./people { Person, id_of, invited }
+import ./people { Person }
 import ./results
 import ./roles { Role }
-import ./schedule { eve, go_to_planned_day, opened, season_of }
+import ./scenes {
+  eve, go_to_planned_day, id_of, invited, joined, move, opened, resident, season_of, signed_in,
+}
+import ./schedule
 import ./takings
 import ./wishes
 

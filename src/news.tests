@@ -1,20 +1,8 @@
-import server/scenarios { Checkpoint, checkpoint, kill, last_as_reply, set_peer, start, wait }
-import ./account { joined, signed_in }
-import ./give_ups { give_up_as }
-import ./homes { move, resident }
+import server/scenarios { checkpoint, kill, last_as_reply, set_peer, start, wait }
 import ./main { play }
 import ./people
-import ./results { drawn, populate }
-import ./schedule { opened }
-
-// Lets earlier mail go out first.
-pub fn from_now() -> Checkpoint {
-  wait(1m)
-  checkpoint()
-}
-
-pub fn subjects(since: Checkpoint, name: Str) -> List<Text> {
-  since.outgoing_calls("MAIL {name}@example.com").map(call => call.header("subject")).sorted()
+import ./scenes {
+  drawn, from_now, give_up_as, joined, move, opened, populate, resident, signed_in, subjects,
 }
 
 test "residents hear of a draw, entrants of its result, and the next in line of a pass"

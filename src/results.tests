@@ -1,41 +1,20 @@
 import calls { Edit }
 import tasks
 import test_tabs { css }
-import server/scenarios { Reply, TestClient, checkpoint, move_clock, power_loss, start, wait }
-import ../share/holidays { Holiday, on }
-import ./account { signed_in }
+import server/scenarios { Reply, checkpoint, move_clock, power_loss, start, wait }
+import ../share/holidays { on }
+import ./account
+import ./apartments
 import ./draws
 import ./entries
-import ./homes { move, resident }
-import ./main { play }
-import ./schedule { Notice, go_to, go_to_planned_day, in_four_days, opened }
-import ./apartments
 import ./give_ups
-import ./people { invited }
-
-// Gives each apartment one resident, who signs in by its label, as in `signed_in("101")`.
-pub fn populate(apartments: [Str]) {
-  for apartment in apartments { _ = resident(apartment, apartment) }
+import ./main { play }
+import ./people
+import ./scenes {
+  drawing_of, drawn, enter_all, go_to, go_to_planned_day, in_four_days, invited, move, opened,
+  populate, resident, signed_in,
 }
-
-pub fn enter_all(date: Date, apartments: [Str]) {
-  for apartment in apartments {
-    signed_in(apartment).send(Server.entries.enter(date, Text(apartment)))
-  }
-}
-
-// Opens a draw, enters these apartments and closes it four days on. Returns its date and the order.
-pub fn drawn(holiday: Holiday, apartments: [Str]) -> (Date, List<Text>) {
-  (date, manager) = (opened(holiday), signed_in("manager"))
-  enter_all(date, apartments)
-  go_to_planned_day(date)
-  manager.send(Server.results.close(date))
-  (date, drawing_of(manager, date).steps.map(step => step.entrant.apartment))
-}
-
-pub fn drawing_of(client: TestClient, date: Date) -> Drawing {
-  client.send(Server.draws.one(date)).drawing else panic("it hasn't been drawn")
-}
+import ./schedule { Notice }
 
 test "losers get more chances, and last year's winner comes last" with scenarios {
   play(() => {

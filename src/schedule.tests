@@ -1,39 +1,15 @@
 import calls { Edit }
 import test_tabs { css, role }
-import server/scenarios { checkpoint, move_clock, wait }
+import server/scenarios { checkpoint, wait }
 import ../share/holidays { on }
-import ./account { signed_in }
-import ./homes { resident }
-import ./main { play }
 import ./draws
 import ./entries
-import ./news { from_now, subjects }
+import ./main { play }
 import ./results
-
-fn scene_time() -> Moment {
-  Moment.checked_from_ms(checkpoint().at) else panic("that's a real time")
+import ./scenes {
+  all_draws, christmas, eve, from_now, go_to, latest_deed, new_year, open_for, opened, replan,
+  resident, season_of, signed_in, subjects, year_end,
 }
-
-pub fn in_four_days() -> Notice {
-  Notice { planned_for: holidays.day_of(scene_time()).plus_days(4) }
-}
-
-// Has the manager open the holiday's next draw, planned for four days on, and returns its date.
-pub fn opened(holiday: Holiday) -> Date {
-  signed_in("manager").send(Server.schedule.open(holiday, in_four_days()))
-}
-
-// Moves the clock to that day in Brasília, at noon by default. A long jump signs everyone out.
-pub fn go_to(day: Str, at: Duration = 12h) {
-  move_clock(on(day).start_of_day() + 3h + at - scene_time())
-}
-
-fn planned_day(date: Date) -> Date {
-  notice = signed_in("manager").send(Server.draws.one(date)).summary.notice
-  notice.planned_for else panic("it was opened with one")
-}
-
-pub fn go_to_planned_day(date: Date) { go_to("{planned_day(date)}") }
 
 const bad_first_plan =
   "Plan the draw for a day that's at least four days after today, and no later than the holiday."
@@ -118,19 +94,6 @@ test "a draw that's opened again, on the same day, has a new seed" with scenario
 
 // ## The planned day
 
-pub fn open_for(holiday: Holiday, planned_for: Date?) -> Date {
-  signed_in("manager").send(Server.schedule.open(holiday, Notice { planned_for }))
-}
-
-pub fn replan(date: Date, day: Date?) {
-  change = Edit.of(Notice { planned_for: planned_day(date) }, Notice { planned_for: day })
-  _ = signed_in("manager").send(Server.schedule.set_notice(date, change))
-}
-
-pub fn latest_deed() -> Text {
-  signed_in("manager").send(Server.logbook.list(none, none)).lines[0].deed
-}
-
 test "a new draw is planned four days ahead or more, and is closed from that day on"
     with scenarios {
   play(() => {
@@ -206,18 +169,6 @@ test "just the changes of day that NOTES.md allows are accepted" {
 }
 
 // ## Seasons
-
-pub const eve = on("2027-12-24")
-pub const christmas = on("2027-12-25")
-pub const new_year = on("2027-12-31")
-pub const year_end: List<Holiday> = [:christmas_eve, :christmas, :new_years_eve]
-
-pub fn season_of(wanted: List<Holiday>, planned_for: Str = "2027-12-01") -> Text {
-  notice = Notice { planned_for: on(planned_for) }
-  signed_in("manager").send(Server.schedule.open_season(wanted, notice))
-}
-
-pub fn all_draws() -> List<draws.Summary> { signed_in("manager").send(Server.draws.list()) }
 
 fn renotice(season: Text, day: Date?, note: Note = "") {
   was = all_draws().last()?.notice else panic("it's open")

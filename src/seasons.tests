@@ -1,86 +1,23 @@
 import random
 import tasks
 import test_tabs { css }
-import server/scenarios { checkpoint, power_loss, start, stored_rows, wait }
+import server/scenarios { checkpoint, power_loss, start, wait }
 import ../share/holidays { Holiday, on }
-import ../share/lottery { Entrant }
+import ../share/lottery
 import ../share/sharing { share_by_hand }
-import ./account { signed_in }
 import ./apartments
 import ./draws
 import ./entries
-import ./give_ups { give_up_as }
 import ./main { play }
-import ./news { from_now, subjects }
-import ./results { drawing_of, drawn, populate }
-import ./schedule { all_draws, christmas, eve, go_to, latest_deed, new_year, season_of, year_end }
-import ./takings { take_as }
-import ./wishes { reorder_as, wish_for, wishes_of }
-
-pub const four: [Str] = ["101", "102", "103", "104"]
-
-// Opens the season again and again, until its seeds will give these orders to apartments that have
-// no past. It reads the seeds from the server's disk. `orders` starts at the earliest date.
-pub fn season_with_orders(
-  wanted: List<Holiday>,
-  orders: [Str],
-  planned_for: Str = "2027-12-01",
-) -> Text {
-  loop {
-    season = season_of(wanted, planned_for)
-    seeds = stored_rows("seeds").map(row => Text(row.value.split('"').list()[3]))
-    if every i in 0..orders.size { gives(seeds[i], orders[i]) } { return season }
-    signed_in("manager").send(Server.schedule.remove_season(season))
-  }
+import ./results
+import ./scenes {
+  all_draws, chances, christmas, close_season, closed_on_christmas, drawing_of, drawn, eve, four,
+  four_have_wished, give_up_as, go_to, held_back_in_2028, holders, latest_deed, new_year, populate,
+  reorder_as, season_of, season_with_orders, signed_in, subjects, take_as, wish_for, wishes_of,
+  year_end,
 }
-
-fn gives(seed: Str, order: Str) -> Bool {
-  labels = order.words().list().map(label => Text(label))
-  entrants =
-    labels.sorted().map(apartment => Entrant { apartment, losses: 0, won_last_year: false })
-  lottery.draw(entrants, seed).map(step => step.entrant.apartment) == labels
-}
-
-pub fn close_season(season: Text) {
-  signed_in("manager").send(Server.results.close_season(season))
-}
-
-// Who has each date, soonest first.
-pub fn holders(season: Text) -> Text {
-  dates = signed_in("manager").send(Server.draws.season(season)).dates
-  dates.map(it => it.summary.holder else "nobody").join(" ")
-}
-
-// Every apartment's chances.
-pub fn chances() -> List<Int> {
-  signed_in("manager").send(Server.apartments.list()).map(it => it.chances)
-}
-
-// Opens next year's season for all four apartments, and returns who comes last for each date.
-pub fn held_back_in_2028() -> List<Text> {
-  go_to("2028-11-01")
-  season = season_of(year_end, "2028-12-01")
-  for apartment in four {
-    wish_for(apartment, ["2028-12-24", "2028-12-25", "2028-12-31"].map(day => on(day)))
-  }
-
-  signed_in("manager").send(Server.draws.season(season)).dates.map(date => {
-    date.entrants.filter(it => it.won_last_year).map(it => it.apartment).join(" ")
-  })
-}
-
-// It's 1 December. Closing will give Eve to 103, Christmas to 101 and New Year to 102.
-pub fn four_have_wished() -> Text {
-  season = season_with_orders(year_end, ["101 103 104", "101 104 102", "101 102 103"])
-  populate(four)
-  wish_for("101", [christmas, new_year, eve])
-  wish_for("102", [christmas, new_year])
-  wish_for("103", [new_year, eve])
-  wish_for("104", [christmas, eve])
-  _ = from_now()
-  go_to("2027-12-01")
-  season
-}
+import ./schedule
+import ./wishes
 
 test "one closing shares the dates out, tells each apartment once, and is one loss at most"
     with scenarios {
@@ -165,19 +102,6 @@ test "nothing about a season can be changed once it's closed" with scenarios {
       and e.message.contains("already been made")
     expect ana.send(Server.draws.season(season)) == before
   })
-}
-
-// It's 25 December, and Eve has lapsed. Christmas goes to 102, and New Year to 103.
-pub fn closed_on_christmas() -> Text {
-  season = season_with_orders(year_end + [:new_years_day], ["", "102 104", "103 102"], "2027-12-20")
-  populate(four)
-  wish_for("101", [eve])
-  wish_for("102", [christmas, new_year])
-  wish_for("103", [new_year])
-  wish_for("104", [christmas])
-  go_to("2027-12-25")
-  close_season(season)
-  season
 }
 
 test "a date that has gone by is ignored, and one with no entries stays open alone" with scenarios {

@@ -1,27 +1,23 @@
 import tasks
 import test_tabs { css }
-import server/scenarios { Checkpoint, checkpoint, move_clock, stored_rows, wait }
+import server/scenarios { move_clock, stored_rows, wait }
 import ../share/holidays { Holiday, on }
-import ./account { joined, signed_in }
 import ./apartments
-import ./draws { Summary, rows }
-import ./give_ups { give_up_as }
-import ./homes { move, resident, seen_at_home }
-import ./main { play }
-import ./news { from_now, subjects }
-import ./results { drawn, enter_all, populate }
-import ./schedule { christmas, go_to, latest_deed, opened }
-import ./seasons { chances, close_season, holders, season_with_orders }
-import ./wishes { wish_for }
+import ./draws { Summary }
 import ./entries
+import ./give_ups
+import ./homes
+import ./main { play }
+import ./results
+import ./scenes {
+  chances, christmas, close_season, drawn, enter_all, from_now, give_up_as, go_to, holders, joined,
+  latest_deed, move, opened, populate, resident, rows, season_with_orders, seen_at_home, signed_in,
+  subjects, take_as, wish_for,
+}
 
 const three: [Str] = ["101", "102", "103"]
 const easter = on("2027-03-28")
 const new_years_day = on("2028-01-01")
-
-pub fn take_as(apartment: Str, date: Date) {
-  signed_in(apartment).send(Server.takings.take_date(date, Text(apartment)))
-}
 
 fn summary(date: Date) -> Summary { signed_in("manager").send(Server.draws.one(date)).summary }
 

@@ -2,29 +2,13 @@ import tasks
 import test_tabs { css }
 import server/scenarios { move_clock }
 import ../share/holidays { on }
-import ./account { joined, signed_in }
-import ./draws { rows }
+import ./draws
 import ./entries
-import ./give_ups { give_up_as }
-import ./homes { move, resident }
 import ./main { play }
-import ./results { populate }
-import ./schedule { christmas, eve, go_to, latest_deed, new_year, opened, season_of, year_end }
-import ./seasons { chances, close_season, holders, season_with_orders }
-
-// Has the apartment's resident, who signs in by its label, enter these dates in turn.
-pub fn wish_for(apartment: Str, dates: [Date]) {
-  client = signed_in(apartment)
-  for date in dates { client.send(Server.entries.enter(date, Text(apartment))) }
-}
-
-pub fn wishes_of(season: Text, apartment: Str) -> List<Date> {
-  listed = signed_in("manager").send(Server.draws.season(season)).wishes
-  listed.first_where(it => it.apartment == apartment)?.dates else []
-}
-
-pub fn reorder_as(name: Str, season: Text, ranking: List<Date>) {
-  signed_in(name).send(Server.wishes.reorder(season, "101", ranking))
+import ./scenes {
+  chances, christmas, close_season, eve, give_up_as, go_to, holders, joined, latest_deed, move,
+  new_year, opened, populate, reorder_as, resident, rows, season_of, season_with_orders, signed_in,
+  wish_for, wishes_of, year_end,
 }
 
 fn entered_by_ana() -> Text {
