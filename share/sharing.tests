@@ -1,9 +1,9 @@
 import random
 import ./holidays { on }
 
-const eve = on("2027-12-24")
+const christmas_eve = on("2027-12-24")
 const christmas = on("2027-12-25")
-const new_year = on("2027-12-31")
+const new_years_eve = on("2027-12-31")
 
 fn holders(orders: Orders, wishes: Wishes) -> Map<Date, Text> {
   Map.of_pairs(share(orders, wishes).map((date, position) => (date, copy orders[date][position])))
@@ -11,31 +11,32 @@ fn holders(orders: Orders, wishes: Wishes) -> Map<Date, Text> {
 
 test "each apartment gets the best wish that no earlier one asks for" {
   orders: Orders = Map.of_pairs([
-    (eve, ["101", "103", "104"]),
+    (christmas_eve, ["101", "103", "104"]),
     (christmas, ["101", "104", "102"]),
-    (new_year, ["101", "102", "103"]),
+    (new_years_eve, ["101", "102", "103"]),
   ])
   wishes: Wishes = Map.of_pairs([
-    ("101", [christmas, new_year, eve]),
-    ("102", [christmas, new_year]),
-    ("103", [new_year, eve]),
-    ("104", [christmas, eve]),
+    ("101", [christmas, new_years_eve, christmas_eve]),
+    ("102", [christmas, new_years_eve]),
+    ("103", [new_years_eve, christmas_eve]),
+    ("104", [christmas, christmas_eve]),
   ])
 
   expect holders(orders, wishes)
-    == Map.of_pairs([(christmas, "101"), (new_year, "102"), (eve, "103")])
+    == Map.of_pairs([(christmas, "101"), (new_years_eve, "102"), (christmas_eve, "103")])
 }
 
 test "two apartments that are each first for the other's wish both get their own" {
-  orders: Orders = Map.of_pairs([(christmas, ["102", "101"]), (new_year, ["101", "102"])])
-  wishes: Wishes = Map.of_pairs([("101", [christmas, new_year]), ("102", [new_year, christmas])])
-  expect holders(orders, wishes) == Map.of_pairs([(christmas, "101"), (new_year, "102")])
+  orders: Orders = Map.of_pairs([(christmas, ["102", "101"]), (new_years_eve, ["101", "102"])])
+  wishes: Wishes =
+    Map.of_pairs([("101", [christmas, new_years_eve]), ("102", [new_years_eve, christmas])])
+  expect holders(orders, wishes) == Map.of_pairs([(christmas, "101"), (new_years_eve, "102")])
 }
 
 test "nobody has a date that nobody asked for" {
-  orders: Orders = Map.of_pairs([(christmas, ["101"]), (new_year, ["101"])])
-  wishes: Wishes = Map.of_pairs([("101", [new_year, christmas])])
-  expect holders(orders, wishes) == Map.of_pairs([(new_year, "101")])
+  orders: Orders = Map.of_pairs([(christmas, ["101"]), (new_years_eve, ["101"])])
+  wishes: Wishes = Map.of_pairs([("101", [new_years_eve, christmas])])
+  expect holders(orders, wishes) == Map.of_pairs([(new_years_eve, "101")])
   expect share(Orders(), Wishes()).is_empty()
 }
 
@@ -58,7 +59,8 @@ pub fn share_by_hand(orders: Orders, wishes: Wishes) -> Map<Date, Text> {
 
 test "any season is shared out as it would be by hand" (seed: u32) {
   var rng = random.new(seed), orders = Orders(), wishes = Wishes()
-  dates = [eve, christmas, new_year, on("2028-01-01"), on("2028-02-29")][..2 + rng.below(4)]
+  five_dates = [christmas_eve, christmas, new_years_eve, on("2028-01-01"), on("2028-02-29")]
+  dates = five_dates[..2 + rng.below(4)]
   for number in 0..rng.below(9) {
     var wanted = dates.filter(_ => rng.below(4) > 0)
     rng.shuffle(edit wanted)

@@ -16,8 +16,8 @@ import ./people
 import ./reset
 import ./results
 import ./scenes {
-  go_to_planned_day, id_of, in_four_days, invited, joined, mailed_code, move, opened, resident,
-  seen_at_home, signed_in, year_end,
+  close_draw, go_to_planned_day, id_of, in_four_days, invited, joined, mailed_code, move, opened,
+  resident, seen_at_home, signed_in, year_end,
 }
 import ./schedule { Notice }
 import ./takings
@@ -276,7 +276,7 @@ fn take_part(user: TestClient, name: Str) {
   (dates, apartment) = (own_holidays.map(holiday => opened(holiday)), name.upper_ascii())
   for date in dates { user.send(Server.entries.enter(date, apartment)) }
   go_to_planned_day(dates[0])
-  for date in dates[..2] { signed_in("manager").send(Server.results.close(date)) }
+  for date in dates[..2] { close_draw(date) }
   user.send(Server.give_ups.give_up(dates[0], apartment))
   user.send(Server.entries.withdraw(dates[2], apartment))
 }

@@ -1,7 +1,7 @@
 import test_tabs { css }
 import server/scenarios
 import ./main { play }
-import ./scenes { drawn, give_up_as, joined, play_two_years, resident, rows, signed_in }
+import ./scenes { drawn, give_up_for, joined, play_two_years, resident, rows, signed_in }
 
 test "the manager adds a block and some odd apartments, and none twice" with scenarios, test_tabs {
   play(() => {
@@ -38,7 +38,7 @@ test "the server refuses a bad label, a repeat, and anyone but a manager" with s
 test "each apartment's chances are listed, and explained by its draws" with scenarios, test_tabs {
   play(() => {
     play_two_years()
-    give_up_as("101", drawn(:saint_john, ["101"]).0)
+    give_up_for("101", drawn(:saint_john, ["101"]).0)
     tab = signed_in("104").open_tab("/apartments")
     expect not tab.is_visible("Add apartments")
     expect rows(tab, "table", 5) == [

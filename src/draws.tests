@@ -1,17 +1,16 @@
 import test_tabs { css }
 import server/scenarios
 import ./main { play }
-import ./results
 import ./scenes {
-  drawing_of, drawn, enter_all, go_to, go_to_planned_day, joined, opened, play_two_years, populate,
-  resident, rows, signed_in,
+  close_draw, drawing_of, drawn, enter_for, go_to, go_to_planned_day, joined, opened,
+  play_two_years, populate, resident, rows, signed_in,
 }
 
 test "an open draw shows everyone's tickets, weights and odds" with scenarios, test_tabs {
   play(() => {
     play_two_years()
     date = opened(:easter)
-    enter_all(date, ["103", "102", "101"])
+    enter_for(["103", "102", "101"], [date])
     tab = signed_in("104").open_tab("/draws/{date}")
     expect tab.texts(css(".bowl li")) == ["101 #1–3", "103 #4"]
     expect rows(tab, ".weights", 4)
@@ -30,10 +29,10 @@ test "a resident watches the draw being made, and steps through it" with scenari
   play(() => {
     play_two_years()
     date = opened(:easter)
-    enter_all(date, ["101", "102", "103"])
+    enter_for(["101", "102", "103"], [date])
     go_to_planned_day(date)
     tab = signed_in("102").open_tab("/draws/{date}")
-    signed_in("manager").send(Server.results.close(date))
+    close_draw(date)
     expect test_tabs.becomes_true(5s, () => tab.is_visible("Checked on your device"))
 
     // 101 has the first three tickets, and 103 has the fourth.

@@ -6,15 +6,11 @@ import ./draws
 import ./entries
 import ./logbook
 import ./main { play }
-import ./results
 import ./scenes {
-  chances, christmas, close_season, closed_on_christmas, drawing_of, drawn, enter_all, eve,
-  four_have_wished, give_up_as, go_to, go_to_planned_day, held_back_in_2028, holders, joined, move,
-  new_year, opened, populate, resident, season_with_orders, signed_in, wish_for,
-}
-
-fn holder(date: Date) -> Text? {
-  signed_in("manager").send(Server.draws.one(date)).summary.holder
+  chances, christmas, christmas_eve, close_draw, close_season, closed_on_christmas, drawing_of,
+  drawn, enter_for, expect_told_to_wait, four_have_wished, give_up_for, go_to, go_to_planned_day,
+  held_back_in_2028, holders, joined, move, new_years_eve, opened, populate, resident,
+  season_with_orders, signed_in, summary_of,
 }
 
 test "a date passes down the order, until nobody is left" with scenarios, test_tabs {
@@ -55,14 +51,15 @@ test "only the apartment that has a date can give it up, and only once" with sce
   play(() => {
     populate(["101", "102", "103"])
     (date, order) = drawn(:easter, ["101", "102", "103"])
-    expect give_up_as(order[1], date) fails e and e.message.contains("doesn't have this date")
+    expect give_up_for(order[1], date) fails e and e.message.contains("doesn't have this date")
     expect signed_in(each("manager", order[1]))
         .send(Server.give_ups.give_up(date, order[0])) fails e
       and e.kind is :forbidden
-    give_up_as(order[0], date)
-    expect give_up_as(order[0], date) fails e and e.message.contains("doesn't have this date")
-    expect give_up_as("101", opened(:christmas)) fails e and e.message.contains("hasn't been drawn")
-    expect holder(date) == order[1]
+    give_up_for(order[0], date)
+    expect give_up_for(order[0], date) fails e and e.message.contains("doesn't have this date")
+    expect give_up_for("101", opened(:christmas)) fails e
+      and e.message.contains("hasn't been drawn")
+    expect summary_of(date).holder == order[1]
   })
 }
 
@@ -76,7 +73,7 @@ test "two residents who give up at once pass the date only one place" with scena
       _ = tasks.map_index(2, i => couple[i].post_call(Server.give_ups.give_up(date, order[0])))
     })
 
-    expect holder(date) == order[1]
+    expect summary_of(date).holder == order[1]
   })
 }
 
@@ -97,14 +94,14 @@ test "on the holiday, only an apartment that just got the date can give it up" w
     (date, order) = drawn(:easter, ["101", "102", "103"])
     (passed_on, may_give_up) = each(("2027-03-26", false), ("2027-03-27", true))
     go_to(passed_on)
-    give_up_as(order[0], date)
+    give_up_for(order[0], date)
     go_to("2027-03-28")
     summary = signed_in(order[1]).send(Server.draws.one(date)).summary
     expect (summary.own?.give_up_by is not none) == may_give_up
-    expect (give_up_as(order[1], date) fails _) != may_give_up
+    expect (give_up_for(order[1], date) fails _) != may_give_up
 
     go_to("2027-03-29")
-    expect give_up_as(holder(date) else "", date) fails e
+    expect give_up_for(summary_of(date).holder else "", date) fails e
       and e.message == "It's too late to give up this date."
   })
 }
@@ -113,7 +110,7 @@ test "next year, it's the apartment that kept the date that comes last" with sce
   play(() => {
     populate(["101", "102", "103"])
     (date, order) = drawn(:easter, ["101", "102", "103"])
-    give_up_as(order[0], date)
+    give_up_for(order[0], date)
     go_to("2028-01-10")
     (next_date, next_order) = drawn(:easter, ["101", "102", "103"])
     expect next_order.last() == order[1]
@@ -131,9 +128,9 @@ test "next year, it's the apartment that kept the date that comes last" with sce
 fn christmas_drawn_on(day: Str, apartments: [Str]) -> (Date, List<Text>) {
   populate(apartments)
   date = opened(:christmas)
-  enter_all(date, apartments)
+  enter_for(apartments, [date])
   go_to(day)
-  close(date)
+  close_draw(date)
   (date, drawing_of(signed_in("manager"), date).steps.map(step => step.entrant.apartment))
 }
 
@@ -152,14 +149,14 @@ test "a date that's passed down on the eve or later isn't a win" with scenarios 
   play(() => {
     (date, order) = christmas_drawn_on("2027-11-10", ["101", "102", "103"])
     go_to("2027-12-24", at: 0s)
-    give_up_as(order[0], date)
-    expect holder(date) == order[1]
+    give_up_for(order[0], date)
+    expect summary_of(date).holder == order[1]
     expect signed_in("manager").send(Server.apartments.one(order[1])).apartment.chances == 2
 
     if each(true, false) {
       go_to("2027-12-25", at: 23h + 58m)
-      give_up_as(order[1], date)
-      expect holder(date) == order[2]
+      give_up_for(order[1], date)
+      expect summary_of(date).holder == order[2]
     }
 
     expect next_christmas(order) == ([1, 2, 2], [])
@@ -170,7 +167,7 @@ test "a date that's passed down before the eve is a win" with scenarios {
   play(() => {
     (date, order) = christmas_drawn_on("2027-11-10", ["101", "102", "103"])
     go_to("2027-12-23", at: 23h + 59m)
-    give_up_as(order[0], date)
+    give_up_for(order[0], date)
     expect next_christmas(order) == ([1, 1, 2], [order[1]])
   })
 }
@@ -181,8 +178,8 @@ test "an apartment that was drawn first, and gives up on the holiday, is still t
     (date, order) = christmas_drawn_on("2027-12-24", ["101", "102"])
     is_holiday = each(false, true)
     if is_holiday { go_to("2027-12-25", at: 0s) } else { go_to("2027-12-24", at: 23h + 59m) }
-    give_up_as(order[0], date)
-    expect holder(date) == order[1]
+    give_up_for(order[0], date)
+    expect summary_of(date).holder == order[1]
     expect next_christmas(order) == ([1, 2], if is_holiday { [order[0]] } else { [] })
   })
 }
@@ -195,7 +192,7 @@ test "the draw, the record and the email say when a date came too late to be a w
     wait(1m)
     go_to(if is_late { "2027-12-24" } else { "2027-12-23" })
     since = checkpoint()
-    give_up_as(order[0], date)
+    give_up_for(order[0], date)
     wait(1m)
     [letter] = since.outgoing_calls("MAIL {heir}@example.com") else panic("just one is owed")
     expect letter.contains("isn't a win: you keep your extra chance") == is_late
@@ -245,15 +242,16 @@ test "a date passes over an apartment that has a win, and never comes back to it
     season = four_have_wished()
     close_season(season)
     go_to("2027-12-10")
-    expect give_up_as("101", new_year) fails e and e.message.contains("doesn't have this date")
+    expect give_up_for("101", new_years_eve) fails e
+      and e.message.contains("doesn't have this date")
     if each(true, false) {
-      give_up_as("102", new_year)
+      give_up_for("102", new_years_eve)
       expect holders(season) == "103 101 nobody"
-      give_up_as("103", eve)
+      give_up_for("103", christmas_eve)
       expect holders(season) == "104 101 nobody"
     } else {
-      give_up_as("103", eve)
-      give_up_as("102", new_year)
+      give_up_for("103", christmas_eve)
+      give_up_for("102", new_years_eve)
       expect holders(season) == "104 101 103"
     }
 
@@ -269,10 +267,10 @@ test "an apartment whose date came on the eve can be passed another, as a win" w
     wait(1m)
     go_to("2027-12-23")
     since = checkpoint()
-    give_up_as("103", eve)
+    give_up_for("103", christmas_eve)
     expect holders(season) == "104 101 102" and chances() == [1, 1, 1, 2]
     wait(1m)
-    give_up_as("101", christmas)
+    give_up_for("101", christmas)
     expect holders(season) == "104 104 102" and chances() == [1, 1, 1, 1]
     wait(1m)
     expect since.outgoing_calls("MAIL 104@example.com").map(it => it.contains("it isn't a win"))
@@ -284,10 +282,10 @@ test "an apartment whose date came on the eve can be passed another, as a win" w
 test "an apartment that gave up on the holiday has its win, and is passed over" with scenarios {
   play(() => {
     season = closed_on_christmas()
-    give_up_as("102", christmas)
+    give_up_for("102", christmas)
     expect holders(season) == "nobody 104 103"
     go_to("2027-12-26")
-    give_up_as("103", new_year)
+    give_up_for("103", new_years_eve)
     expect holders(season) == "nobody 104 nobody"
     expect chances() == [1, 1, 1, 2]
     expect signed_in("manager").send(Server.apartments.list()).map(it => it.wins) == [0, 1, 0, 0]
@@ -298,14 +296,14 @@ test "two dates that are given up at once don't both go to the same apartment" w
   play(() => {
     season = season_with_orders([:christmas, :new_years_eve], ["101 103", "102 103"])
     populate(["101", "102", "103"])
-    wish_for("101", [christmas])
-    wish_for("102", [new_year])
-    wish_for("103", [christmas, new_year])
+    enter_for(["101"], [christmas])
+    enter_for(["102"], [new_years_eve])
+    enter_for(["103"], [christmas, new_years_eve])
     go_to("2027-12-01")
     close_season(season)
     requests = [
       signed_in("101").new_call(Server.give_ups.give_up(christmas, "101")),
-      signed_in("102").new_call(Server.give_ups.give_up(new_year, "102")),
+      signed_in("102").new_call(Server.give_ups.give_up(new_years_eve, "102")),
     ]
 
     simulate(only: [], () => {
@@ -326,31 +324,18 @@ fn entered_for_easter_2028() -> Date {
   go_to("2028-01-06")
   date = opened(:easter)
   go_to("2028-01-10")
-  enter_all(date, ["101", "102"])
+  enter_for(["101", "102"], [date])
   date
-}
-
-fn close(date: Date) { signed_in("manager").send(Server.results.close(date)) }
-
-fn give_up_for(apartment: Str, name: Str, date: Date) {
-  signed_in(name).send(Server.give_ups.give_up(date, Text(apartment)))
-}
-
-fn expect_told_to_wait(apartment: Str, name: Str, date: Date) {
-  expect give_up_for(apartment, name, date) fails e
-    and e.kind is :forbidden
-    and e.message.contains("Ask another of its residents, or wait a week")
-  expect holder(date) == apartment
 }
 
 test "a manager who moves in before the closing can't give the date away" with scenarios {
   play(() => {
     date = entered_for_easter_2028()
     move("manager", "101")
-    close(date)
+    close_draw(date)
     wait(1m)
     (since, logged) = (checkpoint(), signed_in("101").send(Server.logbook.list(none, none)))
-    expect_told_to_wait("101", "manager", date)
+    expect_told_to_wait(:give_up, "101", date, by: "manager")
     wait(1m)
     expect signed_in("101").send(Server.logbook.list(none, none)) == logged
     expect since.outgoing_calls("MAIL").is_empty()
@@ -363,7 +348,7 @@ test "the week runs from moving in, and not from the closing" with scenarios, te
     go_to("2028-01-12")
     move("bia", "101")
     go_to("2028-01-15")
-    close(date)
+    close_draw(date)
 
     go_to("2028-01-19")
     move_clock(-1m)
@@ -371,11 +356,11 @@ test "the week runs from moving in, and not from the closing" with scenarios, te
     tab.click("Give up the date")
     tab.click("Give it up")
     expect tab.has_text(css("body"), "Ask another of its residents, or wait a week")
-    expect holder(date) == "101"
+    expect summary_of(date).holder == "101"
 
     move_clock(2m)
-    give_up_for("101", "bia", date)
-    expect holder(date) == "102"
+    give_up_for("101", date, by: "bia")
+    expect summary_of(date).holder == "102"
   })
 }
 
@@ -384,11 +369,11 @@ test "a new resident also waits to give up a date that was passed down" with sce
     date = entered_for_easter_2028()
     go_to("2028-01-11")
     move("bia", "102")
-    close(date)
-    give_up_as("101", date)
-    expect_told_to_wait("102", "bia", date)
-    give_up_as("102", date)
-    expect holder(date) is none
+    close_draw(date)
+    give_up_for("101", date)
+    expect_told_to_wait(:give_up, "102", date, by: "bia")
+    give_up_for("102", date)
+    expect summary_of(date).holder is none
   })
 }
 
@@ -399,9 +384,9 @@ test "the entry that counts is the one that stood at the closing" with scenarios
     move("bia", "101")
     signed_in("101").send(Server.entries.withdraw(date, "101"))
     signed_in("bia").send(Server.entries.enter(date, "101"))
-    close(date)
-    give_up_for("101", "bia", date)
-    expect holder(date) == "102"
+    close_draw(date)
+    give_up_for("101", date, by: "bia")
+    expect summary_of(date).holder == "102"
   })
 }
 
@@ -411,11 +396,11 @@ test "someone who is moved out and back waits, even if the entry is theirs" with
     go_to("2028-01-11")
     move("101", "102")
     move("101", "101")
-    close(date)
-    expect_told_to_wait("101", "101", date)
+    close_draw(date)
+    expect_told_to_wait(:give_up, "101", date, by: "101")
     go_to("2028-01-19")
-    give_up_as("101", date)
-    expect holder(date) == "102"
+    give_up_for("101", date)
+    expect summary_of(date).holder == "102"
   })
 }
 
@@ -424,12 +409,12 @@ test "on the last day, a new resident still waits, and an earlier one doesn't" w
     date = entered_for_easter_2028()
     go_to("2028-04-14")
     move("bia", "101")
-    close(date)
+    close_draw(date)
     go_to("2028-04-15")
     move_clock(11h + 59m)
-    expect_told_to_wait("101", "bia", date)
-    give_up_as("101", date)
-    expect holder(date) == "102"
+    expect_told_to_wait(:give_up, "101", date, by: "bia")
+    give_up_for("101", date)
+    expect summary_of(date).holder == "102"
   })
 }
 
@@ -464,7 +449,7 @@ test "whatever the order of events, just those who moved in after the entry wait
     }
 
     for deed in while_open { act_out(edit stays, deed, date) }
-    close(date)
+    close_draw(date)
     for deed in once_drawn { act_out(edit stays, deed, date) }
     for neighbor in Neighbor.all { act_out(edit stays, :give_up_date(neighbor), date) }
   })
@@ -491,7 +476,7 @@ fn act_out(edit stays: Map<Text, Stay>, deed: Deed, date: Date) {
     }
     :give_up_date(who) => {
       stay = stays.get(who.name) else return
-      has_date = holder(date) == stay.apartment
+      has_date = summary_of(date).holder == stay.apartment
       reply = signed_in(who.name).post_call(Server.give_ups.give_up(date, stay.apartment))
       expect reply.status() == if not has_date { 400 } else if stay.may_undo() { 200 } else { 403 }
     }

@@ -6,8 +6,8 @@ import ./draws
 import ./main { play }
 import ./results
 import ./scenes {
-  drawing_of, drawn, enter_all, give_up_as, go_to, go_to_planned_day, in_four_days, opened,
-  populate, signed_in,
+  drawing_of, drawn, enter_for, give_up_for, go_to, go_to_planned_day, in_four_days, opened,
+  populate, signed_in, three,
 }
 import ./schedule
 import ./state { Draw, Entry, Notice }
@@ -58,7 +58,7 @@ test "after two years of every holiday, each weight agrees with a tally" with sc
         }
 
         passes = Int(holiday) % 3
-        for apartment in order[..passes] { give_up_as(apartment, date) }
+        for apartment in order[..passes] { give_up_for(apartment, date) }
         winners[holiday] = order[passes]
         for place, apartment in order {
           if place != 0 and place != passes { losses.get_or_insert(apartment, 0) += 1 }
@@ -69,7 +69,7 @@ test "after two years of every holiday, each weight agrees with a tally" with sc
     // Residents are shown the same weights.
     go_to("2030-01-01")
     (date, ana) = (opened(:christmas), signed_in("101"))
-    enter_all(date, everyone)
+    enter_for(everyone, [date])
     expect ana.send(Server.draws.one(date)).entrants.map(it => Int(it.losses)) == losses.values()
     expect ana.send(Server.apartments.list()).map(it => it.chances - 1) == losses.values()
   })
@@ -85,8 +85,6 @@ const clashes = [
   Clash { year: 2038, moving: :corpus_christi, fixed: :saint_john },
 ]
 
-const three: [Str] = ["101", "102", "103"]
-
 // 101 wins the holiday that moves in the year before, and 102 the other.
 fn win_the_year_before(clash: Clash) {
   populate(three)
@@ -96,7 +94,7 @@ fn win_the_year_before(clash: Clash) {
 
 // Enters all three apartments, and returns those that would come last.
 fn held_back(date: Date) -> List<Text> {
-  enter_all(date, three)
+  enter_for(three, [date])
   entrants = signed_in("manager").send(Server.draws.one(date)).entrants
   entrants.filter(it => it.won_last_year).map(it => it.apartment)
 }

@@ -9,7 +9,7 @@ import ./logbook
 import ./main { play, play_with }
 import ./reset
 import ./scenes {
-  drawn, from_now, give_up_as, in_four_days, joined, mailed_code, move, open_for, opened, populate,
+  drawn, from_now, give_up_for, in_four_days, joined, mailed_code, move, open_for, opened, populate,
   replan, resident, signed_in,
 }
 import ./schedule
@@ -55,8 +55,8 @@ test "after an outage, nobody is told that the room is theirs once they've given
   play(() => {
     populate(["101", "102"])
     ((date, order), since) = (drawn(:easter, ["101", "102"]), from_now())
-    outage_with(() => give_up_as(order[0], date))
-    give_up_as(order[1], date)
+    outage_with(() => give_up_for(order[0], date))
+    give_up_for(order[1], date)
     wait(15m)
     expect inbox(since, order[1])
       == ["The party room is yours for Easter 2027", "Your apartment gave up Easter 2027"]

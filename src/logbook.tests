@@ -11,7 +11,8 @@ import ./people { Person }
 import ./results
 import ./roles { Role }
 import ./scenes {
-  eve, go_to_planned_day, id_of, invited, joined, move, opened, resident, season_of, signed_in,
+  christmas_eve, go_to_planned_day, id_of, invited, joined, move, opened, resident, season_of,
+  signed_in,
 }
 import ./schedule
 import ./takings
@@ -126,7 +127,7 @@ test "whatever two requests a resident repeats, they add about a hundred lines i
     (ana, manager) = (resident("ana", "101"), signed_in("manager"))
     (won, open) = (opened(:easter), opened(:christmas))
     (season, free) = (season_of([:christmas_eve, :new_years_eve]), opened(:labor_day))
-    for date in [won, eve] { ana.send(Server.entries.enter(date, "101")) }
+    for date in [won, christmas_eve] { ana.send(Server.entries.enter(date, "101")) }
     resident("bia", "102").send(Server.entries.enter(free, "102"))
     go_to_planned_day(won)
     for date in [won, free] { manager.send(Server.results.close(date)) }
@@ -138,7 +139,7 @@ test "whatever two requests a resident repeats, they add about a hundred lines i
         reply = match habit {
           :enter => ana.post_call(Server.entries.enter(open, "101"))
           :withdraw => ana.post_call(Server.entries.withdraw(open, "101"))
-          :reorder => ana.post_call(Server.wishes.reorder(season, "101", [eve]))
+          :reorder => ana.post_call(Server.wishes.reorder(season, "101", [christmas_eve]))
           :take_date => ana.post_call(Server.takings.take_date(free, "101"))
           :give_up => {
             expect ana.post_call(Server.give_ups.give_up(free, "101")).status() < 500

@@ -2,7 +2,7 @@ import server/scenarios { checkpoint, kill, last_as_reply, set_peer, start, wait
 import ./main { play }
 import ./people
 import ./scenes {
-  drawn, from_now, give_up_as, joined, move, opened, populate, resident, signed_in, subjects,
+  drawn, from_now, give_up_for, joined, move, opened, populate, resident, signed_in, subjects,
 }
 
 test "residents hear of a draw, entrants of its result, and the next in line of a pass"
@@ -13,7 +13,7 @@ test "residents hear of a draw, entrants of its result, and the next in line of 
     since = from_now()
     (date, order) = drawn(:easter, ["101", "102", "103"])
     wait(1m)
-    give_up_as(order[0], date)
+    give_up_for(order[0], date)
     wait(1m)
 
     (opening, result) = ("Entries are open for Easter 2027", "Apartment {order[0]} won Easter 2027")

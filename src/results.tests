@@ -11,8 +11,8 @@ import ./give_ups
 import ./main { play }
 import ./people
 import ./scenes {
-  drawing_of, drawn, enter_all, go_to, go_to_planned_day, in_four_days, invited, move, opened,
-  populate, resident, signed_in,
+  close_draw, drawing_of, drawn, enter_for, go_to, go_to_planned_day, in_four_days, invited, move,
+  opened, populate, resident, signed_in,
 }
 import ./schedule { Notice }
 
@@ -45,7 +45,7 @@ test "a draw that has been made can't be run again, changed or removed" with sce
     refusal = "This draw has already been made, and can't be changed."
     expect manager.send(Server.results.close(date)) fails e and e.message == refusal
     expect manager.send(Server.schedule.remove(date)) fails e and e.message == refusal
-    expect enter_all(date, ["103"]) fails e and e.message == refusal
+    expect enter_for(["103"], [date]) fails e and e.message == refusal
     expect signed_in("101").send(Server.entries.withdraw(date, "101")) fails e
       and e.message == refusal
     expect opened(:easter) fails e and e.message.contains("already has a draw")
@@ -57,13 +57,12 @@ test "only a manager closes a draw, and not an empty one or one that's past" wit
   play(() => {
     (ana, date) = (resident("101", "101"), opened(:easter))
     go_to_planned_day(date)
-    expect signed_in("manager").send(Server.results.close(date)) fails e
+    expect close_draw(date) fails e
       and e.message == "Nobody has entered, so there's nothing to draw."
-    enter_all(date, ["101"])
+    enter_for(["101"], [date])
     expect ana.send(Server.results.close(date)) fails e and e.kind is :forbidden
     go_to("2027-03-29")
-    expect signed_in("manager").send(Server.results.close(date)) fails e
-      and e.message == "That holiday has gone by."
+    expect close_draw(date) fails e and e.message == "That holiday has gone by."
   })
 }
 
@@ -71,7 +70,7 @@ test "two closings race an entry: there's one draw, with every accepted entry" w
   play(() => {
     populate(["101"])
     (late, manager, date) = (resident("102", "102"), signed_in("manager"), opened(:easter))
-    enter_all(date, ["101"])
+    enter_for(["101"], [date])
     go_to_planned_day(date)
     requests = [
       manager.new_call(Server.results.close(date)),
@@ -92,7 +91,7 @@ test "a withdrawal races a closing: it's accepted just if it's left out of the o
   play(() => {
     populate(["101", "102"])
     (manager, date) = (signed_in("manager"), opened(:easter))
-    enter_all(date, ["101", "102"])
+    enter_for(["101", "102"], [date])
     go_to_planned_day(date)
     requests = [
       manager.new_call(Server.results.close(date)),
@@ -113,7 +112,7 @@ test "a closing races another manager who puts the draw off: just one of them wo
     populate(["101"])
     (manager, (other, _)) = (signed_in("manager"), invited("bo", :manager))
     (date, notice) = (opened(:easter), in_four_days())
-    enter_all(date, ["101"])
+    enter_for(["101"], [date])
     go_to_planned_day(date)
     requests = [
       manager.new_call(Server.results.close(date)),
@@ -132,7 +131,7 @@ test "whatever fails during a closing, the order is the one that was sealed" wit
   play(() => {
     populate(["101", "102"])
     (manager, date) = (signed_in("manager"), opened(:easter))
-    enter_all(date, ["101", "102"])
+    enter_for(["101", "102"], [date])
     go_to_planned_day(date)
     sealed = manager.send(Server.draws.one(date)).fingerprint
     closer = manager.with_header("idempotency-key", "closing")
@@ -149,7 +148,7 @@ test "nobody is sent the seed until the draw is made" with scenarios, test_tabs 
   play(() => {
     populate(["101"])
     (since, manager, date) = (checkpoint(), signed_in("manager"), opened(:easter))
-    enter_all(date, ["101"])
+    enter_for(["101"], [date])
     go_to_planned_day(date)
     office = manager.open_tab("/")
     office.click("Easter 2027")
@@ -189,7 +188,7 @@ test "until the planned day, residents are told to enter and the manager to wait
     populate(["101"])
     notice = Notice { planned_for: on("2027-03-10") }
     date = signed_in("manager").send(Server.schedule.open(:easter, notice))
-    enter_all(date, ["101"])
+    enter_for(["101"], [date])
     go_to("2027-03-09", at: 23h + 59m)
     (tab, office) =
       (signed_in("101").open_tab("/draws/{date}"), signed_in("manager").open_tab("/draws/{date}"))
@@ -212,12 +211,12 @@ test "someone who enters just after the closing is told why they can't" with sce
   play(() => {
     populate(["101", "102"])
     date = opened(:easter)
-    enter_all(date, ["101"])
+    enter_for(["101"], [date])
     go_to_planned_day(date)
     tab = signed_in("102").open_tab("/")
     tab.set_network(:late_request(5s))
     tab.click("Enter 102 for Easter 2027")
-    signed_in("manager").send(Server.results.close(date))
+    close_draw(date)
     tab.set_network(:ok)
     test_tabs.wait(6s)
     expect tab.has_text(css("body"), "This draw has already been made, and can't be changed.")
@@ -231,7 +230,7 @@ test "a draw can still be entered and made on its holiday" with scenarios {
     go_to("2027-03-28")
     manager = signed_in("manager")
     expect manager.send(Server.draws.one(date)).summary.stage is :open
-    enter_all(date, ["101"])
+    enter_for(["101"], [date])
     manager.send(Server.results.close(date))
     expect manager.send(Server.draws.one(date)).summary.holder == "101"
   })
@@ -259,7 +258,7 @@ fn sent_about_an_open_draw() -> List<Text> {
   move_clock(96h)
   (manager, ana) = (signed_in("manager"), signed_in("101"))
   replies.push(manager.post_call(Server.results.close(date)))
-  enter_all(date, ["101", "102"])
+  enter_for(["101", "102"], [date])
 
   var sent = List<Text>()
   for client in [copy manager, copy ana, signed_in("103")] {

@@ -5,6 +5,7 @@ import server/private_rows { Private }
 import ../share/holidays { Holiday, on }
 import ../share/lottery { Entrant }
 import ./roles { Role }
+import ./scenes { christmas, new_years_eve }
 import ./state { Apartment, Draw, Entry, GiveUp, Home, LogEntry, Notice, Taking }
 
 const only_a_manager = "only a manager can change apartments, homes or draws"
@@ -47,8 +48,6 @@ test "only a manager can say who lives where" {
   expect broken_by("manager", State {}, db => db.homes.put("ana", home)) is none
   expect broken_by("ana", State {}, db => db.homes.put("ana", home)) == only_a_manager
 }
-
-const christmas = on("2027-12-25")
 
 // It has no planned day, as an earlier release allowed, so it can be closed at any time.
 const draw = Draw {
@@ -467,8 +466,6 @@ test "a resident's new name gets a line in the logbook, with the old one" {
 
 // ## Seasons
 
-const new_year = on("2027-12-31")
-
 // Opens the holiday as a date of the season "year-end". Its seed is its date.
 fn open_in_season(edit db: State, holiday: Holiday, season: Text? = "year-end") {
   date = holiday.date_in(2027) else panic("the calendar has that year")
@@ -503,7 +500,7 @@ test "no date of a season is added, replanned or removed alone" {
   expect broken_by("manager", db, it => put_off(edit it, christmas)) == rule
   expect broken_by("manager", db, it => remove_draw(edit it, christmas)) == rule
 
-  both = [christmas, new_year]
+  both = [christmas, new_years_eve]
   expect broken_by("manager", db, it => {
     for date in both { put_off(edit it, date) }
   }) is none
@@ -515,11 +512,14 @@ test "no date of a season is added, replanned or removed alone" {
 
 const closing_time = midnight_before("2027-12-01")
 
-// Ana has entered 101 for Christmas, and then for New Year.
+// Ana has entered 101 for Christmas, and then for New Year's Eve.
 fn with_wishes() -> State {
   var db = with_season()
   db.homes.put("ana", Home { apartment: "101", since: today })
-  for rank, date in [christmas, new_year] { db.entries.put((date, "101"), Entry { ..entry, rank }) }
+  for rank, date in [christmas, new_years_eve] {
+    db.entries.put((date, "101"), Entry { ..entry, rank })
+  }
+
   db
 }
 
@@ -537,12 +537,12 @@ test "someone who moved in after any wish was entered waits a week to add or ran
   db.homes.put("manager", Home { apartment: "101", since })
   wish = Entry { user_id: "manager", at: since + stay, rank: 1 }
   if each(false, true) {
-    db.entries.remove((new_year, "101"))
+    db.entries.remove((new_years_eve, "101"))
   } else {
-    db.entries.put((new_year, "101"), Entry { ..wish, rank: -1 })
+    db.entries.put((new_years_eve, "101"), Entry { ..wish, rank: -1 })
   }
 
-  expect broken_by("manager", db, it => it.entries.put((new_year, "101"), wish), now: wish.at)
+  expect broken_by("manager", db, it => it.entries.put((new_years_eve, "101"), wish), now: wish.at)
     == broken
 }
 
@@ -565,9 +565,9 @@ fn broken_at_closing(before: State, make_edit: fn(edit State)) -> Text? {
 
 test "a season's dates are drawn all at once or not at all" {
   (rule, db) = ("a season's dates are drawn all at once or not at all", with_wishes())
-  expect broken_at_closing(db, it => close_with(edit it, [christmas, new_year], [christmas]))
+  expect broken_at_closing(db, it => close_with(edit it, [christmas, new_years_eve], [christmas]))
     is none
-  expect broken_at_closing(db, it => close_with(edit it, [christmas, new_year], none)) == rule
+  expect broken_at_closing(db, it => close_with(edit it, [christmas, new_years_eve], none)) == rule
   expect broken_at_closing(db, it => close_with(edit it, [christmas], [christmas])) == rule
   expect broken_at_closing(db, it => close_with(edit it, [], [])) == rule
 }
@@ -575,7 +575,7 @@ test "a season's dates are drawn all at once or not at all" {
 test "a date leaves its season only at the closing, and only if it has no entries" {
   var db = with_wishes()
   has_entry = each(false, true)
-  if not has_entry { db.entries.remove((new_year, "101")) }
+  if not has_entry { db.entries.remove((new_years_eve, "101")) }
   broken = broken_at_closing(db, it => {
     close_with(edit it, [christmas], [christmas])
     open_in_season(edit it, :new_years_eve, season: none)
@@ -585,7 +585,8 @@ test "a date leaves its season only at the closing, and only if it has no entrie
 }
 
 test "a season is shared out by its orders and its wishes, once and for all" {
-  (both, rigged) = ([christmas, new_year], each<List<Date>>([], [new_year], [christmas, new_year]))
+  (both, rigged) =
+    ([christmas, new_years_eve], each<List<Date>>([], [new_years_eve], [christmas, new_years_eve]))
   var db = with_wishes()
   expect broken_at_closing(db, it => close_with(edit it, both, rigged))
     == "a season is shared out by its orders and its wishes"
@@ -598,15 +599,15 @@ test "a season is shared out by its orders and its wishes, once and for all" {
     == "a draw and its entries don't change once it's made"
 }
 
-// 101 has Christmas and 102 has New Year, and each is next in the other's order.
+// 101 has Christmas and 102 has New Year's Eve, and each is next in the other's order.
 fn after_sharing() -> State {
   var db = with_entries()
-  db.entries.put((new_year, "102"), entry)
+  db.entries.put((new_years_eve, "102"), entry)
   for holiday in [Holiday.christmas, :new_years_eve] { open_in_season(edit db, holiday) }
   steps = drawing().steps.sorted_by(step => step.entrant.apartment)
   db.drawings.put(christmas, Drawing { ..drawing(), steps })
-  db.drawings.put(new_year, Drawing { ..drawing(), steps: steps.reversed() })
-  db.sharings.put("year-end", Map.of([christmas, new_year], date => (date, Size(0))))
+  db.drawings.put(new_years_eve, Drawing { ..drawing(), steps: steps.reversed() })
+  db.sharings.put("year-end", Map.of([christmas, new_years_eve], date => (date, Size(0))))
   db
 }
 
@@ -622,8 +623,8 @@ test "a date passes over just the apartments that have a win in its season" {
   expect broken_by("ana", db, it => pass_on(edit it, christmas, 0)) == rule
   expect broken_by("ana", db, it => pass_on(edit it, christmas, 1)) is none
   pass_on(edit db, christmas, 1)
-  expect broken_by("bia", db, it => pass_on(edit it, new_year, 0)) is none
-  expect broken_by("bia", db, it => pass_on(edit it, new_year, 1)) == rule
+  expect broken_by("bia", db, it => pass_on(edit it, new_years_eve, 0)) is none
+  expect broken_by("bia", db, it => pass_on(edit it, new_years_eve, 1)) == rule
 }
 
 // Another rule would refuse this first.
@@ -644,13 +645,13 @@ fn with_free_date() -> State {
   db
 }
 
-fn take_for(edit db: State, apartment: Text, at: Moment = today, is_given_up: Bool = false) {
+fn save_taking(edit db: State, apartment: Text, at: Moment = today, is_given_up: Bool = false) {
   db.takings.put((christmas, apartment), Taking { at, is_given_up })
 }
 
 fn after_taking() -> State {
   var db = with_free_date()
-  take_for(edit db, "103")
+  save_taking(edit db, "103")
   db
 }
 
@@ -664,12 +665,12 @@ test "a date is only taken or freed by the apartment's own resident, until its h
     ("manager", today, rule),
   )
 
-  expect broken_by(user_id, with_free_date(), db => take_for(edit db, "103", at: now), now: now)
+  expect broken_by(user_id, with_free_date(), db => save_taking(edit db, "103", at: now), now: now)
     == broken
   expect broken_by(
     user_id,
     after_taking(),
-    db => take_for(edit db, "103", is_given_up: true),
+    db => save_taking(edit db, "103", is_given_up: true),
     now: now,
   ) == broken
 }
@@ -687,46 +688,47 @@ test "someone who moved in after a date was taken waits a week to give it up" {
   expect broken_by(
     "manager",
     db,
-    it => take_for(edit it, "103", is_given_up: true),
+    it => save_taking(edit it, "103", is_given_up: true),
     now: since + stay,
   ) == broken
 }
 
 test "a taking can't be backdated or removed, and is only renewed once it's given up" {
   rule = "a taking is saved with its time, which stands until it's given up and taken again"
-  expect broken_by("caio", with_free_date(), it => take_for(edit it, "103", at: today - 1h)) == rule
+  expect broken_by("caio", with_free_date(), it => save_taking(edit it, "103", at: today - 1h))
+    == rule
 
   var db = after_taking()
-  expect broken_by("caio", db, it => take_for(edit it, "103", at: today + 1h)) == rule
-  take_for(edit db, "103", is_given_up: true)
+  expect broken_by("caio", db, it => save_taking(edit it, "103", at: today + 1h)) == rule
+  save_taking(edit db, "103", is_given_up: true)
   expect broken_by("caio", db, it => it.takings.remove((christmas, "103"))) == rule
-  expect broken_by("dora", db, it => take_for(edit it, "104")) is none
+  expect broken_by("dora", db, it => save_taking(edit it, "104")) is none
 
   // Someone who has moved in since needn't wait for that.
   now = today + 2h
   db.homes.put("rui", Home { apartment: "103", since: today + 1h })
-  expect broken_by("rui", db, it => take_for(edit it, "103"), now: now) == rule
-  expect broken_by("rui", db, it => take_for(edit it, "103", at: now), now: now) is none
+  expect broken_by("rui", db, it => save_taking(edit it, "103"), now: now) == rule
+  expect broken_by("rui", db, it => save_taking(edit it, "103", at: now), now: now) is none
 }
 
 test "a date is only taken if it's been drawn and nobody has it" {
   rule = "a date is only taken if it's been drawn and nobody has it"
-  expect broken_by("caio", each(with_entries(), after_drawing()), it => take_for(edit it, "103"))
+  expect broken_by("caio", each(with_entries(), after_drawing()), it => save_taking(edit it, "103"))
     == rule
 
   var db = after_taking()
-  if each(false, true) { take_for(edit db, "104", is_given_up: true) }
-  expect broken_by("dora", db, it => take_for(edit it, "104")) == rule
+  if each(false, true) { save_taking(edit db, "104", is_given_up: true) }
+  expect broken_by("dora", db, it => save_taking(edit it, "104")) == rule
 }
 
 test "no apartment takes a date that it won or was passed, though one that was passed over can" {
   rule = "no apartment takes a date that it won or was passed, and gave up"
   (user_id, apartment) = each<(Text, Text)>(("ana", "101"), ("bia", "102"))
-  expect broken_by(user_id, with_free_date(), db => take_for(edit db, apartment)) == rule
+  expect broken_by(user_id, with_free_date(), db => save_taking(edit db, apartment)) == rule
 
   var db = after_sharing()
   pass_on(edit db, christmas, 1)
-  expect broken_by(user_id, db, it => take_for(edit it, apartment))
+  expect broken_by(user_id, db, it => save_taking(edit it, apartment))
     == if apartment == "101" { some(rule) } else { none }
 }
 
@@ -734,7 +736,7 @@ test "a change that takes a date leaves every draw alone" {
   var db = with_free_date()
   open_in_season(edit db, :new_years_eve, season: none)
   expect broken_by("caio", db, it => {
-    take_for(edit it, "103")
-    it.entries.put((new_year, "103"), entry)
+    save_taking(edit it, "103")
+    it.entries.put((new_years_eve, "103"), entry)
   }) == "taking a date changes no order, chances or place next year"
 }

@@ -28,11 +28,14 @@ import ./wishes
 
 // ## Apartments and dates
 
+pub const three: [Str] = ["101", "102", "103"]
 pub const four: [Str] = ["101", "102", "103", "104"]
 
-pub const eve = on("2027-12-24")
+pub const easter = on("2027-03-28")
+pub const christmas_eve = on("2027-12-24")
 pub const christmas = on("2027-12-25")
-pub const new_year = on("2027-12-31")
+pub const new_years_eve = on("2027-12-31")
+pub const new_years_day = on("2028-01-01")
 pub const year_end: List<Holiday> = [:christmas_eve, :christmas, :new_years_eve]
 
 // ## People
@@ -119,8 +122,7 @@ pub fn go_to(day: Str, at: Duration = 12h) {
 pub fn go_to_planned_day(date: Date) { go_to("{planned_day(date)}") }
 
 fn planned_day(date: Date) -> Date {
-  notice = signed_in("manager").send(Server.draws.one(date)).summary.notice
-  notice.planned_for else panic("it was opened with one")
+  summary_of(date).notice.planned_for else panic("it was opened with one")
 }
 
 // ## What the manager does
@@ -143,10 +145,12 @@ pub fn replan(date: Date, day: Date?) {
   _ = signed_in("manager").send(Server.schedule.set_notice(date, change))
 }
 
+pub fn close_draw(date: Date) { signed_in("manager").send(Server.results.close(date)) }
+
 // Opens a draw, enters these apartments and closes it four days on. Returns its date and the order.
 pub fn drawn(holiday: Holiday, apartments: [Str]) -> (Date, List<Text>) {
   (date, manager) = (opened(holiday), signed_in("manager"))
-  enter_all(date, apartments)
+  enter_for(apartments, [date])
   go_to_planned_day(date)
   manager.send(Server.results.close(date))
   (date, drawing_of(manager, date).steps.map(step => step.entrant.apartment))
@@ -185,33 +189,56 @@ pub fn close_season(season: Text) {
 
 // ## What residents do
 
-pub fn enter_all(date: Date, apartments: [Str]) {
+// Each of these is done by the resident that `populate` gave the apartment, unless `by` names
+// someone else.
+fn acting_for(apartment: Str, by: Str?) -> TestClient { signed_in(by else apartment) }
+
+// In a season, that ranks the dates in this order.
+pub fn enter_for(apartments: [Str], dates: [Date], by: Str? = none) {
   for apartment in apartments {
-    signed_in(apartment).send(Server.entries.enter(date, Text(apartment)))
+    client = acting_for(apartment, by)
+    for date in dates { client.send(Server.entries.enter(date, Text(apartment))) }
   }
 }
 
-// Has the apartment's resident, who signs in by its label, enter these dates in turn.
-pub fn wish_for(apartment: Str, dates: [Date]) {
-  client = signed_in(apartment)
-  for date in dates { client.send(Server.entries.enter(date, Text(apartment))) }
+pub fn reorder_for(apartment: Str, season: Text, ranking: List<Date>, by: Str? = none) {
+  acting_for(apartment, by).send(Server.wishes.reorder(season, Text(apartment), ranking))
 }
 
-pub fn reorder_as(name: Str, season: Text, ranking: List<Date>) {
-  signed_in(name).send(Server.wishes.reorder(season, "101", ranking))
+pub fn give_up_for(apartment: Str, date: Date, by: Str? = none) {
+  acting_for(apartment, by).send(Server.give_ups.give_up(date, Text(apartment)))
 }
 
-pub fn give_up_as(apartment: Str, date: Date) {
-  signed_in(apartment).send(Server.give_ups.give_up(date, Text(apartment)))
+pub fn take_for(apartment: Str, date: Date, by: Str? = none) {
+  acting_for(apartment, by).send(Server.takings.take_date(date, Text(apartment)))
 }
 
-pub fn take_as(apartment: Str, date: Date) {
-  signed_in(apartment).send(Server.takings.take_date(date, Text(apartment)))
+pub type WaitingTo = give_up | add_a_wish
+
+// Someone who has just moved in is refused and told why, and the date stays where it was.
+pub fn expect_told_to_wait(to: WaitingTo, apartment: Str, date: Date, by: Str) {
+  match to {
+    :give_up => {
+      expect give_up_for(apartment, date, by: by) fails e
+        and e.kind is :forbidden
+        and e.message
+          == "That was settled before you moved into {apartment}. Ask another of its residents, or wait a week from when you moved in."
+      expect summary_of(date).holder == apartment
+    }
+    :add_a_wish => expect enter_for([apartment], [date], by: by) fails e
+      and e.kind is :forbidden
+      and e.message
+        == "{apartment} had wishes in this season before you moved in. Ask another of its residents to add this one, or wait a week from when you moved in."
+  }
 }
 
 // ## Reading back
 
 pub fn all_draws() -> List<draws.Summary> { signed_in("manager").send(Server.draws.list()) }
+
+pub fn summary_of(date: Date) -> draws.Summary {
+  signed_in("manager").send(Server.draws.one(date)).summary
+}
 
 pub fn drawing_of(client: TestClient, date: Date) -> Drawing {
   client.send(Server.draws.one(date)).drawing else panic("it hasn't been drawn")
@@ -238,7 +265,7 @@ pub fn held_back_in_2028() -> List<Text> {
   go_to("2028-11-01")
   season = season_of(year_end, "2028-12-01")
   for apartment in four {
-    wish_for(apartment, ["2028-12-24", "2028-12-25", "2028-12-31"].map(day => on(day)))
+    enter_for([apartment], ["2028-12-24", "2028-12-25", "2028-12-31"].map(day => on(day)))
   }
 
   signed_in("manager").send(Server.draws.season(season)).dates.map(date => {
@@ -292,27 +319,28 @@ pub fn play_two_years() {
   go_to("2029-01-10")
 }
 
-// It's 1 December. Closing will give Eve to 103, Christmas to 101 and New Year to 102.
+// It's 1 December. Closing will give Christmas Eve to 103, Christmas to 101 and New Year's Eve to
+// 102.
 pub fn four_have_wished() -> Text {
   season = season_with_orders(year_end, ["101 103 104", "101 104 102", "101 102 103"])
   populate(four)
-  wish_for("101", [christmas, new_year, eve])
-  wish_for("102", [christmas, new_year])
-  wish_for("103", [new_year, eve])
-  wish_for("104", [christmas, eve])
+  enter_for(["101"], [christmas, new_years_eve, christmas_eve])
+  enter_for(["102"], [christmas, new_years_eve])
+  enter_for(["103"], [new_years_eve, christmas_eve])
+  enter_for(["104"], [christmas, christmas_eve])
   _ = from_now()
   go_to("2027-12-01")
   season
 }
 
-// It's 25 December, and Eve has lapsed. Christmas goes to 102, and New Year to 103.
+// It's 25 December, and Christmas Eve has lapsed. Christmas goes to 102, and New Year's Eve to 103.
 pub fn closed_on_christmas() -> Text {
   season = season_with_orders(year_end + [:new_years_day], ["", "102 104", "103 102"], "2027-12-20")
   populate(four)
-  wish_for("101", [eve])
-  wish_for("102", [christmas, new_year])
-  wish_for("103", [new_year])
-  wish_for("104", [christmas])
+  enter_for(["101"], [christmas_eve])
+  enter_for(["102"], [christmas, new_years_eve])
+  enter_for(["103"], [new_years_eve])
+  enter_for(["104"], [christmas])
   go_to("2027-12-25")
   close_season(season)
   season

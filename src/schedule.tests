@@ -7,8 +7,8 @@ import ./entries
 import ./main { play }
 import ./results
 import ./scenes {
-  all_draws, christmas, eve, from_now, go_to, latest_deed, new_year, open_for, opened, replan,
-  resident, season_of, signed_in, subjects, year_end,
+  all_draws, christmas, christmas_eve, close_draw, easter, from_now, go_to, latest_deed,
+  new_years_eve, open_for, opened, replan, resident, season_of, signed_in, subjects, year_end,
 }
 
 const bad_first_plan =
@@ -142,8 +142,7 @@ test "a planned day is put off freely, brought forward with notice, and never re
     expect letter.contains("enter your apartment before 14 June 2027,")
 
     go_to("2027-06-14")
-    expect signed_in("manager").send(Server.results.close(date)) fails e
-      and e.message.ends_with("15 June 2027.")
+    expect close_draw(date) fails e and e.message.ends_with("15 June 2027.")
   })
 }
 
@@ -162,7 +161,7 @@ test "a holiday that's under four days away isn't offered, and can't be opened" 
 test "just the changes of day that NOTES.md allows are accepted" {
   (was, wanted) = (each(0, 5, 10, 12, 20, 28), each(0..=29))
   if wanted == was { return }
-  (easter, now) = (on("2027-03-28"), on("2027-03-10").start_of_day() + 3h + each(0s, 24h - 1ms))
+  now = on("2027-03-10").start_of_day() + 3h + each(0s, 24h - 1ms)
   is_refused = check_new_plan(Date.of(2027, 3, was), Date.of(2027, 3, wanted), easter, now) fails _
   earliest = if wanted < was { 14 } else { 10 }
   expect is_refused != (earliest <= wanted <= 28)
@@ -213,7 +212,7 @@ test "a season opens with one email, one line, and a seed for each date" with sc
     go_to("2027-11-01")
     (since, season) = (checkpoint(), season_of([:new_years_eve, :christmas_eve, :christmas]))
     expect all_draws().map(it => (it.date, it.season == season, it.notice.planned_for))
-      == [eve, christmas, new_year].map(date => (date, true, some(on("2027-12-01"))))
+      == [christmas_eve, christmas, new_years_eve].map(date => (date, true, some(on("2027-12-01"))))
 
     wait(1m)
     expect subjects(since, "ana")
@@ -225,7 +224,7 @@ test "a season opens with one email, one line, and a seed for each date" with sc
 
     ana = signed_in("ana")
     expect Set.of(all_draws().map(it => ana.send(Server.draws.one(it.date)).fingerprint)).size == 3
-    expect ana.send(Server.logbook.list(each(eve, christmas, new_year), none)).lines
+    expect ana.send(Server.logbook.list(each(christmas_eve, christmas, new_years_eve), none)).lines
         .map(it => it.deed)
       == ["opened a season of Christmas Eve 2027, Christmas Day 2027, New Year's Eve 2027"]
   })
@@ -269,8 +268,8 @@ test "no date of a season is closed, replanned or removed alone" with scenarios 
     manager = signed_in("manager")
     refusal = "That date is in a season, and can't be closed, changed or removed alone."
     expect manager.send(Server.results.close(christmas)) fails e and e.message == refusal
-    expect manager.send(Server.schedule.remove(eve)) fails e and e.message == refusal
-    expect replan(new_year, on("2027-12-10")) fails e and e.message == refusal
+    expect manager.send(Server.schedule.remove(christmas_eve)) fails e and e.message == refusal
+    expect replan(new_years_eve, on("2027-12-10")) fails e and e.message == refusal
     expect manager.send(Server.schedule.remove_season(season)) fails e
       and e.message == "A season can't be removed while it has entries."
 
@@ -290,7 +289,7 @@ test "a season is replanned as a draw is, up to its earliest holiday" with scena
     expect renotice(season, none) fails e and e.message.ends_with("but not removed.")
     expect renotice(season, on("2027-11-04")) fails e and e.message.contains("at least four days")
     expect renotice(season, christmas) fails e and e.message.contains("between today and")
-    renotice(season, eve)
+    renotice(season, christmas_eve)
     renotice(season, on("2027-11-05"), note: "No grill.")
     expect all_draws().map(it => it.notice)
       == List.filled(3, Notice { planned_for: on("2027-11-05"), note: "No grill." })
@@ -311,6 +310,6 @@ test "a date that has lapsed stays as it was when its season is edited or remove
     renotice(season, on("2027-12-01"), note: "Last call.")
     expect all_draws().map(it => Text(it.notice.note)) == ["", "Last call.", "Last call."]
     signed_in("manager").send(Server.schedule.remove_season(season))
-    expect all_draws().map(it => (it.date, it.stage)) == [(eve, :lapsed)]
+    expect all_draws().map(it => (it.date, it.stage)) == [(christmas_eve, :lapsed)]
   })
 }

@@ -11,10 +11,10 @@ import ./entries
 import ./main { play }
 import ./results
 import ./scenes {
-  all_draws, chances, christmas, close_season, closed_on_christmas, drawing_of, drawn, eve, four,
-  four_have_wished, give_up_as, go_to, held_back_in_2028, holders, latest_deed, new_year, populate,
-  reorder_as, season_of, season_with_orders, signed_in, subjects, take_as, wish_for, wishes_of,
-  year_end,
+  all_draws, chances, christmas, christmas_eve, close_season, closed_on_christmas, drawing_of,
+  drawn, enter_for, four, four_have_wished, give_up_for, go_to, held_back_in_2028, holders,
+  latest_deed, new_years_day, new_years_eve, populate, reorder_for, season_of, season_with_orders,
+  signed_in, subjects, take_for, three, wishes_of, year_end,
 }
 import ./schedule
 import ./wishes
@@ -49,8 +49,8 @@ test "an apartment gets its first wish, though another is earlier in that order"
   play(() => {
     season = season_with_orders([:christmas, :new_years_eve], ["102 101", "101 102"])
     populate(["101", "102"])
-    wish_for("101", [christmas, new_year])
-    wish_for("102", [new_year, christmas])
+    enter_for(["101"], [christmas, new_years_eve])
+    enter_for(["102"], [new_years_eve, christmas])
     go_to("2027-12-01")
     close_season(season)
     expect holders(season) == "101 102"
@@ -62,7 +62,7 @@ test "a season is closed by a manager, from its planned day, with something to d
   play(() => {
     populate(["101"])
     season = season_of(year_end)
-    wish_for("101", [eve])
+    enter_for(["101"], [christmas_eve])
     go_to("2027-11-30", at: 23h + 59m)
     expect close_season(season) fails e
       and e.message == "This draw can't be closed until its planned day, 1 December 2027."
@@ -83,8 +83,8 @@ test "nothing about a season can be changed once it's closed" with scenarios {
   play(() => {
     populate(["101", "102"])
     season = season_of([:christmas, :new_years_eve])
-    wish_for("101", [christmas, new_year])
-    reorder_as("101", season, [new_year, christmas])
+    enter_for(["101"], [christmas, new_years_eve])
+    reorder_for("101", season, [new_years_eve, christmas])
     go_to("2027-12-01")
     close_season(season)
     expect holders(season) == "nobody 101"
@@ -95,10 +95,10 @@ test "nothing about a season can be changed once it's closed" with scenarios {
 
     refusal = "This season has already been drawn, and can't be changed."
     expect close_season(season) fails e and e.message == refusal
-    expect reorder_as("101", season, [christmas, new_year]) fails e and e.message == refusal
+    expect reorder_for("101", season, [christmas, new_years_eve]) fails e and e.message == refusal
     expect manager.send(Server.schedule.remove_season(season)) fails e and e.message == refusal
-    expect wish_for("102", [christmas]) fails e and e.message.contains("already been made")
-    expect ana.send(Server.entries.withdraw(new_year, "101")) fails e
+    expect enter_for(["102"], [christmas]) fails e and e.message.contains("already been made")
+    expect ana.send(Server.entries.withdraw(new_years_eve, "101")) fails e
       and e.message.contains("already been made")
     expect ana.send(Server.draws.season(season)) == before
   })
@@ -106,7 +106,7 @@ test "nothing about a season can be changed once it's closed" with scenarios {
 
 test "a date that has gone by is ignored, and one with no entries stays open alone" with scenarios {
   play(() => {
-    (season, new_years_day) = (closed_on_christmas(), on("2028-01-01"))
+    season = closed_on_christmas()
     expect all_draws().map(it => (it.stage, it.season == season))
       == [(:lapsed, true), (:drawn, true), (:drawn, true), (:open, false)]
     expect holders(season) == "nobody 102 103" and wishes_of(season, "101").is_empty()
@@ -117,7 +117,7 @@ test "a date that has gone by is ignored, and one with no entries stays open alo
     manager = signed_in("manager")
     single = manager.send(Server.draws.one(new_years_day))
     expect single.drawing is none
-    wish_for("102", [new_years_day])
+    enter_for(["102"], [new_years_day])
     manager.send(Server.results.close(new_years_day))
     expect lottery.fingerprint(drawing_of(manager, new_years_day).seed) == single.fingerprint
     expect manager.send(Server.apartments.one("102")).apartment.wins == 2
@@ -135,7 +135,7 @@ test "every date's weights come from before the closing" with scenarios {
 
     season = season_of([:christmas, :new_years_eve], "2028-12-01")
     dates = [on("2028-12-25"), on("2028-12-31")]
-    for apartment in four[..3] { wish_for(apartment, dates) }
+    enter_for(three, dates)
     go_to("2028-12-01")
     close_season(season)
 
@@ -149,11 +149,11 @@ test "every date's weights come from before the closing" with scenarios {
   })
 }
 
-// 101 is alone in a season of Christmas and New Year, which can be closed.
+// 101 is alone in a season of Christmas and New Year's Eve, which can be closed.
 fn ready_to_close() -> Text {
   populate(["101"])
   season = season_of([:christmas, :new_years_eve], "2027-03-05")
-  wish_for("101", [christmas, new_year])
+  enter_for(["101"], [christmas, new_years_eve])
   go_to("2027-03-05")
   season
 }
@@ -164,7 +164,7 @@ test "two closings race a reordering: there's one sharing, by the ranking that s
     (season, manager) = (ready_to_close(), signed_in("manager"))
     requests = [
       manager.new_call(Server.results.close_season(season)),
-      signed_in("101").new_call(Server.wishes.reorder(season, "101", [new_year, christmas])),
+      signed_in("101").new_call(Server.wishes.reorder(season, "101", [new_years_eve, christmas])),
       manager.new_call(Server.results.close_season(season)),
     ]
 
@@ -239,7 +239,7 @@ fn Model.chances(self, apartment: Text) -> Int {
 }
 
 fn ask_for(edit model: Model, date: Date, apartment: Text, today: Date) {
-  expect (take_as(apartment, date) fails _) != model.may_take(date, apartment, today)
+  expect (take_for(apartment, date) fails _) != model.may_take(date, apartment, today)
   if model.may_take(date, apartment, today) { model.take_date(date, apartment) }
 }
 
@@ -249,12 +249,12 @@ test "whatever is wished, given up and taken, and whenever, a season agrees with
   set_time_limit(5m)
   play(() => {
     var rng = random.new(seed), wished = Wishes(), today = on("2027-12-21")
-    (season, dates) = (season_of(year_end), [eve, christmas, new_year])
+    (season, dates) = (season_of(year_end), [christmas_eve, christmas, new_years_eve])
     populate(four)
     for apartment in four {
-      var wanted = dates.filter(date => date == new_year or rng.below(4) > 0)
+      var wanted = dates.filter(date => date == new_years_eve or rng.below(4) > 0)
       rng.shuffle(edit wanted)
-      wish_for(apartment, wanted)
+      enter_for([apartment], wanted)
       wished[apartment] = wanted
     }
 
@@ -279,7 +279,7 @@ test "whatever is wished, given up and taken, and whenever, a season agrees with
 
       date = dates[rng.below(3)]
       if copy model.has.get(date) is some(holder) {
-        expect (give_up_as(holder, date) fails _) != model.may_give_up(date, today)
+        expect (give_up_for(holder, date) fails _) != model.may_give_up(date, today)
         if model.may_give_up(date, today) { model.give_up(date, today) }
         if rng.below(2) == 0 { ask_for(edit model, date, holder, today) }
       }
@@ -342,7 +342,7 @@ test "an apartment's record shows a season as one loss, until it has a win"
     expect tab.texts(css(".attempts .badge")) == ["No extra chance", "Lost: +1 chance"]
     expect tab.has_text(css(".attempts"), "It has no win in this season, which is one loss in all.")
 
-    give_up_as("103", eve)
+    give_up_for("103", christmas_eve)
     tab.reload()
     expect tab.texts(css(".stats .figure")) == ["1", "0", "1"]
     expect tab.texts(css(".attempts .badge")) == ["No extra chance", "Won"]

@@ -3,23 +3,16 @@ import test_tabs { css }
 import server/scenarios { move_clock, stored_rows, wait }
 import ../share/holidays { Holiday, on }
 import ./apartments
-import ./draws { Summary }
+import ./draws
 import ./entries
 import ./give_ups
 import ./homes
 import ./main { play }
-import ./results
 import ./scenes {
-  chances, christmas, close_season, drawn, enter_all, from_now, give_up_as, go_to, holders, joined,
-  latest_deed, move, opened, populate, resident, rows, season_with_orders, seen_at_home, signed_in,
-  subjects, take_as, wish_for,
+  chances, christmas, close_draw, close_season, drawn, easter, enter_for, from_now, give_up_for,
+  go_to, holders, joined, latest_deed, move, new_years_day, opened, populate, resident, rows,
+  season_with_orders, seen_at_home, signed_in, subjects, summary_of, take_for, three,
 }
-
-const three: [Str] = ["101", "102", "103"]
-const easter = on("2027-03-28")
-const new_years_day = on("2028-01-01")
-
-fn summary(date: Date) -> Summary { signed_in("manager").send(Server.draws.one(date)).summary }
 
 fn wins() -> List<Int> {
   signed_in("manager").send(Server.apartments.list()).map(it => it.wins)
@@ -28,7 +21,7 @@ fn wins() -> List<Int> {
 // Opens the holiday's next draw for all three apartments, and returns those that come last in it.
 fn held_back(holiday: Holiday) -> List<Text> {
   date = opened(holiday)
-  enter_all(date, three)
+  enter_for(three, [date])
   entrants = signed_in("manager").send(Server.draws.one(date)).entrants
   entrants.filter(it => it.won_last_year).map(it => it.apartment)
 }
@@ -37,8 +30,8 @@ fn held_back(holiday: Holiday) -> List<Text> {
 fn new_years_day_left_over() -> Text {
   season = season_with_orders([:christmas, :new_years_day], ["101 102"])
   populate(three)
-  wish_for("101", [christmas, new_years_day])
-  wish_for("102", [christmas])
+  enter_for(["101"], [christmas, new_years_day])
+  enter_for(["102"], [christmas])
   _ = from_now()
   go_to("2027-12-01")
   close_season(season)
@@ -50,18 +43,18 @@ fn easter_given_up() {
   populate(three)
   _ = (drawn(:easter, ["101"]), from_now())
   go_to("2027-03-10")
-  give_up_as("101", easter)
+  give_up_for("101", easter)
 }
 
 test "an apartment that entered nothing takes a free date, and the next to ask is told who has it"
     with scenarios, test_tabs {
   play(() => {
     season = new_years_day_left_over()
-    expect not summary(christmas).is_free and summary(new_years_day).is_free
+    expect not summary_of(christmas).is_free and summary_of(new_years_day).is_free
     (cida, since) = (resident("Cida", "103"), from_now())
     cida.send(Server.takings.take_date(new_years_day, "103"))
-    expect holders(season) == "101 103" and not summary(new_years_day).is_free
-    expect take_as("102", new_years_day) fails e
+    expect holders(season) == "101 103" and not summary_of(new_years_day).is_free
+    expect take_for("102", new_years_day) fails e
       and e.message == "Apartment 103 already has this date."
     wait(1m)
     expect three.map(it => subjects(since, it).join("; "))
@@ -87,10 +80,10 @@ test "an apartment that took a date keeps its loss, and can still be passed anot
     with scenarios {
   play(() => {
     season = new_years_day_left_over()
-    take_as("102", new_years_day)
+    take_for("102", new_years_day)
     expect chances() == [1, 2, 1]
     go_to("2027-12-10")
-    give_up_as("101", christmas)
+    give_up_for("101", christmas)
     expect holders(season) == "102 102" and wins() == [0, 1, 0] and chances() == [1, 1, 1]
   })
 }
@@ -98,7 +91,7 @@ test "an apartment that took a date keeps its loss, and can still be passed anot
 test "a season's winner can take a second date, which isn't a second win" with scenarios {
   play(() => {
     season = new_years_day_left_over()
-    take_as("101", new_years_day)
+    take_for("101", new_years_day)
     expect holders(season) == "101 101" and wins() == [1, 0, 0]
     go_to("2028-11-01")
     expect held_back(:christmas) == ["101"] and held_back(:new_years_day).is_empty()
@@ -115,7 +108,7 @@ test "of two apartments that ask together, just one gets the date" with scenario
       first = if replies[0].status() == 200 { 0 } else { 1 }
       expect replies[first].status() == 200 and replies[1 - first].status() == 400
       expect replies[1 - first].body.contains("Apartment {askers[first]} already has this date.")
-      expect summary(new_years_day).holder == askers[first] and stored_rows("takings").size == 1
+      expect summary_of(new_years_day).holder == askers[first] and stored_rows("takings").size == 1
     })
   })
 }
@@ -124,13 +117,13 @@ test "a winner that gave up on the holiday still comes last, though a neighbor t
     with scenarios {
   play(() => {
     populate(three)
-    enter_all(opened(:christmas), ["101"])
+    enter_for(["101"], [opened(:christmas)])
     go_to("2027-12-24")
-    signed_in("manager").send(Server.results.close(christmas))
+    close_draw(christmas)
     go_to("2027-12-25")
-    give_up_as("101", christmas)
-    take_as("102", christmas)
-    expect summary(christmas).holder == "102"
+    give_up_for("101", christmas)
+    take_for("102", christmas)
+    expect summary_of(christmas).holder == "102"
     go_to("2028-11-01")
     expect held_back(:christmas) == ["101"]
   })
@@ -159,7 +152,7 @@ test "a date that isn't free can't be taken" with scenarios {
 
     expect_refused("102", "102", won, "Apartment 101 already has this date.")
     expect_refused("102", "102", easter, "That holiday has gone by.")
-    expect [lapsed, open, won, easter].all(date => not summary(date).is_free)
+    expect [lapsed, open, won, easter].all(date => not summary_of(date).is_free)
   })
 }
 
@@ -171,7 +164,7 @@ test "only someone who lives in an apartment can take a date for it" with scenar
       expect_refused(name, "102", easter, "Only someone who lives in 102 can do that.")
     }
 
-    expect summary(easter).is_free
+    expect summary_of(easter).is_free
   })
 }
 
@@ -179,20 +172,16 @@ test "an apartment can't take back a date that it won or was passed, and gave up
   play(() => {
     populate(three)
     (_, order) = drawn(:easter, ["101", "102"])
-    for label in order { give_up_as(label, easter) }
+    for label in order { give_up_for(label, easter) }
     for label in order {
       expect_refused(label, label, easter, "{label} gave up this date, so it can't get it back.")
     }
 
-    take_as("103", easter)
+    take_for("103", easter)
   })
 }
 
 // ## Giving up a date that was taken
-
-fn give_up_easter_for_102(name: Str) {
-  signed_in(name).send(Server.give_ups.give_up(easter, "102"))
-}
 
 test "a taken date can be given up on its holiday and taken again, and nobody wins or loses"
     with scenarios {
@@ -202,19 +191,19 @@ test "a taken date can be given up on its holiday and taken again, and nobody wi
     resident("bia", "102").send(Server.takings.take_date(easter, "102"))
     go_to("2027-03-12")
     move("manager", "102")
-    expect give_up_easter_for_102("manager") fails e and e.message.contains("wait a week")
+    expect give_up_for("102", easter, by: "manager") fails e and e.message.contains("wait a week")
 
     since = from_now()
     go_to("2027-03-28")
-    give_up_easter_for_102("bia")
-    expect summary(easter).is_free and latest_deed() == "gave up Easter 2027 on behalf of 102"
+    give_up_for("102", easter, by: "bia")
+    expect summary_of(easter).is_free and latest_deed() == "gave up Easter 2027 on behalf of 102"
     wait(1m)
     expect three.map(it => subjects(since, it).join("; "))
       == ["", "Your apartment gave up Easter 2027", ""]
 
     go_to("2027-03-28", at: 23h)
-    take_as("103", easter)
-    expect summary(easter).holder == "103" and chances() == [1, 1, 1] and wins() == [0, 0, 0]
+    take_for("103", easter)
+    expect summary_of(easter).holder == "103" and chances() == [1, 1, 1] and wins() == [0, 0, 0]
     go_to("2028-01-10")
     expect held_back(:easter).is_empty()
   })
@@ -223,16 +212,16 @@ test "a taken date can be given up on its holiday and taken again, and nobody wi
 test "someone who moved in after a date was taken waits 168 hours to give it up" with scenarios {
   play(() => {
     easter_given_up()
-    take_as("102", easter)
+    take_for("102", easter)
     go_to("2027-03-12")
     move("manager", "102")
     move_clock(168h - 1m)
-    expect give_up_easter_for_102("manager") fails e
+    expect give_up_for("102", easter, by: "manager") fails e
       and e.kind is :forbidden
       and e.message.contains("Ask another of its residents, or wait a week")
     move_clock(1m)
-    give_up_easter_for_102("manager")
-    expect summary(easter).is_free
+    give_up_for("102", easter, by: "manager")
+    expect summary_of(easter).is_free
   })
 }
 
@@ -240,7 +229,7 @@ test "the wait goes by the taking, and not by an entry in the same draw" with sc
   play(() => {
     _ = new_years_day_left_over()
     rui = resident("rui", "101")
-    take_as("101", new_years_day)
+    take_for("101", new_years_day)
     rui.send(Server.give_ups.give_up(new_years_day, "101"))
     expect rui.send(Server.give_ups.give_up(christmas, "101")) fails e
       and e.message.contains("wait a week")
@@ -250,26 +239,26 @@ test "the wait goes by the taking, and not by an entry in the same draw" with sc
 test "only its taker gives a date up, just once, and until the holiday ends" with scenarios {
   play(() => {
     easter_given_up()
-    take_as("102", easter)
-    expect give_up_easter_for_102("103") fails e and e.kind is :forbidden
+    take_for("102", easter)
+    expect give_up_for("102", easter, by: "103") fails e and e.kind is :forbidden
     for label in ["101", "103"] {
-      expect give_up_as(label, easter) fails e and e.message.contains("doesn't have this date")
+      expect give_up_for(label, easter) fails e and e.message.contains("doesn't have this date")
     }
 
     go_to("2027-03-28", at: 23h + 58m)
-    give_up_as("102", easter)
-    expect give_up_as("102", easter) fails e and e.message.contains("doesn't have this date")
+    give_up_for("102", easter)
+    expect give_up_for("102", easter) fails e and e.message.contains("doesn't have this date")
 
-    take_as("103", easter)
+    take_for("103", easter)
     go_to("2027-03-29", at: 0s)
-    expect give_up_as("103", easter) fails e and e.message == "It's too late to give up this date."
+    expect give_up_for("103", easter) fails e and e.message == "It's too late to give up this date."
   })
 }
 
 test "two requests race a giving up: one gets the date, or both were too early" with scenarios {
   play(() => {
     easter_given_up()
-    take_as("102", easter)
+    take_for("102", easter)
     requests = [
       signed_in("103").new_call(Server.takings.take_date(easter, "103")),
       signed_in("102").new_call(Server.give_ups.give_up(easter, "102")),
@@ -278,7 +267,7 @@ test "two requests race a giving up: one gets the date, or both were too early" 
 
     simulate(only: [], () => {
       statuses = tasks.map_index(3, i => requests[i].send().status())
-      holder = summary(easter).holder
+      holder = summary_of(easter).holder
       expect statuses
         == [if holder == "103" { 200 } else { 400 }, 200, if holder == "104" { 200 } else { 400 }]
     })
@@ -294,7 +283,7 @@ fn after_the_managers_stay() {
   go_to("2027-03-11")
   move("manager", "102")
   signed_in("manager").send(Server.takings.take_date(easter, "102"))
-  give_up_easter_for_102("manager")
+  give_up_for("102", easter, by: "manager")
   signed_in("manager").send(Server.homes.unassign(seen_at_home("manager")))
   go_to("2027-03-12")
 }
@@ -305,17 +294,17 @@ test "a manager's short stay doesn't bar an apartment from a free date" with sce
     _ = resident("cida", "102")
     tab = signed_in("bia").open_tab("/")
     tab.click("Take Easter 2027 for 102")
-    expect summary(easter).holder == "102"
+    expect summary_of(easter).holder == "102"
     tab.visit("/apartments/102")
     expect tab.texts(css(".taken a, .taken .badge")) == ["Easter 2027", "Took the date"]
 
     // The wait goes by Bia's taking, and not by the manager's.
     _ = resident("dora", "102")
-    expect give_up_easter_for_102("dora") fails e and e.message.contains("wait a week")
-    give_up_easter_for_102("cida")
-    expect take_as("101", easter) fails e
+    expect give_up_for("102", easter, by: "dora") fails e and e.message.contains("wait a week")
+    give_up_for("102", easter, by: "cida")
+    expect take_for("101", easter) fails e
       and e.message == "101 gave up this date, so it can't get it back."
-    expect summary(easter).is_free and chances() == [1, 1, 1]
+    expect summary_of(easter).is_free and chances() == [1, 1, 1]
   })
 }
 
@@ -378,7 +367,7 @@ test "a season shows its free date, and someone who asks just too late is told w
     expect tab.count(css(".free-date")) == 1
     tab.set_network(:late_request(5s))
     tab.click("Take New Year's Day 2028 for 102")
-    take_as("103", new_years_day)
+    take_for("103", new_years_day)
     tab.set_network(:ok)
     test_tabs.wait(6s)
     expect tab.has_text(css("body"), "Apartment 103 already has this date.")
@@ -395,7 +384,7 @@ test "once its holiday has ended, a date isn't free, and its page says who took 
   play(() => {
     easter_given_up()
     is_taken = each(false, true)
-    if is_taken { take_as("102", easter) }
+    if is_taken { take_for("102", easter) }
     go_to("2027-03-29", at: 0s)
     tab = signed_in("102").open_tab("/draws/{easter}")
     expect tab.count(css(".free-date")) == 0 and not tab.is_visible("Give up the date")
@@ -408,9 +397,9 @@ test "an apartment's record and the results say that it took a date" with scenar
     _ = new_years_day_left_over()
     tab = signed_in("102").open_tab("/apartments/101")
     expect not tab.is_visible("Free dates that it took")
-    take_as("103", new_years_day)
-    give_up_as("103", new_years_day)
-    take_as("101", new_years_day)
+    take_for("103", new_years_day)
+    give_up_for("103", new_years_day)
+    take_for("101", new_years_day)
 
     tab.reload()
     expect tab.texts(css(".taken a, .taken .badge")) == ["New Year's Day 2028", "Took the date"]
@@ -431,11 +420,11 @@ test "an apartment keeps a date that it took when its residents leave, and can't
     with scenarios {
   play(() => {
     easter_given_up()
-    take_as("102", easter)
+    take_for("102", easter)
     manager = signed_in("manager")
     manager.send(Server.homes.unassign(seen_at_home("102")))
     expect manager.send(Server.apartments.remove("102")) fails e
       and e.message == "An apartment that has residents, entries or taken dates can't be removed."
-    expect summary(easter).holder == "102"
+    expect summary_of(easter).holder == "102"
   })
 }
