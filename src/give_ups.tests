@@ -8,9 +8,9 @@ import ./logbook
 import ./main { play }
 import ./scenes {
   chances, christmas, christmas_eve, close_draw, close_season, closed_on_christmas, drawing_of,
-  drawn, enter_for, expect_told_to_wait, four_have_wished, give_up_for, go_to, go_to_planned_day,
-  held_back_in_2028, holders, joined, move, new_years_eve, opened, populate, resident,
-  season_with_orders, signed_in, summary_of,
+  drawn, enter_for, entered, expect_told_to_wait, four_have_wished, four_wish_again, give_up_for,
+  go_to, go_to_planned_day, held_back, holders, joined, move, new_years_eve, opened, populate,
+  resident, season_with_orders, signed_in, summary_of, three, wins,
 }
 
 test "a date passes down the order, until nobody is left" with scenarios, test_tabs {
@@ -106,6 +106,12 @@ test "on the holiday, only an apartment that just got the date can give it up" w
   })
 }
 
+// The chances that these apartments were drawn with.
+fn weights(date: Date, apartments: [Text]) -> List<Int> {
+  entrants = drawing_of(signed_in("manager"), date).entrants
+  apartments.filter_map(label => entrants.first_where(it => it.apartment == label)?.chances())
+}
+
 test "next year, it's the apartment that kept the date that comes last" with scenarios {
   play(() => {
     populate(["101", "102", "103"])
@@ -114,11 +120,7 @@ test "next year, it's the apartment that kept the date that comes last" with sce
     go_to("2028-01-10")
     (next_date, next_order) = drawn(:easter, ["101", "102", "103"])
     expect next_order.last() == order[1]
-
-    entrants = drawing_of(signed_in("manager"), next_date).entrants
-    chances =
-      order.filter_map(label => entrants.first_where(it => it.apartment == label)?.chances())
-    expect chances == [1, 1, 2]
+    expect weights(next_date, order) == [1, 1, 2]
   })
 }
 
@@ -127,22 +129,10 @@ test "next year, it's the apartment that kept the date that comes last" with sce
 // Draws Christmas 2027 at noon on that day, among apartments that have no losses.
 fn christmas_drawn_on(day: Str, apartments: [Str]) -> (Date, List<Text>) {
   populate(apartments)
-  date = opened(:christmas)
-  enter_for(apartments, [date])
+  date = entered(:christmas, apartments)
   go_to(day)
   close_draw(date)
   (date, drawing_of(signed_in("manager"), date).steps.map(step => step.entrant.apartment))
-}
-
-// Draws Christmas 2028, and returns these apartments' chances in it, and who was held back.
-fn next_christmas(apartments: [Text]) -> (List<Int>, List<Text>) {
-  go_to("2028-11-01")
-  (date, _) = drawn(:christmas, apartments.map(it => it[..]))
-  entrants = drawing_of(signed_in("manager"), date).entrants
-  (
-    apartments.filter_map(label => entrants.first_where(it => it.apartment == label)?.chances()),
-    entrants.filter(it => it.won_last_year).map(it => it.apartment),
-  )
 }
 
 test "a date that's passed down on the eve or later isn't a win" with scenarios {
@@ -159,7 +149,9 @@ test "a date that's passed down on the eve or later isn't a win" with scenarios 
       expect summary_of(date).holder == order[2]
     }
 
-    expect next_christmas(order) == ([1, 2, 2], [])
+    go_to("2028-11-01")
+    (next_date, _) = drawn(:christmas, three)
+    expect weights(next_date, order) == [1, 2, 2] and held_back(next_date).is_empty()
   })
 }
 
@@ -168,7 +160,9 @@ test "a date that's passed down before the eve is a win" with scenarios {
     (date, order) = christmas_drawn_on("2027-11-10", ["101", "102", "103"])
     go_to("2027-12-23", at: 23h + 59m)
     give_up_for(order[0], date)
-    expect next_christmas(order) == ([1, 1, 2], [order[1]])
+    go_to("2028-11-01")
+    (next_date, _) = drawn(:christmas, three)
+    expect weights(next_date, order) == [1, 1, 2] and held_back(next_date) == [order[1]]
   })
 }
 
@@ -180,7 +174,10 @@ test "an apartment that was drawn first, and gives up on the holiday, is still t
     if is_holiday { go_to("2027-12-25", at: 0s) } else { go_to("2027-12-24", at: 23h + 59m) }
     give_up_for(order[0], date)
     expect summary_of(date).holder == order[1]
-    expect next_christmas(order) == ([1, 2], if is_holiday { [order[0]] } else { [] })
+    go_to("2028-11-01")
+    (next_date, _) = drawn(:christmas, ["101", "102"])
+    expect weights(next_date, order) == [1, 2]
+    expect held_back(next_date) == if is_holiday { [order[0]] } else { [] }
   })
 }
 
@@ -275,7 +272,7 @@ test "an apartment whose date came on the eve can be passed another, as a win" w
     wait(1m)
     expect since.outgoing_calls("MAIL 104@example.com").map(it => it.contains("it isn't a win"))
       == [true, false]
-    expect held_back_in_2028() == ["", "104", "102"]
+    expect four_wish_again().map(date => held_back(date)) == [[], ["104"], ["102"]]
   })
 }
 
@@ -288,7 +285,7 @@ test "an apartment that gave up on the holiday has its win, and is passed over" 
     give_up_for("103", new_years_eve)
     expect holders(season) == "nobody 104 nobody"
     expect chances() == [1, 1, 1, 2]
-    expect signed_in("manager").send(Server.apartments.list()).map(it => it.wins) == [0, 1, 0, 0]
+    expect wins() == [0, 1, 0, 0]
   })
 }
 

@@ -6,8 +6,8 @@ import ./draws
 import ./main { play }
 import ./results
 import ./scenes {
-  drawing_of, drawn, enter_for, give_up_for, go_to, go_to_planned_day, in_four_days, opened,
-  populate, signed_in, three,
+  drawing_of, drawn, enter_for, entered, give_up_for, go_to, go_to_planned_day, held_back,
+  in_four_days, opened, populate, signed_in, three,
 }
 import ./schedule
 import ./state { Draw, Entry, Notice }
@@ -92,13 +92,6 @@ fn win_the_year_before(clash: Clash) {
   _ = (drawn(clash.moving, ["101"]), drawn(clash.fixed, ["102"]))
 }
 
-// Enters all three apartments, and returns those that would come last.
-fn held_back(date: Date) -> List<Text> {
-  enter_for(three, [date])
-  entrants = signed_in("manager").send(Server.draws.one(date)).entrants
-  entrants.filter(it => it.won_last_year).map(it => it.apartment)
-}
-
 test "a date counts as both of its holidays, under either name, alone or in a season"
     with scenarios {
   play(() => {
@@ -111,6 +104,7 @@ test "a date counts as both of its holidays, under either name, alone or in a se
     opening = Server.schedule.open_season([name, :christmas], in_four_days())
     season: Text? = if is_in_season { signed_in("manager").send(opening) } else { none }
     if season is none { expect opened(name) == date }
+    enter_for(three, [date])
     expect held_back(date) == ["101", "102"]
     go_to_planned_day(date)
     manager = signed_in("manager")
@@ -125,7 +119,9 @@ test "a date counts as both of its holidays, under either name, alone or in a se
       == [(1, 1), (1, 1), (1, 0)]
 
     go_to("{clash.year + 1}-01-10")
-    for holiday in [clash.moving, clash.fixed] { expect held_back(opened(holiday)) == ["103"] }
+    for holiday in [clash.moving, clash.fixed] {
+      expect held_back(entered(holiday, three)) == ["103"]
+    }
   })
 }
 

@@ -1,23 +1,16 @@
 import net
 import streams
 import tasks
-import server/scenarios {
-  Checkpoint, anonymous, checkpoint, kill, set_peer, start, stored_rows, wait,
-}
+import server/scenarios { anonymous, checkpoint, kill, set_peer, start, stored_rows, wait }
 import ../share/holidays { on }
 import ./logbook
 import ./main { play, play_with }
 import ./reset
 import ./scenes {
-  drawn, from_now, give_up_for, in_four_days, joined, mailed_code, move, open_for, opened, populate,
-  replan, resident, signed_in,
+  drawn, from_now, give_up_for, in_four_days, inbox, joined, mailed_code, move, open_for, opened,
+  populate, replan, resident, signed_in,
 }
 import ./schedule
-
-// The subjects of their mail, as it arrived.
-fn inbox(since: Checkpoint, name: Str) -> List<Text> {
-  since.outgoing_calls("MAIL {name}@example.com").map(call => call.header("subject"))
-}
 
 // Mail is down for 40 minutes, in which `act` happens, and has then been back for one.
 fn outage_with(act: fn()) {

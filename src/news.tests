@@ -2,7 +2,7 @@ import server/scenarios { checkpoint, kill, last_as_reply, set_peer, start, wait
 import ./main { play }
 import ./people
 import ./scenes {
-  drawn, from_now, give_up_for, joined, move, opened, populate, resident, signed_in, subjects,
+  drawn, from_now, give_up_for, inbox, joined, move, opened, populate, resident, signed_in,
 }
 
 test "residents hear of a draw, entrants of its result, and the next in line of a pass"
@@ -17,13 +17,13 @@ test "residents hear of a draw, entrants of its result, and the next in line of 
     wait(1m)
 
     (opening, result) = ("Entries are open for Easter 2027", "Apartment {order[0]} won Easter 2027")
-    expect subjects(since, order[0]).join("; ")
+    expect inbox(since, order[0]).join("; ")
       == "{opening}; You won the party room for Easter 2027; Your apartment gave up Easter 2027"
-    expect subjects(since, order[1]).join("; ")
-      == "{result}; {opening}; The party room is yours for Easter 2027"
-    expect subjects(since, order[2]).join("; ") == "{result}; {opening}"
-    expect subjects(since, "104").join("; ") == opening
-    expect subjects(since, "stranger").is_empty()
+    expect inbox(since, order[1]).join("; ")
+      == "{opening}; {result}; The party room is yours for Easter 2027"
+    expect inbox(since, order[2]).join("; ") == "{opening}; {result}"
+    expect inbox(since, "104").join("; ") == opening
+    expect inbox(since, "stranger").is_empty()
 
     first_mail = since.outgoing_calls("MAIL 104@example.com")[0]
     expect first_mail.contains("enter your apartment before 5 March 2027,")
@@ -41,12 +41,12 @@ test "residents hear when someone is moved in with them, or they're moved out" w
     move("ana", "102")
     signed_in("manager").send(Server.people.invite("Bia", "bia@example.com", "101"))
     wait(1m)
-    expect subjects(since, "ana") == [
+    expect inbox(since, "ana") == [
       "A resident was assigned to 101",
-      "A resident was assigned to 102",
       "You're no longer assigned to 101",
+      "A resident was assigned to 102",
     ]
-    expect subjects(since, "bia") == ["You're invited"]
+    expect inbox(since, "bia") == ["You're invited"]
   })
 }
 
@@ -61,6 +61,6 @@ test "a letter outlasts an outage and a restart" with scenarios {
     since = checkpoint()
     start([])
     wait(15m)
-    expect subjects(since, "ana") == ["Entries are open for Easter 2027"]
+    expect inbox(since, "ana") == ["Entries are open for Easter 2027"]
   })
 }

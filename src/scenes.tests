@@ -147,13 +147,19 @@ pub fn replan(date: Date, day: Date?) {
 
 pub fn close_draw(date: Date) { signed_in("manager").send(Server.results.close(date)) }
 
-// Opens a draw, enters these apartments and closes it four days on. Returns its date and the order.
-pub fn drawn(holiday: Holiday, apartments: [Str]) -> (Date, List<Text>) {
-  (date, manager) = (opened(holiday), signed_in("manager"))
+// Opens a draw, enters these apartments and returns its date.
+pub fn entered(holiday: Holiday, apartments: [Str]) -> Date {
+  date = opened(holiday)
   enter_for(apartments, [date])
+  date
+}
+
+// The same, and closes it four days on. Returns its date and the order.
+pub fn drawn(holiday: Holiday, apartments: [Str]) -> (Date, List<Text>) {
+  date = entered(holiday, apartments)
   go_to_planned_day(date)
-  manager.send(Server.results.close(date))
-  (date, drawing_of(manager, date).steps.map(step => step.entrant.apartment))
+  close_draw(date)
+  (date, drawing_of(signed_in("manager"), date).steps.map(step => step.entrant.apartment))
 }
 
 pub fn season_of(wanted: List<Holiday>, planned_for: Str = "2027-12-01") -> Text {
@@ -260,17 +266,14 @@ pub fn chances() -> List<Int> {
   signed_in("manager").send(Server.apartments.list()).map(it => it.chances)
 }
 
-// Opens next year's season for all four apartments, and returns who comes last for each date.
-pub fn held_back_in_2028() -> List<Text> {
-  go_to("2028-11-01")
-  season = season_of(year_end, "2028-12-01")
-  for apartment in four {
-    enter_for([apartment], ["2028-12-24", "2028-12-25", "2028-12-31"].map(day => on(day)))
-  }
+pub fn wins() -> List<Int> {
+  signed_in("manager").send(Server.apartments.list()).map(it => it.wins)
+}
 
-  signed_in("manager").send(Server.draws.season(season)).dates.map(date => {
-    date.entrants.filter(it => it.won_last_year).map(it => it.apartment).join(" ")
-  })
+// The entrants that come last in this draw, for having won last year.
+pub fn held_back(date: Date) -> List<Text> {
+  entrants = signed_in("manager").send(Server.draws.one(date)).entrants
+  entrants.filter(it => it.won_last_year).map(it => it.apartment)
 }
 
 pub fn latest_deed() -> Text {
@@ -290,8 +293,9 @@ pub fn from_now() -> Checkpoint {
   checkpoint()
 }
 
-pub fn subjects(since: Checkpoint, name: Str) -> List<Text> {
-  since.outgoing_calls("MAIL {name}@example.com").map(call => call.header("subject")).sorted()
+// The subjects of their mail, in the order in which it arrived.
+pub fn inbox(since: Checkpoint, name: Str) -> List<Text> {
+  since.outgoing_calls("MAIL {name}@example.com").map(call => call.header("subject"))
 }
 
 // Returns the code in the newest mail to them, which starts with that or with a link that ends in
@@ -331,6 +335,20 @@ pub fn four_have_wished() -> Text {
   _ = from_now()
   go_to("2027-12-01")
   season
+}
+
+// It's 1 November 2028, and all four have entered that year's season. Returns its dates.
+pub fn four_wish_again() -> List<Date> {
+  go_to("2028-11-01")
+  season = season_of(year_end, "2028-12-01")
+  dates = ["2028-12-24", "2028-12-25", "2028-12-31"].map(day => on(day))
+  enter_for(four, dates)
+
+  // The season's page says what each date's does.
+  manager = signed_in("manager")
+  expect manager.send(Server.draws.season(season)).dates
+    == dates.map(date => manager.send(Server.draws.one(date)))
+  dates
 }
 
 // It's 25 December, and Christmas Eve has lapsed. Christmas goes to 102, and New Year's Eve to 103.

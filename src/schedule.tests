@@ -7,8 +7,8 @@ import ./entries
 import ./main { play }
 import ./results
 import ./scenes {
-  all_draws, christmas, christmas_eve, close_draw, easter, from_now, go_to, latest_deed,
-  new_years_eve, open_for, opened, replan, resident, season_of, signed_in, subjects, year_end,
+  all_draws, christmas, christmas_eve, close_draw, easter, from_now, go_to, inbox, latest_deed,
+  new_years_eve, open_for, opened, replan, resident, season_of, signed_in, year_end,
 }
 
 const bad_first_plan =
@@ -215,7 +215,7 @@ test "a season opens with one email, one line, and a seed for each date" with sc
       == [christmas_eve, christmas, new_years_eve].map(date => (date, true, some(on("2027-12-01"))))
 
     wait(1m)
-    expect subjects(since, "ana")
+    expect inbox(since, "ana")
       == ["Entries are open for the season from Christmas Eve 2027 to New Year's Eve 2027"]
     letter = since.outgoing_calls("MAIL ana@example.com")[0]
     expect letter.contains("Christmas Eve 2027, Christmas Day 2027, New Year's Eve 2027.")
@@ -248,7 +248,7 @@ test "if any of a season can't be opened, none of it is" with scenarios {
     expect season_of(year_end) fails e
       and e.message == "That date already has a draw, for Christmas Day."
     wait(1m)
-    expect subjects(since, "ana") == ["Entries are open for Christmas Day 2027"]
+    expect inbox(since, "ana") == ["Entries are open for Christmas Day 2027"]
 
     go_to("2027-12-21")
     expect season_of([:christmas_eve, :new_years_eve], "2027-12-25") fails e
@@ -298,7 +298,7 @@ test "a season is replanned as a draw is, up to its earliest holiday" with scena
     expect latest_deed()
       == "edited the notice for {name}, and changed its planned day from 24 December 2027 to 5 November 2027"
     wait(1m)
-    expect subjects(since, "ana") == ["The draw for {name} was brought forward"]
+    expect inbox(since, "ana") == ["The draw for {name} was brought forward"]
   })
 }
 

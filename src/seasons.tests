@@ -12,9 +12,9 @@ import ./main { play }
 import ./results
 import ./scenes {
   all_draws, chances, christmas, christmas_eve, close_season, closed_on_christmas, drawing_of,
-  drawn, enter_for, four, four_have_wished, give_up_for, go_to, held_back_in_2028, holders,
-  latest_deed, new_years_day, new_years_eve, populate, reorder_for, season_of, season_with_orders,
-  signed_in, subjects, take_for, three, wishes_of, year_end,
+  drawn, enter_for, four, four_have_wished, four_wish_again, give_up_for, go_to, held_back, holders,
+  inbox, latest_deed, new_years_day, new_years_eve, populate, reorder_for, season_of,
+  season_with_orders, signed_in, take_for, three, wishes_of, year_end,
 }
 import ./schedule
 import ./wishes
@@ -32,7 +32,7 @@ test "one closing shares the dates out, tells each apartment once, and is one lo
     expect latest_deed()
       == "closed entries for {name}: 103 has Christmas Eve 2027, 101 has Christmas Day 2027, 102 has New Year's Eve 2027"
     wait(1m)
-    expect four.map(apartment => subjects(since, apartment).join("; ")) == [
+    expect four.map(apartment => inbox(since, apartment).join("; ")) == [
       "You won the party room for Christmas Day 2027",
       "You won the party room for New Year's Eve 2027",
       "You won the party room for Christmas Eve 2027",
@@ -41,7 +41,7 @@ test "one closing shares the dates out, tells each apartment once, and is one lo
     expect since.outgoing_calls("MAIL 104@example.com")[0]
       .contains("number 3 of 3 for Christmas Eve 2027, and number 2 of 3 for Christmas Day 2027.")
 
-    expect held_back_in_2028() == ["103", "101", "102"]
+    expect four_wish_again().map(date => held_back(date)) == [["103"], ["101"], ["102"]]
   })
 }
 

@@ -1,7 +1,7 @@
 import tasks
 import test_tabs { css }
 import server/scenarios { move_clock, stored_rows, wait }
-import ../share/holidays { Holiday, on }
+import ../share/holidays { on }
 import ./apartments
 import ./draws
 import ./entries
@@ -9,21 +9,10 @@ import ./give_ups
 import ./homes
 import ./main { play }
 import ./scenes {
-  chances, christmas, close_draw, close_season, drawn, easter, enter_for, from_now, give_up_for,
-  go_to, holders, joined, latest_deed, move, new_years_day, opened, populate, resident, rows,
-  season_with_orders, seen_at_home, signed_in, subjects, summary_of, take_for, three,
-}
-
-fn wins() -> List<Int> {
-  signed_in("manager").send(Server.apartments.list()).map(it => it.wins)
-}
-
-// Opens the holiday's next draw for all three apartments, and returns those that come last in it.
-fn held_back(holiday: Holiday) -> List<Text> {
-  date = opened(holiday)
-  enter_for(three, [date])
-  entrants = signed_in("manager").send(Server.draws.one(date)).entrants
-  entrants.filter(it => it.won_last_year).map(it => it.apartment)
+  chances, christmas, close_draw, close_season, drawn, easter, enter_for, entered, from_now,
+  give_up_for, go_to, held_back, holders, inbox, joined, latest_deed, move, new_years_day, opened,
+  populate, resident, rows, season_with_orders, seen_at_home, signed_in, summary_of, take_for,
+  three, wins,
 }
 
 // It's 1 December. 101 has Christmas, 102 is next for it, and New Year's Day went to nobody.
@@ -57,7 +46,7 @@ test "an apartment that entered nothing takes a free date, and the next to ask i
     expect take_for("102", new_years_day) fails e
       and e.message == "Apartment 103 already has this date."
     wait(1m)
-    expect three.map(it => subjects(since, it).join("; "))
+    expect three.map(it => inbox(since, it).join("; "))
       == ["", "", "Your apartment took New Year's Day 2028"]
     expect since.outgoing_calls("MAIL 103@example.com")[0].contains("Cida took the date for 103")
     expect chances() == [1, 2, 1] and wins() == [1, 0, 0]
@@ -72,7 +61,7 @@ test "an apartment that entered nothing takes a free date, and the next to ask i
     tab.close()
 
     go_to("2028-11-01")
-    expect held_back(:new_years_day).is_empty()
+    expect held_back(entered(:new_years_day, three)).is_empty()
   })
 }
 
@@ -94,7 +83,8 @@ test "a season's winner can take a second date, which isn't a second win" with s
     take_for("101", new_years_day)
     expect holders(season) == "101 101" and wins() == [1, 0, 0]
     go_to("2028-11-01")
-    expect held_back(:christmas) == ["101"] and held_back(:new_years_day).is_empty()
+    expect held_back(entered(:christmas, three)) == ["101"]
+      and held_back(entered(:new_years_day, three)).is_empty()
   })
 }
 
@@ -117,7 +107,7 @@ test "a winner that gave up on the holiday still comes last, though a neighbor t
     with scenarios {
   play(() => {
     populate(three)
-    enter_for(["101"], [opened(:christmas)])
+    _ = entered(:christmas, ["101"])
     go_to("2027-12-24")
     close_draw(christmas)
     go_to("2027-12-25")
@@ -125,7 +115,7 @@ test "a winner that gave up on the holiday still comes last, though a neighbor t
     take_for("102", christmas)
     expect summary_of(christmas).holder == "102"
     go_to("2028-11-01")
-    expect held_back(:christmas) == ["101"]
+    expect held_back(entered(:christmas, three)) == ["101"]
   })
 }
 
@@ -198,14 +188,14 @@ test "a taken date can be given up on its holiday and taken again, and nobody wi
     give_up_for("102", easter, by: "bia")
     expect summary_of(easter).is_free and latest_deed() == "gave up Easter 2027 on behalf of 102"
     wait(1m)
-    expect three.map(it => subjects(since, it).join("; "))
+    expect three.map(it => inbox(since, it).join("; "))
       == ["", "Your apartment gave up Easter 2027", ""]
 
     go_to("2027-03-28", at: 23h)
     take_for("103", easter)
     expect summary_of(easter).holder == "103" and chances() == [1, 1, 1] and wins() == [0, 0, 0]
     go_to("2028-01-10")
-    expect held_back(:easter).is_empty()
+    expect held_back(entered(:easter, three)).is_empty()
   })
 }
 
