@@ -6,8 +6,8 @@ import ./draws
 import ./main { play }
 import ./results
 import ./scenes {
-  drawing_of, drawn, enter_for, entered, give_up_for, go_to, go_to_planned_day, held_back,
-  in_four_days, opened, populate, signed_in, three,
+  chances, drawing_of, drawn, enter_for, entered, give_up_for, go_to, go_to_planned_day, held_back,
+  in_four_days, opened, populate, signed_in, take_for, three, wins,
 }
 import ./schedule
 import ./state { Draw, Entry, Notice }
@@ -122,6 +122,35 @@ test "a date counts as both of its holidays, under either name, alone or in a se
     for holiday in [clash.moving, clash.fixed] {
       expect held_back(entered(holiday, three)) == ["103"]
     }
+  })
+}
+
+test "an apartment that won both of last year's holidays is held back once, with no ticket"
+    with scenarios, test_tabs {
+  play(() => {
+    populate(["101", "102"])
+    go_to("2029-01-10")
+    _ = (drawn(:easter, ["101"]), drawn(:tiradentes, ["101"]))
+    go_to("2029-04-22")
+    (date, _) = drawn(each(Holiday.easter, Holiday.tiradentes), ["101", "102"])
+    tab = signed_in("101").open_tab("/draws/{date}")
+    expect tab.texts(css(".order .door")) == ["102", "101"]
+    expect tab.texts(css(".order .muted")) == ["Ticket 1 of 1", "Won last year"]
+    expect wins() == [2, 1] and chances() == [2, 1]
+  })
+}
+
+test "neither giving one of last year's dates up nor taking it holds an apartment back"
+    with scenarios {
+  play(() => {
+    win_the_year_before(clashes[0])
+    give_up_for("102", on("2029-04-21"))
+    take_for("103", on("2029-04-21"))
+    go_to("2029-04-22")
+    date = entered(:tiradentes, three)
+    expect signed_in("manager").send(Server.draws.one(date)).entrants.map(it => it.chances())
+      == [1, 1, 1]
+    expect held_back(date) == ["101"]
   })
 }
 

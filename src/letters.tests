@@ -5,10 +5,11 @@ import server/scenarios { anonymous, checkpoint, kill, set_peer, start, stored_r
 import ../share/holidays { on }
 import ./logbook
 import ./main { play, play_with }
+import ./people
 import ./reset
 import ./scenes {
-  drawn, from_now, give_up_for, in_four_days, inbox, joined, mailed_code, move, open_for, opened,
-  populate, replan, resident, signed_in,
+  drawn, from_now, give_up_for, id_of, in_four_days, inbox, joined, mailed_code, move, open_for,
+  opened, populate, replan, resident, signed_in,
 }
 import ./schedule
 
@@ -53,6 +54,22 @@ test "after an outage, nobody is told that the room is theirs once they've given
     wait(15m)
     expect inbox(since, order[1])
       == ["The party room is yours for Easter 2027", "Your apartment gave up Easter 2027"]
+  })
+}
+
+test "someone who is disabled in an outage gets their news until then, and no more" with scenarios {
+  play(() => {
+    _ = resident("ana", "101")
+    (since, manager) = (from_now(), signed_in("manager"))
+    outage_with(() => {
+      _ = opened(:easter)
+      manager.send(Server.people.set_disabled(id_of(manager, "ana"), true))
+      _ = opened(:christmas)
+    })
+
+    wait(15m)
+    expect inbox(since, "ana")
+      == ["Entries are open for Easter 2027", "You're no longer assigned to 101"]
   })
 }
 

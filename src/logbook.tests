@@ -1,7 +1,7 @@
 import calls { Edit, Seen }
 import tasks
 import test_tabs { css }
-import server/scenarios { TestClient, wait }
+import server/scenarios { Reply, TestClient, kill, start, wait }
 import ./account
 import ./entries
 import ./give_ups
@@ -11,8 +11,9 @@ import ./people { Person }
 import ./results
 import ./roles { Role }
 import ./scenes {
-  christmas_eve, go_to_planned_day, id_of, invited, joined, move, opened, resident, season_of,
-  signed_in,
+  christmas, christmas_eve, drawn, easter, enter_for, give_up_for, go_to_planned_day, id_of,
+  invited, joined, lines_added, move, new_years_eve, opened, reorder_for, resident, season_of,
+  signed_in, summary_of, take_for,
 }
 import ./schedule
 import ./takings
@@ -117,6 +118,40 @@ test "a resident can withdraw 50 times in a day, and then can still enter" with 
   })
 }
 
+test "renaming, taking, withdrawing and reordering share one limit, which a restart clears"
+    with scenarios {
+  play(() => {
+    (ana, _) = (resident("ana", "101"), resident("102", "102"))
+    give_up_for("102", drawn(:easter, ["102"]).0)
+    (season, ranking) = (season_of([:christmas, :new_years_eve]), [new_years_eve, christmas])
+    enter_for(["101"], [christmas, new_years_eve], by: "ana")
+    for _ in 0..47 { expect rename_again(ana).status() == 200 }
+    expect take_for("101", christmas, by: "ana") fails e
+      and e.message == "That date hasn't been drawn."
+    expect ana.send(Server.entries.withdraw(easter, "101")) fails e
+      and e.message == "This draw has already been made, and can't be changed."
+    reorder_for("101", season, ranking, by: "ana")
+
+    replies = [
+      rename_again(ana),
+      ana.post_call(Server.takings.take_date(easter, "101")),
+      ana.post_call(Server.entries.withdraw(christmas, "101")),
+      ana.post_call(Server.wishes.reorder(season, "101", ranking)),
+    ]
+
+    expect replies.all(it => it.status() == 403 and it.contains("too many changes for one day"))
+    kill()
+    start([])
+    take_for("101", easter, by: "ana")
+    expect summary_of(easter).holder == "101"
+  })
+}
+
+fn rename_again(ana: TestClient) -> Reply {
+  name = ana.send(Server.account.me()).name
+  ana.post_call(Server.account.rename(Edit.of(name, if name == "ana" { "Ana" } else { "ana" })))
+}
+
 // Every change that a resident can ask for, apart from their password.
 type Habit = enter | withdraw | reorder | take_date | give_up | rename | claim_home
 
@@ -146,12 +181,7 @@ test "whatever two requests a resident repeats, they add about a hundred lines i
             ana.post_call(Server.give_ups.give_up(won, "101"))
           }
           :claim_home => ana.post_call(Server.homes.claim_home("102"))
-          :rename => {
-            name = ana.send(Server.account.me()).name
-            ana.post_call(
-              Server.account.rename(Edit.of(name, if name == "ana" { "Ana" } else { "ana" }))
-            )
-          }
+          :rename => rename_again(ana)
         }
 
         expect reply.status() < 500
@@ -169,14 +199,6 @@ fn count_lines(reader: TestClient, before: Text? = none) -> Int {
 }
 
 // ## Accounts
-
-// Returns the lines that `act` adds, oldest first.
-fn lines_added(reader: TestClient, act: fn()) -> List<Text> {
-  latest = reader.send(Server.logbook.list(none, none)).lines.first()?.id else ""
-  act()
-  added = reader.send(Server.logbook.list(none, none)).lines.filter(line => line.id > latest)
-  added.reversed().map(line => "{line.author} {line.deed}")
-}
 
 test "residents can read that a manager was disabled, and enabled" with scenarios, test_tabs {
   play(() => {

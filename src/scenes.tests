@@ -22,7 +22,7 @@ import ./reset
 import ./results
 import ./roles { Role }
 import ./schedule
-import ./state { Drawing, Notice }
+import ./state { Drawing, Note, Notice }
 import ./takings
 import ./wishes
 
@@ -119,10 +119,9 @@ pub fn go_to(day: Str, at: Duration = 12h) {
   move_clock(on(day).start_of_day() + 3h + at - scene_time())
 }
 
-pub fn go_to_planned_day(date: Date) { go_to("{planned_day(date)}") }
-
-fn planned_day(date: Date) -> Date {
-  summary_of(date).notice.planned_for else panic("it was opened with one")
+pub fn go_to_planned_day(date: Date) {
+  day = summary_of(date).notice.planned_for else panic("it was opened with one")
+  go_to("{day}")
 }
 
 // ## What the manager does
@@ -140,9 +139,14 @@ pub fn open_for(holiday: Holiday, planned_for: Date?) -> Date {
   signed_in("manager").send(Server.schedule.open(holiday, Notice { planned_for }))
 }
 
-pub fn replan(date: Date, day: Date?) {
-  change = Edit.of(Notice { planned_for: planned_day(date) }, Notice { planned_for: day })
-  _ = signed_in("manager").send(Server.schedule.set_notice(date, change))
+// For a date of a season, this edits the whole season's notice.
+pub fn replan(date: Date, day: Date?, note: Note = "") {
+  (manager, draw) = (signed_in("manager"), summary_of(date))
+  change = Edit.of(draw.notice, Notice { planned_for: day, note })
+  _ = match draw.season {
+    some(season) => manager.send(Server.schedule.set_season_notice(season, change))
+    none => manager.send(Server.schedule.set_notice(date, change))
+  }
 }
 
 pub fn close_draw(date: Date) { signed_in("manager").send(Server.results.close(date)) }
@@ -278,6 +282,14 @@ pub fn held_back(date: Date) -> List<Text> {
 
 pub fn latest_deed() -> Text {
   signed_in("manager").send(Server.logbook.list(none, none)).lines[0].deed
+}
+
+// Returns the lines that `act` adds, oldest first.
+pub fn lines_added(reader: TestClient, act: fn()) -> List<Text> {
+  latest = reader.send(Server.logbook.list(none, none)).lines.first()?.id else ""
+  act()
+  added = reader.send(Server.logbook.list(none, none)).lines.filter(line => line.id > latest)
+  added.reversed().map(line => "{line.author} {line.deed}")
 }
 
 // Each row of a table, with a bar between its cells.

@@ -7,8 +7,9 @@ import ./entries
 import ./main { play }
 import ./results
 import ./scenes {
-  all_draws, christmas, christmas_eve, close_draw, easter, from_now, go_to, inbox, latest_deed,
-  new_years_eve, open_for, opened, replan, resident, season_of, signed_in, year_end,
+  all_draws, christmas, christmas_eve, close_draw, easter, from_now, go_to, in_four_days, inbox,
+  latest_deed, lines_added, new_years_day, new_years_eve, open_for, opened, populate, replan,
+  resident, season_of, signed_in, summary_of, year_end,
 }
 
 const bad_first_plan =
@@ -169,12 +170,6 @@ test "just the changes of day that NOTES.md allows are accepted" {
 
 // ## Seasons
 
-fn renotice(season: Text, day: Date?, note: Note = "") {
-  was = all_draws().last()?.notice else panic("it's open")
-  change = Edit.of(was, Notice { planned_for: day, note })
-  _ = signed_in("manager").send(Server.schedule.set_season_notice(season, change))
-}
-
 test "the manager opens a season, edits its notice and removes it" with scenarios, test_tabs {
   play(() => {
     office = signed_in("manager").open_tab("/")
@@ -260,6 +255,23 @@ test "if any of a season can't be opened, none of it is" with scenarios {
   })
 }
 
+test "a season's planned day is refused for the first holiday that it doesn't suit, as they're chosen"
+    with scenarios {
+  play(() => {
+    go_to("2027-12-21")
+    (wanted, day, is_too_near) = each<(List<Holiday>, Str, Bool)>(
+      ([:christmas_eve, :new_years_eve], "2027-12-22", true),
+      ([:new_years_eve, :christmas_eve], "2027-12-22", false),
+      ([:new_years_eve, :christmas_eve, :christmas], "2027-12-26", true),
+      ([:new_years_eve, :christmas, :christmas_eve], "2027-12-26", false),
+    )
+
+    too_near = "That holiday is too near, since residents get three whole days to enter."
+    expect season_of(wanted, day) fails e
+      and e.message == if is_too_near { too_near } else { bad_first_plan }
+  })
+}
+
 test "no date of a season is closed, replanned or removed alone" with scenarios {
   play(() => {
     (ana, season) = (resident("ana", "101"), season_of(year_end))
@@ -269,7 +281,12 @@ test "no date of a season is closed, replanned or removed alone" with scenarios 
     refusal = "That date is in a season, and can't be closed, changed or removed alone."
     expect manager.send(Server.results.close(christmas)) fails e and e.message == refusal
     expect manager.send(Server.schedule.remove(christmas_eve)) fails e and e.message == refusal
-    expect replan(new_years_eve, on("2027-12-10")) fails e and e.message == refusal
+    expect manager.send(
+      Server.schedule.set_notice(
+        new_years_eve,
+        Edit.of(summary_of(christmas).notice, in_four_days()),
+      )
+    ) fails e and e.message == refusal
     expect manager.send(Server.schedule.remove_season(season)) fails e
       and e.message == "A season can't be removed while it has entries."
 
@@ -283,14 +300,14 @@ test "no date of a season is closed, replanned or removed alone" with scenarios 
 
 test "a season is replanned as a draw is, up to its earliest holiday" with scenarios {
   play(() => {
-    (_, season, _) = (resident("ana", "101"), season_of(year_end), from_now())
+    _ = (resident("ana", "101"), season_of(year_end), from_now())
     go_to("2027-11-01")
     since = checkpoint()
-    expect renotice(season, none) fails e and e.message.ends_with("but not removed.")
-    expect renotice(season, on("2027-11-04")) fails e and e.message.contains("at least four days")
-    expect renotice(season, christmas) fails e and e.message.contains("between today and")
-    renotice(season, christmas_eve)
-    renotice(season, on("2027-11-05"), note: "No grill.")
+    expect replan(christmas, none) fails e and e.message.ends_with("but not removed.")
+    expect replan(christmas, on("2027-11-04")) fails e and e.message.contains("at least four days")
+    expect replan(christmas, christmas) fails e and e.message.contains("between today and")
+    replan(christmas, christmas_eve)
+    replan(christmas, on("2027-11-05"), note: "No grill.")
     expect all_draws().map(it => it.notice)
       == List.filled(3, Notice { planned_for: on("2027-11-05"), note: "No grill." })
 
@@ -302,12 +319,46 @@ test "a season is replanned as a draw is, up to its earliest holiday" with scena
   })
 }
 
+test "a season and a single draw get the same lines and emails for a change of notice"
+    with scenarios {
+  play(() => {
+    populate(["101", "102"])
+    _ = (season_of([:christmas, :new_years_eve]), open_for(:new_years_day, on("2027-12-01")))
+    for (date, name) in [
+      (christmas, "the season from Christmas Day 2027 to New Year's Eve 2027"),
+      (new_years_day, "New Year's Day 2028"),
+    ] {
+      (since, manager) = (from_now(), signed_in("manager"))
+      lines = lines_added(manager, () => {
+        replan(date, on("2027-12-01"), note: "No grill.")
+        replan(date, on("2027-12-10"))
+        expect replan(date, on("2027-03-04")) fails e and e.message.contains("at least four days")
+        wait(1m)
+        expect since.outgoing_calls("MAIL").is_empty()
+        replan(date, on("2027-03-05"))
+      })
+
+      edited = "Manager edited the notice for {name}"
+      expect lines == [
+        edited,
+        "{edited}, and changed its planned day from 1 December 2027 to 10 December 2027",
+        "{edited}, and changed its planned day from 10 December 2027 to 5 March 2027",
+      ]
+      expect manager.send(Server.logbook.list(date, none)).lines.size == 4
+      wait(1m)
+      for label in ["101", "102"] {
+        expect inbox(since, label) == ["The draw for {name} was brought forward"]
+      }
+    }
+  })
+}
+
 test "a date that has lapsed stays as it was when its season is edited or removed" with scenarios {
   play(() => {
     season = season_of(year_end)
     go_to("2027-12-25")
-    expect renotice(season, christmas) fails e and e.message.contains("between today and")
-    renotice(season, on("2027-12-01"), note: "Last call.")
+    expect replan(christmas, christmas) fails e and e.message.contains("between today and")
+    replan(christmas, on("2027-12-01"), note: "Last call.")
     expect all_draws().map(it => Text(it.notice.note)) == ["", "Last call.", "Last call."]
     signed_in("manager").send(Server.schedule.remove_season(season))
     expect all_draws().map(it => (it.date, it.stage)) == [(christmas_eve, :lapsed)]

@@ -298,6 +298,26 @@ test "a manager's short stay doesn't bar an apartment from a free date" with sce
   })
 }
 
+test "a date is taken and given up until its holiday ends, by old residents and new"
+    with scenarios {
+  play(() => {
+    easter_given_up()
+    go_to("2027-03-27")
+    take_for("102", easter)
+    give_up_for("102", easter)
+    _ = resident("bia", "102")
+    go_to("2027-03-28", at: 23h + 50m)
+    take_for("102", easter, by: "bia")
+    give_up_for("102", easter, by: "bia")
+    take_for("102", easter)
+
+    go_to("2027-03-29", at: 0s)
+    expect give_up_for("102", easter, by: each("102", "bia")) fails e
+      and e.message == "It's too late to give up this date."
+    expect summary_of(easter).holder == "102" and wins() == [0, 0, 0] and chances() == [1, 1, 1]
+  })
+}
+
 test "each person can take a date 50 times in a day, and can always give it up" with scenarios {
   play(() => {
     after_the_managers_stay()

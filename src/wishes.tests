@@ -7,7 +7,8 @@ import ./main { play }
 import ./scenes {
   chances, christmas, christmas_eve, close_season, enter_for, expect_told_to_wait, give_up_for,
   go_to, holders, joined, latest_deed, move, new_years_day, new_years_eve, opened, populate,
-  reorder_for, resident, rows, season_of, season_with_orders, signed_in, three, wishes_of, year_end,
+  reorder_for, resident, rows, season_of, season_with_orders, signed_in, summary_of, three,
+  wishes_of, year_end,
 }
 
 fn entered_by_ana() -> Text {
@@ -212,6 +213,24 @@ test "nobody waits because of a wish that has lapsed or been withdrawn" with sce
 
     enter_for(["101"], [new_years_eve], by: "manager")
     expect wishes_of(season, "101") == [new_years_eve]
+  })
+}
+
+test "a new resident needn't wait to enter a date once it has left its season" with scenarios {
+  play(() => {
+    populate(["101"])
+    season = season_of([:christmas, :new_years_day])
+    enter_for(["101"], [christmas])
+    go_to("2027-11-30")
+    _ = resident("bia", "101")
+    go_to("2027-12-01")
+    expect_told_to_wait(:add_a_wish, "101", new_years_day, by: "bia")
+
+    close_season(season)
+    expect summary_of(new_years_day).stage is :open and summary_of(new_years_day).season is none
+    enter_for(["101"], [new_years_day], by: "bia")
+    signed_in("bia").send(Server.entries.withdraw(new_years_day, "101"))
+    expect_told_to_wait(:give_up, "101", christmas, by: "bia")
   })
 }
 
