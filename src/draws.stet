@@ -144,7 +144,7 @@ fn summarize(
 }
 
 fn passings(db: State, past: [PastDraw], made: PastDraw) -> List<Passing> {
-  var passed: List<Passing> = made.order[..made.first].map(apartment => {
+  var passed: List<Passing> = made.order[..made.first_position].map(apartment => {
     got = past.first_where(it => it.season == made.season and it.drawn_first() == apartment)
     :preferred(got?.holiday else panic("one that had nothing would have asked for this date"))
   })

@@ -47,7 +47,7 @@ export mutation give_up(_user: User, edit db: State, edit tx: Tx, date: Date, ap
     fail calls.invalid("It's too late to give up this date.")
   }
 
-  if held.holder() is none {
+  if held.drawn_holder() is none {
     taking = db.takings.get((date, apartment)) else panic("it took the date")
     access.check_may_undo(home, taking.at, tx.now)
     db.takings.put((date, apartment), Taking { ..taking, is_given_up: true })
@@ -58,13 +58,13 @@ export mutation give_up(_user: User, edit db: State, edit tx: Tx, date: Date, ap
     db.entries.get((date, apartment)) else panic("a draw that has been made keeps its entries")
   access.check_may_undo(home, entry.at, tx.now)
   next = history.next_position(db, held)
-  passed_over = next - (held.passes + 1)
+  passed_over = next - (held.times_given_up + 1)
   add_next(edit db.give_ups, date, GiveUp { user_id: tx.user_id, at: tx.now, passed_over })
 
   made = history.past_draw(db, date, drawing)
-  prove made.position() == next
+  prove made.position == next
   announce(edit db, edit tx, made, apartment)
-  prove history.held_by(db, date, held.passes) == apartment
+  prove history.held_by(db, date, held.times_given_up) == apartment
   proof history.passing_down_gives_no_second_win(old db, db, date, drawing)
 }
 
@@ -88,10 +88,10 @@ fn add_next(edit give_ups: store.Table<(Date, Int), GiveUp>, date: Date, row: Gi
 // The apartment has the date, and its deadline hasn't gone by.
 spec fn is_free_to_give_up(db: State, date: Date, apartment: Str, now: Moment) -> Bool {
   drawing = db.drawings.row(date) else return false
-  passes = db.give_ups.count_in(:under(date))
-  received_on = holidays.day_of(db.give_ups.row((date, passes - 1))?.at else drawing.at)
+  latest = db.give_ups.row((date, history.times_given_up(db, date) - 1))
+  received_on = holidays.day_of(latest?.at else drawing.at)
   came_late = time.days_between(received_on, date) <= 1
-  drawing.steps.get(passes + history.passed_over(db, date, drawing))?.entrant.apartment == apartment
+  history.drawn_holder(db, date) == apartment
     and (holidays.day_of(now) < date or (holidays.day_of(now) == date and came_late))
 }
 
@@ -107,7 +107,7 @@ spec fn may_set_free(db: State, user_id: Str, date: Date, apartment: Text, now: 
 
 // The last day on which the apartment that has the date can give it up.
 pub fn deadline(made: PastDraw) -> Date {
-  if made.holder() is none { return made.date }  // It was taken, so there's no win to disown.
+  if made.drawn_holder() is none { return made.date }  // It was taken, so there's no win to disown.
   last_day(made.date, made.received_on)
 }
 

@@ -1,4 +1,5 @@
-// Reads the saved draws as standing.stet needs them.
+// Reads the saved draws as PastDraws. standing.stet explains those, with an example of where a date
+// stands in its order. The code comes first here, and then the specs and lemmas for its claims.
 import time { Date }
 import ../share/holidays
 import ../share/labels
@@ -6,6 +7,8 @@ import ../share/lottery { Entrant }
 import ./seasons
 import ./standing { PastDraw }
 import ./state { Drawing, GiveUp, State }
+
+// ## Reading the draws that have been made
 
 // Every draw that has been made, in the order of their holidays.
 pub fn past_draws(db: State) -> List<PastDraw> {
@@ -15,32 +18,6 @@ pub fn past_draws(db: State) -> List<PastDraw> {
   claim every i in 0..saved.size { is_read_from(result[i], db, saved[i].0, saved[i].1) }
 
   db.drawings.all().to_list().map(((date, drawing)) => past_draw(db, date, drawing))
-}
-
-pub fn past_draw(db: State, date: Date, drawing: Drawing) -> PastDraw {
-  claim is_read_from(result, db, date, drawing)
-
-  draw = db.draws.get(date) else panic("a draw that has been made isn't removed")
-  passes = db.give_ups.count_under(date)
-  first = passed_over_at_closing(db, date, draw.season, drawing)
-  latest = db.give_ups.get((date, passes - 1))
-  PastDraw {
-    date,
-    holiday: draw.holiday,
-    order: drawing.steps.map(step => step.entrant.apartment),
-    passes,
-    first_passed_on: db.give_ups.get((date, 0)).map(give_up => holidays.day_of(give_up.at)),
-    received_on: holidays.day_of(latest?.at else drawing.at),
-    season: draw.season,
-    first,
-    passed_over: if passes == 0 { first } else { latest?.passed_over else first },
-  }
-}
-
-// If nobody asked for the date, that's everyone in its order.
-fn passed_over_at_closing(db: State, date: Date, season: Text?, drawing: Drawing) -> Size {
-  id = season else return 0
-  db.sharings.get(id)?.get(date) else drawing.steps.size
 }
 
 // The draws that were made together in this season.
@@ -72,23 +49,47 @@ pub fn made_on(db: State, date: Date) -> PastDraw? {
   past_draw(db, date, try db.drawings.get(date))
 }
 
-proof fn wins_are_read_right(db: State, date: Date, made: PastDraw?) {
-  require if db.drawings.row(date) is some(drawing) {
-    made is some(past) and is_read_from(past, db, date, drawing)
-  } else {
-    made is none
-  }
+pub fn past_draw(db: State, date: Date, drawing: Drawing) -> PastDraw {
+  claim is_read_from(result, db, date, drawing)
 
-  claim every label: Text {
-    (made is some(past) and standing.has_won(past, label)) == has_won(db, date, label)
+  draw = db.draws.get(date) else panic("a draw that has been made isn't removed")
+  times_given_up = db.give_ups.count_under(date)
+  first = read_first_position(db, date, draw.season, drawing)
+  latest = if times_given_up == 0 { none } else { db.give_ups.get((date, times_given_up - 1)) }
+  PastDraw {
+    date,
+    holiday: draw.holiday,
+    season: draw.season,
+    order: drawing.steps.map(step => step.entrant.apartment),
+    first_position: first,
+    position: times_given_up + (latest?.passed_over else first),
+    times_given_up,
+    first_given_up_on: db.give_ups.get((date, 0)).map(give_up => holidays.day_of(give_up.at)),
+    received_on: holidays.day_of(latest?.at else drawing.at),
   }
+}
+
+// If nobody asked for the date, that's past the end of its order.
+fn read_first_position(db: State, date: Date, season: Text?, drawing: Drawing) -> Size {
+  id = season else return 0
+  db.sharings.get(id)?.get(date) else drawing.steps.size
+}
+
+// ## Questions about one of them
+
+pub fn winner_on(db: State, date: Date) -> Text? {
+  claim every apartment: Text { (result == apartment) == has_won(db, date, apartment) }
+
+  made = made_on(db, date)
+  proof wins_are_read_right(db, date, made)
+  made?.winner()
 }
 
 // Where in its order the date would go if it were given up now.
 pub fn next_position(db: State, made: PastDraw) -> Int {
   // It only moves down, past the apartments that have a win in its season and no others.
-  claim result > made.position()
-  claim every position in made.position() + 1..result {
+  claim result > made.position
+  claim every position in made.position + 1..result {
     made.order.get(position) is some(apartment) and has_win(db, made.season, apartment)
   }
 
@@ -101,155 +102,26 @@ pub fn next_position(db: State, made: PastDraw) -> Int {
 pub fn has_given_up(db: State, made: PastDraw, apartment: Text) -> Bool {
   claim if is_read(made, db) { result == gave_up(db, made.date, apartment) }
 
-  for turn in 0..made.passes {
+  for times in 0..made.times_given_up {
     invariant if is_read(made, db) {
-      every earlier in 0..turn { held_by(db, made.date, earlier) != apartment }
+      every earlier in 0..times { held_by(db, made.date, earlier) != apartment }
     }
 
-    if giver(db, made, turn) == apartment { return true }
+    if holder_after(db, made, times) == apartment { return true }
   }
 
   false
 }
 
-// The apartment that had the date once this many had given it up.
-fn giver(db: State, made: PastDraw, turn: Int) -> Text? {
-  claim if is_read(made, db) and 0 <= turn { result == held_by(db, made.date, turn) }
+// The apartment that had the date when it had been given up this many times.
+fn holder_after(db: State, made: PastDraw, times: Int) -> Text? {
+  claim if is_read(made, db) and 0 <= times { result == held_by(db, made.date, times) }
 
-  latest = if turn == 0 { none } else { db.give_ups.get((made.date, turn - 1)) }
-  made.order.get(turn + (latest?.passed_over else made.first))
+  latest = if times == 0 { none } else { db.give_ups.get((made.date, times - 1)) }
+  made.order.get(times + (latest?.passed_over else made.first_position))
 }
 
-pub spec fn gave_up(db: State, date: Date, apartment: Text) -> Bool {
-  opaque
-
-  any turn in 0..db.give_ups.count_in(:under(date)) { held_by(db, date, turn) == apartment }
-}
-
-// The apartment that the order gives the date to now.
-pub spec fn drawn_holder(db: State, date: Date) -> Text? {
-  held_by(db, date, db.give_ups.count_in(:under(date)))
-}
-
-// The one that it gave the date to once this many had given it up.
-pub spec fn held_by(db: State, date: Date, passes: Int) -> Text? {
-  drawing = try db.drawings.row(date)
-  latest = if 0 < passes <= Int.max_value() { db.give_ups.row((date, passes - 1)) } else { none }
-  skipped = latest?.passed_over else first_position(db, date, drawing)
-  drawing.steps.get(passes + skipped)?.entrant.apartment
-}
-
-// A single draw has no season, so no win counts against it.
-spec fn has_win(db: State, season: Text?, apartment: Str) -> Bool {
-  season is not none and any date: Date {
-    db.draws.row(date)?.season == season and has_won(db, date, apartment)
-  }
-}
-
-// An apartment that comes to win this date has no other win in its season.
-pub spec fn gives_no_second_win(before: State, after: State, date: Date) -> Bool {
-  season = after.draws.row(date)?.season else return true
-  every label: Text {
-    every other: Date {
-      if has_won(after, date, label) and not has_won(before, date, label) and other != date {
-        after.draws.row(other)?.season != season or not has_won(after, other, label)
-      }
-    }
-  }
-}
-
-// `after` is `before` with one more giving up of this date, which passes it to an apartment with no
-// win.
-pub proof fn passing_down_gives_no_second_win(
-  before: State,
-  after: State,
-  date: Date,
-  drawing: Drawing,
-) {
-  spec passes = before.give_ups.count_in(:under(date))
-
-  require identical(after.draws, before.draws) and identical(after.sharings, before.sharings)
-  require identical(after.drawings, before.drawings) and before.drawings.row(date) == drawing
-  require every key: (Date, Int) {
-    (key.0 == date and key.1 == passes) or after.give_ups.row(key) == before.give_ups.row(key)
-  }
-
-  require every day: Date {
-    after.give_ups.count_in(:under(day))
-      == before.give_ups.count_in(:under(day)) + if day == date { 1 } else { 0 }
-  }
-
-  spec heir = drawing.steps.get(passes + 1 + passed_over(after, date, drawing))?.entrant.apartment
-
-  require if heir is some(label) { not has_win(before, before.draws.row(date)?.season, label) }
-
-  claim gives_no_second_win(before, after, date)
-
-  prove every day: Date {
-    every label: Text {
-      if has_won(after, day, label) {
-        has_won(before, day, label) or (day == date and heir == label)
-      }
-    }
-  }
-}
-
-// Whether the saved rows give the apartment this date's win.
-pub spec fn has_won(db: State, date: Date, apartment: Str) -> Bool {
-  opaque
-
-  drawing = db.drawings.row(date) else return false
-  passes = db.give_ups.count_in(:under(date))
-  if passes == 0
-      or (db.give_ups.row((date, 0)) is some(first) and holidays.day_of(first.at) >= date) {
-    return drawing.steps.get(first_position(db, date, drawing))?.entrant.apartment == apartment
-  }
-
-  received_at = latest_give_up(db, date)?.at else drawing.at
-  drawing.steps.get(passes + passed_over(db, date, drawing))?.entrant.apartment == apartment
-    and time.days_between(holidays.day_of(received_at), date) >= 2
-}
-
-pub fn winner_on(db: State, date: Date) -> Text? {
-  claim every apartment: Text { (result == apartment) == has_won(db, date, apartment) }
-
-  made = made_on(db, date)
-  proof wins_are_read_right(db, date, made)
-  made?.winner()
-}
-
-spec fn is_read(past: PastDraw, db: State) -> Bool {
-  db.drawings.row(past.date) is some(drawing) and is_read_from(past, db, past.date, drawing)
-}
-
-spec fn is_read_from(past: PastDraw, db: State, date: Date, drawing: Drawing) -> Bool {
-  past.date == date
-    and db.draws.row(date)?.holiday == past.holiday
-    and past.order == drawing.steps.map(step => step.entrant.apartment)
-    and past.passes == db.give_ups.count_in(:under(date))
-    and past.first_passed_on == db.give_ups.row((date, 0)).map(it => holidays.day_of(it.at))
-    and past.received_on
-      == holidays.day_of(db.give_ups.row((date, past.passes - 1))?.at else drawing.at)
-    and db.draws.row(date)?.season == past.season
-    and past.first == first_position(db, date, drawing)
-    and past.passed_over == passed_over(db, date, drawing)
-}
-
-// Where in its order a date went at the closing.
-spec fn first_position(db: State, date: Date, drawing: Drawing) -> Int {
-  season = db.draws.row(date)?.season else return 0
-  db.sharings.row(season)?.get(date) else drawing.steps.size
-}
-
-// How many apartments the date has gone past, without their giving it up.
-pub spec fn passed_over(db: State, date: Date, drawing: Drawing) -> Int {
-  latest_give_up(db, date)?.passed_over else first_position(db, date, drawing)
-}
-
-spec fn latest_give_up(db: State, date: Date) -> GiveUp? {
-  passes = db.give_ups.count_in(:under(date))
-  if 0 < passes <= Int.max_value() { db.give_ups.row((date, passes - 1)) } else { none }
-}
+// ## Reading an open draw
 
 // The entrants of an open draw as they stand now, in the order that their tickets are numbered.
 pub fn entrants(db: State, history: [PastDraw], date: Date) -> List<Entrant> {
@@ -278,4 +150,150 @@ pub fn entrants(db: State, history: [PastDraw], date: Date) -> List<Entrant> {
 
   prove every key in in_order { db.entries.has((date, key.1)) }
   in_order.map(key => standing.entrant(history, key.1, date))
+}
+
+// ## Specs: where a date stands
+
+// These go by the saved rows alone. They don't call the code above, so that a slip in it can't
+// change them too.
+
+// Where in its order a date went at the closing.
+spec fn first_position(db: State, date: Date, drawing: Drawing) -> Int {
+  season = db.draws.row(date)?.season else return 0
+  db.sharings.row(season)?.get(date) else drawing.steps.size
+}
+
+pub spec fn times_given_up(db: State, date: Date) -> Int { db.give_ups.count_in(:under(date)) }
+
+// Where the date was once it had been given up this many times. Each apartment above that had
+// either given it up or been passed over.
+spec fn position_after(db: State, date: Date, drawing: Drawing, times: Int) -> Int {
+  times + (give_up_number(db, date, times)?.passed_over else first_position(db, date, drawing))
+}
+
+// They count from 1.
+spec fn give_up_number(db: State, date: Date, number: Int) -> GiveUp? {
+  if 0 < number <= Int.max_value() { db.give_ups.row((date, number - 1)) } else { none }
+}
+
+// The apartment that had the date when it had been given up this many times.
+pub spec fn held_by(db: State, date: Date, times: Int) -> Text? {
+  drawing = try db.drawings.row(date)
+  drawing.steps.get(position_after(db, date, drawing, times))?.entrant.apartment
+}
+
+// The apartment that the order gives the date to now.
+pub spec fn drawn_holder(db: State, date: Date) -> Text? {
+  held_by(db, date, times_given_up(db, date))
+}
+
+// Whether the apartment won this date or was passed it, and gave it up.
+pub spec fn gave_up(db: State, date: Date, apartment: Text) -> Bool {
+  opaque
+
+  any times in 0..times_given_up(db, date) { held_by(db, date, times) == apartment }
+}
+
+// The PastDraw says just what the saved rows do.
+spec fn is_read_from(past: PastDraw, db: State, date: Date, drawing: Drawing) -> Bool {
+  past.date == date
+    and db.draws.row(date)?.holiday == past.holiday
+    and db.draws.row(date)?.season == past.season
+    and past.order == drawing.steps.map(step => step.entrant.apartment)
+    and past.first_position == first_position(db, date, drawing)
+    and past.position == position_after(db, date, drawing, past.times_given_up)
+    and past.times_given_up == times_given_up(db, date)
+    and past.first_given_up_on == db.give_ups.row((date, 0)).map(it => holidays.day_of(it.at))
+    and past.received_on
+      == holidays.day_of(give_up_number(db, date, past.times_given_up)?.at else drawing.at)
+}
+
+spec fn is_read(past: PastDraw, db: State) -> Bool {
+  db.drawings.row(past.date) is some(drawing) and is_read_from(past, db, past.date, drawing)
+}
+
+// ## Specs: who has a win
+
+// Whether the saved rows give the apartment this date's win.
+pub spec fn has_won(db: State, date: Date, apartment: Str) -> Bool {
+  opaque
+
+  drawing = db.drawings.row(date) else return false
+  times = times_given_up(db, date)
+  if times == 0
+      or (db.give_ups.row((date, 0)) is some(first) and holidays.day_of(first.at) >= date) {
+    return held_by(db, date, 0) == apartment
+  }
+
+  received_at = give_up_number(db, date, times)?.at else drawing.at
+  drawn_holder(db, date) == apartment and time.days_between(holidays.day_of(received_at), date) >= 2
+}
+
+// A single draw has no season, so no win counts against it.
+spec fn has_win(db: State, season: Text?, apartment: Str) -> Bool {
+  season is not none and any date: Date {
+    db.draws.row(date)?.season == season and has_won(db, date, apartment)
+  }
+}
+
+// An apartment that comes to win this date has no other win in its season.
+pub spec fn gives_no_second_win(before: State, after: State, date: Date) -> Bool {
+  season = after.draws.row(date)?.season else return true
+  every label: Text {
+    every other: Date {
+      if has_won(after, date, label) and not has_won(before, date, label) and other != date {
+        after.draws.row(other)?.season != season or not has_won(after, other, label)
+      }
+    }
+  }
+}
+
+// ## Lemmas
+
+// A PastDraw has the same winner as the rows that it was read from.
+proof fn wins_are_read_right(db: State, date: Date, made: PastDraw?) {
+  require if db.drawings.row(date) is some(drawing) {
+    made is some(past) and is_read_from(past, db, date, drawing)
+  } else {
+    made is none
+  }
+
+  claim every label: Text {
+    (made is some(past) and standing.has_won(past, label)) == has_won(db, date, label)
+  }
+}
+
+// `after` is `before` with one more giving up of this date, which passes it to an apartment with no
+// win.
+pub proof fn passing_down_gives_no_second_win(
+  before: State,
+  after: State,
+  date: Date,
+  drawing: Drawing,
+) {
+  spec times = times_given_up(before, date)
+
+  require identical(after.draws, before.draws) and identical(after.sharings, before.sharings)
+  require identical(after.drawings, before.drawings) and before.drawings.row(date) == drawing
+  require every key: (Date, Int) {
+    (key.0 == date and key.1 == times) or after.give_ups.row(key) == before.give_ups.row(key)
+  }
+
+  require every day: Date {
+    times_given_up(after, day) == times_given_up(before, day) + if day == date { 1 } else { 0 }
+  }
+
+  spec heir = drawn_holder(after, date)
+
+  require if heir is some(label) { not has_win(before, before.draws.row(date)?.season, label) }
+
+  claim gives_no_second_win(before, after, date)
+
+  prove every day: Date {
+    every label: Text {
+      if has_won(after, day, label) {
+        has_won(before, day, label) or (day == date and heir == label)
+      }
+    }
+  }
 }

@@ -12,20 +12,24 @@ import ./scenes {
 import ./schedule
 import ./state { Draw, Entry, Notice }
 
-test "a loss on every holiday for a hundred years counts" {
-  var db = State {}, count = 0
-  steps = ["101", "102"].map(apartment => lottery.Step {
+fn drawing_with(order: [Str]) -> Drawing {
+  steps = order.map(apartment => lottery.Step {
     entrant: Entrant { apartment, losses: 0, won_last_year: false },
     ticket: 1,
     ticket_count: 1,
   })
 
+  Drawing { entrants: [], seed: "", steps, at: Moment.epoch() }
+}
+
+test "a loss on every holiday for a hundred years counts" {
+  var db = State {}, count = 0
   for year in 2027..2127 {
     for holiday in Holiday.all {
       date = holiday.date_in(year) else panic("the calendar has that year")
       if db.draws.has(date) { continue }
       db.draws.put(date, Draw { holiday, notice: Notice {}, fingerprint: "" })
-      db.drawings.put(date, Drawing { entrants: [], seed: "", steps, at: Moment.epoch() })
+      db.drawings.put(date, drawing_with(["101", "102"]))
       count += 1
     }
   }
@@ -38,6 +42,20 @@ test "a loss on every holiday for a hundred years counts" {
   weighed = entrants(db, past_draws(db), christmas)
   expect count > 1700
   expect weighed.map(it => (Int(it.losses), it.won_last_year)) == [(0, true), (count, false)]
+}
+
+test "a date stands where the example in standing.stet says" {
+  (date, at) = (on("2027-12-25"), Moment.epoch())
+  var db = State {}
+  db.draws.put(date, Draw { holiday: :christmas, notice: Notice {}, fingerprint: "", season: "S" })
+  db.drawings.put(date, drawing_with(["A", "B", "C", "D"]))
+  db.sharings.put("S", Map.of([date], it => (it, Size(1))))
+  for times, (position, holder) in [(1, "B"), (3, "D"), (4, "nobody")] {
+    made = made_on(db, date) else panic("it has been drawn")
+    expect (made.first_position, made.position, made.times_given_up) == (1, position, times)
+    expect (made.drawn_holder() else "nobody") == holder
+    db.give_ups.put((date, times), GiveUp { user_id: "", at, passed_over: 2 })
+  }
 }
 
 // The tally is kept from the orders as they come out, and calls none of the server's code.

@@ -74,7 +74,7 @@ pub fn draw_made(edit db: State, edit tx: Tx, made: PastDraw) {
 // Each apartment gets one letter, however many of the orders it's in.
 pub fn season_drawn(edit db: State, edit tx: Tx, season: Text, name: Str, made: [PastDraw]) {
   for apartment in Set.of(made.flat_map(it => it.order)) {
-    letter = if made.first_where(it => it.holder() == apartment) is some(won) {
+    letter = if made.first_where(it => it.drawn_holder() == apartment) is some(won) {
       Letter {
         subject: "You won the party room for {won.holiday.title_on(won.date)}",
         text: pass_it_on,
@@ -115,7 +115,7 @@ pub fn date_given_up(edit db: State, edit tx: Tx, made: PastDraw, apartment: Str
     draw: made.date,
   })
 
-  heir = made.holder() else return
+  heir = made.drawn_holder() else return
   (next, if_late) = if made.season is none {
     ("next in the order", not_a_win)
   } else {

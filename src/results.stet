@@ -160,7 +160,7 @@ fn announce(edit db: State, edit tx: Tx, made: PastDraw) {
 
 fn announce_season(edit db: State, edit tx: Tx, season: Text, name: Str, leaving: [Date]) {
   made = history.season_draws(db, season)
-  shares = made.map(it => "{it.holder() else "nobody"} has {it.holiday.title_on(it.date)}")
+  shares = made.map(it => "{it.drawn_holder() else "nobody"} has {it.holiday.title_on(it.date)}")
   left = seasons.titles(db, leaving).map(title => "{title} stays open as a single draw")
   deed = "closed entries for {name}: {(shares + left).join(", ")}"
   logbook.record(edit db, edit tx, deed, season: seasons.dates_of(db, season) + leaving)

@@ -34,7 +34,7 @@ pub fn holders_give_up(before: State, after: State, tx: Tx) -> Bool {
   own_apartment = before.homes.get(tx.user_id)?.apartment
   after.give_ups.all_changes(before.give_ups, (key, _, _) => {
     (date, turn) = key
-    holder = history.made_on(before, date)?.holder() else return false
+    holder = history.made_on(before, date)?.drawn_holder() else return false
     turn == before.give_ups.count_under(date) and own_apartment == holder
   })
 }
@@ -139,7 +139,7 @@ pub fn late_dates_cost_nothing(before: State, after: State, tx: Tx) -> Bool {
   after.give_ups.all_changes(before.give_ups, (key, _, _) => {
     date = key.0
     if time.days_between(holidays.day_of(tx.now), date) > 1 { return true }
-    apartment = history.made_on(after, date)?.holder() else return true
+    apartment = history.made_on(after, date)?.drawn_holder() else return true
     was = next_year(before, date, apartment) else return true
     heir = next_year(after, date, apartment) else return false
     heir.losses >= was.losses and (was.won_last_year or not heir.won_last_year)
@@ -149,7 +149,7 @@ pub fn late_dates_cost_nothing(before: State, after: State, tx: Tx) -> Bool {
 pub fn wins_stand_on_the_holiday(before: State, after: State, tx: Tx) -> Bool {
   after.give_ups.all_changes(before.give_ups, (key, _, _) => {
     date = key.0
-    apartment = history.made_on(before, date)?.holder() else return true
+    apartment = history.made_on(before, date)?.drawn_holder() else return true
     holidays.day_of(tx.now) < date
       or next_year(after, date, apartment) == next_year(before, date, apartment)
   })
@@ -207,7 +207,7 @@ pub fn sharings_are_fair(before: State, after: State) -> Bool {
 pub fn dates_pass_down(before: State, after: State) -> Bool {
   after.give_ups.all_changes(before.give_ups, (key, _, _) => {
     was = history.made_on(before, key.0) else return false
-    history.made_on(after, key.0)?.position() == history.next_position(before, was)
+    history.made_on(after, key.0)?.position == history.next_position(before, was)
   })
 }
 
@@ -265,7 +265,7 @@ pub fn only_free_dates_are_taken(before: State, after: State) -> Bool {
   after.takings.all_changes(before.takings, (key, was, _) => {
     if was?.is_given_up == false { return true }
     made = history.made_on(before, key.0) else return false
-    made.holder() is none and after.takings.count_by(it => it.kept, key.0) == 1
+    made.drawn_holder() is none and after.takings.count_by(it => it.kept, key.0) == 1
   })
 }
 

@@ -1,7 +1,7 @@
 fn date_of(holiday: Holiday, year: Int) -> Date { holiday.date_in(year) else panic("no such year") }
 
-fn past(holiday: Holiday, year: Int, order: List<Text>, passes: Size = 0) -> PastDraw {
-  passed_at(holiday, year, order, List.filled(passes, 10))
+fn past(holiday: Holiday, year: Int, order: List<Text>, times_given_up: Size = 0) -> PastDraw {
+  passed_at(holiday, year, order, List.filled(times_given_up, 10))
 }
 
 // The date was given up that many days before the holiday, by each apartment in turn.
@@ -12,8 +12,9 @@ fn passed_at(holiday: Holiday, year: Int, order: List<Text>, days_left: [Int]) -
     date,
     holiday,
     order,
-    passes: days.size,
-    first_passed_on: days.first(),
+    position: days.size,
+    times_given_up: days.size,
+    first_given_up_on: days.first(),
     received_on: days.last() else date,
   }
 }
@@ -29,15 +30,15 @@ test "losses add up over every holiday, and a win doesn't clear them" {
 }
 
 test "when a date has been passed down twice" {
-  draw = past(:easter, 2026, ["101", "102", "103", "104"], passes: 2)
+  draw = past(:easter, 2026, ["101", "102", "103", "104"], times_given_up: 2)
   expect draw.order.filter_map(it => draw.outcome_for(it)) == [:gave_up, :lost, :won, :lost]
   expect draw.order.filter(it => entrant([draw], it, date_of(:easter, 2027)).won_last_year)
     == ["103"]
 }
 
 test "a date that everyone gave up has no winner" {
-  draw = past(:easter, 2026, ["101", "102"], passes: 2)
-  expect draw.holder() is none
+  draw = past(:easter, 2026, ["101", "102"], times_given_up: 2)
+  expect draw.drawn_holder() is none
   expect not entrant([draw], each("101", "102"), date_of(:easter, 2027)).won_last_year
 }
 
@@ -91,7 +92,12 @@ test "who has the win, and who a loss, by the days on which a date was passed do
 
 // At the closing, the date went to the apartment at position `first`.
 fn shared(holiday: Holiday, order: List<Text>, first: Size, year: Int = 2027) -> PastDraw {
-  PastDraw { ..past(holiday, year, order), season: "{year}", first, passed_over: first }
+  PastDraw {
+    ..past(holiday, year, order),
+    season: "{year}",
+    first_position: first,
+    position: first,
+  }
 }
 
 fn year_end(year: Int = 2027) -> List<PastDraw> {
@@ -121,7 +127,7 @@ test "in a season, it's the apartment that got a date that comes last for it" {
 
 test "a date that nobody asked for has no winner, and is nobody's loss" {
   history = [shared(:christmas, ["101"], 0), shared(:new_years_eve, ["101"], 1)]
-  expect history[1].holder() is none and history[1].winner() is none
+  expect history[1].drawn_holder() is none and history[1].winner() is none
   expect count_losses(history, "101") == 0
 }
 

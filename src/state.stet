@@ -68,8 +68,9 @@ pub data Drawing { entrants: List<Entrant>, seed: Text, steps: List<Step>, at: M
 
 pub Drawing is Json  // Residents are meant to see all of it.
 
-// In a season, `passed_over` is how many apartments the date has gone past by the time that it
-// reaches its next holder, counting those at the closing.
+// `passed_over` is a running total of the apartments that a season's date has gone past without
+// their having it, from the closing on. In the example in standing.stet it's 2 for both rows: A and
+// C. To learn where a date stands, read `PastDraw.position` instead.
 pub data GiveUp { user_id: Text, at: Moment, passed_over: Size = 0 }
 
 // When an apartment last took a date that was free.

@@ -59,7 +59,7 @@ Asking is backend.Change {
 }
 
 // The apartment that has the date, from its draw or because it took it.
-pub fn holder(db: State, made: PastDraw) -> Text? { made.holder() else taker(db, made.date) }
+pub fn holder(db: State, made: PastDraw) -> Text? { made.drawn_holder() else taker(db, made.date) }
 
 // The apartment that took the date, and hasn't given it up.
 pub fn taker(db: State, date: Date) -> Text? {
