@@ -105,7 +105,7 @@ fn summarize(
   made = past.first_where(it => it.date == date)
   stage: Stage = if made is not none { :drawn } else if today > date { :lapsed } else { :open }
   holder = if made is some(it) { takings.holder(db, it) } else { none }
-  is_free = stage is :drawn and holder is none and today <= date
+  availability = made.map(it => takings.availability(db, it, viewer.home?.apartment, today))
   own = viewer.home.map(home => {
     (label, entry) = (home.apartment, db.entries.get((date, home.apartment)))
     OwnPart {
@@ -116,8 +116,8 @@ fn summarize(
       rank: entry?.rank,
       prospects: if stage is :open { prospects(db, past, date, label) } else { none },
       place: made?.place_of(label),
-      give_up_by: if holder == label { coming_deadline(made, today) } else { none },
-      may_take: is_free and made is some(it) and not history.has_given_up(db, it, label),
+      give_up_by: if holder == label { coming_deadline(db, made, label, today) } else { none },
+      may_take: availability is some(:free),
     }
   })
 
@@ -131,7 +131,7 @@ fn summarize(
     entrant_count: db.entries.count_under(date),
     holder,
     is_taken: takings.taker(db, date) is not none,
-    is_free,
+    is_free: availability is some(:free | :free_for_others),
     winner: made?.winner(),
     next: if today <= date and made is some(it) {
       it.order.get(standing.next_position(past, it))
@@ -164,7 +164,7 @@ fn prospects(db: State, past: [PastDraw], date: Date, own: Str) -> Prospects {
 }
 
 // The last day to give up the date, unless that has gone by.
-fn coming_deadline(made: PastDraw?, today: Date) -> Date? {
-  deadline = give_ups.deadline(try made)
+fn coming_deadline(db: State, made: PastDraw?, holder: Text, today: Date) -> Date? {
+  deadline = give_ups.deadline(db, try made, holder)
   if today <= deadline { deadline } else { none }
 }

@@ -265,16 +265,11 @@ proof fn wins_are_read_right(db: State, date: Date, made: PastDraw?) {
 
 // `after` is `before` with one more giving up of this date, which passes it to an apartment with no
 // win.
-pub proof fn passing_down_gives_no_second_win(
-  before: State,
-  after: State,
-  date: Date,
-  drawing: Drawing,
-) {
+pub proof fn passing_down_gives_no_second_win(before: State, after: State, date: Date) {
   spec times = times_given_up(before, date)
 
   require identical(after.draws, before.draws) and identical(after.sharings, before.sharings)
-  require identical(after.drawings, before.drawings) and before.drawings.row(date) == drawing
+  require identical(after.drawings, before.drawings)
   require every key: (Date, Int) {
     (key.0 == date and key.1 == times) or after.give_ups.row(key) == before.give_ups.row(key)
   }

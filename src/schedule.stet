@@ -75,7 +75,7 @@ Opening is backend.Change {
     claim if succeeds { db.draws.row(result)?.notice == @notice }
     claim if succeeds { db.seeds.row(result) == @seal.seed }
 
-    date = free_date(db, @holiday, tx.now)
+    date = date_to_open(db, @holiday, tx.now)
     planned_day = check_first_plan(@notice.planned_for, date, tx.now)
     db.draws.insert(date, Draw {
       holiday: @holiday,
@@ -145,7 +145,7 @@ SeasonOpening is backend.Change {
   fn save(self, _: Staff, edit db: State, edit tx: Tx) -> Text {
     season = tx.new_id()
     if not seasons.dates_of(db, season).is_empty() { panic("a new id is unused") }
-    next_dates = @sealed.map(((holiday, _)) => free_date(db, holiday, tx.now))
+    next_dates = @sealed.map(((holiday, _)) => date_to_open(db, holiday, tx.now))
     if Set.of(next_dates).size < next_dates.size {
       fail calls.invalid("Two of those holidays fall on one day, so choose just one of them.")
     }
@@ -159,7 +159,7 @@ SeasonOpening is backend.Change {
             and holidays.is_in_turn(day, holidays.day_of(tx.now)))
       }
 
-      date = free_date(db, holiday, tx.now)
+      date = date_to_open(db, holiday, tx.now)
       _ = check_first_plan(@notice.planned_for, date, tx.now)
       db.draws.insert(date, Draw {
         holiday,
@@ -244,7 +244,7 @@ export mutation remove_season(_: Staff, edit db: State, edit tx: Tx, season: Tex
 // ## Dates and planned days
 
 // Returns the holiday's next date, or fails if that has a draw or can't have one yet.
-fn free_date(db: State, holiday: Holiday, now: Moment) -> Date {
+fn date_to_open(db: State, holiday: Holiday, now: Moment) -> Date {
   date = holiday.next_from(holidays.day_of(now)) else panic("the calendar has run out")
   if db.draws.get(date) is some(taken) {
     fail calls.invalid("That date already has a draw, for {taken.holiday.title}.")

@@ -40,15 +40,15 @@ Asking is backend.Change {
 
     _ = access.own_home(db, tx, @apartment)
     made = history.made_on(db, @date) else fail calls.invalid("That date hasn't been drawn.")
-    if holidays.day_of(tx.now) > @date { fail calls.invalid("That holiday has gone by.") }
-    if holder(db, made) is some(label) {
-      prove has_date(db, @date, label)
-      fail calls.invalid("Apartment {label} already has this date.")
-    }
-
-    // Otherwise a winner could shed its win, and still have the party.
-    if history.has_given_up(db, made, @apartment) {
-      fail calls.invalid("{@apartment} gave up this date, so it can't get it back.")
+    match availability(db, made, @apartment, holidays.day_of(tx.now)) {
+      :gone_by => fail calls.invalid("That holiday has gone by.")
+      :held_by(label) => {
+        prove has_date(db, @date, label)
+        fail calls.invalid("Apartment {label} already has this date.")
+      }
+      :free_for_others =>
+        fail calls.invalid("{@apartment} gave up this date, so it can't get it back.")
+      :free => {}
     }
 
     db.takings.put((@date, @apartment), Taking { at: tx.now })
@@ -58,7 +58,22 @@ Asking is backend.Change {
   }
 }
 
-// The apartment that has the date, from its draw or because it took it.
+// ## Who has a date, and who may take it
+
+// A date is free if it has been drawn, nobody has it and its holiday hasn't ended.
+pub type Availability = gone_by | held_by(Text) | free | free_for_others
+
+// Whether the asker could take the date today. A manager who has no apartment asks for none.
+pub fn availability(db: State, made: PastDraw, asker: Text?, today: Date) -> Availability {
+  if today > made.date { return :gone_by }
+  if holder(db, made) is some(label) { return :held_by(label) }
+
+  // Otherwise a winner could shed its win, and still have the party.
+  if asker is some(label) and history.has_given_up(db, made, label) { return :free_for_others }
+  :free
+}
+
+// The apartment that may use the room, whether the order gives it the date or it took it.
 pub fn holder(db: State, made: PastDraw) -> Text? { made.drawn_holder() else taker(db, made.date) }
 
 // The apartment that took the date, and hasn't given it up.
@@ -71,6 +86,14 @@ pub fn taker(db: State, date: Date) -> Text? {
 
   db.takings.all_with_key(it => it.kept, date).keys().first()?.1
 }
+
+// It's none unless the apartment took the date, and hasn't given it up.
+pub fn kept_by(db: State, date: Date, apartment: Text) -> Taking? {
+  taking = try db.takings.get((date, apartment))
+  if taking.is_given_up { none } else { taking }
+}
+
+// ## Specs and proofs
 
 pub spec fn has_taken(db: State, date: Date, apartment: Text) -> Bool {
   db.takings.row((date, apartment))?.is_given_up == false
