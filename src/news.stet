@@ -1,60 +1,39 @@
 // Who is told of each thing that happens, and in what words.
 import time { Date }
 import server/saved_state { Tx }
-import ../share/holidays { Holiday }
+import ../share/holidays
 import ./account
 import ./letters { Letter }
+import ./rounds { Round }
 import ./seasons
 import ./standing { PastDraw }
 import ./state { State }
 
-pub fn draw_opened(edit db: State, edit tx: Tx, holiday: Holiday, date: Date, planned_day: Date) {
-  letters.to_everyone(edit db, edit tx, Letter {
-    subject: "Entries are open for {holiday.title_on(date)}",
-    text: enter_before(planned_day),
-    draw: date,
-  })
+pub fn round_opened(edit db: State, edit tx: Tx, round: Round, planned_day: Date) {
+  subject = "Entries are open for {round.name(db)}"
+  letters.to_everyone(edit db, edit tx, call_for_entries(db, subject, round, planned_day))
 }
 
-pub fn draw_brought_forward(
-  edit db: State,
-  edit tx: Tx,
-  holiday: Holiday,
-  date: Date,
-  planned_day: Date,
-) {
-  letters.to_everyone(edit db, edit tx, Letter {
-    subject: "The draw for {holiday.title_on(date)} was brought forward",
-    text: enter_before(planned_day),
-    draw: date,
-  })
+pub fn round_brought_forward(edit db: State, edit tx: Tx, round: Round, planned_day: Date) {
+  subject = "The draw for {round.name(db)} was brought forward"
+  letters.to_everyone(edit db, edit tx, call_for_entries(db, subject, round, planned_day))
 }
 
-fn enter_before(planned_day: Date) -> Text {
-  day = holidays.in_words(planned_day)
-  "If you'd like the party room for that holiday, enter your apartment before {day}, when the draw is planned."
-}
-
-pub fn season_opened(edit db: State, edit tx: Tx, season: Text, planned_day: Date) {
-  letters.to_everyone(edit db, edit tx, Letter {
-    subject: "Entries are open for {seasons.name_of(db, season)}",
-    text: wish_before(db, season, planned_day),
-    season,
-  })
-}
-
-pub fn season_brought_forward(edit db: State, edit tx: Tx, season: Text, planned_day: Date) {
-  letters.to_everyone(edit db, edit tx, Letter {
-    subject: "The draw for {seasons.name_of(db, season)} was brought forward",
-    text: wish_before(db, season, planned_day),
-    season,
-  })
-}
-
-fn wish_before(db: State, season: Str, planned_day: Date) -> Text {
-  titles = seasons.titles(db, seasons.dates_of(db, season)).join(", ")
-  "These holidays are drawn together, and an apartment wins one at most: {titles}. "
-    + "Enter those that you'd like, and rank them, before {holidays.in_words(planned_day)}, when the draw is planned."
+fn call_for_entries(db: State, subject: Text, round: Round, planned_day: Date) -> Letter {
+  in_time = "before {holidays.in_words(planned_day)}, when the draw is planned"
+  match round {
+    :single(date) => Letter {
+      subject,
+      text: "If you'd like the party room for that holiday, enter your apartment {in_time}.",
+      draw: date,
+    }
+    :season(season) => {
+      titles = seasons.titles(db, seasons.dates_of(db, season)).join(", ")
+      text = "These holidays are drawn together, and an apartment wins one at most: {titles}. "
+        + "Enter those that you'd like, and rank them, {in_time}."
+      Letter { subject, text, season }
+    }
+  }
 }
 
 pub fn draw_made(edit db: State, edit tx: Tx, made: PastDraw) {

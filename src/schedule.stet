@@ -8,6 +8,7 @@ import ../share/holidays { Holiday }
 import ../share/lottery
 import ./logbook
 import ./news
+import ./rounds { Round }
 import ./seals
 import ./seasons
 import ./state { Draw, State }
@@ -29,6 +30,8 @@ export query openable(_: Staff, db: State, now: Now) -> List<Occasion> {
     .sorted_by(it => it.date)
 }
 
+// ## Single draws
+
 // Only a holiday's next date can be opened, so last year's winner is settled by then.
 export mutation open(_: Staff, holiday: Holiday, notice: Notice) -> After<Opening, Date> {
   // Nobody can guess the seed: it's at least 128 fresh bits from the system, and nothing else.
@@ -42,21 +45,6 @@ export mutation open(_: Staff, holiday: Holiday, notice: Notice) -> After<Openin
   claim never uses Log
 
   After(Opening { holiday, notice, seal: new_seal() })
-}
-
-// The seed is private already, so `save` can't put any of it in the logbook or in a letter.
-pub type Seal { seed: Private<Text>, fingerprint: Text }
-  claim seals.matches(@seed, @fingerprint)
-
-pub fn new_seal() -> Seal {
-  claim any Random.bytes(count) returned bytes {
-    count >= 16 and result.seed == Private(state.seed_owner, codec.hex(bytes))
-  }
-
-  claim never uses Log
-
-  seed = codec.hex(Random.bytes(16))
-  Seal { seed: Private(state.seed_owner, seed), fingerprint: lottery.fingerprint(seed) }
 }
 
 type Opening { holiday: Holiday, notice: Notice, seal: Seal }
@@ -76,16 +64,10 @@ Opening is backend.Change {
     claim if succeeds { db.seeds.row(result) == @seal.seed }
 
     date = date_to_open(db, @holiday, tx.now)
-    planned_day = check_first_plan(@notice.planned_for, date, tx.now)
-    db.draws.insert(date, Draw {
-      holiday: @holiday,
-      notice: @notice,
-      fingerprint: @seal.fingerprint,
-    })
-
-    db.seeds.put(date, @seal.seed)
-    logbook.record(edit db, edit tx, "opened the draw for {@holiday.title_on(date)}", draw: date)
-    news.draw_opened(edit db, edit tx, @holiday, date, planned_day)
+    planned_day = check_first_plan(@notice.planned_for, [date], tx.now)
+    add_draw(edit db, date, @holiday, @seal, @notice)
+    record(edit db, edit tx, :single(date), "opened the draw for {@holiday.title_on(date)}")
+    news.round_opened(edit db, edit tx, :single(date), planned_day)
     date
   }
 }
@@ -97,21 +79,8 @@ export mutation set_notice(
   date: Date,
   notice: Edit<Notice>,
 ) -> Notice {
-  draw = db.single_draw(date, tx.now)
-  new_notice = notice.over(draw.notice)
-  var deed = "edited the notice for {draw.holiday.title_on(date)}"
-  was = draw.notice.planned_for
-  if new_notice.planned_for != was {
-    day = check_new_plan(was, new_notice.planned_for, date, tx.now)
-    deed += change_of_day(was, day)
-    if is_brought_forward(was, day) {
-      news.draw_brought_forward(edit db, edit tx, draw.holiday, date, day)
-    }
-  }
-
-  db.draws.put(date, Draw { ..draw, notice: new_notice })
-  logbook.record(edit db, edit tx, deed, draw: date)
-  new_notice
+  _ = db.single_draw(date, tx.now)
+  change_notice(edit db, edit tx, :single(date), [date], notice)
 }
 
 // For a draw that was opened by mistake.
@@ -123,7 +92,7 @@ export mutation remove(_: Staff, edit db: State, edit tx: Tx, date: Date) {
 
   db.draws.remove(date)
   db.seeds.remove(date)
-  logbook.record(edit db, edit tx, "removed the draw for {draw.holiday.title_on(date)}", draw: date)
+  record(edit db, edit tx, :single(date), "removed the draw for {draw.holiday.title_on(date)}")
 }
 
 // ## Seasons
@@ -145,12 +114,13 @@ SeasonOpening is backend.Change {
   fn save(self, _: Staff, edit db: State, edit tx: Tx) -> Text {
     season = tx.new_id()
     if not seasons.dates_of(db, season).is_empty() { panic("a new id is unused") }
-    next_dates = @sealed.map(((holiday, _)) => date_to_open(db, holiday, tx.now))
-    if Set.of(next_dates).size < next_dates.size {
+    dates = @sealed.map(((holiday, _)) => date_to_open(db, holiday, tx.now))
+    if Set.of(dates).size < dates.size {
       fail calls.invalid("Two of those holidays fall on one day, so choose just one of them.")
     }
 
-    for (holiday, seal) in @sealed {
+    planned_day = check_first_plan(@notice.planned_for, dates, tx.now)
+    for i, (holiday, seal) in @sealed {
       invariant every day: Date {
         db.draws.row(day) == (old db).draws.row(day)
           or ((old db).draws.row(day) is none
@@ -159,22 +129,12 @@ SeasonOpening is backend.Change {
             and holidays.is_in_turn(day, holidays.day_of(tx.now)))
       }
 
-      date = date_to_open(db, holiday, tx.now)
-      _ = check_first_plan(@notice.planned_for, date, tx.now)
-      db.draws.insert(date, Draw {
-        holiday,
-        notice: @notice,
-        fingerprint: seal.fingerprint,
-        season,
-      })
-
-      db.seeds.put(date, seal.seed)
+      add_draw(edit db, dates[i], holiday, seal, @notice, season: season)
     }
 
-    dates = seasons.dates_of(db, season)
-    deed = "opened a season of {seasons.titles(db, dates).join(", ")}"
-    logbook.record(edit db, edit tx, deed, season: dates)
-    news.season_opened(edit db, edit tx, season, @notice.planned_for else panic("that was checked"))
+    titles = seasons.titles(db, seasons.dates_of(db, season))
+    record(edit db, edit tx, :season(season), "opened a season of {titles.join(", ")}")
+    news.round_opened(edit db, edit tx, :season(season), planned_day)
     season
   }
 }
@@ -186,37 +146,7 @@ export mutation set_season_notice(
   season: Text,
   notice: Edit<Notice>,
 ) -> Notice {
-  (dates, coming) = (seasons.dates_of(db, season), seasons.open_dates(db, season, tx.now))
-  old_notice = db.open_draw(coming[0], tx.now).notice
-  new_notice = notice.over(old_notice)
-  earliest = dates.min() else panic("an open season has dates")
-  for done, date in coming {
-    invariant every day: Date {
-      db.draws.row(day)
-        == if coming[..done].has(day) {
-          (old db).draws.row(day).map(it => Draw { ..it, notice: new_notice })
-        } else {
-          (old db).draws.row(day)
-        }
-    }
-
-    draw = db.open_draw(date, tx.now)
-    if new_notice.planned_for != draw.notice.planned_for {
-      _ = check_new_plan(draw.notice.planned_for, new_notice.planned_for, earliest, tx.now)
-    }
-
-    db.draws.put(date, Draw { ..draw, notice: new_notice })
-  }
-
-  var deed = "edited the notice for {seasons.name_of(db, season)}"
-  was = old_notice.planned_for
-  if new_notice.planned_for is some(day) and was != day {
-    deed += change_of_day(was, day)
-    if is_brought_forward(was, day) { news.season_brought_forward(edit db, edit tx, season, day) }
-  }
-
-  logbook.record(edit db, edit tx, deed, season: dates)
-  new_notice
+  change_notice(edit db, edit tx, :season(season), seasons.open_dates(db, season, tx.now), notice)
 }
 
 // A date that has lapsed stays in the results, as a single draw would.
@@ -226,7 +156,7 @@ export mutation remove_season(_: Staff, edit db: State, edit tx: Tx, season: Tex
     fail calls.invalid("A season can't be removed while it has entries.")
   }
 
-  logbook.record(edit db, edit tx, "removed {seasons.name_of(db, season)}", season: dates)
+  record(edit db, edit tx, :season(season), "removed {seasons.name_of(db, season)}")
   for done, date in coming {
     invariant every day: Date {
       db.draws.row(day) == if coming[..done].has(day) { none } else { (old db).draws.row(day) }
@@ -238,6 +168,80 @@ export mutation remove_season(_: Staff, edit db: State, edit tx: Tx, season: Tex
 
     db.draws.remove(date)
     db.seeds.remove(date)
+  }
+}
+
+// ## What both share
+
+// The seed is private already, so `save` can't put any of it in the logbook or in a letter.
+pub type Seal { seed: Private<Text>, fingerprint: Text }
+  claim seals.matches(@seed, @fingerprint)
+
+pub fn new_seal() -> Seal {
+  claim any Random.bytes(count) returned bytes {
+    count >= 16 and result.seed == Private(state.seed_owner, codec.hex(bytes))
+  }
+
+  claim never uses Log
+
+  seed = codec.hex(Random.bytes(16))
+  Seal { seed: Private(state.seed_owner, seed), fingerprint: lottery.fingerprint(seed) }
+}
+
+fn add_draw(
+  edit db: State,
+  date: Date,
+  holiday: Holiday,
+  seal: Seal,
+  notice: Notice,
+  season: Text? = none,
+) {
+  db.draws.insert(date, Draw { holiday, notice, fingerprint: seal.fingerprint, season })
+  db.seeds.put(date, seal.seed)
+}
+
+// `coming` is the round's dates that haven't lapsed. Each has a copy of the notice.
+fn change_notice(
+  edit db: State,
+  edit tx: Tx,
+  round: Round,
+  coming: [Date],
+  change: Edit<Notice>,
+) -> Notice {
+  old_notice = db.open_draw(coming[0], tx.now).notice
+  (notice, was) = (change.over(old_notice), old_notice.planned_for)
+  var deed = "edited the notice for {round.name(db)}"
+  if notice.planned_for != was {
+    day = check_new_plan(was, notice.planned_for, round.earliest_date(db), tx.now)
+    deed += change_of_day(was, day)
+    if is_brought_forward(was, day) { news.round_brought_forward(edit db, edit tx, round, day) }
+  }
+
+  for done, date in coming {
+    invariant every day: Date {
+      db.draws.row(day)
+        == if coming[..done].has(day) {
+          (old db).draws.row(day).map(it => Draw { ..it, notice })
+        } else {
+          (old db).draws.row(day)
+        }
+    }
+
+    // The proof of State.rules starts from any rows at all, so it needs to be told this.
+    draw = db.open_draw(date, tx.now)
+    if draw.notice.planned_for != was { panic("a season's dates have one planned day") }
+    db.draws.put(date, Draw { ..draw, notice })
+  }
+
+  record(edit db, edit tx, round, deed)
+  notice
+}
+
+// A season's line is listed under each of its dates.
+fn record(edit db: State, edit tx: Tx, round: Round, deed: Text) {
+  match round {
+    :single(date) => logbook.record(edit db, edit tx, deed, draw: date)
+    :season(season) => logbook.record(edit db, edit tx, deed, season: seasons.dates_of(db, season))
   }
 }
 
@@ -278,13 +282,18 @@ fn gives_notice(day: Date, now: Moment) -> Bool {
 
 fn is_brought_forward(was: Date?, day: Date) -> Bool { was is some(old_day) and day < old_day }
 
-// Returns the planned day of a new draw for `date`, or fails with the reason.
-fn check_first_plan(wanted: Date?, date: Date, now: Moment) -> Date {
-  if not gives_notice(date, now) {
+// Returns the planned day of a new round with these dates. If it doesn't suit them all, this fails
+// with the reason for the first that it doesn't.
+fn check_first_plan(wanted: Date?, dates: [Date], now: Moment) -> Date {
+  var unsuited = dates[0]
+  if wanted is some(day) and gives_notice(day, now) {
+    unsuited = dates.first_where(date => date < day) else return day
+  }
+
+  if not gives_notice(unsuited, now) {
     fail calls.invalid("That holiday is too near, since residents get three whole days to enter.")
   }
 
-  if wanted is some(day) and gives_notice(day, now) and day <= date { return day }
   fail calls.invalid(
     "Plan the draw for a day that's at least four days after today, and no later than the holiday."
   )
