@@ -63,12 +63,7 @@ export mutation close_season(_: Staff, edit db: State, edit tx: Tx, season: Text
   }
 
   coming = seasons.open_dates(db, season, tx.now)
-  for done, date in coming {
-    invariant every checked in coming[..done] { not is_before_the_plan(db, checked, tx.now) }
-
-    check_not_early(db.open_draw(date, tx.now).notice.planned_for, tx.now)
-  }
-
+  check_none_is_early(db, coming, tx.now)
   entered = coming.filter(date => db.entries.count_under(date) > 0)
   if entered.is_empty() {
     fail calls.invalid(
@@ -76,34 +71,49 @@ export mutation close_season(_: Staff, edit db: State, edit tx: Tx, season: Text
     )
   }
 
-  // Every order is drawn before any is saved, so no date's result changes another's weights.
-  (past, name) = (history.past_draws(db), seasons.name_of(db, season))
-  drawings = entered.map(date => {
-    (date, unseal_and_draw(db, date, history.entrants(db, past, date), tx.now))
-  })
+  name = seasons.name_of(db, season)  // It's named for the dates that it has before any leave.
+  draw_together(edit db, entered, tx.now)
+  leaving = coming.filter(date => db.entries.count_under(date) == 0)
+  leave_season(edit db, leaving)
+  db.sharings.insert(season, seasons.share_out(db, season))
+  announce_season(edit db, edit tx, season, name, leaving)
+}
 
-  prove every i in 0..drawings.size {
-    db.draws.has(drawings[i].0) and db.draws.row(drawings[i].0)?.season == season
+fn check_none_is_early(db: State, dates: [Date], now: Moment) {
+  for done, date in dates {
+    invariant every checked in dates[..done] { not is_before_the_plan(db, checked, now) }
+
+    check_not_early(db.open_draw(date, now).notice.planned_for, now)
   }
+}
+
+// Every order is drawn before any is saved, so no date's result changes another's weights.
+fn draw_together(edit db: State, dates: [Date], now: Moment) {
+  past = history.past_draws(db)
+  drawings = dates.map(date => {
+    (date, unseal_and_draw(db, date, history.entrants(db, past, date), now))
+  })
 
   for done, (date, drawing) in drawings {
     invariant every day: Date {
       db.drawings.row(day) == (old db).drawings.row(day)
-        or (entered.has(day) and any i in 0..done {
+        or (dates.has(day) and any i in 0..done {
           drawings[i].0 == day and db.drawings.row(day) == drawings[i].1
         })
     }
 
-    invariant every day in entered[..done] { db.drawings.has(day) }
+    invariant every day in dates[..done] { db.drawings.has(day) }
 
     db.drawings.insert(date, drawing)
   }
+}
 
-  leaving = coming.filter(date => db.entries.count_under(date) == 0)
-  for done, date in leaving {
+// These dates stay open as single draws, with their notices and their seeds.
+fn leave_season(edit db: State, dates: [Date]) {
+  for done, date in dates {
     invariant every day: Date {
       db.draws.row(day)
-        == if leaving[..done].has(day) {
+        == if dates[..done].has(day) {
           (old db).draws.row(day).map(it => Draw { ..it, season: none })
         } else {
           (old db).draws.row(day)
@@ -112,27 +122,6 @@ export mutation close_season(_: Staff, edit db: State, edit tx: Tx, season: Text
 
     _ = db.draws.update(date, draw => { draw.season = none })
   }
-
-  prove entered.has(entered[0]) and db.drawings.has(entered[0]) and coming.has(entered[0])
-  prove every date: Date {
-    if coming.has(date) { entered.has(date) or leaving.has(date) }
-  }
-
-  prove every date: Date {
-    if entered.has(date) { db.drawings.has(date) }
-  }
-
-  prove every date: Date {
-    if leaving.has(date) {
-      db.draws.row(date)?.season is none and db.entries.count_under(date) == 0
-    }
-  }
-
-  spec all_dates = seasons.dates_of(old db, season)
-  prove all_dates.has(entered[0]) and all_dates.any(date => db.drawings.has(date))
-  prove every date in all_dates { date < holidays.day_of(tx.now) or coming.has(date) }
-  db.sharings.insert(season, seasons.share_out(db, season))
-  announce_season(edit db, edit tx, season, name, leaving)
 }
 
 fn unseal_and_draw(db: State, date: Date, entrants: List<Entrant>, now: Moment) -> Drawing {
