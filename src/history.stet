@@ -187,6 +187,11 @@ pub spec fn drawn_holder(db: State, date: Date) -> Text? {
   held_by(db, date, times_given_up(db, date))
 }
 
+// The day on which the date got to where it is now.
+pub spec fn received_on(db: State, date: Date, drawing: Drawing) -> Date {
+  holidays.day_of(give_up_number(db, date, times_given_up(db, date))?.at else drawing.at)
+}
+
 // Whether the apartment won this date or was passed it, and gave it up.
 pub spec fn gave_up(db: State, date: Date, apartment: Text) -> Bool {
   opaque
@@ -204,11 +209,10 @@ spec fn is_read_from(past: PastDraw, db: State, date: Date, drawing: Drawing) ->
     and past.position == position_after(db, date, drawing, past.times_given_up)
     and past.times_given_up == times_given_up(db, date)
     and past.first_given_up_on == db.give_ups.row((date, 0)).map(it => holidays.day_of(it.at))
-    and past.received_on
-      == holidays.day_of(give_up_number(db, date, past.times_given_up)?.at else drawing.at)
+    and past.received_on == received_on(db, date, drawing)
 }
 
-spec fn is_read(past: PastDraw, db: State) -> Bool {
+pub spec fn is_read(past: PastDraw, db: State) -> Bool {
   db.drawings.row(past.date) is some(drawing) and is_read_from(past, db, past.date, drawing)
 }
 
@@ -219,14 +223,13 @@ pub spec fn has_won(db: State, date: Date, apartment: Str) -> Bool {
   opaque
 
   drawing = db.drawings.row(date) else return false
-  times = times_given_up(db, date)
-  if times == 0
+  if times_given_up(db, date) == 0
       or (db.give_ups.row((date, 0)) is some(first) and holidays.day_of(first.at) >= date) {
     return held_by(db, date, 0) == apartment
   }
 
-  received_at = give_up_number(db, date, times)?.at else drawing.at
-  drawn_holder(db, date) == apartment and time.days_between(holidays.day_of(received_at), date) >= 2
+  drawn_holder(db, date) == apartment
+    and time.days_between(received_on(db, date, drawing), date) >= 2
 }
 
 // A single draw has no season, so no win counts against it.
