@@ -44,19 +44,10 @@ export mutation enter(_user: User, edit db: State, edit tx: Tx, date: Date, apar
 }
 
 export mutation withdraw(user: User, date: Date, apartment: Text) -> After<Withdrawal, ()> {
-  // Only the daily limit keeps a request from `save`, and it's charged once, to whoever asked.
-  claim fails == (rate.spend returned false)
-  claim rate.spend.calls.size == 1
+  claim logbook.only_charges(user, fails)
   claim never uses rate.Rates except [rate.spend]
-  claim before rate.spend(limit, key, n) {
-    limit == rate.Rate { name: "repeatable deeds", n: 50, per: 24h } and key == user.id and n == 1
-  }
-
-  claim if succeeds {
-    result.value.date == date and result.value.apartment == apartment
-  }
-
   claim never panics
+  claim if succeeds { result.value == Withdrawal { date, apartment } }
 
   logbook.spend_allowance(user)
   After(Withdrawal { date, apartment })

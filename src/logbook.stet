@@ -30,6 +30,17 @@ pub fn spend_allowance(user: User) {
   }
 }
 
+// The request was charged once to the user's daily limit, and nothing but that limit refused it.
+// An export that claims this also claims that it never panics, and uses no other rate. Those are
+// the two other ways in which it could keep a fair request from its `save`.
+pub spec fn only_charges(user: User, is_refused: Bool) -> Bool {
+  is_refused == (rate.spend returned false)
+    and rate.spend.calls.size == 1
+    and every rate.spend(limit, key, n) returned _ {
+      limit == rate.Rate { name: "repeatable deeds", n: 50, per: 24h } and key == user.id and n == 1
+    }
+}
+
 pub spec fn gained(before: State, after: State, deed: Str) -> Bool {
   any key: Text {
     before.logbook.row(key) is none and after.logbook.row(key)?.deed == deed

@@ -14,13 +14,9 @@ import ./standing { PastDraw }
 import ./state { State, Taking }
 
 export mutation take_date(user: User, date: Date, apartment: Text) -> After<Asking, ()> {
-  // Only the daily limit keeps a request from `save`, and it's the one that withdrawals share.
-  claim fails == (rate.spend returned false)
-  claim rate.spend.calls.size == 1
-  claim before rate.spend(limit, key, n) {
-    limit == rate.Rate { name: "repeatable deeds", n: 50, per: 24h } and key == user.id and n == 1
-  }
-
+  claim logbook.only_charges(user, fails)
+  claim never uses rate.Rates except [rate.spend]
+  claim never panics
   claim if succeeds { result.value == Asking { date, apartment } }
 
   logbook.spend_allowance(user)

@@ -68,13 +68,9 @@ export mutation reorder(
   apartment: Text,
   ranking: List<Date>,
 ) -> After<Reordering, ()> {
-  // Only the daily limit keeps a request from `save`, and it's the one that withdrawals share.
-  claim fails == (rate.spend returned false)
-  claim rate.spend.calls.size == 1
-  claim before rate.spend(limit, key, n) {
-    limit == rate.Rate { name: "repeatable deeds", n: 50, per: 24h } and key == user.id and n == 1
-  }
-
+  claim logbook.only_charges(user, fails)
+  claim never uses rate.Rates except [rate.spend]
+  claim never panics
   claim if succeeds { result.value == Reordering { season, apartment, ranking } }
 
   logbook.spend_allowance(user)
