@@ -38,31 +38,25 @@ The brief and the tickets leave these open. Each has the answer that the app giv
 - **A manager** sees the same, and email addresses too. They add apartments, invite people, assign them to apartments, and open and close draws and seasons. A manager who is assigned to an apartment acts for it as any resident does, and for no other.
 
 ## Rules that must always hold
-1. An apartment has at most one entry in a draw, however many of its residents sign in.
-2. Only someone who lives in an apartment can enter it, withdraw it, rank its wishes, take a date for it or give up its date.
-3. Each apartment gets one chance, plus another for every past loss.
-4. Last year's winner of a holiday comes after every other entrant, whatever name its date is opened under. If a date has two such winners, they're drawn between themselves by their chances.
-5. The order has every entrant exactly once, and nobody else.
-6. A holiday is drawn only once a year, and a date only once.
-7. Nobody, including the manager, can rerun a draw, delete it, or change its order, weights or entries.
-8. The app lets nobody choose a draw's luck or see it in advance. It comes from a secret seed that's fixed when the draw opens, and is shown when it closes.
-9. A date that's given up passes to the next apartment in the order, and never comes back to one that won it or was passed it. In a season, the next is the next one that has no win in the season just then. A date that was taken is free again instead.
-10. Only a manager can add or remove apartments, assign residents, or open and close a draw.
-11. Nobody can change or remove a line of the logbook.
-12. Only managers see other people's email addresses.
-13. Nobody who moved in after an apartment was entered can take away its entry or its date within a week (168 hours) of moving in. That goes for managers too, whenever the draw was closed, and for a date that was passed down. For a date that was taken, the latest taking counts, and never an entry, here and in rule 14.
-14. Someone who has lived there without a break since before the entry can give up its date at any time up to the deadline.
-15. A manager is never disabled or enabled, and a resident never gets a new name, without a line in the logbook.
-16. No draw is closed before its planned day, and residents get three whole days' notice of a new draw or an earlier day.
-17. No apartment loses a chance, or comes last next year, for a date that was passed to it on the eve or later.
-18. Nobody can undo a win on the holiday itself.
-19. No apartment ever has two wins in one season.
-20. At a season's closing, no apartment misses a date that it ranked above what it got, unless that date went to one that's earlier in its order. Getting nothing ranks last.
-21. A season's dates are drawn all at once or not at all, and nobody can change its wishes, orders or sharing afterward.
-22. Two apartments never have the same date at once, even if they ask together.
-23. Taking a date changes no order, nobody's chances, and nobody's place next year.
-24. Someone who moved in after any of an apartment's wishes was entered can't add another to that season, or reorder them, within a week (168 hours) of moving in.
-25. Each person's news is sent in the order in which things happened, across a restart too. One person's stuck mail holds up nobody else's, and no code for joining or resetting a password.
+`State.rules` in src/state.stet has a heading for each of the first eleven.
+
+1. **Results are final.** A holiday is drawn only once a year, and a date only once. Nobody, including the manager, can rerun or delete a draw that has been made, change its order, weights or entries, change a season's wishes or sharing afterward, or undo a date's passing down.
+2. **Who may act.** Only a manager can add or remove apartments, assign residents, or open and close a draw. Only someone who lives in an apartment can enter it, withdraw it, rank its wishes, take a date for it or give up its date, and being a manager makes no difference to that.
+3. **The week's wait.** Someone who moved in after an apartment was entered can't withdraw that entry or give up its date until a week (168 hours) after moving in. That goes for managers too, whenever the draw was closed, and for a date that was passed down.
+   - If they moved in after any of its wishes in a season, they wait as long to add another or to reorder them.
+   - For giving up, the entry that counts is the one that stood at the closing. For a date that was taken, it's the latest taking, and never an entry.
+   - Someone who has lived there without a break since before then never waits. Being moved out and back is a new move, even for whoever made the entry, but being assigned to where they already live isn't. A move in the entry's own millisecond counts as before it.
+   - The wait extends no deadline. Whoever has to wait is told why, and to ask another resident.
+4. **The luck is sealed.** The app lets nobody choose a draw's luck or see it in advance. It comes from a secret seed that's fixed when the draw opens, and is shown when it closes.
+5. **The order.** An apartment has at most one entry in a draw, and the order has every entrant exactly once, and nobody else. Each gets one chance, plus another for every past loss. Last year's winner of a holiday comes after every other entrant, whatever name its date is opened under. If a date has two such winners, they're drawn between themselves by their chances.
+6. **Notice.** No draw is closed before its planned day, and residents get three whole days' notice of a new draw or an earlier day.
+7. **Passing down.** A date that's given up passes to the next apartment in the order, or in a season to the next that has no win there just then. It never moves back up. A date that was taken is free again instead.
+8. **Giving up late.** No apartment loses a chance, or comes last next year, for a date that was passed to it on the eve or later. Nobody can undo a win on the holiday itself.
+9. **Seasons.** A season's dates are drawn all at once or not at all, and no apartment ever has two wins in one season. At the closing, no apartment misses a date that it ranked above what it got, unless that date went to one that's earlier in its order. Getting nothing ranks last.
+10. **Taking a free date.** Two apartments never have the same date at once, even if they ask together. No apartment gets back a date that it won or was passed, and gave up. Taking a date changes no order, nobody's chances, and nobody's place next year.
+11. **The logbook.** Nobody can change or remove a line. A manager is never disabled or enabled, and a resident never gets a new name, without one.
+12. **Email addresses.** Only managers see other people's.
+13. **The order of news.** Each person's is sent in the order in which things happened, across a restart too. One person's stuck mail holds up nobody else's, and no code for joining or resetting a password.
 
 ## Other rules
 - Days begin and end at midnight in Brasília.
@@ -76,8 +70,6 @@ The brief and the tickets leave these open. Each has the answer that the app giv
 - A draw can be removed only while it's open and has no entries. If it's opened again, it gets a new seed.
 - Entries, losses and dates belong to the apartment, and stay with it when its residents change.
 - An apartment's residents see who entered it, unless that person has moved since. The logbook still says.
-- For giving up a date, the entry that counts is the one that stood at the closing. Someone who is moved out and back has moved in anew, even if they made that entry. A move in the entry's own millisecond counts as before it.
-- The week's wait doesn't extend a deadline. Someone who has to wait is told to ask another resident, or wait.
 - A draw with no entries can't be closed. An apartment's weight is worked out when the draw is closed, so it counts every draw that was made before then.
 - A date can be given up until the end of the holiday's eve. An apartment that only got it on the eve or later has until the holiday's end.
 - If every entrant gives up a date, it's free, and it isn't drawn again.
@@ -102,7 +94,7 @@ The rules above hold for each date of a season, apart from what these change.
 - Residents get one email when a season opens or is brought forward. Each apartment that's in one of its orders gets one at the closing.
 - What's done to a whole season gets one line in the logbook, which is listed under each of its dates.
 - An apartment's entries are its wishes, and a new entry ranks last. A date that lapsed before the closing is no longer a wish.
-- Until the closing, a resident can add a wish or reorder them, unless they have to wait to withdraw any of them. Then they're told why. No other entering has a wait.
+- A resident can add a wish or reorder them until the closing.
 - A ranking has to list each wish once, and nothing else. The logbook shows it.
 - One closing draws every date, each with its own seed and complete order. All weights come from before that closing.
 - A date that has gone by is ignored. One with no entries leaves the season, and stays open as a single draw with the same notice and seed. If there's nothing to draw, closing is refused and no date leaves.

@@ -1,5 +1,6 @@
 // The tests behind `State.rules`. Each compares the State before a change with the State after it,
-// and looks only at the rows that changed. rules.tests breaks each on purpose.
+// and looks only at the rows that changed. rules.tests breaks each on purpose. Some look like the
+// code that they check, and are kept apart so that one slip can't change both.
 import time { Date }
 import server/saved_state { Tx }
 import ../share/holidays
@@ -11,7 +12,31 @@ import ./seasons
 import ./standing
 import ./state { Drawing, State, Taking }
 
-// ## Who may change what
+// ## 1. Results are final
+
+pub fn entered_draws_stay(before: State, after: State) -> Bool {
+  after.draws.all_changes(before.draws, (date, _, draw) => {
+    draw is not none or after.entries.count_under(date) == 0
+  })
+}
+
+pub fn made_draws_are_closed(before: State, after: State) -> Bool {
+  after.entries.all_changes(before.entries, (key, _, _) => not after.drawings.has(key.0))
+    and after.draws.all_changes(
+      before.draws,
+      (date, was, _) => was is none or not after.drawings.has(date),
+    )
+}
+
+// A draw's key is its date, so this leaves room for one draw of each holiday in each year.
+pub fn draws_are_on_holidays(before: State, after: State) -> Bool {
+  after.draws.all_changes(before.draws, (date, old_draw, new_draw) => {
+    draw = new_draw else return true
+    old_draw?.holiday == draw.holiday or draw.holiday.date_in(date.year) == date
+  })
+}
+
+// ## 2. Who may act
 
 pub fn names_are_own(before: State, after: State, tx: Tx) -> Bool {
   roles.is_manager(tx.role) or after.names.all_changes(before.names, (id, _, _) => id == tx.user_id)
@@ -38,6 +63,15 @@ pub fn holders_give_up(before: State, after: State, tx: Tx) -> Bool {
     turn == before.give_ups.count_under(date) and own_apartment == holder
   })
 }
+
+pub fn takings_are_own_and_in_time(before: State, after: State, tx: Tx) -> Bool {
+  own_apartment = before.homes.get(tx.user_id)?.apartment
+  after.takings.all_changes(before.takings, (key, _, _) => {
+    own_apartment == key.1 and holidays.day_of(tx.now) <= key.0
+  })
+}
+
+// ## 3. The week's wait
 
 // Two other rules say that whoever takes away an entry or a date lives in its apartment.
 pub fn new_residents_wait(before: State, after: State, tx: Tx) -> Bool {
@@ -66,7 +100,99 @@ fn is_settled_in(before: State, tx: Tx, date: Date) -> Bool {
   home.since <= entry.at or home.since + 168h <= tx.now
 }
 
-// ## When it may be changed
+pub fn new_residents_wait_after_a_taking(before: State, after: State, tx: Tx) -> Bool {
+  after.takings.all_old_rows(before.takings, taking => {
+    if taking.is_given_up { return true }  // Taking it again has no wait.
+    home = before.homes.get(tx.user_id) else return false
+    home.since <= taking.at or home.since + 168h <= tx.now
+  })
+}
+
+// The week's wait goes by these times. An entry keeps its own when it's given another rank.
+pub fn moves_and_entries_are_dated(before: State, after: State, tx: Tx) -> Bool {
+  after.homes.all_changes(before.homes, (_, _, home) => home is none or home?.since == tx.now)
+    and after.entries.all_changes(before.entries, (_, was, new_entry) => {
+      entry = new_entry else return true
+      entry.at == (was?.at else tx.now)
+    })
+}
+
+// Otherwise a manager could make a rival wait a week, by assigning them to where they already live.
+pub fn stays_are_unbroken(before: State, after: State) -> Bool {
+  after.homes.all_changes(before.homes, (_, old_home, new_home) => {
+    (some(was), some(home)) = (old_home, new_home) else return true
+    home.apartment != was.apartment or home.since == was.since
+  })
+}
+
+// The wait goes by its time, and the apartment's record by its row.
+pub fn takings_are_kept(before: State, after: State, tx: Tx) -> Bool {
+  after.takings.all_changes(before.takings, (_, old_taking, new_taking) => {
+    if old_taking is some(was) and not was.is_given_up {
+      return new_taking == Taking { ..was, is_given_up: true }
+    }
+
+    new_taking == Taking { at: tx.now }
+  })
+}
+
+// ## 4. The luck is sealed
+
+pub fn seals_are_kept(before: State, after: State) -> Bool {
+  after.draws.all_changes(before.draws, (_, old_draw, new_draw) => {
+    (some(was), some(draw)) = (old_draw, new_draw) else return true
+    draw.holiday == was.holiday and draw.fingerprint == was.fingerprint
+  })
+}
+
+pub fn seeds_are_fixed(before: State, after: State) -> Bool {
+  after.seeds.all_changes(before.seeds, (date, _, _) => {
+    before.draws.has(date) != after.draws.has(date)
+  })
+}
+
+pub fn seeds_were_sealed(before: State, after: State) -> Bool {
+  after.drawings.all_changes(before.drawings, (date, _, new_drawing) => {
+    drawing = new_drawing else return true
+    before.draws.get(date)?.fingerprint == lottery.fingerprint(drawing.seed)
+  })
+}
+
+// A seed can be copied without being read, and a made draw's is public. A copy would have the same
+// fingerprint.
+pub fn new_seeds_are_unshared(before: State, after: State) -> Bool {
+  after.draws.all_new_values(
+    before.draws,
+    draw => draw.fingerprint,
+    fingerprint => {
+      after.draws.all().values().count(draw => draw.fingerprint == fingerprint) == 1
+    },
+  )
+}
+
+// ## 5. The order
+
+pub fn drawings_are_fair(before: State, after: State) -> Bool {
+  after.drawings.all_changes(before.drawings, (date, _, new_drawing) => {
+    drawing = new_drawing else return true
+    is_fair(before, date, drawing)
+  })
+}
+
+fn is_fair(before: State, date: Date, drawing: Drawing) -> Bool {
+  // No apartment that entered is left out or placed twice, and no other gets in.
+  spec order = drawing.steps.map(step => step.entrant)
+  claim if result { order.all_distinct(it => it.apartment) }
+  claim if result {
+    every label: Text {
+      order.any(it => it.apartment == label) == before.entries.has((date, label))
+    }
+  }
+
+  before.draws.has(date)
+    and drawing.entrants == history.entrants(before, history.past_draws(before), date)
+    and drawing.steps == lottery.draw(drawing.entrants, drawing.seed)
+}
 
 pub fn draws_open_in_turn(before: State, after: State, tx: Tx) -> Bool {
   today = holidays.day_of(tx.now)
@@ -81,6 +207,8 @@ fn last_year_is_over(date: Date, today: Date) -> Bool {
 
   holidays.last_years_dates(date).all(last => last < today)
 }
+
+// ## 6. Notice
 
 pub fn closings_wait_for_the_plan(before: State, after: State, tx: Tx) -> Bool {
   after.drawings.all_changes(before.drawings, (date, _, _) => {
@@ -108,18 +236,16 @@ pub fn plans_are_in_range(before: State, after: State, tx: Tx) -> Bool {
   })
 }
 
-pub fn lapsed_draws_are_closed(before: State, after: State, tx: Tx) -> Bool {
-  after.entries.all_changes(before.entries, (key, _, _) => is_running(before, tx, key.0))
-    and after.drawings.all_changes(before.drawings, (date, _, _) => is_running(before, tx, date))
-    and after.draws.all_changes(
-      before.draws,
-      (date, was, _) => was is none or is_running(before, tx, date),
-    )
+// ## 7. Passing down
+
+pub fn dates_pass_down(before: State, after: State) -> Bool {
+  after.give_ups.all_changes(before.give_ups, (key, _, _) => {
+    was = history.made_on(before, key.0) else return false
+    history.made_on(after, key.0)?.position == history.next_position(before, was)
+  })
 }
 
-fn is_running(before: State, tx: Tx, date: Date) -> Bool {
-  before.draws.has(date) and holidays.day_of(tx.now) <= date
-}
+// ## 8. Giving up late
 
 // This doesn't call give_ups.deadline, or a slip there would move the rule along with the code.
 pub fn give_ups_are_in_time(before: State, after: State, tx: Tx) -> Bool {
@@ -133,7 +259,11 @@ pub fn give_ups_are_in_time(before: State, after: State, tx: Tx) -> Bool {
   })
 }
 
-// ## What a late giving up can do to next year's draw
+// The deadline for giving up goes by these.
+pub fn closings_and_give_ups_are_dated(before: State, after: State, tx: Tx) -> Bool {
+  after.drawings.all_new_values(before.drawings, drawing => drawing.at, at => at == tx.now)
+    and after.give_ups.all_new_values(before.give_ups, give_up => give_up.at, at => at == tx.now)
+}
 
 pub fn late_dates_cost_nothing(before: State, after: State, tx: Tx) -> Bool {
   after.give_ups.all_changes(before.give_ups, (key, _, _) => {
@@ -161,7 +291,7 @@ fn next_year(db: State, date: Date, apartment: Str) -> Entrant? {
   standing.entrant([made], apartment, try made.holiday.date_in(date.year + 1))
 }
 
-// ## Seasons
+// ## 9. Seasons
 
 // The dates that are still to come all have the changed one's notice, or are all gone with it. One
 // that has lapsed can't be edited or removed, so it stays as it was.
@@ -204,13 +334,6 @@ pub fn sharings_are_fair(before: State, after: State) -> Bool {
   })
 }
 
-pub fn dates_pass_down(before: State, after: State) -> Bool {
-  after.give_ups.all_changes(before.give_ups, (key, _, _) => {
-    was = history.made_on(before, key.0) else return false
-    history.made_on(after, key.0)?.position == history.next_position(before, was)
-  })
-}
-
 // At the closing, that's a claim of seasons.share_out. After it, only giving up changes a winner.
 pub fn nobody_wins_twice(before: State, after: State) -> Bool {
   after.give_ups.all_changes(before.give_ups, (key, _, _) => is_first_win(before, after, key.0))
@@ -233,33 +356,7 @@ fn is_first_win(before: State, after: State, date: Date) -> Bool {
   true
 }
 
-// ## Taking a free date
-
-pub fn takings_are_own_and_in_time(before: State, after: State, tx: Tx) -> Bool {
-  own_apartment = before.homes.get(tx.user_id)?.apartment
-  after.takings.all_changes(before.takings, (key, _, _) => {
-    own_apartment == key.1 and holidays.day_of(tx.now) <= key.0
-  })
-}
-
-pub fn new_residents_wait_after_a_taking(before: State, after: State, tx: Tx) -> Bool {
-  after.takings.all_old_rows(before.takings, taking => {
-    if taking.is_given_up { return true }  // Taking it again has no wait.
-    home = before.homes.get(tx.user_id) else return false
-    home.since <= taking.at or home.since + 168h <= tx.now
-  })
-}
-
-// The wait goes by its time, and the apartment's record by its row.
-pub fn takings_are_kept(before: State, after: State, tx: Tx) -> Bool {
-  after.takings.all_changes(before.takings, (_, old_taking, new_taking) => {
-    if old_taking is some(was) and not was.is_given_up {
-      return new_taking == Taking { ..was, is_given_up: true }
-    }
-
-    new_taking == Taking { at: tx.now }
-  })
-}
+// ## 10. Taking a free date
 
 pub fn only_free_dates_are_taken(before: State, after: State) -> Bool {
   after.takings.all_changes(before.takings, (key, was, _) => {
@@ -286,7 +383,7 @@ pub fn takings_leave_the_draws_alone(before: State, after: State) -> Bool {
     and after.give_ups.all_changes(before.give_ups, (_, _, _) => false)
 }
 
-// ## What the logbook has to say
+// ## 11. The logbook
 
 pub fn new_names_are_logged(before: State, after: State) -> Bool {
   after.names.all_changes(before.names, (id, old_name, new_name) => {
@@ -304,7 +401,20 @@ fn adds_line_naming(before: State, after: State, old_name: Str, new_name: Str) -
   })
 }
 
-// ## What can't be changed
+// ## Other rules
+
+pub fn lapsed_draws_are_closed(before: State, after: State, tx: Tx) -> Bool {
+  after.entries.all_changes(before.entries, (key, _, _) => is_running(before, tx, key.0))
+    and after.drawings.all_changes(before.drawings, (date, _, _) => is_running(before, tx, date))
+    and after.draws.all_changes(
+      before.draws,
+      (date, was, _) => was is none or is_running(before, tx, date),
+    )
+}
+
+fn is_running(before: State, tx: Tx, date: Date) -> Bool {
+  before.draws.has(date) and holidays.day_of(tx.now) <= date
+}
 
 pub fn used_apartments_stay(before: State, after: State) -> Bool {
   after.apartments.all_changes(before.apartments, (label, _, apartment) => {
@@ -312,108 +422,7 @@ pub fn used_apartments_stay(before: State, after: State) -> Bool {
   })
 }
 
-pub fn entered_draws_stay(before: State, after: State) -> Bool {
-  after.draws.all_changes(before.draws, (date, _, draw) => {
-    draw is not none or after.entries.count_under(date) == 0
-  })
-}
-
-// Otherwise a manager could make a rival wait a week, by assigning them to where they already live.
-pub fn stays_are_unbroken(before: State, after: State) -> Bool {
-  after.homes.all_changes(before.homes, (_, old_home, new_home) => {
-    (some(was), some(home)) = (old_home, new_home) else return true
-    home.apartment != was.apartment or home.since == was.since
-  })
-}
-
-pub fn seals_are_kept(before: State, after: State) -> Bool {
-  after.draws.all_changes(before.draws, (_, old_draw, new_draw) => {
-    (some(was), some(draw)) = (old_draw, new_draw) else return true
-    draw.holiday == was.holiday and draw.fingerprint == was.fingerprint
-  })
-}
-
-pub fn seeds_are_fixed(before: State, after: State) -> Bool {
-  after.seeds.all_changes(before.seeds, (date, _, _) => {
-    before.draws.has(date) != after.draws.has(date)
-  })
-}
-
-pub fn made_draws_are_closed(before: State, after: State) -> Bool {
-  after.entries.all_changes(before.entries, (key, _, _) => not after.drawings.has(key.0))
-    and after.draws.all_changes(
-      before.draws,
-      (date, was, _) => was is none or not after.drawings.has(date),
-    )
-}
-
-// ## What a new row has to be
-
 // UserName can't ask this, since it has to accept every name that an earlier release saved.
 pub fn new_names_are_legible(before: State, after: State) -> Bool {
   after.names.all_new_values(before.names, name => name, name => names.is_legible(name))
-}
-
-// The week's wait goes by these times. An entry keeps its own when it's given another rank.
-pub fn moves_and_entries_are_dated(before: State, after: State, tx: Tx) -> Bool {
-  after.homes.all_changes(before.homes, (_, _, home) => home is none or home?.since == tx.now)
-    and after.entries.all_changes(before.entries, (_, was, new_entry) => {
-      entry = new_entry else return true
-      entry.at == (was?.at else tx.now)
-    })
-}
-
-// The deadline for giving up goes by these.
-pub fn closings_and_give_ups_are_dated(before: State, after: State, tx: Tx) -> Bool {
-  after.drawings.all_new_values(before.drawings, drawing => drawing.at, at => at == tx.now)
-    and after.give_ups.all_new_values(before.give_ups, give_up => give_up.at, at => at == tx.now)
-}
-
-// A draw's key is its date, so this leaves room for one draw of each holiday in each year.
-pub fn draws_are_on_holidays(before: State, after: State) -> Bool {
-  after.draws.all_changes(before.draws, (date, old_draw, new_draw) => {
-    draw = new_draw else return true
-    old_draw?.holiday == draw.holiday or draw.holiday.date_in(date.year) == date
-  })
-}
-
-// A seed can be copied without being read, and a made draw's is public. A copy would have the same
-// fingerprint.
-pub fn new_seeds_are_unshared(before: State, after: State) -> Bool {
-  after.draws.all_new_values(
-    before.draws,
-    draw => draw.fingerprint,
-    fingerprint => {
-      after.draws.all().values().count(draw => draw.fingerprint == fingerprint) == 1
-    },
-  )
-}
-
-pub fn seeds_were_sealed(before: State, after: State) -> Bool {
-  after.drawings.all_changes(before.drawings, (date, _, new_drawing) => {
-    drawing = new_drawing else return true
-    before.draws.get(date)?.fingerprint == lottery.fingerprint(drawing.seed)
-  })
-}
-
-pub fn drawings_are_fair(before: State, after: State) -> Bool {
-  after.drawings.all_changes(before.drawings, (date, _, new_drawing) => {
-    drawing = new_drawing else return true
-    is_fair(before, date, drawing)
-  })
-}
-
-fn is_fair(before: State, date: Date, drawing: Drawing) -> Bool {
-  // No apartment that entered is left out or placed twice, and no other gets in.
-  spec order = drawing.steps.map(step => step.entrant)
-  claim if result { order.all_distinct(it => it.apartment) }
-  claim if result {
-    every label: Text {
-      order.any(it => it.apartment == label) == before.entries.has((date, label))
-    }
-  }
-
-  before.draws.has(date)
-    and drawing.entrants == history.entrants(before, history.past_draws(before), date)
-    and drawing.steps == lottery.draw(drawing.entrants, drawing.seed)
 }

@@ -213,7 +213,7 @@ test "a date is given up by its holder, in order, and for good" {
   db.give_ups.put((christmas, 0), give_up)
   expect broken_by(second, db, it => it.give_ups.put((christmas, 1), give_up)) is none
   expect broken_by(first, db, it => it.give_ups.remove((christmas, 0)))
-    == "a date that's given up never comes back"
+    == "nobody can change or remove a saved giving up"
 }
 
 test "someone who moved in after an entry waits a week to withdraw it or give up its date" {

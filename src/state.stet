@@ -144,6 +144,7 @@ pub State is saved_state.Stored {
 
   // This runs after every change, whichever mutation, job or sign-up made it. If a rule is broken,
   // nothing is saved. `proved require` has `stet prove` show that no change ever breaks it.
+  // The headings are NOTES.md's rules that must always hold. rules.stet has the same ones.
   fn rules(before: State, after: State, edit tx: saved_state.Tx) {
     // A new table won't compile until it's listed here, which is a reminder to give it a rule.
     State {
@@ -161,6 +162,44 @@ pub State is saved_state.Stored {
       logbook: _,
       outbox: _,
     } = after
+
+    // ## 1. Results are final
+
+    kept_final_orders = tx.keeps_rule(
+      "nobody can rerun a draw or change its order",
+      after.drawings.all_old_rows(before.drawings, _ => false),
+    )
+    proved require kept_final_orders
+
+    kept_final_sharings = tx.keeps_rule(
+      "nobody can change how a season was shared out",
+      after.sharings.all_old_rows(before.sharings, _ => false),
+    )
+    proved require kept_final_sharings
+
+    kept_final_give_ups = tx.keeps_rule(
+      "nobody can change or remove a saved giving up",
+      after.give_ups.all_old_rows(before.give_ups, _ => false),
+    )
+    proved require kept_final_give_ups
+
+    kept_entered_draws = tx.keeps_rule(
+      "a draw that has entries isn't removed",
+      rules.entered_draws_stay(before, after),
+    )
+    proved require kept_entered_draws
+
+    kept_closed = tx.keeps_rule(
+      "a draw and its entries don't change once it's made",
+      rules.made_draws_are_closed(before, after),
+    )
+    proved require kept_closed
+
+    kept_on_holidays =
+      tx.keeps_rule("a draw is on its holiday's date", rules.draws_are_on_holidays(before, after))
+    proved require kept_on_holidays
+
+    // ## 2. Who may act
 
     kept_own_names = tx.keeps_rule(
       "only a manager can set someone else's name",
@@ -180,53 +219,19 @@ pub State is saved_state.Stored {
     )
     proved require kept_own_entries
 
-    kept_final_orders = tx.keeps_rule(
-      "nobody can rerun a draw or change its order",
-      after.drawings.all_old_rows(before.drawings, _ => false),
-    )
-    proved require kept_final_orders
-
-    kept_final_give_ups = tx.keeps_rule(
-      "a date that's given up never comes back",
-      after.give_ups.all_old_rows(before.give_ups, _ => false),
-    )
-    proved require kept_final_give_ups
-
     kept_by_holder = tx.keeps_rule(
       "only someone in the apartment that has a date can give it up",
       rules.holders_give_up(before, after, tx),
     )
     proved require kept_by_holder
 
-    kept_final_lines = tx.keeps_rule(
-      "nobody can change or remove a line of the logbook",
-      after.logbook.all_old_rows(before.logbook, _ => false),
+    kept_own_takings = tx.keeps_rule(
+      "a date is only taken or freed by the apartment's own resident, until its holiday ends",
+      rules.takings_are_own_and_in_time(before, after, tx),
     )
-    proved require kept_final_lines
+    proved require kept_own_takings
 
-    kept_apartments = tx.keeps_rule(
-      "an apartment that has residents, entries or taken dates isn't removed",
-      rules.used_apartments_stay(before, after),
-    )
-    proved require kept_apartments
-
-    kept_entered_draws = tx.keeps_rule(
-      "a draw that has entries isn't removed",
-      rules.entered_draws_stay(before, after),
-    )
-    proved require kept_entered_draws
-
-    kept_seals = tx.keeps_rule(
-      "a draw keeps its holiday and its seed's fingerprint",
-      rules.seals_are_kept(before, after),
-    )
-    proved require kept_seals
-
-    kept_closed = tx.keeps_rule(
-      "a draw and its entries don't change once it's made",
-      rules.made_draws_are_closed(before, after),
-    )
-    proved require kept_closed
+    // ## 3. The week's wait
 
     kept_wait = tx.keeps_rule(
       "someone who moved in after an entry waits a week to withdraw it or give up its date",
@@ -240,27 +245,38 @@ pub State is saved_state.Stored {
     )
     proved require kept_wishes
 
+    kept_taking_wait = tx.keeps_rule(
+      "someone who moved in after a date was taken waits a week to give it up",
+      rules.new_residents_wait_after_a_taking(before, after, tx),
+    )
+    proved require kept_taking_wait
+
+    // The wait goes by the times that these three keep true.
     kept_times = tx.keeps_rule(
       "a move or an entry is saved with the time that it was made",
       rules.moves_and_entries_are_dated(before, after, tx),
     )
     proved require kept_times
 
-    kept_logged_names = tx.keeps_rule(
-      "a resident's new name gets a line in the logbook, with the old one",
-      rules.new_names_are_logged(before, after),
+    kept_stays = tx.keeps_rule(
+      "someone who stays in their apartment keeps the time that they moved in",
+      rules.stays_are_unbroken(before, after),
     )
-    proved require kept_logged_names
+    proved require kept_stays
 
-    kept_legible_names =
-      tx.keeps_rule("a new name is legible", rules.new_names_are_legible(before, after))
-    proved require kept_legible_names
-
-    kept_fair = tx.keeps_rule(
-      "an order comes from the entries, their weights and the seed",
-      rules.drawings_are_fair(before, after),
+    kept_takings = tx.keeps_rule(
+      "a taking is saved with its time, which stands until it's given up and taken again",
+      rules.takings_are_kept(before, after, tx),
     )
-    proved require kept_fair
+    proved require kept_takings
+
+    // ## 4. The luck is sealed
+
+    kept_seals = tx.keeps_rule(
+      "a draw keeps its holiday and its seed's fingerprint",
+      rules.seals_are_kept(before, after),
+    )
+    proved require kept_seals
 
     kept_seeds = tx.keeps_rule(
       "a seed comes and goes with its draw, and is never changed",
@@ -281,9 +297,13 @@ pub State is saved_state.Stored {
       rules.new_seeds_are_unshared(before, after),
     )
 
-    kept_on_holidays =
-      tx.keeps_rule("a draw is on its holiday's date", rules.draws_are_on_holidays(before, after))
-    proved require kept_on_holidays
+    // ## 5. The order
+
+    kept_fair = tx.keeps_rule(
+      "an order comes from the entries, their weights and the seed",
+      rules.drawings_are_fair(before, after),
+    )
+    proved require kept_fair
 
     kept_next_dates = tx.keeps_rule(
       "a draw is only opened for the next date of each holiday that falls on it",
@@ -291,29 +311,7 @@ pub State is saved_state.Stored {
     )
     proved require kept_next_dates
 
-    kept_lapsed = tx.keeps_rule(
-      "a draw is only entered, withdrawn from, edited, removed or closed until its holiday ends",
-      rules.lapsed_draws_are_closed(before, after, tx),
-    )
-    proved require kept_lapsed
-
-    kept_deadline = tx.keeps_rule(
-      "a date is only given up until its deadline",
-      rules.give_ups_are_in_time(before, after, tx),
-    )
-    proved require kept_deadline
-
-    kept_deadline_times = tx.keeps_rule(
-      "a closing or a giving up is saved with the time that it was made",
-      rules.closings_and_give_ups_are_dated(before, after, tx),
-    )
-    proved require kept_deadline_times
-
-    kept_stays = tx.keeps_rule(
-      "someone who stays in their apartment keeps the time that they moved in",
-      rules.stays_are_unbroken(before, after),
-    )
-    proved require kept_stays
+    // ## 6. Notice
 
     kept_planned_days = tx.keeps_rule(
       "no draw is closed before its planned day",
@@ -333,6 +331,28 @@ pub State is saved_state.Stored {
     )
     proved require kept_plans
 
+    // ## 7. Passing down
+
+    kept_heirs = tx.keeps_rule(
+      "a date passes to the next apartment in its order that has no win in its season",
+      rules.dates_pass_down(before, after),
+    )
+    proved require kept_heirs
+
+    // ## 8. Giving up late
+
+    kept_deadline = tx.keeps_rule(
+      "a date is only given up until its deadline",
+      rules.give_ups_are_in_time(before, after, tx),
+    )
+    proved require kept_deadline
+
+    kept_deadline_times = tx.keeps_rule(
+      "a closing or a giving up is saved with the time that it was made",
+      rules.closings_and_give_ups_are_dated(before, after, tx),
+    )
+    proved require kept_deadline_times
+
     kept_chances = tx.keeps_rule(
       "no apartment loses a chance or comes last for a date that's passed on the eve or later",
       rules.late_dates_cost_nothing(before, after, tx),
@@ -345,17 +365,13 @@ pub State is saved_state.Stored {
     )
     proved require kept_wins
 
+    // ## 9. Seasons
+
     kept_whole_seasons = tx.keeps_rule(
       "no date of a season is added, replanned or removed alone",
       rules.seasons_change_together(before, after, tx),
     )
     proved require kept_whole_seasons
-
-    kept_final_sharings = tx.keeps_rule(
-      "nobody can change how a season was shared out",
-      after.sharings.all_old_rows(before.sharings, _ => false),
-    )
-    proved require kept_final_sharings
 
     kept_one_closing = tx.keeps_rule(
       "a season's dates are drawn all at once or not at all",
@@ -369,35 +385,13 @@ pub State is saved_state.Stored {
     )
     proved require kept_fair_sharings
 
-    kept_heirs = tx.keeps_rule(
-      "a date passes to the next apartment in its order that has no win in its season",
-      rules.dates_pass_down(before, after),
-    )
-    proved require kept_heirs
-
     kept_single_wins = tx.keeps_rule(
       "no apartment has two wins in one season",
       rules.nobody_wins_twice(before, after),
     )
     proved require kept_single_wins
 
-    kept_own_takings = tx.keeps_rule(
-      "a date is only taken or freed by the apartment's own resident, until its holiday ends",
-      rules.takings_are_own_and_in_time(before, after, tx),
-    )
-    proved require kept_own_takings
-
-    kept_taking_wait = tx.keeps_rule(
-      "someone who moved in after a date was taken waits a week to give it up",
-      rules.new_residents_wait_after_a_taking(before, after, tx),
-    )
-    proved require kept_taking_wait
-
-    kept_takings = tx.keeps_rule(
-      "a taking is saved with its time, which stands until it's given up and taken again",
-      rules.takings_are_kept(before, after, tx),
-    )
-    proved require kept_takings
+    // ## 10. Taking a free date
 
     kept_one_holder = tx.keeps_rule(
       "a date is only taken if it's been drawn and nobody has it",
@@ -421,6 +415,38 @@ pub State is saved_state.Stored {
     if not tx.skips_proof {
       proved require if takings.are_sound(before) { takings.are_sound(after) }
     }
+
+    // ## 11. The logbook
+
+    kept_final_lines = tx.keeps_rule(
+      "nobody can change or remove a line of the logbook",
+      after.logbook.all_old_rows(before.logbook, _ => false),
+    )
+    proved require kept_final_lines
+
+    kept_logged_names = tx.keeps_rule(
+      "a resident's new name gets a line in the logbook, with the old one",
+      rules.new_names_are_logged(before, after),
+    )
+    proved require kept_logged_names
+
+    // ## Other rules
+
+    kept_lapsed = tx.keeps_rule(
+      "a draw is only entered, withdrawn from, edited, removed or closed until its holiday ends",
+      rules.lapsed_draws_are_closed(before, after, tx),
+    )
+    proved require kept_lapsed
+
+    kept_apartments = tx.keeps_rule(
+      "an apartment that has residents, entries or taken dates isn't removed",
+      rules.used_apartments_stay(before, after),
+    )
+    proved require kept_apartments
+
+    kept_legible_names =
+      tx.keeps_rule("a new name is legible", rules.new_names_are_legible(before, after))
+    proved require kept_legible_names
   }
 
   // This runs after every change too, and on all the rows when a new release first starts.
