@@ -10,7 +10,6 @@ import smtp
 import time { Date }
 import server/jobs
 import server/mail
-import server/rules
 import server/saved_state { Tx }
 import ./mail_settings { Mailer }
 import ./state { database, State }
@@ -44,7 +43,8 @@ pub fn to_person(edit db: State, edit tx: Tx, user_id: Str, letter: Letter) {
   }
 }
 
-fn line_up(edit db: State, edit tx: Tx, user_id: Text, unsent: Unsent) {
+// Puts the letter behind any others that are waiting for that person.
+pub fn line_up(edit db: State, edit tx: Tx, user_id: Text, unsent: Unsent) {
   db.outbox.insert((user_id, tx.new_id()), unsent)
   if Deliveries {}.count_for(tx, user_id) == 0 {
     Deliveries {}.add(edit tx, user_id, user_id)
@@ -113,43 +113,5 @@ fn send(mailer: Mailer, site_url: Href, user_id: Str, id: Str, unsent: Unsent) {
       if not is_refused and Clock.now() < unsent.written_at + keep_trying_for { fail e }
       logging.error("dropped a letter to {user_id}: {e}")
     }
-  }
-}
-
-// ## Letters that an earlier release queued
-
-data Envelope { user_id: Text, letter: Letter }
-
-Envelope is Json { is_saved = true }
-
-// It had a job for each letter, all with one owner.
-data EarlierQueue {}
-
-EarlierQueue is jobs.Queue {
-  name = "letters"
-  Value = Envelope
-}
-
-const earlier_owner = "residents"
-
-// Call this before serving, so that they go ahead of any new ones.
-pub fn adopt_earlier_ones() {
-  queued = database.jobs().count(EarlierQueue {}) + database.jobs().count_given_up(EarlierQueue {})
-  if queued > 0 {
-    database.change(rules.no_caller(), (db, tx) => adopt(edit db, edit tx))
-  }
-}
-
-fn adopt(edit db: State, edit tx: Tx) {
-  var waiting = List<jobs.Job<Envelope>>()
-  while EarlierQueue {}.first_for(tx, earlier_owner) is some(job) {
-    EarlierQueue {}.cancel(edit tx, job)
-    waiting.push(job)
-  }
-
-  EarlierQueue {}.remove_for(edit tx, earlier_owner)  // Those are the ones that it had dropped.
-  for job in waiting.sorted_by(it => it.added_at) {
-    unsent = Unsent { letter: job.value.letter, written_at: job.added_at }
-    line_up(edit db, edit tx, job.value.user_id, unsent)
   }
 }

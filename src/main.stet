@@ -13,7 +13,7 @@ import server/http
 import server/members
 import server/private_rows
 import server/saved_state
-import ./letters
+import ./mail_upgrade
 import ./people
 import ./results
 import ./routes
@@ -53,7 +53,7 @@ fn main() {
     // After a deploy, a returning visitor then downloads only what has changed in the scripts.
     earlier_pages.remember(edit page, database.upload_folder().path)
     people.add_first_manager()
-    letters.adopt_earlier_ones()
+    mail_upgrade.adopt_earlier_letters()
 
     // Up to four cores serve requests. They share what's provided above, and each has its own
     // copy of anything that's created inside this call (stet doc SERVICE.cores).
