@@ -1,8 +1,8 @@
 // One draw, as the first screen shows it.
 import locale
 import ../../src/draws { Summary }
+import ./decided { Decided }
 import ./entry_button { EntryButton, OwnOdds }
-import ./free_date { FreeDate }
 import ./holiday_look { Emblem, theme }
 import ./wording
 
@@ -15,7 +15,11 @@ pub view DrawCard(draw: Summary) {
         <p>{wording.when(draw)}</p>
       </div>
     </div>
-    if draw.stage is :open { <Entering draw={draw}/> } else { <Decided draw={draw}/> }
+    if draw.stage is :open {
+      <Entering draw={draw}/>
+    } else {
+      <div class="facts"><Decided draw={draw}/></div>
+    }
   </li>
 }
 
@@ -30,12 +34,4 @@ view Entering(draw: Summary) {
   if draw.own is some(own) {
     <div class="action"><EntryButton draw={draw} own={own}/></div>
   }
-}
-
-view Decided(draw: Summary) {
-  <div class="facts">
-    <p><b>"{wording.verdict(draw)}."</b></p>
-    if draw.own is some(own) { <p class="muted">{wording.own_place(draw, own)}</p> }
-    <FreeDate draw={draw}/>
-  </div>
 }

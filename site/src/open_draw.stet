@@ -1,15 +1,13 @@
 // A draw that's still taking entries.
 import icons { Icon }
-import locale
 import router
-import time { Date }
 import widgets/dialog
 import ../../src/account { Me }
 import ../../src/draws { Details, Summary }
 import ../../src/results
 import ../../src/schedule
 import ./entry_button { EntryButton, OwnOdds }
-import ./schedule_forms { NoticeDialog }
+import ./managing { Managing, PlannedDay }
 import ./tickets { Bowl }
 import ./weights_table { WeightsTable }
 import ./wording
@@ -58,22 +56,6 @@ pub view OpenDraw(details: Details, me: Me) {
   </div>
 }
 
-pub view PlannedDay(draw: Summary) {
-  if draw.notice.planned_for is some(day) {
-    <p>
-      "The draw is planned for {locale.date(day, :month_and_day)}. "
-      if is_ahead(draw, day) {
-        "Enter before that day."
-      } else {
-        "Entries can close at any moment."
-      }
-    </p>
-  }
-}
-
-// This goes by the server's day, and not the device's.
-fn is_ahead(draw: Summary, day: Date) -> Bool { time.days_between(day, draw.date) < draw.days_away }
-
 view ManagerButtons(draw: Summary) {
   <Managing
     draw={draw}
@@ -83,38 +65,6 @@ view ManagerButtons(draw: Summary) {
     on.close={await close(draw)}
     on.remove={await remove(draw)}
   />
-}
-
-pub view SeasonButtons(season: Text, dates: List<Summary>, first_open: Summary) {
-  <Managing
-    draw={first_open}
-    kind="season"
-    can_close={dates.any(it => it.stage is :open and it.entrant_count > 0)}
-    can_remove={dates.all(it => it.entrant_count == 0)}
-    on.close={await close_season(season, dates)}
-    on.remove={await remove_season(season)}
-  />
-}
-
-view Managing(draw: Summary, kind: Str, can_close: Bool, can_remove: Bool, on.close, on.remove) {
-  var is_editing = false
-
-  <div class="row managing">
-    if draw.notice.planned_for is some(day) and is_ahead(draw, day) {
-      <p class="muted">"You can close entries from {locale.date(day, :month_and_day)}."</p>
-    } else if can_close {
-      <button class="primary" on.click={await on.close()}>
-        <Icon name={icons.dices}/>"Close entries and draw"
-      </button>
-    }
-    <button on.click={@is_editing = true}>"Edit the notice"</button>
-    if can_remove {
-      <button on.click={await on.remove()}>"Remove this {kind}"</button>
-    }
-  </div>
-  if @is_editing {
-    <NoticeDialog draw={draw} on.close={@is_editing = false}/>
-  }
 }
 
 fn close(draw: Summary) {
@@ -128,26 +78,6 @@ fn remove(draw: Summary) {
   question = "Remove the draw for {wording.title(draw)}?"
   if await dialog.confirm(question, accept: "Remove", is_destructive: true) {
     await Server.schedule.remove(draw.date)
-    router.replace("/")
-  }
-}
-
-fn close_season(season: Text, dates: [Summary]) {
-  var detail = "Every date is drawn and shared out at once, and nobody can rerun or change that."
-  for draw in dates {
-    if draw.stage is :open and draw.entrant_count == 0 {
-      detail += " Nobody has entered {wording.title(draw)}, so it stays open as a single draw."
-    }
-  }
-
-  if await dialog.confirm("Draw this season now?", detail, accept: "Draw now") {
-    await Server.results.close_season(season)
-  }
-}
-
-fn remove_season(season: Text) {
-  if await dialog.confirm("Remove this season?", accept: "Remove", is_destructive: true) {
-    await Server.schedule.remove_season(season)
     router.replace("/")
   }
 }

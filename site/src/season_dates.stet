@@ -1,7 +1,7 @@
 // A season's dates, each with the button that enters it, or with who has it.
 import ../../src/draws { Summary }
+import ./decided { Decided }
 import ./entry_button { EntryButton }
-import ./free_date { FreeDate }
 import ./holiday_look { Emblem }
 import ./wording
 
@@ -32,10 +32,4 @@ view Entering(draw: Summary) {
     }
     <EntryButton draw={draw} own={own}/>
   }
-}
-
-view Decided(draw: Summary) {
-  <p><b>"{wording.verdict(draw)}."</b></p>
-  if draw.own is some(own) { <p class="muted">{wording.own_place(draw, own)}</p> }
-  <FreeDate draw={draw}/>
 }

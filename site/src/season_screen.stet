@@ -5,7 +5,8 @@ import ./all_wishes { AllWishes }
 import ./audit { SeasonAudit }
 import ./holiday_look { Bunting }
 import ./layout { Shell }
-import ./open_draw { PlannedDay, SeasonButtons }
+import ./managing { PlannedDay }
+import ./season_buttons { SeasonButtons }
 import ./season_dates { SeasonDates }
 import ./season_orders { SeasonOrders }
 import ./wish_list { WishList }
