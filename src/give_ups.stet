@@ -20,20 +20,19 @@ export mutation give_up(_user: User, edit db: State, edit tx: Tx, date: Date, ap
   home = access.own_home(db, tx, apartment)
   made = history.made_on(db, date) else fail calls.invalid("That date hasn't been drawn.")
   match takings.kept_by(db, date, apartment) {
-    some(taking) => set_free(edit db, home, made, taking, tx.now)
-    none => pass_down(edit db, tx, home, made)
+    some(taking) => set_free(edit db, edit tx, home, made, taking)
+    none => pass_down(edit db, edit tx, home, made)
   }
-
-  announce(edit db, edit tx, date, apartment)
 }
 
-fn set_free(edit db: State, home: Home, made: PastDraw, taking: Taking, now: Moment) {
-  check_in_time(deadline(db, made, home.apartment), now)
-  access.check_may_undo(home, taking.at, now)
+fn set_free(edit db: State, edit tx: Tx, home: Home, made: PastDraw, taking: Taking) {
+  check_in_time(deadline(db, made, home.apartment), tx.now)
+  access.check_may_undo(home, taking.at, tx.now)
   db.takings.put((made.date, home.apartment), Taking { ..taking, is_given_up: true })
+  announce(edit db, edit tx, made, home.apartment)
 }
 
-fn pass_down(edit db: State, tx: Tx, home: Home, made: PastDraw) {
+fn pass_down(edit db: State, edit tx: Tx, home: Home, made: PastDraw) {
   proved require history.is_read(made, db)
   claim if succeeds { history.gave_up(db, made.date, home.apartment) }
   claim if succeeds { history.gives_no_second_win(old db, db, made.date) }
@@ -50,8 +49,11 @@ fn pass_down(edit db: State, tx: Tx, home: Home, made: PastDraw) {
   next = history.next_position(db, made)
   passed_over = next - (made.times_given_up + 1)
   add_next(edit db.give_ups, date, GiveUp { user_id: tx.user_id, at: tx.now, passed_over })
+  passed = history.made_on(db, date) else panic("it has been drawn")
+  announce(edit db, edit tx, passed, apartment)
 
-  // The claims above need these.
+  // State.rules needs the first of these, and the claims above need the others.
+  prove passed.position == next
   prove history.held_by(db, date, made.times_given_up) == apartment
   proof history.passing_down_gives_no_second_win(old db, db, date)
 }
@@ -68,10 +70,9 @@ fn add_next(edit give_ups: store.Table<(Date, Int), GiveUp>, date: Date, row: Gi
   give_ups.insert((date, give_ups.count_under(date)), row)
 }
 
-fn announce(edit db: State, edit tx: Tx, date: Date, apartment: Str) {
-  made = history.made_on(db, date) else panic("it has been drawn")
-  deed = "gave up {made.holiday.title_on(date)} on behalf of {apartment}"
-  logbook.record(edit db, edit tx, deed, draw: date)
+fn announce(edit db: State, edit tx: Tx, made: PastDraw, apartment: Str) {
+  deed = "gave up {made.holiday.title_on(made.date)} on behalf of {apartment}"
+  logbook.record(edit db, edit tx, deed, draw: made.date)
   news.date_given_up(edit db, edit tx, made, apartment)
 }
 

@@ -71,10 +71,23 @@ export mutation close_season(_: Staff, edit db: State, edit tx: Tx, season: Text
     )
   }
 
+  // The first claim needs this, for `has_entries`.
+  prove coming.has(entered[0]) and db.entries.count_under(entered[0]) > 0
+
   name = seasons.name_of(db, season)  // It's named for the dates that it has before any leave.
   draw_together(edit db, entered, tx.now)
   leaving = coming.filter(date => db.entries.count_under(date) == 0)
   leave_season(edit db, leaving)
+
+  // rules.seasons_are_drawn_together needs these: one date is drawn, and so is each that stays.
+  spec dates = seasons.dates_of(old db, season)
+  prove dates.has(entered[0]) and db.drawings.has(entered[0])
+  prove every date in dates {
+    date < holidays.day_of(tx.now)
+      or db.drawings.has(date)
+      or (db.draws.row(date)?.season is none and db.entries.count_under(date) == 0)
+  }
+
   db.sharings.insert(season, seasons.share_out(db, season))
   announce_season(edit db, edit tx, season, name, leaving)
 }
@@ -89,6 +102,8 @@ fn check_none_is_early(db: State, dates: [Date], now: Moment) {
 
 // Every order is drawn before any is saved, so no date's result changes another's weights.
 fn draw_together(edit db: State, dates: [Date], now: Moment) {
+  claim every date in dates { db.drawings.has(date) }
+
   past = history.past_draws(db)
   drawings = dates.map(date => {
     (date, unseal_and_draw(db, date, history.entrants(db, past, date), now))
@@ -110,6 +125,8 @@ fn draw_together(edit db: State, dates: [Date], now: Moment) {
 
 // These dates stay open as single draws, with their notices and their seeds.
 fn leave_season(edit db: State, dates: [Date]) {
+  claim every date in dates { db.draws.row(date)?.season is none }
+
   for done, date in dates {
     invariant every day: Date {
       db.draws.row(day)

@@ -123,10 +123,11 @@ SeasonOpening is backend.Change {
     for i, (holiday, seal) in @sealed {
       invariant every day: Date {
         db.draws.row(day) == (old db).draws.row(day)
-          or ((old db).draws.row(day) is none
-            and db.draws.row(day)?.season == season
-            and db.draws.row(day)?.notice == @notice
-            and holidays.is_in_turn(day, holidays.day_of(tx.now)))
+          or (db.draws.row(day) is some(draw)
+            and draw.season == season
+            and draw.notice == @notice
+            and planned_day <= day
+            and can_be_opened(old db, draw.holiday, day, tx.now))
       }
 
       add_draw(edit db, dates[i], holiday, seal, @notice, season: season)
@@ -249,6 +250,8 @@ fn record(edit db: State, edit tx: Tx, round: Round, deed: Text) {
 
 // Returns the holiday's next date, or fails if that has a draw or can't have one yet.
 fn date_to_open(db: State, holiday: Holiday, now: Moment) -> Date {
+  claim if succeeds { can_be_opened(db, holiday, result, now) }
+
   date = holiday.next_from(holidays.day_of(now)) else panic("the calendar has run out")
   if db.draws.get(date) is some(taken) {
     fail calls.invalid("That date already has a draw, for {taken.holiday.title}.")
@@ -261,6 +264,13 @@ fn date_to_open(db: State, holiday: Holiday, now: Moment) -> Date {
   }
 
   date
+}
+
+spec fn can_be_opened(db: State, holiday: Holiday, date: Date, now: Moment) -> Bool {
+  holiday.date_in(date.year) == date
+    and holidays.day_of(now) <= date
+    and holidays.is_in_turn(date, holidays.day_of(now))
+    and db.draws.row(date) is none
 }
 
 // If two holidays fall on this date, last year's of one of them may still be to come.
@@ -285,6 +295,10 @@ fn is_brought_forward(was: Date?, day: Date) -> Bool { was is some(old_day) and 
 // Returns the planned day of a new round with these dates. If it doesn't suit them all, this fails
 // with the reason for the first that it doesn't.
 fn check_first_plan(wanted: Date?, dates: [Date], now: Moment) -> Date {
+  claim if succeeds {
+    every date in dates { result <= date }
+  }
+
   var unsuited = dates[0]
   if wanted is some(day) and gives_notice(day, now) {
     unsuited = dates.first_where(date => date < day) else return day
