@@ -21,7 +21,7 @@ pub data PastDraw {
   season: Text? = none,
   order: List<Text>,
   first_position: Size = 0,  // Where the date went at the closing.
-  position: Int,             // Where it is now.
+  position: Size,            // Where it is now.
   times_given_up: Size,
   first_given_up_on: Date?,
   received_on: Date,  // When it was last given up, or else when the draw was made.
