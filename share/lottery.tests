@@ -18,6 +18,19 @@ test "a draw that was worked out by hand" {
   expect fingerprint("party") == "1d0fea39ec33ff7543f345be85d1ccd34d6d864297d4151b737802cb294a338c"
 }
 
+test "the example in README.md" {
+  entrants = [
+    entrant("101", won_last_year: true),
+    entrant("102"),
+    entrant("103", losses: 2),
+    entrant("104", losses: 1),
+  ]
+
+  expect draw(entrants, "festa").map(it => "{it.entrant.apartment} {it.ticket}/{it.ticket_count}")
+    == ["103 4/6", "104 3/3", "102 1/1", "101 1/1"]
+  expect fingerprint("festa") == "068f4ebf81d780dc10b28f578b59ba51935e2caedb1812c58d289eb085914790"
+}
+
 test "last year's winner wins if nobody else enters" {
   expect draw([entrant("101", won_last_year: true)], "party")[0].entrant.apartment == "101"
   expect draw([], "party").is_empty()
