@@ -76,7 +76,7 @@ These are the ones that neither SPEC.md nor README.md gives. Days begin and end 
 
 ### Email and the logbook
 - Residents get an email when a draw opens or is brought forward, when a draw that they're in is made, when their apartment takes, gives up or is passed a date, when someone is assigned to their apartment, and when they're moved out. Someone who hasn't accepted their invitation gets none of those.
-- What's done to a whole season is one email, and one line in the logbook, which is listed under each of its dates.
+- A season sends one email where a single draw would, and not one for each date. What's done to all of it gets one line in the logbook, which is listed under each of its dates.
 - An email's three days include its time behind the same person's earlier mail, though each is tried at least once. One that the relay refuses outright is dropped at once, and a dropped one holds up nothing.
 - The logbook says who entered, ranked, took or gave up a date. A ranking's line has the wishes, and a new planned day's has both days.
 - It says who promoted, demoted, disabled or enabled which manager, or withdrew their invitation. Disabling anyone else shows only as their move out. ADMIN_EMAIL adds a manager with no line, and calls each one "Manager".
