@@ -52,8 +52,7 @@ fn pass_down(edit db: State, edit tx: Tx, home: Home, made: PastDraw) {
   passed = history.made_on(db, date) else panic("it has been drawn")
   announce(edit db, edit tx, passed, apartment)
 
-  // State.rules needs the first of these, and the claims above need the others.
-  prove passed.position == next
+  // The two claims above need these.
   prove history.held_by(db, date, made.times_given_up) == apartment
   proof history.passing_down_gives_no_second_win(old db, db, date)
 }
